@@ -1,0 +1,168 @@
+// Repeat rules, in the RRULE form of RFC 5545. A rule picks dates, and knows nothing of the clock.
+import time { Date }
+import zone
+
+pub table Frequency | code: Str {
+  daily             | "DAILY"
+  weekly            | "WEEKLY"
+  monthly           | "MONTHLY"
+  yearly            | "YEARLY"
+}
+
+// Monday is 1.
+pub type Weekday = Int where 1 <= it <= 7
+pub type Positive = Int where it >= 1
+
+// A negative position or day counts back from the end, so -1 is the last.
+pub type Position = Int where -53 <= it <= 53 and it != 0
+pub type MonthDay = Int where -31 <= it <= 31 and it != 0
+
+// Every Tuesday, or with a position, such as 2, only the second Tuesday.
+pub data ByDay { weekday: Weekday, position: Position? = none }
+
+pub type End = endless | count(Positive) | until_date(Date) | until(Moment)
+
+pub data Rule {
+  frequency: Frequency,
+  interval: Positive = 1,
+  weekdays: List<ByDay> = [],
+  month_days: List<MonthDay> = [],
+  months: List<time.Month> = [],
+  week_start: Weekday = 1,
+  end: End = :endless,
+}
+
+const weekday_codes: [Str; 7] = ["MO", "TU", "WE", "TH", "FR", "SA", "SU"]
+
+// ## The dates of a rule
+
+// Says whether a series that begins on `first` meets on `date`, if it hasn't ended by then. As in
+// RFC 5545, the first date always counts, and a month with no 31st is passed over.
+pub fn Rule.falls_on(self, first: Date, date: Date) -> Bool {
+  if date <= first { return date == first }
+
+  (@period_number(date) - @period_number(first)) % @interval == 0
+    and (@months.is_empty() or @months.has(date.month))
+    and @picks_day(first, date)
+}
+
+// Numbers the days, weeks, months or years that the interval counts.
+fn Rule.period_number(self, date: Date) -> Int {
+  match @frequency {
+    :daily => date.day_number()
+    // Day 0 was a Thursday, which is weekday 4.
+    :weekly => (date.day_number() + 4 - @week_start).floor_div(7)
+    :monthly => date.year * 12 + date.month
+    :yearly => date.year
+  }
+}
+
+fn Rule.picks_day(self, first: Date, date: Date) -> Bool {
+  if @weekdays.is_empty() and @month_days.is_empty() {
+    return match @frequency {
+      :daily => true
+      :weekly => date.weekday() == first.weekday()
+      :monthly => date.day == first.day
+      :yearly => date.day == first.day and (date.month == first.month or not @months.is_empty())
+    }
+  }
+
+  from_end = date.day - time.days_in_month(date.year, date.month) - 1
+  (@month_days.is_empty() or @month_days.any(day => day == date.day or day == from_end))
+    and (@weekdays.is_empty() or @weekdays.any(by_day => @is_on_weekday(by_day, date)))
+}
+
+fn Rule.is_on_weekday(self, by_day: ByDay, date: Date) -> Bool {
+  if date.weekday() != by_day.weekday { return false }
+  position = by_day.position else return true
+
+  (day, last_day) = if @frequency is :yearly and @months.is_empty() {
+    (date.day_of_year(), Date { year: date.year, month: 12, day: 31 }.day_of_year())
+  } else {
+    (Int(date.day), time.days_in_month(date.year, date.month))
+  }
+
+  position == (day + 6) / 7 or -position == (last_day - day) / 7 + 1
+}
+
+// ## Reading and writing
+
+// Returns none if the rule is malformed, or has a part that the bridge doesn't know. Ignoring such
+// a part would put meetings on the wrong days.
+pub fn parse(text: Str) -> Rule? {
+  var rule = Rule { frequency: :daily }, names = Set<Text>()
+  for part in text.upper_ascii().split(';') {
+    (name, some(value)) = part.cut('=') else return none
+    if names.has(name) { return none }
+    names.add(name)
+
+    match name {
+      "FREQ" => rule.frequency = try Frequency.all.first_where(known => known.code == value)
+      "INTERVAL" => rule.interval = try Positive.of(try value.to_int())
+      "COUNT" => rule.end = :count(try Positive.of(try value.to_int()))
+      "UNTIL" => rule.end = try parse_until(value)
+      "WKST" => rule.week_start = try parse_weekday(value)
+      "BYDAY" => for item in value.split(',') { rule.weekdays.push(try parse_by_day(item)) }
+      "BYMONTHDAY" => for item in value.split(',') {
+        rule.month_days.push(try MonthDay.of(try item.to_int()))
+      }
+      "BYMONTH" => for item in value.split(',') {
+        rule.months.push(try time.Month.of(try item.to_int()))
+      }
+      else => return none
+    }
+  }
+
+  has_positions = rule.weekdays.any(by_day => by_day.position is not none)
+  if not names.has("FREQ") or (names.has("COUNT") and names.has("UNTIL")) { return none }
+  if has_positions and rule.frequency is :daily | :weekly { return none }
+  if names.has("BYMONTHDAY") and rule.frequency is :weekly { return none }
+  rule
+}
+
+fn parse_weekday(code: Str) -> Weekday? {
+  Weekday.of((try weekday_codes.find_where(known => known == code)) + 1)
+}
+
+fn parse_by_day(text: Str) -> ByDay? {
+  code = text.last_bytes(2)
+  weekday = try parse_weekday(code)
+  digits = text.trim_suffix(code)
+  if digits.is_empty() { return ByDay { weekday } }
+  ByDay { weekday, position: try Position.of(try digits.to_int()) }
+}
+
+fn parse_until(text: Str) -> End? {
+  parsed = try zone.parse_iso8601(text)
+  if text.size == "20270301".size { return :until_date(parsed.local_time().date) }
+  :until(try parsed.moment())
+}
+
+pub fn Rule.text(self) -> Text {
+  var parts: List<Text> = ["FREQ={@frequency.code}"]
+  if @interval != 1 { parts.push("INTERVAL={@interval}") }
+  if not @months.is_empty() {
+    parts.push("BYMONTH={@months.map(month => "{month}").join(",")}")
+  }
+
+  if not @month_days.is_empty() {
+    parts.push("BYMONTHDAY={@month_days.map(day => "{day}").join(",")}")
+  }
+
+  if not @weekdays.is_empty() { parts.push("BYDAY={@weekdays.map(by_day_text).join(",")}") }
+  if @week_start != 1 { parts.push("WKST={weekday_codes[@week_start - 1]}") }
+
+  match @end {
+    :endless => {}
+    :count(count) => parts.push("COUNT={count}")
+    :until_date(date) => parts.push("UNTIL={date.text().replace("-", "")}")
+    :until(moment) => parts.push("UNTIL={zone.format("%Y%m%dT%H%M%SZ", moment)}")
+  }
+
+  parts.join(";")
+}
+
+fn by_day_text(by_day: ByDay) -> Text {
+  code = weekday_codes[by_day.weekday - 1]
+  if by_day.position is some(position) { "{position}{code}" } else { code }
+}
