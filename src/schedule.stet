@@ -1,0 +1,100 @@
+// Expands a series' rule into slots, on the clocks of its time zone.
+import time { Date }
+import tzdata
+import zone { LocalTime, Zone }
+import ./meeting { Span, Window }
+import ./recurrence { Rule }
+import ./series { Series, Slot }
+
+pub type Schedule {
+  pub readonly first: Date,
+  pub readonly rule: Rule?,
+  last: Date?,  // none if the series has no meetings at all
+  first_time: Span,
+  zone: Zone,
+}
+
+pub table Unreadable | reason: Str {
+  rule               | "its rule isn't supported"
+  zone               | "its time zone is unknown"
+  year               | "it begins outside the years 1 to 9998"
+}
+
+const last_date = Date { year: 9999, month: 12, day: 31 }
+
+pub fn Schedule.of(series: Series) -> Schedule {
+  clocks = tzdata.load(series.zone) else fail Unreadable.zone
+  first = clocks.to_local(series.time.start).date
+  if not 1 <= first.year <= 9998 { fail Unreadable.year }
+
+  var rule: Rule? = none
+  if series.rule is some(text) { rule = recurrence.parse(text) else fail Unreadable.rule }
+
+  var schedule = Schedule { first, rule, last: none, first_time: series.time, zone: clocks }
+  if not series.deleted { schedule.last = schedule.find_last() }
+  schedule
+}
+
+fn Schedule.find_last(self) -> Date? {
+  rule = @rule else return @first
+  match rule.end {
+    :endless => last_date
+    :until_date(date) => date
+    :until(moment) => {
+      date = @date_at(moment)
+      if @time_on(date).start <= moment { date } else { date.plus_days(-1) }
+    }
+    :count(count) => {
+      var left: Int = count
+      for day in @first.day_number()..=last_date.day_number() {
+        date = Date.from_day_number(day)
+        if rule.falls_on(@first, date) { left -= 1 }
+        if left == 0 { return date }
+      }
+
+      last_date
+    }
+  }
+}
+
+pub fn Schedule.date_at(self, moment: Moment) -> Date { @zone.to_local(moment).date }
+
+// As RFC 5545 says, a time that the clocks show twice is the first of the two, and one that they
+// skip is read as if they hadn't changed yet.
+fn Schedule.time_on(self, date: Date) -> Span {
+  if date == @first { return @first_time }
+
+  start = match @zone.to_moment(LocalTime { date, time: @zone.to_local(@first_time.start).time }) {
+    :unique(moment) | :ambiguous(moment, _) | :skipped(_, moment) => moment
+  }
+
+  Span { start, end: start + (@first_time.end - @first_time.start) }
+}
+
+pub fn Schedule.has(self, date: Date) -> Bool {
+  last = @last else return false
+  rule = @rule else return date == @first
+  date <= last and rule.falls_on(@first, date)
+}
+
+pub fn Schedule.slot(self, date: Date) -> Slot? {
+  if not @has(date) { return none }
+  Slot { date, usual_time: @time_on(date) }
+}
+
+// The dates of the slots from `from` to `to`, including both.
+pub fn Schedule.dates(self, from: Date, to: Date) -> List<Date> {
+  last = @last else return []
+  max(from, @first).through(min(to, last)).filter(date => @has(date))
+}
+
+// The slots whose meetings are in the window, or would be if they weren't canceled, by date. An
+// exception can move a meeting into the window from any date, or out of it.
+pub fn Schedule.slots_in(self, series: Series, window: Window) -> List<Slot> {
+  // The extra day is for a skipped time that lands after midnight.
+  earliest = window.from - (@first_time.end - @first_time.start) - 24h
+  var dates = @dates(@date_at(earliest), @date_at(window.to + 24h)) + series.exceptions.keys()
+  dates.sort()
+  dates.dedup()
+  dates.filter_map(date => @slot(date)).filter(slot => window.has(series.time_of(slot)))
+}

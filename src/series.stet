@@ -1,0 +1,51 @@
+// A series, as the series server stores it: its first meeting, a rule, and the exceptions.
+import json { Json }
+import time { Date }
+import ./meeting { Details, Span }
+
+// A series with no rule is a single meeting. `time` is that of the first meeting, and the others
+// are at the same time on the clocks of `zone`. An exception's key is the date that the rule gave.
+pub data Series is Json {
+  id: Text,
+  version: Text? = none,
+  deleted: Bool = false,
+  title: Text,
+  location: Text = "",
+  notes: Text = "",
+  time: Span,
+  zone: Text,
+  rule: Text? = none,
+  exceptions: Map<Date, Exception> = Map(),
+  rest: json.Unknown = json.Unknown.empty(),
+}
+
+// Each field that's none follows the series.
+pub data Exception is Json {
+  canceled: Bool = false,
+  title: Text? = none,
+  location: Text? = none,
+  notes: Text? = none,
+  time: Span? = none,
+  rest: json.Unknown = json.Unknown.empty(),
+}
+
+// A place that the rule makes for a meeting, before any exception applies.
+pub data Slot { date: Date, usual_time: Span }
+
+// Returns the meeting in this slot, or none if it's canceled.
+pub fn Series.meeting(self, slot: Slot) -> Details? {
+  exception = @exceptions.get(slot.date) else Exception {}
+  if @deleted or exception.canceled { return none }
+
+  Details {
+    title: exception.title else @title,
+    location: exception.location else @location,
+    notes: exception.notes else @notes,
+    time: @time_of(slot),
+  }
+}
+
+// When the meeting in this slot is, or would have been if it's canceled.
+pub fn Series.time_of(self, slot: Slot) -> Span {
+  @exceptions.get(slot.date)?.time else slot.usual_time
+}
