@@ -1,0 +1,15 @@
+// Both calendars at one time, including what was deleted from them.
+import ./event { Event }
+import ./series { Series }
+
+pub data Calendars { series: Map<Text, Series> = Map(), events: Map<Text, Event> = Map() }
+
+// One thing that a server stores. Its version is the one that was read, or none if it's new.
+pub type Item = series(Series) | event(Event)
+
+pub fn Calendars.store(edit self, item: Item, version: Str) {
+  match item {
+    :series(series) => @series[series.id] = Series { ..series, version }
+    :event(event) => @events[event.id] = Event { ..event, version }
+  }
+}

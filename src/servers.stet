@@ -1,0 +1,96 @@
+// The calls to the two calendar servers.
+import error
+import json { Json }
+import web
+import ./calendars { Calendars, Item }
+import ./event { Event }
+import ./series { Series }
+
+pub type Servers { series: web.Client, events: web.Client }
+
+// A server couldn't be used, so there's no point in going on.
+pub data Unavailable { message: LogLine }
+
+pub fn from_env() -> Servers {
+  series = web.from_env(url: "SERIES_URL", bearer: "SERIES_TOKEN")
+  events = web.from_env(url: "EVENTS_URL", bearer: "EVENTS_TOKEN")
+  retry = web.Retry { max_attempts: 3 }
+  Servers { series: web.Client { ..series, retry }, events: web.Client { ..events, retry } }
+}
+
+// Returns none if a series changed meanwhile. Comparing an event with an older or a newer series
+// could undo what another run of the bridge did in between.
+pub fn Servers.read(self) -> Calendars? {
+  series = @list_series()
+  events = @list_events()
+  if @list_series() != series { return none }
+  Calendars { series, events }
+}
+
+fn Servers.list_series(self) -> Map<Text, Series> {
+  listed = list<Series>(@series, "series", series => series.version is not none) catch e {
+    fail Unavailable { message: "can't read the series calendar: {e}" }
+  }
+
+  Map.of(listed, series => (series.id, series))
+}
+
+fn Servers.list_events(self) -> Map<Text, Event> {
+  listed = list<Event>(@events, "events", event => event.version is not none) catch e {
+    fail Unavailable { message: "can't read the event calendar: {e}" }
+  }
+
+  Map.of(listed, event => (event.id, event))
+}
+
+data Page<T> { items: List<T>, next: Text? }
+Page<T: Json> is Json
+
+fn list<T: Json + Owned>(api: web.Client, kind: Str, has_version: fn(T) -> Bool) -> List<T> {
+  var items = List<T>(), cursors = Set<Text>(), page = api.get_json<Page<T>>("/{kind}")
+  loop {
+    if not page.items.all(has_version) { fail error.other("an item has no version") }
+    items.append(take page.items)
+    cursor = page.next else return items
+    if cursors.has(cursor) { fail error.other("its pages go round in a circle") }
+    cursors.add(cursor)
+    page = api.get_json<Page<T>>("/{kind}?after={cursor}")
+  }
+}
+
+pub type Outcome =
+  | saved(version: Text)
+  | outdated  // someone else wrote the item first
+  | refused(status: Text)
+  | unconfirmed  // the write may have happened, or may yet
+
+data Stored is Json { version: Text }
+
+// Every write names the version that it replaces. So it can't overwrite an edit that the bridge
+// hasn't seen, and is harmless if it's repeated or arrives late.
+pub fn Servers.save(self, item: Item) -> Outcome {
+  stored = match item {
+    :series(series) => put(@series, "/series/{series.id}", series.version, json.encode(series))
+    :event(event) => put(@events, "/events/{event.id}", event.version, json.encode(event))
+  } catch e {
+    if not e.had_no_effect() { return :unconfirmed }
+    if e.source is :peer and e.code == "412" { return :outdated }
+    if e.source is :peer and is_about_one_item(e.code) { return :refused(e.code) }
+    fail Unavailable { message: "can't save a change: {e}" }
+  }
+
+  :saved(stored.version)
+}
+
+fn is_about_one_item(status: Str) -> Bool { status is "400" | "403" | "409" | "413" | "422" }
+
+fn put(api: web.Client, path: Url, version: Str?, body: Str) -> Stored {
+  (name, value): (Str, Text) = if version is some(seen) {
+    ("if-match", "\"{seen}\"")
+  } else {
+    ("if-none-match", "*")
+  }
+
+  call = web.Request { method: "PUT", headers: [(name, value)], body: :json(body) }
+  api.request(path, call).parse_json<Stored>()
+}

@@ -1,0 +1,59 @@
+import ./samples { standup }
+
+fn fake_servers() -> Servers {
+  Servers {
+    series: web.Client { site: web.site("https://series.example") },
+    events: web.Client { site: web.site("https://events.example") },
+  }
+}
+
+fn page(version: Str, next: Str? = none) -> Text {
+  json.encode(Page { items: [Series { ..standup(), id: "v{version}", version }], next })
+}
+
+fn read_from(bodies: [Text]) -> Calendars? {
+  var http = web.FakeHttp { replies: bodies.map(body => web.reply(200, body)) }
+  with Http = edit http { return fake_servers().read() }
+}
+
+const no_events = `{"items":[]}`
+
+test "every page is read" {
+  found = read_from([page("1", next: "a"), page("2"), no_events, page("1", next: "a"), page("2")])
+  expect found?.series.keys() == ["v1", "v2"]
+}
+
+test "a reading is thrown away if a series changed during it" {
+  expect read_from([page("1"), no_events, page("2")]) is none
+}
+
+test "a listing that's damaged or endless is never taken for a calendar" {
+  unversioned = json.encode(Page { items: [standup()], next: none })
+  bad = each("<html>", `{}`, `{"items":[{"id":"a"}]}`, unversioned, page("1", next: "a"))
+  expect read_from([bad, bad]) fails Unavailable { .. }
+}
+
+fn save_with(status: u16, item: Item) -> Outcome {
+  var http = web.FakeHttp { replies: [web.reply(status, `{"version":"8"}`)] }
+  with Http = edit http { return fake_servers().save(item) }
+}
+
+test "each status of a write has its outcome" {
+  item: Item = :series(standup())
+  expect save_with(200, item) == :saved("8")
+  expect save_with(412, item) == :outdated
+  expect save_with(403, item) == :refused("403")
+  expect save_with(500, item) == :unconfirmed
+  expect save_with(401, item) fails Unavailable { .. }
+}
+
+test "a write names the version that it replaces" {
+  var http = web.FakeHttp { replies: [web.reply(412), web.reply(412)] }
+  with Http = edit http {
+    _ = fake_servers().save(:series(standup()))
+    _ = fake_servers().save(:series(Series { ..standup(), version: "7" }))
+  }
+
+  expect http.sent[0].header("if-none-match") == "*"
+  expect http.sent[1].header("if-match") == `"7"`
+}
