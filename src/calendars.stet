@@ -1,11 +1,17 @@
 // Both calendars at one time, including what was deleted from them.
 import ./event { Event }
+import ./meeting { Details }
 import ./series { Series }
 
 pub data Calendars { series: Map<Text, Series> = Map(), events: Map<Text, Event> = Map() }
 
 // One thing that a server stores. Its version is the one that was read, or none if it's new.
 pub type Item = series(Series) | event(Event)
+
+// What a write does, as the user sees it.
+pub type Change = added(Details)
+
+pub data Write { item: Item, changes: List<Change> }
 
 pub fn Calendars.store(edit self, item: Item, version: Str) {
   match item {

@@ -1,5 +1,6 @@
 // A single event, as the event server stores it.
 import json { Json }
+import ./link { Link }
 import ./meeting { Details, Span }
 
 pub data Event is Json {
@@ -10,6 +11,7 @@ pub data Event is Json {
   location: Text = "",
   notes: Text = "",
   time: Span,
+  bridge: Link? = none,
   rest: json.Unknown = json.Unknown.empty(),
 }
 
@@ -17,4 +19,9 @@ pub data Event is Json {
 pub fn Event.meeting(self) -> Details? {
   if @deleted { return none }
   Details { title: @title, location: @location, notes: @notes, time: @time }
+}
+
+// The event's own note, and not one that came with it when the user duplicated another event.
+pub fn Event.link(self) -> Link? {
+  if @bridge is some(note) and note.event == @id { note } else { none }
 }

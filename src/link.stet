@@ -1,0 +1,14 @@
+// The note that ties an event to a meeting of a series. The servers keep these notes, so the bridge
+// has no state of its own to lose, and an event and its note always change in the same write.
+import json { Json }
+import time { Date }
+
+pub data Link is Json {
+  event: Text,  // tells a copy from a duplicate that the user made of it, note and all
+  series: Text,
+  date: Date,
+}
+
+// Every run picks the same id for a copy, so a server refuses a second one. `number` goes up from 1
+// until the id is free.
+pub fn copy_id(series: Str, date: Date, number: Int) -> Text { "bridge-{date}-{number}-{series}" }

@@ -1,0 +1,94 @@
+// Two calendars in memory, for tests that edit them as a user would and then sync.
+import ./calendars { Calendars, Write }
+import ./event { Event }
+import ./meeting { Window }
+import ./pairing { Pairing }
+import ./plan
+import ./samples { at, short, window }
+import ./series { Series }
+
+pub data World {
+  calendars: Calendars = Calendars {},
+  window: Window,
+  last_version: Int = 0,
+  written: List<Write> = [],  // by the latest sync
+}
+
+// The window has the Mondays 03-08, 03-15, 03-22 and 03-29.
+pub fn world_with(series: Series) -> World {
+  var world = World { window: window("03-07 00:00", "04-04 00:00") }
+  world.put(:series(series))
+  world
+}
+
+pub fn synced(series: Series) -> World {
+  var world = world_with(series)
+  world.sync()
+  world
+}
+
+pub fn World.put(edit self, item: calendars.Item) {
+  @last_version += 1
+  @calendars.store(item, "{@last_version}")
+}
+
+// Syncs, as a run does that's killed after `max_writes` writes.
+pub fn World.sync(edit self, max_writes: Int = 1000) {
+  @written = []
+  loop {
+    next = plan.next(@calendars, @window)
+    if next.writes.is_empty() { return }
+    for write in next.writes {
+      if @written.size == max_writes { return }
+      @put(write.item)
+      @written.push(write)
+    }
+
+    expect @written.size < 1000
+  }
+}
+
+pub fn World.series(self, id: Str = "standup") -> Series {
+  @calendars.series.get(id) else panic("the series exists")
+}
+
+pub fn World.edit_series(edit self, change: fn(edit Series), id: Str = "standup") {
+  var series = @series(id)
+  change(edit series)
+  @put(:series(series))
+}
+
+// Changes the event that starts at this time.
+pub fn World.edit_event(edit self, start: Str, change: fn(edit Event)) {
+  events = @calendars.events.values()
+  var event = copy events.first_where(found => not found.deleted and found.time.start == at(start))
+    else panic("an event starts then")
+  change(edit event)
+  @put(:event(event))
+}
+
+fn listed(meetings: [meeting.Details]) -> Text {
+  meetings
+    .map(found => "{short(found.time.start)} {found.title} {found.location}")
+    .sorted()
+    .map(line => line.trim().trim_suffix(" Standup").replace(" 10:00", ""))
+    .join(", ")
+}
+
+// Lists the events in the window, leaving out the usual time and title.
+pub fn World.event_agenda(self) -> Text {
+  meetings = @calendars.events.filter_map((_, event) => event.meeting())
+  listed(meetings.filter(found => @window.has(found.time)))
+}
+
+pub fn World.series_agenda(self) -> Text {
+  alone = Pairing.of(Calendars { series: @calendars.series }, @window)
+  listed(alone.uncopied.filter_map(occurrence => occurrence.meeting))
+}
+
+// Syncs, and expects both calendars to list exactly this.
+pub fn World.expect_after_sync(edit self, agenda: Str) {
+  @sync()
+  expect @series_agenda() == agenda
+  expect @event_agenda() == agenda
+}
