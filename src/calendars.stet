@@ -8,6 +8,15 @@ pub data Calendars { series: Map<Text, Series> = Map(), events: Map<Text, Event>
 // One thing that a server stores. Its version is the one that was read, or none if it's new.
 pub type Item = series(Series) | event(Event)
 
+pub type ItemId = series(Text) | event(Text)
+
+pub fn Item.id(self) -> ItemId {
+  match self {
+    :series(series) => :series(series.id)
+    :event(event) => :event(event.id)
+  }
+}
+
 // What a write does, as the user sees it.
 pub type Change = added(Details)
 

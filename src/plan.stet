@@ -1,14 +1,27 @@
 // Decides what to write next. A sync asks again after it has made those writes, until none is left.
 // Each write leaves the calendars in a state that any later run can go on from.
-import ./calendars { Calendars, Write }
+import ./calendars { Calendars, ItemId, Write }
 import ./meeting { Window }
 import ./pairing { Pairing }
 import ./schedule { Unreadable }
 import ./to_events
 
-pub data Plan { writes: List<Write>, skipped: Map<Text, Unreadable> }
+pub data Plan {
+  writes: List<Write> = [],
+  waiting: List<ItemId> = [],  // need a write, but were set aside
+  skipped: Map<Text, Unreadable>,
+}
 
-pub fn next(calendars: Calendars, window: Window) -> Plan {
+pub fn next(calendars: Calendars, window: Window, set_aside: Set<ItemId> = Set()) -> Plan {
   pairing = Pairing.of(calendars, window)
-  Plan { writes: to_events.writes(calendars, pairing), skipped: pairing.skipped }
+  var plan = Plan { skipped: pairing.skipped }
+  plan.add(to_events.writes(calendars, pairing), set_aside)
+  plan
+}
+
+fn Plan.add(edit self, take writes: List<Write>, set_aside: Set<ItemId>) {
+  for write in take writes {
+    id = write.item.id()
+    if set_aside.has(id) { @waiting.push(id) } else { @writes.push(write) }
+  }
 }

@@ -14,7 +14,7 @@ pub data Unavailable { message: LogLine }
 pub fn from_env() -> Servers {
   series = web.from_env(url: "SERIES_URL", bearer: "SERIES_TOKEN")
   events = web.from_env(url: "EVENTS_URL", bearer: "EVENTS_TOKEN")
-  retry = web.Retry { max_attempts: 3 }
+  retry = web.Retry { max_attempts: 3, statuses: [429, 500, 502, 503, 504] }
   Servers { series: web.Client { ..series, retry }, events: web.Client { ..events, retry } }
 }
 

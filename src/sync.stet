@@ -1,0 +1,93 @@
+// One run of the bridge: reads the calendars, makes the planned writes and reports each one.
+import io
+import ./calendars { Calendars, ItemId, Write }
+import ./meeting { Window }
+import ./plan
+import ./report { Wording, quoted }
+import ./servers { Servers, Unavailable }
+
+// How often a run starts again because its view of the calendars may be out of date.
+const max_attempts = 5
+
+// A sound plan runs out of writes in a few passes. This keeps a bug from writing forever.
+const max_passes = 20
+
+pub data Sync {
+  servers: Servers,
+  window: Window,
+  wording: Wording,
+  is_dry_run: Bool,
+  // The items whose writes failed. They wait for the next run, so that they don't hold up the rest.
+  set_aside: Set<ItemId> = Set(),
+  changes: Int = 0,
+}
+
+pub type Verdict = in_step | incomplete
+
+pub fn Sync.run(edit self) -> Verdict {
+  claim if old @is_dry_run { Servers.save never called }
+
+  for _ in 0..max_attempts {
+    var calendars = @servers.read() else continue
+    if @settle(edit calendars) is some(verdict) { return verdict }
+  }
+
+  fail Unavailable { message: "the calendars kept changing, or a server kept failing" }
+}
+
+// Writes until nothing is left to do. Returns none if the calendars have to be read again.
+fn Sync.settle(edit self, edit calendars: Calendars) -> Verdict? {
+  for _ in 0..max_passes {
+    next = plan.next(calendars, @window, @set_aside)
+    if next.writes.is_empty() { return @finish(next) }
+    for write in next.writes {
+      if not @apply(edit calendars, write) { return none }
+    }
+  }
+
+  panic("the plan never ran out of writes")
+}
+
+// Returns false if `calendars` may no longer be what the servers have.
+fn Sync.apply(edit self, edit calendars: Calendars, write: Write) -> Bool {
+  match if @is_dry_run { :saved("dry-run") } else { @servers.save(write.item) } {
+    :saved(version) => {
+      calendars.store(write.item, version)
+      @print_changes(write, "")
+      @changes += write.changes.size
+      true
+    }
+    :refused(status) => {
+      @set_aside.add(write.item.id())
+      @print_changes(write, "refused ({status}): ")
+      true
+    }
+    :unconfirmed => {
+      @set_aside.add(write.item.id())
+      @print_changes(write, "unconfirmed: ")
+      false
+    }
+    :outdated => false
+  }
+}
+
+fn Sync.print_changes(self, write: Write, prefix: Str) {
+  for change in write.changes {
+    Console.print("{prefix}{@wording.change(write.item, change)}")
+  }
+}
+
+fn Sync.finish(self, last: plan.Plan) -> Verdict {
+  for id, problem in last.skipped {
+    io.print_error("bridge: skipped the series {quoted(id)}: {problem.reason}")
+  }
+
+  for item in last.waiting {
+    (:series(id) | :event(id)) = item
+    io.print_error("bridge: couldn't save {quoted(id)}")
+  }
+
+  note = if @is_dry_run { " (dry run: nothing was saved)" } else { "" }
+  Console.print("{@changes.with_noun("change", "changes")}{note}")
+  if last.skipped.is_empty() and last.waiting.is_empty() { :in_step } else { :incomplete }
+}
