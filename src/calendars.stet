@@ -18,7 +18,16 @@ pub fn Item.id(self) -> ItemId {
 }
 
 // What a write does, as the user sees it.
-pub type Change = added(Details)
+pub type Change = added(Details) | canceled(Details) | changed(before: Details, after: Details)
+
+pub fn changes_between(before: Details?, after: Details?) -> List<Change> {
+  match (before, after) {
+    (some(was), some(now)) => if was == now { [] } else { [:changed(was, now)] }
+    (some(was), none) => [:canceled(was)]
+    (none, some(now)) => [:added(now)]
+    (none, none) => []
+  }
+}
 
 pub data Write { item: Item, changes: List<Change> }
 

@@ -21,6 +21,18 @@ pub fn Event.meeting(self) -> Details? {
   Details { title: @title, location: @location, notes: @notes, time: @time }
 }
 
+// A deleted event keeps its fields.
+pub fn Event.set_meeting(edit self, meeting: Details?) {
+  claim @meeting() == meeting
+
+  @deleted = meeting is none
+  details = meeting else return
+  @title = details.title
+  @location = details.location
+  @notes = details.notes
+  @time = details.time
+}
+
 // The event's own note, and not one that came with it when the user duplicated another event.
 pub fn Event.link(self) -> Link? {
   if @bridge is some(note) and note.event == @id { note } else { none }

@@ -3,42 +3,56 @@ import time { Date }
 import ./calendars { Calendars }
 import ./event { Event }
 import ./link { Link }
-import ./meeting { Details, Window }
-import ./schedule { Schedule, Unreadable }
+import ./meeting { Details, Span, Window }
+import ./merge { Base, merge }
+import ./schedule { Schedule }
 import ./series { Series, Slot }
 
 // A slot of a series, with its meeting, which is none if it's canceled.
-pub data Occurrence { series: Text, slot: Slot, meeting: Details? }
+pub data Occurrence { series: Text, slot: Slot, time: Span, meeting: Details? }
+
+pub fn Occurrence.link(self, event: Str, base: Base) -> Link {
+  Link { event, series: @series, date: @slot.date, base }
+}
 
 // An event that the bridge has tied to a series, with the latest note about it.
 pub data Linked { event: Event, link: Link }
 
-pub data Pair { occurrence: Occurrence, linked: Linked }
+// A pair is kept in step, even beyond the window, until it's past on both calendars.
+pub data Pair { occurrence: Occurrence, linked: Linked, is_past: Bool }
+
+pub fn Pair.merged(self) -> Details? {
+  merge(@linked.link.base, @occurrence.meeting, @linked.event.meeting())
+}
 
 pub data Pairing {
+  window: Window,
   schedules: Map<Text, Schedule> = Map(),
-  // Each series that the bridge has to leave alone, along with its copies.
-  skipped: Map<Text, Unreadable> = Map(),
+  // Each series that the bridge has to leave alone, along with its copies, and why.
+  skipped: Map<Text, Text> = Map(),
   pairs: Map<(Text, Date), Pair> = Map(),
   // The meetings in the window that have no event.
   uncopied: List<Occurrence> = [],
+  // The coming events whose series no longer has a slot for them.
+  orphans: List<Linked> = [],
 }
 
 pub fn Pairing.of(calendars: Calendars, window: Window) -> Pairing {
-  var pairing = Pairing {}
+  var pairing = Pairing { window }
   pairing.read_schedules(calendars)
-  for linked in linked_events(calendars) {
-    _ = pairing.try_pair(calendars, linked, linked.link.series, linked.link.date)
-  }
 
-  pairing.find_uncopied(calendars, window)
+  var left = linked_events(calendars)
+  left.retain(linked => pairing.is_readable(calendars, linked))
+  left.retain(linked => not pairing.pair_as_linked(calendars, linked))
+  pairing.orphans = left.filter(linked => not window.is_past(linked.event.time))
+  pairing.find_uncopied(calendars)
   pairing
 }
 
 fn Pairing.read_schedules(edit self, calendars: Calendars) {
   for id, series in calendars.series {
-    @schedules[id] = Schedule.of(series) catch reason {
-      if not series.deleted { @skipped[id] = reason }
+    @schedules[id] = Schedule.of(series) catch problem {
+      if not series.deleted { @skipped[id] = problem.reason }
       continue
     }
   }
@@ -48,24 +62,43 @@ fn linked_events(calendars: Calendars) -> List<Linked> {
   calendars.events.filter_map((_, event) => Linked { event, link: try event.link() })
 }
 
+// A deleted series stays in the listing. So if one is missing, this may be the wrong server, and
+// its copies mustn't be removed.
+fn Pairing.is_readable(edit self, calendars: Calendars, linked: Linked) -> Bool {
+  id = linked.link.series
+  if calendars.series.has(id) { return not @skipped.has(id) }
+  if not linked.event.deleted and not @window.is_past(linked.event.time) {
+    @skipped[id] = "it has copies, but the series server doesn't list it"
+  }
+
+  false
+}
+
+fn Pairing.pair_as_linked(edit self, calendars: Calendars, linked: Linked) -> Bool {
+  not linked.link.is_dropped and @try_pair(calendars, linked, linked.link.series, linked.link.date)
+}
+
 // Pairs the event with the series' meeting on this date, if there's one and it has no event yet.
 fn Pairing.try_pair(edit self, calendars: Calendars, linked: Linked, id: Text, date: Date) -> Bool {
   series = calendars.series.get(id) else return false
   schedule = @schedules.get(id) else return false
   slot = schedule.slot(date) else return false
   if @pairs.has((id, date)) { return false }
-  @pairs[(id, date)] = Pair { occurrence: occurrence_in(series, slot), linked }
+
+  occurrence = occurrence_in(series, slot)
+  is_past = @window.is_past(occurrence.time) and @window.is_past(linked.event.time)
+  @pairs[(id, date)] = Pair { occurrence, linked, is_past }
   true
 }
 
 fn occurrence_in(series: Series, slot: Slot) -> Occurrence {
-  Occurrence { series: series.id, slot, meeting: series.meeting(slot) }
+  Occurrence { series: series.id, slot, time: series.time_of(slot), meeting: series.meeting(slot) }
 }
 
-fn Pairing.find_uncopied(edit self, calendars: Calendars, window: Window) {
+fn Pairing.find_uncopied(edit self, calendars: Calendars) {
   for id, series in calendars.series {
     schedule = @schedules.get(id) else continue
-    for slot in schedule.slots_in(series, window) {
+    for slot in schedule.slots_in(series, @window) {
       if not @pairs.has((id, slot.date)) { @uncopied.push(occurrence_in(series, slot)) }
     }
   }

@@ -3,13 +3,12 @@
 import ./calendars { Calendars, ItemId, Write }
 import ./meeting { Window }
 import ./pairing { Pairing }
-import ./schedule { Unreadable }
 import ./to_events
 
 pub data Plan {
   writes: List<Write> = [],
   waiting: List<ItemId> = [],  // need a write, but were set aside
-  skipped: Map<Text, Unreadable>,
+  skipped: Map<Text, Text>,
 }
 
 pub fn next(calendars: Calendars, window: Window, set_aside: Set<ItemId> = Set()) -> Plan {

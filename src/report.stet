@@ -3,7 +3,7 @@ import json
 import printf
 import zone { Zone }
 import ./calendars { Change, Item }
-import ./meeting { Details }
+import ./meeting { Details, Span }
 
 // Times are shown on the user's own clocks.
 pub data Wording { clocks: Zone }
@@ -11,6 +11,8 @@ pub data Wording { clocks: Zone }
 pub fn Wording.change(self, item: Item, change: Change) -> Text {
   action = match change {
     :added(meeting) => "added {@meeting(meeting)}"
+    :canceled(meeting) => "canceled {@meeting(meeting)}"
+    :changed(before, after) => "changed {@meeting(before)} to {@differences(after, before)}"
   }
 
   "{side(item)}: {action}"
@@ -23,6 +25,20 @@ table side(item: Item) -> Str {
 
 fn Wording.meeting(self, meeting: Details) -> Text {
   "{quoted(meeting.title)} at {@moment(meeting.time.start)}"
+}
+
+// Lists the fields of `meeting` in which it differs from `other`.
+fn Wording.differences(self, meeting: Details, other: Details) -> Text {
+  var fields = List<Text>()
+  if meeting.time != other.time { fields.push("time {@span(meeting.time)}") }
+  if meeting.title != other.title { fields.push("title {quoted(meeting.title)}") }
+  if meeting.location != other.location { fields.push("location {quoted(meeting.location)}") }
+  if meeting.notes != other.notes { fields.push("notes {quoted(meeting.notes)}") }
+  fields.join(", ")
+}
+
+fn Wording.span(self, time: Span) -> Text {
+  "{@moment(time.start)} for {(time.end - time.start).seconds() / 60} min"
 }
 
 fn Wording.moment(self, moment: Moment) -> Text { @clocks.format("%a %Y-%m-%d %H:%M %Z", moment) }

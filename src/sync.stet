@@ -78,8 +78,8 @@ fn Sync.print_changes(self, write: Write, prefix: Str) {
 }
 
 fn Sync.finish(self, last: plan.Plan) -> Verdict {
-  for id, problem in last.skipped {
-    io.print_error("bridge: skipped the series {quoted(id)}: {problem.reason}")
+  for id, reason in last.skipped {
+    io.print_error("bridge: skipped the series {quoted(id)}: {reason}")
   }
 
   for item in last.waiting {

@@ -1,11 +1,43 @@
 // Plans the writes that bring the event calendar into step with the series.
-import ./calendars { Calendars, Write }
+import ./calendars { Calendars, Write, changes_between }
 import ./event { Event }
 import ./link { Link }
-import ./pairing { Occurrence, Pairing }
+import ./meeting { Details }
+import ./merge { Base }
+import ./pairing { Linked, Occurrence, Pair, Pairing }
 
 pub fn writes(calendars: Calendars, pairing: Pairing) -> List<Write> {
-  pairing.uncopied.filter_map(occurrence => new_copy(calendars, occurrence))
+  pairing.orphans.filter_map(remove_orphan)
+    + pairing.pairs.filter_map((_, pair) => update_copy(pair))
+    + pairing.uncopied.filter_map(occurrence => new_copy(calendars, occurrence))
+}
+
+fn update_copy(pair: Pair) -> Write? {
+  // A sync never restores a deleted event.
+  claim if pair.linked.event.deleted and result is some(write) {
+    write.item is :event(event) and event.deleted
+  }
+
+  // If the series has yet to take the event's edit, writing now would lose that edit.
+  merged = pair.merged()
+  if pair.is_past or merged != pair.occurrence.meeting { return none }
+  rewrite(pair.linked, merged, pair.occurrence.link(pair.linked.event.id, Base.of(merged)))
+}
+
+// If a rule gets its date back, the meeting gets a new copy, unless the user had canceled it.
+fn remove_orphan(orphan: Linked) -> Write? {
+  is_canceled = orphan.event.deleted or orphan.link.base is :canceled
+  is_dropped = orphan.link.is_dropped or not is_canceled
+  rewrite(orphan, none, Link { ..orphan.link, base: :canceled, is_dropped })
+}
+
+fn rewrite(linked: Linked, meeting: Details?, link: Link) -> Write? {
+  before = linked.event
+  if before.meeting() == meeting and before.bridge == link { return none }
+
+  var event = Event { ..before, bridge: link }
+  event.set_meeting(meeting)
+  Write { item: :event(event), changes: changes_between(before.meeting(), meeting) }
 }
 
 fn new_copy(calendars: Calendars, occurrence: Occurrence) -> Write? {
@@ -17,7 +49,7 @@ fn new_copy(calendars: Calendars, occurrence: Occurrence) -> Write? {
     location: meeting.location,
     notes: meeting.notes,
     time: meeting.time,
-    bridge: Link { event: id, series: occurrence.series, date: occurrence.slot.date },
+    bridge: occurrence.link(id, :live(meeting)),
   }
 
   Write { item: :event(event), changes: [:added(meeting)] }
