@@ -5,7 +5,8 @@ import time { Date }
 import ./merge { Base }
 
 pub data Link is Json {
-  event: Text,  // tells a copy from a duplicate that the user made of it, note and all
+  event: Text,       // tells a copy from a duplicate that the user made of it, note and all
+  serial: Size = 0,  // of two notes about one event, the higher is the later
   series: Text,
   date: Date,
   base: Base,

@@ -59,7 +59,15 @@ fn Pairing.read_schedules(edit self, calendars: Calendars) {
 }
 
 fn linked_events(calendars: Calendars) -> List<Linked> {
-  calendars.events.filter_map((_, event) => Linked { event, link: try event.link() })
+  var latest = Map<Text, Link>()
+  own_notes = calendars.events.filter_map((_, event) => event.link())
+  receipts = calendars.series.map((_, series) => copy series.bridge?.receipts else []).join([])
+  for link in own_notes + receipts {
+    if latest.get(link.event) is some(known) and known.serial > link.serial { continue }
+    latest[link.event] = link
+  }
+
+  calendars.events.filter_map((id, event) => Linked { event, link: try latest.get(id) })
 }
 
 // A deleted series stays in the listing. So if one is missing, this may be the wrong server, and

@@ -4,6 +4,7 @@ import ./calendars { Calendars, ItemId, Write }
 import ./meeting { Window }
 import ./pairing { Pairing }
 import ./to_events
+import ./to_series
 
 pub data Plan {
   writes: List<Write> = [],
@@ -14,7 +15,10 @@ pub data Plan {
 pub fn next(calendars: Calendars, window: Window, set_aside: Set<ItemId> = Set()) -> Plan {
   pairing = Pairing.of(calendars, window)
   var plan = Plan { skipped: pairing.skipped }
-  plan.add(to_events.writes(calendars, pairing), set_aside)
+  plan.add(to_series.writes(calendars, pairing), set_aside)
+
+  // The copies follow the series, so they wait until the series are as they should be.
+  if plan.writes.is_empty() { plan.add(to_events.writes(calendars, pairing), set_aside) }
   plan
 }
 

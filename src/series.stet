@@ -1,6 +1,7 @@
 // A series, as the series server stores it: its first meeting, a rule, and the exceptions.
 import json { Json }
 import time { Date }
+import ./link { Link }
 import ./meeting { Details, Span }
 
 // A series with no rule is a single meeting. `time` is that of the first meeting, and the others
@@ -16,8 +17,13 @@ pub data Series is Json {
   zone: Text,
   rule: Text? = none,
   exceptions: Map<Date, Exception> = Map(),
+  bridge: SeriesNote? = none,
   rest: json.Unknown = json.Unknown.empty(),
 }
+
+// No write can change both servers. So the write that takes an event's edit into a series also has
+// the event's new link, as a receipt, which stands in until the event itself has been written.
+pub data SeriesNote is Json { receipts: List<Link> = [] }
 
 // Each field that's none follows the series.
 pub data Exception is Json {
@@ -48,4 +54,35 @@ pub fn Series.meeting(self, slot: Slot) -> Details? {
 // When the meeting in this slot is, or would have been if it's canceled.
 pub fn Series.time_of(self, slot: Slot) -> Span {
   @exceptions.get(slot.date)?.time else slot.usual_time
+}
+
+// Changes or cancels the meeting in one slot.
+pub fn Series.set_meeting(edit self, slot: Slot, wanted: Details?) {
+  require not @deleted
+  claim @meeting(slot) == wanted
+
+  // The series goes on as it was, and so does each of its other meetings.
+  claim identical(self, Series { ..old self, exceptions: @exceptions })
+  claim every other: Slot {
+    if other.date != slot.date { @meeting(other) == (old self).meeting(other) }
+  }
+
+  var exception = copy @exceptions.get(slot.date) else Exception {}
+  exception.canceled = wanted is none
+  if wanted is some(details) {
+    exception.title = if_different(details.title, @title)
+    exception.location = if_different(details.location, @location)
+    exception.notes = if_different(details.notes, @notes)
+    exception.time = if_different(details.time, slot.usual_time)
+  }
+
+  if exception == (Exception {}) {
+    _ = @exceptions.swap_remove(slot.date)
+  } else {
+    @exceptions[slot.date] = exception
+  }
+}
+
+fn if_different<T: Equal + Copy>(value: T, usual: T) -> T? {
+  if value == usual { none } else { value }
 }

@@ -33,9 +33,10 @@ fn remove_orphan(orphan: Linked) -> Write? {
 
 fn rewrite(linked: Linked, meeting: Details?, link: Link) -> Write? {
   before = linked.event
-  if before.meeting() == meeting and before.bridge == link { return none }
+  serial = linked.link.serial
+  if before.meeting() == meeting and before.bridge == (Link { ..link, serial }) { return none }
 
-  var event = Event { ..before, bridge: link }
+  var event = Event { ..before, bridge: Link { ..link, serial: serial + 1 } }
   event.set_meeting(meeting)
   Write { item: :event(event), changes: changes_between(before.meeting(), meeting) }
 }

@@ -1,0 +1,84 @@
+import ./samples { at, day, hour, standup }
+import ./series { Exception }
+import ./world { synced }
+
+test "an edit to one event becomes an exception, with only the fields that changed" {
+  var world = synced(standup())
+  world.edit_event("03-15 10:00", event => event.time = hour("03-16 14:00"))
+  world.expect_after_sync("03-08, 03-16 14:00, 03-22, 03-29")
+  expect world.series().exceptions
+    == Map.of_pairs([(day("03-15"), Exception { time: hour("03-16 14:00") })])
+
+  world.edit_series(series => series.title = "Review")
+  world.expect_after_sync("03-08 Review, 03-16 14:00 Review, 03-22 Review, 03-29 Review")
+}
+
+test "an event that's moved out of the window and back leaves no exception" {
+  var world = synced(standup())
+  world.edit_event("03-15 10:00", event => event.time = hour("11-15 10:00"))
+  world.expect_after_sync("03-08, 03-22, 03-29")
+  world.edit_event("11-15 10:00", event => event.time = hour("03-15 10:00"))
+  world.expect_after_sync("03-08, 03-15, 03-22, 03-29")
+  expect world.series().exceptions.is_empty()
+}
+
+test "canceling events, even every one in the window, leaves the series going" {
+  var world = synced(standup(start: "03-08 10:00"))
+  for date in ["03-08", "03-15", "03-22", "03-29"] {
+    world.edit_event("{date} 10:00", event => event.deleted = true)
+  }
+
+  world.expect_after_sync("")
+  world.window.to = at("04-13 00:00")
+  world.expect_after_sync("04-05, 04-12")
+}
+
+test "a cancellation beats an edit on the other calendar" {
+  var world = synced(standup())
+  world.edit_event("03-08 10:00", event => event.deleted = true)
+  world.edit_event("03-15 10:00", event => event.title = "Review")
+  world.edit_series(series => {
+    series.exceptions[day("03-08")] = Exception { title: "Review" }
+    series.exceptions[day("03-15")] = Exception { canceled: true }
+  })
+
+  world.expect_after_sync("03-22, 03-29")
+}
+
+test "a canceled meeting stays canceled when its series loses its exceptions" {
+  var world = synced(standup())
+  world.edit_event("03-15 10:00", event => event.deleted = true)
+  world.sync(max_writes: each(0..=2))
+  world.edit_series(series => {
+    series.exceptions = Map()
+    series.time = hour("03-01 11:00")
+  })
+
+  world.expect_after_sync("03-08 11:00, 03-22 11:00, 03-29 11:00")
+}
+
+test "a canceled meeting stays canceled when its rule loses the date and gets it back" {
+  var world = synced(standup())
+  world.edit_event("03-29 10:00", event => event.deleted = true)
+  world.edit_series(series => series.rule = "FREQ=WEEKLY;COUNT=3")
+  world.expect_after_sync("03-08, 03-15")
+  world.edit_series(series => series.rule = "FREQ=WEEKLY")
+  world.expect_after_sync("03-08, 03-15, 03-22")
+}
+
+test "an edit that's undone after a sync was cut short stays undone" {
+  var world = synced(standup())
+  world.edit_event("03-15 10:00", event => event.title = "Review")
+  world.sync(max_writes: 1)
+  world.edit_event("03-15 10:00", event => event.title = "Standup")
+  world.expect_after_sync("03-08, 03-15, 03-22, 03-29")
+}
+
+test "receipts don't pile up" {
+  var world = synced(standup())
+  for title in ["a", "b", "c"] {
+    world.edit_event("03-15 10:00", event => event.title = title)
+    world.sync()
+    expect world.series().bridge?.receipts.size == 1
+  }
+}
