@@ -17,7 +17,10 @@ pub data Event is Json {
 
 // Returns none if the event was deleted.
 pub fn Event.meeting(self) -> Details? {
-  if @deleted { return none }
+  if @deleted { none } else { @details() }
+}
+
+pub fn Event.details(self) -> Details {
   Details { title: @title, location: @location, notes: @notes, time: @time }
 }
 

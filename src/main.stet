@@ -21,8 +21,9 @@ data Options is cli.Cli {
 type Days = Int where 1 <= it <= 3660
 
 table exit_code(verdict: Verdict) -> u8 {
-  :in_step    => 0
-  :incomplete => 3
+  :in_step       => 0
+  :had_conflicts => 1
+  :incomplete    => 3
 }
 
 fn prepare(options: Options) -> Sync {

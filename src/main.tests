@@ -1,8 +1,8 @@
 // These tests run the real main against the fake servers. Each begins on 2027-03-01 at 09:00 UTC.
 import server/scenarios { CommandResult, Peers, peer_address, run_command, set_peer }
 import ./fake_servers { FakeServers }
-import ./samples { standup, window }
-import ./series { Series }
+import ./samples { day, hour, standup, window }
+import ./series { Exception, Series }
 import ./world { World, world_with }
 
 // The window has the Mondays 03-01, 03-08, 03-15 and 03-22.
@@ -33,20 +33,84 @@ test "the first run copies the window, and the second has nothing to do" {
       stdout: """
         events: added "Standup" at Mon 2027-03-01 10:00 UTC
         events: added "Standup" at Mon 2027-03-08 10:00 UTC
-        2 changes
+        2 changes, 0 conflicts
 
         """,
     }
 
-    expect run_command("--days 10") == CommandResult { stdout: "0 changes\n" }
+    expect run_command("--days 10") == CommandResult { stdout: "0 changes, 0 conflicts\n" }
     expect Peers.world.event_agenda() == "03-01, 03-08"
+  })
+}
+
+test "each change is reported, and so is each meeting that was edited on both sides" {
+  with_servers(() => {
+    _ = run_command(four_weeks)
+    Peers.world.edit_series(series => {
+      series.exceptions[day("03-01")] = Exception { time: hour("03-01 11:00") }
+      series.exceptions[day("03-08")] = Exception { notes: "Bring slides" }
+      series.exceptions[day("03-15")] = Exception { canceled: true }
+    })
+
+    Peers.world.edit_event("03-01 10:00", event => event.time = hour("03-01 12:00"))
+    Peers.world.edit_event("03-08 10:00", event => event.deleted = true)
+    Peers.world.edit_event("03-15 10:00", event => event.deleted = true)
+    Peers.world.edit_event("03-22 10:00", event => event.location = "Cafe")
+
+    expect run_command(four_weeks) == CommandResult {
+      exit_code: 1,
+      stdout: """
+        conflict: "Standup" at Mon 2027-03-01 10:00 UTC was edited on both calendars
+          series: time Mon 2027-03-01 11:00 UTC for 60 min
+          events: time Mon 2027-03-01 12:00 UTC for 60 min
+          kept: time Mon 2027-03-01 11:00 UTC for 60 min
+        conflict: "Standup" at Mon 2027-03-08 10:00 UTC was edited on both calendars
+          series: notes "Bring slides"
+          events: canceled
+          kept: canceled
+        conflict: "Standup" at Mon 2027-03-15 10:00 UTC was edited on both calendars, in the same way
+        series: canceled "Standup" at Mon 2027-03-08 10:00 UTC
+        series: changed "Standup" at Mon 2027-03-22 10:00 UTC to location "Cafe"
+        events: changed "Standup" at Mon 2027-03-01 12:00 UTC to time Mon 2027-03-01 11:00 UTC for 60 min
+        3 changes, 3 conflicts
+
+        """,
+    }
+
+    expect run_command(four_weeks) == CommandResult { stdout: "0 changes, 0 conflicts\n" }
+  })
+}
+
+test "an edit is reported if it's lost because its series was deleted" {
+  with_servers(() => {
+    _ = run_command(four_weeks)
+    Peers.world.edit_series(series => series.deleted = true)
+    Peers.world.edit_event("03-08 10:00", event => event.notes = "Agenda")
+    run = run_command(four_weeks)
+    expect run.stdout.contains("  series: canceled\n  events: notes \"Agenda\"\n  kept: canceled\n")
+    expect run.stdout.ends_with("4 changes, 1 conflict\n")
+  })
+}
+
+test "an edit that the series server refuses stays in its event" {
+  with_servers(() => {
+    _ = run_command(four_weeks)
+    Peers.world.edit_event("03-08 10:00", event => event.title = "Review")
+    Peers.failing["standup"] = 403
+    expect run_command(four_weeks).exit_code == 3
+
+    Peers.failing = Map()
+    expect run_command(four_weeks).exit_code == 0
+    expect Peers.world.series_agenda() == "03-01, 03-08 Review, 03-15, 03-22"
   })
 }
 
 test "a dry run reports and saves nothing" {
   with_servers(() => {
     run = run_command("{four_weeks} --dry-run")
-    expect run.stdout.ends_with("03-22 10:00 UTC\n4 changes (dry run: nothing was saved)\n")
+    expect run.stdout.ends_with(
+      "03-22 10:00 UTC\n4 changes, 0 conflicts (dry run: nothing was saved)\n"
+    )
     expect Peers.world.calendars.events.is_empty()
   })
 }

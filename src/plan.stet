@@ -1,6 +1,7 @@
 // Decides what to write next. A sync asks again after it has made those writes, until none is left.
 // Each write leaves the calendars in a state that any later run can go on from.
 import ./calendars { Calendars, ItemId, Write }
+import ./conflicts { Conflict }
 import ./meeting { Window }
 import ./pairing { Pairing }
 import ./to_events
@@ -9,12 +10,13 @@ import ./to_series
 pub data Plan {
   writes: List<Write> = [],
   waiting: List<ItemId> = [],  // need a write, but were set aside
+  conflicts: List<Conflict>,
   skipped: Map<Text, Text>,
 }
 
 pub fn next(calendars: Calendars, window: Window, set_aside: Set<ItemId> = Set()) -> Plan {
   pairing = Pairing.of(calendars, window)
-  var plan = Plan { skipped: pairing.skipped }
+  var plan = Plan { conflicts: conflicts.find(pairing), skipped: pairing.skipped }
   plan.add(to_series.writes(calendars, pairing), set_aside)
 
   // The copies follow the series, so they wait until the series are as they should be.

@@ -3,6 +3,7 @@ import json
 import printf
 import zone { Zone }
 import ./calendars { Change, Item }
+import ./conflicts { Conflict }
 import ./meeting { Details, Span }
 
 // Times are shown on the user's own clocks.
@@ -16,6 +17,29 @@ pub fn Wording.change(self, item: Item, change: Change) -> Text {
   }
 
   "{side(item)}: {action}"
+}
+
+// Gives whatever lost, so that the user can put it back.
+pub fn Wording.conflict(self, conflict: Conflict) -> Text {
+  (series, event) = (conflict.series, conflict.event)
+  heading = "conflict: {@meeting(conflict.name)} was edited on both calendars"
+  if series == event { return "{heading}, in the same way" }
+
+  """
+    {heading}
+      series: {@version(series, event else conflict.name)}
+      events: {@version(event, series else conflict.name)}
+      kept: {@outcome(conflict)}
+    """
+}
+
+fn Wording.version(self, meeting: Details?, other: Details) -> Text {
+  @differences(meeting else return "canceled", other)
+}
+
+fn Wording.outcome(self, conflict: Conflict) -> Text {
+  kept = conflict.kept else return "canceled"
+  @differences(kept, conflict.name)
 }
 
 table side(item: Item) -> Str {
@@ -34,7 +58,7 @@ fn Wording.differences(self, meeting: Details, other: Details) -> Text {
   if meeting.title != other.title { fields.push("title {quoted(meeting.title)}") }
   if meeting.location != other.location { fields.push("location {quoted(meeting.location)}") }
   if meeting.notes != other.notes { fields.push("notes {quoted(meeting.notes)}") }
-  fields.join(", ")
+  if fields.is_empty() { "not canceled" } else { fields.join(", ") }
 }
 
 fn Wording.span(self, time: Span) -> Text {

@@ -1,6 +1,7 @@
 // One run of the bridge: reads the calendars, makes the planned writes and reports each one.
 import io
 import ./calendars { Calendars, ItemId, Write }
+import ./conflicts { Conflict }
 import ./meeting { Window }
 import ./plan
 import ./report { Wording, quoted }
@@ -20,9 +21,10 @@ pub data Sync {
   // The items whose writes failed. They wait for the next run, so that they don't hold up the rest.
   set_aside: Set<ItemId> = Set(),
   changes: Int = 0,
+  conflicts: Set<Conflict> = Set(),
 }
 
-pub type Verdict = in_step | incomplete
+pub type Verdict = in_step | had_conflicts | incomplete
 
 pub fn Sync.run(edit self) -> Verdict {
   claim if old @is_dry_run { Servers.save never called }
@@ -39,6 +41,7 @@ pub fn Sync.run(edit self) -> Verdict {
 fn Sync.settle(edit self, edit calendars: Calendars) -> Verdict? {
   for _ in 0..max_passes {
     next = plan.next(calendars, @window, @set_aside)
+    @print_conflicts(next.conflicts)
     if next.writes.is_empty() { return @finish(next) }
     for write in next.writes {
       if not @apply(edit calendars, write) { return none }
@@ -71,6 +74,15 @@ fn Sync.apply(edit self, edit calendars: Calendars, write: Write) -> Bool {
   }
 }
 
+// This comes before the writes, so that an edit is in the report before it's overwritten.
+fn Sync.print_conflicts(edit self, conflicts: [Conflict]) {
+  for conflict in conflicts {
+    if @conflicts.has(conflict) { continue }
+    @conflicts.add(conflict)
+    Console.print(@wording.conflict(conflict))
+  }
+}
+
 fn Sync.print_changes(self, write: Write, prefix: Str) {
   for change in write.changes {
     Console.print("{prefix}{@wording.change(write.item, change)}")
@@ -88,6 +100,9 @@ fn Sync.finish(self, last: plan.Plan) -> Verdict {
   }
 
   note = if @is_dry_run { " (dry run: nothing was saved)" } else { "" }
-  Console.print("{@changes.with_noun("change", "changes")}{note}")
-  if last.skipped.is_empty() and last.waiting.is_empty() { :in_step } else { :incomplete }
+  changes = @changes.with_noun("change", "changes")
+  Console.print("{changes}, {@conflicts.size.with_noun("conflict", "conflicts")}{note}")
+
+  if not last.skipped.is_empty() or not last.waiting.is_empty() { return :incomplete }
+  if @conflicts.is_empty() { :in_step } else { :had_conflicts }
 }
