@@ -3,17 +3,32 @@
 import json { Json }
 import time { Date }
 import ./merge { Base }
+import ./recurrence
 
 pub data Link is Json {
   event: Text,       // tells a copy from a duplicate that the user made of it, note and all
   serial: Size = 0,  // of two notes about one event, the higher is the later
   series: Text,
   date: Date,
+  pattern: Pattern? = none,  // none if the event may only ever stand for this date
   base: Base,
   // The bridge deleted the event because the series no longer had a slot for it. That mustn't be
   // taken for a cancellation by the user.
   is_dropped: Bool = false,
 }
+
+// How the series repeated when the link was written, apart from its end.
+pub data Pattern is Json { first: Date, rule: Text? }
+
+// The dates that this link's meeting may have moved to, if its series has been rescheduled. They're
+// in the same week, or month for a rarer meeting, and had no meeting of their own before.
+pub fn Link.possible_new_dates(self) -> List<Date> {
+  pattern = @pattern else return []
+  rule = recurrence.parse(pattern.rule else return []) else return []
+  rule.dates_around(@date).filter(date => not rule.falls_on(pattern.first, date))
+}
+
+pub fn Link.was_single(self) -> Bool { @pattern is some(pattern) and pattern.rule is none }
 
 // Every run picks the same id for a copy, so a server refuses a second one. `number` goes up from 1
 // until the id is free.

@@ -2,17 +2,17 @@
 import time { Date }
 import ./calendars { Calendars }
 import ./event { Event }
-import ./link { Link }
+import ./link { Link, Pattern }
 import ./meeting { Details, Span, Window }
 import ./merge { Base, merge }
 import ./schedule { Schedule }
 import ./series { Series, Slot }
 
 // A slot of a series, with its meeting, which is none if it's canceled.
-pub data Occurrence { series: Text, slot: Slot, time: Span, meeting: Details? }
+pub data Occurrence { series: Text, pattern: Pattern, slot: Slot, time: Span, meeting: Details? }
 
 pub fn Occurrence.link(self, event: Str, base: Base) -> Link {
-  Link { event, series: @series, date: @slot.date, base }
+  Link { event, series: @series, date: @slot.date, pattern: @pattern, base }
 }
 
 // An event that the bridge has tied to a series, with the latest note about it.
@@ -43,7 +43,18 @@ pub fn Pairing.of(calendars: Calendars, window: Window) -> Pairing {
 
   var left = linked_events(calendars)
   left.retain(linked => pairing.is_readable(calendars, linked))
-  left.retain(linked => not pairing.pair_as_linked(calendars, linked))
+
+  // Meetings keep their order when they move. If two events stand for the same one, an old
+  // cancellation gives way.
+  left.sort_by(linked => (linked.link.date, linked.link.base is :canceled, linked.event.id[..]))
+  relatives = families(calendars)
+  for search in Search.all {
+    left.retain(linked => {
+      family = relatives.get(linked.link.series) else panic("a readable series is listed")
+      not pairing.find_meeting(calendars, linked, search, family)
+    })
+  }
+
   pairing.orphans = left.filter(linked => not window.is_past(linked.event.time))
   pairing.find_uncopied(calendars)
   pairing
@@ -82,8 +93,48 @@ fn Pairing.is_readable(edit self, calendars: Calendars, linked: Linked) -> Bool 
   false
 }
 
-fn Pairing.pair_as_linked(edit self, calendars: Calendars, linked: Linked) -> Bool {
-  not linked.link.is_dropped and @try_pair(calendars, linked, linked.link.series, linked.link.date)
+// How far an event's meeting may have gone from where its link says. Every event gets to try the
+// nearer before any tries the farther.
+type Search = as_linked | same_date | new_date
+
+fn Pairing.find_meeting(
+  edit self,
+  calendars: Calendars,
+  linked: Linked,
+  search: Search,
+  family: [Text],
+) -> Bool {
+  link = linked.link
+  if link.is_dropped { return false }
+
+  (candidates, dates): (List<Text>, List<Date>) = match search {
+    :as_linked => ([link.series], [link.date])
+    :same_date => (copy family, [link.date])
+    :new_date if link.was_single() => {
+      schedule = @schedules.get(link.series) else return false
+      ([link.series], [schedule.first])
+    }
+    :new_date => (copy family, link.possible_new_dates())
+  }
+
+  for date in dates {
+    for id in candidates {
+      if @try_pair(calendars, linked, id, date) { return true }
+    }
+  }
+
+  false
+}
+
+// Gives each series the ids of all that were split from the same one, including its own.
+fn families(calendars: Calendars) -> Map<Text, List<Text>> {
+  var members = Map<Text, List<Text>>(), by_series = Map<Text, List<Text>>()
+  for id, series in calendars.series { members.get_or_insert(series.family_id(), []).push(id) }
+  for _, ids in members {
+    for id in ids { by_series[id] = ids }
+  }
+
+  by_series
 }
 
 // Pairs the event with the series' meeting on this date, if there's one and it has no event yet.
@@ -93,21 +144,27 @@ fn Pairing.try_pair(edit self, calendars: Calendars, linked: Linked, id: Text, d
   slot = schedule.slot(date) else return false
   if @pairs.has((id, date)) { return false }
 
-  occurrence = occurrence_in(series, slot)
+  occurrence = occurrence_in(series, schedule, slot)
   is_past = @window.is_past(occurrence.time) and @window.is_past(linked.event.time)
   @pairs[(id, date)] = Pair { occurrence, linked, is_past }
   true
 }
 
-fn occurrence_in(series: Series, slot: Slot) -> Occurrence {
-  Occurrence { series: series.id, slot, time: series.time_of(slot), meeting: series.meeting(slot) }
+fn occurrence_in(series: Series, schedule: Schedule, slot: Slot) -> Occurrence {
+  Occurrence {
+    series: series.id,
+    pattern: schedule.pattern(),
+    slot,
+    time: series.time_of(slot),
+    meeting: series.meeting(slot),
+  }
 }
 
 fn Pairing.find_uncopied(edit self, calendars: Calendars) {
   for id, series in calendars.series {
     schedule = @schedules.get(id) else continue
     for slot in schedule.slots_in(series, @window) {
-      if not @pairs.has((id, slot.date)) { @uncopied.push(occurrence_in(series, slot)) }
+      if not @pairs.has((id, slot.date)) { @uncopied.push(occurrence_in(series, schedule, slot)) }
     }
   }
 }

@@ -85,6 +85,18 @@ fn Rule.is_on_weekday(self, by_day: ByDay, date: Date) -> Bool {
   position == (day + 6) / 7 or -position == (last_day - day) / 7 + 1
 }
 
+// The day, week or month that `date` is in, as this rule counts them. A yearly rule gets the month.
+pub fn Rule.dates_around(self, date: Date) -> List<Date> {
+  match @frequency {
+    :daily => [date]
+    :weekly => {
+      days_in = (date.weekday() - @week_start).floor_mod(7)
+      [0, 1, 2, 3, 4, 5, 6].filter_map(day => date.plus_days(day - days_in))
+    }
+    :monthly | :yearly => date.year_month().first_day().through(date.year_month().last_day())
+  }
+}
+
 // ## Reading and writing
 
 // Returns none if the rule is malformed, or has a part that the bridge doesn't know. Ignoring such

@@ -2,6 +2,7 @@
 import time { Date }
 import tzdata
 import zone { LocalTime, Zone }
+import ./link { Pattern }
 import ./meeting { Span, Window }
 import ./recurrence { Rule }
 import ./series { Series, Slot }
@@ -55,6 +56,10 @@ fn Schedule.find_last(self) -> Date? {
       last_date
     }
   }
+}
+
+pub fn Schedule.pattern(self) -> Pattern {
+  Pattern { first: @first, rule: @rule.map(rule => Rule { ..rule, end: :endless }.text()) }
 }
 
 pub fn Schedule.date_at(self, moment: Moment) -> Date { @zone.to_local(moment).date }

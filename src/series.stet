@@ -10,6 +10,7 @@ pub data Series is Json {
   id: Text,
   version: Text? = none,
   deleted: Bool = false,
+  family: Text? = none,  // for a series made by a split, the id of the one that began it all
   title: Text,
   location: Text = "",
   notes: Text = "",
@@ -34,6 +35,8 @@ pub data Exception is Json {
   time: Span? = none,
   rest: json.Unknown = json.Unknown.empty(),
 }
+
+pub fn Series.family_id(self) -> Str { @family else @id }
 
 // A place that the rule makes for a meeting, before any exception applies.
 pub data Slot { date: Date, usual_time: Span }

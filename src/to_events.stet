@@ -25,10 +25,11 @@ fn update_copy(pair: Pair) -> Write? {
 }
 
 // If a rule gets its date back, the meeting gets a new copy, unless the user had canceled it.
+// From now on, such a cancellation holds only for its own date.
 fn remove_orphan(orphan: Linked) -> Write? {
   is_canceled = orphan.event.deleted or orphan.link.base is :canceled
   is_dropped = orphan.link.is_dropped or not is_canceled
-  rewrite(orphan, none, Link { ..orphan.link, base: :canceled, is_dropped })
+  rewrite(orphan, none, Link { ..orphan.link, pattern: none, base: :canceled, is_dropped })
 }
 
 fn rewrite(linked: Linked, meeting: Details?, link: Link) -> Write? {
