@@ -33,3 +33,6 @@ pub fn Link.was_single(self) -> Bool { @pattern is some(pattern) and pattern.rul
 // Every run picks the same id for a copy, so a server refuses a second one. `number` goes up from 1
 // until the id is free.
 pub fn copy_id(series: Str, date: Date, number: Int) -> Text { "bridge-{date}-{number}-{series}" }
+
+// The id of the series that copies an event of the user's own.
+pub fn import_id(event: Str) -> Text { "bridge-event-{event}" }

@@ -35,13 +35,24 @@ pub data Pairing {
   uncopied: List<Occurrence> = [],
   // The coming events whose series no longer has a slot for them.
   orphans: List<Linked> = [],
+  // The events in the window that the series calendar has never had.
+  new_events: List<Event> = [],
 }
 
 pub fn Pairing.of(calendars: Calendars, window: Window) -> Pairing {
   var pairing = Pairing { window }
   pairing.read_schedules(calendars)
 
-  var left = linked_events(calendars)
+  var left = List<Linked>()
+  links = latest_links(calendars)
+  for id, event in calendars.events {
+    if links.get(id) is some(link) {
+      left.push(Linked { event, link })
+    } else if not event.deleted and window.has(event.time) {
+      pairing.new_events.push(event)
+    }
+  }
+
   left.retain(linked => pairing.is_readable(calendars, linked))
 
   // Meetings keep their order when they move. If two events stand for the same one, an old
@@ -69,7 +80,8 @@ fn Pairing.read_schedules(edit self, calendars: Calendars) {
   }
 }
 
-fn linked_events(calendars: Calendars) -> List<Linked> {
+// The latest note about each event, wherever it's kept.
+fn latest_links(calendars: Calendars) -> Map<Text, Link> {
   var latest = Map<Text, Link>()
   own_notes = calendars.events.filter_map((_, event) => event.link())
   receipts = calendars.series.map((_, series) => copy series.bridge?.receipts else []).join([])
@@ -78,7 +90,7 @@ fn linked_events(calendars: Calendars) -> List<Linked> {
     latest[link.event] = link
   }
 
-  calendars.events.filter_map((id, event) => Linked { event, link: try latest.get(id) })
+  latest
 }
 
 // A deleted series stays in the listing. So if one is missing, this may be the wrong server, and

@@ -62,14 +62,33 @@ pub fn Series.time_of(self, slot: Slot) -> Span {
 // Changes or cancels the meeting in one slot.
 pub fn Series.set_meeting(edit self, slot: Slot, wanted: Details?) {
   require not @deleted
-  claim @meeting(slot) == wanted
+  claim (@meeting(slot) is none) == (wanted is none)
 
-  // The series goes on as it was, and so does each of its other meetings.
-  claim identical(self, Series { ..old self, exceptions: @exceptions })
-  claim every other: Slot {
-    if other.date != slot.date { @meeting(other) == (old self).meeting(other) }
+  // A series that repeats goes on as it was, and so does each of its other meetings.
+  claim if old @rule is not none {
+    @meeting(slot) == wanted and identical(self, Series { ..old self, exceptions: @exceptions })
   }
 
+  claim every other: Slot {
+    if old @rule is not none and other.date != slot.date {
+      @meeting(other) == (old self).meeting(other)
+    }
+  }
+
+  if @rule is none { @set_only_meeting(wanted) } else { @set_exception(slot, wanted) }
+}
+
+fn Series.set_only_meeting(edit self, wanted: Details?) {
+  @deleted = wanted is none
+  details = wanted else return
+  @title = details.title
+  @location = details.location
+  @notes = details.notes
+  @time = details.time
+  @exceptions = Map()
+}
+
+fn Series.set_exception(edit self, slot: Slot, wanted: Details?) {
   var exception = copy @exceptions.get(slot.date) else Exception {}
   exception.canceled = wanted is none
   if wanted is some(details) {

@@ -1,6 +1,8 @@
 // Plans the writes that turn edits of single events into changes to their series.
+import time
 import ./calendars { Calendars, Change, Write, changes_between }
-import ./link { Link }
+import ./event { Event }
+import ./link { Link, Pattern }
 import ./merge { Base }
 import ./pairing { Pair, Pairing }
 import ./series { Series, SeriesNote }
@@ -12,7 +14,29 @@ pub fn writes(calendars: Calendars, pairing: Pairing) -> List<Write> {
     if pairs.any(has_edit) { writes.push(take_edits(calendars, series, pairs)) }
   }
 
-  writes
+  writes + pairing.new_events.map(import_event)
+}
+
+// Copies an event as a series with no rule.
+fn import_event(event: Event) -> Write {
+  require event.link() is none
+
+  meeting = event.details()
+  id = link.import_id(event.id)
+  date = time.date(meeting.time.start)
+  pattern = Pattern { first: date, rule: none }
+  receipt = Link { event: event.id, serial: 1, series: id, date, pattern, base: :live(meeting) }
+  series = Series {
+    id,
+    title: meeting.title,
+    location: meeting.location,
+    notes: meeting.notes,
+    time: meeting.time,
+    zone: "UTC",
+    bridge: SeriesNote { receipts: [receipt] },
+  }
+
+  Write { item: :series(series), changes: [:added(meeting)] }
 }
 
 fn has_edit(pair: Pair) -> Bool {

@@ -1,6 +1,6 @@
 import ./samples { at, day, hour, standup }
 import ./series { Exception }
-import ./world { synced }
+import ./world { World, synced }
 
 test "an edit to one event becomes an exception, with only the fields that changed" {
   var world = synced(standup())
@@ -81,4 +81,49 @@ test "receipts don't pile up" {
     world.sync()
     expect world.series().bridge?.receipts.size == 1
   }
+}
+
+fn synced_with_lunch() -> World {
+  var world = synced(standup("FREQ=WEEKLY;COUNT=2"))
+  world.add_event("lunch", "Lunch", "03-10 12:00")
+  world.add_event("far", "Far off", "09-10 12:00")
+  world.sync(max_writes: each(1, 2))
+  world
+}
+
+test "a new event in the window is copied once, and its copy isn't copied back" {
+  var world = synced_with_lunch()
+  world.expect_after_sync("03-08, 03-10 12:00 Lunch")
+  expect world.calendars.series.size == 2 and world.calendars.events.size == 3
+}
+
+test "a single meeting can be moved from either side, and needs no exception" {
+  var world = synced_with_lunch()
+  world.edit_event("03-10 12:00", event => event.time = hour("03-25 12:00"))
+  world.expect_after_sync("03-08, 03-25 12:00 Lunch")
+  expect world.series("bridge-event-lunch").exceptions.is_empty()
+
+  world.edit_series(series => series.time = hour("03-11 13:00"), id: "bridge-event-lunch")
+  world.expect_after_sync("03-08, 03-11 13:00 Lunch")
+  expect world.calendars.series.size == 2 and world.calendars.events.size == 3
+}
+
+test "a single meeting can be canceled from either side" {
+  var world = synced_with_lunch()
+  if each(true, false) {
+    world.edit_event("03-10 12:00", event => event.deleted = true)
+    world.edit_series(series => series.time = hour("03-20 13:00"), id: "bridge-event-lunch")
+  } else {
+    world.edit_series(series => series.deleted = true, id: "bridge-event-lunch")
+  }
+
+  world.expect_after_sync("03-08")
+  expect world.series("bridge-event-lunch").deleted
+}
+
+test "a duplicate that the user makes of a copy is a new event" {
+  var world = synced(standup("FREQ=WEEKLY;COUNT=2"))
+  original = world.calendars.events.values()[0]
+  world.put(:event(Event { ..original, id: "duplicate", time: hour("03-09 10:00") }))
+  world.expect_after_sync("03-08, 03-09")
 }

@@ -4,7 +4,7 @@ import ./event { Event }
 import ./meeting { Window }
 import ./pairing { Pairing }
 import ./plan
-import ./samples { at, short, window }
+import ./samples { at, hour, short, window }
 import ./series { Series }
 
 pub data World {
@@ -91,4 +91,8 @@ pub fn World.expect_after_sync(edit self, agenda: Str) {
   @sync()
   expect @series_agenda() == agenda
   expect @event_agenda() == agenda
+}
+
+pub fn World.add_event(edit self, id: Str, title: Str, start: Str) {
+  @put(:event(Event { id, title, time: hour(start) }))
 }
