@@ -34,5 +34,14 @@ pub fn Link.was_single(self) -> Bool { @pattern is some(pattern) and pattern.rul
 // until the id is free.
 pub fn copy_id(series: Str, date: Date, number: Int) -> Text { "bridge-{date}-{number}-{series}" }
 
+// Works out an event's link from its id, if that came from `copy_id`.
+pub fn from_copy_id(id: Str) -> Link? {
+  rest = try id.strip_prefix("bridge-")
+  date = try Date.parse(rest.first_bytes("2027-03-01".size))
+  (number, series) = (try rest.strip_prefix("{date}-")).cut('-')
+  _ = try number.parse_digits(10)
+  Link { event: id, series: try series, date, base: :unknown }
+}
+
 // The id of the series that copies an event of the user's own.
 pub fn import_id(event: Str) -> Text { "bridge-event-{event}" }

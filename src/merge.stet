@@ -3,8 +3,8 @@
 import json { Json }
 import ./meeting { Details }
 
-// The meeting as of the last sync.
-pub type Base = live(Details) | canceled
+// The meeting as of the last sync, which is unknown for an event that had no note.
+pub type Base = live(Details) | canceled | unknown
 
 pub Base is Json
 
@@ -21,8 +21,18 @@ pub fn merge(base: Base, series: Details?, event: Details?) -> Details? {
     (series == agreed or result == series) and (event == agreed or result == event)
   }
 
-  :live(agreed) = base else return none
+  claim if base is :unknown and not is_edited_on_both(base, series, event) {
+    result == series and result == event
+  }
+
   (ours, theirs) = (try series, try event)
+  agreed = match base {
+    :live(details) => details
+    :canceled => return none
+    // The series wins, but the event fills in what the series leaves blank.
+    :unknown => Details { title: "", time: theirs.time }
+  }
+
   Details {
     title: pick(agreed.title, ours.title, theirs.title),
     location: pick(agreed.location, ours.location, theirs.location),
@@ -40,6 +50,7 @@ pub fn is_edited_on_both(base: Base, series: Details?, event: Details?) -> Bool 
   match base {
     :live(agreed) => series != agreed and event != agreed
     :canceled => series is not none and event is not none
+    :unknown => series != event
   }
 }
 

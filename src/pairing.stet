@@ -46,7 +46,7 @@ pub fn Pairing.of(calendars: Calendars, window: Window) -> Pairing {
   var left = List<Linked>()
   links = latest_links(calendars)
   for id, event in calendars.events {
-    if links.get(id) is some(link) {
+    if (links.get(id) else pairing.link_by_id(id)) is some(link) {
       left.push(Linked { event, link })
     } else if not event.deleted and window.has(event.time) {
       pairing.new_events.push(event)
@@ -68,6 +68,7 @@ pub fn Pairing.of(calendars: Calendars, window: Window) -> Pairing {
 
   pairing.orphans = left.filter(linked => not window.is_past(linked.event.time))
   pairing.find_uncopied(calendars)
+  pairing.pair_twins()
   pairing
 }
 
@@ -91,6 +92,16 @@ fn latest_links(calendars: Calendars) -> Map<Text, Link> {
   }
 
   latest
+}
+
+// Some calendar apps drop the fields that they don't know, but a copy still has its id.
+fn Pairing.link_by_id(self, event: Str) -> Link? {
+  series = link.import_id(event)
+  if @schedules.get(series) is some(schedule) {
+    return Link { event, series, date: schedule.first, base: :unknown }
+  }
+
+  link.from_copy_id(event)
 }
 
 // A deleted series stays in the listing. So if one is missing, this may be the wrong server, and
@@ -179,4 +190,30 @@ fn Pairing.find_uncopied(edit self, calendars: Calendars) {
       if not @pairs.has((id, slot.date)) { @uncopied.push(occurrence_in(series, schedule, slot)) }
     }
   }
+}
+
+// Someone who keeps two calendars has already put some meetings in both. So a new event with the
+// title and time of an uncopied meeting becomes its copy.
+fn Pairing.pair_twins(edit self) {
+  var waiting = Map<(Text, Span), List<Event>>()
+  for event in replace(edit @new_events, []) {
+    waiting.get_or_insert((event.title, event.time), []).push(event)
+  }
+
+  for occurrence in replace(edit @uncopied, []) {
+    if occurrence.meeting is some(meeting)
+        and edit waiting.get((meeting.title, meeting.time)) is some(twins)
+        and twins.pop() is some(event) {
+      linked = Linked { event, link: occurrence.link(event.id, :unknown) }
+      @pairs[(occurrence.series, occurrence.slot.date)] = Pair {
+        occurrence,
+        linked,
+        is_past: false,
+      }
+    } else {
+      @uncopied.push(occurrence)
+    }
+  }
+
+  for _, events in waiting { @new_events.extend(events) }
 }
