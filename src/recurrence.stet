@@ -97,6 +97,70 @@ pub fn Rule.dates_around(self, date: Date) -> List<Date> {
   }
 }
 
+// ## Moving a rule
+
+// Proposes rules, likeliest first, for the rest of a series whose meeting on `from` moved to `to`.
+// Each has as many meetings as this one, so none is proposed if the move might lose or add some.
+pub fn Rule.moved(self, from: Date, to: Date) -> List<Rule> {
+  if from == to { return [self] }
+  if not @months.is_empty() { return [] }
+
+  match @frequency {
+    :daily | :weekly if @month_days.is_empty() => [@shifted(time.days_between(from, to))]
+    :monthly if @is_once_a_month(from) => @monthly_on(to)
+    else => []
+  }
+}
+
+fn Rule.shifted(self, days: Int) -> Rule {
+  weekdays = @weekdays.map(by_day => ByDay { weekday: weekday_after(by_day.weekday, days) })
+
+  // When weeks are passed over, the days that shared a week have to go on sharing one.
+  keeps_weeks = @frequency is :weekly and @interval > 1 and weekdays.size > 1
+  week_start = if keeps_weeks { weekday_after(@week_start, days) } else { @week_start }
+  Rule { ..self, weekdays, week_start }
+}
+
+fn weekday_after(weekday: Weekday, days: Int) -> Weekday { (weekday - 1 + days).floor_mod(7) + 1 }
+
+fn Rule.is_once_a_month(self, example: Date) -> Bool {
+  match (@month_days[..], @weekdays[..]) {
+    ([], []) => example.day <= 28
+    ([day], []) => -28 <= day <= 28
+    ([], [by_day]) => by_day.position is some(position) and -4 <= position <= 4
+    else => false
+  }
+}
+
+// The ways to name `date` that pick a day in every month.
+fn Rule.monthly_on(self, date: Date) -> List<Rule> {
+  plain = Rule { ..self, weekdays: [], month_days: [] }
+  days_left = time.days_in_month(date.year, date.month) - date.day
+  weekday: Weekday = date.weekday()
+
+  var by_date = List<Rule>(), by_weekday = List<Rule>()
+  if date.day <= 28 {
+    by_date.push(Rule { ..plain, month_days: [date.day] })
+    by_weekday.push(Rule { ..plain, weekdays: [ByDay { weekday, position: (date.day + 6) / 7 }] })
+  }
+
+  if days_left == 0 { by_date.push(Rule { ..plain, month_days: [-1] }) }
+  if days_left < 7 {
+    by_weekday.push(Rule { ..plain, weekdays: [ByDay { weekday, position: -1 }] })
+  }
+
+  if @counts_from_end() {
+    by_date.reverse()
+    by_weekday.reverse()
+  }
+
+  if @weekdays.is_empty() { by_date + by_weekday } else { by_weekday + by_date }
+}
+
+fn Rule.counts_from_end(self) -> Bool {
+  @month_days.any(day => day < 0) or @weekdays.any(by_day => by_day.position is some(n) and n < 0)
+}
+
 // ## Reading and writing
 
 // Returns none if the rule is malformed, or has a part that the bridge doesn't know. Ignoring such

@@ -87,8 +87,28 @@ pub fn Schedule.slot(self, date: Date) -> Slot? {
   Slot { date, usual_time: @time_on(date) }
 }
 
+pub fn Schedule.next_after(self, date: Date) -> Date? {
+  last = try @last
+  for day in date.day_number() + 1..=last.day_number() {
+    if @has(Date.from_day_number(day)) { return Date.from_day_number(day) }
+  }
+
+  none
+}
+
+// How many slots there are from this date on.
+pub fn Schedule.count_from(self, date: Date) -> Int {
+  var count = if @has(date) { 1 } else { 0 }, reached = date
+  while @next_after(reached) is some(next) {
+    reached = next
+    count += 1
+  }
+
+  count
+}
+
 // The dates of the slots from `from` to `to`, including both.
-pub fn Schedule.dates(self, from: Date, to: Date) -> List<Date> {
+fn Schedule.dates(self, from: Date, to: Date) -> List<Date> {
   last = @last else return []
   max(from, @first).through(min(to, last)).filter(date => @has(date))
 }
