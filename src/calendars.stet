@@ -18,7 +18,12 @@ pub fn Item.id(self) -> ItemId {
 }
 
 // What a write does, as the user sees it.
-pub type Change = added(Details) | canceled(Details) | changed(before: Details, after: Details)
+pub type Change =
+  | added(Details)
+  | canceled(Details)
+  | changed(before: Details, after: Details)
+  | split(first_moved: Details)
+  | continued(first: Details, rule: Text)  // the part of a series that moved now has this rule
 
 pub fn changes_between(before: Details?, after: Details?) -> List<Change> {
   match (before, after) {

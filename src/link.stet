@@ -1,6 +1,8 @@
 // The note that ties an event to a meeting of a series. The servers keep these notes, so the bridge
 // has no state of its own to lose, and an event and its note always change in the same write.
+import codec
 import json { Json }
+import sha256
 import time { Date }
 import ./merge { Base }
 import ./recurrence
@@ -45,3 +47,9 @@ pub fn from_copy_id(id: Str) -> Link? {
 
 // The id of the series that copies an event of the user's own.
 pub fn import_id(event: Str) -> Text { "bridge-event-{event}" }
+
+// The id of the series that's split from this version of another. It's hashed, so that ids don't
+// grow with each split.
+pub fn successor_id(series: Str, version: Str) -> Text {
+  "bridge-split-{codec.hex(sha256.sha256(json.encode((series, version)))[..16])}"
+}

@@ -81,6 +81,22 @@ test "each change is reported, and so is each meeting that was edited on both si
   })
 }
 
+test "a split is reported" {
+  with_servers(() => {
+    _ = run_command(four_weeks)
+    Peers.world.edit_event("03-15 10:00", event => event.time = hour("03-16 14:00"))
+    Peers.world.edit_event("03-22 10:00", event => event.time = hour("03-23 14:00"))
+    expect run_command(four_weeks) == CommandResult {
+      stdout: """
+        series: split "Standup" at Mon 2027-03-15 10:00 UTC, because all later meetings moved
+        series: "Standup" now repeats from Tue 2027-03-16 14:00 UTC for 60 min, FREQ=WEEKLY
+        2 changes, 0 conflicts
+
+        """,
+    }
+  })
+}
+
 test "an edit is reported if it's lost because its series was deleted" {
   with_servers(() => {
     _ = run_command(four_weeks)

@@ -17,9 +17,10 @@ pub data Plan {
 pub fn next(calendars: Calendars, window: Window, set_aside: Set<ItemId> = Set()) -> Plan {
   pairing = Pairing.of(calendars, window)
   var plan = Plan { conflicts: conflicts.find(pairing), skipped: pairing.skipped }
-  plan.add(to_series.writes(calendars, pairing), set_aside)
 
-  // The copies follow the series, so they wait until the series are as they should be.
+  // Each stage builds on the one before, so it waits until that has nothing left to write.
+  plan.add(to_series.finish_splits(calendars), set_aside)
+  if plan.writes.is_empty() { plan.add(to_series.writes(calendars, pairing), set_aside) }
   if plan.writes.is_empty() { plan.add(to_events.writes(calendars, pairing), set_aside) }
   plan
 }

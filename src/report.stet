@@ -14,6 +14,8 @@ pub fn Wording.change(self, item: Item, change: Change) -> Text {
     :added(meeting) => "added {@meeting(meeting)}"
     :canceled(meeting) => "canceled {@meeting(meeting)}"
     :changed(before, after) => "changed {@meeting(before)} to {@differences(after, before)}"
+    :split(meeting) => "split {@meeting(meeting)}, because all later meetings moved"
+    :continued(first, rule) => "{quoted(first.title)} now repeats from {@span(first.time)}, {rule}"
   }
 
   "{side(item)}: {action}"

@@ -24,7 +24,13 @@ pub data Series is Json {
 
 // No write can change both servers. So the write that takes an event's edit into a series also has
 // the event's new link, as a receipt, which stands in until the event itself has been written.
-pub data SeriesNote is Json { receipts: List<Link> = [] }
+//
+// Nor can one write change two series. So the write that ends a series at a split also holds its
+// successor, which any run can then create.
+pub data SeriesNote is Json { receipts: List<Link> = [], successor: Successor? = none }
+
+// The second half of a split, as far as it differs from the first.
+pub data Successor is Json { id: Text, time: Span, rule: Text?, exceptions: Map<Date, Exception> }
 
 // Each field that's none follows the series.
 pub data Exception is Json {

@@ -36,7 +36,11 @@ pub fn find(series: Series, schedule: Schedule, copied: [Slot], just_moved: Date
         exceptions: Map(),
       }
 
-      proposed = Schedule.of(tail) catch :year { continue }
+      proposed = Schedule.of(tail) catch problem {
+        if problem is :year { continue }
+        panic("the zone was read before, and the rule was written here")
+      }
+
       if explains(proposed, series, schedule, live[at..]) {
         return carry_out(series, schedule, copied, from, tail, proposed)
       }

@@ -3,15 +3,19 @@ import time
 import ./calendars { Calendars, Change, Write, changes_between }
 import ./event { Event }
 import ./link { Link, Pattern }
+import ./meeting { Details }
 import ./merge { Base }
 import ./pairing { Pair, Pairing }
-import ./series { Series, SeriesNote }
+import ./schedule { Schedule }
+import ./series { Series, SeriesNote, Successor }
+import ./split { Split }
 
 pub fn writes(calendars: Calendars, pairing: Pairing) -> List<Write> {
   var writes = List<Write>()
   for id, pairs in pairing.pairs.values().group_by(pair => pair.occurrence.series) {
     series = calendars.series.get(id) else panic("a pair's series is listed")
-    if pairs.any(has_edit) { writes.push(take_edits(calendars, series, pairs)) }
+    schedule = pairing.schedules.get(id) else panic("a pair's series has a schedule")
+    if pairs.any(has_edit) { writes.push(take_edits(calendars, series, schedule, pairs)) }
   }
 
   writes + pairing.new_events.map(import_event)
@@ -43,23 +47,40 @@ fn has_edit(pair: Pair) -> Bool {
   not pair.is_past and pair.merged() != pair.occurrence.meeting
 }
 
-fn take_edits(calendars: Calendars, before: Series, pairs: [Pair]) -> Write {
-  var series = copy before, changes = List<Change>()
-  var receipts = (before.bridge?.receipts else []).filter(receipt => is_needed(calendars, receipt))
-  for pair in pairs.filter(has_edit) {
-    series.set_meeting(pair.occurrence.slot, pair.merged())
-    changes += changes_between(pair.occurrence.meeting, pair.merged())
-    receipts.push(receipt_for(pair))
+fn take_edits(calendars: Calendars, before: Series, schedule: Schedule, pairs: [Pair]) -> Write {
+  edited = pairs.filter(has_edit)
+  var series = copy before
+  for pair in edited { series.set_meeting(pair.occurrence.slot, pair.merged()) }
+
+  var note = copy before.bridge else SeriesNote {}
+  note.receipts.retain(receipt => is_needed(calendars, receipt))
+  if missing_successor(calendars, before) is none { note.successor = none }
+
+  // The note has room for one successor, so a second split can't begin before the first is done.
+  if note.successor is none and find_split(series, schedule, pairs) is some(found) {
+    return split_write(found, note, pairs)
   }
 
-  series.bridge = SeriesNote { receipts }
-  Write { item: :series(series), changes }
+  note.receipts += edited.map(receipt_for)
+  series.bridge = note
+  Write { item: :series(series), changes: edited.flat_map(changes_of) }
 }
 
-// Records that the series has taken account of the event as it is now.
+fn changes_of(pair: Pair) -> List<Change> {
+  changes_between(pair.occurrence.meeting, pair.merged())
+}
+
+// Records that the series has taken account of the event as it is now, unless the pair is past.
 fn receipt_for(pair: Pair) -> Link {
   linked = pair.linked
-  base: Base = if pair.merged() is none { :canceled } else { Base.of(linked.event.meeting()) }
+  base: Base = if pair.is_past {
+    linked.link.base
+  } else if pair.merged() is none {
+    :canceled
+  } else {
+    Base.of(linked.event.meeting())
+  }
+
   Link { ..pair.occurrence.link(linked.event.id, base), serial: linked.link.serial + 1 }
 }
 
@@ -67,4 +88,86 @@ fn receipt_for(pair: Pair) -> Link {
 fn is_needed(calendars: Calendars, receipt: Link) -> Bool {
   own = calendars.events.get(receipt.event)?.link() else return true
   own.serial <= receipt.serial
+}
+
+// ## Splits
+
+fn find_split(series: Series, schedule: Schedule, pairs: [Pair]) -> Split? {
+  moved = pairs.filter(pair => {
+    has_edit(pair) and pair.merged() is some(merged) and merged.time != pair.occurrence.time
+  })
+
+  copied = pairs.map(pair => pair.occurrence.slot).sorted_by(slot => slot.date)
+  split.find(series, schedule, copied, try moved.map(pair => pair.occurrence.slot.date).max())
+}
+
+// The whole split is decided by this one write, so it's never half forgotten, and no meeting is
+// ever in two series.
+fn split_write(found: Split, take note: SeriesNote, pairs: [Pair]) -> Write {
+  tail = found.tail
+  var tail_id = copy tail.id, changes = List<Change>()
+  if found.head is some(head) {
+    tail_id = link.successor_id(head.id, head.version else panic("a listed series has a version"))
+    note.successor = Successor {
+      id: tail_id,
+      time: tail.time,
+      rule: tail.rule,
+      exceptions: tail.exceptions,
+    }
+  }
+
+  pattern = found.tail_schedule.pattern()
+  for pair in pairs {
+    if found.new_dates.get(pair.occurrence.slot.date) is some(date) {
+      note.receipts.push(Link { ..receipt_for(pair), series: tail_id, date, pattern })
+      if has_edit(pair) { changes += changes_apart_from_time(pair) }
+    } else if has_edit(pair) {
+      note.receipts.push(receipt_for(pair))
+      changes += changes_of(pair)
+    }
+  }
+
+  changes.push(
+    if found.head is none {
+      continuation(tail)
+    } else {
+      :split(Details { title: tail.title, time: found.from.usual_time })
+    }
+  )
+  Write { item: :series(Series { ..(found.head else tail), bridge: note }), changes }
+}
+
+fn changes_apart_from_time(pair: Pair) -> List<Change> {
+  (some(before), some(after)) =
+    (pair.occurrence.meeting, pair.merged()) else return changes_of(pair)
+  changes_between(Details { ..before, time: after.time }, after)
+}
+
+fn continuation(tail: Series) -> Change {
+  :continued(Details { title: tail.title, time: tail.time }, tail.rule else "")
+}
+
+// Creates the second half of each split that only has its first.
+pub fn finish_splits(calendars: Calendars) -> List<Write> {
+  calendars.series
+    .filter_map((_, series) => missing_successor(calendars, series))
+    .map(tail => Write { item: :series(tail), changes: [continuation(tail)] })
+}
+
+// A successor that the user has deleted is still listed, so it isn't created again.
+fn missing_successor(calendars: Calendars, series: Series) -> Series? {
+  successor = try series.bridge?.successor
+  if calendars.series.has(successor.id) { return none }
+
+  Series {
+    ..series,
+    id: successor.id,
+    version: none,
+    deleted: false,
+    family: series.family_id(),
+    time: successor.time,
+    rule: successor.rule,
+    exceptions: successor.exceptions,
+    bridge: none,
+  }
 }

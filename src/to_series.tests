@@ -127,3 +127,62 @@ test "a duplicate that the user makes of a copy is a new event" {
   world.put(:event(Event { ..original, id: "duplicate", time: hour("03-09 10:00") }))
   world.expect_after_sync("03-08, 03-09")
 }
+
+fn World.move_to_tuesday(edit self, mondays: [Str]) {
+  for monday in mondays {
+    @edit_event("{monday} 10:00", event => {
+      event.time = meeting.Span { start: event.time.start + 28h, end: event.time.end + 28h }
+    })
+  }
+}
+
+test "moving all later meetings splits the series, wherever the sync is cut short" {
+  var world = synced(standup())
+  world.move_to_tuesday(["03-15", "03-29"])
+  world.edit_event("03-22 10:00", event => event.deleted = true)
+  world.edit_event("03-30 14:00", event => event.location = "Cafe")
+  world.window.to = at("04-08 00:00")
+  world.sync(max_writes: each(0..=6))
+  world.expect_after_sync("03-08, 03-16 14:00, 03-30 14:00 Standup Cafe, 04-06 14:00")
+  expect world.calendars.series.size == 2 and world.calendars.events.size == 5
+}
+
+test "moving every meeting of a series moves the series" {
+  var world = synced(standup(start: "03-22 10:00"))
+  world.move_to_tuesday(["03-22", "03-29"])
+  world.window.to = at("04-08 00:00")
+  world.expect_after_sync("03-23 14:00, 03-30 14:00, 04-06 14:00")
+  expect world.calendars.series.size == 1 and world.series().exceptions.is_empty()
+}
+
+test "meetings that move one at a time split the series when the last has moved" {
+  var world = synced(standup())
+  for monday in ["03-15", "03-22", "03-29"] {
+    expect world.calendars.series.size == 1
+    world.move_to_tuesday([monday])
+    world.sync()
+  }
+
+  expect world.series().rule == "FREQ=WEEKLY;UNTIL=20270315T095959Z"
+  expect world.calendars.series.all((_, series) => series.exceptions.is_empty())
+}
+
+test "exceptions that were made on the series calendar don't split it" {
+  var world = synced(standup())
+  world.edit_series(series => {
+    series.exceptions[day("03-22")] = Exception { time: hour("03-23 14:00") }
+    series.exceptions[day("03-29")] = Exception { time: hour("03-30 14:00") }
+  })
+
+  world.edit_event("03-08 10:00", event => event.time = hour("03-08 11:00"))
+  world.expect_after_sync("03-08 11:00, 03-15, 03-23 14:00, 03-30 14:00")
+  expect world.calendars.series.size == 1
+}
+
+test "the second half of a split stays deleted" {
+  var world = synced(standup())
+  world.move_to_tuesday(["03-22", "03-29"])
+  world.sync(max_writes: 2)
+  world.edit_series(series => series.deleted = true, id: world.calendars.series.keys()[1])
+  world.expect_after_sync("03-08, 03-15")
+}
