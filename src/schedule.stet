@@ -96,12 +96,12 @@ pub fn Schedule.next_after(self, date: Date) -> Date? {
   none
 }
 
-// How many slots there are from this date on.
-pub fn Schedule.count_from(self, date: Date) -> Int {
-  var count = if @has(date) { 1 } else { 0 }, reached = date
-  while @next_after(reached) is some(next) {
-    reached = next
-    count += 1
+// How many slots there are from `from` on, and before `before` if that's given.
+pub fn Schedule.count(self, from: Date, before: Date? = none) -> Int {
+  last = @last else return 0
+  var count = 0
+  for day in from.day_number()..(before?.day_number() else last.day_number() + 1) {
+    if @has(Date.from_day_number(day)) { count += 1 }
   }
 
   count

@@ -93,22 +93,20 @@ fn carry_out(
   }
 
   // A series that had an end keeps as many meetings as it had.
-  rule = schedule.rule else panic("only a series with a rule is split")
-  if rule.end is not :endless {
-    moved = proposed.rule else panic("the tail has a rule")
-    tail.rule = Rule { ..moved, end: :count(Positive(schedule.count_from(from.date))) }.text()
-  }
+  (some(rule), some(moved)) = (schedule.rule, proposed.rule) else panic("both series repeat")
+  if rule.end is not :endless { tail.rule = counted(moved, schedule.count(from.date)) }
 
-  head = if from.date == schedule.first { none } else { some(ended_before(series, rule, from)) }
+  var head: Series? = none
+  if from.date > schedule.first { head = ended_before(series, schedule, rule, from.date) }
   Split { from, head, tail, tail_schedule: proposed, new_dates }
 }
 
-fn ended_before(series: Series, rule: Rule, from: Slot) -> Series {
-  var head = Series {
-    ..series,
-    rule: Rule { ..rule, end: :until(from.usual_time.start - 1s) }.text(),
-  }
-
-  head.exceptions.retain((date, _) => date < from.date)
+// It ends by a count. With a last date, moving it to an earlier weekday would give it a meeting in
+// the week of the split, where the tail has one.
+fn ended_before(series: Series, schedule: Schedule, rule: Rule, date: Date) -> Series {
+  var head = Series { ..series, rule: counted(rule, schedule.count(schedule.first, before: date)) }
+  head.exceptions.retain((key, _) => key < date)
   head
 }
+
+fn counted(rule: Rule, count: Positive) -> Text { Rule { ..rule, end: :count(count) }.text() }

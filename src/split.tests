@@ -19,7 +19,7 @@ fn tail_of(split: Split?) -> Text {
 test "the series ends just before the first meeting that moved" {
   split = after_moving(standup(), ["03-16 14:00", "03-23 14:00", "03-30 14:00"])
   expect tail_of(split) == "03-16 14:00 FREQ=WEEKLY"
-  expect split?.head?.rule == "FREQ=WEEKLY;UNTIL=20270315T095959Z"
+  expect split?.head?.rule == "FREQ=WEEKLY;COUNT=2"
   expect split?.head?.exceptions.size == 0 and split?.tail.exceptions.size == 0
 }
 

@@ -163,7 +163,7 @@ test "meetings that move one at a time split the series when the last has moved"
     world.sync()
   }
 
-  expect world.series().rule == "FREQ=WEEKLY;UNTIL=20270315T095959Z"
+  expect world.series().rule == "FREQ=WEEKLY;COUNT=2"
   expect world.calendars.series.all((_, series) => series.exceptions.is_empty())
 }
 
@@ -185,4 +185,13 @@ test "the second half of a split stays deleted" {
   world.sync(max_writes: 2)
   world.edit_series(series => series.deleted = true, id: world.calendars.series.keys()[1])
   world.expect_after_sync("03-08, 03-15")
+}
+
+test "moving the first half of a split to an earlier weekday adds no meeting" {
+  var world = synced(standup(start: "03-03 10:00"))
+  world.edit_event("03-24 10:00", event => event.time = hour("03-25 10:00"))
+  world.edit_event("03-31 10:00", event => event.time = hour("04-01 10:00"))
+  world.sync()
+  world.edit_series(series => series.time = hour("03-01 10:00"))
+  world.expect_after_sync("03-08, 03-15, 03-25, 04-01")
 }

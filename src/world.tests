@@ -1,5 +1,6 @@
 // Two calendars in memory, for tests that edit them as a user would and then sync.
 import ./calendars { Calendars, Write }
+import ./conflicts { Conflict }
 import ./event { Event }
 import ./meeting { Window }
 import ./pairing { Pairing }
@@ -10,6 +11,7 @@ import ./series { Series }
 pub data World {
   calendars: Calendars = Calendars {},
   window: Window,
+  conflicts: List<Conflict> = [],  // all that any sync has reported
   last_version: Int = 0,
   written: List<Write> = [],  // by the latest sync
 }
@@ -37,6 +39,7 @@ pub fn World.sync(edit self, max_writes: Int = 1000) {
   @written = []
   loop {
     next = plan.next(@calendars, @window)
+    @conflicts += next.conflicts
     if next.writes.is_empty() { return }
     for write in next.writes {
       if @written.size == max_writes { return }
