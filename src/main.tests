@@ -1,5 +1,7 @@
 // These tests run the real main against the fake servers. Each begins on 2027-03-01 at 09:00 UTC.
-import server/scenarios { CommandResult, Peers, peer_address, run_command, set_peer }
+import json
+import tasks
+import server/scenarios { CommandResult, Peers, peer_address, run_command, set_peer, wait }
 import ./fake_servers { FakeServers }
 import ./samples { day, hour, standup, window }
 import ./series { Exception, Series }
@@ -172,5 +174,99 @@ test "nothing is written unless both servers can be read" {
 test "a bad option or setting exits with 2" {
   with_servers(() => {
     expect run_command(each("--days 0", "--days 3661", "EVENTS_URL=nonsense")).exit_code == 2
+  })
+}
+
+// ## Failures and races
+
+// Leaves a sync with a bit of everything to do: a cancellation, a split and a new event.
+fn edit_events() {
+  expect run_command(four_weeks).exit_code == 0
+  Peers.world.edit_event("03-08 10:00", event => event.deleted = true)
+  Peers.world.edit_event("03-15 10:00", event => event.time = hour("03-16 14:00"))
+  Peers.world.edit_event("03-22 10:00", event => event.time = hour("03-23 14:00"))
+  Peers.world.add_event("lunch", "Lunch", "03-10 12:00")
+}
+
+const edited_agenda = "03-01, 03-10 12:00 Lunch, 03-16 14:00, 03-23 14:00"
+
+// An exit code of 0 also means that the bridge didn't take its own work for a conflict.
+fn expect_next_run_gives(agenda: Str) {
+  expect run_command(four_weeks).exit_code == 0
+  expect Peers.world.series_agenda() == agenda
+  expect Peers.world.event_agenda() == agenda
+}
+
+test "whatever fails in the first run, a copy that the user then cancels stays canceled" {
+  with_servers(() => {
+    _ = simulate(() => run_command(four_weeks))
+    if Peers.world.event_agenda().contains("03-08") {
+      Peers.world.edit_event("03-08 10:00", event => event.deleted = true)
+      expect_next_run_gives("03-01, 03-15, 03-22")
+    } else {
+      expect_next_run_gives("03-01, 03-08, 03-15, 03-22")
+    }
+  })
+}
+
+test "whatever fails while edits are synced, the next run finishes the job" {
+  with_servers(() => {
+    edit_events()
+    _ = simulate(() => run_command(four_weeks))
+    expect_next_run_gives(edited_agenda)
+    expect Peers.world.calendars.series.size == 3 and Peers.world.calendars.events.size == 5
+  })
+}
+
+test "several runs at once, against unreliable servers, do the job once" {
+  with_servers(() => {
+    edit_events()
+    failures = each(0, 20)
+    for peer in ["series", "events"] { set_peer(peer, :flaky(failures)) }
+    _ = simulate(only: [], () => tasks.map_index(3, _ => run_command(four_weeks)))
+
+    for peer in ["series", "events"] { set_peer(peer, :ok) }
+    expect_next_run_gives(edited_agenda)
+    expect Peers.world.calendars.series.size == 3 and Peers.world.calendars.events.size == 5
+  })
+}
+
+test "an edit that the user makes during a run isn't overwritten" {
+  with_servers(() => {
+    expect run_command(four_weeks).exit_code == 0
+    Peers.world.edit_series(series => series.title = "Review")
+    Peers.world.edit_event("03-22 10:00", event => event.location = "Cafe")
+    for peer in ["series", "events"] { set_peer(peer, :slow(1s)) }
+
+    delay = 500ms + 1s * each(0..12)
+    _ = tasks.all(
+      () => run_command(four_weeks),
+      () => {
+        wait(delay)
+        Peers.world.edit_event("03-15 10:00", event => event.deleted = true)
+        Peers.world.edit_series(series => series.exceptions[day("03-08")] = Exception {
+          canceled: true,
+        })
+      },
+    )
+
+    expect run_command(four_weeks).exit_code <= 1
+    expect_next_run_gives("03-01 Review, 03-22 Review Cafe")
+  })
+}
+
+test "fields that the bridge doesn't know survive its writes" {
+  with_servers(() => {
+    expect run_command(four_weeks).exit_code == 0
+    rest = json.decode<Exception>(`{"guests":["ann"]}`).rest
+    Peers.world.edit_series(series => series.rest = rest)
+    Peers.world.edit_event("03-08 10:00", event => {
+      event.rest = rest
+      event.title = "Review"
+    })
+
+    expect_next_run_gives("03-01, 03-08 Review, 03-15, 03-22")
+    expect Peers.world.series().rest == rest
+    expect Peers.world.calendars.events.count((_, event) => event.rest == rest) == 1
   })
 }
