@@ -1,0 +1,119 @@
+#!/usr/bin/env python3
+# Runs the built program over real sockets, with random rules and the longest window. What the
+# series calendar holds is worked out by python-dateutil, which shares no code with the bridge.
+import collections
+import datetime as dt
+import os
+import pathlib
+import random
+import subprocess
+import sys
+import time
+
+try:
+    from dateutil.rrule import rrulestr
+    from zoneinfo import ZoneInfo
+    ZONES = [ZoneInfo(name) for name in ["UTC", "Europe/Berlin", "America/New_York", "Australia/Sydney"]]
+except (ImportError, KeyError):
+    pathlib.Path(os.environ["SKIP_FILE"]).write_text("it needs python-dateutil and time zone data")
+    sys.exit(0)
+
+sys.dont_write_bytecode = True
+sys.path.insert(0, str(pathlib.Path(__file__).resolve().parent.parent / "demo"))
+from servers import Calendars, hour_from
+
+SERIES = int(os.environ.get("SERIES", 60))
+DAYS = 3660
+UTC = dt.timezone.utc
+NOW = dt.datetime.now(UTC).replace(microsecond=0)
+WEEKDAYS = ["MO", "TU", "WE", "TH", "FR", "SA", "SU"]
+
+rng = random.Random(1)
+calendars = Calendars(int(os.environ["PORT"]))
+series, events = calendars.items["series"], calendars.items["events"]
+
+
+def random_rule():
+    days = ",".join(rng.sample(WEEKDAYS, rng.randint(1, 3)))
+    nth = f"{rng.choice([1, 2, 5, -1, -2])}{rng.choice(WEEKDAYS)}"
+    kind = rng.choice([
+        "DAILY", f"DAILY;BYDAY={days}", "WEEKLY", f"WEEKLY;BYDAY={days};WKST={rng.choice(WEEKDAYS)}",
+        "MONTHLY", f"MONTHLY;BYDAY={nth}", f"MONTHLY;BYMONTHDAY={rng.choice([1, 15, 31, -1, -9])}",
+        "YEARLY", f"YEARLY;BYMONTH=3,11;BYDAY={nth}", f"YEARLY;BYDAY={nth}",
+    ])
+    end = rng.choice(["", "", ";COUNT=400", f";UNTIL={NOW.year + 4}0615T120000Z"])
+    return f"FREQ={kind};INTERVAL={rng.choice([1, 1, 2, 3])}{end}"
+
+
+def start_of(item):
+    return dt.datetime.fromisoformat(item["time"]["start"].replace("Z", "+00:00"))
+
+
+# Leaves out a day at each end of the window, whose exact edges depend on when the program ran.
+def agenda(meetings):
+    first, last = NOW + dt.timedelta(days=1), NOW + dt.timedelta(days=DAYS - 1)
+    found = ((item["title"], start_of(item)) for item in meetings)
+    return collections.Counter(meeting for meeting in found if first < meeting[1] < last)
+
+
+def event_agenda():
+    return agenda(event for event in events.values() if not event.get("deleted"))
+
+
+def meetings_of(one):
+    first = start_of(one).astimezone(ZoneInfo(one["zone"]))
+    for start in rrulestr(one.get("rule", "FREQ=DAILY;COUNT=1"), dtstart=first):
+        if start > NOW + dt.timedelta(days=DAYS + 30):
+            return
+        exception = one.get("exceptions", {}).get(start.date().isoformat(), {})
+        if not one.get("deleted") and not exception.get("canceled"):
+            yield {"title": one["title"], "time": hour_from(start), **exception}
+
+
+def sync():
+    url = f"http://127.0.0.1:{calendars.server_port}"
+    settings = {"SERIES_URL": url, "SERIES_TOKEN": "a", "EVENTS_URL": url, "EVENTS_TOKEN": "b"}
+    began = time.time()
+    run = subprocess.run([os.environ["PROGRAM"], "--days", str(DAYS)], env={**os.environ, **settings},
+                         check=True, stdout=subprocess.PIPE, text=True)
+    print(f"{run.stdout.splitlines()[-1]} in {time.time() - began:.1f} s, with {len(events)} events")
+
+    expected = agenda(meeting for one in series.values() for meeting in meetings_of(one))
+    actual = event_agenda()
+    assert actual == expected, (list(actual - expected)[:5], list(expected - actual)[:5])
+    return run.stdout
+
+
+for number in range(SERIES):
+    rule, zone = random_rule(), rng.choice(ZONES)
+    # dateutil leaves out a first meeting that the rule doesn't pick, so begin on one that it does.
+    near = dt.datetime(NOW.year - 3, rng.randint(1, 12), rng.randint(1, 28), rng.choice([2, 9, 23]), 30)
+    first = next(iter(rrulestr(rule, dtstart=near.replace(tzinfo=zone))), None)
+    if first:
+        calendars.put("series", {"id": f"s/{number} é", "title": f"Meeting {number}", "zone": zone.key,
+                                 "time": hour_from(first), "rule": rule})
+sync()
+assert sync() == "0 changes, 0 conflicts\n"
+
+# On the event calendar, move the later part of each series, and cancel or rename some meetings.
+for one in list(series.values()):
+    copies = sorted((event for event in events.values() if event["title"] == one["title"]), key=start_of)
+    shift = dt.timedelta(days=rng.choice([0, 0, 1, -2]), hours=rng.choice([3, 5]))
+    for event in copies[len(copies) // 2:]:
+        local = start_of(event).astimezone(ZoneInfo(one["zone"]))
+        calendars.put("events", {**event, "time": hour_from(local + shift)})
+for event in rng.sample(list(events.values()), 200):
+    calendars.put("events", {**event, **rng.choice([{"deleted": True}, {"title": "Renamed"}])})
+calendars.put("events", {"id": "lunch", "title": "Lunch", "time": hour_from(NOW + dt.timedelta(days=3))})
+
+edited = event_agenda()
+report = sync()
+assert report.count("series: split") > SERIES // 3, report.count("series: split")
+
+# The user's edits all stand. The only new meetings are those that a split brought in from beyond the
+# window. They can come a week early, as when the second Tuesday becomes the second Thursday.
+assert not edited - event_agenda()
+for title, start in event_agenda() - edited:
+    assert start > NOW + dt.timedelta(days=DAYS - 8), (title, start)
+    assert all(start > other for name, other in edited if name == title), (title, start)
+assert sync() == "0 changes, 0 conflicts\n"
