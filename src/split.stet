@@ -19,6 +19,8 @@ pub data Split {
 // `series` already has the moves as exceptions, and `copied` is in order of date. The split has to
 // take in the date `just_moved`, so that older exceptions don't cause one by themselves.
 pub fn find(series: Series, schedule: Schedule, copied: [Slot], just_moved: Date) -> Split? {
+  claim if result is some(found) { (found.head else found.tail).deleted == series.deleted }
+
   rule = try schedule.rule
   live = copied.filter(slot => series.meeting(slot) is not none)
   last_unmoved = live.find_last_where(slot => series.time_of(slot) == slot.usual_time) else -1

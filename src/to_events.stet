@@ -7,6 +7,9 @@ import ./merge { Base }
 import ./pairing { Linked, Occurrence, Pair, Pairing }
 
 pub fn writes(calendars: Calendars, pairing: Pairing) -> List<Write> {
+  // Each event that the bridge writes carries a note of its own, which marks it as not new.
+  claim every write in result { write.item is :event(event) and event.link() is not none }
+
   pairing.orphans.filter_map(remove_orphan)
     + pairing.pairs.filter_map((_, pair) => update_copy(pair))
     + pairing.uncopied.filter_map(occurrence => new_copy(calendars, occurrence))
@@ -16,6 +19,11 @@ fn update_copy(pair: Pair) -> Write? {
   // A sync never restores a deleted event.
   claim if pair.linked.event.deleted and result is some(write) {
     write.item is :event(event) and event.deleted
+  }
+
+  // It only deletes an event if the series has canceled that meeting.
+  claim if result is some(write) and write.item is :event(event) and event.deleted {
+    pair.occurrence.meeting is none
   }
 
   // If the series has yet to take the event's edit, writing now would lose that edit.
@@ -37,7 +45,7 @@ fn rewrite(linked: Linked, meeting: Details?, link: Link) -> Write? {
   serial = linked.link.serial
   if before.meeting() == meeting and before.bridge == (Link { ..link, serial }) { return none }
 
-  var event = Event { ..before, bridge: Link { ..link, serial: serial + 1 } }
+  var event = Event { ..before, bridge: Link { ..link, event: before.id, serial: serial + 1 } }
   event.set_meeting(meeting)
   Write { item: :event(event), changes: changes_between(before.meeting(), meeting) }
 }

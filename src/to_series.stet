@@ -48,6 +48,11 @@ fn has_edit(pair: Pair) -> Bool {
 }
 
 fn take_edits(calendars: Calendars, before: Series, schedule: Schedule, pairs: [Pair]) -> Write {
+  // No edits to its events, however many are canceled, delete a series that repeats.
+  claim if before.rule is not none and not before.deleted {
+    result.item is :series(saved) and not saved.deleted
+  }
+
   edited = pairs.filter(has_edit)
   var series = copy before
   for pair in edited { series.set_meeting(pair.occurrence.slot, pair.merged()) }
