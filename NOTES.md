@@ -20,3 +20,28 @@
 4. A meeting that I canceled doesn't come back.
 5. An edit of mine reaches the other calendar, or else the report tells me that it lost.
 6. A sync that's cut short, or that runs beside another, does no harm that the next can't finish.
+
+## Other rules
+- The title, location, notes and time are synced. A start and an end count as one field. There are
+  no all-day meetings.
+- The window only decides what gets copied. A copied meeting is kept in step wherever it moves,
+  until it's over on both calendars.
+- Edits to different fields of one meeting are both kept. It's still reported as edited on both
+  sides, and so is the same edit made twice.
+- A new event becomes a series with no rule, in the zone UTC. Deleting either deletes the other.
+- A new event with the title and time of a meeting that has no copy yet is taken for that meeting.
+- A copy that has lost its note is known by its id. Where it then differs, the series wins, unless
+  it's canceled or the series' field is blank, and that's reported.
+- When a series is rescheduled or split by the user, each copy follows its meeting, along with its
+  cancellation: within its week for a weekly rule, and its month for a monthly or yearly one.
+- A meeting that a rule stops giving, or whose whole series is deleted, loses its copy but isn't
+  canceled for good. It's copied again if the user brings the rule or the series back.
+- The bridge can only remember the cancellation of a meeting that it had copied.
+- A split ends the first series by a COUNT. If the very first meeting moved too, the series just
+  moves. Later exceptions go with their meetings, and a series with an end keeps its number of them.
+- Moves that no rule can say stay exceptions. So do moves to another day of a yearly rule, or of a
+  monthly one that doesn't meet exactly once a month.
+- Only a move on the event calendar causes a split.
+- A series whose rule or zone isn't understood, or that its server no longer lists, is skipped and
+  reported, and its copies are left alone. A listing that can't be read stops the run.
+- A write that's refused, or never confirmed, is marked so in the report and left for the next run.
