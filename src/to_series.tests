@@ -66,6 +66,17 @@ test "a canceled meeting stays canceled when its rule loses the date and gets it
   world.expect_after_sync("03-08, 03-15, 03-22")
 }
 
+test "a canceled event that's restored is canceled again" {
+  var world = synced(standup())
+  world.edit_event("03-15 10:00", event => event.deleted = true)
+  world.sync()
+  for event in world.calendars.events.values() {
+    world.put(:event(Event { ..event, deleted: false }))
+  }
+
+  world.expect_after_sync("03-08, 03-22, 03-29")
+}
+
 test "an edit that's undone after a sync was cut short stays undone" {
   var world = synced(standup())
   world.edit_event("03-15 10:00", event => event.title = "Review")
