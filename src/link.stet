@@ -7,7 +7,7 @@ import time { Date }
 import ./merge { Base }
 import ./recurrence
 
-pub data Link is Json {
+pub data Link {
   event: Text,       // tells a copy from a duplicate that the user made of it, note and all
   serial: Size = 0,  // of two notes about one event, the higher is the later
   series: Text,
@@ -18,6 +18,8 @@ pub data Link is Json {
   // taken for a cancellation by the user.
   is_dropped: Bool = false,
 }
+
+pub Link is Json { is_saved = true }
 
 // How the series repeated when the link was written, apart from its end.
 pub data Pattern is Json { first: Date, rule: Text? }

@@ -27,7 +27,9 @@ pub data Series is Json {
 //
 // Nor can one write change two series. So the write that ends a series at a split also holds its
 // successor, which any run can then create.
-pub data SeriesNote is Json { receipts: List<Link> = [], successor: Successor? = none }
+pub data SeriesNote { receipts: List<Link> = [], successor: Successor? = none }
+
+pub SeriesNote is Json { is_saved = true }
 
 // The second half of a split, as far as it differs from the first.
 pub data Successor is Json { id: Text, time: Span, rule: Text?, exceptions: Map<Date, Exception> }
