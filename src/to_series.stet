@@ -75,13 +75,13 @@ fn changes_of(pair: Pair) -> List<Change> {
   changes_between(pair.occurrence.meeting, pair.merged())
 }
 
-// Records that the series has taken account of the event as it is now, unless the pair is past.
+// Records that the series has taken account of the event as it is now, unless the pair is past. An
+// event that has yet to be deleted isn't recorded as canceled, or an edit to it would go
+// unreported.
 fn receipt_for(pair: Pair) -> Link {
   linked = pair.linked
-  base: Base = if pair.is_past {
+  base: Base = if pair.is_past or linked.link.base is :canceled {
     linked.link.base
-  } else if pair.merged() is none {
-    :canceled
   } else {
     Base.of(linked.event.meeting())
   }

@@ -206,3 +206,13 @@ test "moving the first half of a split to an earlier weekday adds no meeting" {
   world.edit_series(series => series.time = hour("03-01 10:00"))
   world.expect_after_sync("03-08, 03-15, 03-25, 04-01")
 }
+
+test "an edit that loses to a cancellation is reported, even just after half of a split" {
+  var world = synced(standup())
+  world.edit_series(series => series.exceptions[day("03-22")] = Exception { canceled: true })
+  world.move_to_tuesday(["03-15", "03-29"])
+  world.sync(max_writes: 1)
+  world.edit_event("03-22 10:00", event => event.notes = "Agenda")
+  world.expect_after_sync("03-08, 03-16 14:00, 03-30 14:00")
+  expect world.conflicts.any(conflict => conflict.event?.notes == "Agenda")
+}
