@@ -33,7 +33,8 @@
 - A copy that has lost its note is known by its id. Where it then differs, the series wins, unless
   it's canceled or the series' field is blank, and that's reported.
 - When a series is rescheduled or split by the user, each copy follows its meeting, along with its
-  cancellation: within its week for a weekly rule, and its month for a monthly or yearly one.
+  cancellation: within its week for a weekly rule, and its month for a monthly or yearly one. A date
+  that the rule still gives is the same meeting, and those that moved keep their order.
 - A meeting that a rule stops giving, or whose whole series is deleted, loses its copy but isn't
   canceled for good. It's copied again if the user brings the rule or the series back.
 - The bridge can only remember the cancellation of a meeting that it had copied.

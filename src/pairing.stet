@@ -130,23 +130,27 @@ fn Pairing.find_meeting(
   link = linked.link
   if link.is_dropped { return false }
 
-  (candidates, dates): (List<Text>, List<Date>) = match search {
-    :as_linked => ([link.series], [link.date])
-    :same_date => (copy family, [link.date])
-    :new_date if link.was_single() => {
-      schedule = @schedules.get(link.series) else return false
-      ([link.series], [schedule.first])
-    }
-    :new_date => (copy family, link.possible_new_dates())
+  candidates: List<Text> = match search {
+    :as_linked => [link.series]
+    :same_date => copy family
+    :new_date if link.was_single() => [link.series]
+    :new_date => [link.series] + family.filter(id => id != link.series)
   }
 
-  for date in dates {
-    for id in candidates {
+  for id in candidates {
+    for date in @dates_to_try(link, search, id) {
       if @try_pair(calendars, linked, id, date) { return true }
     }
   }
 
   false
+}
+
+fn Pairing.dates_to_try(self, link: Link, search: Search, series: Str) -> List<Date> {
+  if search is not :new_date { return [link.date] }
+  schedule = @schedules.get(series) else return []
+  if link.was_single() { return [schedule.first] }
+  link.possible_new_dates(date => schedule.fits(date))
 }
 
 // Gives each series the ids of all that were split from the same one, including its own.

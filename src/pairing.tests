@@ -24,6 +24,43 @@ test "a cancellation that has been synced follows its series too" {
   world.expect_after_sync("03-09, 03-16, 03-18")
 }
 
+test "a cancellation follows its own meeting when the one before it has no copy" {
+  var world = world_with(standup("FREQ=WEEKLY;BYDAY=MO,TH;COUNT=6"))
+  world.window.from = at("03-10 00:00")
+  world.sync()
+  world.edit_event("03-11 10:00", event => event.deleted = true)
+  if each(true, false) { world.sync() }
+  world.edit_series(series => {
+    series.time = hour("03-03 10:00")
+    series.rule = "FREQ=WEEKLY;BYDAY=WE,SA;COUNT=6"
+  })
+
+  world.expect_after_sync("03-10, 03-17, 03-20")
+}
+
+test "a cancellation doesn't pass from a deleted series to the one that it was split from" {
+  var world = world_with(standup("FREQ=WEEKLY;BYDAY=MO,TH;COUNT=3"))
+  later = standup("FREQ=WEEKLY;BYDAY=TU,FR;COUNT=2", "03-12 10:00")
+  world.put(:series(Series { ..later, id: "later", family: "standup" }))
+  world.window.from = at("03-10 00:00")
+  world.sync()
+  world.edit_event("03-12 10:00", event => event.deleted = true)
+  world.edit_series(series => series.deleted = true, id: "later")
+  world.sync()
+  expect world.series().exceptions.is_empty()
+}
+
+test "a copy follows its own series before one that it was split from" {
+  var world = world_with(standup("FREQ=WEEKLY;COUNT=2"))
+  later = standup("FREQ=WEEKLY;COUNT=2", "03-12 10:00")
+  world.put(:series(Series { ..later, id: "later", family: "standup" }))
+  world.window.from = at("03-10 00:00")
+  world.sync()
+  world.edit_event("03-12 10:00", event => event.deleted = true)
+  world.edit_series(series => series.time = hour("03-11 10:00"), id: "later")
+  world.expect_after_sync("03-18")
+}
+
 test "a monthly meeting is followed within its month" {
   var world = synced(standup("FREQ=MONTHLY", "02-10 10:00"))
   world.edit_event("03-10 10:00", event => event.deleted = true)

@@ -38,8 +38,11 @@ const weekday_codes: [Str; 7] = ["MO", "TU", "WE", "TH", "FR", "SA", "SU"]
 
 // Says whether a series that begins on `first` meets on `date`, if it hasn't ended by then. As in
 // RFC 5545, the first date always counts, and a month with no 31st is passed over.
-pub fn Rule.falls_on(self, first: Date, date: Date) -> Bool {
-  if date <= first { return date == first }
+pub fn Rule.falls_on(self, first: Date, date: Date) -> Bool { date >= first and @fits(first, date) }
+
+// Says whether it would meet on `date` if it had no beginning either.
+pub fn Rule.fits(self, first: Date, date: Date) -> Bool {
+  if date == first { return true }
 
   (@period_number(date) - @period_number(first)) % @interval == 0
     and (@months.is_empty() or @months.has(date.month))

@@ -82,6 +82,12 @@ pub fn Schedule.has(self, date: Date) -> Bool {
   date <= last and rule.falls_on(@first, date)
 }
 
+// Says whether it would have a slot on this date if it had no beginning and no end.
+pub fn Schedule.fits(self, date: Date) -> Bool {
+  rule = @rule else return date == @first
+  rule.fits(@first, date)
+}
+
 pub fn Schedule.slot(self, date: Date) -> Slot? {
   if not @has(date) { return none }
   Slot { date, usual_time: @time_on(date) }
