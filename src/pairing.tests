@@ -61,6 +61,22 @@ test "a copy follows its own series before one that it was split from" {
   world.expect_after_sync("03-18")
 }
 
+test "a fortnightly series that was split can move back, and a canceled meeting stays canceled" {
+  var world = synced(standup("FREQ=WEEKLY;INTERVAL=2;BYDAY=MO,TH", "03-08 10:00"))
+  for (from, to) in [("03-11", "03-12"), ("03-22", "03-23"), ("03-25", "03-26")] {
+    world.edit_event("{from} 10:00", event => event.time = hour("{to} 10:00"))
+  }
+
+  world.sync()
+  world.edit_event("03-23 10:00", event => event.deleted = true)
+  world.edit_series(id: world.calendars.series.keys()[1], change: series => {
+    series.time = hour("03-11 10:00")
+    series.rule = "FREQ=WEEKLY;INTERVAL=2;BYDAY=MO,TH"
+  })
+
+  world.expect_after_sync("03-08, 03-11, 03-25")
+}
+
 test "a monthly meeting is followed within its month" {
   var world = synced(standup("FREQ=MONTHLY", "02-10 10:00"))
   world.edit_event("03-10 10:00", event => event.deleted = true)

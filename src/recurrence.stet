@@ -109,19 +109,29 @@ pub fn Rule.moved(self, from: Date, to: Date) -> List<Rule> {
   if not @months.is_empty() { return [] }
 
   match @frequency {
-    :daily | :weekly if @month_days.is_empty() => [@shifted(time.days_between(from, to))]
+    :daily | :weekly if @month_days.is_empty() => [@shifted(from, to)]
     :monthly if @is_once_a_month(from) => @monthly_on(to)
     else => []
   }
 }
 
-fn Rule.shifted(self, days: Int) -> Rule {
+fn Rule.shifted(self, from: Date, to: Date) -> Rule {
+  days = time.days_between(from, to)
   weekdays = @weekdays.map(by_day => ByDay { weekday: weekday_after(by_day.weekday, days) })
 
-  // When weeks are passed over, the days that shared a week have to go on sharing one.
-  keeps_weeks = @frequency is :weekly and @interval > 1 and weekdays.size > 1
-  week_start = if keeps_weeks { weekday_after(@week_start, days) } else { @week_start }
+  // When weeks are passed over, the days that shared a week have to go on sharing one. Otherwise
+  // the weeks stay as they are, since a meeting is only followed within its week.
+  is_parted = @weekdays.any(by_day => {
+    @weeks_moved(by_day.weekday, days) != @weeks_moved(from.weekday(), days)
+  })
+
+  moves_weeks = @frequency is :weekly and @interval > 1 and is_parted
+  week_start = if moves_weeks { weekday_after(@week_start, days) } else { @week_start }
   Rule { ..self, weekdays, week_start }
+}
+
+fn Rule.weeks_moved(self, weekday: Weekday, days: Int) -> Int {
+  ((weekday - @week_start).floor_mod(7) + days).floor_div(7)
 }
 
 fn weekday_after(weekday: Weekday, days: Int) -> Weekday { (weekday - 1 + days).floor_mod(7) + 1 }
