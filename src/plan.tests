@@ -1,180 +1,254 @@
 // Tries the rules of NOTES.md on random histories: a user edits both calendars, between syncs that
-// may be killed at any write. The series is weekly and no edit takes a meeting out of its week, so
-// the week says which meeting is which, with no help from the bridge's links.
+// may be killed at any write. There are two series, whose meetings are on the same days.
+import time { Date }
 import ./event { Event }
-import ./meeting { Span }
-import ./samples { at, standup }
+import ./meeting { Window }
+import ./routines { Ending, Late, Place, Routine, Shape, watched }
 import ./schedule { Schedule }
-import ./series { Exception, Series, Slot }
+import ./series { Exception, Series }
 import ./wishes { Entry, View, Wish }
-import ./world { World, world_with }
+import ./world { World }
 
-type Week = Int where 0 <= it <= 3
-type Day = Int where 0 <= it <= 2
+type Topic = standup | review
+type Number = Int where 0 <= it <= 7
 type Writes = Int where 0 <= it <= 4
 type Side = series | events
-type Edit = cancel | relocate | annotate | move(Day)
+type Edit = cancel | relocate | annotate | move(Late)
+
+// A meeting, by its number in its series as that was before any split.
+data Key { topic: Topic, number: Int }
+data Pick { topic: Topic, number: Number }
+
+fn Pick.key(self) -> Key { Key { topic: @topic, number: @number } }
 
 type Step =
-  | edit_one(Side, Week, Edit)
-  | move_later_events(Week, Day)
-  | reschedule_series(Week, Day)
+  | edit_one(Side, Pick, Edit)
+  | move_later_events(Pick, Late)
+  | reschedule_series(Pick, Late)
   | lose_exceptions
-  | add_event(Week)
-  | grow_window
+  | add_event
+  | end_window_after(Number)
   | sync(Writes)
 
-const weeks = 7
+type Steps = List<Step> where it.size <= 40
 
-data History { world: World, wishes: List<Wish> = [], edits: Int = 0, added: Int = 0 }
+// `first_shown` is the first meeting in the window.
+data Setup { shape: Shape, standup: (Place, Ending), review: (Place, Ending), first_shown: Late }
 
-fn History.new(start: Str) -> History {
-  var history = History { world: world_with(standup(start: start)) }
-  for week in 0..weeks {
-    history.wishes.push(Wish.of(history.entry(week) else panic("each week has a meeting")))
+data History {
+  world: World,
+  shape: Shape,
+  routines: Map<Topic, Routine> = Map(),
+  wishes: Map<Key, Wish> = Map(),
+  copies: Map<Text, Key> = Map(),  // the meeting that each event showed when it first appeared
+  edits: Int = 0,                  // gives each edit a place, a note or a minute of its own
+  added: Int = 0,
+}
+
+fn History.new(setup: Setup) -> History {
+  from = setup.shape.date(setup.first_shown, 0).start_of_day()
+  var history = History { world: World { window: Window { from, to: from } }, shape: setup.shape }
+  history.end_window_after(setup.first_shown + 3)
+  for (topic, (place, ending)) in [(Topic.standup, setup.standup), (Topic.review, setup.review)] {
+    routine = Routine { shape: setup.shape, place, ending }
+    history.routines[topic] = routine
+    history.world.put(:series(routine.series(topic.name)))
   }
 
+  for key, entry in history.entries() { history.wishes[key] = Wish.of(entry) }
+  expect history.wishes.size == history.routines.values().sum(routine => routine.total())
   history.sync_all()
   history
 }
 
-fn week_of(moment: Moment) -> Int { (moment - at("03-08 00:00")).seconds().floor_div(7 * 86_400) }
-
-// Each edit uses a time of day that no other has.
-fn History.time_in(self, week: Int, day: Int) -> Span {
-  start = at("03-08 11:00") + 24h * (week * 7 + day) + 1m * @edits
-  Span { start, end: start + 1h }
+fn History.routine(self, topic: Topic) -> Routine {
+  @routines.get(topic) else panic("each topic has a routine")
 }
 
 // ## Looking at the calendars
 
-// This week's standup on the series calendar. It's missing while a split is half done.
-fn History.slot(self, week: Int) -> (Series, Slot)? {
-  var found = List<(Series, Slot)>()
-  for _, series in @world.calendars.series {
-    if series.title != "Standup" { continue }
+// The watched meetings that the series calendar has. Some are missing while a split is half done.
+fn History.entries(self) -> Map<Key, Entry> {
+  var entries = Map<Key, Entry>()
+  for id, series in @world.calendars.series {
+    topic = Topic.from_name(series.title) else continue
     schedule = Schedule.of(series)
-    for day in 0..7 {
-      date = schedule.date_at(@time_in(week, day).start)
-      if schedule.slot(date) is some(slot) { found.push((series, slot)) }
+    for number in 0..watched {
+      for late in 0..=@shape.slack {
+        slot = schedule.slot(@shape.date(number, late)) else continue
+        key = Key { topic, number }
+        expect not entries.has(key) and number < @routine(topic).total()
+        entries[key] = Entry {
+          series: id,
+          date: slot.date,
+          time: series.time_of(slot),
+          meeting: series.meeting(slot),
+        }
+      }
     }
   }
 
-  expect found.size <= 1
-  found.pop()
+  entries
 }
 
-fn History.entry(self, week: Int) -> Entry? {
-  (series, slot) = try @slot(week)
-  Entry { time: series.time_of(slot), meeting: series.meeting(slot) }
-}
+// A new event has to show just what the series has, for a meeting that has no other.
+fn History.look(edit self) -> Map<Key, View> {
+  var views = Map<Key, View>()
+  for key, _ in @wishes { views[key] = View {} }
+  entries = @entries()
+  for key, entry in entries { views[key] = View { entry } }
 
-fn History.view(self, week: Int) -> View {
-  events = @world.calendars.events.values()
-    .filter(event => event.title == "Standup" and week_of(event.time.start) == week)
-  expect events.size <= 1
-  View { entry: @entry(week), event: events.first() }
+  for id, event in @world.calendars.events {
+    if event.title == "Lunch" { continue }
+    if not @copies.has(id) {
+      found = entries.keys().first_where(key => entries.get(key)?.meeting == event.details())
+      @copies[id] = found else panic("a new copy shows a meeting of a series")
+    }
+
+    edit view = views.get(@copies.get(id) else panic("it's known")) else panic("it's watched")
+    expect view.event is none
+    view.event = event
+  }
+
+  views
 }
 
 // ## Syncing
 
 fn History.sync(edit self, max_writes: Int) {
   @world.sync(max_writes)
-  for week in 0..weeks {
-    view = @view(week)
-    @wishes[week].check_writes(view, @world.conflicts)
+  for key, view in @look() {
+    edit wish = @wishes.get(key) else panic("it's watched")
+    wish.check_writes(view, @world.conflicts)
   }
 }
 
 fn History.sync_all(edit self) {
   @sync(1000)
-  for wish in @wishes { wish.check_in_step(@world.window) }
+  for _, wish in @wishes { wish.check_in_step(@world.window) }
   expect @world.event_agenda() == @world.series_agenda()
   expect @world.event_agenda().count("Lunch") == @added
 }
 
 // ## The user's edits
 
-fn History.edit_one(edit self, side: Side, week: Int, change: Edit) {
-  asked = match change {
-    :cancel => Exception { canceled: true }
-    :relocate => Exception { location: "Room {@edits}" }
-    :annotate => Exception { notes: "Item {@edits}" }
-    :move(day) => Exception { time: @time_in(week, day) }
-  }
-
-  match side {
-    :events => {
-      var event = copy @wishes[week].seen.event else return
-      if event.deleted { return }
-      event.deleted = asked.canceled
-      event.location = asked.location else event.location
-      event.notes = asked.notes else event.notes
-      event.time = asked.time else event.time
-      @world.put(:event(event))
-    }
-    :series => {
-      (found, slot) = @slot(week) else return
-      if found.meeting(slot) is none { return }
-      var series = copy found
-      edit exception = series.exceptions.get_or_insert(slot.date, Exception {})
-      exception.canceled = asked.canceled
-      exception.location = asked.location else exception.location
-      exception.notes = asked.notes else exception.notes
-      exception.time = asked.time else exception.time
-      @world.put(:series(series))
-    }
-  }
-}
-
-// Moves the whole series that has this week's meeting, and its exceptions with it.
-fn History.reschedule(edit self, week: Week, day: Day) {
-  (before, _) = @slot(week) else return
-  var series = Series {
-    ..before,
-    time: @time_in(week_of(before.time.start), day),
-    exceptions: Map(),
-  }
-
-  for date, exception in before.exceptions {
-    series.exceptions[date.monday().plus_days(day) else panic("it's in range")] = exception
-  }
-
-  @world.put(:series(series))
-}
-
 fn History.take_step(edit self, step: Step) {
   @edits += 1
   match step {
-    :edit_one(side, week, change) => @edit_one(side, week, change)
-    :move_later_events(from, day) => for week in from..weeks {
-      @edit_one(:events, week, :move(day))
-      time = @time_in(week, day)
-      @wishes[week].allow_split_to(time)
-    }
-    :reschedule_series(week, day) => @reschedule(week, day)
+    :edit_one(side, pick, change) => @edit_one(side, pick.key(), change)
+    :move_later_events(from, late) => @move_later_events(from.key(), late)
+    :reschedule_series(pick, late) => @reschedule(pick.key(), late)
     :lose_exceptions => {
       @sync_all()
       for series in @world.calendars.series.values() {
         @world.put(:series(Series { ..series, exceptions: Map() }))
       }
     }
-    :add_event(week) => {
+    :add_event => {
       @added += 1
-      @world.put(:event(Event { id: "own-{@added}", title: "Lunch", time: @time_in(week, 4) }))
+      start = @world.window.from + 1m * @edits
+      time = meeting.Span { start, end: start + 1h }
+      @world.put(:event(Event { id: "own-{@added}", title: "Lunch", time }))
     }
-    :grow_window => @world.window.to = min(@world.window.to + 7 * 24h, at("04-18 00:00"))
-    :sync(writes) => @sync(writes)
+    :end_window_after(number) => @end_window_after(number)
+    :sync(writes) => return @sync(writes)
   }
 
-  for week in 0..weeks {
-    view = @view(week)
-    @wishes[week].note_edits(view)
+  @note_edits()
+}
+
+fn History.note_edits(edit self) {
+  for key, view in @look() {
+    edit wish = @wishes.get(key) else panic("it's watched")
+    wish.note_edits(view)
   }
 }
 
-test "the rules hold after any history" (steps: List<Step>) {
-  var history = History(each("03-01 10:00", "03-08 10:00"))
+fn History.end_window_after(edit self, number: Int) {
+  @world.window.to = max(@shape.date(number + 1, 0).start_of_day(), @world.window.from + 24h)
+}
+
+fn History.edit_one(edit self, side: Side, key: Key, change: Edit) {
+  seen = @wishes.get(key)?.seen else return
+  asked = match change {
+    :cancel => Exception { canceled: true }
+    :relocate => Exception { location: "Room {@edits}" }
+    :annotate => Exception { notes: "Item {@edits}" }
+    :move(late) => Exception { time: @routine(key.topic).time(key.number, late, @edits) }
+  }
+
+  match side {
+    :events => if seen.event is some(event) and not event.deleted {
+      (location, notes) = (asked.location else event.location, asked.notes else event.notes)
+      time = asked.time else event.time
+      @world.put(:event(Event { ..event, deleted: asked.canceled, location, notes, time }))
+    }
+    :series => if seen.entry is some(entry) and entry.meeting is not none {
+      @world.edit_series(id: entry.series, change: series => {
+        edit exception = series.exceptions.get_or_insert(entry.date, Exception {})
+        exception.canceled = asked.canceled
+        exception.location = asked.location else exception.location
+        exception.notes = asked.notes else exception.notes
+        exception.time = asked.time else exception.time
+      })
+    }
+  }
+}
+
+fn History.move_later_events(edit self, from: Key, late: Late) {
+  for number in from.number..watched {
+    key = Key { ..from, number }
+    @edit_one(:events, key, :move(late))
+    time = @routine(key.topic).time(number, late, @edits)
+    if edit @wishes.get(key) is some(wish) { wish.allow_split_to(time) }
+  }
+}
+
+// The numbers and dates of the watched meetings that are in one series, in order.
+fn History.members(self, series: Str) -> List<(Int, Date)> {
+  found = @entries().filter_map((key, entry) => {
+    if entry.series == series { (key.number, entry.date) } else { none }
+  })
+
+  found.sorted()
+}
+
+// Moves the whole series that has this meeting, and its exceptions with it.
+fn History.reschedule(edit self, key: Key, asked: Late) {
+  id = copy @wishes.get(key)?.seen.entry?.series else return
+  before = @world.series(id)
+  members = @members(id)
+  (first, first_date) = members[0]
+  late: Late = if @shape.is_followed {
+    min(asked, @shape.slack)
+  } else {
+    time.days_between(@shape.date(first, 0), first_date)
+  }
+
+  routine = @routine(key.topic)
+  var series = Series {
+    ..before,
+    time: routine.time(first, late, @edits),
+    rule: routine.rule(late, end_of(before)),
+    exceptions: Map(),
+  }
+
+  for (number, date) in members {
+    series.exceptions[@shape.date(number, late)] = before.exceptions.get(date) else continue
+  }
+
+  @world.put(:series(series))
+}
+
+// The part of a series' rule that ends it, such as ";COUNT=3".
+fn end_of(series: Series) -> Text {
+  parts = (series.rule else panic("the series repeats")).split(';')
+  end = parts.first_where(part => part.starts_with("COUNT=") or part.starts_with("UNTIL="))
+  ";{end else return ""}"
+}
+
+test "the rules hold after any history" (setup: Setup, steps: Steps) {
+  var history = History(setup)
   for step in steps { history.take_step(step) }
   history.sync_all()
 }

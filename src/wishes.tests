@@ -1,11 +1,12 @@
 // What the user expects of one meeting. It's worked out from what they did and what they could see
 // on the two calendars, and never from the bridge's notes.
+import time { Date }
 import ./conflicts { Conflict }
 import ./event { Event }
 import ./meeting { Details, Span, Window }
 
 // The meeting on the series calendar, where it's none if it's canceled.
-pub data Entry { time: Span, meeting: Details? }
+pub data Entry { series: Text, date: Date, time: Span, meeting: Details? }
 
 // The meeting on both calendars, at one time.
 pub data View { entry: Entry? = none, event: Event? = none }
@@ -132,6 +133,12 @@ fn Value.shows(self, meeting: Details?, text: Str) -> Bool {
 // After a sync that ran to its end, both calendars have just what the user asked for.
 pub fn Wish.check_in_step(self, window: Window) {
   entry = @seen.entry else panic("the series calendar has lost a meeting")
+
+  // A copy isn't kept in step once its meeting is over on both calendars.
+  if @seen.event is some(event) and window.is_past(event.time) and window.is_past(entry.time) {
+    return
+  }
+
   if @is_canceled {
     expect entry.meeting is none and @seen.on_events() is none
     return
