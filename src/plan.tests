@@ -2,8 +2,9 @@
 // may be killed at any write. There are two series, whose meetings are on the same days.
 import time { Date }
 import ./event { Event }
-import ./meeting { Window }
+import ./meeting { Span, Window }
 import ./routines { Ending, Late, Place, Routine, Shape, watched }
+import ./samples { at }
 import ./schedule { Schedule }
 import ./series { Exception, Series }
 import ./wishes { Entry, View, Wish }
@@ -13,7 +14,9 @@ type Topic = standup | review
 type Number = Int where 0 <= it <= 7
 type Writes = Int where 0 <= it <= 4
 type Side = series | events
-type Edit = cancel | relocate | annotate | move(Late)
+type Edit = cancel | relocate | annotate | move(Late) | move_away(Away)
+type Away = long_ago | today | far_off
+type Stride = one_day | one_meeting
 
 // A meeting, by its number in its series as that was before any split.
 data Key { topic: Topic, number: Int }
@@ -25,9 +28,12 @@ type Step =
   | edit_one(Side, Pick, Edit)
   | move_later_events(Pick, Late)
   | reschedule_series(Pick, Late)
+  | split_series(Pick, Late)
+  | drop_and_restore(Pick, Writes)
   | lose_exceptions
   | add_event
   | end_window_after(Number)
+  | wait(Stride)
   | sync(Writes)
 
 type Steps = List<Step> where it.size <= 40
@@ -41,7 +47,9 @@ data History {
   routines: Map<Topic, Routine> = Map(),
   wishes: Map<Key, Wish> = Map(),
   copies: Map<Text, Key> = Map(),  // the meeting that each event showed when it first appeared
-  edits: Int = 0,                  // gives each edit a place, a note or a minute of its own
+  // the copies that were deleted while their series had no such meeting
+  dropped: Set<Text> = Set(),
+  edits: Int = 0,  // gives each edit a place, a note or a minute of its own
   added: Int = 0,
 }
 
@@ -99,7 +107,7 @@ fn History.look(edit self) -> Map<Key, View> {
   for key, entry in entries { views[key] = View { entry } }
 
   for id, event in @world.calendars.events {
-    if event.title == "Lunch" { continue }
+    if event.title == "Lunch" or @dropped.has(id) { continue }
     if not @copies.has(id) {
       found = entries.keys().first_where(key => entries.get(key)?.meeting == event.details())
       @copies[id] = found else panic("a new copy shows a meeting of a series")
@@ -117,6 +125,10 @@ fn History.look(edit self) -> Map<Key, View> {
 
 fn History.sync(edit self, max_writes: Int) {
   @world.sync(max_writes)
+  @check_writes()
+}
+
+fn History.check_writes(edit self) {
   for key, view in @look() {
     edit wish = @wishes.get(key) else panic("it's watched")
     wish.check_writes(view, @world.conflicts)
@@ -127,7 +139,7 @@ fn History.sync_all(edit self) {
   @sync(1000)
   for _, wish in @wishes { wish.check_in_step(@world.window) }
   expect @world.event_agenda() == @world.series_agenda()
-  expect @world.event_agenda().count("Lunch") == @added
+  expect @world.calendars.events.count((_, event) => event.meeting()?.title == "Lunch") == @added
 }
 
 // ## The user's edits
@@ -138,6 +150,8 @@ fn History.take_step(edit self, step: Step) {
     :edit_one(side, pick, change) => @edit_one(side, pick.key(), change)
     :move_later_events(from, late) => @move_later_events(from.key(), late)
     :reschedule_series(pick, late) => @reschedule(pick.key(), late)
+    :split_series(pick, late) => @split(pick.key(), late)
+    :drop_and_restore(pick, writes) => return @drop_and_restore(pick.key(), writes)
     :lose_exceptions => {
       @sync_all()
       for series in @world.calendars.series.values() {
@@ -146,11 +160,10 @@ fn History.take_step(edit self, step: Step) {
     }
     :add_event => {
       @added += 1
-      start = @world.window.from + 1m * @edits
-      time = meeting.Span { start, end: start + 1h }
-      @world.put(:event(Event { id: "own-{@added}", title: "Lunch", time }))
+      @world.put(:event(Event { id: "own-{@added}", title: "Lunch", time: @time_away(:today) }))
     }
     :end_window_after(number) => @end_window_after(number)
+    :wait(stride) => @wait(stride)
     :sync(writes) => return @sync(writes)
   }
 
@@ -168,6 +181,29 @@ fn History.end_window_after(edit self, number: Int) {
   @world.window.to = max(@shape.date(number + 1, 0).start_of_day(), @world.window.from + 24h)
 }
 
+// The window moves on, as far as the watched meetings go.
+fn History.wait(edit self, stride: Stride) {
+  days = match stride {
+    :one_day => 1
+    :one_meeting => time.days_between(@shape.date(0, 0), @shape.date(1, 0))
+  }
+
+  edit window = @world.window
+  window.from = min(window.from + 24h * days, @shape.date(6, 0).start_of_day())
+  window.to = min(window.to + 24h * days, @shape.date(8, 0).start_of_day())
+}
+
+fn History.time_away(self, away: Away) -> Span {
+  hour = match away {
+    :long_ago => at("01-01 00:00")
+    :today => @world.window.from
+    :far_off => at("01-01 00:00") + 24h * 10_000
+  }
+
+  start = hour + 1m * @edits
+  Span { start, end: start + 1h }
+}
+
 fn History.edit_one(edit self, side: Side, key: Key, change: Edit) {
   seen = @wishes.get(key)?.seen else return
   asked = match change {
@@ -175,6 +211,7 @@ fn History.edit_one(edit self, side: Side, key: Key, change: Edit) {
     :relocate => Exception { location: "Room {@edits}" }
     :annotate => Exception { notes: "Item {@edits}" }
     :move(late) => Exception { time: @routine(key.topic).time(key.number, late, @edits) }
+    :move_away(away) => Exception { time: @time_away(away) }
   }
 
   match side {
@@ -213,11 +250,8 @@ fn History.members(self, series: Str) -> List<(Int, Date)> {
   found.sorted()
 }
 
-// Moves the whole series that has this meeting, and its exceptions with it.
-fn History.reschedule(edit self, key: Key, asked: Late) {
-  id = copy @wishes.get(key)?.seen.entry?.series else return
-  before = @world.series(id)
-  members = @members(id)
+// The part of a series that has these meetings, moved along with its exceptions.
+fn History.moved(self, series: Series, members: [(Int, Date)], asked: Late, end: Str) -> Series {
   (first, first_date) = members[0]
   late: Late = if @shape.is_followed {
     min(asked, @shape.slack)
@@ -225,19 +259,69 @@ fn History.reschedule(edit self, key: Key, asked: Late) {
     time.days_between(@shape.date(first, 0), first_date)
   }
 
-  routine = @routine(key.topic)
-  var series = Series {
-    ..before,
-    time: routine.time(first, late, @edits),
-    rule: routine.rule(late, end_of(before)),
-    exceptions: Map(),
-  }
-
+  routine = @routine(Topic.from_name(series.title) else panic("it has a topic"))
+  var exceptions = Map<Date, Exception>()
   for (number, date) in members {
-    series.exceptions[@shape.date(number, late)] = before.exceptions.get(date) else continue
+    exceptions[@shape.date(number, late)] = series.exceptions.get(date) else continue
   }
 
-  @world.put(:series(series))
+  Series {
+    ..series,
+    time: routine.time(first, late, @edits),
+    rule: routine.rule(late, end),
+    exceptions,
+  }
+}
+
+// Moves the whole series that has this meeting.
+fn History.reschedule(edit self, key: Key, late: Late) {
+  series = @world.series(@wishes.get(key)?.seen.entry?.series else return)
+  @world.put(:series(@moved(series, @members(series.id), late, end_of(series))))
+}
+
+// Moves this meeting and the later ones to a new series, as a calendar app does.
+fn History.split(edit self, key: Key, late: Late) {
+  series = @world.series(@wishes.get(key)?.seen.entry?.series else return)
+  members = @members(series.id)
+  kept = key.number - members[0].0
+  if kept == 0 { return }
+
+  var end = end_of(series)
+  if end.strip_prefix(";COUNT=")?.to_int() is some(count) { end = ";COUNT={count - kept}" }
+  later = @moved(series, members[kept..], late, end)
+  @world.put(:series(Series { ..later, id: "{@edits}", family: series.family_id(), bridge: none }))
+  @world.put(:series(cut_short(series, kept)))
+}
+
+// Takes this meeting and the later ones out of their series, and thinks better of it after a sync.
+fn History.drop_and_restore(edit self, key: Key, max_writes: Int) {
+  @sync_all()
+  series = @world.series(@wishes.get(key)?.seen.entry?.series else return)
+  members = @members(series.id)
+  @world.put(:series(cut_short(series, key.number - members[0].0)))
+  @note_edits()
+
+  @world.sync(max_writes)
+  for _, wish in @wishes {
+    if wish.seen.entry is none and wish.seen.event is some(event) and not event.deleted {
+      if @world.calendars.events.get(event.id)?.deleted == true { @dropped.add(event.id) }
+    }
+  }
+
+  @check_writes()
+  @world.edit_series(id: series.id, change: restored => {
+    restored.rule = series.rule
+    restored.deleted = false
+  })
+
+  @note_edits()
+  @sync_all()
+}
+
+fn cut_short(series: Series, count: Int) -> Series {
+  if count == 0 { return Series { ..series, deleted: true } }
+  endless = (series.rule else panic("the series repeats")).trim_suffix(end_of(series))
+  Series { ..series, rule: "{endless};COUNT={count}" }
 }
 
 // The part of a series' rule that ends it, such as ";COUNT=3".
@@ -247,8 +331,16 @@ fn end_of(series: Series) -> Text {
   ";{end else return ""}"
 }
 
-test "the rules hold after any history" (setup: Setup, steps: Steps) {
+fn try_history(setup: Setup, steps: [Step]) {
   var history = History(setup)
   for step in steps { history.take_step(step) }
   history.sync_all()
+}
+
+test "the rules hold after any history" (setup: Setup, steps: Steps) { try_history(setup, steps) }
+
+// Generated lists are mostly short, and most faults need a few particular steps in a row.
+test "the rules hold after long histories" (histories: [(Setup, [Step; 30]); 10]) {
+  set_time_limit(120s)
+  for (setup, steps) in histories { try_history(setup, steps) }
 }

@@ -116,7 +116,7 @@ pub fn Routine.series(self, title: Str) -> Series {
     :endless => ""
     :count(total) => ";COUNT={total}"
     :until_date(_) => ";UNTIL={@shape.date(last, late).text().replace("-", "")}"
-    :until_moment(_) => ";UNTIL={zone.format("%Y%m%dT%H%M%SZ", @time(last, late, 59).start)}"
+    :until_moment(_) => ";UNTIL={zone.format("%Y%m%dT%H%M%SZ", @time(last, late, 59).end)}"
   }
 
   Series { id: title, title, time: @time(0, 0, 0), zone: @place.zone, rule: @rule(0, end) }

@@ -54,7 +54,7 @@ pub fn Wish.note_edits(edit self, now: View) {
     // The bridge can only remember a cancellation by the deleted copy.
     if was.on_series() is none and now.event?.deleted != true { @is_canceled = false }
     if not @is_gone { @note_series_edit(was.on_series(), meeting) }
-  } else if was.on_series() is not none {
+  } else if was.on_series() is not none and now.entry is not none {
     @is_canceled = true
     for edit value in @values { value.series_edit = none }
   }
@@ -80,7 +80,7 @@ fn Wish.note_series_edit(edit self, before: Details?, after: Details) {
 pub fn Wish.check_writes(edit self, now: View, report: [Conflict]) {
   was = replace(edit @seen, now)
   is_just_canceled = now.entry is not none and now.on_series() is none
-  is_just_deleted = was.on_events() is not none and now.on_events() is none
+  is_just_deleted = was.on_events() is not none and now.event?.deleted == true
 
   // The bridge cancels nothing by itself, and brings nothing back.
   expect @is_canceled or not (is_just_canceled or is_just_deleted)
