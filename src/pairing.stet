@@ -35,6 +35,8 @@ pub data Pairing {
   uncopied: List<Occurrence> = [],
   // The coming events whose series no longer has a slot for them.
   orphans: List<Linked> = [],
+  // The same for the events that were canceled lately, and are now past.
+  past_cancellations: List<Linked> = [],
   // The events in the window that the series calendar has never had.
   new_events: List<Event> = [],
 }
@@ -67,9 +69,18 @@ pub fn Pairing.of(calendars: Calendars, window: Window) -> Pairing {
   }
 
   pairing.orphans = left.filter(linked => not window.is_past(linked.event.time))
+  pairing.past_cancellations = left.filter(linked => is_lately_canceled(linked, window))
   pairing.find_uncopied(calendars)
   pairing.pair_twins()
   pairing
+}
+
+// A meeting is followed within a month at most, so an older cancellation can't reach the window.
+// The extra day is for the series' time zone.
+fn is_lately_canceled(linked: Linked, window: Window) -> Bool {
+  linked.event.deleted
+    and window.is_past(linked.event.time)
+    and time.days_between(linked.link.date, time.date(window.from)) <= 31 + 1
 }
 
 fn Pairing.read_schedules(edit self, calendars: Calendars) {

@@ -114,6 +114,18 @@ test "a cancellation doesn't pass to a weekday that's added after its own was dr
   world.expect_after_sync("03-08, 03-11")
 }
 
+test "nor does a cancellation that's past by the time that its weekday is dropped" {
+  var world = synced(standup("FREQ=WEEKLY;BYDAY=MO,WE;UNTIL=20270314"))
+  world.edit_event("03-08 10:00", event => event.deleted = true)
+  world.sync()
+  world.window.from = at("03-09 00:00")
+  world.edit_series(series => series.rule = "FREQ=WEEKLY;BYDAY=WE;UNTIL=20270314")
+  world.expect_after_sync("03-10")
+  world.edit_series(series => series.rule = "FREQ=WEEKLY;BYDAY=WE,FR;UNTIL=20270314")
+  world.expect_after_sync("03-10, 03-12")
+  expect world.conflicts.is_empty()
+}
+
 test "the copy of a single meeting follows it to any date" {
   var world = synced(standup(none, "03-08 10:00"))
   world.edit_event("03-08 10:00", event => event.location = "Cafe")

@@ -11,6 +11,7 @@ pub fn writes(calendars: Calendars, pairing: Pairing) -> List<Write> {
   claim every write in result { write.item is :event(event) and event.link() is not none }
 
   pairing.orphans.filter_map(remove_orphan)
+    + pairing.past_cancellations.filter_map(remove_orphan)
     + pairing.pairs.filter_map((_, pair) => update_copy(pair))
     + pairing.uncopied.filter_map(occurrence => new_copy(calendars, occurrence))
 }
