@@ -15,6 +15,8 @@ pub data Plan {
 }
 
 pub fn next(calendars: Calendars, window: Window, set_aside: Set<ItemId> = Set()) -> Plan {
+  claim conflicts.is_complete(result.conflicts, Pairing.of(calendars, window))
+
   pairing = Pairing.of(calendars, window)
   var plan = Plan { conflicts: conflicts.find(pairing), skipped: pairing.skipped }
 

@@ -39,6 +39,10 @@ pub fn Sync.run(edit self) -> Verdict {
 
 // Writes until nothing is left to do. Returns none if the calendars have to be read again.
 fn Sync.settle(edit self, edit calendars: Calendars) -> Verdict? {
+  // A plan's conflicts are in the report before any of its writes is made, and before the run ends.
+  claim before Sync.apply(job, _, _) { last plan.next returned next and job.has_reported(next) }
+  claim before Sync.finish(job, _) { last plan.next returned next and job.has_reported(next) }
+
   for _ in 0..max_passes {
     next = plan.next(calendars, @window, @set_aside)
     @print_conflicts(next.conflicts)
@@ -49,6 +53,10 @@ fn Sync.settle(edit self, edit calendars: Calendars) -> Verdict? {
   }
 
   panic("the plan never ran out of writes")
+}
+
+spec fn Sync.has_reported(self, next: plan.Plan) -> Bool {
+  every conflict in next.conflicts { @conflicts.has(conflict) }
 }
 
 // Returns false if `calendars` may no longer be what the servers have.
@@ -76,11 +84,25 @@ fn Sync.apply(edit self, edit calendars: Calendars, write: Write) -> Bool {
 
 // This comes before the writes, so that an edit is in the report before it's overwritten.
 fn Sync.print_conflicts(edit self, conflicts: [Conflict]) {
-  for conflict in conflicts {
-    if @conflicts.has(conflict) { continue }
-    @conflicts.add(conflict)
-    Console.print(@wording.conflict(conflict))
+  claim every conflict in conflicts { @conflicts.has(conflict) }
+  claim every conflict in conflicts { Sync.print_conflict(_, conflict) called }
+
+  for conflict in conflicts { @print_conflict(conflict) }
+}
+
+fn Sync.print_conflict(edit self, conflict: Conflict) {
+  // It only counts as reported once it has been printed, and it's printed once.
+  claim if (old @conflicts).has(conflict) {
+    Console.print never called
+  } else {
+    any Wording.conflict(_, worded) returned text {
+      worded == conflict and Console.print(text) called
+    }
   }
+
+  if @conflicts.has(conflict) { return }
+  @conflicts.add(conflict)
+  Console.print(@wording.conflict(conflict))
 }
 
 fn Sync.print_changes(self, write: Write, prefix: Str) {
@@ -90,6 +112,8 @@ fn Sync.print_changes(self, write: Write, prefix: Str) {
 }
 
 fn Sync.finish(self, last: plan.Plan) -> Verdict {
+  claim if result is :in_step { @conflicts.is_empty() }
+
   for id, reason in last.skipped {
     io.print_error("bridge: skipped the series {quoted(id)}: {reason}")
   }
