@@ -1,4 +1,5 @@
 // Plans the writes that bring the event calendar into step with the series.
+import time { Date }
 import ./calendars { Calendars, Write, changes_between }
 import ./event { Event }
 import ./link { Link }
@@ -10,10 +11,38 @@ pub fn writes(calendars: Calendars, pairing: Pairing) -> List<Write> {
   // Each event that the bridge writes carries a note of its own, which marks it as not new.
   claim every write in result { write.item is :event(event) and event.link() is not none }
 
+  // No write brings a canceled meeting back. One that leaves an event standing is either to a copy
+  // whose meeting nobody has canceled, or makes a copy, under a new id, of a meeting that's on.
+  claim every write in result {
+    if write.item is :event(event) and not event.deleted {
+      (any _, pair in pairing.pairs { pair.linked.event.id == event.id and is_still_on(pair) })
+        or any occurrence in pairing.uncopied { is_new_copy(event, occurrence, calendars) }
+    }
+  }
+
   pairing.orphans.filter_map(remove_orphan)
     + pairing.past_cancellations.filter_map(remove_orphan)
     + pairing.pairs.filter_map((_, pair) => update_copy(pair))
     + pairing.uncopied.filter_map(occurrence => new_copy(calendars, occurrence))
+}
+
+spec fn is_still_on(pair: Pair) -> Bool {
+  pair.occurrence.meeting is not none
+    and not pair.linked.event.deleted
+    and pair.linked.link.base is not :canceled
+}
+
+// With no version, the server refuses the write if it has ever had that id.
+spec fn is_new_copy(event: Event, occurrence: Occurrence, calendars: Calendars) -> Bool {
+  occurrence.meeting is some(meeting)
+    and event.meeting() == meeting
+    and event.version is none
+    and not calendars.events.has(event.id)
+    and event.link() is some(note)
+    and note.series == occurrence.series
+    and note.date == occurrence.slot.date
+    and note.base == :live(meeting)
+    and not note.is_dropped
 }
 
 fn update_copy(pair: Pair) -> Write? {
@@ -27,6 +56,15 @@ fn update_copy(pair: Pair) -> Write? {
     pair.occurrence.meeting is none
   }
 
+  // Once both calendars have the cancellation, the copy's note remembers it.
+  claim if not pair.is_past and pair.occurrence.meeting is none {
+    remembers_cancellation(
+      written(pair.linked, result),
+      pair.occurrence.series,
+      pair.occurrence.slot.date,
+    )
+  }
+
   // If the series has yet to take the event's edit, writing now would lose that edit.
   merged = pair.merged()
   if pair.is_past or merged != pair.occurrence.meeting { return none }
@@ -36,9 +74,32 @@ fn update_copy(pair: Pair) -> Write? {
 // If a rule gets its date back, the meeting gets a new copy, unless the user had canceled it.
 // From now on, such a cancellation holds only for its own date.
 fn remove_orphan(orphan: Linked) -> Write? {
+  claim if result is some(write) { write.item is :event(event) and event.deleted }
+
+  // The user's cancellation is remembered, and the bridge's own deletion is never taken for one.
+  claim if (orphan.event.deleted or orphan.link.base is :canceled) and not orphan.link.is_dropped {
+    remembers_cancellation(written(orphan, result), orphan.link.series, orphan.link.date)
+  } else {
+    written(orphan, result).deleted and written(orphan, result).bridge?.is_dropped == true
+  }
+
   is_canceled = orphan.event.deleted or orphan.link.base is :canceled
   is_dropped = orphan.link.is_dropped or not is_canceled
   rewrite(orphan, none, Link { ..orphan.link, pattern: none, base: :canceled, is_dropped })
+}
+
+// The event as it is once the write, if any, has been made.
+spec fn written(linked: Linked, write: Write?) -> Event {
+  if write?.item is some(:event(event)) { event } else { linked.event }
+}
+
+spec fn remembers_cancellation(event: Event, series: Str, date: Date) -> Bool {
+  event.deleted
+    and event.bridge is some(note)
+    and note.base is :canceled
+    and not note.is_dropped
+    and note.series == series
+    and note.date == date
 }
 
 fn rewrite(linked: Linked, meeting: Details?, link: Link) -> Write? {
@@ -52,6 +113,12 @@ fn rewrite(linked: Linked, meeting: Details?, link: Link) -> Write? {
 }
 
 fn new_copy(calendars: Calendars, occurrence: Occurrence) -> Write? {
+  // A meeting gets a copy exactly if it isn't canceled.
+  claim (result is none) == (occurrence.meeting is none)
+  claim if result is some(write) {
+    write.item is :event(event) and is_new_copy(event, occurrence, calendars)
+  }
+
   meeting = try occurrence.meeting
   id = free_id(calendars, occurrence)
   event = Event {
