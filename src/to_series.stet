@@ -7,7 +7,7 @@ import ./meeting { Details }
 import ./merge { Base }
 import ./pairing { Pair, Pairing }
 import ./schedule { Schedule }
-import ./series { Series, SeriesNote, Successor }
+import ./series { Series, SeriesNote, Slot, Successor }
 import ./split { Split }
 
 pub fn writes(calendars: Calendars, pairing: Pairing) -> List<Write> {
@@ -53,9 +53,16 @@ fn take_edits(calendars: Calendars, before: Series, schedule: Schedule, pairs: [
     result.item is :series(saved) and not saved.deleted
   }
 
+  // Unless an event has moved, the rule stays as it was, and so do the meetings that weren't
+  // edited.
+  claim if before.rule is not none
+      and not before.deleted
+      and not pairs.any(pair => is_moved(pair)) {
+    result.item is :series(saved) and has_only_these_edits(saved, before, pairs)
+  }
+
   edited = pairs.filter(has_edit)
-  var series = copy before
-  for pair in edited { series.set_meeting(pair.occurrence.slot, pair.merged()) }
+  var series = with_edits(before, pairs)
 
   var note = copy before.bridge else SeriesNote {}
   note.receipts.retain(receipt => is_needed(calendars, receipt))
@@ -69,6 +76,65 @@ fn take_edits(calendars: Calendars, before: Series, schedule: Schedule, pairs: [
   note.receipts += edited.map(receipt_for)
   series.bridge = note
   Write { item: :series(series), changes: edited.flat_map(changes_of) }
+}
+
+fn with_edits(before: Series, pairs: [Pair]) -> Series {
+  claim if before.rule is not none and not before.deleted {
+    has_only_these_edits(result, before, pairs)
+  }
+
+  // The cancellation of a coming event reaches the series.
+  claim if before.rule is not none and not before.deleted and has_one_event_a_day(pairs) {
+    every pair in pairs {
+      if is_canceled(pair) and not pair.is_past and pair.occurrence.meeting is not none {
+        result.meeting(pair.occurrence.slot) is none
+      }
+    }
+  }
+
+  var series = copy before
+  for pair in pairs {
+    if has_edit(pair) { series.set_meeting(pair.occurrence.slot, pair.merged()) }
+  }
+
+  series
+}
+
+// A meeting only changes if its own event has, and is only canceled if that was.
+spec fn has_only_these_edits(saved: Series, before: Series, pairs: [Pair]) -> Bool {
+  identical(saved, Series { ..before, exceptions: saved.exceptions, bridge: saved.bridge })
+    and (every slot: Slot {
+      saved.meeting(slot) == before.meeting(slot)
+        or any pair in pairs { pair.occurrence.slot.date == slot.date and is_edited(pair) }
+    })
+    and every slot: Slot {
+      if saved.meeting(slot) is none and before.meeting(slot) is not none {
+        any pair in pairs { pair.occurrence.slot.date == slot.date and is_canceled(pair) }
+      }
+    }
+}
+
+spec fn has_one_event_a_day(pairs: [Pair]) -> Bool {
+  every i in 0..pairs.size {
+    every j in 0..i {
+      pairs[i].occurrence.slot.date != pairs[j].occurrence.slot.date
+    }
+  }
+}
+
+spec fn is_edited(pair: Pair) -> Bool {
+  not (pair.linked.link.base is :live(agreed) and pair.linked.event.meeting() == agreed)
+}
+
+spec fn is_canceled(pair: Pair) -> Bool {
+  pair.linked.event.deleted or pair.linked.link.base is :canceled
+}
+
+// A canceled event hasn't moved, whatever its time is.
+spec fn is_moved(pair: Pair) -> Bool {
+  not is_canceled(pair)
+    and pair.linked.link.base is :live(agreed)
+    and pair.linked.event.time != agreed.time
 }
 
 fn changes_of(pair: Pair) -> List<Change> {
@@ -99,7 +165,9 @@ fn is_needed(calendars: Calendars, receipt: Link) -> Bool {
 
 fn find_split(series: Series, schedule: Schedule, pairs: [Pair]) -> Split? {
   moved = pairs.filter(pair => {
-    has_edit(pair) and pair.merged() is some(merged) and merged.time != pair.occurrence.time
+    has_edit(pair)
+      and pair.merged() is some(merged)
+      and merged.time != pair.occurrence.meeting?.time
   })
 
   copied = pairs.map(pair => pair.occurrence.slot).sorted_by(slot => slot.date)
