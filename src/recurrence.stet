@@ -1,4 +1,6 @@
 // Repeat rules, in the RRULE form of RFC 5545. A rule picks dates, and knows nothing of the clock.
+part proofs/recurrence
+
 import time { Date }
 import zone
 
@@ -47,6 +49,21 @@ pub fn Rule.fits(self, first: Date, date: Date) -> Bool {
   (@period_number(date) - @period_number(first)) % @interval == 0
     and (@months.is_empty() or @months.has(date.month))
     and @picks_day(first, date)
+}
+
+// `falls_on`, for a day's number.
+pub spec fn Rule.falls_on_day(self, first: Date, day: Int) -> Bool {
+  opaque
+  -719_528 <= day <= 2_932_896 and @falls_on(first, Date.from_day_number(day))
+}
+
+// How many dates the rule gives before this day, if it doesn't end.
+pub spec fn Rule.count_before(self, first: Date, day: Int) -> Int {
+  claim result >= 0
+  decreases day - first.day_number()
+
+  if day <= first.day_number() { return 0 }
+  @count_before(first, day - 1) + if @falls_on_day(first, day - 1) { 1 } else { 0 }
 }
 
 // Numbers the days, weeks, months or years that the interval counts.

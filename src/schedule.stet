@@ -1,4 +1,6 @@
 // Expands a series' rule into slots, on the clocks of its time zone.
+part proofs/schedule
+
 import time { Date }
 import tzdata
 import zone { LocalTime, Zone }
@@ -14,6 +16,49 @@ pub type Schedule {
   first_time: Span,
   zone: Zone,
 }
+  claim if @rule is some(rule) and @last is some(last) { is_last(rule, @first, last) }
+
+// A rule with a count stops at the date that uses it up, and one with no end doesn't stop.
+spec fn is_last(rule: Rule, first: Date, last: Date) -> Bool {
+  match rule.end {
+    :endless => last == last_date
+    :count(count) => {
+      rule.count_before(first, last.day_number()) < count
+        and (last == last_date or rule.count_before(first, last.day_number() + 1) == count)
+    }
+    :until_date(_) | :until(_) => true
+  }
+}
+
+// It's what `Schedule.of` makes of this series, which repeats and isn't deleted.
+pub spec fn Schedule.expands(self, series: Series) -> Bool {
+  not series.deleted
+    and series.rule is some(text)
+    and @rule is some(rule)
+    and recurrence.parse(text) == rule
+    and (@last is not none or rule.end is :until(_))
+    and tzdata.load(series.zone) is some(clocks)
+    and identical(clocks, @zone)
+    and @first_time == series.time
+    and @first == clocks.to_local(series.time.start).date
+}
+
+// Its rule gives this date, if its end is left aside.
+pub spec fn Schedule.gives(self, date: Date) -> Bool {
+  @rule is some(rule) and rule.falls_on_day(@first, date.day_number())
+}
+
+// Which of its rule's dates this is, where the first is 0.
+pub spec fn Schedule.number(self, date: Date) -> Int {
+  rule = @rule else return 0
+  rule.count_before(@first, date.day_number())
+}
+
+// How many slots it has.
+pub spec fn Schedule.total(self) -> Int {
+  (some(rule), some(last)) = (@rule, @last) else return 0
+  rule.count_before(@first, last.day_number() + 1)
+}
 
 pub table Unreadable | reason: Str {
   rule               | "its rule isn't supported"
@@ -24,6 +69,8 @@ pub table Unreadable | reason: Str {
 const last_date = Date { year: 9999, month: 12, day: 31 }
 
 pub fn Schedule.of(series: Series) -> Schedule {
+  claim if succeeds and series.rule is not none and not series.deleted { result.expands(series) }
+
   clocks = tzdata.load(series.zone) else fail Unreadable.zone
   first = clocks.to_local(series.time.start).date
   if not 1 <= first.year <= 9998 { fail Unreadable.year }
@@ -37,6 +84,10 @@ pub fn Schedule.of(series: Series) -> Schedule {
 }
 
 fn Schedule.find_last(self) -> Date? {
+  claim if @rule is some(rule) {
+    if result is some(last) { is_last(rule, @first, last) } else { rule.end is :until(_) }
+  }
+
   rule = @rule else return @first
   match rule.end {
     :endless => last_date
@@ -48,7 +99,10 @@ fn Schedule.find_last(self) -> Date? {
     :count(count) => {
       var left: Int = count
       for day in @first.day_number()..=last_date.day_number() {
+        invariant left >= 1 and left == count - rule.count_before(@first, day)
+
         date = Date.from_day_number(day)
+        proof time.date_round_trip_from_day(day)
         if rule.falls_on(@first, date) { left -= 1 }
         if left == 0 { return date }
       }
@@ -94,8 +148,18 @@ pub fn Schedule.slot(self, date: Date) -> Slot? {
 }
 
 pub fn Schedule.next_after(self, date: Date) -> Date? {
+  claim if result is some(next) and @rule is not none and @has(date) {
+    @has(next) and @number(next) == @number(date) + 1
+  }
+
   last = try @last
+  proof has_if_given(self, date)
   for day in date.day_number() + 1..=last.day_number() {
+    invariant if @rule is some(rule) and @has(date) {
+      rule.count_before(@first, day) == @number(date) + 1
+    }
+
+    proof has_on_day(self, day)
     if @has(Date.from_day_number(day)) { return Date.from_day_number(day) }
   }
 
@@ -104,9 +168,25 @@ pub fn Schedule.next_after(self, date: Date) -> Date? {
 
 // How many slots there are from `from` on, and before `before` if that's given.
 pub fn Schedule.count(self, from: Date, before: Date? = none) -> Int {
+  claim if @rule is not none and @has(from) and before is none {
+    result == @total() - @number(from)
+  }
+
+  claim if @rule is not none and before is some(date) and @has(date) and from <= date {
+    result == @number(date) - @number(from)
+  }
+
   last = @last else return 0
   var count = 0
+  proof has_if_given(self, from)
+  proof has_if_given(self, before else from)
+  proof recurrence.days_keep_order(from, before else from)
   for day in from.day_number()..(before?.day_number() else last.day_number() + 1) {
+    invariant if @rule is some(rule) and day <= last.day_number() + 1 {
+      count == rule.count_before(@first, day) - @number(from)
+    }
+
+    proof has_on_day(self, day)
     if @has(Date.from_day_number(day)) { count += 1 }
   }
 

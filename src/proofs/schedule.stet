@@ -1,0 +1,81 @@
+// Lemmas about the numbers of a schedule's slots.
+part of schedule
+
+proof fn has_if_given(schedule: Schedule, date: Date) {
+  claim if schedule.rule is not none {
+    schedule.has(date)
+      == (schedule.gives(date)
+        and schedule.last is some(last)
+        and date.day_number() <= last.day_number())
+  }
+
+  claim if schedule.gives(date) { schedule.first.day_number() <= date.day_number() }
+
+  if schedule.rule is some(rule) { recurrence.falls_on_its_day(rule, schedule.first, date) }
+  if schedule.last is some(last) { recurrence.days_keep_order(last, date) }
+  recurrence.days_keep_order(date, schedule.first)
+}
+
+proof fn has_on_day(schedule: Schedule, day: time.DayNumber) {
+  claim Date.from_day_number(day).day_number() == day
+  claim if schedule.rule is some(rule)
+      and schedule.last is some(last)
+      and day <= last.day_number() {
+    schedule.has(Date.from_day_number(day)) == rule.falls_on_day(schedule.first, day)
+  }
+
+  time.date_round_trip_from_day(day)
+  has_if_given(schedule, Date.from_day_number(day))
+}
+
+// No two of a rule's dates have the same number.
+pub proof fn numbers_keep_order(schedule: Schedule, a: Date, b: Date) {
+  require schedule.gives(a), schedule.gives(b)
+  claim (a < b) == (schedule.number(a) < schedule.number(b))
+  claim (a == b) == (schedule.number(a) == schedule.number(b))
+
+  recurrence.days_keep_order(a, b)
+  has_if_given(schedule, a)
+  has_if_given(schedule, b)
+  if schedule.rule is some(rule) {
+    (x, y) = (a.day_number(), b.day_number())
+    if x != y {
+      recurrence.count_grows(rule, schedule.first, min(x, y) + 1, max(x, y))
+    }
+  }
+}
+
+// The slots are the rule's first dates, up to its end.
+pub proof fn has_by_number(schedule: Schedule, date: Date) {
+  require schedule.rule is not none
+  claim schedule.has(date) == (schedule.gives(date) and schedule.number(date) < schedule.total())
+
+  has_if_given(schedule, date)
+  if schedule.rule is some(rule) and schedule.last is some(last) {
+    (day, end) = (date.day_number(), last.day_number() + 1)
+    if day < end {
+      recurrence.count_grows(rule, schedule.first, day + 1, end)
+    } else {
+      recurrence.count_grows(rule, schedule.first, end, day)
+    }
+  }
+}
+
+// A rule with COUNT=n has just its first n dates, and one with no end has them all.
+pub proof fn has_by_end(schedule: Schedule, series: Series, date: Date) {
+  require schedule.expands(series)
+  claim if schedule.rule?.end is some(:count(count)) {
+    schedule.has(date) == (schedule.gives(date) and schedule.number(date) < count)
+  }
+
+  claim if schedule.rule?.end is some(:endless) { schedule.has(date) == schedule.gives(date) }
+
+  has_if_given(schedule, date)
+  has_by_number(schedule, date)
+  time.epoch_day_round_trip(date)
+  if schedule.rule is some(rule) and schedule.last is some(last) {
+    if date.day_number() <= last.day_number() {
+      recurrence.count_grows(rule, schedule.first, date.day_number(), last.day_number())
+    }
+  }
+}
