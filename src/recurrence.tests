@@ -76,3 +76,16 @@ test "any text is read or refused, and any rule answers for any date" (
   expect rule.falls_on(first, first)
   _ = rule.falls_on(first, date)
 }
+
+// A split panics if the text of one of its halves doesn't read back.
+test "any rule that can be read is written back the same, and so is each way to move it" (
+  drawn: Rule,
+  count: Positive?,
+  from: Date,
+  to: Date,
+) {
+  end: End = if count is some(number) { :count(number) } else { :endless }
+  rule = parse(Rule { ..drawn, end }.text()) else return
+  expect rule == Rule { ..drawn, end }
+  for moved in rule.moved(from, to) { expect parse(moved.text()) == moved }
+}

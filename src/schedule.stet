@@ -37,11 +37,18 @@ pub spec fn Schedule.expands(self, series: Series) -> Bool {
     and @rule is some(rule)
     and recurrence.parse(text) == rule
     and (@last is not none or rule.end is :until(_))
-    and tzdata.load(series.zone) is some(clocks)
+    and @begins_as(series)
+}
+
+// It has this series' zone and first meeting.
+pub spec fn Schedule.begins_as(self, series: Series) -> Bool {
+  tzdata.load(series.zone) is some(clocks)
     and identical(clocks, @zone)
     and @first_time == series.time
     and @first == clocks.to_local(series.time.start).date
 }
+
+pub spec fn Schedule.is_endless(self) -> Bool { @rule?.end is some(:endless) and @last is not none }
 
 // Its rule gives this date, if its end is left aside.
 pub spec fn Schedule.gives(self, date: Date) -> Bool {

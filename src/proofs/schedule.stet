@@ -30,7 +30,10 @@ proof fn has_on_day(schedule: Schedule, day: time.DayNumber) {
 
 // No two of a rule's dates have the same number.
 pub proof fn numbers_keep_order(schedule: Schedule, a: Date, b: Date) {
+  about schedule.number(a), schedule.number(b)
+
   require schedule.gives(a), schedule.gives(b)
+
   claim (a < b) == (schedule.number(a) < schedule.number(b))
   claim (a == b) == (schedule.number(a) == schedule.number(b))
 
@@ -47,7 +50,10 @@ pub proof fn numbers_keep_order(schedule: Schedule, a: Date, b: Date) {
 
 // The slots are the rule's first dates, up to its end.
 pub proof fn has_by_number(schedule: Schedule, date: Date) {
+  about schedule.number(date)
+
   require schedule.rule is not none
+
   claim schedule.has(date) == (schedule.gives(date) and schedule.number(date) < schedule.total())
 
   has_if_given(schedule, date)
@@ -77,5 +83,28 @@ pub proof fn has_by_end(schedule: Schedule, series: Series, date: Date) {
     if date.day_number() <= last.day_number() {
       recurrence.count_grows(rule, schedule.first, date.day_number(), last.day_number())
     }
+  }
+}
+
+pub proof fn endless_has_all(schedule: Schedule, date: Date) {
+  require schedule.is_endless()
+  claim schedule.has(date) == schedule.gives(date)
+
+  has_if_given(schedule, date)
+  time.epoch_day_round_trip(date)
+}
+
+// A rule's end doesn't change the dates before it, or their times.
+pub proof fn only_ends_differ(a: Schedule, b: Schedule, series: Series, date: Date) {
+  require a.begins_as(series), b.begins_as(series)
+  require (a.rule, b.rule) is (some(x), some(y)) and y == Rule { ..x, end: y.end }
+  claim a.gives(date) == b.gives(date) and a.number(date) == b.number(date)
+  claim if a.has(date) and b.has(date) { a.slot(date) == b.slot(date) }
+
+  if (a.rule, b.rule) is (some(x), some(y)) {
+    recurrence.end_keeps_count(x, y.end, a.first, date.day_number())
+    recurrence.end_keeps_dates(x, y.end, a.first, date)
+    recurrence.falls_on_its_day(x, a.first, date)
+    recurrence.falls_on_its_day(y, a.first, date)
   }
 }
