@@ -61,6 +61,16 @@ fn take_edits(calendars: Calendars, before: Series, schedule: Schedule, pairs: [
     result.item is :series(saved) and has_only_these_edits(saved, before, pairs)
   }
 
+  // Whatever the edits are, it saves the series with them, or else a split of that.
+  claim if schedule.expands(before)
+      and every pair in pairs { schedule.has(pair.occurrence.slot.date) } {
+    edited = with_edits(before, pairs)
+    result.item is :series(saved)
+      and (identical(saved, Series { ..edited, bridge: saved.bridge }) or any found: Split {
+        split.is_split_of(found, edited, schedule) and saves(saved, found)
+      })
+  }
+
   edited = pairs.filter(has_edit)
   var series = with_edits(before, pairs)
 
@@ -164,6 +174,12 @@ fn is_needed(calendars: Calendars, receipt: Link) -> Bool {
 // ## Splits
 
 fn find_split(series: Series, schedule: Schedule, pairs: [Pair]) -> Split? {
+  claim if result is some(found)
+      and schedule.expands(series)
+      and every pair in pairs { schedule.has(pair.occurrence.slot.date) } {
+    split.is_split_of(found, series, schedule)
+  }
+
   moved = pairs.filter(pair => {
     has_edit(pair)
       and pair.merged() is some(merged)
@@ -177,6 +193,8 @@ fn find_split(series: Series, schedule: Schedule, pairs: [Pair]) -> Split? {
 // The whole split is decided by this one write, so it's never half forgotten, and no meeting is
 // ever in two series.
 fn split_write(found: Split, take note: SeriesNote, pairs: [Pair]) -> Write {
+  claim result.item is :series(saved) and saves(saved, found)
+
   tail = found.tail
   var tail_id = copy tail.id, changes = List<Change>()
   if found.head is some(head) {
@@ -210,6 +228,19 @@ fn split_write(found: Split, take note: SeriesNote, pairs: [Pair]) -> Write {
   Write { item: :series(Series { ..(found.head else tail), bridge: note }), changes }
 }
 
+// It's the first half, with the second in its note, or else the second if that's all there is.
+spec fn saves(saved: Series, found: Split) -> Bool {
+  identical(saved, Series { ..(found.head else found.tail), bridge: saved.bridge })
+    and (found.head is none or holds_successor(saved, found.tail))
+}
+
+spec fn holds_successor(head: Series, tail: Series) -> Bool {
+  head.bridge?.successor is some(successor)
+    and successor.time == tail.time
+    and successor.rule == tail.rule
+    and identical(successor.exceptions, tail.exceptions)
+}
+
 fn changes_apart_from_time(pair: Pair) -> List<Change> {
   (some(before), some(after)) =
     (pair.occurrence.meeting, pair.merged()) else return changes_of(pair)
@@ -229,6 +260,17 @@ pub fn finish_splits(calendars: Calendars) -> List<Write> {
 
 // A successor that the user has deleted is still listed, so it isn't created again.
 fn missing_successor(calendars: Calendars, series: Series) -> Series? {
+  // The second half is created as it was noted, exactly if the server has never had it.
+  claim (result is not none)
+    == (series.bridge?.successor is some(noted) and not calendars.series.has(noted.id))
+  claim if result is some(tail) {
+    holds_successor(series, tail)
+      and tail.id == series.bridge?.successor?.id
+      and not tail.deleted
+      and (tail.title, tail.location, tail.notes, tail.zone)
+        == (series.title, series.location, series.notes, series.zone)
+  }
+
   successor = try series.bridge?.successor
   if calendars.series.has(successor.id) { return none }
 

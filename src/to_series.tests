@@ -1,6 +1,7 @@
-import ./samples { at, day, hour, standup }
+import ./meeting { Span, Window }
+import ./samples { at, day, hour, short, standup }
 import ./series { Exception }
-import ./world { World, synced }
+import ./world { World, synced, world_with }
 
 test "an edit to one event becomes an exception, with only the fields that changed" {
   var world = synced(standup())
@@ -215,4 +216,38 @@ test "an edit that loses to a cancellation is reported, even just after half of 
   world.edit_event("03-22 10:00", event => event.notes = "Agenda")
   world.expect_after_sync("03-08, 03-16 14:00, 03-30 14:00")
   expect world.conflicts.any(conflict => conflict.event?.notes == "Agenda")
+}
+
+// The random histories keep each meeting near its date. These moves take it past its neighbors.
+test "a split keeps each meeting and each cancellation, however far the meetings move" {
+  rule = each(
+    "FREQ=DAILY",
+    "FREQ=DAILY;INTERVAL=2;BYDAY=MO,TU,FR",
+    "FREQ=WEEKLY;BYDAY=MO,WE,FR",
+    "FREQ=WEEKLY;INTERVAL=2;BYDAY=MO,SU",
+  )
+  (days, from) = (each(-7, -2, -1, 1, 2, 8), each(0, 1, 2))
+  series = standup("{rule};COUNT=9", "03-15 10:00")
+  var world = world_with(series)
+  everything = Window { ..world.window, to: at("12-01 00:00") }
+  slots = Schedule.of(series).slots_in(series, everything)
+
+  // Six meetings have copies. One of those is canceled, and so is one that has none.
+  world.window.to = slots[6].usual_time.start
+  world.edit_series(edited => edited.exceptions[slots[7].date] = Exception { canceled: true })
+  world.sync()
+  times = List.filled_by(9, number => {
+    (usual, late) = (slots[number].usual_time, if number < from { 0h } else { 24h * days })
+    Span { start: usual.start + late, end: usual.end + late }
+  })
+
+  for number, event in world.calendars.events.values() {
+    world.put(:event(Event { ..event, time: times[number], deleted: number == 4 }))
+  }
+
+  world.sync(max_writes: each(1, 2, 4))
+  world.window = everything
+  left = [0, 1, 2, 3, 5, 6, 8].map(number => short(times[number].start).replace(" 10:00", ""))
+  world.expect_after_sync(left.sorted().join(", "))
+  expect world.conflicts.is_empty()
 }
