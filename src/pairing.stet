@@ -42,32 +42,22 @@ pub data Pairing {
 }
 
 pub fn Pairing.of(calendars: Calendars, window: Window) -> Pairing {
-  var pairing = Pairing { window }
-  pairing.read_schedules(calendars)
-
-  var left = List<Linked>()
-  links = latest_links(calendars)
-  for id, event in calendars.events {
-    if (links.get(id) else pairing.link_by_id(id)) is some(link) {
-      left.push(Linked { event, link })
-    } else if not event.deleted and window.has(event.time) {
-      pairing.new_events.push(event)
+  // A meeting isn't copied again while the latest note about some event names it, even if that
+  // event is deleted. That's what keeps a canceled meeting from coming back as a new copy.
+  claim if every id, series in calendars.series { series.id == id } {
+    every id, link in latest_links(calendars) {
+      if calendars.events.has(id) and not link.is_dropped {
+        every occurrence in result.uncopied {
+          occurrence.series != link.series or occurrence.slot.date != link.date
+        }
+      }
     }
   }
 
-  left.retain(linked => pairing.is_readable(calendars, linked))
-
-  // Meetings keep their order when they move. If two events stand for the same one, an old
-  // cancellation gives way.
-  left.sort_by(linked => (linked.link.date, linked.link.base is :canceled, linked.event.id[..]))
-  relatives = families(calendars)
-  for search in Search.all {
-    left.retain(linked => {
-      family = relatives.get(linked.link.series) else panic("a readable series is listed")
-      not pairing.find_meeting(calendars, linked, search, family)
-    })
-  }
-
+  var pairing = Pairing { window }
+  pairing.read_schedules(calendars)
+  linked_events = pairing.gather_events(calendars, latest_links(calendars))
+  left = pairing.pair_up(calendars, linked_events)
   pairing.orphans = left.filter(linked => not window.is_past(linked.event.time))
   pairing.past_cancellations = left.filter(linked => is_lately_canceled(linked, window))
   pairing.find_uncopied(calendars)
@@ -84,12 +74,57 @@ fn is_lately_canceled(linked: Linked, window: Window) -> Bool {
 }
 
 fn Pairing.read_schedules(edit self, calendars: Calendars) {
+  claim if (old @schedules).is_empty() and (old @skipped).is_empty() {
+    @skips_no_schedule(calendars)
+  }
+
   for id, series in calendars.series {
+    invariant if (old @schedules).is_empty() and (old @skipped).is_empty() {
+      @skips_no_schedule(calendars)
+        and (every done, _ in @schedules { not _rest.has(done) })
+        and every done, _ in @skipped { not _rest.has(done) }
+    }
+
     @schedules[id] = Schedule.of(series) catch problem {
       if not series.deleted { @skipped[id] = problem.reason }
       continue
     }
   }
+}
+
+spec fn Pairing.skips_no_schedule(self, calendars: Calendars) -> Bool {
+  every id, _ in @schedules { calendars.series.has(id) and not @skipped.has(id) }
+}
+
+// Notes the new events, and returns the linked ones whose series can be read.
+fn Pairing.gather_events(edit self, calendars: Calendars, links: Map<Text, Link>) -> List<Linked> {
+  claim if (old self).skips_no_schedule(calendars) {
+    every id, link in links {
+      if calendars.events.has(id) and @schedules.has(link.series) {
+        any linked in result { identical(linked.link, link) }
+      }
+    }
+  }
+
+  var found = List<Linked>()
+  for id, event in calendars.events {
+    invariant if (old self).skips_no_schedule(calendars) {
+      @skips_no_schedule(calendars) and every done, link in links {
+        if calendars.events.has(done) and not _rest.has(done) and @schedules.has(link.series) {
+          any linked in found { identical(linked.link, link) }
+        }
+      }
+    }
+
+    if (links.get(id) else @link_by_id(id)) is some(link) {
+      linked = Linked { event, link }
+      if @is_readable(calendars, linked) { found.push(linked) }
+    } else if not event.deleted and @window.has(event.time) {
+      @new_events.push(event)
+    }
+  }
+
+  found
 }
 
 // The latest note about each event, wherever it's kept.
@@ -131,6 +166,53 @@ fn Pairing.is_readable(edit self, calendars: Calendars, linked: Linked) -> Bool 
 // nearer before any tries the farther.
 type Search = as_linked | same_date | new_date
 
+// Pairs each event with its meeting, and returns those that have none.
+fn Pairing.pair_up(edit self, calendars: Calendars, take events: List<Linked>) -> List<Linked> {
+  claim every linked in old events { @is_taken(calendars, linked.link) }
+
+  // Meetings keep their order when they move. If two events stand for the same one, an old
+  // cancellation gives way.
+  events.sort_by(linked => (linked.link.date, linked.link.base is :canceled, linked.event.id[..]))
+  relatives = families(calendars)
+  not_as_linked = @search(calendars, events, :as_linked, relatives)
+  not_on_same_date = @search(calendars, not_as_linked, :same_date, relatives)
+  @search(calendars, not_on_same_date, :new_date, relatives)
+}
+
+// If the link names a slot, some event stands for it.
+spec fn Pairing.is_taken(self, calendars: Calendars, link: Link) -> Bool {
+  link.is_dropped
+    or not calendars.series.has(link.series)
+    or not (@schedules.get(link.series) is some(schedule) and schedule.has(link.date))
+    or @pairs.has((link.series, link.date))
+}
+
+fn Pairing.search(
+  edit self,
+  calendars: Calendars,
+  take events: List<Linked>,
+  search: Search,
+  relatives: Map<Text, List<Text>>,
+) -> List<Linked> {
+  claim every key, _ in old @pairs { @pairs.has(key) }
+  claim if search is :as_linked {
+    every linked in old events { @is_taken(calendars, linked.link) }
+  }
+
+  var left = List<Linked>()
+  for at, linked in take events {
+    invariant every key, _ in old @pairs { @pairs.has(key) }
+    invariant if search is :as_linked {
+      every done in (old events)[..at] { @is_taken(calendars, done.link) }
+    }
+
+    family = relatives.get(linked.link.series) else panic("a readable series is listed")
+    if not @find_meeting(calendars, linked, search, family) { left.push(linked) }
+  }
+
+  left
+}
+
 fn Pairing.find_meeting(
   edit self,
   calendars: Calendars,
@@ -138,11 +220,14 @@ fn Pairing.find_meeting(
   search: Search,
   family: [Text],
 ) -> Bool {
+  claim every key, _ in old @pairs { @pairs.has(key) }
+  claim if search is :as_linked { @is_taken(calendars, linked.link) }
+
   link = linked.link
   if link.is_dropped { return false }
 
   candidates: List<Text> = match search {
-    :as_linked => [link.series]
+    :as_linked => return @try_pair(calendars, linked, link.series, link.date)
     :same_date => copy family
     :new_date if link.was_single() => [link.series]
     :new_date => [link.series] + family.filter(id => id != link.series)
@@ -199,6 +284,10 @@ fn occurrence_in(series: Series, schedule: Schedule, slot: Slot) -> Occurrence {
 }
 
 fn Pairing.find_uncopied(edit self, calendars: Calendars) {
+  claim if (old @uncopied).is_empty() and every id, series in calendars.series { series.id == id } {
+    every occurrence in @uncopied { @is_free(calendars, occurrence) }
+  }
+
   for id, series in calendars.series {
     schedule = @schedules.get(id) else continue
     for slot in schedule.slots_in(series, @window) {
@@ -207,9 +296,18 @@ fn Pairing.find_uncopied(edit self, calendars: Calendars) {
   }
 }
 
+spec fn Pairing.is_free(self, calendars: Calendars, occurrence: Occurrence) -> Bool {
+  calendars.series.has(occurrence.series)
+    and @schedules.get(occurrence.series) is some(schedule)
+    and schedule.has(occurrence.slot.date)
+    and not @pairs.has((occurrence.series, occurrence.slot.date))
+}
+
 // Someone who keeps two calendars has already put some meetings in both. So a new event with the
 // title and time of an uncopied meeting becomes its copy.
 fn Pairing.pair_twins(edit self) {
+  claim every occurrence in @uncopied { (old @uncopied).has(occurrence) }
+
   var waiting = Map<(Text, Span), List<Event>>()
   for event in replace(edit @new_events, []) {
     waiting.get_or_insert((event.title, event.time), []).push(event)

@@ -209,6 +209,8 @@ fn Schedule.dates(self, from: Date, to: Date) -> List<Date> {
 // The slots whose meetings are in the window, or would be if they weren't canceled, by date. An
 // exception can move a meeting into the window from any date, or out of it.
 pub fn Schedule.slots_in(self, series: Series, window: Window) -> List<Slot> {
+  claim every slot in result { @has(slot.date) }
+
   // The extra day is for a skipped time that lands after midnight.
   earliest = window.from - (@first_time.end - @first_time.start) - 24h
   var dates = @dates(@date_at(earliest), @date_at(window.to + 24h)) + series.exceptions.keys()
