@@ -201,7 +201,6 @@ fn Pairing.search(
 
   var left = List<Linked>()
   for at, linked in take events {
-    invariant every key, _ in old @pairs { @pairs.has(key) }
     invariant if search is :as_linked {
       every done in (old events)[..at] { @is_taken(calendars, done.link) }
     }

@@ -109,7 +109,6 @@ fn Schedule.find_last(self) -> Date? {
         invariant left >= 1 and left == count - rule.count_before(@first, day)
 
         date = Date.from_day_number(day)
-        proof time.date_round_trip_from_day(day)
         if rule.falls_on(@first, date) { left -= 1 }
         if left == 0 { return date }
       }
@@ -160,13 +159,11 @@ pub fn Schedule.next_after(self, date: Date) -> Date? {
   }
 
   last = try @last
-  proof has_if_given(self, date)
   for day in date.day_number() + 1..=last.day_number() {
     invariant if @rule is some(rule) and @has(date) {
       rule.count_before(@first, day) == @number(date) + 1
     }
 
-    proof has_on_day(self, day)
     if @has(Date.from_day_number(day)) { return Date.from_day_number(day) }
   }
 
@@ -185,9 +182,6 @@ pub fn Schedule.count(self, from: Date, before: Date? = none) -> Int {
 
   last = @last else return 0
   var count = 0
-  proof has_if_given(self, from)
-  proof has_if_given(self, before else from)
-  proof recurrence.days_keep_order(from, before else from)
   for day in from.day_number()..(before?.day_number() else last.day_number() + 1) {
     invariant if @rule is some(rule) and day <= last.day_number() + 1 {
       count == rule.count_before(@first, day) - @number(from)

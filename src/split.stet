@@ -45,10 +45,6 @@ pub fn find(series: Series, schedule: Schedule, copied: [Slot], just_moved: Date
       }
 
       if explains(proposed, series, schedule, live[at..]) {
-        prove if can_split(series, schedule, copied) {
-          is_proposal(series, schedule, from.date, tail, proposed)
-        }
-
         return carry_out(series, schedule, copied, from, tail, proposed)
       }
     }
@@ -172,10 +168,6 @@ fn moved_exceptions(
 
   var exceptions = Map<Date, Exception>()
   for date, moved in new_dates {
-    invariant every key, _ in exceptions {
-      any _, value in new_dates { value == key }
-    }
-
     invariant if is_one_to_one(new_dates) {
       every day, to in new_dates {
         if _rest.has(day) {

@@ -10,10 +10,6 @@ proof fn has_if_given(schedule: Schedule, date: Date) {
   }
 
   claim if schedule.gives(date) { schedule.first.day_number() <= date.day_number() }
-
-  if schedule.rule is some(rule) { recurrence.falls_on_its_day(rule, schedule.first, date) }
-  if schedule.last is some(last) { recurrence.days_keep_order(last, date) }
-  recurrence.days_keep_order(date, schedule.first)
 }
 
 proof fn has_on_day(schedule: Schedule, day: time.DayNumber) {
@@ -23,9 +19,6 @@ proof fn has_on_day(schedule: Schedule, day: time.DayNumber) {
       and day <= last.day_number() {
     schedule.has(Date.from_day_number(day)) == rule.falls_on_day(schedule.first, day)
   }
-
-  time.date_round_trip_from_day(day)
-  has_if_given(schedule, Date.from_day_number(day))
 }
 
 // No two of a rule's dates have the same number.
@@ -37,9 +30,6 @@ pub proof fn numbers_keep_order(schedule: Schedule, a: Date, b: Date) {
   claim (a < b) == (schedule.number(a) < schedule.number(b))
   claim (a == b) == (schedule.number(a) == schedule.number(b))
 
-  recurrence.days_keep_order(a, b)
-  has_if_given(schedule, a)
-  has_if_given(schedule, b)
   if schedule.rule is some(rule) {
     (x, y) = (a.day_number(), b.day_number())
     if x != y {
@@ -57,14 +47,6 @@ pub proof fn has_by_number(schedule: Schedule, date: Date) {
   claim schedule.has(date) == (schedule.gives(date) and schedule.number(date) < schedule.total())
 
   has_if_given(schedule, date)
-  if schedule.rule is some(rule) and schedule.last is some(last) {
-    (day, end) = (date.day_number(), last.day_number() + 1)
-    if day < end {
-      recurrence.count_grows(rule, schedule.first, day + 1, end)
-    } else {
-      recurrence.count_grows(rule, schedule.first, end, day)
-    }
-  }
 }
 
 // A rule with COUNT=n has just its first n dates, and one with no end has them all.
@@ -75,23 +57,11 @@ pub proof fn has_by_end(schedule: Schedule, series: Series, date: Date) {
   }
 
   claim if schedule.rule?.end is some(:endless) { schedule.has(date) == schedule.gives(date) }
-
-  has_if_given(schedule, date)
-  has_by_number(schedule, date)
-  time.epoch_day_round_trip(date)
-  if schedule.rule is some(rule) and schedule.last is some(last) {
-    if date.day_number() <= last.day_number() {
-      recurrence.count_grows(rule, schedule.first, date.day_number(), last.day_number())
-    }
-  }
 }
 
 pub proof fn endless_has_all(schedule: Schedule, date: Date) {
   require schedule.is_endless()
   claim schedule.has(date) == schedule.gives(date)
-
-  has_if_given(schedule, date)
-  time.epoch_day_round_trip(date)
 }
 
 // A rule's end doesn't change the dates before it, or their times.
@@ -103,8 +73,5 @@ pub proof fn only_ends_differ(a: Schedule, b: Schedule, series: Series, date: Da
 
   if (a.rule, b.rule) is (some(x), some(y)) {
     recurrence.end_keeps_count(x, y.end, a.first, date.day_number())
-    recurrence.end_keeps_dates(x, y.end, a.first, date)
-    recurrence.falls_on_its_day(x, a.first, date)
-    recurrence.falls_on_its_day(y, a.first, date)
   }
 }

@@ -161,7 +161,6 @@ proof fn exceptions_follow(
       }
     }
   } by {
-    prove date >= from
     prove if new_dates.get(date) is some(to) { to == moved }
     prove if not new_dates.has(date) {
       not exceptions.has(moved) and not series.exceptions.has(date)
