@@ -129,10 +129,22 @@ fn Pairing.gather_events(edit self, calendars: Calendars, links: Map<Text, Link>
 
 // The latest note about each event, wherever it's kept.
 fn latest_links(calendars: Calendars) -> Map<Text, Link> {
+  // An event's own note counts, even if the event is deleted, unless there's one as late.
+  claim every _, event in calendars.events {
+    if event.link() is some(own) {
+      result.get(event.id) is some(found) and found.serial >= own.serial
+    }
+  }
+
   var latest = Map<Text, Link>()
   own_notes = calendars.events.filter_map((_, event) => event.link())
   receipts = calendars.series.map((_, series) => copy series.bridge?.receipts else []).join([])
-  for link in own_notes + receipts {
+  notes = own_notes + receipts
+  for at, link in notes {
+    invariant every done in notes[..at] {
+      latest.get(done.event) is some(found) and found.serial >= done.serial
+    }
+
     if latest.get(link.event) is some(known) and known.serial > link.serial { continue }
     latest[link.event] = link
   }

@@ -58,7 +58,9 @@ fn take_edits(calendars: Calendars, before: Series, schedule: Schedule, pairs: [
   claim if before.rule is not none
       and not before.deleted
       and not pairs.any(pair => is_moved(pair)) {
-    result.item is :series(saved) and has_only_these_edits(saved, before, pairs)
+    result.item is :series(saved)
+      and has_only_these_edits(saved, before, pairs)
+      and keeps_successor(saved, before, calendars)
   }
 
   // Whatever the edits are, it saves the series with them, or else a split of that.
@@ -66,9 +68,11 @@ fn take_edits(calendars: Calendars, before: Series, schedule: Schedule, pairs: [
       and every pair in pairs { schedule.has(pair.occurrence.slot.date) } {
     edited = with_edits(before, pairs)
     result.item is :series(saved)
-      and (identical(saved, Series { ..edited, bridge: saved.bridge }) or any found: Split {
-        split.is_split_of(found, edited, schedule) and saves(saved, found)
-      })
+      and (identical(saved, Series { ..edited, bridge: saved.bridge })
+          and keeps_successor(saved, before, calendars)
+        or any found: Split {
+          split.is_split_of(found, edited, schedule) and saves(saved, found)
+        })
   }
 
   edited = pairs.filter(has_edit)
@@ -122,6 +126,15 @@ spec fn has_only_these_edits(saved: Series, before: Series, pairs: [Pair]) -> Bo
         any pair in pairs { pair.occurrence.slot.date == slot.date and is_canceled(pair) }
       }
     }
+}
+
+// It begins no split, and doesn't forget one that's half done.
+spec fn keeps_successor(saved: Series, before: Series, calendars: Calendars) -> Bool {
+  if before.bridge?.successor is some(noted) and not calendars.series.has(noted.id) {
+    saved.bridge?.successor is some(kept) and identical(kept, noted)
+  } else {
+    saved.bridge?.successor is none
+  }
 }
 
 spec fn has_one_event_a_day(pairs: [Pair]) -> Bool {
