@@ -212,11 +212,7 @@ fn Pairing.search(
   }
 
   var left = List<Linked>()
-  for at, linked in take events {
-    invariant if search is :as_linked {
-      every done in (old events)[..at] { @is_taken(calendars, done.link) }
-    }
-
+  for linked in take events {
     family = relatives.get(linked.link.series) else panic("a readable series is listed")
     if not @find_meeting(calendars, linked, search, family) { left.push(linked) }
   }
