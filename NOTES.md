@@ -12,6 +12,11 @@
 - **How many meetings are "all later meetings"?** The event calendar only shows the window. If its
   last two or more meetings of a series all move to one new pattern, the series is split, and the
   meetings beyond the window move too. Someone who meant to move just those two gets a split.
+- **Which meeting is which, once the user reschedules a series?** The server doesn't say, so the
+  bridge guesses, as "Other rules" says. If Monday and Wednesday become Wednesday and Friday, it
+  takes Monday to have moved to Friday. A meeting that leaves its week or month, or its day under a
+  daily rule, counts as new. Its cancellation then only lasts if the calendar app moves the
+  exception too.
 
 ## Rules that must always hold
 1. After a sync, each meeting in the window is on each of my calendars exactly once.
@@ -30,8 +35,9 @@
   sides, and so is the same edit made twice.
 - A new event becomes a series with no rule, in the zone UTC. Deleting either deletes the other.
 - A new event with the title and time of a meeting that has no copy yet is taken for that meeting.
-- A copy that has lost its note is known by its id. Where it then differs, the series wins, unless
-  it's canceled or the series' field is blank, and that's reported.
+- A copy that has lost its note is known by its id, which names the meeting's date when it was
+  copied. Where it then differs, the series wins, unless it's canceled or the series' field is
+  blank, and that's reported.
 - When a series is rescheduled or split by the user, each copy follows its meeting, along with its
   cancellation: within its week for a weekly rule, and its month for a monthly or yearly one. A date
   that the rule still gives is the same meeting, and those that moved keep their order.

@@ -37,22 +37,49 @@ bridge keeps no files, so it can run from cron, on any machine. It reports in yo
 
 ## What's proved
 
-- When the two versions of a meeting are merged, it's canceled exactly if either calendar has
-  canceled it, or it was canceled at the last sync. If it wasn't, and the bridge has its note from
-  then, an edit on just one side is taken whole, and none is lost unless both sides count as edited.
-- Changing or canceling one meeting of a repeating series leaves its rule and its other meetings as
-  they were. The write that takes edits into such a series, even by a split, never deletes it.
-- Updating a meeting's copy never restores a deleted event, and only deletes one whose meeting is
-  canceled in the series.
-- Every event that the bridge plans to write carries its note. That an event with a note isn't
-  copied as new is checked on every call.
-- A dry run never calls the function that saves.
+Each proof is about one step of a sync. That they add up to the rules in NOTES.md is only tested.
+
+- **Merging.** A meeting is canceled exactly if either calendar has canceled it, or it was canceled
+  at the last sync. Otherwise each field has the series' edit, or else the event's. With no note
+  from the last sync, the series wins and the event fills in its blanks.
+- **Conflicts.** If a coming meeting and the event that was matched to it have both changed since
+  the last sync, that's printed before the planned writes are made. The conflict holds both versions
+  and the one that's kept. Its wording and the exit code are only tested.
+- **Canceling.** Unless an event has also moved, the write that takes edits into a repeating series
+  leaves its rule and its unedited meetings as they were. It cancels no meeting but those whose
+  events are canceled, now or at the last sync. If an event has moved, it saves the series with just
+  those edits, or a split of that. It never deletes the series.
+- **Splitting.** The first half has just the meetings before the split, unchanged. The second half's
+  dates stand for the later meetings in order, and it ends where they did. Each keeps its
+  cancellation, title, location and notes, and any time that the user gave it. This doesn't prove
+  that the new rule picks the right days, or that it never runs out of them.
+- **Not coming back.** No write to a matched copy restores it, or deletes it unless the series has
+  canceled its meeting. A new copy is only made of a meeting that isn't canceled, under an id that
+  no event has, and never while the latest note about some event names that meeting, even a deleted
+  event. Removing a copy whose meeting is gone keeps the user's cancellation in its note, and marks
+  any other removal as the bridge's own. Only a note with that mark lets its meeting be copied
+  again.
+- **Copies.** Every event that the bridge plans to write carries its note.
+- **A dry run** never calls the function that saves.
+
+The proofs about a series' write take it that each event was matched to a date that the series has.
+
+## What's checked at run time
+
+- An event with a note of its own isn't copied as new.
+- The rule of each half of a split reads back just as it was written.
 
 ## What's only tested
 
-- Which event stands for which meeting, and so that each meeting is on each calendar exactly once
-  and that a cancellation finds the right one. Random histories of edits and killed runs try this.
-- Expanding rules and splitting series, which are also compared with python-dateutil over ten years.
-- The report, and recovery from lost replies, failing servers, kills and runs at the same time.
+- Which event stands for which meeting, above all once its series has been rescheduled. So it's only
+  tested that each meeting is on each calendar exactly once, and that an edit or a cancellation
+  finds the right one. Random histories of edits and killed runs follow each meeting's place, notes
+  and time, in two series with daily to yearly rules, ends, changes of the clocks and a window that
+  moves on. They reschedule a series by a few days at most.
+- That the notes record what each calendar had at the last sync.
+- Reading and expanding rules, and choosing when and how to split. These are also compared with
+  python-dateutil over ten years.
+- The report of changes, and recovery from lost replies, failing servers, kills and runs at the same
+  time.
 
 The bridge has only met its own fake and demo servers. With 118,000 events, a run takes about 500 MB.
