@@ -126,6 +126,20 @@ test "nor does a cancellation that's past by the time that its weekday is droppe
   expect world.conflicts.is_empty()
 }
 
+test "a past cancellation follows its meeting again once its series is restored" {
+  var world = synced(standup("FREQ=WEEKLY;COUNT=3"))
+  world.edit_event("03-08 10:00", event => event.deleted = true)
+  world.sync()
+  world.window.from = at("03-09 00:00")
+  for is_deleted in [true, false] {
+    world.edit_series(series => series.deleted = is_deleted)
+    world.sync()
+  }
+
+  world.edit_series(series => series.time = hour("03-03 10:00"))
+  world.expect_after_sync("03-17")
+}
+
 test "the copy of a single meeting follows it to any date" {
   var world = synced(standup(none, "03-08 10:00"))
   world.edit_event("03-08 10:00", event => event.location = "Cafe")

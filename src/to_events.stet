@@ -22,7 +22,7 @@ pub fn writes(calendars: Calendars, pairing: Pairing) -> List<Write> {
 
   pairing.orphans.filter_map(remove_orphan)
     + pairing.past_cancellations.filter_map(remove_orphan)
-    + pairing.pairs.filter_map((_, pair) => update_copy(pair))
+    + pairing.pairs.filter_map((_, pair) => update_copy(pair) else renew_cancellation(pair))
     + pairing.uncopied.filter_map(occurrence => new_copy(calendars, occurrence))
 }
 
@@ -71,8 +71,21 @@ fn update_copy(pair: Pair) -> Write? {
   rewrite(pair.linked, merged, pair.occurrence.link(pair.linked.event.id, Base.of(merged)))
 }
 
+// A past copy is left alone, but for this. Its cancellation was tied to its date while the rule
+// lacked that, and has to follow its meeting again, which a reschedule could bring into the window.
+fn renew_cancellation(pair: Pair) -> Write? {
+  claim if result is some(write) {
+    pair.linked.event.deleted and write.item is :event(event) and event.deleted
+  }
+
+  linked = pair.linked
+  is_tied = linked.link.pattern is none and linked.link.base is :canceled
+  if not (pair.is_past and linked.event.deleted and is_tied) { return none }
+  rewrite(linked, none, pair.occurrence.link(linked.event.id, :canceled))
+}
+
 // If a rule gets its date back, the meeting gets a new copy, unless the user had canceled it.
-// From now on, such a cancellation holds only for its own date.
+// Until then, such a cancellation holds only for its own date.
 fn remove_orphan(orphan: Linked) -> Write? {
   claim if result is some(write) { write.item is :event(event) and event.deleted }
 
