@@ -103,7 +103,21 @@ pub fn Wish.check_writes(edit self, now: View, report: [Conflict]) {
   }
 
   reported = report.filter(conflict => conflict.event_id == now.event?.id)
-  for edit value in @values { value.settle(now, reported) }
+  is_series_written = was.on_series() is not none and was.on_series() != now.on_series()
+  for edit value in @values {
+    value.settle(now, reported)
+    if is_series_written { value.give_way(reported) }
+  }
+}
+
+// Once the series has taken an event's other edits, one that the report gave as lost stays lost,
+// even if the event still shows it.
+fn Value.give_way(edit self, reported: [Conflict]) {
+  (some(_), some(text)) = (@series_edit, @event_edit) else return
+  if reported.any(conflict => @shows(conflict.event, text)) {
+    @settled = text
+    @event_edit = none
+  }
 }
 
 // An edit is done with once it has reached the other calendar, or the report has said that it lost.
