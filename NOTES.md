@@ -43,8 +43,8 @@
   that the rule still gives is the same meeting, and those that moved keep their order.
 - A meeting that a rule stops giving, or whose whole series is deleted, loses its copy but isn't
   canceled for good. It's copied again if the user brings the rule or the series back.
-- If a canceled meeting is dropped that way, its cancellation holds only for its own date, until a
-  sync finds that date in the series again.
+- If a canceled meeting is dropped that way, its cancellation may hold only for its own date, until
+  a sync finds that date in the series again.
 - The bridge can only remember the cancellation of a meeting that it had copied.
 - A split ends the first series by a COUNT. If the very first meeting moved too, the series just
   moves. Later exceptions go with their meetings, and a series with an end keeps its number of them.

@@ -35,7 +35,7 @@ pub data Pairing {
   uncopied: List<Occurrence> = [],
   // The coming events whose series no longer has a slot for them.
   orphans: List<Linked> = [],
-  // The same for the events that were canceled lately, and are now past.
+  // The lately canceled events that are past, and whose rule no longer has a place for them.
   past_cancellations: List<Linked> = [],
   // The events in the window that the series calendar has never had.
   new_events: List<Event> = [],
@@ -59,7 +59,9 @@ pub fn Pairing.of(calendars: Calendars, window: Window) -> Pairing {
   linked_events = pairing.gather_events(calendars, latest_links(calendars))
   left = pairing.pair_up(calendars, linked_events)
   pairing.orphans = left.filter(linked => not window.is_past(linked.event.time))
-  pairing.past_cancellations = left.filter(linked => is_lately_canceled(linked, window))
+  pairing.past_cancellations = left.filter(
+    linked => is_lately_canceled(linked, window) and not pairing.is_only_cut_off(linked.link)
+  )
   pairing.find_uncopied(calendars)
   pairing.pair_twins()
   pairing
@@ -71,6 +73,13 @@ fn is_lately_canceled(linked: Linked, window: Window) -> Bool {
   linked.event.deleted
     and window.is_past(linked.event.time)
     and time.days_between(linked.link.date, time.date(window.from)) <= 31 + 1
+}
+
+// The rule still has a place for the meeting, which the series would get back if it went on longer.
+fn Pairing.is_only_cut_off(self, link: Link) -> Bool {
+  schedule = @schedules.get(link.series) else return false
+  schedule.fits(link.date)
+    or link.possible_new_dates(date => schedule.fits(date)).any(date => not schedule.has(date))
 }
 
 fn Pairing.read_schedules(edit self, calendars: Calendars) {

@@ -130,14 +130,30 @@ test "a past cancellation follows its meeting again once its series is restored"
   var world = synced(standup("FREQ=WEEKLY;COUNT=3"))
   world.edit_event("03-08 10:00", event => event.deleted = true)
   world.sync()
-  world.window.from = at("03-09 00:00")
+  is_past_when_deleted = each(true, false)
   for is_deleted in [true, false] {
+    if is_deleted == is_past_when_deleted { world.window.from = at("03-09 00:00") }
     world.edit_series(series => series.deleted = is_deleted)
     world.sync()
   }
 
   world.edit_series(series => series.time = hour("03-03 10:00"))
   world.expect_after_sync("03-17")
+}
+
+test "a past cancellation isn't tied to a date that its series had left before it was deleted" {
+  var world = synced(standup("FREQ=WEEKLY;COUNT=3"))
+  world.edit_event("03-08 10:00", event => event.deleted = true)
+  world.sync()
+  world.window.from = at("03-10 00:00")
+  world.edit_series(series => series.time = hour("03-02 10:00"))
+  for is_deleted in [false, true, false] {
+    world.edit_series(series => series.deleted = is_deleted)
+    world.sync()
+  }
+
+  world.edit_series(series => series.time = hour("03-04 10:00"))
+  world.expect_after_sync("03-18")
 }
 
 test "the copy of a single meeting follows it to any date" {

@@ -309,10 +309,6 @@ fn History.drop_and_restore(edit self, key: Key, max_writes: Int) {
   }
 
   @check_writes()
-  for _, edit wish in @wishes {
-    if wish.seen.entry is none { wish.note_dropped() }
-  }
-
   @world.edit_series(id: series.id, change: restored => {
     restored.rule = series.rule
     restored.deleted = false

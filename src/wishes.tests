@@ -47,14 +47,6 @@ pub fn Wish.of(entry: Entry) -> Wish {
 
 pub fn Wish.allow_split_to(edit self, time: Span) { @trends.push(time) }
 
-// A sync ran while the user had taken the meeting out of its series. If they had deleted its copy,
-// that left it on neither calendar.
-pub fn Wish.note_dropped(edit self) {
-  if @seen.event?.deleted != true { return }
-  @is_gone = true
-  for edit value in @values { value.series_edit = none }
-}
-
 // Whatever has changed since the last look was the user's doing.
 pub fn Wish.note_edits(edit self, now: View) {
   was = replace(edit @seen, now)
