@@ -114,8 +114,8 @@ fn Value.give_way(edit self, reported: [Conflict]) {
 
 // An edit is done with once it has reached the other calendar, or the report has said that it lost.
 fn Value.settle(edit self, now: View, reported: [Conflict]) {
-  // If both sides have changed the field, the series wins.
-  may_win = @series_edit is none
+  // If the two sides have changed the field differently, the series wins.
+  may_win = @series_edit is none or @series_edit == @event_edit
 
   if @series_edit is some(text) {
     if @shows(now.on_events(), text) {
