@@ -91,12 +91,12 @@ fn Sync.print_conflicts(edit self, conflicts: [Conflict]) {
 }
 
 fn Sync.print_conflict(edit self, conflict: Conflict) {
-  // It only counts as reported once it has been printed, and it's printed once.
+  // It only counts as reported once the output has taken it, and it's printed once.
   claim if (old @conflicts).has(conflict) {
-    Console.print never called
-  } else {
+    io.write_stdout never called
+  } else if succeeds or @conflicts.has(conflict) {
     any Wording.conflict(_, worded) returned text {
-      worded == conflict and Console.print(text) called
+      worded == conflict and any io.write_stdout(line) returned _ { line == "{text}\n".bytes }
     }
   }
 
