@@ -31,7 +31,7 @@ bridge keeps no files, so it can run from cron, on any machine. It reports in yo
 | 0 | The calendars are in step. |
 | 1 | They're in step, and some meeting was edited on both. |
 | 2 | An option or a setting is wrong. |
-| 3 | A server failed, or a series was skipped. It's safe to run it again. |
+| 3 | A server failed, a series was skipped, or a conflict couldn't be printed. It's safe to run it again. |
 
 [API.md](API.md) says what the servers have to offer, and [NOTES.md](NOTES.md) has the finer rules.
 
@@ -43,8 +43,8 @@ Each proof is about one step of a sync. That they add up to the rules in NOTES.m
   at the last sync. Otherwise each field has the series' edit, or else the event's. With no note
   from the last sync, the series wins and the event fills in its blanks.
 - **Conflicts.** If a coming meeting and the event that was matched to it have both changed since
-  the last sync, that's printed before the planned writes are made. The conflict holds both versions
-  and the one that's kept. Its wording and the exit code are only tested.
+  the last sync, the planned writes are only made once the output has taken the report of that. The
+  conflict holds both versions and the one that's kept. Its wording and the exit code are only tested.
 - **Canceling.** Unless an event has also moved, the write that takes edits into a repeating series
   leaves its rule and its unedited meetings as they were. It cancels no meeting but those whose
   events are canceled, now or at the last sync. If an event has moved, it saves the series with just

@@ -8,7 +8,7 @@ import ./series { Series }
 
 pub type Servers { series: web.Client, events: web.Client }
 
-// A server couldn't be used, so there's no point in going on.
+// A server or the output couldn't be used, so there's no point in going on.
 pub data Unavailable { message: LogLine }
 
 pub fn from_env() -> Servers {

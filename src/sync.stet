@@ -84,8 +84,11 @@ fn Sync.apply(edit self, edit calendars: Calendars, write: Write) -> Bool {
 
 // This comes before the writes, so that an edit is in the report before it's overwritten.
 fn Sync.print_conflicts(edit self, conflicts: [Conflict]) {
-  claim every conflict in conflicts { @conflicts.has(conflict) }
-  claim every conflict in conflicts { Sync.print_conflict(_, conflict) called }
+  claim if succeeds {
+    every conflict in conflicts {
+      @conflicts.has(conflict) and Sync.print_conflict(_, conflict) returned _
+    }
+  }
 
   for conflict in conflicts { @print_conflict(conflict) }
 }
@@ -101,8 +104,11 @@ fn Sync.print_conflict(edit self, conflict: Conflict) {
   }
 
   if @conflicts.has(conflict) { return }
+  io.write_stdout("{@wording.conflict(conflict)}\n") catch e {
+    fail Unavailable { message: "can't report a conflict: {e}" }
+  }
+
   @conflicts.add(conflict)
-  Console.print(@wording.conflict(conflict))
 }
 
 fn Sync.print_changes(self, write: Write, prefix: Str) {
