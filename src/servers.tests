@@ -57,3 +57,15 @@ test "a write names the version that it replaces" {
   expect http.sent[0].header("if-none-match") == "*"
   expect http.sent[1].header("if-match") == `"7"`
 }
+
+// Each copy holds its meeting's notes twice, so 500 copies of a long invitation fill 20 MB.
+test "a page or a stored item is read however long it is" {
+  long = json.encode(Series { ..standup(), version: "8", notes: "x".repeat(20_000_000) })
+  listing = "\{\"items\":[{long}]}"
+  expect read_from([listing, no_events, listing])?.series.size == 1
+
+  var http = web.FakeHttp { replies: [web.reply(200, long)] }
+  with Http = edit http {
+    expect fake_servers().save(:series(standup())) == :saved("8")
+  }
+}
