@@ -1,6 +1,7 @@
 // The calls to the two calendar servers.
 import error
 import json { Json }
+import system
 import web
 import ./calendars { Calendars, Item }
 import ./event { Event }
@@ -47,15 +48,21 @@ data Page<T> { items: List<T>, next: Text? }
 Page<T: Json> is Json
 
 fn list<T: Json + Owned>(api: web.Client, kind: Str, has_version: fn(T) -> Bool) -> List<T> {
-  var items = List<T>(), cursors = Set<Text>(), page = api.get_json<Page<T>>("/{kind}")
+  var items = List<T>(), cursors = Set<Text>(), page = get_page<T>(api, "/{kind}")
   loop {
     if not page.items.all(has_version) { fail error.other("an item has no version") }
     items.append(take page.items)
     cursor = page.next else return items
     if cursors.has(cursor) { fail error.other("its pages go round in a circle") }
     cursors.add(cursor)
-    page = api.get_json<Page<T>>("/{kind}?after={cursor}")
+    page = get_page<T>(api, "/{kind}?after={cursor}")
   }
+}
+
+// The server chooses how long a page is, and a run has to hold all of them anyway.
+fn get_page<T: Json + Owned>(api: web.Client, path: Url) -> Page<T> {
+  call = web.Request { decompress: true, max_body: system.no_limit }
+  api.request(path, call).parse_json<Page<T>>()
 }
 
 pub type Outcome =
@@ -91,6 +98,12 @@ fn put(api: web.Client, path: Url, version: Str?, body: Str) -> Stored {
     ("if-none-match", "*")
   }
 
-  call = web.Request { method: "PUT", headers: [(name, value)], body: :json(body) }
+  call = web.Request {
+    method: "PUT",
+    headers: [(name, value)],
+    body: :json(body),
+    max_body: system.no_limit,
+  }
+
   api.request(path, call).parse_json<Stored>()
 }
