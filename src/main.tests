@@ -151,6 +151,31 @@ test "a write that fails is reported, and doesn't hold up the others" {
   })
 }
 
+test "new events that the series server keeps failing on don't hold up a cancellation" {
+  with_servers(() => {
+    _ = run_command(four_weeks)
+    Peers.world.edit_series(series => series.exceptions[day("03-08")] = Exception {
+      canceled: true,
+    })
+
+    for number in 0..5 {
+      Peers.world.add_event("{number}", "Lunch", "03-10 12:00")
+      Peers.failing["bridge-event-{number}"] = 500
+    }
+
+    expect run_command(four_weeks).exit_code == 3
+    expect not Peers.world.event_agenda().contains("03-08")
+  })
+}
+
+test "an event whose id no address can name doesn't hold up the others" {
+  with_servers(() => {
+    Peers.world.add_event("..", "Lunch", "03-10 12:00")
+    expect run_command(four_weeks).exit_code == 3
+    expect Peers.world.event_agenda() == "03-01, 03-08, 03-10 12:00 Lunch, 03-15, 03-22"
+  })
+}
+
 test "a series that can't be expanded is reported, and doesn't hold up the others" {
   with_servers(() => {
     Peers.world.put(:series(Series { ..standup("FREQ=HOURLY"), id: "odd" }))
