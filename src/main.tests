@@ -176,6 +176,36 @@ test "an event whose id no address can name doesn't hold up the others" {
   })
 }
 
+// The other statuses are about the caller, the server or an item's version.
+test "however many writes of any kind fail for their own item, each other write is made" {
+  status = each(400, 403, 404, 405, 409, 410, 413, 422, 423, 500)
+  (bad_edits, bad_imports, bad_copies) = (each(0, 6), each(0, 6), each(0, 6))
+  with_servers(() => {
+    numbers = [0, 1, 2, 3, 4, 5, 6]
+    for number in numbers {
+      Peers.world.put(:series(Series { ..standup(start: "03-02 1{number}:00"), id: "{number}" }))
+    }
+
+    expect run_command("--days 2").exit_code == 0
+    for number in numbers {
+      Peers.world.edit_event("03-02 1{number}:00", event => event.deleted = true)
+      Peers.world.add_event("own-{number}", "Lunch", "03-03 12:00")
+      if number < bad_edits { Peers.failing["{number}"] = status }
+      if number < bad_imports { Peers.failing["bridge-event-own-{number}"] = status }
+      if number < bad_copies { Peers.failing["bridge-2027-03-09-1-{number}"] = status }
+    }
+
+    run = run_command("--days 9")
+    expect run.exit_code == if Peers.failing.is_empty() { 0 } else { 3 }
+    (series, events) = (Peers.world.calendars.series, Peers.world.calendars.events)
+    for number in numbers {
+      expect (series.get("{number}")?.exceptions.size == 1) == (number >= bad_edits)
+      expect series.has("bridge-event-own-{number}") == (number >= bad_imports)
+      expect events.has("bridge-2027-03-09-1-{number}") == (number >= bad_copies)
+    }
+  })
+}
+
 test "a series that can't be expanded is reported, and doesn't hold up the others" {
   with_servers(() => {
     Peers.world.put(:series(Series { ..standup("FREQ=HOURLY"), id: "odd" }))
