@@ -54,3 +54,5 @@
 - A series whose rule or zone isn't understood, or that its server no longer lists, is skipped and
   reported, and its copies are left alone. A listing that can't be read stops the run.
 - A write that's refused, or never confirmed, is marked so in the report and left for the next run.
+  It doesn't hold up the others, unless the trouble is the server's as a whole: a 401 or a rate
+  limit stops the run, and so do five writes that get no answer or a 502, 503 or 504.

@@ -68,7 +68,8 @@ fn get_page<T: Json + Owned>(api: web.Client, path: Url) -> Page<T> {
 pub type Outcome =
   | saved(version: Text)
   | outdated  // someone else wrote the item first
-  | refused(status: Text)
+  | refused(reason: Text)
+  | failed       // the server answered with an error, perhaps after it had made the write
   | unconfirmed  // the write may have happened, or may yet
 
 data Stored is Json { version: Text }
@@ -80,16 +81,24 @@ pub fn Servers.save(self, item: Item) -> Outcome {
     :series(series) => put(@series, "/series/{series.id}", series.version, json.encode(series))
     :event(event) => put(@events, "/events/{event.id}", event.version, json.encode(event))
   } catch e {
-    if not e.had_no_effect() { return :unconfirmed }
-    if e.source is :peer and e.code == "412" { return :outdated }
-    if e.source is :peer and is_about_one_item(e.code) { return :refused(e.code) }
+    status = if e.source is :peer { e.code.to_int() } else { none }
+    if not e.had_no_effect() {
+      return if status == 500 { :failed } else { :unconfirmed }
+    }
+
+    if status == 412 { return :outdated }
+    if status is some(code) and is_about_one_item(code) { return :refused("{code}") }
+    if e.source is :app and e.cause is :invalid { return :refused("can't be sent") }
     fail Unavailable { message: "can't save a change: {e}" }
   }
 
   :saved(stored.version)
 }
 
-fn is_about_one_item(status: Str) -> Bool { status is "400" | "403" | "409" | "413" | "422" }
+// The exceptions are about the token, the connection or the rate of calls.
+fn is_about_one_item(status: Int) -> Bool {
+  400 <= status <= 499 and status is not 401 | 407 | 408 | 429
+}
 
 fn put(api: web.Client, path: Url, version: Str?, body: Str) -> Stored {
   (name, value): (Str, Text) = if version is some(seen) {

@@ -43,8 +43,9 @@ test "each status of a write has its outcome" {
   expect save_with(200, item) == :saved("8")
   expect save_with(412, item) == :outdated
   expect save_with(403, item) == :refused("403")
-  expect save_with(500, item) == :unconfirmed
-  expect save_with(401, item) fails Unavailable { .. }
+  expect save_with(500, item) == :failed
+  expect save_with(each(502, 503, 504), item) == :unconfirmed
+  expect save_with(each(401, 429), item) fails Unavailable { .. }
 }
 
 test "a write names the version that it replaces" {

@@ -47,9 +47,18 @@ fn Sync.settle(edit self, edit calendars: Calendars) -> Verdict? {
     next = plan.next(calendars, @window, @set_aside)
     @print_conflicts(next.conflicts)
     if next.writes.is_empty() { return @finish(next) }
+
+    var is_in_doubt = false
     for write in next.writes {
-      if not @apply(edit calendars, write) { return none }
+      match @apply(edit calendars, write) {
+        :nothing => {}
+        // A plan's writes don't depend on each other, but the next plan depends on them all.
+        :this_item => is_in_doubt = true
+        :everything => return none
+      }
     }
+
+    if is_in_doubt { return none }
   }
 
   panic("the plan never ran out of writes")
@@ -59,27 +68,36 @@ spec fn Sync.has_reported(self, next: plan.Plan) -> Bool {
   every conflict in next.conflicts { @conflicts.has(conflict) }
 }
 
-// Returns false if `calendars` may no longer be what the servers have.
-fn Sync.apply(edit self, edit calendars: Calendars, write: Write) -> Bool {
+// How much of what was read may no longer be what the servers have, after a write.
+type Doubt = nothing | this_item | everything
+
+fn Sync.apply(edit self, edit calendars: Calendars, write: Write) -> Doubt {
   match if @is_dry_run { :saved("dry-run") } else { @servers.save(write.item) } {
     :saved(version) => {
       calendars.store(write.item, version)
       @print_changes(write, "")
       @changes += write.changes.size
-      true
+      :nothing
     }
-    :refused(status) => {
-      @set_aside.add(write.item.id())
-      @print_changes(write, "refused ({status}): ")
-      true
+    :refused(reason) => {
+      @give_up(write, "refused ({reason}): ")
+      :nothing
+    }
+    :failed => {
+      @give_up(write, "unconfirmed: ")
+      :this_item
     }
     :unconfirmed => {
-      @set_aside.add(write.item.id())
-      @print_changes(write, "unconfirmed: ")
-      false
+      @give_up(write, "unconfirmed: ")
+      :everything
     }
-    :outdated => false
+    :outdated => :everything
   }
+}
+
+fn Sync.give_up(edit self, write: Write, prefix: Str) {
+  @set_aside.add(write.item.id())
+  @print_changes(write, prefix)
 }
 
 // This comes before the writes, so that an edit is in the report before it's overwritten.
