@@ -1,4 +1,5 @@
-import ./samples { at, hour, standup }
+import ./samples { at, day, hour, standup }
+import ./series { Exception }
 import ./world { synced, world_with }
 import ./conflicts
 
@@ -75,6 +76,20 @@ test "a fortnightly series that was split can move back, and a canceled meeting 
   })
 
   world.expect_after_sync("03-08, 03-11, 03-25")
+}
+
+test "when Mondays become the Sundays before, just the canceled meeting is canceled" {
+  var world = synced(standup(start: "03-08 10:00"))
+  world.edit_event("03-15 10:00", event => event.deleted = true)
+  world.sync()
+  world.edit_series(series => {
+    series.time = hour("03-07 10:00")
+    if each(true, false) {
+      series.exceptions = Map.of_pairs([(day("03-14"), Exception { canceled: true })])
+    }
+  })
+
+  world.expect_after_sync("03-07, 03-21, 03-28")
 }
 
 test "a monthly meeting is followed within its month" {
