@@ -1,0 +1,104 @@
+// Moves a whole series, or its later part, on the series calendar. Each meeting is known here by
+// its number in the series, which is how a calendar app moves it.
+import time { Date }
+import ./event { Event }
+import ./meeting { Span, Window }
+import ./samples { at, day, standup }
+import ./schedule { Schedule }
+import ./series { Exception, Series }
+import ./world { World }
+
+// A series' first date and rule, before and after it moves.
+data Move { from: Date, old_rule: Text, to: Date, new_rule: Text }
+
+const weekdays: [Str; 7] = ["MO", "TU", "WE", "TH", "FR", "SA", "SU"]
+
+fn later(date: Date, days: Int) -> Date { date.plus_days(days) else panic("it's in range") }
+
+// The rule's meetings are on the same days counted from its first, wherever that is.
+fn plain_move(rule: Str, from: Date, days: Int) -> Move {
+  Move { from, old_rule: rule, to: later(from, days), new_rule: rule }
+}
+
+fn any_weekday() -> Date { later(day("03-08"), each(0..7)) }
+
+fn twice_a_week(first: Date) -> Text {
+  "FREQ=WEEKLY;BYDAY={[0, 3].map(days => weekdays[later(first, days).weekday() - 1]).join(",")}"
+}
+
+fn monthly_move(from: Str, old_days: Str, to: Str, new_days: Str) -> Move {
+  (old_rule, new_rule) = ("FREQ=MONTHLY;{old_days}", "FREQ=MONTHLY;{new_days}")
+  Move { from: day(from), old_rule, to: day(to), new_rule }
+}
+
+const total = 4
+
+fn series_from(first: Date, rule: Str, count: Int = total) -> Series {
+  start = first.start_of_day() + 10h
+  Series { ..standup("{rule};COUNT={count}"), time: Span { start, end: start + 1h } }
+}
+
+fn try_move(move: Move) {
+  all_time = Window { from: at("01-01 00:00"), to: at("01-01 00:00") + 24h * 2000 }
+  (before, after) = (series_from(move.from, move.old_rule), series_from(move.to, move.new_rule))
+  slots = Schedule.of(after).slots_in(after, all_time)
+  var world = World { window: all_time }
+  world.put(:series(before))
+  world.sync()
+
+  (kept, canceled) = each((0, 0), (0, 3), (1, 1), (1, 2))
+  copies = world.calendars.events.values()
+  world.put(:event(Event { ..copies[canceled], deleted: true }))
+  world.sync()
+
+  var moved = series_from(slots[kept].date, move.new_rule, total - kept)
+  if each(true, false) {
+    moved.exceptions[slots[canceled].date] = Exception { canceled: true }
+  }
+
+  if kept > 0 {
+    world.put(:series(series_from(move.from, move.old_rule, kept)))
+    moved = Series { ..moved, id: "later", family: "standup" }
+  }
+
+  world.put(:series(moved))
+  world.sync()
+  expect world.event_agenda() == world.series_agenda()
+  expect world.calendars.events.size == total
+  for number, copied in copies {
+    time = if number < kept { copied.time } else { slots[number].usual_time }
+    now = world.calendars.events.get(copied.id)?.meeting()
+    expect now?.time == if number == canceled { none } else { time }
+  }
+}
+
+test "each copy follows its own meeting when a weekly series moves by a few days" {
+  try_move(plain_move("FREQ=WEEKLY", any_weekday(), each(-3, -2, -1, 1, 2, 3)))
+}
+
+test "and when it meets twice a week" {
+  from = any_weekday()
+  to = later(from, each(-2, -1, 1, 2))
+  try_move(Move { from, old_rule: twice_a_week(from), to, new_rule: twice_a_week(to) })
+}
+
+test "and when it passes over days, weeks or months" {
+  (rule, days) = each(
+    ("FREQ=DAILY;INTERVAL=3", [-2, -1, 1, 2]),
+    ("FREQ=WEEKLY;INTERVAL=2", [-7, -1, 7, 9]),
+    ("FREQ=YEARLY", [-14, -8, 1, 21]),
+  )
+  try_move(plain_move(rule, day(each("03-01", "03-21")), days[each(0..4)]))
+}
+
+test "and when a monthly series moves into the month before or after" {
+  try_move(
+    each(
+      monthly_move("03-01", "BYMONTHDAY=1", "02-28", "BYMONTHDAY=28"),
+      monthly_move("01-28", "BYMONTHDAY=28", "02-02", "BYMONTHDAY=2"),
+      monthly_move("01-31", "BYMONTHDAY=-1", "02-01", "BYMONTHDAY=1"),
+      monthly_move("01-15", "BYMONTHDAY=15,-1", "01-16", "BYMONTHDAY=16,1"),
+      monthly_move("03-01", "BYDAY=1MO", "02-26", "BYDAY=-1FR"),
+    )
+  )
+}
