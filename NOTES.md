@@ -39,8 +39,10 @@
   copied. Where it then differs, the series wins, unless it's canceled or the series' field is
   blank, and that's reported.
 - When a series is rescheduled or split by the user, each copy follows its meeting, along with its
-  cancellation: within its week for a weekly rule, and its month for a monthly or yearly one. A date
-  that the rule still gives is the same meeting, and those that moved keep their order.
+  cancellation. A date that the rule still gives is the same meeting. The others are taken to move
+  as the first one did, if that's by three weeks at most, and by half the rule's period at most.
+  Failing that, they keep their order within their week for a weekly rule, or their month for a
+  monthly or yearly one. If that has no new date, a move of under a whole period is followed too.
 - A meeting that a rule stops giving, or whose whole series is deleted, loses its copy but isn't
   canceled for good. It's copied again if the user brings the rule or the series back.
 - If a canceled meeting is dropped that way, its cancellation may hold only for its own date, until

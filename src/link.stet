@@ -5,7 +5,6 @@ import json { Json }
 import sha256
 import time { Date }
 import ./merge { Base }
-import ./recurrence
 
 pub data Link {
   event: Text,       // tells a copy from a duplicate that the user made of it, note and all
@@ -23,21 +22,6 @@ pub Link is Json { is_saved = true }
 
 // How the series repeated when the link was written, apart from its end.
 pub data Pattern is Json { first: Date, rule: Text? }
-
-// The dates that this link's meeting may have moved to, if its series now repeats on the dates that
-// `fits` picks. They're in the same week, or month for a rarer meeting, and had no meeting of their
-// own before.
-pub fn Link.possible_new_dates(self, fits: fn(Date) -> Bool) -> List<Date> {
-  pattern = @pattern else return []
-  rule = recurrence.parse(pattern.rule else return []) else return []
-  around = rule.dates_around(@date)
-  lost = around.filter(date => rule.fits(pattern.first, date) and not fits(date))
-  gained = around.filter(date => fits(date) and not rule.fits(pattern.first, date))
-
-  // Meetings keep their order when they move, whether or not the others have copies.
-  at = lost.find(@date) else return []
-  if gained.size == lost.size { [gained[at]] } else { gained }
-}
 
 pub fn Link.was_single(self) -> Bool { @pattern is some(pattern) and pattern.rule is none }
 

@@ -5,6 +5,7 @@ import ./event { Event }
 import ./link { Link, Pattern }
 import ./meeting { Details, Span, Window }
 import ./merge { Base, merge }
+import ./reschedule
 import ./schedule { Schedule }
 import ./series { Series, Slot }
 
@@ -67,7 +68,7 @@ pub fn Pairing.of(calendars: Calendars, window: Window) -> Pairing {
   pairing
 }
 
-// A meeting is followed within a month at most, so an older cancellation can't reach the window.
+// A meeting is followed for a month at most, so an older cancellation can't reach the window.
 // The extra day is for the series' time zone.
 fn is_lately_canceled(linked: Linked, window: Window) -> Bool {
   linked.event.deleted
@@ -79,7 +80,7 @@ fn is_lately_canceled(linked: Linked, window: Window) -> Bool {
 fn Pairing.is_only_cut_off(self, link: Link) -> Bool {
   schedule = @schedules.get(link.series) else return false
   schedule.fits(link.date)
-    or link.possible_new_dates(date => schedule.fits(date)).any(date => not schedule.has(date))
+    or reschedule.possible_dates(link, schedule).any(date => not schedule.has(date))
 }
 
 fn Pairing.read_schedules(edit self, calendars: Calendars) {
@@ -262,7 +263,8 @@ fn Pairing.dates_to_try(self, link: Link, search: Search, series: Str) -> List<D
   if search is not :new_date { return [link.date] }
   schedule = @schedules.get(series) else return []
   if link.was_single() { return [schedule.first] }
-  link.possible_new_dates(date => schedule.fits(date))
+  if series == link.series { return reschedule.possible_dates(link, schedule) }
+  reschedule.possible_dates(link, schedule, @schedules.get(link.series) else return [])
 }
 
 // Gives each series the ids of all that were split from the same one, including its own.

@@ -4,11 +4,12 @@ part proofs/recurrence
 import time { Date }
 import zone
 
-pub table Frequency | code: Str {
-  daily             | "DAILY"
-  weekly            | "WEEKLY"
-  monthly           | "MONTHLY"
-  yearly            | "YEARLY"
+// `days` is the length of its shortest period.
+pub table Frequency | code: Str | days: Int {
+  daily             | "DAILY"   | 1
+  weekly            | "WEEKLY"  | 7
+  monthly           | "MONTHLY" | 28
+  yearly            | "YEARLY"  | 365
 }
 
 // Monday is 1.

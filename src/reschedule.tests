@@ -1,10 +1,8 @@
 // Moves a whole series, or its later part, on the series calendar. Each meeting is known here by
 // its number in the series, which is how a calendar app moves it.
-import time { Date }
 import ./event { Event }
 import ./meeting { Span, Window }
 import ./samples { at, day, standup }
-import ./schedule { Schedule }
 import ./series { Exception, Series }
 import ./world { World }
 
@@ -85,13 +83,17 @@ test "and when it meets twice a week" {
 test "and when it passes over days, weeks or months" {
   (rule, days) = each(
     ("FREQ=DAILY;INTERVAL=3", [-2, -1, 1, 2]),
-    ("FREQ=WEEKLY;INTERVAL=2", [-7, -1, 7, 9]),
+    ("FREQ=WEEKLY;INTERVAL=2", [-7, -1, 3, 7]),
     ("FREQ=YEARLY", [-14, -8, 1, 21]),
   )
   try_move(plain_move(rule, day(each("03-01", "03-21")), days[each(0..4)]))
 }
 
-test "and when a monthly series moves into the month before or after" {
+test "a longer move is followed too, if it leaves the meeting's week with no new date" {
+  try_move(plain_move("FREQ=WEEKLY;INTERVAL=2", day("03-01"), each(9, 13)))
+}
+
+test "each copy follows a monthly series into the month before or after" {
   try_move(
     each(
       monthly_move("03-01", "BYMONTHDAY=1", "02-28", "BYMONTHDAY=28"),

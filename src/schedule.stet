@@ -170,6 +170,16 @@ pub fn Schedule.next_after(self, date: Date) -> Date? {
   none
 }
 
+// The first date, up to `limit`, that it would have if it went on longer.
+pub fn Schedule.next_beyond_end(self, limit: Date) -> Date? {
+  last = try @last
+  for day in last.day_number() + 1..=limit.day_number() {
+    if @fits(Date.from_day_number(day)) { return Date.from_day_number(day) }
+  }
+
+  none
+}
+
 // How many slots there are from `from` on, and before `before` if that's given.
 pub fn Schedule.count(self, from: Date, before: Date? = none) -> Int {
   claim if @rule is not none and @has(from) and before is none {
