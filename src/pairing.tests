@@ -99,6 +99,22 @@ test "a monthly meeting is followed within its month" {
   world.expect_after_sync("")
 }
 
+test "a cancellation doesn't delete a series that becomes a single meeting on another day" {
+  var world = synced(standup())
+  world.edit_event("03-15 10:00", event => event.deleted = true)
+  world.sync()
+  world.put(:series(standup(none, "03-17 10:00")))
+  world.expect_after_sync("03-17")
+}
+
+test "when a monthly series becomes weekly, a cancellation stays in its week" {
+  var world = synced(standup("FREQ=MONTHLY", "01-25 10:00"))
+  world.edit_event("03-25 10:00", event => event.deleted = true)
+  world.sync()
+  world.edit_series(series => series.rule = "FREQ=WEEKLY")
+  world.expect_after_sync("03-08, 03-15, 03-29")
+}
+
 test "copies follow a series that the user splits" {
   (start, agenda) =
     each(("03-15 11:00", "03-08, 03-15 11:00, 03-29 11:00"), ("03-16 10:00", "03-08, 03-16, 03-30"))
