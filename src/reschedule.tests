@@ -104,3 +104,39 @@ test "each copy follows a monthly series into the month before or after" {
     )
   )
 }
+
+fn any_rule() -> Str? {
+  each(
+    none,
+    "FREQ=DAILY;INTERVAL=3",
+    "FREQ=DAILY;BYDAY=TU",
+    "FREQ=WEEKLY",
+    "FREQ=WEEKLY;BYDAY=MO,FR",
+    "FREQ=MONTHLY",
+    "FREQ=MONTHLY;BYDAY=1WE",
+  )
+}
+
+test "whatever a rule becomes, one cancellation costs one meeting at most, and one near its own" {
+  (old_rule, new_rule) = (any_rule() else return, any_rule())
+  var world = World { window: Window { from: at("01-01 00:00"), to: at("05-01 00:00") } }
+  world.put(:series(standup(old_rule, "01-25 10:00")))
+  world.sync()
+  canceled = world.calendars.events.values()[each(1, 2)]
+  world.put(:event(Event { ..canceled, deleted: true }))
+  world.sync()
+
+  world.put(:series(standup(new_rule, each("01-25 10:00", "02-03 10:00", "02-23 10:00"))))
+  world.sync()
+  expect not world.series().deleted
+  expect world.event_agenda() == world.series_agenda()
+
+  // Only a meeting that was and is monthly may be taken to have left its week.
+  is_monthly = old_rule.contains("MONTHLY") and (new_rule else "").contains("MONTHLY")
+  dates = world.series().exceptions.keys()
+  expect dates.size <= 1
+  for date in dates {
+    days = time.days_between(time.date(canceled.time.start), date).abs()
+    expect days < if is_monthly { 31 } else { 7 }
+  }
+}
