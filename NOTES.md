@@ -43,6 +43,8 @@
   as the first one did, if that's by three weeks at most, and by half the rule's period at most.
   Failing that, they keep their order within their week for a weekly rule, or their month for a
   monthly or yearly one. If that has no new date, a move of under a whole period is followed too.
+- When a monthly or yearly series becomes weekly, a meeting is only followed within its week, and
+  when it becomes daily, not at all. When a series stops repeating, only its first is followed.
 - A meeting that a rule stops giving, or whose whole series is deleted, loses its copy but isn't
   canceled for good. It's copied again if the user brings the rule or the series back.
 - If a canceled meeting is dropped that way, its cancellation may hold only for its own date, until

@@ -14,7 +14,10 @@ pub fn possible_dates(link: Link, schedule: Schedule, own: Schedule? = none) -> 
   rule = recurrence.parse(pattern.rule else return []) else return []
   change = Change { rule, first: pattern.first, now: schedule }
 
-  around = rule.dates_around(link.date)
+  // A series that no longer repeats is left with its first meeting.
+  if own is none and schedule.rule is none and link.date != pattern.first { return [] }
+
+  around = change.dates_around(link.date)
   lost = around.filter(date => change.loses(date))
   gained = around.filter(date => change.gains(date))
   at = lost.find(link.date) else return []
@@ -41,6 +44,17 @@ data Change { rule: Rule, first: Date, now: Schedule }
 fn Change.loses(self, date: Date) -> Bool { @rule.fits(@first, date) and not @now.fits(date) }
 
 fn Change.gains(self, date: Date) -> Bool { @now.fits(date) and not @rule.fits(@first, date) }
+
+// A rule that now meets every week has many dates in a month, and only the nearest may be the one.
+fn Change.dates_around(self, date: Date) -> List<Date> {
+  if @rule.frequency is :monthly | :yearly
+      and @now.rule is some(rule)
+      and rule.frequency is :daily | :weekly {
+    return rule.dates_around(date)
+  }
+
+  @rule.dates_around(date)
+}
 
 fn Change.latest_origin(self) -> Date {
   @now.first.plus_days(max_days_moved) else panic("no series begins in the last year")

@@ -128,7 +128,8 @@ test "whatever a rule becomes, one cancellation costs one meeting at most, and o
 
   world.put(:series(standup(new_rule, each("01-25 10:00", "02-03 10:00", "02-23 10:00"))))
   world.sync()
-  expect not world.series().deleted
+  is_only_meeting = new_rule is none and world.series().time == canceled.time
+  expect world.series().deleted == is_only_meeting
   expect world.event_agenda() == world.series_agenda()
 
   // Only a meeting that was and is monthly may be taken to have left its week.
