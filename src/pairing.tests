@@ -126,6 +126,15 @@ test "copies follow a series that the user splits" {
   expect world.calendars.events.size == 4
 }
 
+test "a cancellation follows a split that the user makes in two steps, with a sync between" {
+  var world = synced(standup())
+  world.edit_event("03-22 10:00", event => event.deleted = true)
+  world.edit_series(series => series.rule = "FREQ=WEEKLY;COUNT=2")
+  world.expect_after_sync("03-08")
+  world.put(:series(Series { ..standup(start: "03-16 10:00"), id: "later", family: "standup" }))
+  world.expect_after_sync("03-08, 03-16, 03-30")
+}
+
 test "a cancellation never passes to a meeting that was there all along" {
   var world = world_with(standup("FREQ=WEEKLY;BYDAY=MO,WE"))
   world.window.to = at("03-09 00:00")
