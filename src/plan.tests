@@ -29,7 +29,7 @@ type Step =
   | move_later_events(Pick, Late)
   | reschedule_series(Pick, Late)
   | split_series(Pick, Late)
-  | drop_and_restore(Pick, Writes)
+  | drop_and_restore(Pick, Writes, Late?)
   | lose_exceptions
   | add_event
   | end_window_after(Number)
@@ -151,7 +151,7 @@ fn History.take_step(edit self, step: Step) {
     :move_later_events(from, late) => @move_later_events(from.key(), late)
     :reschedule_series(pick, late) => @reschedule(pick.key(), late)
     :split_series(pick, late) => @split(pick.key(), late)
-    :drop_and_restore(pick, writes) => return @drop_and_restore(pick.key(), writes)
+    :drop_and_restore(pick, writes, late) => return @drop_and_restore(pick.key(), writes, late)
     :lose_exceptions => {
       @sync_all()
       for series in @world.calendars.series.values() {
@@ -294,7 +294,8 @@ fn History.split(edit self, key: Key, late: Late) {
 }
 
 // Takes this meeting and the later ones out of their series, and thinks better of it after a sync.
-fn History.drop_and_restore(edit self, key: Key, max_writes: Int) {
+// The user may move the series too, before the next one.
+fn History.drop_and_restore(edit self, key: Key, max_writes: Int, late: Late?) {
   @sync_all()
   series = @world.series(@wishes.get(key)?.seen.entry?.series else return)
   members = @members(series.id)
@@ -314,6 +315,8 @@ fn History.drop_and_restore(edit self, key: Key, max_writes: Int) {
     restored.deleted = false
   })
 
+  @note_edits()
+  if late is some(days) { @reschedule(key, days) }
   @note_edits()
   @sync_all()
 }
