@@ -47,8 +47,9 @@
   when it becomes daily, not at all. When a series stops repeating, only its first is followed.
 - A meeting that a rule stops giving, or whose whole series is deleted, loses its copy but isn't
   canceled for good. It's copied again if the user brings the rule or the series back.
-- If a canceled meeting is dropped that way, its cancellation may hold only for its own date, until
-  a sync finds that date in the series again.
+- If a canceled meeting is dropped because its series ends sooner or is deleted, its cancellation
+  still follows it. If the rule has no place for it any more, the cancellation holds only for its
+  own date, until a sync finds that date in the series again.
 - The bridge can only remember the cancellation of a meeting that it had copied.
 - A split ends the first series by a COUNT. If the very first meeting moved too, the series just
   moves. Later exceptions go with their meetings, and a series with an end keeps its number of them.

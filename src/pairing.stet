@@ -77,7 +77,7 @@ fn is_lately_canceled(linked: Linked, window: Window) -> Bool {
 }
 
 // The rule still has a place for the meeting, which the series would get back if it went on longer.
-fn Pairing.is_only_cut_off(self, link: Link) -> Bool {
+pub fn Pairing.is_only_cut_off(self, link: Link) -> Bool {
   schedule = @schedules.get(link.series) else return false
   schedule.fits(link.date)
     or reschedule.possible_dates(link, schedule).any(date => not schedule.has(date))

@@ -20,8 +20,8 @@ pub fn writes(calendars: Calendars, pairing: Pairing) -> List<Write> {
     }
   }
 
-  pairing.orphans.filter_map(remove_orphan)
-    + pairing.past_cancellations.filter_map(remove_orphan)
+  pairing.orphans.filter_map(orphan => remove_orphan(orphan, pairing.is_only_cut_off(orphan.link)))
+    + pairing.past_cancellations.filter_map(orphan => remove_orphan(orphan, is_cut_off: false))
     + pairing.pairs.filter_map((_, pair) => update_copy(pair) else renew_cancellation(pair))
     + pairing.uncopied.filter_map(occurrence => new_copy(calendars, occurrence))
 }
@@ -85,8 +85,9 @@ fn renew_cancellation(pair: Pair) -> Write? {
 }
 
 // If a rule gets its date back, the meeting gets a new copy, unless the user had canceled it.
-// Until then, such a cancellation holds only for its own date.
-fn remove_orphan(orphan: Linked) -> Write? {
+// Until then, such a cancellation holds only for its own date. But if the series merely ends before
+// it, the cancellation follows its meeting into whatever goes on from there.
+fn remove_orphan(orphan: Linked, is_cut_off: Bool) -> Write? {
   claim if result is some(write) { write.item is :event(event) and event.deleted }
 
   // The user's cancellation is remembered, and the bridge's own deletion is never taken for one.
@@ -98,7 +99,8 @@ fn remove_orphan(orphan: Linked) -> Write? {
 
   is_canceled = orphan.event.deleted or orphan.link.base is :canceled
   is_dropped = orphan.link.is_dropped or not is_canceled
-  rewrite(orphan, none, Link { ..orphan.link, pattern: none, base: :canceled, is_dropped })
+  pattern = if is_cut_off and not is_dropped { orphan.link.pattern } else { none }
+  rewrite(orphan, none, Link { ..orphan.link, pattern, base: :canceled, is_dropped })
 }
 
 // The event as it is once the write, if any, has been made.
