@@ -126,6 +126,19 @@ test "copies follow a series that the user splits" {
   expect world.calendars.events.size == 4
 }
 
+test "copies follow a series that the user splits several times between syncs" {
+  var world = synced(standup("FREQ=MONTHLY;BYMONTHDAY=10,24", "01-24 10:00"))
+  world.edit_event("03-10 10:00", event => event.deleted = true)
+  world.edit_series(series => series.rule = "FREQ=MONTHLY;BYMONTHDAY=10,24;COUNT=2")
+  for date in ["02-22", "03-08", "03-22"] {
+    part = standup("FREQ=MONTHLY;BYMONTHDAY=8,22;COUNT=1", "{date} 10:00")
+    world.put(:series(Series { ..part, id: date, family: "standup" }))
+  }
+
+  world.expect_after_sync("03-22")
+  expect world.calendars.events.size == 2
+}
+
 test "a cancellation follows a split that the user makes in two steps, with a sync between" {
   var world = synced(standup())
   world.edit_event("03-22 10:00", event => event.deleted = true)
