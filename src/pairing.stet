@@ -5,7 +5,7 @@ import ./event { Event }
 import ./link { Link, Pattern }
 import ./meeting { Details, Span, Window }
 import ./merge { Base, merge }
-import ./reschedule
+import ./reschedule { Kin }
 import ./schedule { Schedule }
 import ./series { Series, Slot }
 
@@ -80,7 +80,7 @@ fn is_lately_canceled(linked: Linked, window: Window) -> Bool {
 pub fn Pairing.is_only_cut_off(self, link: Link) -> Bool {
   schedule = @schedules.get(link.series) else return false
   schedule.fits(link.date)
-    or reschedule.possible_dates(link, schedule).any(date => not schedule.has(date))
+    or reschedule.possible_dates(link, schedule, :same).any(date => not schedule.has(date))
 }
 
 fn Pairing.read_schedules(edit self, calendars: Calendars) {
@@ -251,7 +251,7 @@ fn Pairing.find_meeting(
   }
 
   for id in candidates {
-    for date in @dates_to_try(link, search, id) {
+    for date in @dates_to_try(link, search, id, family) {
       if @try_pair(calendars, linked, id, date) { return true }
     }
   }
@@ -259,12 +259,25 @@ fn Pairing.find_meeting(
   false
 }
 
-fn Pairing.dates_to_try(self, link: Link, search: Search, series: Str) -> List<Date> {
+fn Pairing.dates_to_try(
+  self,
+  link: Link,
+  search: Search,
+  series: Str,
+  family: [Text],
+) -> List<Date> {
   if search is not :new_date { return [link.date] }
   schedule = @schedules.get(series) else return []
   if link.was_single() { return [schedule.first] }
-  if series == link.series { return reschedule.possible_dates(link, schedule) }
-  reschedule.possible_dates(link, schedule, @schedules.get(link.series) else return [])
+  reschedule.possible_dates(link, schedule, @kin(link.series, series, family))
+}
+
+fn Pairing.kin(self, linked: Str, series: Str, family: [Text]) -> Kin {
+  if series == linked { return :same }
+  own = @schedules.get(linked) else return :other
+  firsts = family.filter_map(id => @schedules.get(id)?.first)
+  next = firsts.filter(first => first > own.first).min()
+  if next == @schedules.get(series)?.first { :successor(own) } else { :other }
 }
 
 // Gives each series the ids of all that were split from the same one, including its own.

@@ -7,26 +7,32 @@ import ./schedule { Schedule }
 // A series whose first meeting moves further than this is taken to begin anew.
 const max_days_moved = 21
 
+// How a series is related to the one that a link names.
+pub type Kin =
+  | same
+  | successor(of: Schedule)  // the next in their family to begin
+  | other
+
 // The dates that this link's meeting may have in `schedule`, likeliest first. None of them had a
-// meeting before. `own` is the schedule of the link's series, if `schedule` is a relative's.
-pub fn possible_dates(link: Link, schedule: Schedule, own: Schedule? = none) -> List<Date> {
+// meeting before.
+pub fn possible_dates(link: Link, schedule: Schedule, kin: Kin) -> List<Date> {
   pattern = link.pattern else return []
   rule = recurrence.parse(pattern.rule else return []) else return []
   change = Change { rule, first: pattern.first, now: schedule }
 
   // A series that no longer repeats is left with its first meeting.
-  if own is none and schedule.rule is none and link.date != pattern.first { return [] }
+  if kin is :same and schedule.rule is none and link.date != pattern.first { return [] }
 
   around = change.dates_around(link.date)
   lost = around.filter(date => change.loses(date))
   gained = around.filter(date => change.gains(date))
   at = lost.find(link.date) else return []
 
-  // A relative's first meeting is the one that the link's series stopped short of.
-  origin = if own is some(ended) {
-    ended.next_beyond_end(change.latest_origin())
-  } else {
-    pattern.first
+  // The date that the first meeting of `schedule` had before.
+  origin: Date? = match kin {
+    :same => pattern.first
+    :successor(ended) => ended.next_beyond_end(change.latest_origin())
+    :other => none
   }
 
   if origin is some(from) and change.is_shift(from, has_other_guess: not gained.is_empty()) {
