@@ -256,6 +256,20 @@ test "an event of the user's isn't copied again when both notes are lost" {
   world.expect_after_sync("03-10 12:00 Brunch")
 }
 
+test "nor is it when its series can't be read either" {
+  var world = synced(standup("FREQ=WEEKLY;COUNT=1"))
+  world.add_event("lunch", "Lunch", "03-10 12:00")
+  world.sync()
+  world.edit_event("03-10 12:00", event => event.bridge = none)
+  world.edit_series(series => {
+    series.bridge = none
+    series.rule = "FREQ=HOURLY"
+  }, id: "bridge-event-lunch")
+
+  world.sync()
+  expect world.written.is_empty()
+}
+
 test "a copy's id gives back its series and date" (series: Text, date: Date, number: u16) {
   found = link.from_copy_id(link.copy_id(series, date, number))
   expect found?.series == series and found?.date == date
