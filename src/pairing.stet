@@ -108,6 +108,11 @@ spec fn Pairing.skips_no_schedule(self, calendars: Calendars) -> Bool {
 
 // Notes the new events, and returns the linked ones whose series can be read.
 fn Pairing.gather_events(edit self, calendars: Calendars, links: Map<Text, Link>) -> List<Linked> {
+  // An event that has ever been copied to the series calendar isn't new.
+  claim if (old @new_events).is_empty() and every id, event in calendars.events { event.id == id } {
+    every event in @new_events { not calendars.series.has(link.import_id(event.id)) }
+  }
+
   claim if (old self).skips_no_schedule(calendars) {
     every id, link in links {
       if calendars.events.has(id) and @schedules.has(link.series) {
