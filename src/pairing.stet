@@ -131,7 +131,7 @@ fn Pairing.gather_events(edit self, calendars: Calendars, links: Map<Text, Link>
       }
     }
 
-    if (links.get(id) else @link_by_id(id)) is some(link) {
+    if (links.get(id) else @link_by_id(calendars, id)) is some(link) {
       linked = Linked { event, link }
       if @is_readable(calendars, linked) { found.push(linked) }
     } else if not event.deleted and @window.has(event.time) {
@@ -168,10 +168,10 @@ fn latest_links(calendars: Calendars) -> Map<Text, Link> {
 }
 
 // Some calendar apps drop the fields that they don't know, but a copy still has its id.
-fn Pairing.link_by_id(self, event: Str) -> Link? {
-  series = link.import_id(event)
-  if @schedules.get(series) is some(schedule) {
-    return Link { event, series, date: schedule.first, base: :unknown }
+fn Pairing.link_by_id(self, calendars: Calendars, event: Str) -> Link? {
+  if calendars.series.get(link.import_id(event)) is some(series) {
+    date = @schedules.get(series.id)?.first else time.date(series.time.start)
+    return Link { event, series: series.id, date, base: :unknown }
   }
 
   link.from_copy_id(event)
