@@ -13,10 +13,23 @@
   last two or more meetings of a series all move to one new pattern, the series is split, and the
   meetings beyond the window move too. Someone who meant to move just those two gets a split.
 - **Which meeting is which, once the user reschedules a series?** The server doesn't say, so the
-  bridge guesses, as "Other rules" says. If Monday and Wednesday become Wednesday and Friday, it
-  takes Monday to have moved to Friday. A meeting that leaves its week or month, or its day under a
-  daily rule, counts as new. Its cancellation then only lasts if the calendar app moves the
-  exception too.
+  bridge guesses, as "Other rules" says. A wrong guess can cancel another meeting for good, or bring
+  a canceled one back. A lasting id for each meeting in the API would settle it. Until then, should
+  the bridge report a cancellation that it has to guess at, and not make it? Today:
+  - If Monday and Wednesday become Wednesday and Friday, Monday is taken to have moved to Friday. So
+    if the calendar app moves Wednesday's cancellation to Friday, both end up canceled.
+  - If Monday and Wednesday become Friday alone, a canceled Monday cancels that Friday.
+  - After a longer move than it follows, a meeting is taken for the one that's now in its week or
+    month, or else counts as new.
+  - A cancellation on the series calendar is missed if the series moves before the next sync, and
+    the calendar app leaves the exception on its old date.
+- **Can a server lose the bridge's note?** API.md says no. If one does, a canceled meeting can come
+  back where the event's id doesn't name its date: after a reschedule, or if the user made the event.
+- **Should one unreadable item stop the run?** It does, as for `"location": null` or an old event
+  that ends before it starts. It could be skipped with its series, but an unread event may be a
+  cancellation.
+- **May a `time` have more than a start and an end?** Anything else in it is dropped when the bridge
+  writes the item. To keep it, the bridge would have to know whether it still holds after a move.
 
 ## Rules that must always hold
 1. After a sync, each meeting in the window is on each of my calendars exactly once.

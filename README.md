@@ -38,13 +38,15 @@ bridge keeps no files, so it can run from cron, on any machine. It reports in yo
 ## What's proved
 
 Each proof is about one step of a sync. That they add up to the rules in NOTES.md is only tested.
+So is that a sync makes each write that it should, and no writes but these steps'.
 
 - **Merging.** A meeting is canceled exactly if either calendar has canceled it, or it was canceled
   at the last sync. Otherwise each field has the series' edit, or else the event's. With no note
   from the last sync, the series wins and the event fills in its blanks.
 - **Conflicts.** If a coming meeting and the event that was matched to it have both changed since
   the last sync, the planned writes are only made once the output has taken the report of that. The
-  conflict holds both versions and the one that's kept. Its wording and the exit code are only tested.
+  conflict holds both versions and the one that's kept. Its wording and the exit code are only
+  tested.
 - **Canceling.** Unless an event has also moved, the write that takes edits into a repeating series
   leaves its rule and its unedited meetings as they were. It cancels no meeting but those whose
   events are canceled, now or at the last sync. If an event has moved, it saves the series with just
@@ -59,7 +61,8 @@ Each proof is about one step of a sync. That they add up to the rules in NOTES.m
   event. Removing a copy whose meeting is gone keeps the user's cancellation in its note, and marks
   any other removal as the bridge's own. Only a note with that mark lets its meeting be copied
   again.
-- **Copies.** Every event that the bridge plans to write carries its note.
+- **Copies.** Every write that brings the event calendar into step carries the bridge's note. The
+  step that picks out new events passes over any that has been copied to the series calendar.
 - **A dry run** never calls the function that saves.
 
 The proofs about a series' write take it that each event was matched to a date that the series has.
@@ -75,7 +78,8 @@ The proofs about a series' write take it that each event was matched to a date t
   tested that each meeting is on each calendar exactly once, and that an edit or a cancellation
   finds the right one. Random histories of edits and killed runs follow each meeting's place, notes
   and time, in two series with daily to yearly rules, ends, changes of the clocks and a window that
-  moves on. They reschedule a series by a few days at most.
+  moves on. They reschedule a series by a few days at most. Moves into another week or month, and
+  changes of a rule's frequency, are tested one at a time.
 - That the notes record what each calendar had at the last sync.
 - Reading and expanding rules, and choosing when and how to split. These are also compared with
   python-dateutil over ten years.
