@@ -56,6 +56,8 @@
   as the first one did, if that's by three weeks at most, and by half the rule's period at most.
   Failing that, they keep their order within their week for a weekly rule, or their month for a
   monthly or yearly one. If that has no new date, a move of under a whole period is followed too.
+- At a split by the user, the first meeting's move only counts for the next series in the line, if
+  it's a week at most, and not under a daily rule.
 - When a monthly or yearly series becomes weekly, a meeting is only followed within its week, and
   when it becomes daily, not at all. When a series stops repeating, only its first is followed.
 - A meeting that a rule stops giving, or whose whole series is deleted, loses its copy but isn't

@@ -51,6 +51,22 @@ test "a cancellation doesn't pass from a deleted series to the one that it was s
   expect world.series().exceptions.is_empty()
 }
 
+test "nor from a meeting that's cut off to the first of a later series that was there before" {
+  (rule, cut, next) = each(
+    ("FREQ=DAILY;INTERVAL=3", "03-11", "03-13"),
+    ("FREQ=MONTHLY;BYMONTHDAY=8,24", "03-24", "04-07"),
+  )
+  var world = world_with(standup("{rule};COUNT=2", "03-08 10:00"))
+  later = standup(rule.replace("8,24", "7,22"), "{next} 10:00")
+  world.put(:series(Series { ..later, id: "later", family: "standup" }))
+  world.window.to = at("{cut} 23:00")
+  world.sync()
+  world.edit_event("{cut} 10:00", event => event.deleted = true)
+  world.edit_series(series => series.rule = "{rule};COUNT=1")
+  world.sync()
+  expect world.series("later").exceptions.is_empty()
+}
+
 test "a copy follows its own series before one that it was split from" {
   var world = world_with(standup("FREQ=WEEKLY;COUNT=2"))
   later = standup("FREQ=WEEKLY;COUNT=2", "03-12 10:00")

@@ -31,7 +31,7 @@ pub fn possible_dates(link: Link, schedule: Schedule, kin: Kin) -> List<Date> {
   // The date that the first meeting of `schedule` had before.
   origin: Date? = match kin {
     :same => pattern.first
-    :successor(ended) => ended.next_beyond_end(change.latest_origin())
+    :successor(ended) => change.origin_after(ended)
     :other => none
   }
 
@@ -62,8 +62,12 @@ fn Change.dates_around(self, date: Date) -> List<Date> {
   @rule.dates_around(date)
 }
 
-fn Change.latest_origin(self) -> Date {
-  @now.first.plus_days(max_days_moved) else panic("no series begins in the last year")
+// A successor may have been there before the series was cut short. So its first meeting is only
+// taken for the one that was cut if they're within a week, and meetings are usually further apart.
+fn Change.origin_after(self, ended: Schedule) -> Date? {
+  if @rule.frequency is :daily { return none }
+  origin = try ended.next_beyond_end(try @now.first.plus_days(7))
+  if time.days_between(origin, @now.first) > 7 { none } else { origin }
 }
 
 // Says whether the first meeting's move from `origin` is a guide to the others'. Past half a period

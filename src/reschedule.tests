@@ -46,6 +46,11 @@ fn try_move(move: Move) {
 
   (kept, canceled) = each((0, 0), (0, 3), (1, 1), (1, 2))
   copies = world.calendars.events.values()
+
+  // A split is only followed this way for a week, and not under a daily rule.
+  distance = (slots[kept].usual_time.start - copies[kept].time.start).seconds().abs()
+  if kept > 0 and (move.old_rule.contains("DAILY") or distance > 7 * 24 * 3600) { return }
+
   world.put(:event(Event { ..copies[canceled], deleted: true }))
   world.sync()
 

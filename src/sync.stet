@@ -102,7 +102,10 @@ fn Sync.give_up(edit self, write: Write, prefix: Str) {
 
 // This comes before the writes, so that an edit is in the report before it's overwritten.
 fn Sync.print_conflicts(edit self, conflicts: [Conflict]) {
-  claim if succeeds { every conflict in conflicts { @conflicts.has(conflict) } }
+  claim if succeeds {
+    every conflict in conflicts { @conflicts.has(conflict) }
+  }
+
   claim if succeeds {
     every conflict in conflicts { Sync.print_conflict(_, conflict) returned _ }
   }
