@@ -1,9 +1,11 @@
 // These tests run the real main against the fake servers. Each begins on 2027-03-01 at 09:00 UTC.
 import json
 import tasks
-import server/scenarios { CommandResult, Peers, peer_address, run_command, set_peer, wait }
+import server/scenarios {
+  CommandResult, Peers, move_clock, peer_address, run_command, set_peer, wait,
+}
 import ./fake_servers { FakeServers }
-import ./samples { day, hour, standup, window }
+import ./samples { at, day, hour, standup, window }
 import ./series { Exception, Series }
 import ./world { World, world_with }
 
@@ -229,6 +231,88 @@ test "nothing is written unless both servers can be read" {
 test "a bad option or setting exits with 2" {
   with_servers(() => {
     expect run_command(each("--days 0", "--days 3661", "EVENTS_URL=nonsense")).exit_code == 2
+  })
+}
+
+// ## Reschedules
+
+// It begins on its first weekday in the week of 01-04.
+fn client(weekdays: Str) -> Series {
+  late = ["MO", "TU", "WE", "TH", "FR"].find(weekdays.first_bytes(2)) else panic("it's a workday")
+  start = "01-0{4 + late} 09:00"
+  Series { ..standup("FREQ=WEEKLY;BYDAY={weekdays}", start), id: "client", title: "Client" }
+}
+
+// Begins on Monday 02-22, with the series synced. The agendas only list the week of 03-01.
+fn with_client(weekdays: Str, story: fn()) {
+  with_servers(() => {
+    move_clock(at("02-22 00:00") - at("03-01 09:00"))
+    Peers.world = World {
+      ..world_with(client(weekdays)),
+      window: window("03-01 00:00", "03-08 00:00"),
+    }
+
+    expect run_command("").exit_code == 0
+    story()
+  })
+}
+
+fn cancel_copy(date: Str) {
+  Peers.world.edit_event("{date} 09:00", event => event.deleted = true)
+  expect run_command("").exit_code == 0
+}
+
+// `canceled` is where the user's calendar app puts the exception.
+fn reschedule_client(weekdays: Str, canceled: Str? = none) {
+  var series = Series { ..client(weekdays), bridge: Peers.world.series("client").bridge }
+  if canceled is some(date) { series.exceptions[day(date)] = Exception { canceled: true } }
+  Peers.world.put(:series(series))
+}
+
+fn expect_settled_on(dates: [Str]) {
+  agenda = dates.map(date => "{date} 09:00 Client").join(", ")
+  expect Peers.world.series_agenda() == agenda
+  expect Peers.world.event_agenda() == agenda
+  expect run_command("") == CommandResult { stdout: "0 changes, 0 conflicts\n" }
+}
+
+test "when Mondays and Wednesdays become Fridays, a canceled Monday doesn't cancel a Friday" {
+  with_client("MO,WE", () => {
+    cancel_copy("03-01")
+    reschedule_client("FR", canceled: each("03-01", none))
+    run = run_command("")
+    expect_settled_on(["03-05"])
+    expect run.exit_code == 1 and run.stdout.ends_with(", 1 conflict\n")
+  })
+}
+
+test "nor when they become Wednesdays and Fridays, and the app moves the exception" {
+  with_client("MO,WE", () => {
+    cancel_copy("03-01")
+    reschedule_client("WE,FR", canceled: "03-03")
+    run = run_command("")
+    expect_settled_on(["03-05"])
+    expect run.exit_code == 1
+  })
+}
+
+test "a canceled date that stays in an unclear week is canceled again, and reported" {
+  with_client("MO,WE", () => {
+    cancel_copy("03-03")
+    reschedule_client("WE,FR")
+    run = run_command("")
+    expect_settled_on(["03-05"])
+    expect run.exit_code == 1 and run.stdout.ends_with(", 1 conflict\n")
+  })
+}
+
+test "in a clear week, a cancellation follows its meeting" {
+  (weekdays, other) = each(("MO,TH", "03-01"), ("TU,TH", "03-02"))
+  with_client("MO,WE", () => {
+    cancel_copy("03-03")
+    reschedule_client(weekdays)
+    expect run_command("").exit_code == 0
+    expect_settled_on([other])
   })
 }
 
