@@ -12,17 +12,9 @@
 - **How many meetings are "all later meetings"?** The event calendar only shows the window. If its
   last two or more meetings of a series all move to one new pattern, the series is split, and the
   meetings beyond the window move too. Someone who meant to move just those two gets a split.
-- **Which meeting is which, once the user reschedules a series?** The server doesn't say, so the
-  bridge guesses, as "Other rules" says. A wrong guess can cancel another meeting for good, or bring
-  a canceled one back. A lasting id for each meeting in the API would settle it. Until then, should
-  the bridge report a cancellation that it has to guess at, and not make it? Today:
-  - If Monday and Wednesday become Wednesday and Friday, Monday is taken to have moved to Friday. So
-    if the calendar app moves Wednesday's cancellation to Friday, both end up canceled.
-  - If Monday and Wednesday become Friday alone, a canceled Monday cancels that Friday.
-  - After a longer move than it follows, a meeting is taken for the one that's now in its week or
-    month, or else counts as new.
-  - A cancellation on the series calendar is missed if the series moves before the next sync, and
-    the calendar app leaves the exception on its old date.
+- **Is it the week or the month that's unclear when a rule changes between weekly and monthly?** The
+  week, as that's how far such a meeting is followed. So if a monthly series becomes weekly, a
+  cancellation still moves to the one new date in its week, and isn't reported.
 - **Can a server lose the bridge's note?** API.md says no. If one does, a canceled meeting can come
   back where the event's id doesn't name its date: after a reschedule, or if the user made the event.
 - **Should one unreadable item stop the run?** It does, as for `"location": null` or an old event
@@ -38,6 +30,8 @@
 4. A meeting that I canceled doesn't come back.
 5. An edit of mine reaches the other calendar, or else the report tells me that it lost.
 6. A sync that's cut short, or that runs beside another, does no harm that the next can't finish.
+7. In an unclear week, the bridge never cancels a date that I didn't, and it tells me of the doubt.
+   There rule 4 only holds for the date that I canceled. README.md says which weeks are unclear.
 
 ## Other rules
 - The title, location, notes and time are synced. A start and an end count as one field. There are
@@ -51,11 +45,18 @@
 - A copy that has lost its note is known by its id, which names the meeting's date when it was
   copied. Where it then differs, the series wins, unless it's canceled or the series' field is
   blank, and that's reported.
-- When a series is rescheduled or split by the user, each copy follows its meeting, along with its
-  cancellation. A date that the rule still gives is the same meeting. The others are taken to move
-  as the first one did, if that's by three weeks at most, and by half the rule's period at most.
-  Failing that, they keep their order within their week for a weekly rule, or their month for a
-  monthly or yearly one. If that has no new date, a move of under a whole period is followed too.
+- When a series is rescheduled or split by the user, each copy follows its meeting, and so does
+  its cancellation unless the week is unclear. A date that the rule still gives is the same meeting.
+  The others are taken to move as the first one did, if that's by three weeks at most, and by half
+  the rule's period at most. Failing that, they keep their order within their week for a weekly
+  rule, or their month for a monthly or yearly one. If that has no new date, a move of under a whole
+  period is followed too.
+- A week begins on the rule's WKST, and is over by the clocks of the series' zone. Its dates are
+  those of the series and of all that were split from the same one, as of the last sync and now.
+- A cancellation that would be followed into an unclear week from a clear one stays behind too, and
+  is reported with that week's dates.
+- A split that the bridge makes leaves no week unclear. Nor does one of the user's whose later part
+  only shifted as a whole, within the limits below.
 - At a split by the user, the first meeting's move only counts for the next series in the line, if
   it's a week at most, and not under a daily rule.
 - When a monthly or yearly series becomes weekly, a meeting is only followed within its week, and

@@ -29,11 +29,39 @@ bridge keeps no files, so it can run from cron, on any machine. It reports in yo
 | Exit code | Meaning |
 |-|-|
 | 0 | The calendars are in step. |
-| 1 | They're in step, and some meeting was edited on both. |
+| 1 | They're in step, and some meeting was edited on both, or canceled in an unclear week. |
 | 2 | An option or a setting is wrong. |
 | 3 | A server failed, a series was skipped, or a conflict couldn't be printed. It's safe to run it again. |
 
 [API.md](API.md) says what the servers have to offer, and [NOTES.md](NOTES.md) has the finer rules.
+
+## Cancellations when a series is rescheduled
+
+The servers can't say which meeting is which. When you reschedule or split a series on the series
+calendar, each cancellation follows its meeting, unless its week is unclear.
+
+A week is *unclear* if the change took some dates from it and gave it others, and either their
+numbers differ, or a meeting would have to pass one that stays. So it is when Monday and Wednesday
+become Friday, or Wednesday and Friday, but not when they become Tuesday and Thursday. For a monthly
+or yearly rule, read month for week. If the series only shifted as a whole, onto days that had no
+meeting, no week is unclear.
+
+In an unclear week, a cancellation holds only for its own date, so you may have to cancel again.
+Unless the week is over, one run reports that, and exits with 1:
+
+    conflict: "Client" on Mon 2027-03-01 was canceled, and its week has changed
+      new dates: Fri 2027-03-05
+      kept: canceled on Mon 2027-03-01 only
+
+The rule has its limits:
+
+- A long move, of over three weeks or over half the rule's period, isn't always followed. A
+  cancellation then goes to the meeting that's now in its week, or else stays on its date, and
+  neither is reported. If Mondays become the Thursdays before, it goes to the Thursday after.
+- If your calendar app moves a cancellation off a date that stays, both dates end up canceled.
+- The bridge compares a series with how it was at the last sync. Dropping a weekday before one sync
+  and adding another before the next leaves no week unclear, and moves no cancellation.
+- It only knows of the cancellation of a meeting that it had copied.
 
 ## What's proved
 
@@ -47,6 +75,9 @@ So is that a sync makes each write that it should, and no writes but these steps
   the last sync, the planned writes are only made once the output has taken the report of that. The
   conflict holds both versions and the one that's kept. Its wording and the exit code are only
   tested.
+- **Unclear weeks.** Once a cancellation's week has been found unclear, it's matched to no date but
+  its own. Unless the week is over, it's among the conflicts above, with its date and that week.
+  Finding which weeks are unclear is only tested, and so is that a later run doesn't report it.
 - **Canceling.** Unless an event has also moved, the write that takes edits into a repeating series
   leaves its rule and its unedited meetings as they were. It cancels no meeting but those whose
   events are canceled, now or at the last sync. If an event has moved, it saves the series with just

@@ -1,7 +1,10 @@
-// Finds the meetings that were edited on both calendars since the last sync.
+// Finds the meetings that were edited on both calendars since the last sync, and the cancellations
+// that a reschedule has left in doubt.
+import time { Date }
 import ./meeting { Details }
 import ./merge { is_conflict, is_edited_on_both, merge }
 import ./pairing { Linked, Pairing }
+import ./reschedule { UnclearWeek }
 
 // A version is none if it's canceled. `name` is what to call the meeting.
 pub data Conflict {
@@ -10,10 +13,11 @@ pub data Conflict {
   series: Details?,
   event: Details?,
   kept: Details?,
+  doubt: (Date, UnclearWeek)? = none,  // the date that was canceled, and its week
 }
 
-// The list has each coming meeting that was edited on both calendars, with both of its versions. To
-// a copy whose meeting is gone, the series' version is a cancellation.
+// The list has each coming meeting that was edited on both calendars or is in doubt, with both of
+// its versions. To a copy whose meeting is gone, the series' version is a cancellation.
 pub spec fn is_complete(conflicts: [Conflict], pairing: Pairing) -> Bool {
   (every _, pair in pairing.pairs {
     pair.is_past or is_covered(conflicts, pair.linked, pair.occurrence.meeting)
@@ -21,8 +25,12 @@ pub spec fn is_complete(conflicts: [Conflict], pairing: Pairing) -> Bool {
 }
 
 spec fn is_covered(conflicts: [Conflict], linked: Linked, series: Details?) -> Bool {
-  not is_conflict(linked.link.base, series, linked.event.meeting())
-    or any found in conflicts { describes(found, linked, series) }
+  not is_due(linked, series) or any found in conflicts { describes(found, linked, series) }
+}
+
+spec fn is_due(linked: Linked, series: Details?) -> Bool {
+  is_conflict(linked.link.base, series, linked.event.meeting())
+    or linked.unclear_week is some(week) and not week.is_over
 }
 
 spec fn describes(found: Conflict, linked: Linked, series: Details?) -> Bool {
@@ -30,6 +38,11 @@ spec fn describes(found: Conflict, linked: Linked, series: Details?) -> Bool {
     and found.series == series
     and found.event == linked.event.meeting()
     and found.kept == merge(linked.link.base, series, linked.event.meeting())
+    and if linked.unclear_week is some(week) and not week.is_over {
+      found.doubt == (linked.link.date, week)
+    } else {
+      found.doubt is none
+    }
 }
 
 pub fn find(pairing: Pairing) -> List<Conflict> {
@@ -41,12 +54,20 @@ pub fn find(pairing: Pairing) -> List<Conflict> {
 }
 
 fn conflict(linked: Linked, series: Details?) -> Conflict? {
-  claim (result is not none) == is_conflict(linked.link.base, series, linked.event.meeting())
+  claim (result is not none) == is_due(linked, series)
   claim if result is some(found) { describes(found, linked, series) }
 
   (base, event) = (linked.link.base, linked.event.meeting())
-  if not is_edited_on_both(base, series, event) { return none }
+  doubt = linked.doubt().map(week => (linked.link.date, week))
+  if doubt is none and not is_edited_on_both(base, series, event) { return none }
 
   name = if base is :live(agreed) { agreed } else { linked.event.details() }
-  Conflict { event_id: linked.event.id, name, series, event, kept: merge(base, series, event) }
+  Conflict {
+    event_id: linked.event.id,
+    name,
+    series,
+    event,
+    kept: merge(base, series, event),
+    doubt,
+  }
 }

@@ -20,8 +20,16 @@ pub data Link {
 
 pub Link is Json { is_saved = true }
 
-// How the series repeated when the link was written, apart from its end.
-pub data Pattern is Json { first: Date, rule: Text? }
+// How the series repeated when the link was written. Its end and its family only count as far as
+// they touch the link's own week, so that changing them doesn't rewrite every note.
+pub data Pattern {
+  first: Date,
+  rule: Text?,
+  last: Date? = none,        // the series' end, if that cuts the week short
+  related: List<Date> = [],  // the week's dates in the other series of its family
+}
+
+pub Pattern is Json { omits_defaults = true }
 
 pub fn Link.was_single(self) -> Bool { @pattern is some(pattern) and pattern.rule is none }
 

@@ -283,6 +283,12 @@ test "when Mondays and Wednesdays become Fridays, a canceled Monday doesn't canc
     run = run_command("")
     expect_settled_on(["03-05"])
     expect run.exit_code == 1 and run.stdout.ends_with(", 1 conflict\n")
+    expect run.stdout.starts_with("""
+      conflict: "Client" on Mon 2027-03-01 was canceled, and its week has changed
+        new dates: Fri 2027-03-05
+        kept: canceled on Mon 2027-03-01 only
+
+      """)
   })
 }
 

@@ -5,7 +5,7 @@ import ./event { Event }
 import ./link { Link, Pattern }
 import ./meeting { Details, Span, Window }
 import ./merge { Base, merge }
-import ./reschedule { Kin }
+import ./reschedule { Kin, Member, UnclearWeek }
 import ./schedule { Schedule }
 import ./series { Series, Slot }
 
@@ -17,7 +17,22 @@ pub fn Occurrence.link(self, event: Str, base: Base) -> Link {
 }
 
 // An event that the bridge has tied to a series, with the latest note about it.
-pub data Linked { event: Event, link: Link }
+pub data Linked {
+  event: Event,
+  link: Link,
+  // It's canceled, and in this week, so it may only stand for the date in its note.
+  unclear_week: UnclearWeek? = none,
+}
+
+// Says whether the user has canceled its meeting. The bridge's own deletions don't count.
+pub fn Linked.is_canceled(self) -> Bool {
+  not @link.is_dropped and (@event.deleted or @link.base is :canceled)
+}
+
+// The unclear week that the user has to be told about. Until then, its event doesn't count as past.
+pub fn Linked.doubt(self) -> UnclearWeek? {
+  if @unclear_week?.is_over == false { @unclear_week } else { none }
+}
 
 // A pair is kept in step, even beyond the window, until it's past on both calendars.
 pub data Pair { occurrence: Occurrence, linked: Linked, is_past: Bool }
@@ -29,6 +44,8 @@ pub fn Pair.merged(self) -> Details? {
 pub data Pairing {
   window: Window,
   schedules: Map<Text, Schedule> = Map(),
+  // For each series, the ids of all that were split from the same one, including its own.
+  families: Map<Text, List<Text>>,
   // Each series that the bridge has to leave alone, along with its copies, and why.
   skipped: Map<Text, Text> = Map(),
   pairs: Map<(Text, Date), Pair> = Map(),
@@ -55,29 +72,47 @@ pub fn Pairing.of(calendars: Calendars, window: Window) -> Pairing {
     }
   }
 
-  var pairing = Pairing { window }
+  // A cancellation in an unclear week is never matched to another date.
+  claim result.keeps_unclear_dates()
+
+  var pairing = Pairing { window, families: families(calendars) }
   pairing.read_schedules(calendars)
   linked_events = pairing.gather_events(calendars, latest_links(calendars))
   left = pairing.pair_up(calendars, linked_events)
-  pairing.orphans = left.filter(linked => not window.is_past(linked.event.time))
-  pairing.past_cancellations = left.filter(
-    linked => is_lately_canceled(linked, window) and not pairing.is_only_cut_off(linked.link)
-  )
+  pairing.orphans = left.filter(linked => not pairing.is_past(linked))
+  pairing.past_cancellations = left.filter(linked => {
+    pairing.is_past(linked)
+      and linked.event.deleted
+      and pairing.is_recent(linked.link)
+      and not pairing.is_only_cut_off(linked)
+  })
+
   pairing.find_uncopied(calendars)
   pairing.pair_twins()
   pairing
 }
 
-// A meeting is followed for a month at most, so an older cancellation can't reach the window.
-// The extra day is for the series' time zone.
-fn is_lately_canceled(linked: Linked, window: Window) -> Bool {
-  linked.event.deleted
-    and window.is_past(linked.event.time)
-    and time.days_between(linked.link.date, time.date(window.from)) <= 31 + 1
+spec fn Pairing.keeps_unclear_dates(self) -> Bool {
+  every _, pair in @pairs {
+    pair.linked.unclear_week is none or pair.occurrence.slot.date == pair.linked.link.date
+  }
+}
+
+fn Pairing.is_past(self, linked: Linked) -> Bool {
+  @window.is_past(linked.event.time) and linked.doubt() is none
+}
+
+// A meeting is followed for a month at most, so an older one can't reach the window. The extra day
+// is for the series' time zone.
+pub fn Pairing.is_recent(self, link: Link) -> Bool {
+  time.days_between(link.date, time.date(@window.from)) <= 31 + 1
 }
 
 // The rule still has a place for the meeting, which the series would get back if it went on longer.
-pub fn Pairing.is_only_cut_off(self, link: Link) -> Bool {
+pub fn Pairing.is_only_cut_off(self, linked: Linked) -> Bool {
+  if linked.unclear_week is not none { return false }
+
+  link = linked.link
   schedule = @schedules.get(link.series) else return false
   schedule.fits(link.date)
     or reschedule.possible_dates(link, schedule, :same).any(date => not schedule.has(date))
@@ -132,14 +167,24 @@ fn Pairing.gather_events(edit self, calendars: Calendars, links: Map<Text, Link>
     }
 
     if (links.get(id) else @link_by_id(calendars, id)) is some(link) {
-      linked = Linked { event, link }
-      if @is_readable(calendars, linked) { found.push(linked) }
+      var linked = Linked { event, link }
+      if not @is_readable(calendars, linked) { continue }
+      if linked.is_canceled() { linked.unclear_week = @unclear_week(linked.link) }
+      found.push(linked)
     } else if not event.deleted and @window.has(event.time) {
       @new_events.push(event)
     }
   }
 
   found
+}
+
+fn Pairing.unclear_week(self, link: Link) -> UnclearWeek? {
+  members = @family(link.series).filter_map(id => {
+    Member { schedule: try @schedules.get(id), kin: @kin(link.series, id) }
+  })
+
+  reschedule.unclear_week(link, members, @window.from)
 }
 
 // The latest note about each event, wherever it's kept.
@@ -196,14 +241,14 @@ type Search = as_linked | same_date | new_date
 // Pairs each event with its meeting, and returns those that have none.
 fn Pairing.pair_up(edit self, calendars: Calendars, take events: List<Linked>) -> List<Linked> {
   claim every linked in old events { @is_taken(calendars, linked.link) }
+  claim if (old self).keeps_unclear_dates() { @keeps_unclear_dates() }
 
   // Meetings keep their order when they move. If two events stand for the same one, an old
   // cancellation gives way.
   events.sort_by(linked => (linked.link.date, linked.link.base is :canceled, linked.event.id[..]))
-  relatives = families(calendars)
-  not_as_linked = @search(calendars, events, :as_linked, relatives)
-  not_on_same_date = @search(calendars, not_as_linked, :same_date, relatives)
-  @search(calendars, not_on_same_date, :new_date, relatives)
+  not_as_linked = @search(calendars, events, :as_linked)
+  not_on_same_date = @search(calendars, not_as_linked, :same_date)
+  @search(calendars, not_on_same_date, :new_date)
 }
 
 // If the link names a slot, some event stands for it.
@@ -219,30 +264,24 @@ fn Pairing.search(
   calendars: Calendars,
   take events: List<Linked>,
   search: Search,
-  relatives: Map<Text, List<Text>>,
 ) -> List<Linked> {
   claim every key, _ in old @pairs { @pairs.has(key) }
+  claim if (old self).keeps_unclear_dates() { @keeps_unclear_dates() }
   claim if search is :as_linked {
     every linked in old events { @is_taken(calendars, linked.link) }
   }
 
   var left = List<Linked>()
   for linked in take events {
-    family = relatives.get(linked.link.series) else panic("a readable series is listed")
-    if not @find_meeting(calendars, linked, search, family) { left.push(linked) }
+    if not @find_meeting(calendars, linked, search) { left.push(linked) }
   }
 
   left
 }
 
-fn Pairing.find_meeting(
-  edit self,
-  calendars: Calendars,
-  linked: Linked,
-  search: Search,
-  family: [Text],
-) -> Bool {
+fn Pairing.find_meeting(edit self, calendars: Calendars, linked: Linked, search: Search) -> Bool {
   claim every key, _ in old @pairs { @pairs.has(key) }
+  claim if (old self).keeps_unclear_dates() { @keeps_unclear_dates() }
   claim if search is :as_linked { @is_taken(calendars, linked.link) }
 
   link = linked.link
@@ -250,13 +289,14 @@ fn Pairing.find_meeting(
 
   candidates: List<Text> = match search {
     :as_linked => return @try_pair(calendars, linked, link.series, link.date)
-    :same_date => copy family
+    :same_date => copy @family(link.series)
+    :new_date if linked.unclear_week is not none => return false
     :new_date if link.was_single() => [link.series]
-    :new_date => [link.series] + family.filter(id => id != link.series)
+    :new_date => [link.series] + @family(link.series).filter(id => id != link.series)
   }
 
   for id in candidates {
-    for date in @dates_to_try(link, search, id, family) {
+    for date in @dates_to_try(link, search, id) {
       if @try_pair(calendars, linked, id, date) { return true }
     }
   }
@@ -264,28 +304,30 @@ fn Pairing.find_meeting(
   false
 }
 
-fn Pairing.dates_to_try(
-  self,
-  link: Link,
-  search: Search,
-  series: Str,
-  family: [Text],
-) -> List<Date> {
+fn Pairing.dates_to_try(self, link: Link, search: Search, series: Str) -> List<Date> {
   if search is not :new_date { return [link.date] }
   schedule = @schedules.get(series) else return []
   if link.was_single() { return [schedule.first] }
-  reschedule.possible_dates(link, schedule, @kin(link.series, series, family))
+  reschedule.possible_dates(link, schedule, @kin(link.series, series))
 }
 
-fn Pairing.kin(self, linked: Str, series: Str, family: [Text]) -> Kin {
+fn Pairing.kin(self, linked: Str, series: Str) -> Kin {
   if series == linked { return :same }
   own = @schedules.get(linked) else return :other
-  firsts = family.filter_map(id => @schedules.get(id)?.first)
+  firsts = @family(linked).filter_map(id => @schedules.get(id)?.first)
   next = firsts.filter(first => first > own.first).min()
   if next == @schedules.get(series)?.first { :successor(own) } else { :other }
 }
 
-// Gives each series the ids of all that were split from the same one, including its own.
+fn Pairing.family(self, series: Str) -> [Text] {
+  @families.get(series) else panic("the series is listed")
+}
+
+// The schedules of the other series in its family.
+pub fn Pairing.relatives(self, series: Str) -> List<read Schedule> {
+  @family(series).filter_map(id => if id == series { none } else { @schedules.get(id) })
+}
+
 fn families(calendars: Calendars) -> Map<Text, List<Text>> {
   var members = Map<Text, List<Text>>(), by_series = Map<Text, List<Text>>()
   for id, series in calendars.series { members.get_or_insert(series.family_id(), []).push(id) }
@@ -303,16 +345,16 @@ fn Pairing.try_pair(edit self, calendars: Calendars, linked: Linked, id: Text, d
   slot = schedule.slot(date) else return false
   if @pairs.has((id, date)) { return false }
 
-  occurrence = occurrence_in(series, schedule, slot)
-  is_past = @window.is_past(occurrence.time) and @window.is_past(linked.event.time)
+  occurrence = @occurrence(series, schedule, slot)
+  is_past = @window.is_past(occurrence.time) and @is_past(linked)
   @pairs[(id, date)] = Pair { occurrence, linked, is_past }
   true
 }
 
-fn occurrence_in(series: Series, schedule: Schedule, slot: Slot) -> Occurrence {
+fn Pairing.occurrence(self, series: Series, schedule: Schedule, slot: Slot) -> Occurrence {
   Occurrence {
     series: series.id,
-    pattern: schedule.pattern(),
+    pattern: schedule.pattern(slot.date, @relatives(series.id)),
     slot,
     time: series.time_of(slot),
     meeting: series.meeting(slot),
@@ -327,7 +369,7 @@ fn Pairing.find_uncopied(edit self, calendars: Calendars) {
   for id, series in calendars.series {
     schedule = @schedules.get(id) else continue
     for slot in schedule.slots_in(series, @window) {
-      if not @pairs.has((id, slot.date)) { @uncopied.push(occurrence_in(series, schedule, slot)) }
+      if not @pairs.has((id, slot.date)) { @uncopied.push(@occurrence(series, schedule, slot)) }
     }
   }
 }
@@ -343,6 +385,7 @@ spec fn Pairing.is_free(self, calendars: Calendars, occurrence: Occurrence) -> B
 // title and time of an uncopied meeting becomes its copy.
 fn Pairing.pair_twins(edit self) {
   claim every occurrence in @uncopied { (old @uncopied).has(occurrence) }
+  claim if (old self).keeps_unclear_dates() { @keeps_unclear_dates() }
 
   var waiting = Map<(Text, Span), List<Event>>()
   for event in replace(edit @new_events, []) {

@@ -126,6 +126,9 @@ fn History.look(edit self) -> Map<Key, View> {
 fn History.sync(edit self, max_writes: Int) {
   @world.sync(max_writes)
   @check_writes()
+
+  // Each meeting keeps to its own few days, so no week is unclear.
+  expect @world.conflicts.all(conflict => conflict.doubt is none)
 }
 
 fn History.check_writes(edit self) {

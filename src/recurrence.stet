@@ -118,6 +118,13 @@ pub fn Rule.dates_around(self, date: Date) -> List<Date> {
   }
 }
 
+// The week that `date` is in, or for a monthly or yearly rule, the month. With no rule, a week
+// begins on Monday.
+pub fn week_of(date: Date, rule: Rule?) -> List<Date> {
+  if rule is some(found) and found.frequency is not :daily { return found.dates_around(date) }
+  Rule { frequency: :weekly, week_start: rule?.week_start else 1 }.dates_around(date)
+}
+
 // ## Moving a rule
 
 // Proposes rules, likeliest first, for the rest of a series whose meeting on `from` moved to `to`.

@@ -1,10 +1,12 @@
 // Words what the bridge did, one line for each change.
 import json
 import printf
+import time { Date }
 import zone { Zone }
 import ./calendars { Change, Item }
 import ./conflicts { Conflict }
 import ./meeting { Details, Span }
+import ./reschedule { UnclearWeek }
 
 // Times are shown on the user's own clocks.
 pub data Wording { clocks: Zone }
@@ -23,16 +25,27 @@ pub fn Wording.change(self, item: Item, change: Change) -> Text {
 
 // Gives whatever lost, so that the user can put it back.
 pub fn Wording.conflict(self, conflict: Conflict) -> Text {
-  (series, event) = (conflict.series, conflict.event)
-  heading = "conflict: {@meeting(conflict.name)} was edited on both calendars"
-  if series == event { return "{heading}, in the same way" }
+  if conflict.doubt is some((date, week)) { return @doubt(conflict, date, week) }
 
+  heading = "conflict: {@meeting(conflict.name)} was edited on both calendars"
+  if conflict.series == conflict.event { return "{heading}, in the same way" }
+  "{heading}\n{@versions(conflict)}  kept: {@outcome(conflict)}"
+}
+
+fn Wording.doubt(self, conflict: Conflict, date: Date, week: UnclearWeek) -> Text {
+  period = if week.is_month { "month" } else { "week" }
+  versions = if conflict.series == conflict.event { "" } else { @versions(conflict) }
   """
-    {heading}
-      series: {@version(series, event else conflict.name)}
-      events: {@version(event, series else conflict.name)}
-      kept: {@outcome(conflict)}
+    conflict: {quoted(conflict.name.title)} on {day(date)} was canceled, and its {period} has changed
+      new dates: {week.dates.map(day).join(", ")}
+    {versions}  kept: canceled on {day(date)} only
     """
+}
+
+fn Wording.versions(self, conflict: Conflict) -> Text {
+  (series, event) = (conflict.series, conflict.event)
+  "  series: {@version(series, event else conflict.name)}\n"
+    + "  events: {@version(event, series else conflict.name)}\n"
 }
 
 fn Wording.version(self, meeting: Details?, other: Details) -> Text {
@@ -68,6 +81,9 @@ fn Wording.span(self, time: Span) -> Text {
 }
 
 fn Wording.moment(self, moment: Moment) -> Text { @clocks.format("%a %Y-%m-%d %H:%M %Z", moment) }
+
+// A rule's dates are those of its series' zone, and not the user's.
+fn day(date: Date) -> Text { zone.format("%a %Y-%m-%d", date.start_of_day()) }
 
 // Anyone who sends an invitation chooses its title, so it mustn't break the line or the terminal.
 pub fn quoted(text: Str) -> Text { printf.replace_control_chars(json.quote(text)) }

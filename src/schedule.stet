@@ -118,8 +118,16 @@ fn Schedule.find_last(self) -> Date? {
   }
 }
 
-pub fn Schedule.pattern(self) -> Pattern {
-  Pattern { first: @first, rule: @rule.map(rule => Rule { ..rule, end: :endless }.text()) }
+// The pattern for a link to its slot on this date. `relatives` are the rest of its family.
+pub fn Schedule.pattern(self, date: Date, relatives: [read Schedule]) -> Pattern {
+  week = recurrence.week_of(date, @rule)
+  is_cut_short = @last is some(last) and week.any(day => day > last and @fits(day))
+  Pattern {
+    first: @first,
+    rule: @rule.map(rule => Rule { ..rule, end: :endless }.text()),
+    last: if is_cut_short { @last } else { none },
+    related: week.filter(day => relatives.any(relative => relative.has(day))),
+  }
 }
 
 pub fn Schedule.date_at(self, moment: Moment) -> Date { @zone.to_local(moment).date }

@@ -20,10 +20,23 @@ pub fn writes(calendars: Calendars, pairing: Pairing) -> List<Write> {
     }
   }
 
-  pairing.orphans.filter_map(orphan => remove_orphan(orphan, pairing.is_only_cut_off(orphan.link)))
+  pairing.orphans.filter_map(orphan => remove_orphan(orphan, pairing.is_only_cut_off(orphan)))
     + pairing.past_cancellations.filter_map(orphan => remove_orphan(orphan, is_cut_off: false))
-    + pairing.pairs.filter_map((_, pair) => update_copy(pair) else renew_cancellation(pair))
+    + pairing.pairs.filter_map(
+      (_, pair) => update_copy(pair)
+        else renew_cancellation(pair, pairing.is_recent(pair.linked.link))
+    )
     + pairing.uncopied.filter_map(occurrence => new_copy(calendars, occurrence))
+}
+
+// Ties each cancellation that's in doubt to the date that its series has lost.
+pub fn tie_cancellations(pairing: Pairing) -> List<Write> {
+  claim every write in result {
+    write.item is :event(event) and event.deleted and event.link() is not none
+  }
+
+  in_doubt = pairing.orphans.filter(orphan => orphan.doubt() is not none)
+  in_doubt.filter_map(orphan => remove_orphan(orphan, is_cut_off: false))
 }
 
 spec fn is_still_on(pair: Pair) -> Bool {
@@ -71,16 +84,21 @@ fn update_copy(pair: Pair) -> Write? {
   rewrite(pair.linked, merged, pair.occurrence.link(pair.linked.event.id, Base.of(merged)))
 }
 
-// A past copy is left alone, but for this. Its cancellation was tied to its date while the rule
-// lacked that, and has to follow its meeting again, which a reschedule could bring into the window.
-fn renew_cancellation(pair: Pair) -> Write? {
+// A past copy is left alone, but for this. A reschedule could bring its canceled meeting into the
+// window. So a cancellation that was tied to its date has to follow its meeting again, and a recent
+// one has to know its week as that is now.
+fn renew_cancellation(pair: Pair, is_recent: Bool) -> Write? {
   claim if result is some(write) {
     pair.linked.event.deleted and write.item is :event(event) and event.deleted
   }
 
   linked = pair.linked
-  is_tied = linked.link.pattern is none and linked.link.base is :canceled
-  if not (pair.is_past and linked.event.deleted and is_tied) { return none }
+  is_stale = match linked.link.pattern {
+    some(pattern) => is_recent and pattern != pair.occurrence.pattern
+    none => linked.link.base is :canceled
+  }
+
+  if not (pair.is_past and linked.event.deleted and is_stale) { return none }
   rewrite(linked, none, pair.occurrence.link(linked.event.id, :canceled))
 }
 
@@ -97,8 +115,7 @@ fn remove_orphan(orphan: Linked, is_cut_off: Bool) -> Write? {
     written(orphan, result).deleted and written(orphan, result).bridge?.is_dropped == true
   }
 
-  is_canceled = orphan.event.deleted or orphan.link.base is :canceled
-  is_dropped = orphan.link.is_dropped or not is_canceled
+  is_dropped = not orphan.is_canceled()
   pattern = if is_cut_off and not is_dropped { orphan.link.pattern } else { none }
   rewrite(orphan, none, Link { ..orphan.link, pattern, base: :canceled, is_dropped })
 }

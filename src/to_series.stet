@@ -15,7 +15,9 @@ pub fn writes(calendars: Calendars, pairing: Pairing) -> List<Write> {
   for id, pairs in pairing.pairs.values().group_by(pair => pair.occurrence.series) {
     series = calendars.series.get(id) else panic("a pair's series is listed")
     schedule = pairing.schedules.get(id) else panic("a pair's series has a schedule")
-    if pairs.any(has_edit) { writes.push(take_edits(calendars, series, schedule, pairs)) }
+    if pairs.any(has_edit) {
+      writes.push(take_edits(calendars, series, schedule, pairing.relatives(id), pairs))
+    }
   }
 
   writes + pairing.new_events.map(import_event)
@@ -47,7 +49,13 @@ fn has_edit(pair: Pair) -> Bool {
   not pair.is_past and pair.merged() != pair.occurrence.meeting
 }
 
-fn take_edits(calendars: Calendars, before: Series, schedule: Schedule, pairs: [Pair]) -> Write {
+fn take_edits(
+  calendars: Calendars,
+  before: Series,
+  schedule: Schedule,
+  relatives: [read Schedule],
+  pairs: [Pair],
+) -> Write {
   // No edits to its events, however many are canceled, delete a series that repeats.
   claim if before.rule is not none and not before.deleted {
     result.item is :series(saved) and not saved.deleted
@@ -84,7 +92,7 @@ fn take_edits(calendars: Calendars, before: Series, schedule: Schedule, pairs: [
 
   // The note has room for one successor, so a second split can't begin before the first is done.
   if note.successor is none and find_split(series, schedule, pairs) is some(found) {
-    return split_write(found, note, pairs)
+    return split_write(found, note, relatives, pairs)
   }
 
   note.receipts += edited.map(receipt_for)
@@ -205,7 +213,12 @@ fn find_split(series: Series, schedule: Schedule, pairs: [Pair]) -> Split? {
 
 // The whole split is decided by this one write, so it's never half forgotten, and no meeting is
 // ever in two series.
-fn split_write(found: Split, take note: SeriesNote, pairs: [Pair]) -> Write {
+fn split_write(
+  found: Split,
+  take note: SeriesNote,
+  relatives: [read Schedule],
+  pairs: [Pair],
+) -> Write {
   claim result.item is :series(saved) and saves(saved, found)
 
   tail = found.tail
@@ -220,14 +233,27 @@ fn split_write(found: Split, take note: SeriesNote, pairs: [Pair]) -> Write {
     }
   }
 
-  pattern = found.tail_schedule.pattern()
+  // Each copy in a week that the split changes gets a receipt with that week as it will be, or the
+  // split would be taken for one of the user's, which can leave a week unclear.
+  (earlier, later) = (found.head.map(schedule_of), schedule_of(tail))
+  var beside_head: List<read Schedule> = copy relatives
+  var beside_tail: List<read Schedule> = copy relatives
+  beside_head.push(later)
+  if earlier is some(schedule) { beside_tail.push(schedule) }
+
   for pair in pairs {
     if found.new_dates.get(pair.occurrence.slot.date) is some(date) {
+      pattern = later.pattern(date, beside_tail)
       note.receipts.push(Link { ..receipt_for(pair), series: tail_id, date, pattern })
       if has_edit(pair) { changes += changes_apart_from_time(pair) }
-    } else if has_edit(pair) {
-      note.receipts.push(receipt_for(pair))
-      changes += changes_of(pair)
+    } else {
+      schedule = earlier else panic("a meeting before the split is in its first half")
+      pattern = schedule.pattern(pair.occurrence.slot.date, beside_head)
+      if has_edit(pair) or pattern != pair.occurrence.pattern {
+        note.receipts.push(Link { ..receipt_for(pair), pattern })
+      }
+
+      if has_edit(pair) { changes += changes_of(pair) }
     }
   }
 
@@ -239,6 +265,12 @@ fn split_write(found: Split, take note: SeriesNote, pairs: [Pair]) -> Write {
     }
   )
   Write { item: :series(Series { ..(found.head else tail), bridge: note }), changes }
+}
+
+fn schedule_of(half: Series) -> Schedule {
+  Schedule.of(half) catch _ {
+    panic("the whole series and its new rule have been read before")
+  }
 }
 
 // It's the first half, with the second in its note, or else the second if that's all there is.

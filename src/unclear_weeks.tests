@@ -1,11 +1,10 @@
 // Changes the days that a series meets on, in any way, with one meeting canceled. Whether that
 // leaves its week unclear is worked out here from the days alone, in the words of README.md.
 import time { Date }
-import ./event { Event }
 import ./meeting { Span, Window }
-import ./samples { day, standup }
+import ./samples { at, day, hour, standup }
 import ./series { Exception, Series }
-import ./world { World }
+import ./world { World, synced }
 
 // One of the seven days from Monday 03-08. A monthly or yearly rule has no others in its month.
 type Day = Int where 0 <= it <= 6
@@ -60,8 +59,8 @@ fn is_unclear(before: [Day], after: [Day]) -> Bool {
   if taken.size != given.size { return true }
 
   stays = before.filter(found => after.has(found))
-  for at, from in taken {
-    if stays.any(stay => (from < stay) != (given[at] < stay)) { return true }
+  for number, from in taken {
+    if stays.any(stay => (from < stay) != (given[number] < stay)) { return true }
   }
 
   false
@@ -127,4 +126,71 @@ test "in just the unclear weeks, a cancellation keeps to its date and is reporte
   trials: [Trial; 20],
 ) {
   for trial in trials { try_trial(trial) }
+}
+
+fn World.doubts(self) -> List<Date> { @conflicts.filter_map(conflict => conflict.doubt?.0) }
+
+fn canceled_on(date: Str, series: Series) -> World {
+  var world = synced(series)
+  world.edit_event("{date} 10:00", event => event.deleted = true)
+  world.sync()
+  world
+}
+
+const two_days = "FREQ=WEEKLY;BYDAY=MO,WE"
+
+test "a cancellation that hasn't been synced yet is one conflict too" {
+  var world = synced(standup(two_days))
+  world.edit_event("03-15 10:00", event => event.deleted = true)
+  world.put(:series(standup("FREQ=WEEKLY", "03-05 10:00")))
+  world.expect_after_sync("03-12, 03-19, 03-26, 04-02")
+  expect world.conflicts.size == 1 and world.doubts() == [day("03-15")]
+}
+
+test "a cancellation that stays behind is reported until its week is over, and holds for its date" {
+  (today, doubts) = each(("03-21 23:59", 1), ("03-22 00:00", 0))
+  var world = canceled_on("03-15", standup(two_days))
+  world.window.from = at(today)
+  world.put(:series(standup("FREQ=WEEKLY", "03-05 10:00")))
+  world.expect_after_sync("03-26, 04-02")
+  expect world.doubts().size == doubts
+
+  world.window.from = at("03-14 00:00")
+  world.put(:series(standup()))
+  world.expect_after_sync("03-22, 03-29")
+}
+
+test "a past cancellation goes by its week as the last sync left it" {
+  var world = canceled_on("03-08", standup(two_days))
+  world.window.from = at("03-09 00:00")
+  for days in ["MO,WE,FR", "TU,FR"] {
+    world.put(:series(standup("FREQ=WEEKLY;BYDAY={days};UNTIL=20270314", "03-05 10:00")))
+    world.sync()
+  }
+
+  world.expect_after_sync("03-09, 03-12")
+  expect world.doubts() == [day("03-08")]
+}
+
+test "a cancellation isn't followed into an unclear month from a clear one" {
+  var world = canceled_on("04-01", standup("FREQ=MONTHLY", "02-01 10:00"))
+  world.put(:series(standup("FREQ=MONTHLY;BYMONTHDAY=29,31", "01-31 10:00")))
+  world.expect_after_sync("03-29, 03-31")
+  expect world.doubts() == [day("04-01")]
+}
+
+test "no week is unclear after a whole shift, even if it has more or fewer meetings" {
+  var world = canceled_on("03-14", standup("FREQ=WEEKLY;INTERVAL=2;BYDAY=WE,SU", "03-10 10:00"))
+  world.put(:series(standup("FREQ=WEEKLY;INTERVAL=2;BYDAY=TH,MO;WKST=TU", "03-11 10:00")))
+  world.expect_after_sync("03-11, 03-25, 03-29")
+  expect world.conflicts.is_empty()
+}
+
+test "nor after a split of the bridge's own, which knows where each meeting went" {
+  var world = canceled_on("03-08", standup("FREQ=WEEKLY;BYDAY=MO,WE,FR;COUNT=6"))
+  world.edit_event("03-12 10:00", event => event.time = hour("03-14 10:00"))
+  world.edit_event("03-10 10:00", event => event.time = hour("03-12 10:00"))
+  world.sync(max_writes: each(1..=4))
+  world.expect_after_sync("03-12, 03-14")
+  expect world.calendars.series.size == 2 and world.conflicts.is_empty()
 }
