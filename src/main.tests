@@ -322,6 +322,18 @@ test "in a clear week, a cancellation follows its meeting" {
   })
 }
 
+test "a cancellation on the series calendar follows a series that moves before the next sync" {
+  with_client("MO", () => {
+    reschedule_client("TU", canceled: "03-01")
+    expect run_command("").exit_code == 0
+    expect_settled_on([])
+
+    Peers.world.window = window("02-22 00:00", "05-23 00:00")
+    expect Peers.world.event_agenda() == Peers.world.series_agenda()
+    expect Peers.world.event_agenda().count("Client") == 12
+  })
+}
+
 // ## Failures and races
 
 // Leaves a sync with a bit of everything to do: a cancellation, a split and a new event.
