@@ -146,3 +146,59 @@ test "whatever a rule becomes, one cancellation costs one meeting at most, and o
     expect days < if is_monthly { 31 } else { 7 }
   }
 }
+
+// Cancels a meeting on the series calendar, and then changes the series. `is_split` makes the
+// change from the second meeting on, and `holder` is the series that the app leaves the exception
+// in.
+data Edits { old_rule: Text, new_rule: Text?, start: Text, is_split: Bool, holder: Text }
+
+fn after_edits(edits: Edits, syncs_between: Bool, max_writes: Int = 1000) -> World {
+  var world = World { window: Window { from: at("01-01 00:00"), to: at("04-15 00:00") } }
+  world.put(:series(standup(edits.old_rule, "01-25 10:00")))
+  world.sync()
+  canceled = time.date(world.calendars.events.values()[2].time.start)
+  exceptions = Map.of_pairs([(canceled, Exception { canceled: true })])
+  world.edit_series(series => series.exceptions = exceptions)
+  if syncs_between { world.sync() }
+
+  changed = standup(edits.new_rule, edits.start)
+  if edits.is_split {
+    world.put(:series(standup("{edits.old_rule};COUNT=1", "01-25 10:00")))
+    world.put(:series(Series { ..changed, id: "later", family: "standup" }))
+  } else {
+    world.put(:series(changed))
+  }
+
+  world.edit_series(series => series.exceptions = exceptions, id: edits.holder)
+  world.sync(max_writes)
+  world.sync()
+  world
+}
+
+test "whatever a series becomes, it makes no difference if a sync ran after its cancellation" {
+  set_time_limit(120s)
+  (is_split, holder) = each((false, "standup"), (true, "standup"), (true, "later"))
+  edits = Edits {
+    old_rule: any_rule() else return,
+    new_rule: any_rule(),
+    start: each("01-26 10:00", "02-01 11:00"),
+    is_split,
+    holder,
+  }
+
+  expected = after_edits(edits, syncs_between: true)
+  actual = after_edits(edits, syncs_between: false, max_writes: each(1, 1000))
+  expect actual.series_agenda() == expected.series_agenda()
+  expect actual.event_agenda() == expected.event_agenda()
+  expect actual.conflicts.is_empty() == expected.conflicts.is_empty()
+
+  // It's remembered in the same way, so the two agree when the old rule comes back, too.
+  agendas = [expected, actual].map(before => {
+    var world = copy before
+    world.put(:series(standup(edits.old_rule, "01-25 10:00")))
+    world.sync()
+    world.event_agenda()
+  })
+
+  expect agendas[0] == agendas[1]
+}
