@@ -66,7 +66,9 @@
 - If a canceled meeting is dropped because its series ends sooner or is deleted, its cancellation
   still follows it. If the rule has no place for it any more, the cancellation holds only for its
   own date, until a sync finds that date in the series again.
-- The bridge can only remember the cancellation of a meeting that it had copied.
+- The bridge can only remember the cancellation of a meeting that it had copied. An exception that
+  cancels such a meeting counts even if the series moves before the next sync and leaves it on its
+  old date, in either half of a split. The calendars end up as if a sync had run in between.
 - A split ends the first series by a COUNT. If the very first meeting moved too, the series just
   moves. Later exceptions go with their meetings, and a series with an end keeps its number of them.
 - Moves that no rule can say stay exceptions. So do moves to another day of a yearly rule, or of a

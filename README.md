@@ -80,8 +80,9 @@ So is that a sync makes each write that it should, and no writes but these steps
   Finding which weeks are unclear is only tested, and so is that a later run doesn't report it.
 - **Canceling.** Unless an event has also moved, the write that takes edits into a repeating series
   leaves its rule and its unedited meetings as they were. It cancels no meeting but those whose
-  events are canceled, now or at the last sync. If an event has moved, it saves the series with just
-  those edits, or a split of that. It never deletes the series.
+  events are canceled, now or at the last sync, or whose old date was found canceled on the series
+  calendar. Finding those is only tested. If an event has moved, it saves the series with just those
+  edits, or a split of that. It never deletes the series.
 - **Splitting.** The first half has just the meetings before the split, unchanged. The second half's
   dates stand for the later meetings in order, and it ends where they did. Each keeps its
   cancellation, title, location and notes, and any time that the user gave it. This doesn't prove

@@ -20,7 +20,7 @@ pub data Conflict {
 // its versions. To a copy whose meeting is gone, the series' version is a cancellation.
 pub spec fn is_complete(conflicts: [Conflict], pairing: Pairing) -> Bool {
   (every _, pair in pairing.pairs {
-    pair.is_past or is_covered(conflicts, pair.linked, pair.occurrence.meeting)
+    pair.is_past or is_covered(conflicts, pair.linked, pair.series_version())
   }) and every orphan in pairing.orphans { is_covered(conflicts, orphan, none) }
 }
 
@@ -49,7 +49,7 @@ pub fn find(pairing: Pairing) -> List<Conflict> {
   claim is_complete(result, pairing)
 
   coming = pairing.pairs.values().filter(pair => not pair.is_past)
-  coming.filter_map(pair => conflict(pair.linked, pair.occurrence.meeting))
+  coming.filter_map(pair => conflict(pair.linked, pair.series_version()))
     + pairing.orphans.filter_map(orphan => conflict(orphan, none))
 }
 

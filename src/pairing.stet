@@ -20,13 +20,15 @@ pub fn Occurrence.link(self, event: Str, base: Base) -> Link {
 pub data Linked {
   event: Event,
   link: Link,
+  // Since the last sync, the series calendar has canceled the date in its note.
+  is_canceled_in_series: Bool = false,
   // It's canceled, and in this week, so it may only stand for the date in its note.
   unclear_week: UnclearWeek? = none,
 }
 
 // Says whether the user has canceled its meeting. The bridge's own deletions don't count.
 pub fn Linked.is_canceled(self) -> Bool {
-  not @link.is_dropped and (@event.deleted or @link.base is :canceled)
+  not @link.is_dropped and (@event.deleted or @link.base is :canceled or @is_canceled_in_series)
 }
 
 // The unclear week that the user has to be told about. Until then, its event doesn't count as past.
@@ -37,8 +39,13 @@ pub fn Linked.doubt(self) -> UnclearWeek? {
 // A pair is kept in step, even beyond the window, until it's past on both calendars.
 pub data Pair { occurrence: Occurrence, linked: Linked, is_past: Bool }
 
+// The series calendar's version of the meeting, which an exception on its old date still cancels.
+pub fn Pair.series_version(self) -> Details? {
+  if @linked.is_canceled_in_series { none } else { @occurrence.meeting }
+}
+
 pub fn Pair.merged(self) -> Details? {
-  merge(@linked.link.base, @occurrence.meeting, @linked.event.meeting())
+  merge(@linked.link.base, @series_version(), @linked.event.meeting())
 }
 
 pub data Pairing {
@@ -51,7 +58,7 @@ pub data Pairing {
   pairs: Map<(Text, Date), Pair> = Map(),
   // The meetings in the window that have no event.
   uncopied: List<Occurrence> = [],
-  // The coming events whose series no longer has a slot for them.
+  // The events whose series no longer has a slot for them, unless they're past and done with.
   orphans: List<Linked> = [],
   // The lately canceled events that are past, and whose rule no longer has a place for them.
   past_cancellations: List<Linked> = [],
@@ -79,7 +86,13 @@ pub fn Pairing.of(calendars: Calendars, window: Window) -> Pairing {
   pairing.read_schedules(calendars)
   linked_events = pairing.gather_events(calendars, latest_links(calendars))
   left = pairing.pair_up(calendars, linked_events)
-  pairing.orphans = left.filter(linked => not pairing.is_past(linked))
+  pairing.orphans = left.filter(linked => {
+    not pairing.is_past(linked)
+      or linked.is_canceled_in_series
+        and not linked.event.deleted
+        and pairing.is_recent(linked.link)
+  })
+
   pairing.past_cancellations = left.filter(linked => {
     pairing.is_past(linked)
       and linked.event.deleted
@@ -169,6 +182,7 @@ fn Pairing.gather_events(edit self, calendars: Calendars, links: Map<Text, Link>
     if (links.get(id) else @link_by_id(calendars, id)) is some(link) {
       var linked = Linked { event, link }
       if not @is_readable(calendars, linked) { continue }
+      linked.is_canceled_in_series = @is_canceled_in_series(calendars, linked.link)
       if linked.is_canceled() { linked.unclear_week = @unclear_week(linked.link) }
       found.push(linked)
     } else if not event.deleted and @window.has(event.time) {
@@ -177,6 +191,24 @@ fn Pairing.gather_events(edit self, calendars: Calendars, links: Map<Text, Link>
   }
 
   found
+}
+
+// A calendar app may leave an exception on its old date when it moves a series, and at a split it
+// may do so in either half.
+fn Pairing.is_canceled_in_series(self, calendars: Calendars, link: Link) -> Bool {
+  (:live(_), some(pattern)) = (link.base, link.pattern) else return false
+  if calendars.series.get(link.series)?.cancels(link.date) == true { return true }
+
+  // While the date is still its own, or was a relative's too, a relative means another meeting.
+  if @schedules.get(link.series)?.has(link.date) == true or pattern.related.has(link.date) {
+    return false
+  }
+
+  @family(link.series).any(id => {
+    @schedules.get(id) is some(later)
+      and later.first > pattern.first
+      and calendars.series.get(id)?.cancels(link.date) == true
+  })
 }
 
 fn Pairing.unclear_week(self, link: Link) -> UnclearWeek? {

@@ -225,6 +225,33 @@ test "a past cancellation isn't tied to a date that its series had left before i
   world.expect_after_sync("03-18")
 }
 
+test "an edit is reported if it's lost to an exception that was left on its old date" {
+  var world = synced(standup())
+  world.edit_event("03-15 10:00", event => event.notes = "Agenda")
+  world.edit_series(series => {
+    series.exceptions[day("03-15")] = Exception { canceled: true }
+    series.time = hour("03-02 10:00")
+  })
+
+  world.sync(max_writes: each(0..=2))
+  world.expect_after_sync("03-09, 03-23, 03-30")
+  expect not world.conflicts.is_empty()
+  expect world.conflicts.all(found => found.series is none and found.event?.notes == "Agenda")
+}
+
+test "such an exception counts even if its date has passed, and holds for no day that's added later" {
+  var world = synced(standup("FREQ=WEEKLY;BYDAY=MO,WE;UNTIL=20270314"))
+  world.edit_series(series => series.exceptions[day("03-08")] = Exception { canceled: true })
+  world.window.from = at("03-09 00:00")
+  (rules, agenda) = each(("TU,WE", "03-10"), ("WE TU,WE", "03-09, 03-10"))
+  for days in rules.words() {
+    world.edit_series(series => series.rule = "FREQ=WEEKLY;BYDAY={days};UNTIL=20270314")
+    world.sync()
+  }
+
+  world.expect_after_sync(agenda)
+}
+
 test "the copy of a single meeting follows it to any date" {
   var world = synced(standup(none, "03-08 10:00"))
   world.edit_event("03-08 10:00", event => event.location = "Cafe")

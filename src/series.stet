@@ -62,6 +62,9 @@ pub fn Series.meeting(self, slot: Slot) -> Details? {
   }
 }
 
+// Says whether an exception cancels this date, which the rule may no longer give.
+pub fn Series.cancels(self, date: Date) -> Bool { @exceptions.get(date)?.canceled == true }
+
 // When the meeting in this slot is, or would have been if it's canceled.
 pub fn Series.time_of(self, slot: Slot) -> Span {
   @exceptions.get(slot.date)?.time else slot.usual_time

@@ -109,7 +109,8 @@ fn remove_orphan(orphan: Linked, is_cut_off: Bool) -> Write? {
   claim if result is some(write) { write.item is :event(event) and event.deleted }
 
   // The user's cancellation is remembered, and the bridge's own deletion is never taken for one.
-  claim if (orphan.event.deleted or orphan.link.base is :canceled) and not orphan.link.is_dropped {
+  claim if (orphan.event.deleted or orphan.link.base is :canceled or orphan.is_canceled_in_series)
+      and not orphan.link.is_dropped {
     remembers_cancellation(written(orphan, result), orphan.link.series, orphan.link.date)
   } else {
     written(orphan, result).deleted and written(orphan, result).bridge?.is_dropped == true

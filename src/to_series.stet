@@ -7,7 +7,7 @@ import ./meeting { Details }
 import ./merge { Base }
 import ./pairing { Pair, Pairing }
 import ./schedule { Schedule }
-import ./series { Series, SeriesNote, Slot, Successor }
+import ./series { Exception, Series, SeriesNote, Slot, Successor }
 import ./split { Split }
 
 pub fn writes(calendars: Calendars, pairing: Pairing) -> List<Write> {
@@ -116,13 +116,21 @@ fn with_edits(before: Series, pairs: [Pair]) -> Series {
 
   var series = copy before
   for pair in pairs {
-    if has_edit(pair) { series.set_meeting(pair.occurrence.slot, pair.merged()) }
+    if not has_edit(pair) { continue }
+    slot = pair.occurrence.slot
+    series.set_meeting(slot, pair.merged())
+
+    // That deletes a single meeting, which alone wouldn't mark its copy as canceled for good.
+    if series.deleted and pair.linked.is_canceled_in_series {
+      series.exceptions.get_or_insert(slot.date, Exception {}).canceled = true
+    }
   }
 
   series
 }
 
-// A meeting only changes if its own event has, and is only canceled if that was.
+// A meeting only changes if its own event has, and is only canceled if that was, or if the series
+// calendar had canceled the date that it moved from.
 spec fn has_only_these_edits(saved: Series, before: Series, pairs: [Pair]) -> Bool {
   identical(saved, Series { ..before, exceptions: saved.exceptions, bridge: saved.bridge })
     and (every slot: Slot {
@@ -154,11 +162,14 @@ spec fn has_one_event_a_day(pairs: [Pair]) -> Bool {
 }
 
 spec fn is_edited(pair: Pair) -> Bool {
-  not (pair.linked.link.base is :live(agreed) and pair.linked.event.meeting() == agreed)
+  pair.linked.is_canceled_in_series
+    or not (pair.linked.link.base is :live(agreed) and pair.linked.event.meeting() == agreed)
 }
 
 spec fn is_canceled(pair: Pair) -> Bool {
-  pair.linked.event.deleted or pair.linked.link.base is :canceled
+  pair.linked.event.deleted
+    or pair.linked.link.base is :canceled
+    or pair.linked.is_canceled_in_series
 }
 
 // A canceled event hasn't moved, whatever its time is.
