@@ -334,6 +334,60 @@ test "a cancellation on the series calendar follows a series that moves before t
   })
 }
 
+// ## Items that can't be read
+
+test "a null is left out, and an old event that ends before it starts is only skipped" {
+  with_client("MO", () => {
+    Peers.world.add_event("lunch", "Lunch", "03-02 12:00")
+    Peers.set_field("events", "lunch", "location", "null")
+    Peers.world.add_event("old", "Old", "01-04 10:00")
+    Peers.set_field(
+      "events",
+      "old",
+      "time",
+      `{"start":"2020-05-04T10:00:00Z","end":"2020-05-04T09:00:00Z"}`,
+    )
+    before = Peers.listed("events", "old")
+
+    run = run_command("")
+    expect Peers.world.series_agenda() == "03-01 09:00 Client, 03-02 12:00 Lunch"
+    expect run.exit_code == 3 and Peers.listed("events", "old") == before
+    expect run.stderr == "bridge: skipped the event \"old\": \"time\": ends before it starts\n"
+
+    Peers.set_field("events", "old", "deleted", "true")
+    expect run_command("") == CommandResult { stdout: "0 changes, 0 conflicts\n" }
+  })
+}
+
+test "a copy that can't be read holds up just its series, until it's mended or deleted" {
+  copy_id = "bridge-2027-03-01-1-client"
+  with_client("MO", () => {
+    Peers.set_field("events", copy_id, "time/end", `"2027-03-01T08:00:00Z"`)
+    Peers.world.edit_event("03-08 09:00", event => event.notes = "Agenda")
+    Peers.world.add_event("lunch", "Lunch", "03-09 12:00")
+    before = copy Peers.world.calendars
+
+    expect run_command("").exit_code == 3
+    after = Peers.world.calendars
+    expect after.series.keys() == ["client", "bridge-event-lunch"]
+    expect after.series.get("client") == before.series.get("client")
+    expect after.events.all((id, event) => id == "lunch" or before.events.get(id) == event)
+
+    is_deleted = each(false, true)
+    if is_deleted {
+      Peers.set_field("events", copy_id, "deleted", "true")
+    } else {
+      Peers.set_field("events", copy_id, "time/end", `"2027-03-01T10:00:00Z"`)
+    }
+
+    expect run_command("").exit_code == 0
+    expect Peers.listed("events", copy_id).contains(`"end":"2027-03-01T08:00:00Z"`) == is_deleted
+    expect Peers.world.series_agenda() == if is_deleted { "" } else { "03-01 09:00 Client" }
+    expect Peers.world.calendars.events.size == before.events.size
+    expect run_command("") == CommandResult { stdout: "0 changes, 0 conflicts\n" }
+  })
+}
+
 // ## Failures and races
 
 // Leaves a sync with a bit of everything to do: a cancellation, a split and a new event.
