@@ -388,6 +388,116 @@ test "a copy that can't be read holds up just its series, until it's mended or d
   })
 }
 
+// Leaves a sync with a split to follow, along with a cancellation, a meeting that's on both
+// calendars already, an edit of an event that it has copied, and a new event.
+fn edit_both_calendars() {
+  Peers.world.add_event("lunch", "Lunch", "03-10 12:00")
+  expect run_command(four_weeks).exit_code == 0
+  Peers.world.edit_event("03-22 10:00", event => event.deleted = true)
+  expect run_command(four_weeks).exit_code == 0
+
+  Peers.world.edit_series(series => series.rule = "FREQ=WEEKLY;COUNT=2")
+  Peers.world.put(:series(Series {
+    ..standup(start: "03-16 10:00"),
+    id: "later",
+    family: "standup",
+  }))
+
+  Peers.world.put(:series(Series { ..standup(none, "03-11 10:00"), id: "review", title: "Review" }))
+  Peers.world.add_event("by-hand", "Review", "03-11 10:00")
+  Peers.world.edit_event("03-10 12:00", event => event.location = "Cafe")
+  Peers.world.add_event("dinner", "Dinner", "03-12 19:00")
+}
+
+const synced_agenda =
+  "03-01, 03-08, 03-10 12:00 Lunch Cafe, 03-11 Review, 03-12 19:00 Dinner, 03-16"
+
+fn any_item() -> (Str, Str) {
+  each(
+    ("series", "standup"),
+    ("series", "later"),
+    ("series", "review"),
+    ("series", "bridge-event-lunch"),
+    ("events", "bridge-2027-03-08-1-standup"),
+    ("events", "bridge-2027-03-15-1-standup"),
+    ("events", "by-hand"),
+    ("events", "lunch"),
+  )
+}
+
+fn any_flaw(kind: Str) -> (Str, Str?) {
+  if kind == "series" and each(true, false) {
+    return each(("zone", none), ("rule", "7"), ("exceptions", `{"soon":{}}`), ("time", "null"))
+  }
+
+  each(
+    ("location", "7"),
+    ("deleted", `"no"`),
+    ("time/end", `"2020-01-01T00:00:00Z"`),
+    ("time/end", none),
+  )
+}
+
+test "whichever item can't be read, no meeting is doubled, canceled or brought back" {
+  set_time_limit(120s)
+  (kind, id) = any_item()
+  (path, value) = any_flaw(kind)
+  with_servers(() => {
+    edit_both_calendars()
+    sound = Peers.listed(kind, id)
+    Peers.set_field(kind, id, path, value)
+    flawed = Peers.listed(kind, id)
+
+    run = run_command(four_weeks)
+    expect run.exit_code == 3 and run.stderr.contains(" \"{id}\": \"{path.cut('/').0}")
+    expect Peers.listed(kind, id) == flawed
+    for agenda in [Peers.world.series_agenda(), Peers.world.event_agenda()] {
+      expect agenda.split(',').count() == 6 and agenda.contains("Dinner")
+    }
+
+    field = path.cut('/').0
+    Peers.set_field(kind, id, field, json.parse(sound).root().get(field)?.json())
+    expect_next_run_gives(synced_agenda)
+  })
+}
+
+test "whatever is wrong with a deleted item, it's just deleted" {
+  set_time_limit(120s)
+  (kind, id) = any_item()
+  (path, value) = any_flaw(kind)
+  if path == "deleted" { return }
+
+  with_servers(() => {
+    edit_both_calendars()
+    Peers.set_field(kind, id, "deleted", "true")
+    expected = run_command("{four_weeks} --dry-run")
+    Peers.set_field(kind, id, path, value)
+    expect run_command("{four_weeks} --dry-run") == expected
+    expect run_command(four_weeks).exit_code == expected.exit_code
+    expect run_command(four_weeks) == CommandResult { stdout: "0 changes, 0 conflicts\n" }
+  })
+}
+
+test "a null in any optional field is the same as leaving it out" {
+  (kind, id, paths) = each(
+    ("events", "dinner", "title location notes deleted bridge"),
+    ("series", "later", "title location notes deleted bridge family rule exceptions"),
+    (
+      "series",
+      "standup",
+      "exceptions/2027-03-22 exceptions/2027-03-22/canceled exceptions/2027-03-22/time",
+    ),
+  )
+  path = paths.words().list()[each(0..paths.words().count())]
+  with_servers(() => {
+    edit_both_calendars()
+    Peers.set_field(kind, id, path, none)
+    expected = run_command("{four_weeks} --dry-run")
+    Peers.set_field(kind, id, path, "null")
+    expect run_command("{four_weeks} --dry-run") == expected and expected.exit_code <= 1
+  })
+}
+
 // ## Failures and races
 
 // Leaves a sync with a bit of everything to do: a cancellation, a split and a new event.
