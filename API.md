@@ -18,7 +18,8 @@ except inside a `time`, which has just a `start` and an `end`.
     {"id": "lunch", "version": "7", "title": "Lunch", "location": "Cafe", "notes": "",
      "time": {"start": "2027-03-10T12:00:00Z", "end": "2027-03-10T13:00:00Z"}}
 
-`location` and `notes` may be left out.
+`title`, `location` and `notes` may be left out, and are then blank. In an event or a series, null
+in an optional field counts as left out.
 
 ## A series
 

@@ -3,7 +3,16 @@ import ./event { Event }
 import ./meeting { Details }
 import ./series { Series }
 
-pub data Calendars { series: Map<Text, Series> = Map(), events: Map<Text, Event> = Map() }
+pub data Calendars {
+  series: Map<Text, Series> = Map(),
+  events: Map<Text, Event> = Map(),
+  // The items that couldn't be read whole. Above, each has the fields that could be read, and
+  // stand-ins for the others, which must never reach a server.
+  flaws: Map<ItemId, Flaw> = Map(),
+}
+
+// What's wrong with an item, and its JSON as it was listed.
+pub data Flaw { reason: Text, listed: Text }
 
 // One thing that a server stores. Its version is the one that was read, or none if it's new.
 pub type Item = series(Series) | event(Event)

@@ -7,7 +7,7 @@ pub data Event is Json {
   id: Text,
   version: Text? = none,
   deleted: Bool = false,
-  title: Text,
+  title: Text = "",
   location: Text = "",
   notes: Text = "",
   time: Span,

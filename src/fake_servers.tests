@@ -10,8 +10,8 @@ const page_size = 3
 
 pub shared type FakeServers {
   pub world: World,
-  pub failing: Map<Text, Int> = Map(),  // the status that each write to one of these ids gets
-  pub verbatim: Map<Text, Text> = Map(),     // the JSON that was stored, by its version
+  pub failing: Map<Text, Int> = Map(),    // the status that each write to one of these ids gets
+  pub verbatim: Map<Text, Text> = Map(),  // the JSON that was stored, by its version
 }
 
 // An item as its server lists it. `kind` is "series" or "events".
@@ -43,7 +43,9 @@ fn FakeServers.item(self, kind: Str, id: Str) -> Item? {
   :event(try calendars.events.get(id))
 }
 
-fn tree(text: Str) -> json.Tree { json.parse(text).tree() catch _ { panic("it's JSON") } }
+fn tree(text: Str) -> json.Tree {
+  json.parse(text).tree() catch _ { panic("it's JSON") }
+}
 
 // If `fields` aren't those of a sound item, the World goes on showing `item`.
 fn FakeServers.store(edit self, item: Item, take fields: json.Tree) {
@@ -89,7 +91,8 @@ pub FakeServers is Peers {
 fn FakeServers.page(self, kind: Str, ids: [Text], request: PeerRequest) -> FakeResponse {
   after = request.query.get("after") else ""
   left = ids.sorted().filter(id => id > after)
-  var body = json.object().raw_list("items", left.first_items(page_size).map(id => @listed(kind, id)))
+  var body =
+    json.object().raw_list("items", left.first_items(page_size).map(id => @listed(kind, id)))
   if left.size > page_size { body = body.put("next", left[page_size - 1]) }
   FakeResponse { body: body.finish() }
 }

@@ -11,7 +11,7 @@ pub data Series is Json {
   version: Text? = none,
   deleted: Bool = false,
   family: Text? = none,  // for a series made by a split, the id of the one that began it all
-  title: Text,
+  title: Text = "",
   location: Text = "",
   notes: Text = "",
   time: Span,

@@ -1,10 +1,11 @@
 // The calls to the two calendar servers.
 import error
-import json { Json }
+import json { Json, RawJson }
 import system
 import web
-import ./calendars { Calendars, Item }
+import ./calendars { Calendars, Flaw, Item, ItemId }
 import ./event { Event }
+import ./listing
 import ./series { Series }
 
 pub type Servers { series: web.Client, events: web.Client }
@@ -22,37 +23,56 @@ pub fn from_env() -> Servers {
 // Returns none if a series changed meanwhile. Comparing an event with an older or a newer series
 // could undo what another run of the bridge did in between.
 pub fn Servers.read(self) -> Calendars? {
-  series = @list_series()
-  events = @list_events()
-  if @list_series() != series { return none }
-  Calendars { series, events }
+  (series, events) = (@list_series(), @list_events())
+  if @list_series().items != series.items { return none }
+
+  var flaws = Map<ItemId, Flaw>()
+  for id, flaw in series.flaws { flaws[:series(id)] = flaw }
+  for id, flaw in events.flaws { flaws[:event(id)] = flaw }
+  for id, _ in series.flaws {
+    if series.items.get(id)?.deleted != true {
+      fail Unavailable { message: "can't read the series {id}" }
+    }
+  }
+
+  for id, _ in events.flaws {
+    if events.items.get(id)?.deleted != true {
+      fail Unavailable { message: "can't read the event {id}" }
+    }
+  }
+
+  Calendars { series: series.items, events: events.items, flaws }
 }
 
-fn Servers.list_series(self) -> Map<Text, Series> {
-  listed = list<Series>(@series, "series", series => series.version is not none) catch e {
+// One server's items and their flaws, by id.
+data Listing<T> { items: Map<Text, T> = Map(), flaws: Map<Text, Flaw> = Map() }
+
+fn Servers.list_series(self) -> Listing<Series> {
+  list<Series>(@series, "series", series => series.version.map(_ => copy series.id)) catch e {
     fail Unavailable { message: "can't read the series calendar: {e}" }
   }
-
-  Map.of(listed, series => (series.id, series))
 }
 
-fn Servers.list_events(self) -> Map<Text, Event> {
-  listed = list<Event>(@events, "events", event => event.version is not none) catch e {
+fn Servers.list_events(self) -> Listing<Event> {
+  list<Event>(@events, "events", event => event.version.map(_ => copy event.id)) catch e {
     fail Unavailable { message: "can't read the event calendar: {e}" }
   }
-
-  Map.of(listed, event => (event.id, event))
 }
 
 data Page<T> { items: List<T>, next: Text? }
 Page<T: Json> is Json
 
-fn list<T: Json + Owned>(api: web.Client, kind: Str, has_version: fn(T) -> Bool) -> List<T> {
-  var items = List<T>(), cursors = Set<Text>(), page = get_page<T>(api, "/{kind}")
+// `id_of` returns none for an item that has no version.
+fn list<T: Json + Owned>(api: web.Client, kind: Str, id_of: fn(T) -> Text?) -> Listing<T> {
+  var found = Listing<T> {}, cursors = Set<Text>(), page = get_page<T>(api, "/{kind}")
   loop {
-    if not page.items.all(has_version) { fail error.other("an item has no version") }
-    items.append(take page.items)
-    cursor = page.next else return items
+    for (item, flaw) in take page.items {
+      id = id_of(item) else fail error.other("an item has no version")
+      if flaw is some(its) { found.flaws[id] = its } else { _ = found.flaws.swap_remove(id) }
+      found.items[id] = item
+    }
+
+    cursor = page.next else return found
     if cursors.has(cursor) { fail error.other("its pages go round in a circle") }
     cursors.add(cursor)
     page = get_page<T>(api, "/{kind}?after={cursor}")
@@ -60,9 +80,19 @@ fn list<T: Json + Owned>(api: web.Client, kind: Str, has_version: fn(T) -> Bool)
 }
 
 // The server chooses how long a page is, and a run has to hold all of them anyway.
-fn get_page<T: Json + Owned>(api: web.Client, path: Url) -> Page<T> {
+fn get_page<T: Json + Owned>(api: web.Client, path: Url) -> Page<(T, Flaw?)> {
   call = web.Request { decompress: true, max_body: system.no_limit }
-  api.request(path, call).parse_json<Page<T>>()
+  response = api.request(path, call)
+
+  // Most pages are sound, and it's quicker to read them whole.
+  var page = response.parse_json<Page<T>>() catch _ {
+    raw = response.parse_json<Page<RawJson>>()
+    return Page { items: raw.items.map(listed => listing.read_item<T>(listed)), next: raw.next }
+  }
+
+  var items = List<(T, Flaw?)>()
+  for item in take page.items { items.push((item, none)) }
+  Page { items, next: page.next }
 }
 
 pub type Outcome =
@@ -76,10 +106,11 @@ data Stored is Json { version: Text }
 
 // Every write names the version that it replaces. So it can't overwrite an edit that the bridge
 // hasn't seen, and is harmless if it's repeated or arrives late.
-pub fn Servers.save(self, item: Item) -> Outcome {
+pub fn Servers.save(self, item: Item, flaw: Flaw? = none) -> Outcome {
   stored = match item {
     :series(series) => put(@series, "/series/{series.id}", series.version, json.encode(series))
-    :event(event) => put(@events, "/events/{event.id}", event.version, json.encode(event))
+    :event(event) =>
+      put(@events, "/events/{event.id}", event.version, listing.write_event(event, flaw))
   } catch e {
     status = if e.source is :peer { e.code.to_int() } else { none }
     if not e.had_no_effect() {

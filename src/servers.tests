@@ -33,6 +33,24 @@ test "a listing that's damaged or endless is never taken for a calendar" {
   expect read_from([bad, bad]) fails Unavailable { .. }
 }
 
+test "nor is one with an item whose id, version or note can't be read, even a deleted one" {
+  known = each(
+    `"version":"1"`,
+    `"id":7,"version":"1"`,
+    `"id":"a","id":"b","version":"1"`,
+    `"id":"a","version":null`,
+    `"id":"a","version":1`,
+    `"id":"a","version":"1","bridge":7`,
+  )
+  rest = each(
+    `"deleted":true`,
+    `"zone":"UTC","time":{"start":"2027-03-01T10:00:00Z","end":"2027-03-01T11:00:00Z"}`,
+  )
+  bad = each("\{\"items\":[\{{known},{rest}}]}", `{"items":[null]}`)
+  expect read_from([bad]) fails Unavailable { .. }
+  expect read_from([no_events, bad]) fails Unavailable { .. }
+}
+
 fn save_with(status: u16, item: Item) -> Outcome {
   var http = web.FakeHttp { replies: [web.reply(status, `{"version":"8"}`)] }
   with Http = edit http { return fake_servers().save(item) }

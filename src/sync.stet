@@ -72,7 +72,8 @@ spec fn Sync.has_reported(self, next: plan.Plan) -> Bool {
 type Doubt = nothing | this_item | everything
 
 fn Sync.apply(edit self, edit calendars: Calendars, write: Write) -> Doubt {
-  match if @is_dry_run { :saved("dry-run") } else { @servers.save(write.item) } {
+  flaw = calendars.flaws.get(write.item.id())
+  match if @is_dry_run { :saved("dry-run") } else { @servers.save(write.item, flaw) } {
     :saved(version) => {
       calendars.store(write.item, version)
       @print_changes(write, "")
