@@ -17,9 +17,10 @@
   cancellation still moves to the one new date in its week, and isn't reported.
 - **Can a server lose the bridge's note?** API.md says no. If one does, a canceled meeting can come
   back where the event's id doesn't name its date: after a reschedule, or if the user made the event.
-- **Should one unreadable item stop the run?** It does, as for `"location": null` or an old event
-  that ends before it starts. It could be skipped with its series, but an unread event may be a
-  cancellation.
+- **May an unreadable item hold up more than its own series?** Only where rule 8 needs that: the
+  other half of a split that hasn't been synced yet, and a new event that may be one of the series'
+  meetings. Both are reported as skipped. If it's a new event's title or start that can't be read,
+  or a new half's `family`, the bridge can't tell what the item belongs to, and syncs the rest.
 - **May a `time` have more than a start and an end?** Anything else in it is dropped when the bridge
   writes the item. To keep it, the bridge would have to know whether it still holds after a move.
 
@@ -32,6 +33,7 @@
 6. A sync that's cut short, or that runs beside another, does no harm that the next can't finish.
 7. In an unclear week, the bridge never cancels a date that I didn't, and it tells me of the doubt.
    There rule 4 only holds for the date that I canceled. README.md says which weeks are unclear.
+8. An unreadable item never doubles a meeting, brings one back, or cancels one that I didn't.
 
 ## Other rules
 - The title, location, notes and time are synced. A start and an end count as one field. There are
@@ -75,7 +77,16 @@
   monthly one that doesn't meet exactly once a month.
 - Only a move on the event calendar causes a split.
 - A series whose rule or zone isn't understood, or that its server no longer lists, is skipped and
-  reported, and its copies are left alone. A listing that can't be read stops the run.
+  reported, and its copies are left alone.
+- A deleted item counts as deleted, whatever else is wrong with it. The bridge changes nothing in
+  such an event but its note.
+- Any other unreadable item is never written or copied, and is reported with its id and the reason,
+  however old it is. If it's a series, or an event that stands for a meeting of one, that series and
+  its copies are left alone. A null in place of an exception counts as no exception.
+- While a series is skipped, for any reason, another of its family is skipped too if copies may have
+  passed between them since the last sync.
+- A listing that isn't JSON stops the run, and so does any item, even a deleted one, whose id,
+  version or bridge's note can't be read.
 - A write that's refused, or never confirmed, is marked so in the report and left for the next run.
   It doesn't hold up the others, unless the trouble is the server's as a whole: a 401 or a rate
   limit stops the run, and so do five writes that get no answer or a 502, 503 or 504.

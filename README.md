@@ -31,7 +31,7 @@ bridge keeps no files, so it can run from cron, on any machine. It reports in yo
 | 0 | The calendars are in step. |
 | 1 | They're in step, and some meeting was edited on both, or canceled in an unclear week. |
 | 2 | An option or a setting is wrong. |
-| 3 | A server failed, a series was skipped, or a conflict couldn't be printed. It's safe to run it again. |
+| 3 | A server failed, an item was skipped, or a conflict couldn't be printed. It's safe to run it again. |
 
 [API.md](API.md) says what the servers have to offer, and [NOTES.md](NOTES.md) has the finer rules.
 
@@ -95,6 +95,9 @@ So is that a sync makes each write that it should, and no writes but these steps
   again.
 - **Copies.** Every write that brings the event calendar into step carries the bridge's note. The
   step that picks out new events passes over any that has been copied to the series calendar.
+- **Skipping.** Each item that was read with a flaw, and isn't deleted, is marked as skipped. No
+  skipped event, and no meeting or copy of a skipped series, is handed to the steps above. Reading
+  the items is only tested, and so is choosing which other series have to wait for one.
 - **A dry run** never calls the function that saves.
 
 The proofs about a series' write take it that each event was matched to a date that the series has.

@@ -14,6 +14,14 @@ pub data Calendars {
 // What's wrong with an item, and its JSON as it was listed.
 pub data Flaw { reason: Text, listed: Text }
 
+// A deleted item just counts as deleted, whatever else is wrong with it.
+pub fn Calendars.is_unreadable(self, id: ItemId) -> Bool {
+  @flaws.has(id) and match id {
+    :series(key) => @series.get(key)?.deleted != true
+    :event(key) => @events.get(key)?.deleted != true
+  }
+}
+
 // One thing that a server stores. Its version is the one that was read, or none if it's new.
 pub type Item = series(Series) | event(Event)
 

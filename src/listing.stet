@@ -4,6 +4,9 @@ import ./calendars { Flaw }
 import ./event { Event }
 import ./meeting { Span }
 
+// The stand-in for a start that can't be read, which is long past.
+pub const unknown_start = Moment.epoch()
+
 // The bridge only writes an event with a flaw if it's deleted, and then only to change its note.
 pub fn write_event(event: Event, flaw: Flaw?) -> Text {
   listed = flaw?.listed else return json.encode(event)
@@ -46,8 +49,8 @@ fn exceptions_without_nulls(exceptions: Str) -> Text {
 // Makes an item of the fields that can each be read in an otherwise blank one.
 fn salvage<T: Json + Owned>(fields: [Field]) -> T {
   times = fields.filter(found => found.name == "time")
-  start = times.filter_map(found => json.try_decode<Start>(found.value)).first()?.start
-    else Moment.epoch()
+  start =
+    times.filter_map(found => json.try_decode<Start>(found.value)).first()?.start else unknown_start
   blank = [field("time", Span { start, end: start }), field("zone", "")]
 
   var kept = List<Field>(), seen = Set<Text>()

@@ -451,7 +451,11 @@ test "whichever item can't be read, no meeting is doubled, canceled or brought b
     run = run_command(four_weeks)
     expect run.exit_code == 3 and run.stderr.contains(" \"{id}\": \"{path.cut('/').0}")
     expect Peers.listed(kind, id) == flawed
-    for agenda in [Peers.world.series_agenda(), Peers.world.event_agenda()] {
+
+    // The user's own split put the canceled meeting on 03-23, where it stays if that has to wait.
+    is_split_held = id.contains("standup") or id == "later"
+    expect Peers.world.series_agenda().ends_with(", 03-23") == is_split_held
+    for agenda in [Peers.world.series_agenda().trim_suffix(", 03-23"), Peers.world.event_agenda()] {
       expect agenda.split(',').count() == 6 and agenda.contains("Dinner")
     }
 

@@ -1,6 +1,6 @@
 // Works out which event stands for which meeting of a series.
 import time { Date }
-import ./calendars { Calendars }
+import ./calendars { Calendars, ItemId }
 import ./event { Event }
 import ./link { Link, Pattern }
 import ./meeting { Details, Span, Window }
@@ -8,6 +8,7 @@ import ./merge { Base, merge }
 import ./reschedule { Kin, Member, UnclearWeek }
 import ./schedule { Schedule }
 import ./series { Series, Slot }
+import ./skipping
 
 // A slot of a series, with its meeting, which is none if it's canceled.
 pub data Occurrence { series: Text, pattern: Pattern, slot: Slot, time: Span, meeting: Details? }
@@ -53,8 +54,8 @@ pub data Pairing {
   schedules: Map<Text, Schedule> = Map(),
   // For each series, the ids of all that were split from the same one, including its own.
   families: Map<Text, List<Text>>,
-  // Each series that the bridge has to leave alone, along with its copies, and why.
-  skipped: Map<Text, Text> = Map(),
+  // Each item that the bridge has to leave alone, and why. For a series, that goes for its copies.
+  skipped: Map<ItemId, Text> = Map(),
   pairs: Map<(Text, Date), Pair> = Map(),
   // The meetings in the window that have no event.
   uncopied: List<Occurrence> = [],
@@ -82,6 +83,10 @@ pub fn Pairing.of(calendars: Calendars, window: Window) -> Pairing {
   // A cancellation in an unclear week is never matched to another date.
   claim result.keeps_unclear_dates()
 
+  // Each unreadable item is skipped, and nothing that's skipped is handed on to be written.
+  claim every id, _ in calendars.flaws { not calendars.is_unreadable(id) or result.skipped.has(id) }
+  claim skipping.is_left_alone(result)
+
   var pairing = Pairing { window, families: families(calendars) }
   pairing.read_schedules(calendars)
   linked_events = pairing.gather_events(calendars, latest_links(calendars))
@@ -102,10 +107,18 @@ pub fn Pairing.of(calendars: Calendars, window: Window) -> Pairing {
 
   pairing.find_uncopied(calendars)
   pairing.pair_twins()
+  pairing.skip_unreadable(calendars)
+  skipping.leave_alone(edit pairing, calendars, left)
   pairing
 }
 
-spec fn Pairing.keeps_unclear_dates(self) -> Bool {
+fn Pairing.skip_unreadable(edit self, calendars: Calendars) {
+  for id, flaw in calendars.flaws {
+    if calendars.is_unreadable(id) { @skipped[id] = flaw.reason }
+  }
+}
+
+pub spec fn Pairing.keeps_unclear_dates(self) -> Bool {
   every _, pair in @pairs {
     pair.linked.unclear_week is none or pair.occurrence.slot.date == pair.linked.link.date
   }
@@ -115,10 +128,9 @@ fn Pairing.is_past(self, linked: Linked) -> Bool {
   @window.is_past(linked.event.time) and linked.doubt() is none
 }
 
-// A meeting is followed for a month at most, so an older one can't reach the window. The extra day
-// is for the series' time zone.
+// An older meeting can't be followed into the window. The extra day is for the series' time zone.
 pub fn Pairing.is_recent(self, link: Link) -> Bool {
-  time.days_between(link.date, time.date(@window.from)) <= 31 + 1
+  time.days_between(link.date, time.date(@window.from)) <= reschedule.max_days_followed + 1
 }
 
 // The rule still has a place for the meeting, which the series would get back if it went on longer.
@@ -132,36 +144,29 @@ pub fn Pairing.is_only_cut_off(self, linked: Linked) -> Bool {
 }
 
 fn Pairing.read_schedules(edit self, calendars: Calendars) {
-  claim if (old @schedules).is_empty() and (old @skipped).is_empty() {
-    @skips_no_schedule(calendars)
-  }
+  claim if (old @schedules).is_empty() { @has_only_listed_schedules(calendars) }
 
   for id, series in calendars.series {
-    invariant if (old @schedules).is_empty() and (old @skipped).is_empty() {
-      @skips_no_schedule(calendars)
-        and (every done, _ in @schedules { not _rest.has(done) })
-        and every done, _ in @skipped { not _rest.has(done) }
-    }
-
+    if calendars.is_unreadable(:series(id)) { continue }
     @schedules[id] = Schedule.of(series) catch problem {
-      if not series.deleted { @skipped[id] = problem.reason }
+      if not series.deleted { @skipped[:series(id)] = problem.reason }
       continue
     }
   }
 }
 
-spec fn Pairing.skips_no_schedule(self, calendars: Calendars) -> Bool {
-  every id, _ in @schedules { calendars.series.has(id) and not @skipped.has(id) }
+spec fn Pairing.has_only_listed_schedules(self, calendars: Calendars) -> Bool {
+  every id, _ in @schedules { calendars.series.has(id) }
 }
 
-// Notes the new events, and returns the linked ones whose series can be read.
+// Notes the new events, and returns the linked ones whose series is listed.
 fn Pairing.gather_events(edit self, calendars: Calendars, links: Map<Text, Link>) -> List<Linked> {
   // An event that has ever been copied to the series calendar isn't new.
   claim if (old @new_events).is_empty() and every id, event in calendars.events { event.id == id } {
     every event in @new_events { not calendars.series.has(link.import_id(event.id)) }
   }
 
-  claim if (old self).skips_no_schedule(calendars) {
+  claim if (old self).has_only_listed_schedules(calendars) {
     every id, link in links {
       if calendars.events.has(id) and @schedules.has(link.series) {
         any linked in result { identical(linked.link, link) }
@@ -171,8 +176,8 @@ fn Pairing.gather_events(edit self, calendars: Calendars, links: Map<Text, Link>
 
   var found = List<Linked>()
   for id, event in calendars.events {
-    invariant if (old self).skips_no_schedule(calendars) {
-      @skips_no_schedule(calendars) and every done, link in links {
+    invariant if (old self).has_only_listed_schedules(calendars) {
+      @has_only_listed_schedules(calendars) and every done, link in links {
         if calendars.events.has(done) and not _rest.has(done) and @schedules.has(link.series) {
           any linked in found { identical(linked.link, link) }
         }
@@ -181,7 +186,7 @@ fn Pairing.gather_events(edit self, calendars: Calendars, links: Map<Text, Link>
 
     if (links.get(id) else @link_by_id(calendars, id)) is some(link) {
       var linked = Linked { event, link }
-      if not @is_readable(calendars, linked) { continue }
+      if not @is_listed(calendars, linked) { continue }
       linked.is_canceled_in_series = @is_canceled_in_series(calendars, linked.link)
       if linked.is_canceled() { linked.unclear_week = @unclear_week(linked.link) }
       found.push(linked)
@@ -256,11 +261,11 @@ fn Pairing.link_by_id(self, calendars: Calendars, event: Str) -> Link? {
 
 // A deleted series stays in the listing. So if one is missing, this may be the wrong server, and
 // its copies mustn't be removed.
-fn Pairing.is_readable(edit self, calendars: Calendars, linked: Linked) -> Bool {
+fn Pairing.is_listed(edit self, calendars: Calendars, linked: Linked) -> Bool {
   id = linked.link.series
-  if calendars.series.has(id) { return not @skipped.has(id) }
+  if calendars.series.has(id) { return true }
   if not linked.event.deleted and not @window.is_past(linked.event.time) {
-    @skipped[id] = "it has copies, but the series server doesn't list it"
+    @skipped[:series(id)] = "it has copies, but the series server doesn't list it"
   }
 
   false
@@ -351,7 +356,7 @@ fn Pairing.kin(self, linked: Str, series: Str) -> Kin {
   if next == @schedules.get(series)?.first { :successor(own) } else { :other }
 }
 
-fn Pairing.family(self, series: Str) -> [Text] {
+pub fn Pairing.family(self, series: Str) -> [Text] {
   @families.get(series) else panic("the series is listed")
 }
 

@@ -1,6 +1,6 @@
 import ./samples { at, day, hour, standup }
 import ./series { Exception }
-import ./world { synced, world_with }
+import ./world { World, synced, world_with }
 import ./conflicts
 
 test "when a series moves to another weekday, its copies move, and a canceled one stays canceled" {
@@ -309,6 +309,59 @@ test "nor is it when its series can't be read either" {
     series.rule = "FREQ=HOURLY"
   }, id: "bridge-event-lunch")
 
+  world.sync()
+  expect world.written.is_empty()
+}
+
+fn World.spoil(edit self, id: calendars.ItemId) {
+  @calendars.flaws[id] = calendars.Flaw { reason: "it's spoiled", listed: "\{}" }
+}
+
+test "once a split has been synced, either half goes on while the other can't be read" {
+  var world = synced(standup("FREQ=WEEKLY;COUNT=2"))
+  world.put(:series(Series { ..standup(start: "03-16 10:00"), id: "later", family: "standup" }))
+  world.window.to = at("04-10 00:00")
+  world.sync()
+
+  world.window.to = at("04-14 00:00")
+  for date in ["03-08", "03-16"] {
+    world.edit_event("{date} 10:00", event => event.deleted = true)
+  }
+
+  (spoiled, other) = each(("standup", "later"), ("later", "standup"))
+  world.spoil(:series(spoiled))
+  world.sync()
+  expect world.series(spoiled).exceptions.is_empty() and world.series(other).exceptions.size == 1
+  expect world.event_agenda().ends_with("04-13") == (other == "later")
+}
+
+test "the second half of a split waits for its first to be readable, and isn't made twice" {
+  var world = synced(standup())
+  world.edit_event("03-22 10:00", event => event.time = hour("03-23 10:00"))
+  world.edit_event("03-29 10:00", event => event.time = hour("03-30 10:00"))
+  parts = each(1, 2)
+  world.sync(max_writes: parts)
+  world.spoil(:series(world.calendars.series.keys()[parts - 1]))
+  world.sync()
+  expect world.written.is_empty()
+
+  world.calendars.flaws = Map()
+  world.expect_after_sync("03-08, 03-15, 03-23, 03-30")
+}
+
+test "a new event only waits for an unreadable series if it may be one of its meetings" {
+  var world = world_with(standup())
+  world.spoil(:series("standup"))
+  world.add_event("monday", "Standup", "03-15 10:00")
+  world.add_event("tuesday", "Standup", "03-16 10:00")
+  world.sync()
+  expect world.calendars.series.keys() == ["standup", "bridge-event-tuesday"]
+}
+
+test "a new half of a split isn't copied while the old one's rule isn't understood" {
+  var world = synced(standup())
+  world.edit_series(series => series.rule = "FREQ=HOURLY")
+  world.put(:series(Series { ..standup(start: "03-16 10:00"), id: "later", family: "standup" }))
   world.sync()
   expect world.written.is_empty()
 }

@@ -11,7 +11,7 @@ pub data Plan {
   writes: List<Write> = [],
   waiting: List<ItemId> = [],  // need a write, but were set aside
   conflicts: List<Conflict>,
-  skipped: Map<Text, Text>,
+  skipped: Map<ItemId, Text>,
 }
 
 pub fn next(calendars: Calendars, window: Window, set_aside: Set<ItemId> = Set()) -> Plan {

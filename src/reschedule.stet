@@ -8,6 +8,9 @@ import ./schedule { Schedule }
 // A series whose first meeting moves further than this is taken to begin anew.
 const max_days_moved = 21
 
+// No meeting is followed further than across its month.
+pub const max_days_followed = 31
+
 // How a series is related to the one that a link names.
 pub type Kin =
   | same

@@ -29,18 +29,6 @@ pub fn Servers.read(self) -> Calendars? {
   var flaws = Map<ItemId, Flaw>()
   for id, flaw in series.flaws { flaws[:series(id)] = flaw }
   for id, flaw in events.flaws { flaws[:event(id)] = flaw }
-  for id, _ in series.flaws {
-    if series.items.get(id)?.deleted != true {
-      fail Unavailable { message: "can't read the series {id}" }
-    }
-  }
-
-  for id, _ in events.flaws {
-    if events.items.get(id)?.deleted != true {
-      fail Unavailable { message: "can't read the event {id}" }
-    }
-  }
-
   Calendars { series: series.items, events: events.items, flaws }
 }
 

@@ -141,8 +141,10 @@ fn Sync.print_changes(self, write: Write, prefix: Str) {
 fn Sync.finish(self, last: plan.Plan) -> Verdict {
   claim if result is :in_step { @conflicts.is_empty() }
 
-  for id, reason in last.skipped {
-    io.print_error("bridge: skipped the series {quoted(id)}: {reason}")
+  for item, reason in last.skipped {
+    (:series(id) | :event(id)) = item
+    kind = if item is :series(_) { "series" } else { "event" }
+    io.print_error("bridge: skipped the {kind} {quoted(id)}: {reason}")
   }
 
   for item in last.waiting {

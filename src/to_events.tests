@@ -28,7 +28,7 @@ test "a series that can't be expanded is skipped, and its copies stay" {
   world.edit_series(series => series.rule = "FREQ=HOURLY")
   world.sync()
   expect world.written.is_empty()
-  expect plan.next(world.calendars, world.window).skipped.keys() == ["standup"]
+  expect plan.next(world.calendars, world.window).skipped.keys() == [:series("standup")]
 }
 
 test "an edit to a series reaches each coming copy, and leaves the past alone" {
@@ -84,5 +84,5 @@ test "a series server that doesn't list a series doesn't cost its copies" {
   world.calendars.series = Map()
   world.sync()
   expect world.written.is_empty()
-  expect plan.next(world.calendars, world.window).skipped.keys() == ["standup"]
+  expect plan.next(world.calendars, world.window).skipped.keys() == [:series("standup")]
 }

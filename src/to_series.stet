@@ -307,10 +307,12 @@ fn continuation(tail: Series) -> Change {
   :continued(Details { title: tail.title, time: tail.time }, tail.rule else "")
 }
 
-// Creates the second half of each split that only has its first.
+// Creates the second half of each split that only has its first, if that can be read.
 pub fn finish_splits(calendars: Calendars) -> List<Write> {
   calendars.series
-    .filter_map((_, series) => missing_successor(calendars, series))
+    .filter_map((id, series) => {
+      if calendars.is_unreadable(:series(id)) { none } else { missing_successor(calendars, series) }
+    })
     .map(tail => Write { item: :series(tail), changes: [continuation(tail)] })
 }
 
