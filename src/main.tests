@@ -595,3 +595,25 @@ test "fields that the bridge doesn't know survive its writes" {
     expect Peers.world.calendars.events.count((_, event) => event.rest == rest) == 1
   })
 }
+
+fn zone_of(kind: Str, id: Str, path: Str = "time") -> Text? {
+  listed = json.parse(Peers.listed(kind, id))
+  var found = listed.root()
+  for name in path.split('/') { found = found.at(name) }
+  found.at("zone").opt_text()
+}
+
+test "so does a field inside an event's time, which doesn't reach its series" {
+  with_client("MO", () => {
+    Peers.world.add_event("lunch", "Lunch", "03-02 12:00")
+    Peers.set_field("events", "lunch", "time/zone", `"Europe/Berlin"`)
+    expect run_command("").exit_code == 0
+    expect zone_of("events", "lunch") == "Europe/Berlin"
+    expect zone_of("series", "bridge-event-lunch") is none
+
+    Peers.world.edit_series(series => series.time = hour("03-03 12:00"), id: "bridge-event-lunch")
+    expect run_command("").exit_code == 0
+    expect Peers.world.event_agenda() == "03-01 09:00 Client, 03-03 12:00 Lunch"
+    expect zone_of("events", "lunch") == "Europe/Berlin"
+  })
+}
