@@ -617,3 +617,95 @@ test "so does a field inside an event's time, which doesn't reach its series" {
     expect zone_of("events", "lunch") == "Europe/Berlin"
   })
 }
+
+// Gives every time on both calendars a field that says where it is.
+fn mark_times() {
+  calendars = copy Peers.world.calendars
+  for id, _ in calendars.events { Peers.set_field("events", id, "time/zone", json.quote(id)) }
+  for id, series in calendars.series {
+    Peers.set_field("series", id, "time/zone", json.quote(id))
+    for date, exception in series.exceptions {
+      if exception.time is none { continue }
+      Peers.set_field("series", id, "exceptions/{date}/time/zone", json.encode(exception.notes))
+    }
+  }
+}
+
+fn move_item(kind: Str, id: Str, start: Str, path: Str = "time") {
+  Peers.set_field(kind, id, "{path}/start", json.encode(at(start)))
+  Peers.set_field(kind, id, "{path}/end", json.encode(at(start) + 1h))
+}
+
+fn move_copy(date: Str, start: Str) { move_item("events", "bridge-2027-{date}-1-standup", start) }
+
+type TimeEdit =
+  | nothing
+  | rename_copy
+  | cancel_copy
+  | move_copy
+  | move_copy_back
+  | move_other_copy
+  | move_exception
+  | move_series
+  | move_single_event
+  | split
+  | move_every_copy
+
+fn TimeEdit.make(self) {
+  match self {
+    :nothing => {}
+    :rename_copy => Peers.set_field("events", "bridge-2027-03-08-1-standup", "title", `"Review"`)
+    :cancel_copy => Peers.set_field("events", "bridge-2027-03-08-1-standup", "deleted", "true")
+    :move_copy => move_copy("03-08", "03-08 15:00")
+    :move_copy_back => move_copy("03-08", "03-08 10:00")
+    :move_other_copy => move_copy("03-15", "03-15 15:00")
+    :move_exception => move_item("series", "standup", "03-08 15:00", "exceptions/2027-03-08/time")
+    :move_series => move_item("series", "standup", "03-01 11:00")
+    :move_single_event => move_item("events", "lunch", "03-11 12:00")
+    :split => for (from, to) in [("03-15", "03-16"), ("03-22", "03-23")] {
+      move_copy(from, "{to} 10:00")
+    }
+    :move_every_copy => for date in ["03-01", "03-08", "03-15", "03-22"] {
+      move_copy(date, "{date} 11:00")
+    }
+  }
+}
+
+test "whatever is edited, a field inside a time stays in just that time, and is no edit itself" {
+  change = each(TimeEdit.all)
+  with_servers(() => {
+    Peers.world.edit_series(series => {
+      series.exceptions[day("03-08")] = Exception { time: hour("03-08 14:00"), notes: "near" }
+      series.exceptions[day("06-07")] = Exception { time: hour("06-07 14:00"), notes: "far" }
+    })
+
+    Peers.world.add_event("lunch", "Lunch", "03-10 12:00")
+    expect run_command(four_weeks).exit_code == 0
+    marked = Peers.world.calendars.events.keys()
+    mark_times()
+    last_version = Peers.world.last_version
+    expect run_command(four_weeks).exit_code == 0 and Peers.world.last_version == last_version
+
+    change.make()
+    expect run_command("--days 32").exit_code == 0
+    calendars = copy Peers.world.calendars
+    expect calendars.series.size == if change is :split { 3 } else { 2 }
+    for id, _ in calendars.events {
+      expect zone_of("events", id) == if marked.has(id) { id } else { none }
+      expect Peers.listed("events", id).count(`"zone"`) <= 1
+    }
+
+    var kept = Set<Text>()
+    for id, series in calendars.series {
+      expect zone_of("series", id) == series.family_id()
+      for date, exception in series.exceptions {
+        mark = zone_of("series", id, "exceptions/{date}/time")
+        expect mark == if exception.time is none { none } else { exception.notes }
+        kept.add(mark else continue)
+      }
+    }
+
+    expect kept.has("far")
+      and kept.has("near") == (change is not :move_copy_back | :move_every_copy)
+  })
+}
