@@ -11,7 +11,7 @@ at SERIES_URL, and `events` at EVENTS_URL. demo/servers.py is a small example.
 Every item has an `id`, and a `version` that's new at each change. A deleted item stays in the
 listing with all its fields and `"deleted": true`, and that's also how the bridge deletes one. The
 server keeps the bridge's private note, `bridge`. The bridge keeps the fields that it doesn't know,
-except inside a `time`, which has just a `start` and an `end`.
+also inside a `time`.
 
 ## An event
 

@@ -21,8 +21,6 @@
   other half of a split that hasn't been synced yet, and a new event that may be one of the series'
   meetings. Both are reported as skipped. If it's a new event's title or start that can't be read,
   or a new half's `family`, the bridge can't tell what the item belongs to, and syncs the rest.
-- **May a `time` have more than a start and an end?** Anything else in it is dropped when the bridge
-  writes the item. To keep it, the bridge would have to know whether it still holds after a move.
 
 ## Rules that must always hold
 1. After a sync, each meeting in the window is on each of my calendars exactly once.
@@ -38,6 +36,9 @@
 ## Other rules
 - The title, location, notes and time are synced. A start and an end count as one field. There are
   no all-day meetings.
+- An unknown field inside a `time` stays in that time, also after a move, and in both halves of a
+  split. It's only lost when an exception no longer needs its time. It never reaches the other
+  calendar, and changing it isn't an edit.
 - The window only decides what gets copied. A copied meeting is kept in step wherever it moves,
   until it's over on both calendars.
 - Edits to different fields of one meeting are both kept. It's still reported as edited on both

@@ -95,6 +95,9 @@ So is that a sync makes each write that it should, and no writes but these steps
   again.
 - **Copies.** Every write that brings the event calendar into step carries the bridge's note. The
   step that picks out new events passes over any that has been copied to the series calendar.
+- **Unknown fields in a time.** Taking an edit into an event or a series keeps them, in an exception
+  too while it has a time, and both halves of a split have the series' own. That they're read and
+  written back, and never reach the other calendar, is only tested.
 - **Skipping.** Each item that was read with a flaw, and isn't deleted, is marked as skipped. No
   skipped event, and no meeting or copy of a skipped series, is handed to the steps above. Reading
   the items is only tested, and so is choosing which other series have to wait for one.

@@ -1,7 +1,7 @@
 // A single event, as the event server stores it.
 import json { Json }
 import ./link { Link }
-import ./meeting { Details, Span }
+import ./meeting { Details, Time }
 
 pub data Event is Json {
   id: Text,
@@ -10,7 +10,7 @@ pub data Event is Json {
   title: Text = "",
   location: Text = "",
   notes: Text = "",
-  time: Span,
+  time: Time,
   bridge: Link? = none,
   rest: json.Unknown = json.Unknown.empty(),
 }
@@ -21,19 +21,20 @@ pub fn Event.meeting(self) -> Details? {
 }
 
 pub fn Event.details(self) -> Details {
-  Details { title: @title, location: @location, notes: @notes, time: @time }
+  Details { title: @title, location: @location, notes: @notes, time: @time.span() }
 }
 
 // A deleted event keeps its fields.
 pub fn Event.set_meeting(edit self, meeting: Details?) {
   claim @meeting() == meeting
+  claim identical(@time.rest, old @time.rest)
 
   @deleted = meeting is none
   details = meeting else return
   @title = details.title
   @location = details.location
   @notes = details.notes
-  @time = details.time
+  @time = @time.moved_to(details.time)
 }
 
 // The event's own note, and not one that came with it when the user duplicated another event.

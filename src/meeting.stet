@@ -3,6 +3,18 @@ import json { Json }
 
 pub data Span is Json { start: Moment, end: Moment } where start <= end, "ends before it starts"
 
+// A `time` as a server stores it. Only its span is compared, or carried to the other calendar.
+pub data Time is Json { start: Moment, end: Moment, rest: json.Unknown = json.Unknown.empty() }
+  where start <= end, "ends before it starts"
+
+pub fn Time.of(span: Span) -> Time { Time { start: span.start, end: span.end } }
+
+pub fn Time.span(self) -> Span { Span { start: @start, end: @end } }
+
+pub fn Time.moved_to(take self, span: Span) -> Time {
+  Time { ..self, start: span.start, end: span.end }
+}
+
 // The fields that the bridge carries from one calendar to the other.
 pub data Details is Json { title: Text, location: Text = "", notes: Text = "", time: Span }
 

@@ -1,10 +1,12 @@
 import ./samples { hour }
 
-fn usual() -> Details { Details { title: "Standup", time: hour("03-08 10:00") } }
+fn usual() -> Details {
+  Details { title: "Standup", time: hour("03-08 10:00").span() }
+}
 
 test "edits to different fields are both kept, and reported" {
   renamed = Details { ..usual(), title: "Review", notes: "Bring slides" }
-  moved = Details { ..usual(), time: hour("03-09 12:00"), location: "Cafe" }
+  moved = Details { ..usual(), time: hour("03-09 12:00").span(), location: "Cafe" }
   both = Details { ..renamed, time: moved.time, location: "Cafe" }
   expect merge(:live(usual()), renamed, moved) == both
   expect merge(:live(usual()), moved, renamed) == both
@@ -12,8 +14,8 @@ test "edits to different fields are both kept, and reported" {
 }
 
 test "the series wins a field that both sides changed" {
-  earlier = Details { ..usual(), time: hour("03-08 08:00") }
-  later = Details { ..usual(), time: hour("03-08 12:00") }
+  earlier = Details { ..usual(), time: hour("03-08 08:00").span() }
+  later = Details { ..usual(), time: hour("03-08 12:00").span() }
   expect merge(:live(usual()), earlier, later) == earlier
 }
 

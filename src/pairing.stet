@@ -125,7 +125,7 @@ pub spec fn Pairing.keeps_unclear_dates(self) -> Bool {
 }
 
 fn Pairing.is_past(self, linked: Linked) -> Bool {
-  @window.is_past(linked.event.time) and linked.doubt() is none
+  @window.is_past(linked.event.time.span()) and linked.doubt() is none
 }
 
 // An older meeting can't be followed into the window. The extra day is for the series' time zone.
@@ -190,7 +190,7 @@ fn Pairing.gather_events(edit self, calendars: Calendars, links: Map<Text, Link>
       linked.is_canceled_in_series = @is_canceled_in_series(calendars, linked.link)
       if linked.is_canceled() { linked.unclear_week = @unclear_week(linked.link) }
       found.push(linked)
-    } else if not event.deleted and @window.has(event.time) {
+    } else if not event.deleted and @window.has(event.time.span()) {
       @new_events.push(event)
     }
   }
@@ -264,7 +264,7 @@ fn Pairing.link_by_id(self, calendars: Calendars, event: Str) -> Link? {
 fn Pairing.is_listed(edit self, calendars: Calendars, linked: Linked) -> Bool {
   id = linked.link.series
   if calendars.series.has(id) { return true }
-  if not linked.event.deleted and not @window.is_past(linked.event.time) {
+  if not linked.event.deleted and not @window.is_past(linked.event.time.span()) {
     @skipped[:series(id)] = "it has copies, but the series server doesn't list it"
   }
 
@@ -426,7 +426,7 @@ fn Pairing.pair_twins(edit self) {
 
   var waiting = Map<(Text, Span), List<Event>>()
   for event in replace(edit @new_events, []) {
-    waiting.get_or_insert((event.title, event.time), []).push(event)
+    waiting.get_or_insert((event.title, event.time.span()), []).push(event)
   }
 
   for occurrence in replace(edit @uncopied, []) {

@@ -2,7 +2,7 @@
 // may be killed at any write. There are two series, whose meetings are on the same days.
 import time { Date }
 import ./event { Event }
-import ./meeting { Span, Window }
+import ./meeting { Span, Time, Window }
 import ./routines { Ending, Late, Place, Routine, Shape, watched }
 import ./samples { at }
 import ./schedule { Schedule }
@@ -163,7 +163,11 @@ fn History.take_step(edit self, step: Step) {
     }
     :add_event => {
       @added += 1
-      @world.put(:event(Event { id: "own-{@added}", title: "Lunch", time: @time_away(:today) }))
+      @world.put(:event(Event {
+        id: "own-{@added}",
+        title: "Lunch",
+        time: Time.of(@time_away(:today)),
+      }))
     }
     :end_window_after(number) => @end_window_after(number)
     :wait(stride) => @wait(stride)
@@ -213,8 +217,8 @@ fn History.edit_one(edit self, side: Side, key: Key, change: Edit) {
     :cancel => Exception { canceled: true }
     :relocate => Exception { location: "Room {@edits}" }
     :annotate => Exception { notes: "Item {@edits}" }
-    :move(late) => Exception { time: @routine(key.topic).time(key.number, late, @edits) }
-    :move_away(away) => Exception { time: @time_away(away) }
+    :move(late) => Exception { time: Time.of(@routine(key.topic).time(key.number, late, @edits)) }
+    :move_away(away) => Exception { time: Time.of(@time_away(away)) }
   }
 
   match side {
@@ -270,7 +274,7 @@ fn History.moved(self, series: Series, members: [(Int, Date)], asked: Late, end:
 
   Series {
     ..series,
-    time: routine.time(first, late, @edits),
+    time: Time.of(routine.time(first, late, @edits)),
     rule: routine.rule(late, end),
     exceptions,
   }

@@ -5,7 +5,7 @@ type Field = title | location | notes | start | length
 
 // A meeting whose listed fields were edited by one side, and how the report words each edit.
 fn edited(fields: [Field], side: Str, minutes: Int) -> (Details, Map<Field, Text>) {
-  var meeting = Details { title: "Standup", time: hour("03-08 10:00") }
+  var meeting = Details { title: "Standup", time: hour("03-08 10:00").span() }
   if fields.has(:title) { meeting.title = side }
   if fields.has(:location) { meeting.location = side }
   if fields.has(:notes) { meeting.notes = side }

@@ -1,7 +1,7 @@
 // Moves a whole series, or its later part, on the series calendar. Each meeting is known here by
 // its number in the series, which is how a calendar app moves it.
 import ./event { Event }
-import ./meeting { Span, Window }
+import ./meeting { Time, Window }
 import ./samples { at, day, standup }
 import ./series { Exception, Series }
 import ./world { World }
@@ -33,7 +33,7 @@ const total = 4
 
 fn series_from(first: Date, rule: Str, count: Int = total) -> Series {
   start = first.start_of_day() + 10h
-  Series { ..standup("{rule};COUNT={count}"), time: Span { start, end: start + 1h } }
+  Series { ..standup("{rule};COUNT={count}"), time: Time { start, end: start + 1h } }
 }
 
 fn try_move(move: Move) {
@@ -69,7 +69,7 @@ fn try_move(move: Move) {
   expect world.event_agenda() == world.series_agenda()
   expect world.calendars.events.size == total
   for number, copied in copies {
-    time = if number < kept { copied.time } else { slots[number].usual_time }
+    time = if number < kept { copied.time.span() } else { slots[number].usual_time }
     now = world.calendars.events.get(copied.id)?.meeting()
     expect now?.time == if number == canceled { none } else { time }
   }

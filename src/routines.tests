@@ -3,7 +3,7 @@
 import time { Date }
 import tzdata
 import zone { LocalTime }
-import ./meeting { Span }
+import ./meeting { Span, Time }
 import ./samples { day }
 import ./series { Series }
 
@@ -119,5 +119,5 @@ pub fn Routine.series(self, title: Str) -> Series {
     :until_moment(_) => ";UNTIL={zone.format("%Y%m%dT%H%M%SZ", @time(last, late, 59).end)}"
   }
 
-  Series { id: title, title, time: @time(0, 0, 0), zone: @place.zone, rule: @rule(0, end) }
+  Series { id: title, title, time: Time.of(@time(0, 0, 0)), zone: @place.zone, rule: @rule(0, end) }
 }

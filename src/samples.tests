@@ -1,7 +1,7 @@
 // Short ways to write the values that tests need. Every time is in 2027, and in UTC.
 import time { Date }
 import zone
-import ./meeting { Span, Window }
+import ./meeting { Time, Window }
 import ./series { Series }
 
 // Reads a date such as "03-08".
@@ -12,7 +12,7 @@ pub fn at(text: Str) -> Moment {
   time.parse("2027-{text}:00Z") else panic("the time is valid")
 }
 
-pub fn hour(start: Str) -> Span { Span { start: at(start), end: at(start) + 1h } }
+pub fn hour(start: Str) -> Time { Time { start: at(start), end: at(start) + 1h } }
 
 pub fn window(from: Str, to: Str) -> Window { Window { from: at(from), to: at(to) } }
 

@@ -44,7 +44,7 @@ pub spec fn Schedule.expands(self, series: Series) -> Bool {
 pub spec fn Schedule.begins_as(self, series: Series) -> Bool {
   tzdata.load(series.zone) is some(clocks)
     and identical(clocks, @zone)
-    and @first_time == series.time
+    and @first_time == series.time.span()
     and @first == clocks.to_local(series.time.start).date
 }
 
@@ -85,7 +85,7 @@ pub fn Schedule.of(series: Series) -> Schedule {
   var rule: Rule? = none
   if series.rule is some(text) { rule = recurrence.parse(text) else fail Unreadable.rule }
 
-  var schedule = Schedule { first, rule, last: none, first_time: series.time, zone: clocks }
+  var schedule = Schedule { first, rule, last: none, first_time: series.time.span(), zone: clocks }
   if not series.deleted { schedule.last = schedule.find_last() }
   schedule
 }

@@ -13,7 +13,11 @@ fn in_berlin(rule: Str, start: Str) -> Series {
 test "the window has a meeting that's under way, and not one that starts at its end" {
   expect starts(standup(), "03-08 10:30", "03-22 10:00") == "03-08 10:00, 03-15 10:00"
 
-  long = Series { ..standup(), time: Span { start: at("03-01 10:00"), end: at("03-06 10:00") } }
+  long = Series {
+    ..standup(),
+    time: meeting.Time { start: at("03-01 10:00"), end: at("03-06 10:00") },
+  }
+
   expect starts(long, "03-13 09:00", "03-14 00:00") == "03-08 10:00"
 }
 
@@ -57,5 +61,8 @@ test "a series that can't be expanded says why" {
   expect Schedule.of(Series { ..standup(), zone: "Mars/Olympus" }) fails :zone
 
   far = Moment.from_seconds(400_000_000_000)
-  expect Schedule.of(Series { ..standup(), time: Span { start: far, end: far } }) fails :year
+  expect Schedule.of(Series {
+    ..standup(),
+    time: meeting.Time { start: far, end: far },
+  }) fails :year
 }

@@ -2,7 +2,7 @@
 import json { Json }
 import time { Date }
 import ./link { Link }
-import ./meeting { Details, Span }
+import ./meeting { Details, Span, Time }
 
 // A series with no rule is a single meeting. `time` is that of the first meeting, and the others
 // are at the same time on the clocks of `zone`. An exception's key is the date that the rule gave.
@@ -14,7 +14,7 @@ pub data Series is Json {
   title: Text = "",
   location: Text = "",
   notes: Text = "",
-  time: Span,
+  time: Time,
   zone: Text,
   rule: Text? = none,
   exceptions: Map<Date, Exception> = Map(),
@@ -32,7 +32,7 @@ pub data SeriesNote { receipts: List<Link> = [], successor: Successor? = none }
 pub SeriesNote is Json { is_saved = true }
 
 // The second half of a split, as far as it differs from the first.
-pub data Successor is Json { id: Text, time: Span, rule: Text?, exceptions: Map<Date, Exception> }
+pub data Successor is Json { id: Text, time: Time, rule: Text?, exceptions: Map<Date, Exception> }
 
 // Each field that's none follows the series.
 pub data Exception is Json {
@@ -40,7 +40,7 @@ pub data Exception is Json {
   title: Text? = none,
   location: Text? = none,
   notes: Text? = none,
-  time: Span? = none,
+  time: Time? = none,
   rest: json.Unknown = json.Unknown.empty(),
 }
 
@@ -67,13 +67,20 @@ pub fn Series.cancels(self, date: Date) -> Bool { @exceptions.get(date)?.cancele
 
 // When the meeting in this slot is, or would have been if it's canceled.
 pub fn Series.time_of(self, slot: Slot) -> Span {
-  @exceptions.get(slot.date)?.time else slot.usual_time
+  @exceptions.get(slot.date)?.time?.span() else slot.usual_time
 }
 
 // Changes or cancels the meeting in one slot.
 pub fn Series.set_meeting(edit self, slot: Slot, wanted: Details?) {
   require not @deleted
   claim (@meeting(slot) is none) == (wanted is none)
+
+  // The unknown fields of its time stay, and so do an exception's while that has a time.
+  claim identical(@time.rest, old @time.rest)
+  claim if (old @exceptions).get(slot.date)?.time is some(was)
+      and @exceptions.get(slot.date)?.time is some(now) {
+    identical(now.rest, was.rest)
+  }
 
   // A series that repeats goes on as it was, and so does each of its other meetings.
   claim if old @rule is not none {
@@ -95,7 +102,7 @@ fn Series.set_only_meeting(edit self, wanted: Details?) {
   @title = details.title
   @location = details.location
   @notes = details.notes
-  @time = details.time
+  @time = @time.moved_to(details.time)
   @exceptions = Map()
 }
 
@@ -107,6 +114,7 @@ fn Series.set_exception(edit self, slot: Slot, wanted: Details?) {
     exception.location = if_different(details.location, @location)
     exception.notes = if_different(details.notes, @notes)
     exception.time = if_different(details.time, slot.usual_time)
+      .map(span => { exception.time?.moved_to(span) else Time.of(span) })
   }
 
   if exception == (Exception {}) {

@@ -134,7 +134,8 @@ fn entangled_series(pairing: Pairing, unpaired: [Linked]) -> List<Text> {
 fn may_move(pairing: Pairing, linked: Linked) -> Bool {
   link = linked.link
   is_done_with = link.base is :canceled and link.pattern is none
-  not is_done_with and (pairing.is_recent(link) or not pairing.window.is_past(linked.event.time))
+  not is_done_with
+    and (pairing.is_recent(link) or not pairing.window.is_past(linked.event.time.span()))
 }
 
 // The new events that might be taken for a meeting of an unreadable series, once that's mended.

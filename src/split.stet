@@ -37,7 +37,12 @@ pub fn find(series: Series, schedule: Schedule, copied: [Slot], just_moved: Date
 
     time = series.time_of(from)
     for moved in rule.moved(from.date, schedule.date_at(time.start)) {
-      tail = Series { ..series, time, rule: ending(moved, :endless), exceptions: Map() }
+      tail = Series {
+        ..series,
+        time: series.time.moved_to(time),
+        rule: ending(moved, :endless),
+        exceptions: Map(),
+      }
 
       proposed = Schedule.of(tail) catch problem {
         if problem is :year { continue }
@@ -179,7 +184,7 @@ fn moved_exceptions(
     }
 
     var exception = copy series.exceptions.get(date) else continue
-    if exception.time == proposed.slot(moved)?.usual_time { exception.time = none }
+    if exception.time?.span() == proposed.slot(moved)?.usual_time { exception.time = none }
     if exception != (Exception {}) { exceptions[moved] = exception }
   }
 
@@ -273,7 +278,7 @@ pub proof fn tail_has_the_later_meetings(
 
   claim later.has(moved) == whole.has(date)
   claim if whole.slot(date) is some(was) and later.slot(moved) is some(now) {
-    time = series.exceptions.get(date)?.time else now.usual_time
+    time = series.exceptions.get(date)?.time?.span() else now.usual_time
     found.tail.meeting(now) == series.meeting(was).map(meeting => Details { ..meeting, time })
   }
 

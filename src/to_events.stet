@@ -3,7 +3,7 @@ import time { Date }
 import ./calendars { Calendars, Write, changes_between }
 import ./event { Event }
 import ./link { Link }
-import ./meeting { Details }
+import ./meeting { Details, Time }
 import ./merge { Base }
 import ./pairing { Linked, Occurrence, Pair, Pairing }
 
@@ -159,7 +159,7 @@ fn new_copy(calendars: Calendars, occurrence: Occurrence) -> Write? {
     title: meeting.title,
     location: meeting.location,
     notes: meeting.notes,
-    time: meeting.time,
+    time: Time.of(meeting.time),
     bridge: occurrence.link(id, :live(meeting)),
   }
 

@@ -3,7 +3,7 @@ import time
 import ./calendars { Calendars, Change, Write, changes_between }
 import ./event { Event }
 import ./link { Link, Pattern }
-import ./meeting { Details }
+import ./meeting { Details, Time }
 import ./merge { Base }
 import ./pairing { Pair, Pairing }
 import ./schedule { Schedule }
@@ -37,7 +37,7 @@ fn import_event(event: Event) -> Write {
     title: meeting.title,
     location: meeting.location,
     notes: meeting.notes,
-    time: meeting.time,
+    time: Time.of(meeting.time),
     zone: "UTC",
     bridge: SeriesNote { receipts: [receipt] },
   }
@@ -176,7 +176,7 @@ spec fn is_canceled(pair: Pair) -> Bool {
 spec fn is_moved(pair: Pair) -> Bool {
   not is_canceled(pair)
     and pair.linked.link.base is :live(agreed)
-    and pair.linked.event.time != agreed.time
+    and pair.linked.event.time.span() != agreed.time
 }
 
 fn changes_of(pair: Pair) -> List<Change> {
@@ -304,7 +304,7 @@ fn changes_apart_from_time(pair: Pair) -> List<Change> {
 }
 
 fn continuation(tail: Series) -> Change {
-  :continued(Details { title: tail.title, time: tail.time }, tail.rule else "")
+  :continued(Details { title: tail.title, time: tail.time.span() }, tail.rule else "")
 }
 
 // Creates the second half of each split that only has its first, if that can be read.

@@ -1,4 +1,4 @@
-import ./meeting { Span, Window }
+import ./meeting { Time, Window }
 import ./samples { at, day, hour, short, standup }
 import ./series { Exception }
 import ./world { World, synced, world_with }
@@ -143,7 +143,7 @@ test "a duplicate that the user makes of a copy is a new event" {
 fn World.move_to_tuesday(edit self, mondays: [Str]) {
   for monday in mondays {
     @edit_event("{monday} 10:00", event => {
-      event.time = meeting.Span { start: event.time.start + 28h, end: event.time.end + 28h }
+      event.time = Time { start: event.time.start + 28h, end: event.time.end + 28h }
     })
   }
 }
@@ -238,7 +238,7 @@ test "a split keeps each meeting and each cancellation, however far the meetings
   world.sync()
   times = List.filled_by(9, number => {
     (usual, late) = (slots[number].usual_time, if number < from { 0h } else { 24h * days })
-    Span { start: usual.start + late, end: usual.end + late }
+    Time { start: usual.start + late, end: usual.end + late }
   })
 
   for number, event in world.calendars.events.values() {

@@ -149,7 +149,9 @@ pub fn Wish.check_in_step(self, window: Window) {
   entry = @seen.entry else panic("the series calendar has lost a meeting")
 
   // A copy isn't kept in step once its meeting is over on both calendars.
-  if @seen.event is some(event) and window.is_past(event.time) and window.is_past(entry.time) {
+  if @seen.event is some(event)
+      and window.is_past(event.time.span())
+      and window.is_past(entry.time) {
     return
   }
 

@@ -27,6 +27,7 @@ spec fn is_tail(found: Split, series: Series, whole: Schedule) -> Bool {
     rule: tail.rule,
     exceptions: tail.exceptions,
   })
+    and identical(tail.time.rest, series.time.rest)
     and proposed.begins_as(tail)
     and proposed.is_endless()
     and (if whole.rule?.end is some(:endless) {
@@ -75,7 +76,7 @@ spec fn is_carried(before: Exception?, after: Exception?, usual_time: Span?) -> 
     and now.title == was.title
     and now.location == was.location
     and now.notes == was.notes
-    and (now.time == was.time or now.time is none and was.time == usual_time)
+    and (now.time == was.time or now.time is none and was.time?.span() == usual_time)
 }
 
 spec fn are_slots(before: Schedule, after: Schedule, dates: (Date, Date)) -> Bool {
@@ -100,6 +101,7 @@ spec fn is_proposal(
     and whole.has(from)
     and proposed.expands(tail)
     and proposed.is_endless()
+    and identical(tail.time.rest, series.time.rest)
     and identical(tail, Series {
       ..series,
       time: tail.time,
