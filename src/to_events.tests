@@ -79,6 +79,18 @@ test "deleting a series deletes its coming copies" {
   expect world.written.size == 3
 }
 
+test "it leaves a past copy alone, even if the series had canceled that too late for a sync" {
+  var world = synced(standup())
+  world.window.from = at("03-09 00:00")
+  world.edit_series(series => {
+    series.exceptions[day("03-08")] = Exception { canceled: true }
+    series.deleted = true
+  })
+
+  world.expect_after_sync("")
+  expect world.written.size == 3
+}
+
 test "a series server that doesn't list a series doesn't cost its copies" {
   var world = synced(standup())
   world.calendars.series = Map()
