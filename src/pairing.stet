@@ -59,7 +59,8 @@ pub data Pairing {
   pairs: Map<(Text, Date), Pair> = Map(),
   // The meetings in the window that have no event.
   uncopied: List<Occurrence> = [],
-  // The events whose series no longer has a slot for them, unless they're past and done with.
+  // The events whose series no longer has a slot for them, if they're coming, or if a cancellation
+  // has yet to reach them.
   orphans: List<Linked> = [],
   // The lately canceled events that are past, and whose rule no longer has a place for them.
   past_cancellations: List<Linked> = [],
@@ -91,20 +92,10 @@ pub fn Pairing.of(calendars: Calendars, window: Window) -> Pairing {
   pairing.read_schedules(calendars)
   linked_events = pairing.gather_events(calendars, latest_links(calendars))
   left = pairing.pair_up(calendars, linked_events)
-  pairing.orphans = left.filter(linked => {
-    not pairing.is_past(linked)
-      or linked.is_canceled_in_series
-        and not linked.event.deleted
-        and pairing.is_recent(linked.link)
-  })
-
-  pairing.past_cancellations = left.filter(linked => {
-    pairing.is_past(linked)
-      and linked.event.deleted
-      and pairing.is_recent(linked.link)
-      and not pairing.is_only_cut_off(linked)
-  })
-
+  past = left.filter(linked => pairing.is_past(linked) and pairing.needs_tying(linked))
+  pairing.past_cancellations = past.filter(linked => linked.event.deleted)
+  pairing.orphans = left.filter(linked => not pairing.is_past(linked))
+    + past.filter(linked => not linked.event.deleted)
   pairing.find_uncopied(calendars)
   pairing.pair_twins()
   pairing.skip_unreadable(calendars)
@@ -126,6 +117,14 @@ pub spec fn Pairing.keeps_unclear_dates(self) -> Bool {
 
 fn Pairing.is_past(self, linked: Linked) -> Bool {
   @window.is_past(linked.event.time.span()) and linked.doubt() is none
+}
+
+// It's canceled and has no place in its rule, so a weekday that's added later mustn't be taken for
+// it.
+fn Pairing.needs_tying(self, linked: Linked) -> Bool {
+  (linked.event.deleted or linked.is_canceled_in_series)
+    and @is_recent(linked.link)
+    and not @is_only_cut_off(linked)
 }
 
 // An older meeting can't be followed into the window. The extra day is for the series' time zone.

@@ -113,8 +113,8 @@ fn Series.set_exception(edit self, slot: Slot, wanted: Details?) {
     exception.title = if_different(details.title, @title)
     exception.location = if_different(details.location, @location)
     exception.notes = if_different(details.notes, @notes)
-    exception.time = if_different(details.time, slot.usual_time)
-      .map(span => { exception.time?.moved_to(span) else Time.of(span) })
+    own_time = exception.time.take() else Time.of(details.time)
+    if details.time != slot.usual_time { exception.time = own_time.moved_to(details.time) }
   }
 
   if exception == (Exception {}) {
