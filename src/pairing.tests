@@ -335,6 +335,20 @@ test "once a split has been synced, either half goes on while the other can't be
   expect world.event_agenda().ends_with("04-13") == (other == "later")
 }
 
+test "a week isn't unclear just because the other half of its split couldn't be read before" {
+  var world = synced(standup("FREQ=WEEKLY;BYDAY=MO,TH;COUNT=3"))
+  world.put(:series(Series { ..standup(start: "03-12 10:00"), id: "later", family: "standup" }))
+  world.edit_event("03-08 10:00", event => event.deleted = true)
+  world.sync()
+  world.spoil(:series("later"))
+  world.sync()
+
+  world.calendars.flaws = Map()
+  world.put(:series(standup("FREQ=WEEKLY;BYDAY=TU,FR;COUNT=3", "03-02 10:00")))
+  world.expect_after_sync("03-12, 03-19, 03-26, 04-02")
+  expect world.conflicts.is_empty()
+}
+
 test "the second half of a split waits for its first to be readable, and isn't made twice" {
   var world = synced(standup())
   world.edit_event("03-22 10:00", event => event.time = hour("03-23 10:00"))

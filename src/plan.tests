@@ -1,6 +1,7 @@
 // Tries the rules of NOTES.md on random histories: a user edits both calendars, between syncs that
 // may be killed at any write. There are two series, whose meetings are on the same days.
 import time { Date }
+import ./calendars { Flaw }
 import ./event { Event }
 import ./meeting { Span, Time, Window }
 import ./routines { Ending, Late, Place, Routine, Shape, watched }
@@ -35,6 +36,7 @@ type Step =
   | end_window_after(Number)
   | wait(Stride)
   | sync(Writes)
+  | sync_with_flaw(Side, Pick)
 
 type Steps = List<Step> where it.size <= 40
 
@@ -131,6 +133,21 @@ fn History.sync(edit self, max_writes: Int) {
   expect @world.conflicts.all(conflict => conflict.doubt is none)
 }
 
+// This meeting's series or its copy can't be read during one sync.
+fn History.sync_with_flaw(edit self, side: Side, key: Key) {
+  seen = @wishes.get(key)?.seen else return
+  id: ItemId = match side {
+    :series => :series(seen.entry?.series else return)
+    :events => :event(seen.event?.id else return)
+  }
+
+  @world.calendars.flaws[id] = Flaw { reason: "it's spoiled", listed: "" }
+  is_unreadable = @world.calendars.is_unreadable(id)
+  @sync(1000)
+  expect not (is_unreadable and @world.written.any(write => write.item.id() == id))
+  @world.calendars.flaws = Map()
+}
+
 fn History.check_writes(edit self) {
   for key, view in @look() {
     edit wish = @wishes.get(key) else panic("it's watched")
@@ -172,6 +189,7 @@ fn History.take_step(edit self, step: Step) {
     :end_window_after(number) => @end_window_after(number)
     :wait(stride) => @wait(stride)
     :sync(writes) => return @sync(writes)
+    :sync_with_flaw(side, pick) => return @sync_with_flaw(side, pick.key())
   }
 
   @note_edits()
