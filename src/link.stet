@@ -27,6 +27,7 @@ pub data Pattern {
   rule: Text?,
   last: Date? = none,        // the series' end, if that cuts the week short
   related: List<Date> = [],  // the week's dates in the other series of its family
+  unseen: List<Text> = [],   // those of them whose dates couldn't be worked out
 }
 
 pub Pattern is Json { omits_defaults = true }

@@ -217,7 +217,7 @@ fn Pairing.is_canceled_in_series(self, calendars: Calendars, link: Link) -> Bool
 
 fn Pairing.unclear_week(self, link: Link) -> UnclearWeek? {
   members = @family(link.series).filter_map(id => {
-    Member { schedule: try @schedules.get(id), kin: @kin(link.series, id) }
+    Member { id, schedule: try @schedules.get(id), kin: @kin(link.series, id) }
   })
 
   reschedule.unclear_week(link, members, @window.from)
@@ -388,9 +388,13 @@ fn Pairing.try_pair(edit self, calendars: Calendars, linked: Linked, id: Text, d
 }
 
 fn Pairing.occurrence(self, series: Series, schedule: Schedule, slot: Slot) -> Occurrence {
+  var pattern = schedule.pattern(slot.date, @relatives(series.id))
+  unseen = @family(series.id).filter(id => not @schedules.has(id))
+  if not unseen.is_empty() and schedule.begins_or_ends_near(slot.date) { pattern.unseen = unseen }
+
   Occurrence {
     series: series.id,
-    pattern: schedule.pattern(slot.date, @relatives(series.id)),
+    pattern,
     slot,
     time: series.time_of(slot),
     meeting: series.meeting(slot),

@@ -357,7 +357,7 @@ test "the second half of a split waits for its first to be readable, and isn't m
   world.sync(max_writes: parts)
   world.spoil(:series(world.calendars.series.keys()[parts - 1]))
   world.sync()
-  expect world.written.is_empty()
+  expect world.written.all(write => write.item is :event(_) and write.changes.is_empty())
 
   world.calendars.flaws = Map()
   world.expect_after_sync("03-08, 03-15, 03-23, 03-30")

@@ -101,7 +101,7 @@ fn Change.shifted(self, date: Date, origin: Date) -> Date? {
 // ## Unclear weeks
 
 // One series of a link's family, which may be its own, as it is now.
-pub data Member { schedule: read Schedule, kin: Kin }
+pub data Member { id: Str, schedule: read Schedule, kin: Kin }
 
 // A week whose meetings can't be told apart since its dates changed. Under a monthly or yearly rule
 // it's a month. `dates` are those that it has now.
@@ -109,16 +109,21 @@ pub data UnclearWeek { dates: List<Date>, is_month: Bool, is_over: Bool }
 
 // Finds the unclear week that this link's meeting is in, or else that it would be followed into.
 pub fn unclear_week(link: Link, family: [Member], now: Moment) -> UnclearWeek? {
-  pattern = try link.pattern
-  past = Past {
-    pattern,
-    rule: if pattern.rule is some(text) { try recurrence.parse(text) } else { none },
+  var pattern = copy try link.pattern
+  rule: Rule? = if pattern.rule is some(text) { try recurrence.parse(text) } else { none }
+  own_week = recurrence.week_of(link.date, rule)
+
+  // A relative that couldn't be read then is taken to have had the dates that it has now.
+  for member in family {
+    if pattern.unseen.has(member.id) {
+      pattern.related += own_week.filter(day => member.schedule.has(day))
+    }
   }
 
+  past = Past { pattern, rule }
   own = past.unclear_week(link.date, family, now)
   if own is not none or family.any(member => member.schedule.has(link.date)) { return own }
 
-  own_week = recurrence.week_of(link.date, past.rule)
   for at, member in family {
     for date in possible_dates(link, member.schedule, member.kin) {
       if own_week.has(date) or not member.schedule.has(date) { continue }

@@ -130,6 +130,11 @@ pub fn Schedule.pattern(self, date: Date, relatives: [read Schedule]) -> Pattern
   }
 }
 
+// Only in such a week does it share dates with the other parts of a split.
+pub fn Schedule.begins_or_ends_near(self, date: Date) -> Bool {
+  recurrence.week_of(date, @rule).any(day => day == @first or day == @last)
+}
+
 pub fn Schedule.date_at(self, moment: Moment) -> Date { @zone.to_local(moment).date }
 
 // As RFC 5545 says, a time that the clocks show twice is the first of the two, and one that they
