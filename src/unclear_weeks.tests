@@ -172,6 +172,18 @@ test "a past cancellation goes by its week as the last sync left it" {
   expect world.doubts() == [day("03-08")]
 }
 
+test "one that came too late to reach its series is still a conflict when the series moves twice" {
+  var world = synced(standup())
+  world.window.from = at("03-10 00:00")
+  world.edit_event("03-08 10:00", event => event.deleted = true)
+  for start in ["03-02 10:00", "03-03 10:00"] {
+    world.edit_series(series => series.time = hour(start))
+    world.sync()
+  }
+
+  expect world.event_agenda() == "03-17, 03-24, 03-31" and world.conflicts.size == 1
+}
+
 test "a cancellation isn't followed into an unclear month from a clear one" {
   var world = canceled_on("04-01", standup("FREQ=MONTHLY", "02-01 10:00"))
   world.put(:series(standup("FREQ=MONTHLY;BYMONTHDAY=29,31", "01-31 10:00")))
