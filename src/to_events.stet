@@ -99,7 +99,7 @@ fn renew_cancellation(pair: Pair, is_recent: Bool) -> Write? {
   }
 
   if not (pair.is_past and linked.event.deleted and is_stale) { return none }
-  rewrite(linked, none, pair.occurrence.link(linked.event.id, :canceled))
+  rewrite(linked, none, pair.occurrence.link(linked.event.id, linked.link.base))
 }
 
 // If a rule gets its date back, the meeting gets a new copy, unless the user had canceled it.
