@@ -172,6 +172,23 @@ test "a past cancellation goes by its week as the last sync left it" {
   expect world.doubts() == [day("03-08")]
 }
 
+test "and so does one that's only made once its meeting is past" {
+  var world = synced(standup(two_days))
+  world.window.from = at("03-09 00:00")
+  world.put(:series(standup("FREQ=WEEKLY;BYDAY=MO,WE,FR;UNTIL=20270314")))
+  world.sync()
+
+  if each(true, false) {
+    world.edit_event("03-08 10:00", event => event.deleted = true)
+  } else {
+    world.edit_series(series => series.exceptions[day("03-08")] = Exception { canceled: true })
+  }
+
+  world.edit_series(series => series.rule = "FREQ=WEEKLY;BYDAY=TU,FR;UNTIL=20270314")
+  world.expect_after_sync("03-09, 03-12")
+  expect world.doubts() == [day("03-08")]
+}
+
 test "one that came too late to reach its series is still a conflict when the series moves twice" {
   var world = synced(standup())
   world.window.from = at("03-10 00:00")
