@@ -40,7 +40,7 @@
   split. It's only lost when an exception no longer needs its time. It never reaches the other
   calendar, and changing it isn't an edit.
 - The window only decides what gets copied. A copied meeting is kept in step wherever it moves,
-  until it's over on both calendars.
+  until it's over on both calendars. After a reschedule, the bridge's note on it may still change.
 - Edits to different fields of one meeting are both kept. It's still reported as edited on both
   sides, and so is the same edit made twice.
 - A new event becomes a series with no rule, in the zone UTC. Deleting either deletes the other.

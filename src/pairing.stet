@@ -5,6 +5,7 @@ import ./event { Event }
 import ./link { Link, Pattern }
 import ./meeting { Details, Span, Window }
 import ./merge { Base, merge }
+import ./recurrence
 import ./reschedule { Kin, Member, UnclearWeek }
 import ./schedule { Schedule }
 import ./series { Series, Slot }
@@ -123,8 +124,20 @@ fn Pairing.is_past(self, linked: Linked) -> Bool {
 // it.
 fn Pairing.needs_tying(self, linked: Linked) -> Bool {
   (linked.event.deleted or linked.is_canceled_in_series)
-    and @is_recent(linked.link)
+    and @is_watched(linked)
     and not @is_only_cut_off(linked)
+}
+
+// Says whether a past event's note is still kept up to date. A deleted one's is for as long as its
+// cancellation could reach the window, and any other's until its week is over.
+pub fn Pairing.is_watched(self, linked: Linked) -> Bool {
+  link = linked.link
+  if not @is_recent(link) { return false }
+  if linked.event.deleted { return true }
+
+  schedule = @schedules.get(link.series) else return false
+  today = schedule.date_at(@window.from)
+  recurrence.week_of(link.date, schedule.rule).any(day => day >= today)
 }
 
 // An older meeting can't be followed into the window. The extra day is for the series' time zone.

@@ -12,20 +12,20 @@ pub fn writes(calendars: Calendars, pairing: Pairing) -> List<Write> {
   claim every write in result { write.item is :event(event) and event.link() is not none }
 
   // No write brings a canceled meeting back. One that leaves an event standing is either to a copy
-  // whose meeting nobody has canceled, or makes a copy, under a new id, of a meeting that's on.
+  // whose meeting nobody has canceled, or only changes a past copy's note, or makes a copy, under a
+  // new id, of a meeting that's on.
   claim every write in result {
     if write.item is :event(event) and not event.deleted {
-      (any _, pair in pairing.pairs { pair.linked.event.id == event.id and is_still_on(pair) })
-        or any occurrence in pairing.uncopied { is_new_copy(event, occurrence, calendars) }
+      (any _, pair in pairing.pairs {
+        pair.linked.event.id == event.id
+          and (is_still_on(pair) or pair.is_past and event.meeting() == pair.linked.event.meeting())
+      }) or any occurrence in pairing.uncopied { is_new_copy(event, occurrence, calendars) }
     }
   }
 
   pairing.orphans.filter_map(orphan => remove_orphan(orphan, pairing.is_only_cut_off(orphan)))
     + pairing.past_cancellations.filter_map(orphan => remove_orphan(orphan, is_cut_off: false))
-    + pairing.pairs.filter_map(
-      (_, pair) => update_copy(pair)
-        else renew_cancellation(pair, pairing.is_recent(pair.linked.link))
-    )
+    + pairing.pairs.filter_map((_, pair) => update_copy(pair) else renew_note(pair, pairing))
     + pairing.uncopied.filter_map(occurrence => new_copy(calendars, occurrence))
 }
 
@@ -84,22 +84,25 @@ fn update_copy(pair: Pair) -> Write? {
   rewrite(pair.linked, merged, pair.occurrence.link(pair.linked.event.id, Base.of(merged)))
 }
 
-// A past copy is left alone, but for this. A reschedule could bring its canceled meeting into the
-// window. So a cancellation that was tied to its date has to follow its meeting again, and a recent
-// one has to know its week as that is now.
-fn renew_cancellation(pair: Pair, is_recent: Bool) -> Write? {
+// A past copy is left alone, but for its note, since a reschedule could bring its meeting into the
+// window. A cancellation that was tied to its date has to follow its meeting again, and a note
+// that's watched has to know its week as that is now.
+fn renew_note(pair: Pair, pairing: Pairing) -> Write? {
   claim if result is some(write) {
-    pair.linked.event.deleted and write.item is :event(event) and event.deleted
+    pair.is_past and write.item is :event(event) and event.meeting() == pair.linked.event.meeting()
   }
+
+  // An exception that was left behind is only found by the date that the note has now.
+  if not pair.is_past or pair.series_version() != pair.occurrence.meeting { return none }
 
   linked = pair.linked
   is_stale = match linked.link.pattern {
-    some(pattern) => is_recent and pattern != pair.occurrence.pattern
-    none => linked.link.base is :canceled
+    some(pattern) => pattern != pair.occurrence.pattern and pairing.is_watched(linked)
+    none => linked.event.deleted and linked.link.base is :canceled
   }
 
-  if not (pair.is_past and linked.event.deleted and is_stale) { return none }
-  rewrite(linked, none, pair.occurrence.link(linked.event.id, linked.link.base))
+  if not is_stale { return none }
+  rewrite(linked, linked.event.meeting(), pair.occurrence.link(linked.event.id, linked.link.base))
 }
 
 // If a rule gets its date back, the meeting gets a new copy, unless the user had canceled it.
