@@ -223,3 +223,17 @@ test "nor after a split of the bridge's own, which knows where each meeting went
   world.expect_after_sync("03-12, 03-14")
   expect world.calendars.series.size == 2 and world.conflicts.is_empty()
 }
+
+test "nor while such a split is half done, just after one of the user's" {
+  var world = canceled_on("03-17", standup("{two_days};COUNT=6"))
+  for date in ["03-10", "03-15"] {
+    world.edit_event("{date} 10:00", event => event.time = hour("{date} 11:00"))
+  }
+
+  var later = Series { ..standup(none, "03-18 10:00"), id: "later", family: "standup" }
+  later.exceptions[day("03-18")] = Exception { canceled: true }
+  world.put(:series(later))
+  world.edit_series(series => series.rule = "{two_days};COUNT=5")
+  world.expect_after_sync("03-08, 03-10 11:00, 03-15 11:00")
+  expect world.calendars.series.size == 3 and world.conflicts.is_empty()
+}
