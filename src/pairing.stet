@@ -379,7 +379,16 @@ pub fn Pairing.relatives(self, series: Str) -> List<read Schedule> {
 
 fn families(calendars: Calendars) -> Map<Text, List<Text>> {
   var members = Map<Text, List<Text>>(), by_series = Map<Text, List<Text>>()
-  for id, series in calendars.series { members.get_or_insert(series.family_id(), []).push(id) }
+  for id, series in calendars.series {
+    edit ids = members.get_or_insert(series.family_id(), [])
+    ids.push(id)
+
+    // The second half of a split is skipped until it's made, and its relatives may have to wait.
+    if series.bridge?.successor is some(next) and not calendars.series.has(next.id) {
+      ids.push(next.id)
+    }
+  }
+
   for _, ids in members {
     for id in ids { by_series[id] = ids }
   }
