@@ -237,3 +237,17 @@ test "nor while such a split is half done, just after one of the user's" {
   world.expect_after_sync("03-08, 03-10 11:00, 03-15 11:00")
   expect world.calendars.series.size == 3 and world.conflicts.is_empty()
 }
+
+test "nor does it add up with one of the user's to an unclear week" {
+  var world = canceled_on("03-21", standup("FREQ=DAILY;INTERVAL=3;COUNT=5", "03-09 10:00"))
+  for (from, to) in [("03-18", "03-17"), ("03-15", "03-14")] {
+    world.edit_event("{from} 10:00", event => event.time = hour("{to} 10:00"))
+  }
+
+  var later = Series { ..standup(none, "03-21 10:00"), id: "later", family: "standup" }
+  later.exceptions[day("03-21")] = Exception { canceled: true }
+  world.put(:series(later))
+  world.edit_series(series => series.rule = "FREQ=DAILY;INTERVAL=3;COUNT=4")
+  world.expect_after_sync("03-09, 03-12, 03-14, 03-17")
+  expect world.calendars.series.size == 3 and world.conflicts.is_empty()
+}
