@@ -22,7 +22,10 @@ pub fn next(calendars: Calendars, window: Window, set_aside: Set<ItemId> = Set()
 
   // Each stage builds on the one before, so it waits until that has nothing left to write.
   plan.add(to_series.finish_splits(calendars), set_aside)
-  if plan.writes.is_empty() { plan.add(to_events.tie_cancellations(pairing), set_aside) }
+  if plan.writes.is_empty() {
+    plan.add(to_events.settle_cancellations(calendars, pairing), set_aside)
+  }
+
   if plan.writes.is_empty() { plan.add(to_series.writes(calendars, pairing), set_aside) }
   if plan.writes.is_empty() { plan.add(to_events.writes(calendars, pairing), set_aside) }
   plan

@@ -1,6 +1,6 @@
 // Plans the writes that bring the event calendar into step with the series.
 import time { Date }
-import ./calendars { Calendars, Write, changes_between }
+import ./calendars { Calendars, ItemId, Write, changes_between }
 import ./event { Event }
 import ./link { Link }
 import ./meeting { Details, Time }
@@ -29,14 +29,22 @@ pub fn writes(calendars: Calendars, pairing: Pairing) -> List<Write> {
     + pairing.uncopied.filter_map(occurrence => new_copy(calendars, occurrence))
 }
 
-// Ties each cancellation that's in doubt to the date that its series has lost.
-pub fn tie_cancellations(pairing: Pairing) -> List<Write> {
-  claim every write in result {
-    write.item is :event(event) and event.deleted and event.link() is not none
+// Those of the writes that are for a cancellation whose week the user has changed. They come before
+// any split of the bridge's own, which would otherwise be judged as part of that change.
+pub fn settle_cancellations(calendars: Calendars, pairing: Pairing) -> List<Write> {
+  var ids = Set<ItemId>()
+  for orphan in pairing.orphans {
+    if orphan.doubt() is not none { ids.add(:event(orphan.event.id)) }
   }
 
-  in_doubt = pairing.orphans.filter(orphan => orphan.doubt() is not none)
-  in_doubt.filter_map(orphan => remove_orphan(orphan, is_cut_off: false))
+  for _, pair in pairing.pairs {
+    linked = pair.linked
+    is_changed = linked.is_canceled() and linked.link.pattern != pair.occurrence.pattern
+    if is_changed and pairing.is_watched(linked) { ids.add(:event(linked.event.id)) }
+  }
+
+  if ids.is_empty() { return [] }
+  writes(calendars, pairing).filter(write => ids.has(write.item.id()))
 }
 
 spec fn is_still_on(pair: Pair) -> Bool {
