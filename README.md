@@ -117,11 +117,14 @@ The proofs about a series' write take it that each event was matched to a date t
   finds the right one. Random histories of edits and killed runs follow each meeting's place, notes
   and time, in two series with daily to yearly rules, ends, changes of the clocks and a window that
   moves on. They reschedule a series by a few days at most. Moves into another week or month, and
-  changes of a rule's frequency, are tested one at a time.
+  changes of a rule's frequency, are tested one at a time. Unclear weeks are compared with a plain
+  reading of the rule above, on random days, ends and splits.
+- That an unreadable item doubles, restores and cancels nothing. Each kind of flaw is tried in each
+  kind of item in the middle of a split, and the random histories make items unreadable too.
 - That the notes record what each calendar had at the last sync.
 - Reading and expanding rules, and choosing when and how to split. These are also compared with
   python-dateutil over ten years.
 - The report of changes, and recovery from lost replies, failing servers, kills and runs at the same
   time.
 
-The bridge has only met its own fake and demo servers. With 118,000 events, a run takes about 500 MB.
+The bridge has only met its own fake and demo servers. With 118,000 events, a run takes about 600 MB.
