@@ -7,7 +7,7 @@ pub data Calendars {
   series: Map<Text, Series> = Map(),
   events: Map<Text, Event> = Map(),
   // The items that couldn't be read whole. Above, each has the fields that could be read, and
-  // stand-ins for the others, which must never reach a server.
+  // stand-ins for the others, which must never be written over them.
   flaws: Map<ItemId, Flaw> = Map(),
 }
 

@@ -73,12 +73,16 @@ fn get_page<T: Json + Owned>(api: web.Client, path: Url) -> Page<(T, Flaw?)> {
   response = api.request(path, call)
 
   // Most pages are sound, and it's quicker to read them whole.
+  var items = List<(T, Flaw?)>()
   var page = response.parse_json<Page<T>>() catch _ {
     raw = response.parse_json<Page<RawJson>>()
-    return Page { items: raw.items.map(listed => listing.read_item<T>(listed)), next: raw.next }
+    for at, listed in raw.items {
+      items.push(listing.read_item<T>(listed) catch e { fail error.other("items[{at}]: {e}") })
+    }
+
+    return Page { items, next: raw.next }
   }
 
-  var items = List<(T, Flaw?)>()
   for item in take page.items { items.push((item, none)) }
   Page { items, next: page.next }
 }
