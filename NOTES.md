@@ -21,6 +21,9 @@
   other half of a split that hasn't been synced yet, and a new event that may be one of the series'
   meetings. Both are reported as skipped. If it's a new event's title or start that can't be read,
   or a new half's `family`, the bridge can't tell what the item belongs to, and syncs the rest.
+- **Who gives a zone to a single meeting that's made timed on the series calendar?** Whoever made it
+  timed. The bridge only adds UTC when it takes that edit from the event calendar. A timed series
+  with no zone, or with an unknown one, is still skipped, since the bridge can't tell what was meant.
 
 ## Rules that must always hold
 1. After a sync, each meeting in the window is on each of my calendars exactly once.
@@ -32,18 +35,30 @@
 7. In an unclear week, the bridge never cancels a date that I didn't, and it tells me of the doubt.
    There rule 4 only holds for the date that I canceled. README.md says which weeks are unclear.
 8. An unreadable item never doubles a meeting, brings one back, or cancels one that I didn't.
+9. After a sync, an all-day meeting is all-day on both calendars, on the same dates. No time zone or
+   change of the clocks ever shifts, shortens or stretches it.
+10. Every rule that must hold for a timed meeting holds for an all-day one, and for one that changes
+    from either to the other.
 
 ## Other rules
-- The title, location, notes and time are synced. A start and an end count as one field. There are
-  no all-day meetings.
-- An unknown field inside a `time` stays in that time, also after a move, and in both halves of a
-  split. It's only lost when an exception no longer needs its time. It never reaches the other
-  calendar, and changing it isn't an edit.
+- The title, location, notes and time are synced. A start and an end count as one field, along with
+  whether they're all-day. An all-day time never equals a timed one, even from midnight to midnight.
+- An unknown field inside a `time` stays in that time, also after a move, when it becomes all-day or
+  timed, and in both halves of a split. It's only lost when an exception no longer needs its time.
+  It never reaches the other calendar, and changing it isn't an edit.
+- For the window, an all-day meeting begins 14 hours before 00:00 UTC on its start date. It's over
+  from 12:00 UTC on its end date.
+- Each date of an all-day series begins a meeting of as many days as the first, even if they overlap.
+  One that would end after 9999-12-31 ends then, as no later date can be written.
+- Of an all-day series' UNTIL only the date as written counts, whatever time or offset follows it.
+  Its zone is kept and ignored, though one that isn't a string makes it unreadable.
 - The window only decides what gets copied. A copied meeting is kept in step wherever it moves,
   until it's over on both calendars. After a reschedule, the bridge's note on it may still change.
 - Edits to different fields of one meeting are both kept. It's still reported as edited on both
   sides, and so is the same edit made twice.
 - A new event becomes a series with no rule, in the zone UTC. Deleting either deletes the other.
+- When its event becomes timed, a series with no rule gets the zone UTC, unless it has one that's
+  understood.
 - A new event with the title and time of a meeting that has no copy yet is taken for that meeting.
 - A copy that has lost its note is known by its id, which names the meeting's date when it was
   copied. Where it then differs, the series wins, unless it's canceled or the series' field is
@@ -54,8 +69,10 @@
   the rule's period at most. Failing that, they keep their order within their week for a weekly
   rule, or their month for a monthly or yearly one. If that has no new date, a move of under a whole
   period is followed too.
-- A week begins on the rule's WKST, and is over by the clocks of the series' zone. Its dates are
-  those of the series and of all that were split from the same one, as of the last sync and now.
+- Making a whole series all-day or timed is a reschedule, and only the rule's dates count in it.
+- A week begins on the rule's WKST, and is over by the clocks of the series' zone, or for an all-day
+  series, when an all-day meeting on its last day would be. Its dates are those of the series and of
+  all that were split from the same one, as of the last sync and now.
 - A cancellation that would be followed into an unclear week from a clear one stays behind too, and
   is reported with that week's dates.
 - A split that the bridge makes leaves no week unclear. Nor does one of the user's whose later part
@@ -76,7 +93,9 @@
   moves. Later exceptions go with their meetings, and a series with an end keeps its number of them.
 - Moves that no rule can say stay exceptions. So do moves to another day of a yearly rule, or of a
   monthly one that doesn't meet exactly once a month.
-- Only a move on the event calendar causes a split.
+- Only a move on the event calendar causes a split. Making a copy all-day or timed isn't a move,
+  even if that makes it like its series again. Both halves are all-day if the series was, and timed
+  if it was, so copies of the other kind stay exceptions however they move.
 - A series whose rule or zone isn't understood, or that its server no longer lists, is skipped and
   reported, and its copies are left alone.
 - A deleted item counts as deleted, whatever else is wrong with it. The bridge changes nothing in
