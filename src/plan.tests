@@ -5,7 +5,7 @@ import ./calendars { Flaw }
 import ./event { Event }
 import ./meeting { Span, Time, Window }
 import ./routines { Ending, Late, Place, Routine, Shape, watched }
-import ./samples { at }
+import ./samples { at, timed }
 import ./schedule { Schedule }
 import ./series { Exception, Series }
 import ./wishes { Entry, View, Wish }
@@ -225,8 +225,7 @@ fn History.time_away(self, away: Away) -> Span {
     :far_off => at("01-01 00:00") + 24h * 10_000
   }
 
-  start = hour + 1m * @edits
-  Span { start, end: start + 1h }
+  timed(hour + 1m * @edits).span()
 }
 
 fn History.edit_one(edit self, side: Side, key: Key, change: Edit) {

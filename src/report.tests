@@ -1,5 +1,5 @@
 import ./merge { merge }
-import ./samples { hour }
+import ./samples { at, hour, timed }
 
 type Field = title | location | notes | start | length
 
@@ -12,8 +12,7 @@ fn edited(fields: [Field], side: Str, minutes: Int) -> (Details, Map<Field, Text
 
   late = if fields.has(:start) { minutes } else { 0 }
   length = if fields.has(:length) { minutes } else { 60 }
-  start = meeting.time.start + 1m * late
-  meeting.time = Span { start, end: start + 1m * length }
+  meeting.time = timed(at("03-08 10:00") + 1m * late, 1m * length).span()
 
   words = Map.of(
     fields,

@@ -1,8 +1,8 @@
 // Moves a whole series, or its later part, on the series calendar. Each meeting is known here by
 // its number in the series, which is how a calendar app moves it.
 import ./event { Event }
-import ./meeting { Time, Window }
-import ./samples { at, day, standup }
+import ./meeting { Window }
+import ./samples { at, day, standup, start_of, timed }
 import ./series { Exception, Series }
 import ./world { World }
 
@@ -32,8 +32,7 @@ fn monthly_move(from: Str, old_days: Str, to: Str, new_days: Str) -> Move {
 const total = 4
 
 fn series_from(first: Date, rule: Str, count: Int = total) -> Series {
-  start = first.start_of_day() + 10h
-  Series { ..standup("{rule};COUNT={count}"), time: Time { start, end: start + 1h } }
+  Series { ..standup("{rule};COUNT={count}"), time: timed(first.start_of_day() + 10h) }
 }
 
 fn try_move(move: Move) {
@@ -48,7 +47,7 @@ fn try_move(move: Move) {
   copies = world.calendars.events.values()
 
   // A split is only followed this way for a week, and not under a daily rule.
-  distance = (slots[kept].usual_time.start - copies[kept].time.start).seconds().abs()
+  distance = (start_of(slots[kept].usual_time) - start_of(copies[kept].time.span())).seconds().abs()
   if kept > 0 and (move.old_rule.contains("DAILY") or distance > 7 * 24 * 3600) { return }
 
   world.put(:event(Event { ..copies[canceled], deleted: true }))
@@ -142,7 +141,7 @@ test "whatever a rule becomes, one cancellation costs one meeting at most, and o
   dates = world.series().exceptions.keys()
   expect dates.size <= 1
   for date in dates {
-    days = time.days_between(time.date(canceled.time.start), date).abs()
+    days = time.days_between(time.date(start_of(canceled.time.span())), date).abs()
     expect days < if is_monthly { 31 } else { 7 }
   }
 }
@@ -156,7 +155,7 @@ fn after_edits(edits: Edits, syncs_between: Bool, max_writes: Int = 1000) -> Wor
   var world = World { window: Window { from: at("01-01 00:00"), to: at("04-15 00:00") } }
   world.put(:series(standup(edits.old_rule, "01-25 10:00")))
   world.sync()
-  canceled = time.date(world.calendars.events.values()[2].time.start)
+  canceled = time.date(start_of(world.calendars.events.values()[2].time.span()))
   exceptions = Map.of_pairs([(canceled, Exception { canceled: true })])
   world.edit_series(series => series.exceptions = exceptions)
   if syncs_between { world.sync() }

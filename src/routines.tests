@@ -4,7 +4,7 @@ import time { Date }
 import tzdata
 import zone { LocalTime }
 import ./meeting { Span, Time }
-import ./samples { day }
+import ./samples { day, start_of, timed }
 import ./series { Series }
 
 // How many meetings of a series are watched.
@@ -100,7 +100,7 @@ pub fn Routine.time(self, number: Int, late: Int, minutes: Int) -> Span {
     :unique(moment) | :ambiguous(moment, _) | :skipped(_, moment) => moment
   }
 
-  Span { start, end: start + 1h }
+  timed(start).span()
 }
 
 // The rule, when its meetings are late and it ends as `end` says, such as ";COUNT=3".
@@ -116,7 +116,8 @@ pub fn Routine.series(self, title: Str) -> Series {
     :endless => ""
     :count(total) => ";COUNT={total}"
     :until_date(_) => ";UNTIL={@shape.date(last, late).text().replace("-", "")}"
-    :until_moment(_) => ";UNTIL={zone.format("%Y%m%dT%H%M%SZ", @time(last, late, 59).end)}"
+    :until_moment(_) =>
+      ";UNTIL={zone.format("%Y%m%dT%H%M%SZ", start_of(@time(last, late, 59)) + 1h)}"
   }
 
   Series { id: title, title, time: Time.of(@time(0, 0, 0)), zone: @place.zone, rule: @rule(0, end) }

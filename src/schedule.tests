@@ -1,9 +1,9 @@
-import ./samples { at, day, hour, short, standup, window }
+import ./samples { at, day, hour, short, standup, timed, window }
 import ./series { Exception }
 
 fn starts(series: Series, from: Str = "03-01 00:00", to: Str = "03-23 00:00") -> Text {
   slots = Schedule.of(series).slots_in(series, window(from, to))
-  slots.filter_map(slot => series.meeting(slot)).map(found => short(found.time.start)).join(", ")
+  slots.filter_map(slot => series.meeting(slot)).map(found => short(found.time)).join(", ")
 }
 
 fn in_berlin(rule: Str, start: Str) -> Series {
@@ -13,11 +13,7 @@ fn in_berlin(rule: Str, start: Str) -> Series {
 test "the window has a meeting that's under way, and not one that starts at its end" {
   expect starts(standup(), "03-08 10:30", "03-22 10:00") == "03-08 10:00, 03-15 10:00"
 
-  long = Series {
-    ..standup(),
-    time: meeting.Time { start: at("03-01 10:00"), end: at("03-06 10:00") },
-  }
-
+  long = Series { ..standup(), time: timed(at("03-01 10:00"), 24h * 5) }
   expect starts(long, "03-13 09:00", "03-14 00:00") == "03-08 10:00"
 }
 
@@ -61,8 +57,5 @@ test "a series that can't be expanded says why" {
   expect Schedule.of(Series { ..standup(), zone: "Mars/Olympus" }) fails :zone
 
   far = Moment.from_seconds(400_000_000_000)
-  expect Schedule.of(Series {
-    ..standup(),
-    time: meeting.Time { start: far, end: far },
-  }) fails :year
+  expect Schedule.of(Series { ..standup(), time: timed(far, 0s) }) fails :year
 }

@@ -13,7 +13,7 @@ fn after_moving(take series: Series, starts: [Str], to: Str = "04-01 00:00") -> 
 
 fn tail_of(split: Split?) -> Text {
   tail = (split else return "no split").tail
-  "{short(tail.time.start)} {tail.rule else "no rule"}"
+  "{short(tail.time.span())} {tail.rule else "no rule"}"
 }
 
 test "the series ends just before the first meeting that moved" {

@@ -1,5 +1,5 @@
-import ./meeting { Time, Window }
-import ./samples { at, day, hour, short, standup }
+import ./meeting { Window }
+import ./samples { at, day, hour, short, standup, start_of, timed }
 import ./series { Exception }
 import ./world { World, synced, world_with }
 
@@ -142,9 +142,7 @@ test "a duplicate that the user makes of a copy is a new event" {
 
 fn World.move_to_tuesday(edit self, mondays: [Str]) {
   for monday in mondays {
-    @edit_event("{monday} 10:00", event => {
-      event.time = Time { start: event.time.start + 28h, end: event.time.end + 28h }
-    })
+    @edit_event("{monday} 10:00", event => event.time = timed(at("{monday} 10:00") + 28h))
   }
 }
 
@@ -233,12 +231,12 @@ test "a split keeps each meeting and each cancellation, however far the meetings
   slots = Schedule.of(series).slots_in(series, everything)
 
   // Six meetings have copies. One of those is canceled, and so is one that has none.
-  world.window.to = slots[6].usual_time.start
+  world.window.to = start_of(slots[6].usual_time)
   world.edit_series(edited => edited.exceptions[slots[7].date] = Exception { canceled: true })
   world.sync()
   times = List.filled_by(9, number => {
     (usual, late) = (slots[number].usual_time, if number < from { 0h } else { 24h * days })
-    Time { start: usual.start + late, end: usual.end + late }
+    timed(start_of(usual) + late)
   })
 
   for number, event in world.calendars.events.values() {
@@ -247,7 +245,7 @@ test "a split keeps each meeting and each cancellation, however far the meetings
 
   world.sync(max_writes: each(1, 2, 4))
   world.window = everything
-  left = [0, 1, 2, 3, 5, 6, 8].map(number => short(times[number].start).replace(" 10:00", ""))
+  left = [0, 1, 2, 3, 5, 6, 8].map(number => short(times[number].span()).replace(" 10:00", ""))
   world.expect_after_sync(left.sorted().join(", "))
   expect world.conflicts.is_empty()
 }

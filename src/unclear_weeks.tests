@@ -1,8 +1,8 @@
 // Changes the days that a series meets on, in any way, with one meeting canceled. Whether that
 // leaves its week unclear is worked out here from the days alone, in the words of README.md.
 import time { Date }
-import ./meeting { Time, Window }
-import ./samples { at, day, hour, standup }
+import ./meeting { Window }
+import ./samples { at, day, hour, standup, timed }
 import ./series { Exception, Series }
 import ./world { World, synced }
 
@@ -45,8 +45,7 @@ fn Days.series(self, kind: Kind, first: Date) -> Series {
   }
 
   end = @last.map(last => ";UNTIL={date_of(last).text().replace("-", "")}") else ""
-  start = first.start_of_day() + 10h
-  Series { ..standup("{rule}{end}"), time: Time { start, end: start + 1h } }
+  Series { ..standup("{rule}{end}"), time: timed(first.start_of_day() + 10h) }
 }
 
 // It begins four weeks earlier, on the same weekday and the same day of the month.

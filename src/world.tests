@@ -5,7 +5,7 @@ import ./event { Event }
 import ./meeting { Window }
 import ./pairing { Pairing }
 import ./plan
-import ./samples { at, hour, short, window }
+import ./samples { hour, short, window }
 import ./series { Series }
 
 pub data World {
@@ -64,15 +64,16 @@ pub fn World.edit_series(edit self, change: fn(edit Series), id: Str = "standup"
 // Changes the event that starts at this time.
 pub fn World.edit_event(edit self, start: Str, change: fn(edit Event)) {
   events = @calendars.events.values()
-  var event = copy events.first_where(found => not found.deleted and found.time.start == at(start))
-    else panic("an event starts then")
+  var event = copy events.first_where(
+    found => not found.deleted and found.time.start == hour(start).start
+  ) else panic("an event starts then")
   change(edit event)
   @put(:event(event))
 }
 
 fn listed(meetings: [meeting.Details]) -> Text {
   meetings
-    .map(found => "{short(found.time.start)} {found.title} {found.location}")
+    .map(found => "{short(found.time)} {found.title} {found.location}")
     .sorted()
     .map(line => line.trim().trim_suffix(" Standup").replace(" 10:00", ""))
     .join(", ")
