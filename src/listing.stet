@@ -2,10 +2,10 @@
 import json { Json, RawJson }
 import ./calendars { Flaw }
 import ./event { Event }
-import ./meeting { Span }
+import ./meeting { Bound, Span }
 
 // The stand-in for a start that can't be read, which is long past.
-pub const unknown_start = Moment.epoch()
+pub const unknown_start: Bound = :moment(Moment.epoch())
 
 // The bridge only writes an event with a flaw if it's deleted, and then only to change its note.
 pub fn write_event(event: Event, flaw: Flaw?) -> Text {
@@ -49,8 +49,8 @@ fn exceptions_without_nulls(exceptions: Str) -> Text {
 // Makes an item of the fields that can each be read in an otherwise blank one.
 fn salvage<T: Json + Owned>(fields: [Field]) -> T {
   times = fields.filter(found => found.name == "time")
-  start =
-    times.filter_map(found => json.try_decode<Start>(found.value)).first()?.start else unknown_start
+  starts = times.filter_map(found => json.try_decode<Start>(found.value)?.start)
+  start = starts.first_where(found => not found.is_date()) else unknown_start
   blank = [field("time", Span { start, end: start }), field("zone", "")]
 
   var kept = List<Field>(), seen = Set<Text>()
@@ -67,7 +67,7 @@ fn salvage<T: Json + Owned>(fields: [Field]) -> T {
   json.decode<T>(object(filled(kept, blank)))
 }
 
-data Start is Json { start: Moment }
+data Start is Json { start: Bound }
 
 fn filled(fields: [Field], blank: [Field]) -> List<Field> {
   fields + blank.filter(stand_in => not fields.any(found => found.name == stand_in.name))

@@ -1,11 +1,14 @@
 // These tests run the real main against the fake servers. Each begins on 2027-03-01 at 09:00 UTC.
 import json
 import tasks
+import time { Date }
 import server/scenarios {
   CommandResult, Peers, move_clock, peer_address, run_command, set_peer, wait,
 }
+import ./event { Event }
 import ./fake_servers { FakeServers }
-import ./samples { at, day, hour, standup, window }
+import ./meeting { Time }
+import ./samples { all_day, at, day, days, hour, standup, window }
 import ./series { Exception, Series }
 import ./world { World, world_with }
 
@@ -499,6 +502,113 @@ test "a null in any optional field is the same as leaving it out" {
     expected = run_command("{four_weeks} --dry-run")
     Peers.set_field(kind, id, path, "null")
     expect run_command("{four_weeks} --dry-run") == expected and expected.exit_code <= 1
+  })
+}
+
+// ## All-day meetings
+
+// Begins on Monday 02-22, with empty calendars. The agendas list the three weeks from 03-01.
+fn from_february(story: fn()) {
+  with_servers(() => {
+    move_clock(at("02-22 00:00") - at("03-01 09:00"))
+    Peers.world = World { window: window("03-01 00:00", "03-21 00:00") }
+    story()
+  })
+}
+
+fn add_event(id: Str, title: Str, time: Time) { Peers.world.put(:event(Event { id, title, time })) }
+
+fn date(text: Str) -> Date { Date.parse(text) else panic("the date is valid") }
+
+// Expects both calendars to list this, and one more sync to write nothing.
+fn expect_in_step(agenda: Str, options: Str = "") {
+  expect Peers.world.series_agenda() == agenda
+  expect Peers.world.event_agenda() == agenda
+
+  last_version = Peers.world.last_version
+  expect run_command(options) == CommandResult { stdout: "0 changes, 0 conflicts\n" }
+  expect Peers.world.last_version == last_version
+}
+
+test "all-day meetings are copied if they're going on anywhere during the window" {
+  from_february(() => {
+    for start in ["02-20", "02-21", "03-01", "03-02"] {
+      add_event(start, "Off", all_day(day(start)))
+    }
+
+    birthday = Series {
+      ..standup("FREQ=YEARLY"),
+      title: "Birthday",
+      time: all_day(date("1960-02-25")),
+    }
+
+    Peers.world.put(:series(birthday))
+
+    expect run_command("--days 7") == CommandResult {
+      stdout: """
+        series: added "Off" on Sun 2027-02-21
+        series: added "Off" on Mon 2027-03-01
+        events: added "Birthday" on Thu 2027-02-25
+        3 changes, 0 conflicts
+
+        """,
+    }
+
+    Peers.world.window = window("02-22 00:00", "03-01 00:00")
+    expect_in_step("02-21 to 02-22 Off, 02-25 to 02-26 Birthday, 03-01 to 03-02 Off", "--days 7")
+  })
+}
+
+fn set_time(id: Str, time: Time) {
+  event = Peers.world.calendars.events.get(id) else panic("the event exists")
+  Peers.world.put(:event(Event { ..event, time }))
+}
+
+test "a copy that's made all-day is an exception, until its time is put back" {
+  with_client("MO", () => {
+    set_time("bridge-2027-03-01-1-client", days("03-01", "03-02"))
+    expect run_command("") == CommandResult {
+      stdout: """
+        series: changed "Client" at Mon 2027-03-01 09:00 UTC to time Mon 2027-03-01 for 1 day
+        1 change, 0 conflicts
+
+        """,
+    }
+
+    expect Peers.listed("series", "client").contains(
+      `{"2027-03-01":{"canceled":false,"time":{"start":"2027-03-01","end":"2027-03-02"}}}`
+    )
+    expect_in_step("03-01 to 03-02 Client")
+
+    set_time("bridge-2027-03-01-1-client", hour("03-01 09:00"))
+    expect run_command("").exit_code == 0
+    expect Peers.world.series("client").exceptions.is_empty()
+    expect_in_step("03-01 09:00 Client")
+  })
+}
+
+test "when a whole series is made all-day, its copies and cancellations go by its rule's dates" {
+  from_february(() => {
+    evenings = Series { ..standup(start: "01-05 01:00"), zone: "America/Los_Angeles" }
+    Peers.world.put(:series(evenings))
+    expect run_command("").exit_code == 0
+    Peers.world.edit_event("03-02 01:00", event => event.deleted = true)
+    expect run_command("").exit_code == 0
+    copies = Peers.world.calendars.events.keys()
+
+    Peers.world.edit_series(series => {
+      series.time = days("01-04", "01-05")
+      series.exceptions = Map()
+    })
+
+    expect run_command("").exit_code == 0
+    expect_in_step("03-08 to 03-09, 03-15 to 03-16")
+    expect Peers.world.calendars.events.keys() == copies
+    for id, event in Peers.world.calendars.events {
+      monday = date(id.trim_prefix("bridge-").trim_suffix("-1-standup"))
+      expect event.meeting()?.time
+        == if monday == day("03-01") { none } else { all_day(monday).span() }
+    }
   })
 }
 

@@ -264,7 +264,7 @@ fn latest_links(calendars: Calendars) -> Map<Text, Link> {
 // Some calendar apps drop the fields that they don't know, but a copy still has its id.
 fn Pairing.link_by_id(self, calendars: Calendars, event: Str) -> Link? {
   if calendars.series.get(link.import_id(event)) is some(series) {
-    date = @schedules.get(series.id)?.first else time.date(series.time.start)
+    date = @schedules.get(series.id)?.first else time.date(series.time.start.in_utc())
     return Link { event, series: series.id, date, base: :unknown }
   }
 

@@ -63,7 +63,8 @@ table side(item: Item) -> Str {
 }
 
 fn Wording.meeting(self, meeting: Details) -> Text {
-  "{quoted(meeting.title)} at {@moment(meeting.time.start)}"
+  preposition = if meeting.time.is_all_day() { "on" } else { "at" }
+  "{quoted(meeting.title)} {preposition} {@start(meeting.time)}"
 }
 
 // Lists the fields of `meeting` in which it differs from `other`.
@@ -77,12 +78,21 @@ fn Wording.differences(self, meeting: Details, other: Details) -> Text {
 }
 
 fn Wording.span(self, time: Span) -> Text {
-  "{@moment(time.start)} for {(time.end - time.start).seconds() / 60} min"
+  if not time.is_all_day() {
+    return "{@start(time)} for {time.length().seconds() / 60} min"
+  }
+
+  "{@start(time)} for {time.days()} {if time.days() == 1 { "day" } else { "days" }}"
 }
 
-fn Wording.moment(self, moment: Moment) -> Text { @clocks.format("%a %Y-%m-%d %H:%M %Z", moment) }
+fn Wording.start(self, time: Span) -> Text {
+  match time.start {
+    :moment(moment) => @clocks.format("%a %Y-%m-%d %H:%M %Z", moment)
+    :date(date) => day(date)
+  }
+}
 
-// A rule's dates are those of its series' zone, and not the user's.
+// A date is a rule's or an all-day meeting's, so it doesn't depend on the user's zone.
 fn day(date: Date) -> Text { zone.format("%a %Y-%m-%d", date.start_of_day()) }
 
 // Anyone who sends an invitation chooses its title, so it mustn't break the line or the terminal.

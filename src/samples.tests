@@ -12,15 +12,29 @@ pub fn at(text: Str) -> Moment {
   time.parse("2027-{text}:00Z") else panic("the time is valid")
 }
 
-pub fn timed(start: Moment, length: Duration = 1h) -> Time { Time { start, end: start + length } }
+pub fn timed(start: Moment, length: Duration = 1h) -> Time {
+  Time { start: :moment(start), end: :moment(start + length) }
+}
 
 pub fn hour(start: Str) -> Time { timed(at(start)) }
 
-pub fn start_of(time: Span) -> Moment { time.start }
+// Reads a start and an end, such as "03-08" and "03-11".
+pub fn days(start: Str, end: Str) -> Time {
+  Time { start: :date(day(start)), end: :date(day(end)) }
+}
+
+pub fn all_day(start: Date, length: Int = 1) -> Time {
+  Time { start: :date(start), end: :date(start.plus_days(length) else panic("it's in range")) }
+}
+
+pub fn start_of(time: Span) -> Moment { time.start.in_utc() }
 
 pub fn window(from: Str, to: Str) -> Window { Window { from: at(from), to: at(to) } }
 
-pub fn short(time: Span) -> Text { zone.format("%m-%d %H:%M", time.start) }
+pub fn short(time: Span) -> Text {
+  if not time.is_all_day() { return zone.format("%m-%d %H:%M", start_of(time)) }
+  [time.start, time.end].map(date => zone.format("%m-%d", date.in_utc())).join(" to ")
+}
 
 // 2027-03-01 is a Monday.
 pub fn standup(rule: Str? = "FREQ=WEEKLY", start: Str = "03-01 10:00") -> Series {

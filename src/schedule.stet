@@ -1,11 +1,11 @@
-// Expands a series' rule into slots, on the clocks of its time zone.
+// Expands a series' rule into slots, on the clocks of its time zone unless it's all-day.
 part proofs/schedule
 
 import time { Date }
 import tzdata
 import zone { LocalTime, Zone }
 import ./link { Pattern }
-import ./meeting { Span, Window }
+import ./meeting { Bound, Span, Window }
 import ./recurrence { Rule }
 import ./series { Series, Slot }
 
@@ -14,7 +14,7 @@ pub type Schedule {
   pub readonly rule: Rule?,
   last: Date?,  // none if the series has no meetings at all
   first_time: Span,
-  zone: Zone,
+  zone: Zone,  // UTC if it's all-day
 }
   claim if @rule is some(rule) and @last is some(last) { is_last(rule, @first, last) }
 
@@ -42,10 +42,10 @@ pub spec fn Schedule.expands(self, series: Series) -> Bool {
 
 // It has this series' zone and first meeting.
 pub spec fn Schedule.begins_as(self, series: Series) -> Bool {
-  tzdata.load(series.zone) is some(clocks)
+  clocks_of(series) is some(clocks)
     and identical(clocks, @zone)
     and @first_time == series.time.span()
-    and @first == clocks.to_local(series.time.start).date
+    and @first == date_in(clocks, series.time.start)
 }
 
 pub spec fn Schedule.is_endless(self) -> Bool { @rule?.end is some(:endless) and @last is not none }
@@ -78,8 +78,8 @@ const last_date = Date { year: 9999, month: 12, day: 31 }
 pub fn Schedule.of(series: Series) -> Schedule {
   claim if succeeds and series.rule is not none and not series.deleted { result.expands(series) }
 
-  clocks = tzdata.load(series.zone) else fail Unreadable.zone
-  first = clocks.to_local(series.time.start).date
+  clocks = clocks_of(series) else fail Unreadable.zone
+  first = date_in(clocks, series.time.start)
   if not 1 <= first.year <= 9998 { fail Unreadable.year }
 
   var rule: Rule? = none
@@ -88,6 +88,18 @@ pub fn Schedule.of(series: Series) -> Schedule {
   var schedule = Schedule { first, rule, last: none, first_time: series.time.span(), zone: clocks }
   if not series.deleted { schedule.last = schedule.find_last() }
   schedule
+}
+
+// An all-day series' own zone is ignored.
+fn clocks_of(series: Series) -> Zone? {
+  if series.time.is_all_day() { Zone.new_utc() } else { tzdata.load(series.zone) }
+}
+
+fn date_in(clocks: Zone, bound: Bound) -> Date {
+  match bound {
+    :moment(moment) => clocks.to_local(moment).date
+    :date(date) => date
+  }
 }
 
 fn Schedule.find_last(self) -> Date? {
@@ -101,7 +113,7 @@ fn Schedule.find_last(self) -> Date? {
     :until_date(date) => date
     :until(moment) => {
       date = @date_at(moment)
-      if @time_on(date).start <= moment { date } else { date.plus_days(-1) }
+      if @time_on(date).start.in_utc() <= moment { date } else { date.plus_days(-1) }
     }
     :count(count) => {
       var left: Int = count
@@ -137,16 +149,26 @@ pub fn Schedule.begins_or_ends_near(self, date: Date) -> Bool {
 
 pub fn Schedule.date_at(self, moment: Moment) -> Date { @zone.to_local(moment).date }
 
+pub fn Schedule.date_of(self, start: Bound) -> Date { date_in(@zone, start) }
+
 // As RFC 5545 says, a time that the clocks show twice is the first of the two, and one that they
 // skip is read as if they hadn't changed yet.
 fn Schedule.time_on(self, date: Date) -> Span {
   if date == @first { return @first_time }
 
-  start = match @zone.to_moment(LocalTime { date, time: @zone.to_local(@first_time.start).time }) {
+  :moment(first_start) = @first_time.start else return days_from(date, @first_time.days())
+  start = match @zone.to_moment(LocalTime { date, time: @zone.to_local(first_start).time }) {
     :unique(moment) | :ambiguous(moment, _) | :skipped(_, moment) => moment
   }
 
-  Span { start, end: start + (@first_time.end - @first_time.start) }
+  Span { start: :moment(start), end: :moment(start + @first_time.length()) }
+}
+
+// No date after `last_date` can be written, so a meeting has to be over by then.
+fn days_from(start: Date, days: Int) -> Span {
+  end = start.plus_days(days) else last_date
+  last_day = end.plus_days(-1) else panic("a meeting has a day")
+  Span { start: :date(min(start, last_day)), end: :date(end) }
 }
 
 pub fn Schedule.has(self, date: Date) -> Bool {
@@ -228,8 +250,9 @@ fn Schedule.dates(self, from: Date, to: Date) -> List<Date> {
 pub fn Schedule.slots_in(self, series: Series, window: Window) -> List<Slot> {
   claim every slot in result { @has(slot.date) }
 
-  // The extra day is for a skipped time that lands after midnight.
-  earliest = window.from - (@first_time.end - @first_time.start) - 24h
+  // The extra day is for a skipped time that lands after midnight, and for an all-day meeting's
+  // hours in other parts of the world.
+  earliest = window.from - @first_time.length() - 24h
   var dates = @dates(@date_at(earliest), @date_at(window.to + 24h)) + series.exceptions.keys()
   dates.sort()
   dates.dedup()

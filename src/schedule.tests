@@ -1,4 +1,4 @@
-import ./samples { at, day, hour, short, standup, timed, window }
+import ./samples { all_day, at, day, days, hour, short, standup, timed, window }
 import ./series { Exception }
 
 fn starts(series: Series, from: Str = "03-01 00:00", to: Str = "03-23 00:00") -> Text {
@@ -58,4 +58,25 @@ test "a series that can't be expanded says why" {
 
   far = Moment.from_seconds(400_000_000_000)
   expect Schedule.of(Series { ..standup(), time: timed(far, 0s) }) fails :year
+}
+
+test "each date of an all-day series begins a meeting as long as the first, in any zone" {
+  zone_name =
+    each("UTC", "Europe/Berlin", "Pacific/Kiritimati", "Pacific/Pago_Pago", "Mars/Olympus")
+  series = Series { ..standup("FREQ=DAILY;COUNT=3"), time: days("03-26", "03-29"), zone: zone_name }
+  expect starts(series, to: "05-01 00:00") == "03-26 to 03-29, 03-27 to 03-30, 03-28 to 03-31"
+}
+
+test "the window has an all-day meeting while any of its days is going on anywhere" {
+  series = Series { ..standup(), time: days("03-01", "03-04") }
+  expect starts(series, "03-11 11:59", "03-14 10:00") == "03-08 to 03-11"
+  expect starts(series, "03-11 12:00", "03-14 10:01") == "03-15 to 03-18"
+}
+
+test "an all-day meeting that would outlast the year 9999 ends on its last date" {
+  forever = all_day(day("03-01"), time.days_between(day("03-01"), last_date))
+  schedule = Schedule.of(Series { ..standup("FREQ=DAILY"), time: forever })
+  expect schedule.slot(day("03-02"))?.usual_time
+    == Span { start: :date(day("03-02")), end: forever.end }
+  expect schedule.slot(last_date)?.usual_time.end == forever.end
 }

@@ -151,5 +151,5 @@ fn possible_twins(pairing: Pairing, calendars: Calendars) -> List<Text> {
 fn may_have(series: Series, event: Event) -> Bool {
   if series.title != event.title { return false }
   schedule = Schedule.of(series) catch _ { return true }
-  series.time.start == listing.unknown_start or schedule.has(schedule.date_at(event.time.start))
+  series.time.start == listing.unknown_start or schedule.has(schedule.date_of(event.time.start))
 }

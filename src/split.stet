@@ -36,7 +36,7 @@ pub fn find(series: Series, schedule: Schedule, copied: [Slot], just_moved: Date
     if from.date > just_moved { break }
 
     time = series.time_of(from)
-    for moved in rule.moved(from.date, schedule.date_at(time.start)) {
+    for moved in rule.moved(from.date, schedule.date_of(time.start)) {
       tail = Series {
         ..series,
         time: series.time.moved_to(time),

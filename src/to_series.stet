@@ -29,7 +29,7 @@ fn import_event(event: Event) -> Write {
 
   meeting = event.details()
   id = link.import_id(event.id)
-  date = time.date(meeting.time.start)
+  date = time.date(meeting.time.start.in_utc())
   pattern = Pattern { first: date, rule: none }
   receipt = Link { event: event.id, serial: 1, series: id, date, pattern, base: :live(meeting) }
   series = Series {
