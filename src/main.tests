@@ -8,7 +8,7 @@ import server/scenarios {
 import ./event { Event }
 import ./fake_servers { FakeServers }
 import ./meeting { Time }
-import ./samples { all_day, at, day, days, hour, standup, window }
+import ./samples { all_day, at, day, days, hour, office, standup, start_of, timed, window }
 import ./series { Exception, Series }
 import ./world { World, world_with }
 
@@ -609,6 +609,153 @@ test "when a whole series is made all-day, its copies and cancellations go by it
       expect event.meeting()?.time
         == if monday == day("03-01") { none } else { all_day(monday).span() }
     }
+  })
+}
+
+test "a new all-day event is copied with just its dates, wherever the user is" {
+  user_zone = each("UTC", "LINT-14", "SST11")
+  from_february(() => {
+    add_event("offsite", "Offsite", days("03-08", "03-11"))
+    add_event("holiday", "Holiday", all_day(date("2020-12-25")))
+    expect run_command("TZ={user_zone}") == CommandResult {
+      stdout: "series: added \"Offsite\" on Mon 2027-03-08\n1 change, 0 conflicts\n",
+    }
+
+    id = "bridge-event-offsite"
+    expect Peers.world.calendars.series.keys() == [id] and Peers.world.series(id).rule is none
+    expect json.parse(Peers.listed("series", id)).at("time").json()
+      == `{"start":"2027-03-08","end":"2027-03-11"}`
+    expect_in_step("03-08 to 03-11 Offsite")
+  })
+}
+
+test "a single meeting that becomes timed gets the zone UTC, unless it has one that's understood" {
+  (before, after): (Str?, Str) =
+    each((none, "UTC"), ("Mars/Olympus", "UTC"), ("Pacific/Pago_Pago", "Pacific/Pago_Pago"))
+  from_february(() => {
+    id = "bridge-event-offsite"
+    add_event("offsite", "Offsite", days("03-08", "03-10"))
+    expect run_command("").exit_code == 0
+    Peers.world.edit_series(series => series.zone = before, id)
+    set_time("offsite", days("03-08", "03-11"))
+    expect run_command("").exit_code == 0 and Peers.world.series(id).zone == before
+
+    set_time("offsite", timed(at("03-08 09:00"), 8h))
+    expect run_command("").exit_code == 0
+    expect Peers.world.series(id).time == timed(at("03-08 09:00"), 8h)
+    expect Peers.world.series(id).zone == after
+    expect_in_step("03-08 09:00 Offsite")
+  })
+}
+
+fn with_office(story: fn()) {
+  from_february(() => {
+    Peers.world.put(:series(office()))
+    expect run_command("").exit_code == 0
+    story()
+  })
+}
+
+test "an all-day series needs no zone, but a timed one does" {
+  with_office(() => {
+    Peers.set_field("series", "office", "zone", each(none, "null"))
+    expect_in_step("03-01 to 03-02 Office, 03-08 to 03-09 Office, 03-15 to 03-16 Office")
+
+    Peers.set_field("series", "office", "time", json.encode(hour("01-04 09:00")))
+    expect run_command("") == CommandResult {
+      exit_code: 3,
+      stdout: "0 changes, 0 conflicts\n",
+      stderr: "bridge: skipped the series \"office\": \"zone\": is needed\n",
+    }
+  })
+}
+
+test "being all-day is part of the time, which is one field in a conflict" {
+  with_office(() => {
+    Peers.world.edit_series(id: "office", change: series => {
+      series.exceptions[day("03-01")] = Exception { time: days("03-02", "03-03") }
+    })
+
+    copy_id = "bridge-2027-03-01-1-office"
+    set_time(copy_id, hour("03-01 09:00"))
+    Peers.set_field("events", copy_id, "notes", `"Bring badge"`)
+    run = run_command("")
+    expect run.exit_code == 1 and run.stdout.starts_with("""
+      conflict: "Office" on Mon 2027-03-01 was edited on both calendars
+        series: time Tue 2027-03-02 for 1 day, notes ""
+        events: time Mon 2027-03-01 09:00 UTC for 60 min, notes "Bring badge"
+        kept: time Tue 2027-03-02 for 1 day, notes "Bring badge"
+
+      """)
+
+    expect Peers.world.series("office").exceptions.get(day("03-01"))?.notes == "Bring badge"
+    expect Peers.world.calendars.events.get(copy_id)?.notes == "Bring badge"
+    expect_in_step("03-02 to 03-03 Office, 03-08 to 03-09 Office, 03-15 to 03-16 Office")
+  })
+}
+
+test "an all-day series is split when its later meetings move and get longer" {
+  with_office(() => {
+    Peers.set_field("events", "bridge-2027-03-22-1-office", "deleted", "true")
+    expect run_command("").exit_code == 0
+    for event in Peers.world.calendars.events.values() {
+      start = start_of(event.time.span())
+      if event.deleted or start < at("03-08 00:00") { continue }
+      set_time(event.id, all_day(time.date(start + 24h), 2))
+    }
+
+    expect run_command("") == CommandResult {
+      stdout: """
+        series: split "Office" on Mon 2027-03-08, because all later meetings moved
+        series: "Office" now repeats from Tue 2027-03-09 for 2 days, FREQ=WEEKLY
+        2 changes, 0 conflicts
+
+        """,
+    }
+
+    [head, tail] = Peers.world.calendars.series.values() else panic("there are two series")
+    expect head.rule == "FREQ=WEEKLY;COUNT=9" and head.exceptions.is_empty()
+    expect tail.time == days("03-09", "03-11") and tail.zone is none
+    expect tail.exceptions == Map.of_pairs([(day("03-23"), Exception { canceled: true })])
+    expect_in_step("03-01 to 03-02 Office, 03-09 to 03-11 Office, 03-16 to 03-18 Office")
+  })
+}
+
+test "a new event is only taken for an all-day meeting if it's all-day too" {
+  from_february(() => {
+    Peers.world.put(:series(office()))
+    add_event("by-hand", "Office", days("03-01", "03-02"))
+    add_event("midnight", "Office", timed(at("03-08 00:00"), 24h))
+    for (id, start, end) in [
+      ("empty", "2027-03-10", "2027-03-10"),
+      ("mixed", "2027-03-10", "2027-03-11T00:00:00Z"),
+      ("unreal", "2027-02-30", "2027-03-02"),
+    ] {
+      Peers.world.add_event(id, "Bad", "01-04 10:00")
+      Peers.set_field(
+        "events",
+        id,
+        "time",
+        json.object().put("start", start).put("end", end).finish(),
+      )
+    }
+
+    run = run_command("")
+    expect run.exit_code == 3 and run.stderr == """
+      bridge: skipped the event "empty": "time": ends on the date that it starts
+      bridge: skipped the event "mixed": "time": has one date and one moment
+      bridge: skipped the event "unreal": "time.start": must be a date, or a date and time such as 2026-01-02T03:04:05Z
+
+      """
+    expect Peers.world.calendars.series.keys() == ["office", "bridge-event-midnight"]
+    expect Peers.world.calendars.events.get("by-hand")?.link()?.date == day("03-01")
+
+    last_version = Peers.world.last_version
+    expect run_command("").exit_code == 3 and Peers.world.last_version == last_version
+    for id in ["empty", "mixed", "unreal"] { Peers.set_field("events", id, "deleted", "true") }
+    expect_in_step(
+      "03-01 to 03-02 Office, 03-08 00:00 Office, 03-08 to 03-09 Office, 03-15 to 03-16 Office"
+    )
   })
 }
 

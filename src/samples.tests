@@ -36,6 +36,11 @@ pub fn short(time: Span) -> Text {
   [time.start, time.end].map(date => zone.format("%m-%d", date.in_utc())).join(" to ")
 }
 
+// It's all-day on each Monday, and has no zone.
+pub fn office(rule: Str? = "FREQ=WEEKLY") -> Series {
+  Series { id: "office", title: "Office", time: days("01-04", "01-05"), rule }
+}
+
 // 2027-03-01 is a Monday.
 pub fn standup(rule: Str? = "FREQ=WEEKLY", start: Str = "03-01 10:00") -> Series {
   Series { id: "standup", title: "Standup", time: hour(start), zone: "UTC", rule }

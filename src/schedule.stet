@@ -2,7 +2,6 @@
 part proofs/schedule
 
 import time { Date }
-import tzdata
 import zone { LocalTime, Zone }
 import ./link { Pattern }
 import ./meeting { Bound, Span, Window }
@@ -42,7 +41,7 @@ pub spec fn Schedule.expands(self, series: Series) -> Bool {
 
 // It has this series' zone and first meeting.
 pub spec fn Schedule.begins_as(self, series: Series) -> Bool {
-  clocks_of(series) is some(clocks)
+  series.clocks() is some(clocks)
     and identical(clocks, @zone)
     and @first_time == series.time.span()
     and @first == date_in(clocks, series.time.start)
@@ -78,7 +77,7 @@ const last_date = Date { year: 9999, month: 12, day: 31 }
 pub fn Schedule.of(series: Series) -> Schedule {
   claim if succeeds and series.rule is not none and not series.deleted { result.expands(series) }
 
-  clocks = clocks_of(series) else fail Unreadable.zone
+  clocks = series.clocks() else fail Unreadable.zone
   first = date_in(clocks, series.time.start)
   if not 1 <= first.year <= 9998 { fail Unreadable.year }
 
@@ -88,11 +87,6 @@ pub fn Schedule.of(series: Series) -> Schedule {
   var schedule = Schedule { first, rule, last: none, first_time: series.time.span(), zone: clocks }
   if not series.deleted { schedule.last = schedule.find_last() }
   schedule
-}
-
-// An all-day series' own zone is ignored.
-fn clocks_of(series: Series) -> Zone? {
-  if series.time.is_all_day() { Zone.new_utc() } else { tzdata.load(series.zone) }
 }
 
 fn date_in(clocks: Zone, bound: Bound) -> Date {

@@ -1,11 +1,14 @@
 // A series, as the series server stores it: its first meeting, a rule, and the exceptions.
 import json { Json }
 import time { Date }
+import tzdata
+import zone { Zone }
 import ./link { Link }
 import ./meeting { Details, Span, Time }
 
 // A series with no rule is a single meeting. `time` is that of the first meeting, and the others
-// are at the same time on the clocks of `zone`. An exception's key is the date that the rule gave.
+// are at the same time on the clocks of `zone`, unless they're all-day. An exception's key is the
+// date that the rule gave.
 pub data Series is Json {
   id: Text,
   version: Text? = none,
@@ -15,12 +18,12 @@ pub data Series is Json {
   location: Text = "",
   notes: Text = "",
   time: Time,
-  zone: Text,
+  zone: Text? = none,
   rule: Text? = none,
   exceptions: Map<Date, Exception> = Map(),
   bridge: SeriesNote? = none,
   rest: json.Unknown = json.Unknown.empty(),
-}
+} where zone is not none or time.is_all_day(), "\"zone\": is needed"
 
 // No write can change both servers. So the write that takes an event's edit into a series also has
 // the event's new link, as a receipt, which stands in until the event itself has been written.
@@ -45,6 +48,12 @@ pub data Exception is Json {
 }
 
 pub fn Series.family_id(self) -> Str { @family else @id }
+
+// The clocks that its rule goes by, or none if its zone is unknown. An all-day series' own zone is
+// ignored.
+pub fn Series.clocks(self) -> Zone? {
+  if @time.is_all_day() { Zone.new_utc() } else { tzdata.load(try @zone) }
+}
 
 // A place that the rule makes for a meeting, before any exception applies.
 pub data Slot { date: Date, usual_time: Span }
@@ -102,8 +111,13 @@ fn Series.set_only_meeting(edit self, wanted: Details?) {
   @title = details.title
   @location = details.location
   @notes = details.notes
+  if not details.time.is_all_day() { @zone = known_or_utc(@zone) }
   @time = @time.moved_to(details.time)
   @exceptions = Map()
+}
+
+fn known_or_utc(zone_name: Str?) -> Text {
+  if zone_name is some(name) and tzdata.load(name) is not none { name } else { "UTC" }
 }
 
 fn Series.set_exception(edit self, slot: Slot, wanted: Details?) {
