@@ -648,6 +648,17 @@ test "a single meeting that becomes timed gets the zone UTC, unless it has one t
   })
 }
 
+test "no zone or change of the clocks moves an all-day series, or its last meeting" {
+  zone: Text? = each("America/New_York", "Mars/Olympus", none)
+  rule = "FREQ=WEEKLY;UNTIL=20270327{each("", "T000000Z", "T000000", "T010000+1400")}"
+  from_february(() => {
+    Peers.world.window = window("02-22 00:00", "05-23 00:00")
+    Peers.world.put(:series(Series { ..standup(rule), time: days("03-13", "03-15"), zone }))
+    expect run_command("").exit_code == 0
+    expect_in_step("03-13 to 03-15, 03-20 to 03-22, 03-27 to 03-29")
+  })
+}
+
 fn with_office(story: fn()) {
   from_february(() => {
     Peers.world.put(:series(office()))

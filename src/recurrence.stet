@@ -203,7 +203,7 @@ fn Rule.counts_from_end(self) -> Bool {
 
 // Returns none if the rule is malformed, or has a part that the bridge doesn't know. Ignoring such
 // a part would put meetings on the wrong days.
-pub fn parse(text: Str) -> Rule? {
+pub fn parse(text: Str, is_all_day: Bool = false) -> Rule? {
   var rule = Rule { frequency: :daily }, names = Set<Text>()
   for part in text.upper_ascii().split(';') {
     (name, some(value)) = part.cut('=') else return none
@@ -214,7 +214,7 @@ pub fn parse(text: Str) -> Rule? {
       "FREQ" => rule.frequency = try Frequency.all.first_where(known => known.code == value)
       "INTERVAL" => rule.interval = try Positive.of(try value.to_int())
       "COUNT" => rule.end = :count(try Positive.of(try value.to_int()))
-      "UNTIL" => rule.end = try parse_until(value)
+      "UNTIL" => rule.end = try parse_until(value, is_all_day)
       "WKST" => rule.week_start = try parse_weekday(value)
       "BYDAY" => for item in value.split(',') { rule.weekdays.push(try parse_by_day(item)) }
       "BYMONTHDAY" => for item in value.split(',') {
@@ -246,8 +246,13 @@ fn parse_by_day(text: Str) -> ByDay? {
   ByDay { weekday, position: try Position.of(try digits.to_int()) }
 }
 
-fn parse_until(text: Str) -> End? {
+// For an all-day series only the date as written counts, so a time after it needs no offset.
+fn parse_until(text: Str, is_all_day: Bool) -> End? {
   parsed = try zone.parse_iso8601(text)
+  if is_all_day {
+    return :until_date((try zone.parse_iso8601(text.cut('T').0)).local_time().date)
+  }
+
   if text.size == "20270301".size { return :until_date(parsed.local_time().date) }
   :until(try parsed.moment())
 }

@@ -56,6 +56,13 @@ test "a rule that isn't fully understood is refused" {
   expect parse(text) is none
 }
 
+test "of an all-day series' UNTIL, only the date as written counts" {
+  rest = each("", "T000000Z", "T235959Z", "T090000", "T230000-0500", "T010000+1400", "T240000Z")
+  expect parse("FREQ=DAILY;UNTIL=20270327{rest}", is_all_day: true)?.text()
+    == "FREQ=DAILY;UNTIL=20270327"
+  expect parse("FREQ=DAILY;UNTIL={each("20270230", "20270327TEA")}", is_all_day: true) is none
+}
+
 test "a rule is written as it was read" {
   text = each(
     "FREQ=DAILY;COUNT=3",

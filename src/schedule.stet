@@ -34,7 +34,7 @@ pub spec fn Schedule.expands(self, series: Series) -> Bool {
   not series.deleted
     and series.rule is some(text)
     and @rule is some(rule)
-    and recurrence.parse(text) == rule
+    and recurrence.parse(text, series.time.is_all_day()) == rule
     and (@last is not none or rule.end is :until(_))
     and @begins_as(series)
 }
@@ -82,7 +82,9 @@ pub fn Schedule.of(series: Series) -> Schedule {
   if not 1 <= first.year <= 9998 { fail Unreadable.year }
 
   var rule: Rule? = none
-  if series.rule is some(text) { rule = recurrence.parse(text) else fail Unreadable.rule }
+  if series.rule is some(text) {
+    rule = recurrence.parse(text, series.time.is_all_day()) else fail Unreadable.rule
+  }
 
   var schedule = Schedule { first, rule, last: none, first_time: series.time.span(), zone: clocks }
   if not series.deleted { schedule.last = schedule.find_last() }
