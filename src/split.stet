@@ -35,7 +35,10 @@ pub fn find(series: Series, schedule: Schedule, copied: [Slot], just_moved: Date
     from = live[at]
     if from.date > just_moved { break }
 
+    // A meeting that's all-day in a timed series, or the other way round, stays an exception.
     time = series.time_of(from)
+    if time.is_all_day() != series.time.is_all_day() { continue }
+
     for moved in rule.moved(from.date, schedule.date_of(time.start)) {
       tail = Series {
         ..series,

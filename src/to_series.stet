@@ -172,11 +172,12 @@ spec fn is_canceled(pair: Pair) -> Bool {
     or pair.linked.is_canceled_in_series
 }
 
-// A canceled event hasn't moved, whatever its time is.
+// A canceled event hasn't moved, whatever its time is. Nor has one that was made all-day or timed.
 spec fn is_moved(pair: Pair) -> Bool {
   not is_canceled(pair)
     and pair.linked.link.base is :live(agreed)
     and pair.linked.event.time.span() != agreed.time
+    and pair.linked.event.time.is_all_day() == agreed.time.is_all_day()
 }
 
 fn changes_of(pair: Pair) -> List<Change> {
@@ -212,10 +213,12 @@ fn find_split(series: Series, schedule: Schedule, pairs: [Pair]) -> Split? {
     split.is_split_of(found, series, schedule)
   }
 
+  // Making a meeting all-day or timed isn't a move.
   moved = pairs.filter(pair => {
     has_edit(pair)
-      and pair.merged() is some(merged)
-      and merged.time != pair.occurrence.meeting?.time
+      and (pair.occurrence.meeting, pair.merged()) is (some(before), some(after))
+      and after.time != before.time
+      and after.time.is_all_day() == before.time.is_all_day()
   })
 
   copied = pairs.map(pair => pair.occurrence.slot).sorted_by(slot => slot.date)

@@ -1,5 +1,6 @@
+import time { Date }
 import ./meeting { Window }
-import ./samples { at, day, hour, short, standup, start_of, timed }
+import ./samples { all_day, at, day, days, hour, office, short, standup, start_of, timed }
 import ./series { Exception }
 import ./world { World, synced, world_with }
 
@@ -248,4 +249,59 @@ test "a split keeps each meeting and each cancellation, however far the meetings
   left = [0, 1, 2, 3, 5, 6, 8].map(number => short(times[number].span()).replace(" 10:00", ""))
   world.expect_after_sync(left.sorted().join(", "))
   expect world.conflicts.is_empty()
+}
+
+// ## All-day meetings
+
+// Gives each copy from `from` on a time of this kind, some days after the date that the rule gave.
+fn World.retime_copies(edit self, from: Str, is_all_day: Bool, late: Int) {
+  for event in @calendars.events.values() {
+    date = event.link()?.date else panic("it's a copy")
+    if date < day(from) { continue }
+    @put(:event(Event {
+      ..event,
+      time: time_on(date.plus_days(late) else panic("it's in range"), is_all_day),
+    }))
+  }
+}
+
+fn time_on(date: Date, is_all_day: Bool) -> Time {
+  if is_all_day { all_day(date) } else { timed(date.start_of_day() + 10h) }
+}
+
+test "making copies all-day or timed never splits or moves a series, and nor does moving those" {
+  (is_all_day, from) = (each(false, true), each("03-08", "03-15"))
+  zone: Text? = if is_all_day { none } else { "UTC" }
+  series = Series { ..office(), time: time_on(day("03-08"), is_all_day), zone }
+  var world = synced(series)
+
+  // They become the other kind, then move, and then become their series' kind again.
+  for (kind, late) in [(not is_all_day, each(0, 1)), (not is_all_day, 2), (is_all_day, 3)] {
+    world.retime_copies(from, kind, late)
+    agenda = world.event_agenda()
+    world.sync(max_writes: each(1, 1000))
+    world.expect_after_sync(agenda)
+
+    now = world.series("office")
+    expect world.calendars.series.size == 1 and (now.rule, now.time) == (series.rule, series.time)
+    expect now.exceptions.size == if from == "03-08" { 4 } else { 3 }
+  }
+}
+
+test "a split leaves an earlier copy that was made all-day as an exception" {
+  var world = synced(standup())
+  world.edit_event("03-15 10:00", event => event.time = days("03-15", "03-16"))
+  world.move_to_tuesday(["03-22", "03-29"])
+  world.expect_after_sync("03-08, 03-15 to 03-16, 03-23 14:00, 03-30 14:00")
+  expect world.series().rule == "FREQ=WEEKLY;COUNT=3" and world.series().exceptions.size == 1
+}
+
+test "an all-day series just moves if its very first meeting gets longer too" {
+  var world = synced(Series { ..office(), time: days("03-22", "03-23") })
+  for event in world.calendars.events.values() {
+    world.put(:event(Event { ..event, time: all_day(time.date(start_of(event.time.span())), 9) }))
+  }
+
+  world.expect_after_sync("03-22 to 03-31 Office, 03-29 to 04-07 Office")
+  expect world.calendars.series.size == 1 and world.series("office").time == days("03-22", "03-31")
 }
