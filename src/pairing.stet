@@ -136,7 +136,7 @@ pub fn Pairing.is_watched(self, linked: Linked) -> Bool {
   if linked.event.deleted { return true }
 
   schedule = @schedules.get(link.series) else return false
-  today = schedule.date_at(@window.from)
+  today = schedule.today(@window.from)
   recurrence.week_of(link.date, schedule.rule).any(day => day >= today)
 }
 

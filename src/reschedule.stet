@@ -162,7 +162,7 @@ fn Past.unclear_week(self, date: Date, family: [Member], now: Moment) -> Unclear
   givers = family.filter(member => given.any(day => member.schedule.has(day)))
   if givers.all(member => @is_only_shifted(member, week)) { return none }
 
-  today = givers[0].schedule.date_at(now)
+  today = givers[0].schedule.today(now)
   UnclearWeek { dates, is_month: week.size > 7, is_over: week.all(day => day < today) }
 }
 

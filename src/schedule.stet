@@ -143,7 +143,12 @@ pub fn Schedule.begins_or_ends_near(self, date: Date) -> Bool {
   recurrence.week_of(date, @rule).any(day => day == @first or day == @last)
 }
 
-pub fn Schedule.date_at(self, moment: Moment) -> Date { @zone.to_local(moment).date }
+fn Schedule.date_at(self, moment: Moment) -> Date { @zone.to_local(moment).date }
+
+// The first date that isn't over. For an all-day series, that's anywhere on earth.
+pub fn Schedule.today(self, now: Moment) -> Date {
+  @date_at(if @first_time.is_all_day() { now - meeting.latest_clocks } else { now })
+}
 
 pub fn Schedule.date_of(self, start: Bound) -> Date { date_in(@zone, start) }
 

@@ -1,8 +1,9 @@
 // Changes the days that a series meets on, in any way, with one meeting canceled. Whether that
 // leaves its week unclear is worked out here from the days alone, in the words of README.md.
 import time { Date }
+import ./event { Event }
 import ./meeting { Window }
-import ./samples { at, day, hour, standup, timed }
+import ./samples { all_day, at, day, hour, standup, start_of, timed }
 import ./series { Exception, Series }
 import ./world { World, synced }
 
@@ -18,6 +19,7 @@ data Trial {
   kind: Kind,
   before: Days,
   after: Days,
+  is_all_day: (Bool, Bool),  // before and after the change
   canceled: Day,
   split_at: Day?,  // the user splits the series here, and only changes the later part
   keeps_exception: Bool,
@@ -34,7 +36,7 @@ fn Days.of_rule(self) -> List<Day> { week.filter(found => found == @one or @more
 
 fn Days.of_week(self) -> List<Day> { @of_rule().filter(found => found <= (@last else 6)) }
 
-fn Days.series(self, kind: Kind, first: Date) -> Series {
+fn Days.series(self, kind: Kind, first: Date, is_all_day: Bool) -> Series {
   weekdays = @of_rule().map(found => codes[found]).join(",")
   month_days = @of_rule().map(found => "{8 + found}").join(",")
   rule: Text = match kind {
@@ -45,11 +47,14 @@ fn Days.series(self, kind: Kind, first: Date) -> Series {
   }
 
   end = @last.map(last => ";UNTIL={date_of(last).text().replace("-", "")}") else ""
-  Series { ..standup("{rule}{end}"), time: timed(first.start_of_day() + 10h) }
+  time = if is_all_day { all_day(first) } else { timed(first.start_of_day() + 10h) }
+  Series { ..standup("{rule}{end}"), time }
 }
 
 // It begins four weeks earlier, on the same weekday and the same day of the month.
-fn Days.whole_series(self, kind: Kind) -> Series { @series(kind, date_of(@of_rule()[0] - 28)) }
+fn Days.whole_series(self, kind: Kind, is_all_day: Bool) -> Series {
+  @series(kind, date_of(@of_rule()[0] - 28), is_all_day)
+}
 
 fn is_unclear(before: [Day], after: [Day]) -> Bool {
   (taken, given) =
@@ -73,6 +78,11 @@ fn may_be_whole_shift(before: [Day], after: [Day]) -> Bool {
     )
 }
 
+fn World.cancel_copy(edit self, date: Date) {
+  found = @calendars.events.values().first_where(event => event.link()?.date == date)
+  @put(:event(Event { ..(found else panic("it has a copy")), deleted: true }))
+}
+
 fn try_trial(trial: Trial) {
   (kind, before, after) = (trial.kind, trial.before, trial.after)
   had = before.of_week()
@@ -83,20 +93,21 @@ fn try_trial(trial: Trial) {
     window: Window { from: date_of(0).start_of_day(), to: date_of(7).start_of_day() },
   }
 
-  world.put(:series(before.whole_series(kind)))
+  (was_all_day, is_all_day) = trial.is_all_day
+  world.put(:series(before.whole_series(kind, was_all_day)))
   world.sync()
-  world.edit_event("03-{(8 + canceled).zero_pad(2)} 10:00", event => event.deleted = true)
+  world.cancel_copy(date_of(canceled))
   world.sync()
 
-  var has = after.of_week(), changed = after.whole_series(kind)
+  var has = after.of_week(), changed = after.whole_series(kind, is_all_day)
   if trial.split_at is some(cut) {
     later = has.filter(found => found >= cut)
-    tail = after.series(kind, date_of(later.first() else return))
+    tail = after.series(kind, date_of(later.first() else return), is_all_day)
     world.put(:series(Series { ..tail, id: "later", family: "standup" }))
     has = had.filter(found => found < cut) + later
 
     last = Day.of(min(cut - 1, before.last else 6)) else return
-    changed = Days { ..before, last }.whole_series(kind)
+    changed = Days { ..before, last }.whole_series(kind, was_all_day)
   }
 
   if trial.keeps_exception { changed.exceptions = world.series().exceptions }
@@ -107,8 +118,11 @@ fn try_trial(trial: Trial) {
   expect world.event_agenda() == world.series_agenda()
 
   coming = has.filter(found => found >= (trial.today else 0))
-  missing =
-    coming.filter(found => not world.event_agenda().contains("03-{(8 + found).zero_pad(2)}"))
+  shown = world.calendars.events.filter_map((_, event) => event.meeting())
+  missing = coming.filter(found => {
+    not shown.any(meeting => time.date(start_of(meeting.time)) == date_of(found))
+  })
+
   if is_unclear(had, has) {
     expect missing == coming.filter(found => found == canceled)
     expect Set.of(world.conflicts).size == 1
@@ -157,6 +171,37 @@ test "a cancellation that stays behind is reported until its week is over, and h
   world.window.from = at("03-14 00:00")
   world.put(:series(standup()))
   world.expect_after_sync("03-22, 03-29")
+}
+
+test "an all-day series' week or month is only over once its last day is over everywhere" {
+  (before, after, next_day) = each(
+    (two_days, "FREQ=WEEKLY;BYDAY=FR", "03-22"),
+    ("FREQ=MONTHLY;BYMONTHDAY=15,17", "FREQ=MONTHLY;BYMONTHDAY=19", "04-01"),
+  )
+  (hour_now, doubts) = each(("11:59", 1), ("12:00", 0))
+  var world = synced(Series { ..standup(before), time: all_day(day("02-15")), zone: "Asia/Tokyo" })
+  world.cancel_copy(day("03-15"))
+  world.sync()
+  world.window.from = at("{next_day} {hour_now}")
+  world.edit_series(series => {
+    series.rule = after
+    series.time = all_day(day("02-19"))
+  })
+
+  world.sync()
+  expect world.doubts().size == doubts
+}
+
+test "until then, the note on a past all-day copy keeps up with its week" {
+  var world = synced(Series { ..standup(two_days), time: all_day(day("03-01")) })
+  world.window.from = at("03-15 11:59")
+  world.edit_series(series => series.rule = "FREQ=WEEKLY;BYDAY=MO,WE,FR")
+  world.sync()
+
+  world.cancel_copy(day("03-10"))
+  world.edit_series(series => series.rule = "FREQ=WEEKLY;BYDAY=MO,TH")
+  world.sync()
+  expect world.doubts() == [day("03-10")]
 }
 
 test "a past cancellation goes by its week as the last sync left it" {
