@@ -103,6 +103,8 @@
 - Any other unreadable item is never written or copied, and is reported with its id and the reason,
   however old it is. If it's a series, or an event that stands for a meeting of one, that series and
   its copies are left alone. A null in place of an exception counts as no exception.
+- An unreadable new event may be any uncopied meeting with its title and its start, even one that's
+  under way. So if it has one date and one moment, its start says whether it's taken for all-day.
 - While a series is skipped, for any reason, another of its family is skipped too if copies may have
   passed between them since the last sync.
 - A listing that isn't JSON stops the run, and so does any item, even a deleted one, whose id,

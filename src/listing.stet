@@ -50,8 +50,9 @@ fn exceptions_without_nulls(exceptions: Str) -> Text {
 fn salvage<T: Json + Owned>(fields: [Field]) -> T {
   times = fields.filter(found => found.name == "time")
   starts = times.filter_map(found => json.try_decode<Start>(found.value)?.start)
-  start = starts.first_where(found => not found.is_date()) else unknown_start
-  blank = [field("time", Span { start, end: start }), field("zone", "")]
+  time = starts.filter_map(shortest_from).first()
+    else Span { start: unknown_start, end: unknown_start }
+  blank = [field("time", time), field("zone", "")]
 
   var kept = List<Field>(), seen = Set<Text>()
   for found in fields {
@@ -68,6 +69,13 @@ fn salvage<T: Json + Owned>(fields: [Field]) -> T {
 }
 
 data Start is Json { start: Bound }
+
+fn shortest_from(start: Bound) -> Span? {
+  match start {
+    :moment(_) => Span { start, end: start }
+    :date(date) => Span { start, end: :date(try date.plus_days(1)) }
+  }
+}
 
 fn filled(fields: [Field], blank: [Field]) -> List<Field> {
   fields + blank.filter(stand_in => not fields.any(found => found.name == stand_in.name))

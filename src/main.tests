@@ -770,6 +770,35 @@ test "a new event is only taken for an all-day meeting if it's all-day too" {
   })
 }
 
+test "an all-day meeting that's on both calendars isn't doubled while its end can't be read" {
+  (kind, id) = each(("events", "by-hand"), ("series", "trip"))
+  (start, end) = each(("03-08", "03-11"), ("02-15", "03-11"))
+  flaw: Text? = each(none, "\"2027-{start}\"", `"2027-03-11T00:00:00Z"`, `"2027-02-30"`)
+  from_february(() => {
+    Peers.world.put(:series(Series { id: "trip", title: "Trip", time: days(start, end) }))
+    add_event("by-hand", "Trip", days(start, end))
+    add_event("other", "Trip", days("03-15", "03-16"))
+    Peers.set_field(kind, id, "time/end", flaw)
+    expect run_command("").exit_code == 3
+    expect Peers.world.calendars.series.keys() == ["trip", "bridge-event-other"]
+    expect Peers.world.calendars.events.size == 2
+
+    Peers.set_field(kind, id, "time/end", "\"2027-{end}\"")
+    expect run_command("").exit_code == 0
+    expect_in_step("{start} to {end} Trip, 03-15 to 03-16 Trip")
+  })
+}
+
+test "a deleted all-day copy is a cancellation, whatever is wrong with its time" {
+  time = each(`{"start":"2027-03-08","end":"2027-03-08"}`, `{"start":"9999-12-31"}`)
+  with_office(() => {
+    Peers.set_field("events", "bridge-2027-03-08-1-office", "deleted", "true")
+    Peers.set_field("events", "bridge-2027-03-08-1-office", "time", time)
+    expect run_command("").exit_code == 0
+    expect_in_step("03-01 to 03-02 Office, 03-15 to 03-16 Office")
+  })
+}
+
 // ## Failures and races
 
 // Leaves a sync with a bit of everything to do: a cancellation, a split and a new event.

@@ -202,8 +202,11 @@ fn Pairing.gather_events(edit self, calendars: Calendars, links: Map<Text, Link>
       linked.is_canceled_in_series = @is_canceled_in_series(calendars, linked.link)
       if linked.is_canceled() { linked.unclear_week = @unclear_week(linked.link) }
       found.push(linked)
-    } else if not event.deleted and @window.has(event.time.span()) {
-      @new_events.push(event)
+    } else if not event.deleted {
+      // One that can't be read may still be under way, however long ago it began.
+      if @window.has(event.time.span()) or calendars.is_unreadable(:event(id)) {
+        @new_events.push(event)
+      }
     }
   }
 

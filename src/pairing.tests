@@ -1,4 +1,4 @@
-import ./samples { at, day, hour, standup }
+import ./samples { at, day, days, hour, office, standup }
 import ./series { Exception }
 import ./world { World, synced, world_with }
 import ./conflicts
@@ -370,6 +370,17 @@ test "a new event only waits for an unreadable series if it may be one of its me
   world.add_event("tuesday", "Standup", "03-16 10:00")
   world.sync()
   expect world.calendars.series.keys() == ["standup", "bridge-event-tuesday"]
+}
+
+test "that may be a timed one of an all-day series, which is on another date in UTC" {
+  var series = office()
+  series.exceptions[day("03-15")] = Exception { time: hour("03-16 01:00") }
+  var world = world_with(series)
+  world.spoil(:series("office"))
+  world.add_event("evening", "Office", "03-16 01:00")
+  world.put(:event(Event { id: "monday", title: "Office", time: days("03-22", "03-23") }))
+  world.sync()
+  expect world.written.is_empty()
 }
 
 test "a new half of a split isn't copied while the old one's rule isn't understood" {

@@ -150,6 +150,7 @@ fn possible_twins(pairing: Pairing, calendars: Calendars) -> List<Text> {
 
 fn may_have(series: Series, event: Event) -> Bool {
   if series.title != event.title { return false }
+  if series.exceptions.any((_, found) => found.time?.span() == event.time.span()) { return true }
   schedule = Schedule.of(series) catch _ { return true }
   series.time.start == listing.unknown_start or schedule.has(schedule.date_of(event.time.start))
 }
