@@ -91,6 +91,7 @@
   old date, in either half of a split. The calendars end up as if a sync had run in between.
 - A split ends the first series by a COUNT. If the very first meeting moved too, the series just
   moves. Later exceptions go with their meetings, and a series with an end keeps its number of them.
+- If a timed series is made all-day while its split is half done, the second half keeps its zone.
 - Moves that no rule can say stay exceptions. So do moves to another day of a yearly rule, or of a
   monthly one that doesn't meet exactly once a month.
 - Only a move on the event calendar causes a split. Making a copy all-day or timed isn't a move,

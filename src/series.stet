@@ -35,7 +35,13 @@ pub data SeriesNote { receipts: List<Link> = [], successor: Successor? = none }
 pub SeriesNote is Json { is_saved = true }
 
 // The second half of a split, as far as it differs from the first.
-pub data Successor is Json { id: Text, time: Time, rule: Text?, exceptions: Map<Date, Exception> }
+pub data Successor is Json {
+  id: Text,
+  time: Time,
+  zone: Text? = none,  // in case the first half is made all-day, and its zone stops counting
+  rule: Text?,
+  exceptions: Map<Date, Exception>,
+}
 
 // Each field that's none follows the series.
 pub data Exception is Json {
@@ -116,7 +122,7 @@ fn Series.set_only_meeting(edit self, wanted: Details?) {
   @exceptions = Map()
 }
 
-fn known_or_utc(zone_name: Str?) -> Text {
+pub fn known_or_utc(zone_name: Str?) -> Text {
   if zone_name is some(name) and tzdata.load(name) is not none { name } else { "UTC" }
 }
 

@@ -7,7 +7,7 @@ import ./meeting { Details, Time }
 import ./merge { Base }
 import ./pairing { Pair, Pairing }
 import ./schedule { Schedule }
-import ./series { Exception, Series, SeriesNote, Slot, Successor }
+import ./series { Exception, Series, SeriesNote, Slot, Successor, known_or_utc }
 import ./split { Split }
 
 pub fn writes(calendars: Calendars, pairing: Pairing) -> List<Write> {
@@ -242,6 +242,7 @@ fn split_write(
     note.successor = Successor {
       id: tail_id,
       time: tail.time,
+      zone: tail.zone,
       rule: tail.rule,
       exceptions: tail.exceptions,
     }
@@ -328,13 +329,18 @@ fn missing_successor(calendars: Calendars, series: Series) -> Series? {
     holds_successor(series, tail)
       and tail.id == series.bridge?.successor?.id
       and not tail.deleted
-      and (tail.title, tail.location, tail.notes, tail.zone)
-        == (series.title, series.location, series.notes, series.zone)
+      and (tail.title, tail.location, tail.notes) == (series.title, series.location, series.notes)
+      and if series.time.is_all_day() and not tail.time.is_all_day() {
+        tail.zone == known_or_utc(series.bridge?.successor?.zone else series.zone)
+      } else {
+        tail.zone == series.zone
+      }
   }
 
   successor = try series.bridge?.successor
   if calendars.series.has(successor.id) { return none }
 
+  needs_own_zone = series.time.is_all_day() and not successor.time.is_all_day()
   Series {
     ..series,
     id: successor.id,
@@ -342,6 +348,7 @@ fn missing_successor(calendars: Calendars, series: Series) -> Series? {
     deleted: false,
     family: series.family_id(),
     time: successor.time,
+    zone: if needs_own_zone { known_or_utc(successor.zone else series.zone) } else { series.zone },
     rule: successor.rule,
     exceptions: successor.exceptions,
     bridge: none,

@@ -305,3 +305,31 @@ test "an all-day series just moves if its very first meeting gets longer too" {
   world.expect_after_sync("03-22 to 03-31 Office, 03-29 to 04-07 Office")
   expect world.calendars.series.size == 1 and world.series("office").time == days("03-22", "03-31")
 }
+
+test "the second half of a split keeps its clocks if the first is made all-day before it's made" {
+  var world = synced(Series { ..standup(start: "03-02 01:00"), zone: "America/Phoenix" })
+  world.edit_event("03-23 01:00", event => event.time = hour("03-23 02:00"))
+  world.edit_event("03-30 01:00", event => event.time = hour("03-30 02:00"))
+  world.sync(max_writes: 1)
+  world.edit_series(series => {
+    series.time = days("03-01", "03-02")
+    series.zone = each(none, "Mars/Olympus", "UTC")
+  })
+
+  world.expect_after_sync("03-08 to 03-09, 03-15 to 03-16, 03-23 02:00, 03-30 02:00")
+  expect world.calendars.series.values()[1].zone == "America/Phoenix"
+  expect world.calendars.events.size == 4 and world.conflicts.is_empty()
+}
+
+test "and gets UTC if an earlier version began that split, and noted no zone" {
+  var world = synced(standup())
+  world.move_to_tuesday(["03-22", "03-29"])
+  world.sync(max_writes: 1)
+  world.edit_series(series => {
+    if edit series.bridge is some(note) and edit note.successor is some(next) { next.zone = none }
+    series.time = days("03-01", "03-02")
+    series.zone = none
+  })
+
+  world.expect_after_sync("03-08 to 03-09, 03-15 to 03-16, 03-23 14:00, 03-30 14:00")
+}
