@@ -31,6 +31,7 @@ type Step =
   | reschedule_series(Pick, Late)
   | split_series(Pick, Late)
   | drop_and_restore(Pick, Writes, Late?)
+  | switch_kind(Topic)
   | lose_exceptions
   | add_event
   | end_window_after(Number)
@@ -41,7 +42,8 @@ type Step =
 type Steps = List<Step> where it.size <= 40
 
 // `first_shown` is the first meeting in the window.
-data Setup { shape: Shape, standup: (Place, Ending), review: (Place, Ending), first_shown: Late }
+data Setup { shape: Shape, standup: Start, review: Start, first_shown: Late }
+data Start { place: Place, ending: Ending, is_all_day: Bool }
 
 data History {
   world: World,
@@ -59,8 +61,11 @@ fn History.new(setup: Setup) -> History {
   from = setup.shape.date(setup.first_shown, 0).start_of_day()
   var history = History { world: World { window: Window { from, to: from } }, shape: setup.shape }
   history.end_window_after(setup.first_shown + 3)
-  for (topic, (place, ending)) in [(Topic.standup, setup.standup), (Topic.review, setup.review)] {
-    routine = Routine { shape: setup.shape, place, ending }
+  for (topic, Start { place, ending, is_all_day }) in [
+    (Topic.standup, setup.standup),
+    (Topic.review, setup.review),
+  ] {
+    routine = Routine { shape: setup.shape, place, ending, is_all_day }
     history.routines[topic] = routine
     history.world.put(:series(routine.series(topic.name)))
   }
@@ -172,6 +177,7 @@ fn History.take_step(edit self, step: Step) {
     :reschedule_series(pick, late) => @reschedule(pick.key(), late)
     :split_series(pick, late) => @split(pick.key(), late)
     :drop_and_restore(pick, writes, late) => return @drop_and_restore(pick.key(), writes, late)
+    :switch_kind(topic) => @switch_kind(topic)
     :lose_exceptions => {
       @sync_all()
       for series in @world.calendars.series.values() {
@@ -216,6 +222,15 @@ fn History.wait(edit self, stride: Stride) {
   edit window = @world.window
   window.from = min(window.from + 24h * days, @shape.date(6, 0).start_of_day())
   window.to = min(window.to + 24h * days, @shape.date(8, 0).start_of_day())
+}
+
+// From now on, the user's moves make this topic's meetings all-day if they were timed, and the
+// other way round. A moment in an UNTIL would mean another date then, and so another number of
+// meetings.
+fn History.switch_kind(edit self, topic: Topic) {
+  routine = @routine(topic)
+  if routine.ending is :until_moment(_) { return }
+  @routines[topic] = Routine { ..routine, is_all_day: not routine.is_all_day }
 }
 
 fn History.time_away(self, away: Away) -> Span {

@@ -4,7 +4,7 @@ import time { Date }
 import tzdata
 import zone { LocalTime }
 import ./meeting { Span, Time }
-import ./samples { day, start_of, timed }
+import ./samples { all_day, day, start_of, timed }
 import ./series { Series }
 
 // How many meetings of a series are watched.
@@ -78,7 +78,7 @@ pub table Place | zone: Str          | hour: Int {
 pub type Total = Int where 3 <= it <= 8
 pub type Ending = endless | count(Total) | until_date(Total) | until_moment(Total)
 
-pub data Routine { shape: Shape, place: Place, ending: Ending }
+pub data Routine { shape: Shape, place: Place, ending: Ending, is_all_day: Bool }
 
 // How many of the watched meetings it has.
 pub fn Routine.total(self) -> Int {
@@ -88,11 +88,15 @@ pub fn Routine.total(self) -> Int {
   }
 }
 
-// A meeting's time if it's some days and minutes late. It's never later than its slack allows.
+// A meeting's time if it's some days and minutes late. It's never later than its slack allows. An
+// all-day one is a day longer for each minute.
 pub fn Routine.time(self, number: Int, late: Int, minutes: Int) -> Span {
+  date = @shape.date(number, min(late, @shape.slack))
+  if @is_all_day { return all_day(date, 1 + minutes).span() }
+
   clocks = tzdata.load(@place.zone) else panic("the zone is known")
   local = LocalTime {
-    date: @shape.date(number, min(late, @shape.slack)),
+    date,
     time: time.TimeOfDay.of(@place.hour, minutes, 0) else panic("a history has under 60 steps"),
   }
 
@@ -116,6 +120,8 @@ pub fn Routine.series(self, title: Str) -> Series {
     :endless => ""
     :count(total) => ";COUNT={total}"
     :until_date(_) => ";UNTIL={@shape.date(last, late).text().replace("-", "")}"
+    :until_moment(_) if @is_all_day =>
+      zone.format(";UNTIL=%Y%m%dT000000Z", start_of(@time(last, late, 0)))
     :until_moment(_) =>
       ";UNTIL={zone.format("%Y%m%dT%H%M%SZ", start_of(@time(last, late, 59)) + 1h)}"
   }
