@@ -1,6 +1,6 @@
 """Both calendar servers, in memory and on one port, for trying the bridge and for its tests.
 
-python3 demo/servers.py [PORT] serves a weekly meeting and a lunch, and stops after an hour.
+python3 demo/servers.py [PORT] serves a weekly meeting, a lunch and a trip, and stops after an hour.
 """
 import bisect
 import datetime
@@ -73,6 +73,10 @@ def hour_from(start):
     return {"start": start.isoformat(), "end": (start + datetime.timedelta(hours=1)).isoformat()}
 
 
+def days_from(start, days):
+    return {"start": start.isoformat(), "end": (start + datetime.timedelta(days=days)).isoformat()}
+
+
 if __name__ == "__main__":
     calendars = Calendars(int(sys.argv[1]) if sys.argv[1:] else 8080)
     tomorrow = datetime.datetime.now(datetime.timezone.utc) + datetime.timedelta(days=1)
@@ -80,4 +84,5 @@ if __name__ == "__main__":
     calendars.put("series", {"id": "standup", "title": "Standup", "time": hour_from(nine),
                              "zone": "Europe/London", "rule": "FREQ=WEEKLY"})
     calendars.put("events", {"id": "lunch", "title": "Lunch", "time": hour_from(nine.replace(hour=12))})
+    calendars.put("events", {"id": "trip", "title": "Trip", "time": days_from(nine.date(), 3)})
     time.sleep(3600)

@@ -935,6 +935,12 @@ fn move_item(kind: Str, id: Str, start: Str, path: Str = "time") {
 
 fn move_copy(date: Str, start: Str) { move_item("events", "bridge-2027-{date}-1-standup", start) }
 
+fn make_all_day(kind: Str, id: Str, start: Str, path: Str = "time") {
+  time = all_day(day(start))
+  Peers.set_field(kind, id, "{path}/start", json.encode(time.start))
+  Peers.set_field(kind, id, "{path}/end", json.encode(time.end))
+}
+
 type TimeEdit =
   | nothing
   | rename_copy
@@ -947,6 +953,11 @@ type TimeEdit =
   | move_single_event
   | split
   | move_every_copy
+  | make_copy_all_day
+  | make_exception_all_day
+  | make_single_event_all_day
+  | make_single_series_all_day_and_back
+  | split_all_day_series
 
 fn TimeEdit.make(self) {
   match self {
@@ -964,6 +975,22 @@ fn TimeEdit.make(self) {
     }
     :move_every_copy => for date in ["03-01", "03-08", "03-15", "03-22"] {
       move_copy(date, "{date} 11:00")
+    }
+    :make_copy_all_day => make_all_day("events", "bridge-2027-03-08-1-standup", "03-08")
+    :make_exception_all_day =>
+      make_all_day("series", "standup", "03-08", "exceptions/2027-03-08/time")
+    :make_single_event_all_day => make_all_day("events", "lunch", "03-10")
+    :make_single_series_all_day_and_back => {
+      make_all_day("series", "bridge-event-lunch", "03-10")
+      expect run_command(four_weeks).exit_code == 0
+      move_item("events", "lunch", "03-11 12:00")
+    }
+    :split_all_day_series => {
+      make_all_day("series", "standup", "03-01")
+      expect run_command(four_weeks).exit_code == 0
+      for (from, to) in [("03-15", "03-16"), ("03-22", "03-23")] {
+        make_all_day("events", "bridge-2027-{from}-1-standup", to)
+      }
     }
   }
 }
@@ -986,7 +1013,7 @@ test "whatever is edited, a field inside a time stays in just that time, and is 
     change.make()
     expect run_command("--days 32").exit_code == 0
     calendars = copy Peers.world.calendars
-    expect calendars.series.size == if change is :split { 3 } else { 2 }
+    expect calendars.series.size == if change is :split | :split_all_day_series { 3 } else { 2 }
     for id, _ in calendars.events {
       expect zone_of("events", id) == if marked.has(id) { id } else { none }
       expect Peers.listed("events", id).count(`"zone"`) <= 1

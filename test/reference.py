@@ -20,7 +20,7 @@ except (ImportError, KeyError):
 
 sys.dont_write_bytecode = True
 sys.path.insert(0, str(pathlib.Path(__file__).resolve().parent.parent / "demo"))
-from servers import Calendars, hour_from
+from servers import Calendars, days_from, hour_from
 
 SERIES = int(os.environ.get("SERIES", 60))
 DAYS = 3660
@@ -45,14 +45,28 @@ def random_rule():
     return f"FREQ={kind};INTERVAL={rng.choice([1, 1, 2, 3])}{end}"
 
 
+def is_all_day(item):
+    return len(item["time"]["start"]) == len("2027-03-08")
+
+
+# A date is taken as its midnight in UTC.
+def moment_of(item, bound):
+    found = dt.datetime.fromisoformat(item["time"][bound].replace("Z", "+00:00"))
+    return found.replace(tzinfo=UTC) if is_all_day(item) else found
+
+
 def start_of(item):
-    return dt.datetime.fromisoformat(item["time"]["start"].replace("Z", "+00:00"))
+    return moment_of(item, "start")
+
+
+def days_of(item):
+    return (moment_of(item, "end") - start_of(item)).days if is_all_day(item) else None
 
 
 # Leaves out a day at each end of the window, whose exact edges depend on when the program ran.
 def agenda(meetings):
     first, last = NOW + dt.timedelta(days=1), NOW + dt.timedelta(days=DAYS - 1)
-    found = ((item["title"], start_of(item)) for item in meetings)
+    found = ((item["title"], start_of(item), days_of(item)) for item in meetings)
     return collections.Counter(meeting for meeting in found if first < meeting[1] < last)
 
 
@@ -61,18 +75,21 @@ def event_agenda():
 
 
 def meetings_of(one):
-    first = start_of(one).astimezone(ZoneInfo(one["zone"]))
+    days = days_of(one)
+    first = start_of(one).astimezone(UTC if days else ZoneInfo(one["zone"]))
     for start in rrulestr(one.get("rule", "FREQ=DAILY;COUNT=1"), dtstart=first):
         if start > NOW + dt.timedelta(days=DAYS + 30):
             return
         exception = one.get("exceptions", {}).get(start.date().isoformat(), {})
         if not one.get("deleted") and not exception.get("canceled"):
-            yield {"title": one["title"], "time": hour_from(start), **exception}
+            usual = days_from(start.date(), days) if days else hour_from(start)
+            yield {"title": one["title"], "time": usual, **exception}
 
 
-def sync():
+def sync(user_zone="UTC"):
     url = f"http://127.0.0.1:{calendars.server_port}"
-    settings = {"SERIES_URL": url, "SERIES_TOKEN": "a", "EVENTS_URL": url, "EVENTS_TOKEN": "b"}
+    settings = {"SERIES_URL": url, "SERIES_TOKEN": "a", "EVENTS_URL": url, "EVENTS_TOKEN": "b",
+                "TZ": user_zone}
     began = time.time()
     run = subprocess.run([os.environ["PROGRAM"], "--days", str(DAYS)], env={**os.environ, **settings},
                          check=True, stdout=subprocess.PIPE, text=True)
@@ -92,28 +109,41 @@ for number in range(SERIES):
     if first:
         calendars.put("series", {"id": f"s/{number} é", "title": f"Meeting {number}", "zone": zone.key,
                                  "time": hour_from(first), "rule": rule})
-sync()
-assert sync() == "0 changes, 0 conflicts\n"
+
+# These are all-day, so a zone makes no difference to them, whether it's their own or the user's.
+for number in range(SERIES // 2):
+    rule, zone = random_rule(), rng.choice([{}, {"zone": "Mars/Olympus"}, {"zone": "America/New_York"}])
+    near = dt.datetime(NOW.year - 3, rng.randint(1, 12), rng.randint(1, 28), tzinfo=UTC)
+    first = next(iter(rrulestr(rule, dtstart=near)), None)
+    if first:
+        calendars.put("series", {"id": f"days-{number}", "title": f"Days {number}", **zone,
+                                 "time": days_from(first.date(), rng.choice([1, 3, 10])), "rule": rule})
+sync("Pacific/Kiritimati")
+assert sync("Pacific/Pago_Pago") == "0 changes, 0 conflicts\n"
 
 # On the event calendar, move the later part of each series, and cancel or rename some meetings.
 for one in list(series.values()):
     copies = sorted((event for event in events.values() if event["title"] == one["title"]), key=start_of)
     shift = dt.timedelta(days=rng.choice([0, 0, 1, -2]), hours=rng.choice([3, 5]))
     for event in copies[len(copies) // 2:]:
-        local = start_of(event).astimezone(ZoneInfo(one["zone"]))
-        calendars.put("events", {**event, "time": hour_from(local + shift)})
+        if is_all_day(one):
+            moved = days_from((start_of(event) + shift).date(), days_of(one) + 1)
+        else:
+            moved = hour_from(start_of(event).astimezone(ZoneInfo(one["zone"])) + shift)
+        calendars.put("events", {**event, "time": moved})
 for event in rng.sample(list(events.values()), 200):
     calendars.put("events", {**event, **rng.choice([{"deleted": True}, {"title": "Renamed"}])})
 calendars.put("events", {"id": "lunch", "title": "Lunch", "time": hour_from(NOW + dt.timedelta(days=3))})
 
 edited = event_agenda()
 report = sync()
-assert report.count("series: split") > SERIES // 3, report.count("series: split")
+assert report.count('series: split "Meeting') > SERIES // 3, report.count("series: split")
+assert report.count('series: split "Days') > SERIES // 6, report.count("series: split")
 
 # The user's edits all stand. The only new meetings are those that a split brought in from beyond the
 # window. They can come a week early, as when the second Tuesday becomes the second Thursday.
 assert not edited - event_agenda()
-for title, start in event_agenda() - edited:
+for title, start, _ in event_agenda() - edited:
     assert start > NOW + dt.timedelta(days=DAYS - 8), (title, start)
-    assert all(start > other for name, other in edited if name == title), (title, start)
+    assert all(start > other for name, other, _ in edited if name == title), (title, start)
 assert sync() == "0 changes, 0 conflicts\n"
