@@ -75,6 +75,7 @@ pub table Unreadable | reason: Str {
 const last_date = Date { year: 9999, month: 12, day: 31 }
 
 pub fn Schedule.of(series: Series) -> Schedule {
+  claim if succeeds { result.begins_as(series) }
   claim if succeeds and series.rule is not none and not series.deleted { result.expands(series) }
 
   clocks = series.clocks() else fail Unreadable.zone
@@ -187,6 +188,22 @@ pub fn Schedule.fits(self, date: Date) -> Bool {
 pub fn Schedule.slot(self, date: Date) -> Slot? {
   if not @has(date) { return none }
   Slot { date, usual_time: @time_on(date) }
+}
+
+// Whatever its zone is, each slot of an all-day series begins on the date that the rule gave, and
+// has as many days as the first, if its end can be written.
+pub proof fn all_day_slots_keep_their_dates(schedule: Schedule, series: Series, date: Date) {
+  require schedule.begins_as(series)
+
+  claim if schedule.slot(date) is some(slot) {
+    slot.usual_time.is_all_day() == series.time.is_all_day()
+  }
+
+  claim if schedule.slot(date) is some(slot)
+      and (series.time.start, series.time.end) is (:date(first), :date(first_end))
+      and date.plus_days(time.days_between(first, first_end)) is some(end) {
+    slot.usual_time.start == :date(date) and slot.usual_time.end == :date(end)
+  }
 }
 
 pub fn Schedule.next_after(self, date: Date) -> Date? {

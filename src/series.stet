@@ -97,6 +97,9 @@ pub fn Series.set_meeting(edit self, slot: Slot, wanted: Details?) {
     identical(now.rest, was.rest)
   }
 
+  // A single meeting takes the time as it is, whether that's all-day or timed.
+  claim if old @rule is none and wanted is some(details) { @time.span() == details.time }
+
   // A series that repeats goes on as it was, and so does each of its other meetings.
   claim if old @rule is not none {
     @meeting(slot) == wanted and identical(self, Series { ..old self, exceptions: @exceptions })

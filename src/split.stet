@@ -43,7 +43,7 @@ pub fn find(series: Series, schedule: Schedule, copied: [Slot], just_moved: Date
       tail = Series {
         ..series,
         time: series.time.moved_to(time),
-        rule: ending(moved, :endless),
+        rule: ending(moved, :endless, time.is_all_day()),
         exceptions: Map(),
       }
 
@@ -128,7 +128,9 @@ fn carry_out(
 
   // A series that had an end keeps as many meetings as it had.
   (some(rule), some(moved)) = (schedule.rule, proposed.rule) else panic("both series repeat")
-  if rule.end is not :endless { tail.rule = counted(moved, schedule.count(from.date)) }
+  if rule.end is not :endless {
+    tail.rule = ending(moved, :count(schedule.count(from.date)), series.time.is_all_day())
+  }
 
   var head: Series? = none
   if from.date > schedule.first { head = ended_before(series, schedule, rule, from.date) }
@@ -199,19 +201,21 @@ fn moved_exceptions(
 fn ended_before(series: Series, schedule: Schedule, rule: Rule, date: Date) -> Series {
   claim if schedule.rule == rule and schedule.has(date) { is_ended(result, series, schedule, date) }
 
-  var head = Series { ..series, rule: counted(rule, schedule.count(schedule.first, before: date)) }
+  count = schedule.count(schedule.first, before: date)
+  var head = Series { ..series, rule: ending(rule, :count(count), series.time.is_all_day()) }
   head.exceptions.retain((key, _) => key < date)
   head
 }
 
-fn counted(rule: Rule, count: Positive) -> Text { ending(rule, :count(count)) }
-
 // Writes the rule with this end. Every later run goes by the text, so it has to read back the same.
-fn ending(rule: Rule, end: End) -> Text {
-  claim recurrence.parse(result) == Rule { ..rule, end }
+fn ending(rule: Rule, end: End, is_all_day: Bool) -> Text {
+  claim recurrence.parse(result, is_all_day) == Rule { ..rule, end }
 
   text = Rule { ..rule, end }.text()
-  if recurrence.parse(text) != (Rule { ..rule, end }) { panic("a rule reads as it was written") }
+  if recurrence.parse(text, is_all_day) != (Rule { ..rule, end }) {
+    panic("a rule reads as it was written")
+  }
+
   text
 }
 
@@ -267,7 +271,8 @@ pub proof fn head_has_the_earlier_meetings(
 }
 
 // The second half has each later meeting once, in order, and no others. Each is canceled or not as
-// it was, and keeps its title, location and notes, and any time that the user gave it.
+// it was, and keeps its title, location and notes, and any time that the user gave it. It's only
+// all-day if the whole series was.
 pub proof fn tail_has_the_later_meetings(
   series: Series,
   whole: Schedule,
@@ -279,6 +284,7 @@ pub proof fn tail_has_the_later_meetings(
   require is_split_of(found, series, whole)
   require later.expands(found.tail), is_counterpart(whole, found.from.date, date, later, moved)
 
+  claim found.tail.time.is_all_day() == series.time.is_all_day()
   claim later.has(moved) == whole.has(date)
   claim if whole.slot(date) is some(was) and later.slot(moved) is some(now) {
     time = series.exceptions.get(date)?.time?.span() else now.usual_time

@@ -291,7 +291,8 @@ fn schedule_of(half: Series) -> Schedule {
 // It's the first half, with the second in its note, or else the second if that's all there is.
 spec fn saves(saved: Series, found: Split) -> Bool {
   identical(saved, Series { ..(found.head else found.tail), bridge: saved.bridge })
-    and (found.head is none or holds_successor(saved, found.tail))
+    and (found.head is none
+      or holds_successor(saved, found.tail) and saved.bridge?.successor?.zone == found.tail.zone)
 }
 
 spec fn holds_successor(head: Series, tail: Series) -> Bool {

@@ -10,7 +10,7 @@ spec fn is_head(found: Split, series: Series, whole: Schedule) -> Bool {
 spec fn is_ended(head: Series, series: Series, whole: Schedule, from: Date) -> Bool {
   opaque
   identical(head, Series { ..series, rule: head.rule, exceptions: head.exceptions })
-    and is_counted(head.rule, whole.rule, whole.number(from))
+    and is_counted(head, whole.rule, whole.number(from))
     and every date: Date {
       if date < from {
         identical(head.exceptions.get(date), series.exceptions.get(date))
@@ -21,19 +21,20 @@ spec fn is_ended(head: Series, series: Series, whole: Schedule, from: Date) -> B
 spec fn is_tail(found: Split, series: Series, whole: Schedule) -> Bool {
   opaque
   (tail, proposed, from) = (found.tail, found.tail_schedule, found.from.date)
-  identical(tail, Series {
-    ..series,
-    time: tail.time,
-    rule: tail.rule,
-    exceptions: tail.exceptions,
-  })
+  tail.time.is_all_day() == series.time.is_all_day()
+    and identical(tail, Series {
+      ..series,
+      time: tail.time,
+      rule: tail.rule,
+      exceptions: tail.exceptions,
+    })
     and identical(tail.time.rest, series.time.rest)
     and proposed.begins_as(tail)
     and proposed.is_endless()
     and (if whole.rule?.end is some(:endless) {
-      tail.rule is some(text) and recurrence.parse(text) == proposed.rule
+      tail.rule is some(text) and recurrence.parse(text, tail.time.is_all_day()) == proposed.rule
     } else {
-      is_counted(tail.rule, proposed.rule, whole.total() - whole.number(from))
+      is_counted(tail, proposed.rule, whole.total() - whole.number(from))
     })
     and has_exceptions(tail.exceptions, series, whole, from, proposed)
 }
@@ -59,10 +60,10 @@ spec fn has_exceptions(
   }
 }
 
-// The text is that of the rule, with this count as its end.
-spec fn is_counted(text: Text?, rule: Rule?, count: Int) -> Bool {
-  (text, rule) is (some(written), some(meant))
-    and recurrence.parse(written) is some(read_back)
+// The half has this rule, with this count as its end.
+spec fn is_counted(half: Series, rule: Rule?, count: Int) -> Bool {
+  (half.rule, rule) is (some(written), some(meant))
+    and recurrence.parse(written, half.time.is_all_day()) is some(read_back)
     and read_back.end is :count(found)
     and found == count
     and read_back == Rule { ..meant, end: read_back.end }
@@ -99,6 +100,7 @@ spec fn is_proposal(
 ) -> Bool {
   whole.expands(series)
     and whole.has(from)
+    and tail.time.is_all_day() == series.time.is_all_day()
     and proposed.expands(tail)
     and proposed.is_endless()
     and identical(tail.time.rest, series.time.rest)
