@@ -587,6 +587,24 @@ test "a copy that's made all-day is an exception, until its time is put back" {
   })
 }
 
+test "if all later copies are made all-day, each is an exception, and the series stays as it was" {
+  with_client("MO", () => {
+    for id, event in copy Peers.world.calendars.events {
+      monday = time.date(start_of(event.time.span()))
+      if monday >= day("03-01") { set_time(id, all_day(monday)) }
+    }
+
+    expect run_command("").exit_code == 0
+    [series] = Peers.world.calendars.series.values() else panic("there's one series")
+    expect (series.rule, series.time) == (client("MO").rule, client("MO").time)
+    expect series.exceptions.size == 12
+    expect series.exceptions.all((monday, found) => found == Exception { time: all_day(monday) })
+
+    // The week of 03-01 ends after 03-08 has begun somewhere.
+    expect_in_step("03-01 to 03-02 Client, 03-08 to 03-09 Client")
+  })
+}
+
 test "when a whole series is made all-day, its copies and cancellations go by its rule's dates" {
   from_february(() => {
     evenings = Series { ..standup(start: "01-05 01:00"), zone: "America/Los_Angeles" }
