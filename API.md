@@ -21,6 +21,15 @@ also inside a `time`.
 `title`, `location` and `notes` may be left out, and are then blank. In an event or a series, null
 in an optional field counts as left out.
 
+## An all-day time
+
+    "time": {"start": "2027-03-08", "end": "2027-03-11"}
+
+A `time` is all-day if its start and end are both dates. The end is the day after the last, so this
+is three days. An event, a series or an exception may have one, and the bridge writes it as dates
+too, so don't turn them into moments. One date with one moment is unreadable, and so is an end date
+that isn't after the start.
+
 ## A series
 
     {"id": "standup", "version": "3", "title": "Standup",
@@ -32,6 +41,11 @@ in an optional field counts as left out.
   the clocks of `zone`.
 - `rule` is an RRULE of RFC 5545: a FREQ of DAILY, WEEKLY, MONTHLY or YEARLY, with any of INTERVAL,
   COUNT, UNTIL, BYDAY, BYMONTHDAY, BYMONTH and WKST. With no rule, the series is a single meeting.
-- An exception's key is the date, in `zone`, that the rule gave the meeting. It may have `canceled`,
-  `title`, `location`, `notes` and `time`.
+- If `time` is all-day, each date that the rule gives begins a meeting of as many days as the first.
+  Of an UNTIL, only the date as written counts, and a meeting may begin on it. `zone` may be left
+  out, and any that's there is kept and ignored. A timed series has to have one, so add it when you
+  make a series timed.
+- An exception's key is the date that the rule gave the meeting, in `zone` if the series is timed.
+  It may have `canceled`, `title`, `location`, `notes` and `time`. That may be all-day in a timed
+  series, or timed in an all-day one.
 - A series that was split from another has `family`, which is the id of the first in their line.

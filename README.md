@@ -35,6 +35,23 @@ bridge keeps no files, so it can run from cron, on any machine. It reports in yo
 
 [API.md](API.md) says what the servers have to offer, and [NOTES.md](NOTES.md) has the finer rules.
 
+## All-day meetings
+
+Holidays, birthdays and trips are synced like other meetings. An all-day meeting is all-day on both
+calendars, on the same dates, and those are reported the same in every time zone:
+
+    series: added "Offsite" on Mon 2027-03-08
+    series: changed "Client" at Mon 2027-03-01 09:00 UTC to time Mon 2027-03-01 for 1 day
+
+- It's in the window while any of its days is going on somewhere on earth. That's from 14 hours
+  before its first day begins in UTC, until 12 hours after its last day ends there.
+- You can make one meeting all-day or timed on either calendar. In a series that repeats, that's an
+  exception. However many copies you change in that way, the series doesn't split or move.
+- To make a whole series all-day or timed, do it on the series calendar. Its copies and
+  cancellations follow, as in any reschedule.
+- If all later meetings of an all-day series move or change length together, it's split.
+- An all-day meeting is never taken for a timed one, even one from midnight to midnight.
+
 ## Cancellations when a series is rescheduled
 
 The servers can't say which meeting is which. When you reschedule or split a series on the series
@@ -87,6 +104,12 @@ So is that a sync makes each write that it should, and no writes but these steps
   dates stand for the later meetings in order, and it ends where they did. Each keeps its
   cancellation, title, location and notes, and any time that the user gave it. This doesn't prove
   that the new rule picks the right days, or that it never runs out of them.
+- **All-day meetings.** The proofs here cover them too. Whatever its zone is, the time that an
+  all-day series' rule gives a meeting is all-day, begins on the rule's date, and has as many days
+  as the first, unless it would end after 9999. A timed series' rule gives timed ones. Making a copy
+  all-day or timed doesn't count as a move above, so that alone never splits or moves a series that
+  repeats. A split's halves are all-day exactly if the series was. Reading and writing the dates,
+  the window's edges, UNTIL and the zone of a meeting that becomes timed are only tested.
 - **Not coming back.** No write to a matched copy restores it, or deletes it unless the series has
   canceled its meeting. A new copy is only made of a meeting that isn't canceled, under an id that
   no event has, and never while the latest note about some event names that meeting, even a deleted
@@ -116,7 +139,8 @@ The proofs about a series' write take it that each event was matched to a date t
   tested that each meeting is on each calendar exactly once, and that an edit or a cancellation
   finds the right one. Random histories of edits and killed runs follow each meeting's place, notes
   and time, in two series with daily to yearly rules, ends, changes of the clocks and a window that
-  moves on. They reschedule a series by a few days at most. Moves into another week or month, and
+  moves on. The series may be all-day, and they or their meetings may change from one kind to the
+  other. They reschedule a series by a few days at most. Moves into another week or month, and
   changes of a rule's frequency, are tested one at a time. Unclear weeks are compared with a plain
   reading of the rule above, on random days, ends and splits.
 - That an unreadable item doubles, restores and cancels nothing. Each kind of flaw is tried in each
@@ -127,4 +151,4 @@ The proofs about a series' write take it that each event was matched to a date t
 - The report of changes, and recovery from lost replies, failing servers, kills and runs at the same
   time.
 
-The bridge has only met its own fake and demo servers. With 118,000 events, a run takes about 600 MB.
+The bridge has only met its own fake and demo servers. With 118,000 events, a run takes about 660 MB.
