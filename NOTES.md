@@ -1,6 +1,14 @@
 # Notes
 
 ## Open questions
+- **What if I type a title, location or notes into a "Busy" copy?** By rule 5 it's an edit like any
+  other. It replaces that field of the meeting on the series calendar, though the copy didn't show
+  what was there, and the same sync makes the copy "Busy" and blank again.
+- **Is a new event titled "Busy" taken for a private meeting at just that time?** Yes, if that has no
+  copy yet, and no new event has its real title. Otherwise a slot that I blocked by hand would be on
+  both calendars twice.
+- **Does a conflict give a private meeting's real details?** Yes, as the report is only for me. In
+  the copy's version, each field that's still hidden has the value that it had at the last sync.
 - **Which servers?** SPEC.md names none, so the bridge defines a small JSON API for each. It asks
   three things of them: conditional writes under an id that the caller chooses, a private note on
   each item, and deleted items that stay in the listing. Without the last, a copy that was canceled
@@ -17,6 +25,8 @@
   cancellation still moves to the one new date in its week, and isn't reported.
 - **Can a server lose the bridge's note?** API.md says no. If one does, a canceled meeting can come
   back where the event's id doesn't name its date: after a reschedule, or if the user made the event.
+  And if a "Busy" copy loses its note just as its series stops being private, "Busy" and the blanks
+  can be taken for an edit.
 - **May an unreadable item hold up more than its own series?** Only where rule 8 needs that: the
   other half of a split that hasn't been synced yet, and a new event that may be one of the series'
   meetings. Both are reported as skipped. If it's a new event's title or start that can't be read,
@@ -39,6 +49,8 @@
    change of the clocks ever shifts, shortens or stretches it.
 10. Every rule that must hold for a timed meeting holds for an all-day one, and for one that changes
     from either to the other.
+11. After a sync that exits with 0 or 1, each copy of a private meeting that isn't over or canceled
+    has the title "Busy", and a blank location and notes.
 
 ## Other rules
 - The title, location, notes and time are synced. A start and an end count as one field, along with
@@ -63,6 +75,12 @@
 - A copy that has lost its note is known by its id, which names the meeting's date when it was
   copied. Where it then differs, the series wins, unless it's canceled or the series' field is
   blank, and that's reported.
+- Making a series private, or undoing that, isn't an edit of its meetings, so it causes no conflict.
+  A change to details that a copy hides is one. It only changes the copy's note, and isn't listed.
+- The "Busy" and the blanks that the bridge wrote never count as an edit. Nor do they in a private
+  meeting's event that has no note and is titled "Busy". If I type them over a copy's details, they do.
+- A copy is private if the series that now has its meeting is. The second half of a split that the
+  bridge makes is private if the first is when the second is created.
 - When a series is rescheduled or split by the user, each copy follows its meeting, and so does
   its cancellation unless the week is unclear. A date that the rule still gives is the same meeting.
   The others are taken to move as the first one did, if that's by three weeks at most, and by half
@@ -106,6 +124,9 @@
   its copies are left alone. A null in place of an exception counts as no exception.
 - An unreadable new event may be any uncopied meeting with its title and its start, even one that's
   under way. So if it has one date and one moment, its start says whether it's taken for all-day.
+  If it's titled "Busy", it may be any private one with its start.
+- A new event titled "Busy" waits for an unreadable series that may have a meeting then, if that's
+  private or its `private` can't be read.
 - While a series is skipped, for any reason, another of its family is skipped too if copies may have
   passed between them since the last sync.
 - A listing that isn't JSON stops the run, and so does any item, even a deleted one, whose id,
