@@ -29,8 +29,8 @@ test "a deleted event with a flaw is written back as it was, but for its note" {
 }
 
 test "any field of a deleted item can hold anything" (name: u8, value: json.Sample) {
-  names: [Str] = ["title", "location", "notes", "time", "zone", "rule", "family", "exceptions", "x"]
+  names = "title location notes time zone rule family private exceptions x".words().list()
   listed =
-    item(`"id":"a","version":"1","deleted":true,` + "\"{names[name % 9]}\":{value.tree().json()}")
+    item(`"id":"a","version":"1","deleted":true,` + "\"{names[name % 10]}\":{value.tree().json()}")
   expect read_item<Event>(listed).0.deleted and read_item<Series>(listed).0.deleted
 }

@@ -488,7 +488,7 @@ test "whatever is wrong with a deleted item, it's just deleted" {
 test "a null in any optional field is the same as leaving it out" {
   (kind, id, paths) = each(
     ("events", "dinner", "title location notes deleted bridge"),
-    ("series", "later", "title location notes deleted bridge family rule exceptions"),
+    ("series", "later", "title location notes deleted bridge family private rule exceptions"),
     (
       "series",
       "standup",
@@ -524,7 +524,10 @@ fn date(text: Str) -> Date { Date.parse(text) else panic("the date is valid") }
 fn expect_in_step(agenda: Str, options: Str = "") {
   expect Peers.world.series_agenda() == agenda
   expect Peers.world.event_agenda() == agenda
+  expect_nothing_to_write(options)
+}
 
+fn expect_nothing_to_write(options: Str) {
   last_version = Peers.world.last_version
   expect run_command(options) == CommandResult { stdout: "0 changes, 0 conflicts\n" }
   expect Peers.world.last_version == last_version
@@ -814,6 +817,69 @@ test "a deleted all-day copy is a cancellation, whatever is wrong with its time"
     Peers.set_field("events", "bridge-2027-03-08-1-office", "time", time)
     expect run_command("").exit_code == 0
     expect_in_step("03-01 to 03-02 Office, 03-15 to 03-16 Office")
+  })
+}
+
+// ## Private meetings
+
+const three_weeks = "--days 21"
+
+fn doctor(private: Bool? = true) -> Series {
+  Series {
+    ..standup(start: "01-04 09:00"),
+    id: "doctor",
+    title: "Doctor",
+    location: "Clinic",
+    notes: "Bring results",
+    private,
+  }
+}
+
+test "a series whose `private` is neither a Boolean nor null is skipped" {
+  from_february(() => {
+    Peers.world.put(:series(doctor()))
+    Peers.set_field("series", "doctor", "private", each(`"yes"`, `"true"`, "1", "0", "[]", "\{}"))
+    run = run_command(three_weeks)
+    expect run.exit_code == 3 and Peers.world.calendars.events.is_empty()
+    expect run.stderr.starts_with(`bridge: skipped the series "doctor": "private": `)
+
+    Peers.set_field("series", "doctor", "private", each("null", "false", none))
+    expect run_command(three_weeks) == CommandResult {
+      stdout: """
+        events: added "Doctor" at Mon 2027-02-22 09:00 UTC
+        events: added "Doctor" at Mon 2027-03-01 09:00 UTC
+        events: added "Doctor" at Mon 2027-03-08 09:00 UTC
+        3 changes, 0 conflicts
+
+        """,
+    }
+
+    expect_nothing_to_write(three_weeks)
+  })
+}
+
+test "on an event or an exception, `private` means nothing, and is kept" {
+  value = each("true", `"yes"`, "null")
+  from_february(() => {
+    exceptions = Map.of_pairs([(day("03-01"), Exception { title: "Scan" })])
+    Peers.world.put(:series(Series { ..doctor(none), exceptions }))
+    Peers.set_field("series", "doctor", "exceptions/2027-03-01/private", value)
+    Peers.world.add_event("lunch", "Lunch", "03-03 12:00")
+    Peers.set_field("events", "lunch", "private", value)
+    expect run_command(three_weeks).exit_code == 0
+
+    Peers.world.edit_event("03-01 09:00", event => event.location = "Lab")
+    expect run_command(three_weeks).exit_code == 0
+    expect Peers.world.event_agenda()
+      == "03-01 09:00 Scan Lab, 03-03 12:00 Lunch, 03-08 09:00 Doctor Clinic"
+    for (kind, id, count) in [
+      ("events", "lunch", 1),
+      ("series", "doctor", 1),
+      ("series", "bridge-event-lunch", 0),
+    ] {
+      expect Peers.listed(kind, id).count("private") == count
+      expect Peers.listed(kind, id).count("\"private\":{value}") == count
+    }
   })
 }
 

@@ -14,6 +14,7 @@ pub data Series is Json {
   version: Text? = none,
   deleted: Bool = false,
   family: Text? = none,  // for a series made by a split, the id of the one that began it all
+  private: Bool? = none,
   title: Text = "",
   location: Text = "",
   notes: Text = "",
@@ -54,6 +55,8 @@ pub data Exception is Json {
 }
 
 pub fn Series.family_id(self) -> Str { @family else @id }
+
+pub fn Series.is_private(self) -> Bool { @private == true }
 
 // The clocks that its rule goes by, or none if its zone is unknown. An all-day series' own zone is
 // ignored.
