@@ -4,9 +4,11 @@ import time { Date }
 import ./meeting { Details }
 import ./merge { is_conflict, is_edited_on_both, merge }
 import ./pairing { Linked, Pairing }
+import ./privacy { uncover }
 import ./reschedule { UnclearWeek }
 
-// A version is none if it's canceled. `name` is what to call the meeting.
+// A version is none if it's canceled. `name` is what to call the meeting. The report is only for
+// the user, so these have the real details of a private one.
 pub data Conflict {
   event_id: Text,
   name: Details,
@@ -29,15 +31,15 @@ spec fn is_covered(conflicts: [Conflict], linked: Linked, series: Details?) -> B
 }
 
 spec fn is_due(linked: Linked, series: Details?) -> Bool {
-  is_conflict(linked.link.base, series, linked.event.meeting())
+  is_conflict(linked.link.agreed(), series, linked.event_version())
     or linked.unclear_week is some(week) and not week.is_over
 }
 
 spec fn describes(found: Conflict, linked: Linked, series: Details?) -> Bool {
   found.event_id == linked.event.id
     and found.series == series
-    and found.event == linked.event.meeting()
-    and found.kept == merge(linked.link.base, series, linked.event.meeting())
+    and found.event == linked.event_version()
+    and found.kept == merge(linked.link.agreed(), series, linked.event_version())
     and if linked.unclear_week is some(week) and not week.is_over {
       found.doubt == (linked.link.date, week)
     } else {
@@ -57,11 +59,16 @@ fn conflict(linked: Linked, series: Details?) -> Conflict? {
   claim (result is not none) == is_due(linked, series)
   claim if result is some(found) { describes(found, linked, series) }
 
-  (base, event) = (linked.link.base, linked.event.meeting())
+  (base, event) = (linked.link.agreed(), linked.event_version())
   doubt = linked.doubt().map(week => (linked.link.date, week))
   if doubt is none and not is_edited_on_both(base, series, event) { return none }
 
-  name = if base is :live(agreed) { agreed } else { linked.event.details() }
+  name = if base is :live(agreed) {
+    agreed
+  } else {
+    uncover(linked.event.details(), linked.link.hidden)
+  }
+
   Conflict {
     event_id: linked.event.id,
     name,

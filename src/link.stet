@@ -5,6 +5,7 @@ import json { Json }
 import sha256
 import time { Date }
 import ./merge { Base }
+import ./privacy { Hidden, uncover }
 
 pub data Link {
   event: Text,       // tells a copy from a duplicate that the user made of it, note and all
@@ -12,7 +13,8 @@ pub data Link {
   series: Text,
   date: Date,
   pattern: Pattern? = none,  // none if the event may only ever stand for this date
-  base: Base,
+  base: Base,                // as the event showed it
+  hidden: Hidden? = none,    // what "Busy" and the blanks stand for, in the base and in the event
   // The bridge deleted the event because the series no longer had a slot for it. That mustn't be
   // taken for a cancellation by the user.
   is_dropped: Bool = false,
@@ -31,6 +33,11 @@ pub data Pattern {
 }
 
 pub Pattern is Json { omits_defaults = true }
+
+// The meeting as of the last sync, with its real details.
+pub fn Link.agreed(self) -> Base {
+  if @base is :live(shown) { :live(uncover(shown, @hidden)) } else { @base }
+}
 
 pub fn Link.was_single(self) -> Bool { @pattern is some(pattern) and pattern.rule is none }
 

@@ -835,6 +835,141 @@ fn doctor(private: Bool? = true) -> Series {
   }
 }
 
+// Begins on Monday 02-22, with the private series synced.
+fn with_doctor(story: fn()) {
+  from_february(() => {
+    Peers.world.put(:series(doctor()))
+    expect run_command(three_weeks).exit_code == 0
+    story()
+  })
+}
+
+// Expects a sync to print just this and exit with 0, and one more to write nothing.
+fn expect_report(lines: [Text], options: Str = three_weeks) {
+  total = "{lines.size.with_noun("change", "changes")}, 0 conflicts\n"
+  expect run_command(options)
+    == CommandResult { stdout: lines.map(line => "{line}\n").join("") + total }
+  expect_nothing_to_write(options)
+}
+
+fn expect_all_busy() {
+  for _, event in Peers.world.calendars.events {
+    expect (event.title, event.location, event.notes) == ("Busy", "", "")
+  }
+}
+
+test "the copies of a private series are Busy, whatever its exceptions say" {
+  from_february(() => {
+    scan = Exception { title: "Scan", time: hour("03-01 11:00") }
+    Peers.world.put(:series(Series {
+      ..doctor(),
+      exceptions: Map.of_pairs([(day("03-01"), scan)]),
+    }))
+
+    before = copy Peers.world.calendars.series
+    expect_report([
+      `events: added "Busy" at Mon 2027-02-22 09:00 UTC`,
+      `events: added "Busy" at Mon 2027-03-01 11:00 UTC`,
+      `events: added "Busy" at Mon 2027-03-08 09:00 UTC`,
+    ])
+
+    expect_all_busy()
+    expect Peers.world.calendars.series == before
+  })
+}
+
+test "making a series private changes its coming copies, and so does undoing that" {
+  from_february(() => {
+    Peers.world.window = window("02-15 00:00", "03-09 00:00")
+    Peers.world.put(:series(doctor(none)))
+    Peers.world.sync()
+    copies = Peers.world.calendars.events.keys()
+    past = Peers.listed("events", "bridge-2027-02-15-1-doctor")
+    mondays = ["02-22", "03-01", "03-08"].map(date => "at Mon 2027-{date} 09:00 UTC")
+
+    Peers.set_field("series", "doctor", "private", "true")
+    expect_report(mondays.map(when => {
+      `events: changed "Doctor" ` + when + ` to title "Busy", location "", notes ""`
+    }))
+
+    Peers.set_field("series", "doctor", "private", each("false", "null", none))
+    expect_report(mondays.map(when => {
+      `events: changed "Busy" `
+        + when
+        + ` to title "Doctor", location "Clinic", notes "Bring results"`
+    }))
+
+    expect Peers.world.calendars.events.keys() == copies
+    expect Peers.listed("events", "bridge-2027-02-15-1-doctor") == past
+  })
+}
+
+test "moving or canceling a Busy copy changes just that in its series" {
+  with_doctor(() => {
+    Peers.world.edit_event("02-22 09:00", event => event.time = hour("02-22 14:00"))
+    Peers.world.edit_event("03-01 09:00", event => event.deleted = true)
+    expect_report([
+      `series: changed "Doctor" at Mon 2027-02-22 09:00 UTC to time Mon 2027-02-22 14:00 UTC for 60 min`,
+      `series: canceled "Doctor" at Mon 2027-03-01 09:00 UTC`,
+    ])
+
+    expect_all_busy()
+    expect Peers.world.series("doctor").exceptions == Map.of_pairs([
+      (day("02-22"), Exception { time: hour("02-22 14:00") }),
+      (day("03-01"), Exception { canceled: true }),
+    ])
+  })
+}
+
+test "both halves of a private series are private" {
+  with_doctor(() => {
+    Peers.world.edit_event("03-01 09:00", event => event.time = hour("03-02 14:00"))
+    Peers.world.edit_event("03-08 09:00", event => event.time = hour("03-09 14:00"))
+    expect_report([
+      `series: split "Doctor" at Mon 2027-03-01 09:00 UTC, because all later meetings moved`,
+      `series: "Doctor" now repeats from Tue 2027-03-02 14:00 UTC for 60 min, FREQ=WEEKLY`,
+    ])
+
+    [head, tail] = Peers.world.calendars.series.values() else panic("there are two series")
+    expect head.rule == "FREQ=WEEKLY;COUNT=8"
+    for half in [head, tail] {
+      expect half.private == true and half.exceptions.is_empty()
+      expect (half.title, half.location, half.notes) == ("Doctor", "Clinic", "Bring results")
+    }
+
+    expect_report([`events: added "Busy" at Tue 2027-03-16 14:00 UTC`], "--days 28")
+    expect_all_busy()
+  })
+}
+
+test "an event of the user's own becomes Busy once its series is made private" {
+  from_february(() => {
+    interview = Event {
+      id: "interview",
+      title: "Interview",
+      location: "Paris",
+      time: days("03-02", "03-04"),
+    }
+
+    Peers.world.put(:event(interview))
+    Peers.world.add_event("lunch", "Lunch", "03-03 12:00")
+    Peers.set_field("events", "lunch", "private", "true")
+    expect run_command(three_weeks).exit_code == 0
+    expect Peers.world.calendars.series.all((_, series) => series.private is none)
+    expect_in_step("03-02 to 03-04 Interview Paris, 03-03 12:00 Lunch", three_weeks)
+
+    Peers.set_field("series", "bridge-event-interview", "private", "true")
+    expect_report([`events: changed "Interview" on Tue 2027-03-02 to title "Busy", location ""`])
+    expect Peers.world.event_agenda() == "03-02 to 03-04 Busy, 03-03 12:00 Lunch"
+    expect Peers.world.series_agenda() == "03-02 to 03-04 Interview Paris, 03-03 12:00 Lunch"
+
+    set_time("interview", hour("03-05 10:00"))
+    expect run_command(three_weeks).exit_code == 0
+    expect Peers.world.event_agenda() == "03-03 12:00 Lunch, 03-05 Busy"
+    expect Peers.world.series_agenda() == "03-03 12:00 Lunch, 03-05 Interview Paris"
+  })
+}
+
 test "a series whose `private` is neither a Boolean nor null is skipped" {
   from_february(() => {
     Peers.world.put(:series(doctor()))

@@ -5,6 +5,7 @@ import ./event { Event }
 import ./link { Link, Pattern }
 import ./meeting { Details, Span, Window }
 import ./merge { Base, merge }
+import ./privacy { Hidden, as_busy, uncover }
 import ./recurrence
 import ./reschedule { Kin, Member, UnclearWeek }
 import ./schedule { Schedule }
@@ -12,10 +13,26 @@ import ./series { Series, Slot }
 import ./skipping
 
 // A slot of a series, with its meeting, which is none if it's canceled.
-pub data Occurrence { series: Text, pattern: Pattern, slot: Slot, time: Span, meeting: Details? }
+pub data Occurrence {
+  series: Text,
+  pattern: Pattern,
+  slot: Slot,
+  time: Span,
+  meeting: Details?,
+  is_private: Bool,
+}
 
-pub fn Occurrence.link(self, event: Str, base: Base) -> Link {
-  Link { event, series: @series, date: @slot.date, pattern: @pattern, base }
+// The meeting as its copy has to show it.
+pub fn Occurrence.shown(self) -> Details? {
+  if @is_private { as_busy(try @meeting) } else { @meeting }
+}
+
+pub fn Occurrence.hidden(self) -> Hidden? {
+  if @is_private { Hidden.of(try @meeting) } else { none }
+}
+
+pub fn Occurrence.link(self, event: Str, base: Base, hidden: Hidden?) -> Link {
+  Link { event, series: @series, date: @slot.date, pattern: @pattern, base, hidden }
 }
 
 // An event that the bridge has tied to a series, with the latest note about it.
@@ -27,6 +44,9 @@ pub data Linked {
   // It's canceled, and in this week, so it may only stand for the date in its note.
   unclear_week: UnclearWeek? = none,
 }
+
+// The event calendar's version of the meeting, with any details that the event hides.
+pub fn Linked.event_version(self) -> Details? { uncover(try @event.meeting(), @link.hidden) }
 
 // Says whether the user has canceled its meeting. The bridge's own deletions don't count.
 pub fn Linked.is_canceled(self) -> Bool {
@@ -47,7 +67,7 @@ pub fn Pair.series_version(self) -> Details? {
 }
 
 pub fn Pair.merged(self) -> Details? {
-  merge(@linked.link.base, @series_version(), @linked.event.meeting())
+  merge(@linked.link.agreed(), @series_version(), @linked.event_version())
 }
 
 pub data Pairing {
@@ -423,6 +443,7 @@ fn Pairing.occurrence(self, series: Series, schedule: Schedule, slot: Slot) -> O
     slot,
     time: series.time_of(slot),
     meeting: series.meeting(slot),
+    is_private: series.is_private(),
   }
 }
 
@@ -461,7 +482,7 @@ fn Pairing.pair_twins(edit self) {
     if occurrence.meeting is some(meeting)
         and edit waiting.get((meeting.title, meeting.time)) is some(twins)
         and twins.pop() is some(event) {
-      linked = Linked { event, link: occurrence.link(event.id, :unknown) }
+      linked = Linked { event, link: occurrence.link(event.id, :unknown, hidden: none) }
       @pairs[(occurrence.series, occurrence.slot.date)] = Pair {
         occurrence,
         linked,

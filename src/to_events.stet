@@ -56,13 +56,14 @@ spec fn is_still_on(pair: Pair) -> Bool {
 // With no version, the server refuses the write if it has ever had that id.
 spec fn is_new_copy(event: Event, occurrence: Occurrence, calendars: Calendars) -> Bool {
   occurrence.meeting is some(meeting)
-    and event.meeting() == meeting
+    and event.meeting() == occurrence.shown()
     and event.version is none
     and not calendars.events.has(event.id)
     and event.link() is some(note)
     and note.series == occurrence.series
     and note.date == occurrence.slot.date
-    and note.base == :live(meeting)
+    and note.base == :live(event.details())
+    and note.agreed() == :live(meeting)
     and not note.is_dropped
 }
 
@@ -89,7 +90,12 @@ fn update_copy(pair: Pair) -> Write? {
   // If the series has yet to take the event's edit, writing now would lose that edit.
   merged = pair.merged()
   if pair.is_past or merged != pair.occurrence.meeting { return none }
-  rewrite(pair.linked, merged, pair.occurrence.link(pair.linked.event.id, Base.of(merged)))
+
+  // A deleted event keeps its fields, so it goes on hiding whatever it did.
+  (linked, occurrence) = (pair.linked, pair.occurrence)
+  shown = occurrence.shown()
+  hidden = if shown is none { linked.link.hidden } else { occurrence.hidden() }
+  rewrite(linked, shown, occurrence.link(linked.event.id, Base.of(shown), hidden))
 }
 
 // A past copy is left alone, but for its note, since a reschedule could bring its meeting into the
@@ -110,7 +116,8 @@ fn renew_note(pair: Pair, pairing: Pairing) -> Write? {
   }
 
   if not is_stale { return none }
-  rewrite(linked, linked.event.meeting(), pair.occurrence.link(linked.event.id, linked.link.base))
+  renewed = pair.occurrence.link(linked.event.id, linked.link.base, linked.link.hidden)
+  rewrite(linked, linked.event.meeting(), renewed)
 }
 
 // If a rule gets its date back, the meeting gets a new copy, unless the user had canceled it.
@@ -163,7 +170,7 @@ fn new_copy(calendars: Calendars, occurrence: Occurrence) -> Write? {
     write.item is :event(event) and is_new_copy(event, occurrence, calendars)
   }
 
-  meeting = try occurrence.meeting
+  meeting = try occurrence.shown()
   id = free_id(calendars, occurrence)
   event = Event {
     id,
@@ -171,7 +178,7 @@ fn new_copy(calendars: Calendars, occurrence: Occurrence) -> Write? {
     location: meeting.location,
     notes: meeting.notes,
     time: Time.of(meeting.time),
-    bridge: occurrence.link(id, :live(meeting)),
+    bridge: occurrence.link(id, :live(meeting), occurrence.hidden()),
   }
 
   Write { item: :event(event), changes: [:added(meeting)] }

@@ -195,7 +195,8 @@ fn receipt_for(pair: Pair) -> Link {
     Base.of(linked.event.meeting())
   }
 
-  Link { ..pair.occurrence.link(linked.event.id, base), serial: linked.link.serial + 1 }
+  link = pair.occurrence.link(linked.event.id, base, linked.link.hidden)
+  Link { ..link, serial: linked.link.serial + 1 }
 }
 
 // A receipt has done its job once the event has a later note of its own.
