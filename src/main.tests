@@ -921,6 +921,23 @@ test "moving or canceling a Busy copy changes just that in its series" {
   })
 }
 
+test "a change to a series is worded by its real details, and one to a copy by what that shows" {
+  with_doctor(() => {
+    Peers.world.edit_event("02-22 09:00", event => event.notes = "Fasting")
+    Peers.world.edit_series(id: "doctor", change: series => {
+      series.exceptions[day("03-01")] = Exception { title: "Scan", time: hour("03-01 11:00") }
+      series.exceptions[day("03-08")] = Exception { canceled: true }
+    })
+
+    expect_report([
+      `series: changed "Doctor" at Mon 2027-02-22 09:00 UTC to notes "Fasting"`,
+      `events: changed "Busy" at Mon 2027-02-22 09:00 UTC to notes ""`,
+      `events: changed "Busy" at Mon 2027-03-01 09:00 UTC to time Mon 2027-03-01 11:00 UTC for 60 min`,
+      `events: canceled "Busy" at Mon 2027-03-08 09:00 UTC`,
+    ])
+  })
+}
+
 test "both halves of a private series are private" {
   with_doctor(() => {
     Peers.world.edit_event("03-01 09:00", event => event.time = hour("03-02 14:00"))
@@ -1069,6 +1086,20 @@ test "several runs at once, against unreliable servers, do the job once" {
     for peer in ["series", "events"] { set_peer(peer, :ok) }
     expect_next_run_gives(edited_agenda)
     expect Peers.world.calendars.series.size == 3 and Peers.world.calendars.events.size == 5
+  })
+}
+
+test "whatever fails, and however many run at once, making a series private loses no details" {
+  runs = each(1, 3)
+  with_servers(() => {
+    edit_events()
+    Peers.world.edit_series(series => series.private = true)
+    _ = simulate(() => tasks.map_index(runs, _ => run_command(four_weeks)))
+
+    expect run_command(four_weeks).exit_code == 0
+    expect Peers.world.series_agenda() == edited_agenda
+    expect Peers.world.event_agenda()
+      == "03-01 Busy, 03-10 12:00 Lunch, 03-16 14:00 Busy, 03-23 14:00 Busy"
   })
 }
 

@@ -1,0 +1,157 @@
+import ./samples { at, day, hour, standup }
+import ./series { Exception, Series }
+import ./world { World, synced }
+
+// The window has its meetings of 03-08 and 03-15.
+fn doctor(rule: Str? = "FREQ=WEEKLY;COUNT=2") -> Series {
+  Series { ..standup(rule, "03-08 10:00"), title: "Doctor", location: "Clinic", private: true }
+}
+
+fn World.expect_agendas(edit self, series: Str, events: Str) {
+  @sync()
+  expect @series_agenda() == series
+  expect @event_agenda() == events
+}
+
+const all_busy = "03-08 Busy, 03-15 Busy"
+
+test "what's typed into a Busy copy reaches the series, and is hidden again" {
+  var world = synced(doctor())
+  world.edit_event("03-08 10:00", event => event.title = "Scan")
+  world.edit_event("03-15 10:00", event => event.notes = "Fasting")
+  world.sync(max_writes: each(0..=3))
+  world.expect_agendas("03-08 Scan Clinic, 03-15 Doctor Clinic", all_busy)
+  expect world.calendars.events.all((_, event) => event.notes == "") and world.conflicts.is_empty()
+  expect world.series().exceptions == Map.of_pairs([
+    (day("03-08"), Exception { title: "Scan" }),
+    (day("03-15"), Exception { notes: "Fasting" }),
+  ])
+}
+
+test "a copy that's given its real title is just hidden again" {
+  var world = synced(doctor())
+  world.edit_event("03-08 10:00", event => event.title = "Doctor")
+  world.expect_agendas("03-08 Doctor Clinic, 03-15 Doctor Clinic", all_busy)
+  expect world.written.size == 1
+}
+
+test "an edit to a Busy copy that's undone after a sync was cut short stays undone" {
+  var world = synced(doctor())
+  world.edit_event("03-08 10:00", event => event.title = "Scan")
+  world.sync(max_writes: 1)
+  world.edit_event("03-08 10:00", event => event.title = "Busy")
+  world.expect_agendas("03-08 Doctor Clinic, 03-15 Doctor Clinic", all_busy)
+}
+
+test "a change to hidden details isn't listed, and shows once the series isn't private" {
+  var world = synced(doctor())
+  world.edit_series(series => series.location = "Lab")
+  world.expect_agendas("03-08 Doctor Lab, 03-15 Doctor Lab", all_busy)
+  expect world.written.all(write => write.changes.is_empty())
+
+  world.edit_event("03-08 10:00", event => event.time = hour("03-08 11:00"))
+  world.edit_series(series => series.private = false)
+  world.expect_after_sync("03-08 11:00 Doctor Lab, 03-15 Doctor Lab")
+  expect world.conflicts.is_empty()
+}
+
+test "however often its privacy changes between killed syncs, a meeting keeps its details" {
+  var world =
+    synced(Series { ..doctor(each("FREQ=WEEKLY;COUNT=1", none)), private: each(true, false) })
+  for (from, to) in [("10", "11"), ("11", "12")] {
+    world.edit_event("03-08 {from}:00", event => event.time = hour("03-08 {to}:00"))
+    world.edit_series(series => series.private = not series.is_private())
+    world.sync(max_writes: each(0..=2))
+  }
+
+  real = "03-08 12:00 Doctor Clinic"
+  world.expect_agendas(real, if world.series().is_private() { "03-08 12:00 Busy" } else { real })
+  expect world.conflicts.is_empty()
+}
+
+test "an edit that's made just before a series becomes private isn't lost" {
+  var world = synced(Series { ..doctor(), private: none })
+  world.edit_event("03-08 10:00", event => event.location = "")
+  world.edit_event("03-15 10:00", event => event.title = "Scan")
+  world.edit_series(series => series.private = true)
+  world.expect_agendas("03-08 Doctor, 03-15 Scan Clinic", all_busy)
+  expect world.conflicts.is_empty()
+}
+
+test "a conflict has the real details, and the edit that lost" {
+  var world = synced(doctor())
+  world.edit_event("03-08 10:00", event => event.location = "Home")
+  world.edit_series(series => series.location = "Lab")
+  world.expect_agendas("03-08 Doctor Lab, 03-15 Doctor Lab", all_busy)
+
+  [conflict] = world.conflicts else panic("there's one conflict")
+  name = Details { title: "Doctor", location: "Clinic", time: hour("03-08 10:00").span() }
+  expect conflict.name == name and conflict.event == Details { ..name, location: "Home" }
+  expect conflict.kept == Details { ..name, location: "Lab" } and conflict.series == conflict.kept
+}
+
+test "a cancellation in an unclear week is reported by its real title" {
+  var world = synced(doctor("FREQ=WEEKLY;BYDAY=MO,WE;UNTIL=20270314"))
+  world.edit_event("03-08 10:00", event => event.deleted = true)
+  if each(true, false) { world.sync() }
+  world.edit_series(series => {
+    series.time = hour("03-12 10:00")
+    series.rule = "FREQ=WEEKLY;BYDAY=FR;UNTIL=20270314"
+  })
+
+  world.expect_agendas("03-12 Doctor Clinic", "03-12 Busy")
+  expect world.conflicts.map(found => (found.name.title, found.doubt?.0)).first()
+    == ("Doctor", day("03-08"))
+}
+
+test "a deleted copy is left as it is when its series' privacy changes" {
+  is_private = each(true, false)
+  var world = synced(Series { ..doctor(), private: is_private })
+  world.edit_event("03-08 10:00", event => event.deleted = true)
+  world.sync()
+  world.edit_series(series => series.private = not is_private)
+  world.sync()
+  expect world.written.map(write => write.item.id()) == [:event("bridge-2027-03-15-1-standup")]
+}
+
+test "a past Busy copy is left as it is, and isn't taken for an edit if its meeting comes back" {
+  var world = synced(doctor("FREQ=WEEKLY;COUNT=1"))
+  world.window.from = at("03-09 00:00")
+  world.edit_series(series => {
+    series.private = false
+    series.rule = "FREQ=WEEKLY;INTERVAL=2;COUNT=1"  // This renews the copy's note.
+  })
+
+  world.sync()
+  expect world.written.size == 1 and world.calendars.events.values()[0].title == "Busy"
+  world.edit_series(series => series.time = hour("03-10 10:00"))
+  world.expect_after_sync("03-10 Doctor Clinic")
+  expect world.calendars.events.size == 1 and world.conflicts.is_empty()
+}
+
+test "a copy beyond the window becomes Busy too" {
+  var world = synced(Series { ..doctor(), private: none })
+  world.window.to = at("03-09 00:00")
+  world.edit_series(series => series.private = true)
+  world.sync()
+  expect world.calendars.events.map((_, event) => event.title) == ["Busy", "Busy"]
+}
+
+test "a copy is as private as the half of the user's split that it follows its meeting to" {
+  var world = synced(Series { ..doctor(), private: each(true, false) })
+  world.edit_series(series => series.rule = "FREQ=WEEKLY;COUNT=1")
+  is_private = world.series().is_private()
+  world.put(:series(Series {
+    ..doctor("FREQ=WEEKLY;COUNT=1"),
+    id: "later",
+    family: "standup",
+    time: hour("03-16 10:00"),
+    private: not is_private,
+  }))
+
+  world.expect_agendas(
+    "03-08 Doctor Clinic, 03-16 Doctor Clinic",
+    if is_private { "03-08 Busy, 03-16 Doctor Clinic" } else { "03-08 Doctor Clinic, 03-16 Busy" },
+  )
+  expect world.calendars.events.size == 2 and world.conflicts.is_empty()
+}
