@@ -5,7 +5,7 @@ import ./event { Event }
 import ./link { Link, Pattern }
 import ./meeting { Details, Span, Window }
 import ./merge { Base, merge }
-import ./privacy { Hidden, as_busy, uncover }
+import ./privacy { Hidden, as_busy, busy_title, uncover }
 import ./recurrence
 import ./reschedule { Kin, Member, UnclearWeek }
 import ./schedule { Schedule }
@@ -428,8 +428,20 @@ fn Pairing.try_pair(edit self, calendars: Calendars, linked: Linked, id: Text, d
 
   occurrence = @occurrence(series, schedule, slot)
   is_past = @window.is_past(occurrence.time) and @is_past(linked)
-  @pairs[(id, date)] = Pair { occurrence, linked, is_past }
+  @pairs[(id, date)] = Pair { occurrence, linked: linked.as_copy_of(occurrence), is_past }
   true
+}
+
+// An event with no note of its own can't say what it hides. If it's a private meeting's and is
+// titled "Busy", it's taken to hide what's known of that, so that "Busy" never replaces the
+// details.
+fn Linked.as_copy_of(take self, occurrence: Occurrence) -> Linked {
+  if not occurrence.is_private or @event.title != busy_title or @event.link() is not none {
+    return self
+  }
+
+  hidden = if @link.agreed() is :live(agreed) { Hidden.of(agreed) } else { occurrence.hidden() }
+  Linked { ..self, link: Link { ..@link, hidden } }
 }
 
 fn Pairing.occurrence(self, series: Series, schedule: Schedule, slot: Slot) -> Occurrence {
@@ -468,7 +480,8 @@ spec fn Pairing.is_free(self, calendars: Calendars, occurrence: Occurrence) -> B
 }
 
 // Someone who keeps two calendars has already put some meetings in both. So a new event with the
-// title and time of an uncopied meeting becomes its copy.
+// title and time of an uncopied meeting becomes its copy. Failing that, "Busy" will do for the
+// title of a private one.
 fn Pairing.pair_twins(edit self) {
   claim every occurrence in @uncopied { (old @uncopied).has(occurrence) }
   claim if (old self).keeps_unclear_dates() { @keeps_unclear_dates() }
@@ -478,18 +491,21 @@ fn Pairing.pair_twins(edit self) {
     waiting.get_or_insert((event.title, event.time.span()), []).push(event)
   }
 
-  for occurrence in replace(edit @uncopied, []) {
-    if occurrence.meeting is some(meeting)
-        and edit waiting.get((meeting.title, meeting.time)) is some(twins)
-        and twins.pop() is some(event) {
-      linked = Linked { event, link: occurrence.link(event.id, :unknown, hidden: none) }
-      @pairs[(occurrence.series, occurrence.slot.date)] = Pair {
-        occurrence,
-        linked,
-        is_past: false,
+  for is_as_shown in [false, true] {
+    for occurrence in replace(edit @uncopied, []) {
+      wanted = if is_as_shown { occurrence.shown() } else { occurrence.meeting }
+      if wanted is some(meeting)
+          and edit waiting.get((meeting.title, meeting.time)) is some(twins)
+          and twins.pop() is some(event) {
+        linked = Linked { event, link: occurrence.link(event.id, :unknown, hidden: none) }
+        @pairs[(occurrence.series, occurrence.slot.date)] = Pair {
+          occurrence,
+          linked: linked.as_copy_of(occurrence),
+          is_past: false,
+        }
+      } else {
+        @uncopied.push(occurrence)
       }
-    } else {
-      @uncopied.push(occurrence)
     }
   }
 

@@ -1,6 +1,7 @@
+import ./event { Event }
 import ./samples { at, day, hour, standup }
 import ./series { Exception, Series }
-import ./world { World, synced }
+import ./world { World, synced, world_with }
 
 // The window has its meetings of 03-08 and 03-15.
 fn doctor(rule: Str? = "FREQ=WEEKLY;COUNT=2") -> Series {
@@ -154,4 +155,83 @@ test "a copy is as private as the half of the user's split that it follows its m
     if is_private { "03-08 Busy, 03-16 Doctor Clinic" } else { "03-08 Doctor Clinic, 03-16 Busy" },
   )
   expect world.calendars.events.size == 2 and world.conflicts.is_empty()
+}
+
+// ## Events with no note
+
+test "an event that the user made for a private meeting becomes its Busy copy" {
+  (title, location) = each(("Doctor", "Clinic"), ("Busy", ""))
+  var world = world_with(doctor())
+  world.put(:event(Event { id: "by-hand", title, location, time: hour("03-15 10:00") }))
+  world.sync(max_writes: each(0..=2))
+  world.expect_agendas("03-08 Doctor Clinic, 03-15 Doctor Clinic", all_busy)
+  expect world.calendars.events.size == 2 and world.conflicts.is_empty()
+}
+
+test "and what it said fills in the series' blanks, or is reported, before it's hidden" {
+  var world = world_with(doctor())
+  time = hour("03-15 10:00")
+  title = each("Doctor", "Busy")
+  world.put(:event(Event { id: "by-hand", title, location: "Home", notes: "Fasting", time }))
+  world.sync(max_writes: each(0..=2))
+  world.expect_agendas("03-08 Doctor Clinic, 03-15 Doctor Clinic", all_busy)
+  expect world.series().exceptions == Map.of_pairs([(day("03-15"), Exception { notes: "Fasting" })])
+  expect world.conflicts.any(conflict => conflict.event?.location == "Home")
+}
+
+test "a new Busy event is only taken for a private meeting that has no better match" {
+  var world = world_with(doctor())
+  world.put(:series(Series {
+    ..doctor(none),
+    id: "open",
+    time: hour("03-09 10:00"),
+    private: none,
+  }))
+
+  world.put(:series(Series { ..standup(none, "03-15 10:00"), id: "block", title: "Busy" }))
+  world.add_event("real", "Doctor", "03-08 10:00")
+  for date in ["03-08", "03-09", "03-15"] { world.add_event(date, "Busy", "{date} 10:00") }
+
+  world.sync()
+  expect ["real", "03-08", "03-09", "03-15"].map(
+    id => world.calendars.events.get(id)?.link()?.series
+  ) == ["standup", "bridge-event-03-08", "bridge-event-03-09", "block"]
+}
+
+test "a Busy copy that loses its note is neither an edit nor a new event" {
+  var world = world_with(Series { ..doctor(), title: each("Doctor", "") })
+  world.add_event("by-hand", world.series().title, "03-15 10:00")
+  world.sync()
+  (before, reported) = (copy world.calendars.series, world.conflicts.size)
+  for date in ["03-08", "03-15"] {
+    world.edit_event("{date} 10:00", event => event.bridge = none)
+  }
+
+  world.sync()
+  expect world.calendars.series == before and world.conflicts.size == reported
+  expect world.event_agenda() == all_busy
+}
+
+test "nor is it an edit if its series has a note from before it was private" {
+  var world = synced(doctor())
+  world.put(:event(Event {
+    id: "own",
+    title: "Rival",
+    location: "Paris",
+    time: hour("03-10 10:00"),
+  }))
+
+  world.sync()
+  world.edit_series(series => series.private = true, id: "bridge-event-own")
+  world.sync()
+  world.edit_event("03-10 10:00", event => {
+    event.bridge = none
+    event.time = hour("03-11 10:00")
+  })
+
+  world.expect_agendas(
+    "03-08 Doctor Clinic, 03-11 Rival Paris, 03-15 Doctor Clinic",
+    "03-08 Busy, 03-11 Busy, 03-15 Busy",
+  )
+  expect world.conflicts.is_empty()
 }
