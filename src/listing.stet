@@ -61,7 +61,11 @@ fn salvage<T: Json + Owned>(fields: [Field]) -> T {
     } else if not seen.has(found.name) {
       seen.add(found.name)
       trial = object(filled([field("id", ""), found], blank))
-      if json.try_decode<T>(trial) is not none { kept.push(found) }
+      if json.try_decode<T>(trial) is not none {
+        kept.push(found)
+      } else if found.name == "private" {
+        kept.push(field("private", true))  // Whatever it says, the user may have meant that.
+      }
     }
   }
 

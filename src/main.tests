@@ -1010,6 +1010,37 @@ test "a series whose `private` is neither a Boolean nor null is skipped" {
   })
 }
 
+test "a private meeting and its Busy event aren't doubled while one of them can't be read" {
+  (kind, id, path) = each(
+    ("events", "by-hand", "time/end"),
+    ("series", "doctor", "location"),
+    ("series", "doctor", "private"),
+  )
+  from_february(() => {
+    Peers.world.put(:series(doctor()))
+    Peers.world.add_event("by-hand", "Busy", "03-01 09:00")
+    Peers.world.add_event("other", "Busy", "03-02 09:00")
+    sound = json.parse(Peers.listed(kind, id))
+    Peers.set_field(kind, id, path, "7")
+    expect run_command(three_weeks).exit_code == 3
+    expect Peers.world.calendars.series.keys() == ["doctor", "bridge-event-other"]
+    expect Peers.world.calendars.events.size == 2
+
+    field = path.cut('/').0
+    Peers.set_field(kind, id, field, sound.at(field).json())
+    expect run_command(three_weeks).exit_code == 0
+    expect Peers.world.event_agenda() == "03-01 09:00 Busy, 03-02 09:00 Busy, 03-08 09:00 Busy"
+  })
+}
+
+test "a Busy copy stays as it is while its series' `private` can't be read" {
+  with_doctor(() => {
+    Peers.set_field("series", "doctor", "private", `"no"`)
+    last_version = Peers.world.last_version
+    expect run_command(three_weeks).exit_code == 3 and Peers.world.last_version == last_version
+  })
+}
+
 test "on an event or an exception, `private` means nothing, and is kept" {
   value = each("true", `"yes"`, "null")
   from_february(() => {

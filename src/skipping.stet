@@ -4,6 +4,7 @@ import ./calendars { Calendars, ItemId }
 import ./event { Event }
 import ./listing
 import ./pairing { Linked, Pairing }
+import ./privacy { busy_title }
 import ./reschedule
 import ./schedule { Schedule }
 import ./series { Series }
@@ -85,7 +86,9 @@ fn series_of_skipped_events(pairing: Pairing, unpaired: [Linked]) -> List<Text> 
   unread = pairing.new_events.filter(event => pairing.skipped.has(:event(event.id)))
   starts = Set.of(unread.map(event => (event.title, event.time.start)))
   for found in pairing.uncopied {
-    if found.meeting is some(meeting) and starts.has((meeting.title, meeting.time.start)) {
+    meeting = found.meeting else continue
+    if starts.has((meeting.title, meeting.time.start))
+        or found.is_private and starts.has((busy_title, meeting.time.start)) {
       ids.push(found.series)
     }
   }
@@ -149,7 +152,8 @@ fn possible_twins(pairing: Pairing, calendars: Calendars) -> List<Text> {
 }
 
 fn may_have(series: Series, event: Event) -> Bool {
-  if series.title != event.title { return false }
+  is_busy = series.is_private() and event.title == busy_title
+  if series.title != event.title and not is_busy { return false }
   if series.exceptions.any((_, found) => found.time?.span() == event.time.span()) { return true }
   schedule = Schedule.of(series) catch _ { return true }
   series.time.start == listing.unknown_start or schedule.has(schedule.date_of(event.time.start))
