@@ -3,7 +3,7 @@
 import time { Date }
 import ./calendars { Flaw }
 import ./event { Event }
-import ./meeting { Span, Time, Window }
+import ./meeting { Details, Span, Time, Window }
 import ./routines { Ending, Late, Place, Routine, Shape, watched }
 import ./samples { at, timed }
 import ./schedule { Schedule }
@@ -32,6 +32,7 @@ type Step =
   | split_series(Pick, Late)
   | drop_and_restore(Pick, Writes, Late?)
   | switch_kind(Topic)
+  | switch_privacy(Pick)
   | lose_exceptions
   | add_event
   | end_window_after(Number)
@@ -43,7 +44,7 @@ type Steps = List<Step> where it.size <= 40
 
 // `first_shown` is the first meeting in the window.
 data Setup { shape: Shape, standup: Start, review: Start, first_shown: Late }
-data Start { place: Place, ending: Ending, is_all_day: Bool }
+data Start { place: Place, ending: Ending, is_all_day: Bool, is_private: Bool }
 
 data History {
   world: World,
@@ -51,6 +52,8 @@ data History {
   routines: Map<Topic, Routine> = Map(),
   wishes: Map<Key, Wish> = Map(),
   copies: Map<Text, Key> = Map(),  // the meeting that each event showed when it first appeared
+  // for each "Busy" copy, what the series had when a sync last brought it into step
+  behind: Map<Text, Details> = Map(),
   // the copies that were deleted while their series had no such meeting
   dropped: Set<Text> = Set(),
   edits: Int = 0,  // gives each edit a place, a note or a minute of its own
@@ -61,13 +64,13 @@ fn History.new(setup: Setup) -> History {
   from = setup.shape.date(setup.first_shown, 0).start_of_day()
   var history = History { world: World { window: Window { from, to: from } }, shape: setup.shape }
   history.end_window_after(setup.first_shown + 3)
-  for (topic, Start { place, ending, is_all_day }) in [
+  for (topic, Start { place, ending, is_all_day, is_private }) in [
     (Topic.standup, setup.standup),
     (Topic.review, setup.review),
   ] {
     routine = Routine { shape: setup.shape, place, ending, is_all_day }
     history.routines[topic] = routine
-    history.world.put(:series(routine.series(topic.name)))
+    history.world.put(:series(Series { ..routine.series(topic.name), private: is_private }))
   }
 
   for key, entry in history.entries() { history.wishes[key] = Wish.of(entry) }
@@ -106,8 +109,9 @@ fn History.entries(self) -> Map<Key, Entry> {
   entries
 }
 
-// A new event has to show just what the series has, for a meeting that has no other.
-fn History.look(edit self) -> Map<Key, View> {
+// A new event has to show just what the series lets it, for a meeting that has no other. `written`
+// has the items that a sync has written since the last look.
+fn History.look(edit self, written: [ItemId] = []) -> Map<Key, View> {
   var views = Map<Key, View>()
   for key, _ in @wishes { views[key] = View {} }
   entries = @entries()
@@ -116,16 +120,51 @@ fn History.look(edit self) -> Map<Key, View> {
   for id, event in @world.calendars.events {
     if event.title == "Lunch" or @dropped.has(id) { continue }
     if not @copies.has(id) {
-      found = entries.keys().first_where(key => entries.get(key)?.meeting == event.details())
+      found = entries.keys().first_where(key => {
+        entries.get(key) is some(entry) and @is_new_copy(event, entry)
+      })
+
       @copies[id] = found else panic("a new copy shows a meeting of a series")
     }
 
-    edit view = views.get(@copies.get(id) else panic("it's known")) else panic("it's watched")
+    key = @copies.get(id) else panic("it's known")
+    edit view = views.get(key) else panic("it's watched")
     expect view.event is none
-    view.event = event
+    if written.has(:event(id))
+        and view.on_series() is some(meeting)
+        and not @was_left_as_past(key, event, meeting) {
+      @behind[id] = meeting
+    }
+
+    view.event = @with_details(event)
   }
 
   views
+}
+
+// Two private meetings at one time look alike, but for their copies' ids.
+fn History.is_new_copy(self, event: Event, entry: Entry) -> Bool {
+  meeting = entry.meeting else return false
+  event.details() == @world.as_public(entry.series, meeting)
+    and (event.title != "Busy" or event.id.ends_with("-{entry.series}"))
+}
+
+fn History.was_left_as_past(self, key: Key, event: Event, meeting: Details) -> Bool {
+  @wishes.get(key)?.seen.event?.time == event.time
+    and @world.window.is_past(event.time.span())
+    and @world.window.is_past(meeting.time)
+}
+
+// A "Busy" copy as the user thinks of it. They never retitle one, or blank a field.
+fn History.with_details(self, event: Event) -> Event {
+  if event.title != "Busy" { return event }
+  real = @behind.get(event.id) else panic("a sync made it Busy")
+  Event {
+    ..event,
+    title: real.title,
+    location: if event.location.is_empty() { real.location } else { event.location },
+    notes: if event.notes.is_empty() { real.notes } else { event.notes },
+  }
 }
 
 // ## Syncing
@@ -154,7 +193,7 @@ fn History.sync_with_flaw(edit self, side: Side, key: Key) {
 }
 
 fn History.check_writes(edit self) {
-  for key, view in @look() {
+  for key, view in @look(@world.written.map(write => write.item.id())) {
     edit wish = @wishes.get(key) else panic("it's watched")
     wish.check_writes(view, @world.conflicts)
   }
@@ -162,9 +201,22 @@ fn History.check_writes(edit self) {
 
 fn History.sync_all(edit self) {
   @sync(1000)
-  for _, wish in @wishes { wish.check_in_step(@world.window) }
-  expect @world.event_agenda() == @world.series_agenda()
+  for _, wish in @wishes {
+    wish.check_in_step(@world.window)
+    @check_privacy(wish.seen)
+  }
+
+  expect @world.event_agenda() == @world.public_agenda()
   expect @world.calendars.events.count((_, event) => event.meeting()?.title == "Lunch") == @added
+}
+
+// The agendas leave out the notes, and the copies that are beyond the window.
+fn History.check_privacy(self, seen: View) {
+  (some(entry), some(meeting)) = (seen.entry, seen.on_series()) else return
+  event = @world.calendars.events.get(seen.event?.id else return)
+  if not @world.window.is_past(meeting.time) {
+    expect event?.meeting() == @world.as_public(entry.series, meeting)
+  }
 }
 
 // ## The user's edits
@@ -178,6 +230,7 @@ fn History.take_step(edit self, step: Step) {
     :split_series(pick, late) => @split(pick.key(), late)
     :drop_and_restore(pick, writes, late) => return @drop_and_restore(pick.key(), writes, late)
     :switch_kind(topic) => @switch_kind(topic)
+    :switch_privacy(pick) => @switch_privacy(pick.key())
     :lose_exceptions => {
       @sync_all()
       for series in @world.calendars.series.values() {
@@ -233,6 +286,11 @@ fn History.switch_kind(edit self, topic: Topic) {
   @routines[topic] = Routine { ..routine, is_all_day: not routine.is_all_day }
 }
 
+fn History.switch_privacy(edit self, key: Key) {
+  id = @wishes.get(key)?.seen.entry?.series else return
+  @world.edit_series(series => series.private = series.private != true, id)
+}
+
 fn History.time_away(self, away: Away) -> Span {
   hour = match away {
     :long_ago => at("01-01 00:00")
@@ -254,7 +312,8 @@ fn History.edit_one(edit self, side: Side, key: Key, change: Edit) {
   }
 
   match side {
-    :events => if seen.event is some(event) and not event.deleted {
+    :events => if @world.calendars.events.get(seen.event?.id else return) is some(event)
+        and not event.deleted {
       (location, notes) = (asked.location else event.location, asked.notes else event.notes)
       time = asked.time else event.time
       @world.put(:event(Event { ..event, deleted: asked.canceled, location, notes, time }))

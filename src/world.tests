@@ -2,7 +2,7 @@
 import ./calendars { Calendars, Write }
 import ./conflicts { Conflict }
 import ./event { Event }
-import ./meeting { Window }
+import ./meeting { Details, Window }
 import ./pairing { Pairing }
 import ./plan
 import ./samples { hour, short, window }
@@ -71,7 +71,7 @@ pub fn World.edit_event(edit self, start: Str, change: fn(edit Event)) {
   @put(:event(event))
 }
 
-fn listed(meetings: [meeting.Details]) -> Text {
+fn listed(meetings: [Details]) -> Text {
   meetings
     .map(found => "{short(found.time)} {found.title} {found.location}")
     .sorted()
@@ -88,6 +88,20 @@ pub fn World.event_agenda(self) -> Text {
 pub fn World.series_agenda(self) -> Text {
   alone = Pairing.of(Calendars { series: @calendars.series }, @window)
   listed(alone.uncopied.filter_map(occurrence => occurrence.meeting))
+}
+
+// What the event calendar should list, where a private meeting is just "Busy".
+pub fn World.public_agenda(self) -> Text {
+  alone = Pairing.of(Calendars { series: @calendars.series }, @window)
+  listed(alone.uncopied.filter_map(found => @as_public(found.series, try found.meeting)))
+}
+
+pub fn World.as_public(self, series: Str, meeting: Details) -> Details {
+  if @series(series).private == true {
+    Details { title: "Busy", time: meeting.time }
+  } else {
+    meeting
+  }
 }
 
 // Syncs, and expects both calendars to list exactly this.
