@@ -5,7 +5,7 @@ import ./event { Event }
 import ./link { Link, Pattern }
 import ./meeting { Details, Span, Window }
 import ./merge { Base, merge }
-import ./privacy { Hidden, as_busy, busy_title, uncover }
+import ./privacy { Hidden, as_busy, busy_title, is_busy, uncover }
 import ./recurrence
 import ./reschedule { Kin, Member, UnclearWeek }
 import ./schedule { Schedule }
@@ -66,7 +66,24 @@ pub fn Pair.series_version(self) -> Details? {
   if @linked.is_canceled_in_series { none } else { @occurrence.meeting }
 }
 
+// The copy of a private meeting that's still on shows more than its time.
+pub spec fn Pair.gives_away(self) -> Bool {
+  @occurrence.is_private
+    and not @is_past
+    and @linked.event.meeting() is some(shown)
+    and not is_busy(shown)
+}
+
 pub fn Pair.merged(self) -> Details? {
+  // Wherever a "Busy" copy is moved, its meeting keeps the series' title, location and notes.
+  claim if @linked.link.hidden is not none
+      and @linked.link.base is :live(was)
+      and is_busy(was)
+      and is_busy(@linked.event.details())
+      and result is some(kept) {
+    @occurrence.meeting is some(real) and kept == Details { ..real, time: kept.time }
+  }
+
   merge(@linked.link.agreed(), @series_version(), @linked.event_version())
 }
 
@@ -436,6 +453,11 @@ fn Pairing.try_pair(edit self, calendars: Calendars, linked: Linked, id: Text, d
 // titled "Busy", it's taken to hide what's known of that, so that "Busy" never replaces the
 // details.
 fn Linked.as_copy_of(take self, occurrence: Occurrence) -> Linked {
+  claim identical(result, Linked {
+    ..old self,
+    link: Link { ..old @link, hidden: result.link.hidden },
+  })
+
   if not occurrence.is_private or @event.title != busy_title or @event.link() is not none {
     return self
   }
@@ -492,7 +514,11 @@ fn Pairing.pair_twins(edit self) {
   }
 
   for is_as_shown in [false, true] {
+    invariant if (old self).keeps_unclear_dates() { @keeps_unclear_dates() }
+
     for occurrence in replace(edit @uncopied, []) {
+      invariant if (old self).keeps_unclear_dates() { @keeps_unclear_dates() }
+
       wanted = if is_as_shown { occurrence.shown() } else { occurrence.meeting }
       if wanted is some(meeting)
           and edit waiting.get((meeting.title, meeting.time)) is some(twins)

@@ -17,6 +17,11 @@ pub data Plan {
 pub fn next(calendars: Calendars, window: Window, set_aside: Set<ItemId> = Set()) -> Plan {
   claim conflicts.is_complete(result.conflicts, Pairing.of(calendars, window))
 
+  // When nothing is left to write, each coming copy of a private meeting is "Busy" and blank.
+  claim if result.writes.is_empty() and result.waiting.is_empty() {
+    every _, pair in Pairing.of(calendars, window).pairs { not pair.gives_away() }
+  }
+
   pairing = Pairing.of(calendars, window)
   var plan = Plan { conflicts: conflicts.find(pairing), skipped: pairing.skipped }
 
@@ -32,6 +37,8 @@ pub fn next(calendars: Calendars, window: Window, set_aside: Set<ItemId> = Set()
 }
 
 fn Plan.add(edit self, take writes: List<Write>, set_aside: Set<ItemId>) {
+  claim @writes.size + @waiting.size == old @writes.size + old @waiting.size + (old writes).size
+
   for write in take writes {
     id = write.item.id()
     if set_aside.has(id) { @waiting.push(id) } else { @writes.push(write) }

@@ -6,6 +6,11 @@ pub const busy_title = "Busy"
 
 pub fn as_busy(meeting: Details) -> Details { Details { title: busy_title, time: meeting.time } }
 
+// It tells a client nothing but the time.
+pub spec fn is_busy(shown: Details) -> Bool {
+  shown.title == "Busy" and shown.location == "" and shown.notes == ""
+}
+
 // The details that a "Busy" copy doesn't show.
 pub data Hidden is Json { title: Text, location: Text, notes: Text }
 

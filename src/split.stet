@@ -255,6 +255,7 @@ pub proof fn head_has_the_earlier_meetings(
 ) {
   require is_split_of(found, series, whole)
 
+  claim if found.head is some(head) { head.private == series.private }
   claim if found.head is none and whole.has(slot.date) { slot.date >= found.from.date }
   claim if found.head is some(head) and earlier.expands(head) {
     if slot.date < found.from.date {
@@ -272,7 +273,7 @@ pub proof fn head_has_the_earlier_meetings(
 
 // The second half has each later meeting once, in order, and no others. Each is canceled or not as
 // it was, and keeps its title, location and notes, and any time that the user gave it. It's only
-// all-day if the whole series was.
+// all-day, or private, if the whole series was.
 pub proof fn tail_has_the_later_meetings(
   series: Series,
   whole: Schedule,
@@ -285,6 +286,7 @@ pub proof fn tail_has_the_later_meetings(
   require later.expands(found.tail), is_counterpart(whole, found.from.date, date, later, moved)
 
   claim found.tail.time.is_all_day() == series.time.is_all_day()
+  claim found.tail.private == series.private
   claim later.has(moved) == whole.has(date)
   claim if whole.slot(date) is some(was) and later.slot(moved) is some(now) {
     time = series.exceptions.get(date)?.time?.span() else now.usual_time

@@ -140,6 +140,7 @@ fn Sync.print_changes(self, write: Write, prefix: Str) {
 
 fn Sync.finish(self, last: plan.Plan) -> Verdict {
   claim if result is :in_step { @conflicts.is_empty() }
+  claim if result is not :incomplete { last.waiting.is_empty() and last.skipped.is_empty() }
 
   for item, reason in last.skipped {
     (:series(id) | :event(id)) = item

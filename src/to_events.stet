@@ -6,6 +6,7 @@ import ./link { Link }
 import ./meeting { Details, Time }
 import ./merge { Base }
 import ./pairing { Linked, Occurrence, Pair, Pairing }
+import ./privacy { is_busy }
 
 pub fn writes(calendars: Calendars, pairing: Pairing) -> List<Write> {
   // Each event that the bridge writes carries a note of its own, which marks it as not new.
@@ -20,6 +21,13 @@ pub fn writes(calendars: Calendars, pairing: Pairing) -> List<Write> {
         pair.linked.event.id == event.id
           and (is_still_on(pair) or pair.is_past and event.meeting() == pair.linked.event.meeting())
       }) or any occurrence in pairing.uncopied { is_new_copy(event, occurrence, calendars) }
+    }
+  }
+
+  // A private meeting's copy that shows too much is written, unless its series has to be first.
+  claim if result.is_empty() {
+    every _, pair in pairing.pairs {
+      not pair.gives_away() or pair.merged() != pair.occurrence.meeting
     }
   }
 
@@ -56,15 +64,24 @@ spec fn is_still_on(pair: Pair) -> Bool {
 // With no version, the server refuses the write if it has ever had that id.
 spec fn is_new_copy(event: Event, occurrence: Occurrence, calendars: Calendars) -> Bool {
   occurrence.meeting is some(meeting)
-    and event.meeting() == occurrence.shown()
+    and not event.deleted
+    and shows(event, meeting, occurrence.is_private)
     and event.version is none
     and not calendars.events.has(event.id)
     and event.link() is some(note)
     and note.series == occurrence.series
     and note.date == occurrence.slot.date
-    and note.base == :live(event.details())
-    and note.agreed() == :live(meeting)
     and not note.is_dropped
+}
+
+// It has the meeting's time, and its details unless it's private. Either way, the next sync reads
+// the whole meeting back from it, and finds no edit.
+spec fn shows(event: Event, meeting: Details, is_private: Bool) -> Bool {
+  shown = event.details()
+  (if is_private { is_busy(shown) and shown.time == meeting.time } else { shown == meeting })
+    and event.bridge is some(note)
+    and note.base == :live(shown)
+    and note.agreed() == :live(meeting)
 }
 
 fn update_copy(pair: Pair) -> Write? {
@@ -85,6 +102,13 @@ fn update_copy(pair: Pair) -> Write? {
       pair.occurrence.series,
       pair.occurrence.slot.date,
     )
+  }
+
+  // Once the series has the event's edits, a coming copy shows what it should.
+  claim if not pair.is_past
+      and pair.merged() is some(meeting)
+      and pair.occurrence.meeting == meeting {
+    shows(written(pair.linked, result), meeting, pair.occurrence.is_private)
   }
 
   // If the series has yet to take the event's edit, writing now would lose that edit.

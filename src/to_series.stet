@@ -11,8 +11,22 @@ import ./series { Exception, Series, SeriesNote, Slot, Successor, known_or_utc }
 import ./split { Split }
 
 pub fn writes(calendars: Calendars, pairing: Pairing) -> List<Write> {
+  claim if result.is_empty() {
+    every _, pair in pairing.pairs { pair.is_past or pair.merged() == pair.occurrence.meeting }
+  }
+
   var writes = List<Write>()
-  for id, pairs in pairing.pairs.values().group_by(pair => pair.occurrence.series) {
+  groups = pairing.pairs.values().group_by(pair => pair.occurrence.series)
+  prove every _, pair in pairing.pairs {
+    groups.get(pair.occurrence.series) is some(group)
+      and (not has_edit(pair) or group.any(has_edit))
+  }
+
+  for id, pairs in groups {
+    invariant if writes.is_empty() {
+      every done, group in groups { _rest.has(done) or not group.any(has_edit) }
+    }
+
     series = calendars.series.get(id) else panic("a pair's series is listed")
     schedule = pairing.schedules.get(id) else panic("a pair's series has a schedule")
     if pairs.any(has_edit) {
@@ -208,6 +222,7 @@ fn is_needed(calendars: Calendars, receipt: Link) -> Bool {
 // ## Splits
 
 fn find_split(series: Series, schedule: Schedule, pairs: [Pair]) -> Split? {
+  claim if result is not none { pairs.any(pair => is_moved(pair)) }
   claim if result is some(found)
       and schedule.expands(series)
       and every pair in pairs { schedule.has(pair.occurrence.slot.date) } {
@@ -332,6 +347,7 @@ fn missing_successor(calendars: Calendars, series: Series) -> Series? {
       and tail.id == series.bridge?.successor?.id
       and not tail.deleted
       and (tail.title, tail.location, tail.notes) == (series.title, series.location, series.notes)
+      and tail.private == series.private
       and if series.time.is_all_day() and not tail.time.is_all_day() {
         tail.zone == known_or_utc(series.bridge?.successor?.zone else series.zone)
       } else {
