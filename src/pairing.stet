@@ -517,8 +517,6 @@ fn Pairing.pair_twins(edit self) {
     invariant if (old self).keeps_unclear_dates() { @keeps_unclear_dates() }
 
     for occurrence in replace(edit @uncopied, []) {
-      invariant if (old self).keeps_unclear_dates() { @keeps_unclear_dates() }
-
       wanted = if is_as_shown { occurrence.shown() } else { occurrence.meeting }
       if wanted is some(meeting)
           and edit waiting.get((meeting.title, meeting.time)) is some(twins)

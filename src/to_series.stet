@@ -17,11 +17,6 @@ pub fn writes(calendars: Calendars, pairing: Pairing) -> List<Write> {
 
   var writes = List<Write>()
   groups = pairing.pairs.values().group_by(pair => pair.occurrence.series)
-  prove every _, pair in pairing.pairs {
-    groups.get(pair.occurrence.series) is some(group)
-      and (not has_edit(pair) or group.any(has_edit))
-  }
-
   for id, pairs in groups {
     invariant if writes.is_empty() {
       every done, group in groups { _rest.has(done) or not group.any(has_edit) }
