@@ -80,7 +80,7 @@
 - The "Busy" and the blanks that the bridge wrote never count as an edit. Nor do they in a private
   meeting's event that has no note and is titled "Busy". If I type them over a copy's details, they do.
 - A copy is private if the series that now has its meeting is. The second half of a split that the
-  bridge makes is private if the first is when the second is created.
+  bridge makes is private if the first was at the split, or is by the time the second is created.
 - When a series is rescheduled or split by the user, each copy follows its meeting, and so does
   its cancellation unless the week is unclear. A date that the rule still gives is the same meeting.
   The others are taken to move as the first one did, if that's by three weeks at most, and by half

@@ -157,6 +157,19 @@ test "a copy is as private as the half of the user's split that it follows its m
   expect world.calendars.events.size == 2 and world.conflicts.is_empty()
 }
 
+test "the second half of a split is private if the first was at the split, or is by the time it's made" {
+  is_private = each(true, false)
+  var world = synced(Series { ..doctor("FREQ=WEEKLY;COUNT=3"), private: is_private })
+  world.edit_event("03-15 10:00", event => event.time = hour("03-16 10:00"))
+  world.edit_event("03-22 10:00", event => event.time = hour("03-23 10:00"))
+  world.sync(max_writes: 1)
+  world.edit_series(series => series.private = not is_private)
+  world.expect_agendas(
+    "03-08 Doctor Clinic, 03-16 Doctor Clinic, 03-23 Doctor Clinic",
+    "03-08 {if is_private { "Doctor Clinic" } else { "Busy" }}, 03-16 Busy, 03-23 Busy",
+  )
+}
+
 // ## Events with no note
 
 test "an event that the user made for a private meeting becomes its Busy copy" {

@@ -39,7 +39,8 @@ pub SeriesNote is Json { is_saved = true }
 pub data Successor is Json {
   id: Text,
   time: Time,
-  zone: Text? = none,  // in case the first half is made all-day, and its zone stops counting
+  zone: Text? = none,     // in case the first half is made all-day, and its zone stops counting
+  private: Bool? = none,  // in case the first half stops being private
   rule: Text?,
   exceptions: Map<Date, Exception>,
 }

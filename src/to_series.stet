@@ -254,6 +254,7 @@ fn split_write(
       id: tail_id,
       time: tail.time,
       zone: tail.zone,
+      private: tail.private,
       rule: tail.rule,
       exceptions: tail.exceptions,
     }
@@ -303,7 +304,9 @@ fn schedule_of(half: Series) -> Schedule {
 spec fn saves(saved: Series, found: Split) -> Bool {
   identical(saved, Series { ..(found.head else found.tail), bridge: saved.bridge })
     and (found.head is none
-      or holds_successor(saved, found.tail) and saved.bridge?.successor?.zone == found.tail.zone)
+      or holds_successor(saved, found.tail)
+        and saved.bridge?.successor?.zone == found.tail.zone
+        and saved.bridge?.successor?.private == found.tail.private)
 }
 
 spec fn holds_successor(head: Series, tail: Series) -> Bool {
@@ -342,7 +345,7 @@ fn missing_successor(calendars: Calendars, series: Series) -> Series? {
       and tail.id == series.bridge?.successor?.id
       and not tail.deleted
       and (tail.title, tail.location, tail.notes) == (series.title, series.location, series.notes)
-      and tail.private == series.private
+      and tail.is_private() == (series.is_private() or series.bridge?.successor?.private == true)
       and if series.time.is_all_day() and not tail.time.is_all_day() {
         tail.zone == known_or_utc(series.bridge?.successor?.zone else series.zone)
       } else {
@@ -360,6 +363,7 @@ fn missing_successor(calendars: Calendars, series: Series) -> Series? {
     version: none,
     deleted: false,
     family: series.family_id(),
+    private: if successor.private == true { true } else { series.private },
     time: successor.time,
     zone: if needs_own_zone { known_or_utc(successor.zone else series.zone) } else { series.zone },
     rule: successor.rule,
