@@ -5,7 +5,7 @@ import json { Json }
 import sha256
 import time { Date }
 import ./merge { Base }
-import ./privacy { Hidden, uncover }
+import ./privacy { Hidden, is_read_from, uncover }
 
 pub data Link {
   event: Text,       // tells a copy from a duplicate that the user made of it, note and all
@@ -36,6 +36,12 @@ pub Pattern is Json { omits_defaults = true }
 
 // The meeting as of the last sync, with its real details.
 pub fn Link.agreed(self) -> Base {
+  claim if @base is :live(shown) {
+    result is :live(meeting) and is_read_from(meeting, shown, @hidden is not none)
+  } else {
+    result == @base
+  }
+
   if @base is :live(shown) { :live(uncover(shown, @hidden)) } else { @base }
 }
 

@@ -5,7 +5,7 @@ import ./event { Event }
 import ./link { Link, Pattern }
 import ./meeting { Details, Span, Window }
 import ./merge { Base, merge }
-import ./privacy { Hidden, as_busy, busy_title, is_busy, uncover }
+import ./privacy { Hidden, as_busy, busy_title, is_busy, is_read_from, uncover }
 import ./recurrence
 import ./reschedule { Kin, Member, UnclearWeek }
 import ./schedule { Schedule }
@@ -46,7 +46,14 @@ pub data Linked {
 }
 
 // The event calendar's version of the meeting, with any details that the event hides.
-pub fn Linked.event_version(self) -> Details? { uncover(try @event.meeting(), @link.hidden) }
+pub fn Linked.event_version(self) -> Details? {
+  claim (result is none) == @event.deleted
+  claim if result is some(meeting) {
+    is_read_from(meeting, @event.details(), @link.hidden is not none)
+  }
+
+  uncover(try @event.meeting(), @link.hidden)
+}
 
 // Says whether the user has canceled its meeting. The bridge's own deletions don't count.
 pub fn Linked.is_canceled(self) -> Bool {

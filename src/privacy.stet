@@ -18,6 +18,14 @@ pub fn Hidden.of(meeting: Details) -> Hidden {
   Hidden { title: meeting.title, location: meeting.location, notes: meeting.notes }
 }
 
+// The meeting has all that the copy shows, but for "Busy" and the blanks in one that hides details.
+pub spec fn is_read_from(meeting: Details, shown: Details, hides: Bool) -> Bool {
+  meeting.time == shown.time
+    and (meeting.title == shown.title or hides and shown.title == "Busy")
+    and (meeting.location == shown.location or hides and shown.location == "")
+    and (meeting.notes == shown.notes or hides and shown.notes == "")
+}
+
 // The meeting that a copy stands for. Whatever the user has typed into a "Busy" one is an edit.
 pub fn uncover(shown: Details, hidden: Hidden?) -> Details {
   real = hidden else return shown
