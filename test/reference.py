@@ -83,7 +83,8 @@ def meetings_of(one):
         exception = one.get("exceptions", {}).get(start.date().isoformat(), {})
         if not one.get("deleted") and not exception.get("canceled"):
             usual = days_from(start.date(), days) if days else hour_from(start)
-            yield {"title": one["title"], "time": usual, **exception}
+            meeting = {"title": one["title"], "time": usual, **exception}
+            yield {**meeting, "title": "Busy"} if one.get("private") else meeting
 
 
 def sync(user_zone="UTC"):
@@ -147,3 +148,13 @@ for title, start, _ in event_agenda() - edited:
     assert start > NOW + dt.timedelta(days=DAYS - 8), (title, start)
     assert all(start > other for name, other, _ in edited if name == title), (title, start)
 assert sync() == "0 changes, 0 conflicts\n"
+
+# Make every other series private, and then undo that. Only their copies' titles change.
+shown, ids = event_agenda(), set(events)
+for private in [True, False]:
+    for one in list(series.values())[::2]:
+        calendars.put("series", {**one, "private": private})
+    assert "series:" not in sync()
+    assert any(title == "Busy" for title, _, _ in event_agenda()) == private
+    assert sync() == "0 changes, 0 conflicts\n"
+assert event_agenda() == shown and set(events) == ids
