@@ -13,6 +13,9 @@ listing with all its fields and `"deleted": true`, and that's also how the bridg
 server keeps the bridge's private note, `bridge`. The bridge keeps the fields that it doesn't know,
 also inside a `time`.
 
+An event's `bridge` holds the real details of a private meeting, and its id may name its series. So
+show neither to the people that the event calendar is shared with.
+
 ## An event
 
     {"id": "lunch", "version": "7", "title": "Lunch", "location": "Cafe", "notes": "",
@@ -48,4 +51,8 @@ that isn't after the start.
 - An exception's key is the date that the rule gave the meeting, in `zone` if the series is timed.
   It may have `canceled`, `title`, `location`, `notes` and `time`. That may be all-day in a timed
   series, or timed in an all-day one.
+- `"private": true` gives each of its events the title "Busy", and a blank location and notes. With
+  `false`, null or no such field it isn't private, and any other value makes it unreadable. On an
+  event or an exception, `private` is just a field that the bridge doesn't know. When you split a
+  private series, put the field in both halves.
 - A series that was split from another has `family`, which is the id of the first in their line.

@@ -4,9 +4,9 @@
 - **What if I type a title, location or notes into a "Busy" copy?** By rule 5 it's an edit like any
   other. It replaces that field of the meeting on the series calendar, though the copy didn't show
   what was there, and the same sync makes the copy "Busy" and blank again.
-- **Is a new event titled "Busy" taken for a private meeting at just that time?** Yes, if that has no
-  copy yet, and no new event has its real title. Otherwise a slot that I blocked by hand would be on
-  both calendars twice.
+- **Is a new event titled "Busy" taken for a private meeting at just that time?** Yes, if that has
+  no copy yet, and no new event has its real title. Otherwise a slot that I blocked by hand would be
+  on both calendars twice.
 - **Does a conflict give a private meeting's real details?** Yes, as the report is only for me. In
   the copy's version, each field that's still hidden has the value that it had at the last sync.
 - **Which servers?** SPEC.md names none, so the bridge defines a small JSON API for each. It asks
@@ -76,9 +76,11 @@
   copied. Where it then differs, the series wins, unless it's canceled or the series' field is
   blank, and that's reported.
 - Making a series private, or undoing that, isn't an edit of its meetings, so it causes no conflict.
-  A change to details that a copy hides is one. It only changes the copy's note, and isn't listed.
-- The "Busy" and the blanks that the bridge wrote never count as an edit. Nor do they in a private
-  meeting's event that has no note and is titled "Busy". If I type them over a copy's details, they do.
+  A change to details that a copy hides is an edit. It only changes the copy's note, so it has no
+  line in the report.
+- The "Busy" and the blanks that the bridge wrote aren't an edit. Nor are they in a private
+  meeting's event that has no note and is titled "Busy". They are if I type them over the details
+  that a copy shows, even just before its series is made private.
 - A copy is private if the series that now has its meeting is. The second half of a split that the
   bridge makes is private if the first was at the split, or is by the time the second is created.
 - When a series is rescheduled or split by the user, each copy follows its meeting, and so does

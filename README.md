@@ -52,6 +52,29 @@ calendars, on the same dates, and those are reported the same in every time zone
 - If all later meetings of an all-day series move or change length together, it's split.
 - An all-day meeting is never taken for a timed one, even one from midnight to midnight.
 
+## Private meetings
+
+Give a series `"private": true`, and the event calendar only shows when you're taken. Each of its
+copies has its time, the title "Busy", and no location or notes, whatever its exceptions say.
+
+- The next sync changes the copies that it already has, even an event that you made yourself. Set it
+  to `false` or remove it, and the same events show their details again. Copies that are deleted, or
+  whose meetings are over, are left as they are.
+- The field means nothing on an event or an exception. To hide an event of your own, sync it and
+  then make its series private. Until the next sync, clients can see it.
+- You can move or cancel a "Busy" copy as any other. If that splits the series, both halves are
+  private.
+- A title, location or notes that you type into a "Busy" copy replace the meeting's own on the
+  series calendar, and the same sync hides them.
+- After a run that exits with 3, some copies may still show their details.
+- An older version of the bridge shows the details again, so upgrade every machine that runs it.
+
+The report is only for you. It words a change to a copy by what that shows, and a change to a series
+or a conflict by the real details:
+
+    series: changed "Doctor" at Mon 2027-03-01 09:00 UTC to time Mon 2027-03-01 14:00 UTC for 60 min
+    events: added "Busy" at Mon 2027-03-08 09:00 UTC
+
 ## Cancellations when a series is rescheduled
 
 The servers can't say which meeting is which. When you reschedule or split a series on the series
@@ -110,6 +133,13 @@ So is that a sync makes each write that it should, and no writes but these steps
   all-day or timed doesn't count as a move above, so that alone never splits or moves a series that
   repeats. A split's halves are all-day exactly if the series was. Reading and writing the dates,
   the window's edges, UNTIL and the zone of a meeting that becomes timed are only tested.
+- **Private meetings.** When a sync finds nothing left to write, and no write has failed, each event
+  that was matched to a private meeting is "Busy" and blank, unless it's deleted or over. A new copy
+  is so from the start, and has its meeting's time. Moving a "Busy" copy that has its note leaves
+  the series' title, location and notes as they are in the merge, and whatever is typed into it is
+  read as it stands. Both halves of a private series' split are private. Reading `private`, marking
+  a series' meetings with it and telling which are over are only tested, and so are events with no
+  note.
 - **Not coming back.** No write to a matched copy restores it, or deletes it unless the series has
   canceled its meeting. A new copy is only made of a meeting that isn't canceled, under an id that
   no event has, and never while the latest note about some event names that meeting, even a deleted
@@ -140,9 +170,10 @@ The proofs about a series' write take it that each event was matched to a date t
   finds the right one. Random histories of edits and killed runs follow each meeting's place, notes
   and time, in two series with daily to yearly rules, ends, changes of the clocks and a window that
   moves on. The series may be all-day, and they or their meetings may change from one kind to the
-  other. They reschedule a series by a few days at most. Moves into another week or month, and
-  changes of a rule's frequency, are tested one at a time. Unclear weeks are compared with a plain
-  reading of the rule above, on random days, ends and splits.
+  other. A series may also become private, or stop being so. The histories reschedule a series by a
+  few days at most. Moves into another week or month, and changes of a rule's frequency, are tested
+  one at a time. Unclear weeks are compared with a plain reading of the rule above, on random days,
+  ends and splits.
 - That an unreadable item doubles, restores and cancels nothing. Each kind of flaw is tried in each
   kind of item in the middle of a split, and the random histories make items unreadable too.
 - That the notes record what each calendar had at the last sync.
@@ -151,4 +182,4 @@ The proofs about a series' write take it that each event was matched to a date t
 - The report of changes, and recovery from lost replies, failing servers, kills and runs at the same
   time.
 
-The bridge has only met its own fake and demo servers. With 118,000 events, a run takes about 660 MB.
+The bridge has only met its own fake and demo servers. With 117,000 events, a run takes about 770 MB.
