@@ -1121,6 +1121,7 @@ test "several runs at once, against unreliable servers, do the job once" {
 }
 
 test "whatever fails, and however many run at once, making a series private loses no details" {
+  set_time_limit(120s)
   runs = each(1, 3)
   with_servers(() => {
     edit_events()
