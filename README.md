@@ -105,58 +105,64 @@ The rule has its limits:
 
 ## What's proved
 
-Each proof is about one step of a sync. That they add up to the rules in NOTES.md is only tested.
-So is that a sync makes each write that it should, and no writes but these steps'.
+Each proof is about one step of a sync, and holds for timed and all-day meetings alike. They all
+share these gaps:
+
+- They take it as given which event stands for which meeting, and which meetings are in the
+  window or over. That's only tested. An event that's matched to the wrong meeting can still cancel
+  it, and one that's matched to none isn't hidden. [REVIEWS.md](REVIEWS.md) has a case of each.
+- A skipped series is left as it is, so its copies may be out of step, or show private details.
+- It's only tested that a sync makes each write that it should and no others, and that the steps add
+  up to the rules in NOTES.md.
+
+These are proved:
 
 - **Merging.** A meeting is canceled exactly if either calendar has canceled it, or it was canceled
   at the last sync. Otherwise each field has the series' edit, or else the event's. With no note
   from the last sync, the series wins and the event fills in its blanks.
-- **Conflicts.** If a coming meeting and the event that was matched to it have both changed since
-  the last sync, the planned writes are only made once the output has taken the report of that. The
-  conflict holds both versions and the one that's kept. Its wording and the exit code are only
-  tested.
-- **Unclear weeks.** Once a cancellation's week has been found unclear, it's matched to no date but
-  its own. Unless the week is over, it's among the conflicts above, with its date and that week.
-  Finding which weeks are unclear is only tested, and so is that a later run doesn't report it.
-- **Canceling.** Unless an event has also moved, the write that takes edits into a repeating series
-  leaves its rule and its unedited meetings as they were. It cancels no meeting but those whose
-  events are canceled, now or at the last sync, or whose old date was found canceled on the series
-  calendar. Finding those is only tested. If an event has moved, it saves the series with just those
-  edits, or a split of that. It never deletes the series.
-- **Splitting.** The first half has just the meetings before the split, unchanged. The second half's
-  dates stand for the later meetings in order, and it ends where they did. Each keeps its
-  cancellation, title, location and notes, and any time that the user gave it. This doesn't prove
-  that the new rule picks the right days, or that it never runs out of them.
-- **All-day meetings.** The proofs here cover them too. Whatever its zone is, the time that an
-  all-day series' rule gives a meeting is all-day, begins on the rule's date, and has as many days
-  as the first, unless it would end after 9999. A timed series' rule gives timed ones. Making a copy
-  all-day or timed doesn't count as a move above, so that alone never splits or moves a series that
-  repeats. A split's halves are all-day exactly if the series was. Reading and writing the dates,
-  the window's edges, UNTIL and the zone of a meeting that becomes timed are only tested.
-- **Private meetings.** When a sync finds nothing left to write, and no write has failed, each event
-  that was matched to a private meeting is "Busy" and blank, unless it's deleted or over. A new copy
-  is so from the start, and has its meeting's time. Moving a "Busy" copy that has its note leaves
-  the series' title, location and notes as they are in the merge, and whatever is typed into it is
-  read as it stands. Both halves of a private series' split are private. Reading `private`, marking
-  a series' meetings with it and telling which are over are only tested, and so are events with no
-  note.
-- **Not coming back.** No write to a matched copy restores it, or deletes it unless the series has
-  canceled its meeting. A new copy is only made of a meeting that isn't canceled, under an id that
-  no event has, and never while the latest note about some event names that meeting, even a deleted
-  event. Removing a copy whose meeting is gone keeps the user's cancellation in its note, and marks
-  any other removal as the bridge's own. Only a note with that mark lets its meeting be copied
-  again.
+- **Conflicts.** If a coming meeting and its event have both changed since the last sync, that's
+  printed before either is overwritten. The conflict holds both versions and the one that's kept.
+  Its wording and the exit code are only tested.
+- **Unclear weeks.** A cancellation in a week that was found unclear stays on its own date. Unless
+  the week is over, it's printed as a conflict. Finding which weeks are unclear is only tested, and
+  so is that a later run doesn't report it again.
+- **Canceling.** No edit of its events deletes a series that repeats. Unless an event has moved, its
+  rule and its unedited meetings stay as they were. A meeting is only canceled if its event is
+  deleted, or was canceled at the last sync, or if its old date was found canceled on the series
+  calendar. Finding those dates is only tested. If an event has moved, the same goes for the series
+  before any split. None of this covers a series with no rule, which is deleted when its one meeting
+  is canceled.
+- **Splitting.** The first half has just the meetings before the split, unchanged. The second half
+  has the later ones in order, and as many of them if the series had an end. Each keeps its
+  cancellation, title, location and notes, and any time that you gave it. It isn't proved that the
+  new rule picks the right days, or that it never runs out of them.
+- **All-day meetings.** Whatever its zone is, an all-day series' rule gives all-day meetings. Each
+  begins on the rule's date and has as many days as the first, unless it would end after 9999. A
+  timed series' rule gives timed ones. Making a copy all-day or timed never by itself splits or
+  moves a series that repeats. A split's halves are all-day exactly if the series was. Reading and
+  writing the dates, UNTIL and the zone of a meeting that becomes timed are only tested.
+- **Private meetings.** When a sync ends with nothing skipped and no failed write, each copy of a
+  private meeting is "Busy" and blank, unless it's deleted or over. A new copy is so from the start,
+  and has its meeting's time. Moving a "Busy" copy doesn't change the meeting's real title, location
+  or notes. Both halves of a private series' split are private. Telling from `private` which
+  meetings are private is only tested, and so is moving a copy that has no note from the bridge.
+- **Not coming back.** A sync never restores a meeting's deleted copy, and only deletes its copy if
+  the series has canceled it. It never copies a canceled meeting, or reuses an event's id. Nor does
+  it copy a date of a series again, even if you've deleted the first copy. The exception is a copy
+  that the bridge itself removed because its meeting was gone, and that you hadn't canceled. That a
+  cancellation follows its meeting to a new date is only tested.
 - **Copies.** Every write that brings the event calendar into step carries the bridge's note. The
   step that picks out new events passes over any that has been copied to the series calendar.
-- **Unknown fields in a time.** Taking an edit into an event or a series keeps them, in an exception
-  too while it has a time, and both halves of a split have the series' own. That they're read and
-  written back, and never reach the other calendar, is only tested.
-- **Skipping.** Each item that was read with a flaw, and isn't deleted, is marked as skipped. No
-  skipped event, and no meeting or copy of a skipped series, is handed to the steps above. Reading
-  the items is only tested, and so is choosing which other series have to wait for one.
+- **Unknown fields in a time.** An edit keeps them in an event, in a series, and in an exception
+  while that has a time. Both halves of a split have the series' own. That they're read and written
+  back, and never reach the other calendar, is only tested.
+- **Skipping.** Each item that was found unreadable is skipped, unless it's deleted. No skipped
+  event, and no meeting or copy of a skipped series, is merged or copied. Reading the items is only
+  tested, and so is choosing which other series have to wait for one.
 - **A dry run** never calls the function that saves.
 
-The proofs about a series' write take it that each event was matched to a date that the series has.
+The proofs about a series' write also assume that each event was matched to a date that the series
+has.
 
 ## What's checked at run time
 
