@@ -1066,6 +1066,36 @@ test "on an event or an exception, `private` means nothing, and is kept" {
   })
 }
 
+// ## Moves
+
+fn expect_sync(options: Str = three_weeks) { expect run_command(options).exit_code == 0 }
+
+test "a single meeting can be moved to a date that was canceled while its series repeated" {
+  (side, other) = each(("events", "series"), ("series", "events"))
+  from_february(() => {
+    Peers.world.put(:series(Series { ..doctor(none), time: hour("02-22 09:00") }))
+    expect_sync()
+    Peers.world.edit_event("03-01 09:00", event => event.deleted = true)
+    expect_sync()
+    Peers.set_field("series", "doctor", "rule", none)
+    Peers.set_field("series", "doctor", "exceptions", none)
+    expect_sync()
+
+    if side == "events" {
+      Peers.world.edit_event("02-22 09:00", event => event.time = hour("03-01 14:00"))
+    } else {
+      Peers.world.edit_series(series => series.time = hour("03-01 14:00"), id: "doctor")
+    }
+
+    moved = `"Doctor" at Mon 2027-02-22 09:00 UTC to time Mon 2027-03-01 14:00 UTC for 60 min`
+    expect_report(["{other}: changed {moved}"])
+    expect_in_step("03-01 14:00 Doctor Clinic", three_weeks)
+    Peers.world.edit_event("03-01 14:00", event => event.deleted = true)
+    expect_report([`series: canceled "Doctor" at Mon 2027-03-01 14:00 UTC`])
+    expect Peers.world.series("doctor").deleted
+  })
+}
+
 // ## Failures and races
 
 // Leaves a sync with a bit of everything to do: a cancellation, a split and a new event.
