@@ -51,6 +51,7 @@
     from either to the other.
 11. After a sync that exits with 0 or 1, each copy of a private meeting that isn't over or canceled
     has the title "Busy", and a blank location and notes.
+12. Moving one meeting, on either calendar, never by itself cancels it.
 
 ## Other rules
 - The title, location, notes and time are synced. A start and an end count as one field, along with
@@ -106,6 +107,9 @@
 - If a canceled meeting is dropped because its series ends sooner or is deleted, its cancellation
   still follows it. If the rule has no place for it any more, the cancellation holds only for its
   own date, until a sync finds that date in the series again.
+- Once a sync has found that a series has just one meeting, no other meeting's cancellation reaches
+  that, wherever it's moved. They count again if the series gets more meetings. If I cut a series
+  down to a canceled date with no sync in between, what's left is the canceled meeting.
 - The bridge can only remember the cancellation of a meeting that it had copied. An exception that
   cancels such a meeting counts even if the series moves before the next sync and leaves it on its
   old date, in either half of a split. The calendars end up as if a sync had run in between.

@@ -148,9 +148,10 @@ These are proved:
   meetings are private is only tested, and so is moving a copy that has no note from the bridge.
 - **Not coming back.** A sync never restores a meeting's deleted copy, and only deletes its copy if
   the series has canceled it. It never copies a canceled meeting, or reuses an event's id. Nor does
-  it copy a date of a series again, even if you've deleted the first copy. The exception is a copy
-  that the bridge itself removed because its meeting was gone, and that you hadn't canceled. That a
-  cancellation follows its meeting to a new date is only tested.
+  it copy a date of a series again, even if you've deleted the first copy. One exception is a copy
+  that the bridge itself removed because its meeting was gone, and that you hadn't canceled. The
+  other is a series' only meeting, if the cancellation's note says that it's a different one. What
+  that note says is only tested, and so is that a cancellation follows its meeting to a new date.
 - **Copies.** Every write that brings the event calendar into step carries the bridge's note. The
   step that picks out new events passes over any that has been copied to the series calendar.
 - **Unknown fields in a time.** An edit keeps them in an event, in a series, and in an exception

@@ -6,6 +6,7 @@ import sha256
 import time { Date }
 import ./merge { Base }
 import ./privacy { Hidden, is_read_from, uncover }
+import ./schedule { Schedule }
 
 pub data Link {
   event: Text,       // tells a copy from a duplicate that the user made of it, note and all
@@ -18,6 +19,9 @@ pub data Link {
   // The bridge deleted the event because the series no longer had a slot for it. That mustn't be
   // taken for a cancellation by the user.
   is_dropped: Bool = false,
+  // For a cancellation that found no meeting, the series of its family that had just one. Wherever
+  // that one is moved, it's another meeting.
+  ruled_out: List<Text> = [],
 }
 
 pub Link is Json { is_saved = true }
@@ -46,6 +50,10 @@ pub fn Link.agreed(self) -> Base {
 }
 
 pub fn Link.was_single(self) -> Bool { @pattern is some(pattern) and pattern.rule is none }
+
+pub fn Link.rules_out(self, series: Text, schedule: Schedule) -> Bool {
+  @ruled_out.has(series) and schedule.has_one_meeting()
+}
 
 // Every run picks the same id for a copy, so a server refuses a second one. `number` goes up from 1
 // until the id is free.

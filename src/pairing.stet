@@ -107,7 +107,8 @@ pub data Pairing {
   // The events whose series no longer has a slot for them, if they're coming, or if a cancellation
   // has yet to reach them.
   orphans: List<Linked> = [],
-  // The lately canceled events that are past, and whose rule no longer has a place for them.
+  // The lately canceled events that are past, and whose notes have to say that they have no
+  // meeting.
   past_cancellations: List<Linked> = [],
   // The events in the window that the series calendar has never had.
   new_events: List<Event> = [],
@@ -115,12 +116,16 @@ pub data Pairing {
 
 pub fn Pairing.of(calendars: Calendars, window: Window) -> Pairing {
   // A meeting isn't copied again while the latest note about some event names it, even if that
-  // event is deleted. That's what keeps a canceled meeting from coming back as a new copy.
+  // event is deleted. That's what keeps a canceled meeting from coming back as a new copy. The one
+  // meeting of a series that the note rules out has only moved to its date.
   claim if every id, series in calendars.series { series.id == id } {
     every id, link in latest_links(calendars) {
       if calendars.events.has(id) and not link.is_dropped {
         every occurrence in result.uncopied {
-          occurrence.series != link.series or occurrence.slot.date != link.date
+          occurrence.series != link.series
+            or occurrence.slot.date != link.date
+            or result.schedules.get(link.series) is some(schedule)
+              and link.rules_out(link.series, schedule)
         }
       }
     }
@@ -137,7 +142,7 @@ pub fn Pairing.of(calendars: Calendars, window: Window) -> Pairing {
   pairing.read_schedules(calendars)
   linked_events = pairing.gather_events(calendars, latest_links(calendars))
   left = pairing.pair_up(calendars, linked_events)
-  past = left.filter(linked => pairing.is_past(linked) and pairing.needs_tying(linked))
+  past = left.filter(linked => pairing.is_past(linked) and pairing.needs_noting(linked))
   pairing.past_cancellations = past.filter(linked => linked.event.deleted)
   pairing.orphans = left.filter(linked => not pairing.is_past(linked))
     + past.filter(linked => not linked.event.deleted)
@@ -164,12 +169,19 @@ fn Pairing.is_past(self, linked: Linked) -> Bool {
   @window.is_past(linked.event.time.span()) and linked.doubt() is none
 }
 
-// It's canceled and has no place in its rule, so a weekday that's added later mustn't be taken for
-// it.
-fn Pairing.needs_tying(self, linked: Linked) -> Bool {
+// It's canceled, and neither a weekday that's added later nor a meeting that's moved may be taken
+// for it.
+fn Pairing.needs_noting(self, linked: Linked) -> Bool {
   (linked.event.deleted or linked.is_canceled_in_series)
     and @is_watched(linked)
-    and not @is_only_cut_off(linked)
+    and (not @is_only_cut_off(linked)
+      or linked.event.deleted and linked.link.ruled_out != @ruled_out(linked))
+}
+
+// What the note of an event that found no meeting has to rule out.
+pub fn Pairing.ruled_out(self, linked: Linked) -> List<Text> {
+  if not linked.is_canceled() { return [] }
+  @family(linked.link.series).filter(id => @schedules.get(id)?.has_one_meeting() == true).sorted()
 }
 
 // Says whether a past event's note is still kept up to date. A deleted one's is for as long as its
@@ -339,19 +351,40 @@ fn Pairing.pair_up(edit self, calendars: Calendars, take events: List<Linked>) -
   claim every linked in old events { @is_taken(calendars, linked.link) }
   claim if (old self).keeps_unclear_dates() { @keeps_unclear_dates() }
 
-  // Meetings keep their order when they move. If two events stand for the same one, an old
-  // cancellation gives way.
-  events.sort_by(linked => (linked.link.date, linked.link.base is :canceled, linked.event.id[..]))
+  // A single meeting's own event goes first. Other meetings keep their order when they move. If two
+  // events stand for the same one, an old cancellation gives way.
+  events.sort_by(
+    linked => (
+      @single_date(linked) is none,
+      linked.link.date,
+      linked.link.base is :canceled,
+      linked.event.id[..],
+    )
+  )
+
   not_as_linked = @search(calendars, events, :as_linked)
   not_on_same_date = @search(calendars, not_as_linked, :same_date)
   @search(calendars, not_on_same_date, :new_date)
 }
 
-// If the link names a slot, some event stands for it.
+// Where its meeting is now, if that had no rule at the last sync and still has none.
+fn Pairing.single_date(self, linked: Linked) -> Date? {
+  link = linked.link
+  if not link.was_single() or link.base is :canceled or linked.unclear_week is not none {
+    return none
+  }
+
+  schedule = try @schedules.get(link.series)
+  if schedule.rule is none { schedule.first } else { none }
+}
+
+// If the link names a slot that it doesn't rule out, some event stands for it.
 spec fn Pairing.is_taken(self, calendars: Calendars, link: Link) -> Bool {
   link.is_dropped
     or not calendars.series.has(link.series)
-    or not (@schedules.get(link.series) is some(schedule) and schedule.has(link.date))
+    or not (@schedules.get(link.series) is some(schedule)
+      and schedule.has(link.date)
+      and not link.rules_out(link.series, schedule))
     or @pairs.has((link.series, link.date))
 }
 
@@ -384,7 +417,8 @@ fn Pairing.find_meeting(edit self, calendars: Calendars, linked: Linked, search:
   if link.is_dropped { return false }
 
   candidates: List<Text> = match search {
-    :as_linked => return @try_pair(calendars, linked, link.series, link.date)
+    :as_linked =>
+      return @try_pair(calendars, linked, link.series, @single_date(linked) else link.date)
     :same_date => copy @family(link.series)
     :new_date if linked.unclear_week is not none => return false
     :new_date if link.was_single() => [link.series]
@@ -448,9 +482,9 @@ fn Pairing.try_pair(edit self, calendars: Calendars, linked: Linked, id: Text, d
   series = calendars.series.get(id) else return false
   schedule = @schedules.get(id) else return false
   slot = schedule.slot(date) else return false
-  if @pairs.has((id, date)) { return false }
+  if @pairs.has((id, date)) or linked.link.rules_out(id, schedule) { return false }
 
-  occurrence = @occurrence(series, schedule, slot)
+  occurrence = @occurrence(calendars, series, schedule, slot)
   is_past = @window.is_past(occurrence.time) and @is_past(linked)
   @pairs[(id, date)] = Pair { occurrence, linked: linked.as_copy_of(occurrence), is_past }
   true
@@ -473,10 +507,25 @@ fn Linked.as_copy_of(take self, occurrence: Occurrence) -> Linked {
   Linked { ..self, link: Link { ..@link, hidden } }
 }
 
-fn Pairing.occurrence(self, series: Series, schedule: Schedule, slot: Slot) -> Occurrence {
+fn Pairing.occurrence(
+  self,
+  calendars: Calendars,
+  series: Series,
+  schedule: Schedule,
+  slot: Slot,
+) -> Occurrence {
   var pattern = schedule.pattern(slot.date, @relatives(series.id))
   unseen = @family(series.id).filter(id => not @schedules.has(id))
   if not unseen.is_empty() and schedule.begins_or_ends_near(slot.date) { pattern.unseen = unseen }
+
+  // What a relative has canceled on the date of a series' only meeting mustn't follow it.
+  if slot.date == schedule.first
+      and @family(series.id).any(id => {
+        id != series.id and calendars.series.get(id)?.cancels(slot.date) == true
+      })
+      and schedule.has_one_meeting() {
+    pattern.related.push_unique(slot.date)
+  }
 
   Occurrence {
     series: series.id,
@@ -496,7 +545,9 @@ fn Pairing.find_uncopied(edit self, calendars: Calendars) {
   for id, series in calendars.series {
     schedule = @schedules.get(id) else continue
     for slot in schedule.slots_in(series, @window) {
-      if not @pairs.has((id, slot.date)) { @uncopied.push(@occurrence(series, schedule, slot)) }
+      if not @pairs.has((id, slot.date)) {
+        @uncopied.push(@occurrence(calendars, series, schedule, slot))
+      }
     }
   }
 }

@@ -223,6 +223,10 @@ pub fn Schedule.next_after(self, date: Date) -> Date? {
   none
 }
 
+pub fn Schedule.has_one_meeting(self) -> Bool {
+  @rule?.end is not some(:endless) and @has(@first) and @next_after(@first) is none
+}
+
 // The first date, up to `limit`, that it would have if it went on longer.
 pub fn Schedule.next_beyond_end(self, limit: Date) -> Date? {
   last = try @last

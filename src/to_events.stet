@@ -31,8 +31,8 @@ pub fn writes(calendars: Calendars, pairing: Pairing) -> List<Write> {
     }
   }
 
-  pairing.orphans.filter_map(orphan => remove_orphan(orphan, pairing.is_only_cut_off(orphan)))
-    + pairing.past_cancellations.filter_map(orphan => remove_orphan(orphan, is_cut_off: false))
+  pairing.orphans.filter_map(orphan => remove_orphan(orphan, pairing))
+    + pairing.past_cancellations.filter_map(orphan => remove_orphan(orphan, pairing))
     + pairing.pairs.filter_map((_, pair) => update_copy(pair) else renew_note(pair, pairing))
     + pairing.uncopied.filter_map(occurrence => new_copy(calendars, occurrence))
 }
@@ -147,7 +147,7 @@ fn renew_note(pair: Pair, pairing: Pairing) -> Write? {
 // If a rule gets its date back, the meeting gets a new copy, unless the user had canceled it.
 // Until then, such a cancellation holds only for its own date. But if the series merely ends before
 // it, the cancellation follows its meeting into whatever goes on from there.
-fn remove_orphan(orphan: Linked, is_cut_off: Bool) -> Write? {
+fn remove_orphan(orphan: Linked, pairing: Pairing) -> Write? {
   claim if result is some(write) { write.item is :event(event) and event.deleted }
 
   // The user's cancellation is remembered, and the bridge's own deletion is never taken for one.
@@ -159,8 +159,10 @@ fn remove_orphan(orphan: Linked, is_cut_off: Bool) -> Write? {
   }
 
   is_dropped = not orphan.is_canceled()
-  pattern = if is_cut_off and not is_dropped { orphan.link.pattern } else { none }
-  rewrite(orphan, none, Link { ..orphan.link, pattern, base: :canceled, is_dropped })
+  is_followed = not is_dropped and pairing.is_only_cut_off(orphan)
+  pattern = if is_followed { orphan.link.pattern } else { none }
+  ruled_out = pairing.ruled_out(orphan)
+  rewrite(orphan, none, Link { ..orphan.link, pattern, base: :canceled, is_dropped, ruled_out })
 }
 
 // The event as it is once the write, if any, has been made.
