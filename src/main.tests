@@ -1096,6 +1096,53 @@ test "a single meeting can be moved to a date that was canceled while its series
   })
 }
 
+// ## What the bridge wrote itself
+
+fn switch_event_calendar() { Peers.world.calendars.events = Map() }
+
+test "filling a new event calendar leaves a private meeting's details as they were" {
+  from_february(() => {
+    Peers.world.put(:series(doctor(none)))
+    expect_sync()
+    Peers.world.edit_event("03-01 09:00", event => event.time = hour("03-01 14:00"))
+    expect_sync()
+    Peers.set_field("series", "doctor", "private", "true")
+    expect_sync()
+
+    switch_event_calendar()
+    before = copy Peers.world.calendars.series
+    expect_report([
+      `events: added "Busy" at Mon 2027-02-22 09:00 UTC`,
+      `events: added "Busy" at Mon 2027-03-01 14:00 UTC`,
+      `events: added "Busy" at Mon 2027-03-08 09:00 UTC`,
+    ])
+
+    expect Peers.world.calendars.series == before
+  })
+}
+
+test "nor does it split a series that its old copies had moved" {
+  from_february(() => {
+    Peers.world.put(:series(Series {
+      ..doctor(none),
+      time: hour("02-22 09:00"),
+      rule: "FREQ=DAILY",
+    }))
+
+    expect_sync("--days 5")
+    for event in Peers.world.calendars.events.values() {
+      Peers.world.put(:event(Event { ..event, time: timed(start_of(event.time.span()) + 24h) }))
+    }
+
+    expect_sync("--days 5")
+    switch_event_calendar()
+    dates = ["Tue 2027-02-23", "Wed 2027-02-24", "Thu 2027-02-25", "Fri 2027-02-26"]
+    expect_report(dates.map(date => "events: added \"Doctor\" at {date} 09:00 UTC"), "--days 5")
+    expect Peers.world.calendars.series.map((_, series) => (series.time, series.rule))
+      == [(hour("02-23 09:00"), "FREQ=DAILY")]
+  })
+}
+
 // ## Failures and races
 
 // Leaves a sync with a bit of everything to do: a cancellation, a split and a new event.
