@@ -1,5 +1,6 @@
 // Both calendars at one time, including what was deleted from them.
 import ./event { Event }
+import ./link { Link }
 import ./meeting { Details }
 import ./series { Series }
 
@@ -20,6 +21,11 @@ pub fn Calendars.is_unreadable(self, id: ItemId) -> Bool {
     :series(key) => @series.get(key)?.deleted != true
     :event(key) => @events.get(key)?.deleted != true
   }
+}
+
+// The notes about events that are kept in series.
+pub fn Calendars.receipts(self) -> List<Link> {
+  @series.map((_, series) => copy series.bridge?.receipts else []).join([])
 }
 
 // One thing that a server stores. Its version is the one that was read, or none if it's new.

@@ -306,8 +306,7 @@ fn latest_links(calendars: Calendars) -> Map<Text, Link> {
 
   var latest = Map<Text, Link>()
   own_notes = calendars.events.filter_map((_, event) => event.link())
-  receipts = calendars.series.map((_, series) => copy series.bridge?.receipts else []).join([])
-  notes = own_notes + receipts
+  notes = own_notes + calendars.receipts()
   for at, link in notes {
     invariant every done in notes[..at] {
       latest.get(done.event) is some(found) and found.serial >= done.serial

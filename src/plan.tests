@@ -432,10 +432,22 @@ fn end_of(series: Series) -> Text {
   ";{end else return ""}"
 }
 
+// All that's on a new event calendar is the bridge's own work, so none of it is an edit.
+fn switch_event_calendar(take world: World) {
+  before = copy world.calendars.series
+  world.calendars.events = Map()
+  world.conflicts = []
+  world.sync()
+  expect world.calendars.series == before and world.conflicts.is_empty()
+  expect world.written.size == world.calendars.events.size
+  expect world.event_agenda() == world.public_agenda()
+}
+
 fn try_history(setup: Setup, steps: [Step]) {
   var history = History(setup)
   for step in steps { history.take_step(step) }
   history.sync_all()
+  switch_event_calendar(history.world)
 }
 
 test "the rules hold after any history" (setup: Setup, steps: Steps) { try_history(setup, steps) }

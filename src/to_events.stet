@@ -61,7 +61,8 @@ spec fn is_still_on(pair: Pair) -> Bool {
     and pair.linked.link.base is not :canceled
 }
 
-// With no version, the server refuses the write if it has ever had that id.
+// With no version, the server refuses the write if it has ever had that id. No receipt is about
+// it either, so its own note is the only one that it's compared with.
 spec fn is_new_copy(event: Event, occurrence: Occurrence, calendars: Calendars) -> Bool {
   occurrence.meeting is some(meeting)
     and not event.deleted
@@ -72,6 +73,7 @@ spec fn is_new_copy(event: Event, occurrence: Occurrence, calendars: Calendars) 
     and note.series == occurrence.series
     and note.date == occurrence.slot.date
     and not note.is_dropped
+    and every receipt in calendars.receipts() { receipt.event != event.id }
 }
 
 // It has the meeting's time, and its details unless it's private. Either way, the next sync reads
