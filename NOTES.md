@@ -52,6 +52,7 @@
 11. After a sync that exits with 0 or 1, each copy of a private meeting that isn't over or canceled
     has the title "Busy", and a blank location and notes.
 12. Moving one meeting, on either calendar, never by itself cancels it.
+13. The bridge never takes what it wrote itself for an edit of mine.
 
 ## Other rules
 - The title, location, notes and time are synced. A start and an end count as one field, along with
@@ -73,6 +74,7 @@
 - When its event becomes timed, a series with no rule gets the zone UTC, unless it has one that's
   understood.
 - A new event with the title and time of a meeting that has no copy yet is taken for that meeting.
+- If I switch to an empty event calendar, a sync only fills it with copies, and changes no series.
 - A copy that has lost its note is known by its id, which names the meeting's date when it was
   copied. Where it then differs, the series wins, unless it's canceled or the series' field is
   blank, and that's reported.

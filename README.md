@@ -152,8 +152,9 @@ These are proved:
   that the bridge itself removed because its meeting was gone, and that you hadn't canceled. The
   other is a series' only meeting, if the cancellation's note says that it's a different one. What
   that note says is only tested, and so is that a cancellation follows its meeting to a new date.
-- **Copies.** Every write that brings the event calendar into step carries the bridge's note. The
-  step that picks out new events passes over any that has been copied to the series calendar.
+- **Copies.** Every write that brings the event calendar into step carries the bridge's note. A new
+  copy never gets an id that a series has a note about, as it may from an earlier event calendar.
+  The step that picks out new events passes over any that has been copied to the series calendar.
 - **Unknown fields in a time.** An edit keeps them in an event, in a series, and in an exception
   while that has a time. Both halves of a split have the series' own. That they're read and written
   back, and never reach the other calendar, is only tested.

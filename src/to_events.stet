@@ -31,10 +31,11 @@ pub fn writes(calendars: Calendars, pairing: Pairing) -> List<Write> {
     }
   }
 
+  in_receipts = Set.of(calendars.receipts().map(receipt => receipt.event))
   pairing.orphans.filter_map(orphan => remove_orphan(orphan, pairing))
     + pairing.past_cancellations.filter_map(orphan => remove_orphan(orphan, pairing))
     + pairing.pairs.filter_map((_, pair) => update_copy(pair) else renew_note(pair, pairing))
-    + pairing.uncopied.filter_map(occurrence => new_copy(calendars, occurrence))
+    + pairing.uncopied.filter_map(occurrence => new_copy(calendars, in_receipts, occurrence))
 }
 
 // Those of the writes that are for a cancellation whose week the user has changed. They come before
@@ -191,7 +192,9 @@ fn rewrite(linked: Linked, meeting: Details?, link: Link) -> Write? {
   Write { item: :event(event), changes: changes_between(before.meeting(), meeting) }
 }
 
-fn new_copy(calendars: Calendars, occurrence: Occurrence) -> Write? {
+fn new_copy(calendars: Calendars, in_receipts: Set<Text>, occurrence: Occurrence) -> Write? {
+  proved require every receipt in calendars.receipts() { in_receipts.has(receipt.event) }
+
   // A meeting gets a copy exactly if it isn't canceled.
   claim (result is none) == (occurrence.meeting is none)
   claim if result is some(write) {
@@ -199,7 +202,7 @@ fn new_copy(calendars: Calendars, occurrence: Occurrence) -> Write? {
   }
 
   meeting = try occurrence.shown()
-  id = free_id(calendars, occurrence)
+  id = free_id(calendars, in_receipts, occurrence)
   event = Event {
     id,
     title: meeting.title,
@@ -212,11 +215,12 @@ fn new_copy(calendars: Calendars, occurrence: Occurrence) -> Write? {
   Write { item: :event(event), changes: [:added(meeting)] }
 }
 
-fn free_id(calendars: Calendars, occurrence: Occurrence) -> Text {
+// A receipt may be about an event of a calendar that has since been replaced.
+fn free_id(calendars: Calendars, in_receipts: Set<Text>, occurrence: Occurrence) -> Text {
   var number = 1
   loop {
     id = link.copy_id(occurrence.series, occurrence.slot.date, number)
-    if not calendars.events.has(id) { return id }
+    if not calendars.events.has(id) and not in_receipts.has(id) { return id }
     number += 1
   }
 }
