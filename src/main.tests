@@ -844,6 +844,8 @@ fn with_doctor(story: fn()) {
   })
 }
 
+fn expect_sync(options: Str = three_weeks) { expect run_command(options).exit_code == 0 }
+
 // Expects a sync to print just this and exit with 0, and one more to write nothing.
 fn expect_report(lines: [Text], options: Str = three_weeks) {
   total = "{lines.size.with_noun("change", "changes")}, 0 conflicts\n"
@@ -987,6 +989,38 @@ test "an event of the user's own becomes Busy once its series is made private" {
   })
 }
 
+test "hiding a copy by hand is no edit if its series has been made private" {
+  is_private = each(true, false)
+  from_february(() => {
+    Peers.world.put(:series(doctor(none)))
+    expect_sync()
+    Peers.world.edit_series(series => series.private = is_private, id: "doctor")
+    for (date, title, notes) in [
+      ("02-22", "Busy", ""),
+      ("03-01", "Busy", "Fast first"),
+      ("03-08", "Doctor", "Bring results"),
+    ] {
+      Peers.world.edit_event("{date} 09:00", event => {
+        event = Event { ..event, title, location: "", notes }
+      })
+    }
+
+    expect_sync()
+    expect_nothing_to_write(three_weeks)
+    exceptions = Peers.world.series("doctor").exceptions
+    expect exceptions.get(day("03-08")) == Exception { location: "" }
+    if is_private {
+      expect_all_busy()
+      expect exceptions.get(day("02-22")) is none
+      expect exceptions.get(day("03-01")) == Exception { notes: "Fast first" }
+    } else {
+      hidden = Exception { title: "Busy", location: "", notes: "" }
+      expect exceptions.get(day("02-22")) == hidden
+      expect exceptions.get(day("03-01")) == Exception { ..hidden, notes: "Fast first" }
+    }
+  })
+}
+
 test "a series whose `private` is neither a Boolean nor null is skipped" {
   from_february(() => {
     Peers.world.put(:series(doctor()))
@@ -1067,8 +1101,6 @@ test "on an event or an exception, `private` means nothing, and is kept" {
 }
 
 // ## Moves
-
-fn expect_sync(options: Str = three_weeks) { expect run_command(options).exit_code == 0 }
 
 test "a single meeting can be moved to a date that was canceled while its series repeated" {
   (side, other) = each(("events", "series"), ("series", "events"))
