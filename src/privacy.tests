@@ -1,6 +1,6 @@
 import ./event { Event }
 import ./samples { at, day, hour, standup }
-import ./series { Exception, Series }
+import ./series { Exception, Series, Slot }
 import ./world { World, synced, world_with }
 
 // The window has its meetings of 03-08 and 03-15.
@@ -77,6 +77,69 @@ test "an edit that's made just before a series becomes private isn't lost" {
   world.edit_series(series => series.private = true)
   world.expect_agendas("03-08 Doctor, 03-15 Scan Clinic", all_busy)
   expect world.conflicts.is_empty()
+}
+
+// How the copy of 03-08 stands when the user edits it.
+type Stage = shown | hidden | shown_after_killed_sync | typed_in_before_killed_sync
+
+// Its series is private by then.
+fn at_stage(stage: Stage) -> World {
+  is_hidden = stage is :hidden | :typed_in_before_killed_sync
+  var world = synced(Series { ..doctor(), notes: "Results", private: is_hidden })
+  if stage is :shown_after_killed_sync | :typed_in_before_killed_sync {
+    world.edit_event("03-08 10:00", event => {
+      event.title = "Review"
+      event.notes = "Agenda"
+    })
+
+    world.sync(max_writes: 1)
+  }
+
+  world.edit_series(series => series.private = true)
+  world
+}
+
+fn World.first_meeting(self) -> Details {
+  slot = Slot { date: day("03-08"), usual_time: hour("03-08 10:00").span() }
+  @series().meeting(slot) else panic("it's on")
+}
+
+test "under the title Busy, only other text is an edit of a private meeting" {
+  var world = at_stage(each(Stage.all))
+  (location, notes) = (each("", "Lab"), each("", "Fasting"))
+  time = hour(each("03-08 10:00", "03-08 11:00"))
+  var wanted = Details { ..world.first_meeting(), time: time.span() }
+  if location != "" { wanted.location = location }
+  if notes != "" { wanted.notes = notes }
+
+  world.edit_event("03-08 10:00", event => {
+    event = Event { ..event, title: "Busy", location, notes, time }
+  })
+
+  world.sync(max_writes: each(0..=2))
+  world.sync()
+  expect world.first_meeting() == wanted and world.conflicts.is_empty()
+  expect world.calendars.events.all((_, event) => event.details() == as_busy(event.details()))
+}
+
+test "so hiding a copy by hand conflicts with nothing that's done to its series" {
+  var world = at_stage(each(Stage.all))
+  world.edit_event("03-08 10:00", event => {
+    event = Event { ..event, title: "Busy", location: "", notes: "" }
+  })
+
+  series = world.series()
+  changed = each(
+    Series { ..series, title: "Dentist", location: "Lab" },
+    Series { ..series, exceptions: Map.of_pairs([(day("03-08"), Exception { canceled: true })]) },
+    Series { ..series, time: hour("03-09 10:00") },
+    Series { ..series, time: hour("03-15 10:00") },
+    Series { ..series, deleted: true },
+  )
+
+  world.put(:series(changed))
+  world.sync()
+  expect world.written.all(write => write.item is :event(_)) and world.conflicts.is_empty()
 }
 
 test "a conflict has the real details, and the edit that lost" {
