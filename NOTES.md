@@ -81,9 +81,9 @@
 - Making a series private, or undoing that, isn't an edit of its meetings, so it causes no conflict.
   A change to details that a copy hides is an edit. It only changes the copy's note, so it has no
   line in the report.
-- The "Busy" and the blanks that the bridge wrote aren't an edit. Nor are they in a private
-  meeting's event that has no note and is titled "Busy". They are if I type them over the details
-  that a copy shows, even just before its series is made private.
+- When a private meeting's copy is titled "Busy", neither that title nor a blank is an edit, whoever
+  wrote them. So they don't undo what I'd typed, once that has reached the series. Other text is an
+  edit, and so is a field that I blank under another title. What the bridge hid never is.
 - A copy is private if the series that now has its meeting is. The second half of a split that the
   bridge makes is private if the first was at the split, or is by the time the second is created.
 - When a series is rescheduled or split by the user, each copy follows its meeting, and so does

@@ -66,6 +66,8 @@ copies has its time, the title "Busy", and no location or notes, whatever its ex
   private.
 - A title, location or notes that you type into a "Busy" copy replace the meeting's own on the
   series calendar, and the same sync hides them.
+- You can hide a private meeting's copy by hand, without waiting for a sync. While it's titled
+  "Busy", neither that nor a blank location or notes changes the meeting's real details.
 - After a run that exits with 3, some copies may still show their details.
 - An older version of the bridge shows the details again, so upgrade every machine that runs it.
 

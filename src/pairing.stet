@@ -141,7 +141,10 @@ pub fn Pairing.of(calendars: Calendars, window: Window) -> Pairing {
   var pairing = Pairing { window, families: families(calendars) }
   pairing.read_schedules(calendars)
   linked_events = pairing.gather_events(calendars, latest_links(calendars))
-  left = pairing.pair_up(calendars, linked_events)
+  left = pairing.pair_up(calendars, linked_events).map(linked => {
+    linked.as_copy(calendars.series.get(linked.link.series)?.is_private() == true, real: none)
+  })
+
   past = left.filter(linked => pairing.is_past(linked) and pairing.needs_noting(linked))
   pairing.past_cancellations = past.filter(linked => linked.event.deleted)
   pairing.orphans = left.filter(linked => not pairing.is_past(linked))
@@ -489,21 +492,33 @@ fn Pairing.try_pair(edit self, calendars: Calendars, linked: Linked, id: Text, d
   true
 }
 
-// An event with no note of its own can't say what it hides. If it's a private meeting's and is
-// titled "Busy", it's taken to hide what's known of that, so that "Busy" never replaces the
-// details.
-fn Linked.as_copy_of(take self, occurrence: Occurrence) -> Linked {
+// A private meeting's event that's titled "Busy" is taken to hide the details of the last sync,
+// whoever hid them, so that "Busy" and the blanks never replace those. If there was no such sync,
+// it hides the series' own, which are `real`.
+fn Linked.as_copy(take self, is_private: Bool, real: Hidden?) -> Linked {
   claim identical(result, Linked {
     ..old self,
     link: Link { ..old @link, hidden: result.link.hidden },
   })
 
-  if not occurrence.is_private or @event.title != busy_title or @event.link() is not none {
-    return self
+  claim result.link.agreed() == (old @link).agreed()
+  claim if is_private
+      and old @event.title == "Busy"
+      and result.link.agreed() is :live(was)
+      and result.event_version() is some(now) {
+    now.title == was.title
+      and (old @event.location != "" or now.location == was.location)
+      and (old @event.notes != "" or now.notes == was.notes)
   }
 
-  hidden = if @link.agreed() is :live(agreed) { Hidden.of(agreed) } else { occurrence.hidden() }
+  if not is_private or @event.title != busy_title { return self }
+
+  hidden = if @link.agreed() is :live(agreed) { Hidden.of(agreed) } else { real else @link.hidden }
   Linked { ..self, link: Link { ..@link, hidden } }
+}
+
+fn Linked.as_copy_of(take self, occurrence: Occurrence) -> Linked {
+  @as_copy(occurrence.is_private, occurrence.hidden())
 }
 
 fn Pairing.occurrence(

@@ -36,12 +36,12 @@ test "a copy that's given its real title is just hidden again" {
   expect world.written.size == 1
 }
 
-test "an edit to a Busy copy that's undone after a sync was cut short stays undone" {
+test "a title that has reached the series isn't undone by making its copy Busy again" {
   var world = synced(doctor())
   world.edit_event("03-08 10:00", event => event.title = "Scan")
   world.sync(max_writes: 1)
   world.edit_event("03-08 10:00", event => event.title = "Busy")
-  world.expect_agendas("03-08 Doctor Clinic, 03-15 Doctor Clinic", all_busy)
+  world.expect_agendas("03-08 Scan Clinic, 03-15 Doctor Clinic", all_busy)
 }
 
 test "a change to hidden details isn't listed, and shows once the series isn't private" {
