@@ -824,6 +824,8 @@ test "a deleted all-day copy is a cancellation, whatever is wrong with its time"
 
 const three_weeks = "--days 21"
 
+const to_busy = `to title "Busy", location "", notes ""`
+
 fn doctor(private: Bool? = true) -> Series {
   Series {
     ..standup(start: "01-04 09:00"),
@@ -1064,6 +1066,52 @@ test "a private meeting and its Busy event aren't doubled while one of them can'
     Peers.set_field(kind, id, field, sound.at(field).json())
     expect run_command(three_weeks).exit_code == 0
     expect Peers.world.event_agenda() == "03-01 09:00 Busy, 03-02 09:00 Busy, 03-08 09:00 Busy"
+  })
+}
+
+fn add_own_event(date: Str, title: Str = "Doctor") {
+  Peers.world.put(:event(Event {
+    id: "own-{date}",
+    title,
+    location: "Clinic",
+    notes: "Bring results",
+    time: hour("{date} 09:00"),
+  }))
+}
+
+test "the user's own events wait for a skipped series, and then become its copies" {
+  (field, flawed, sound, title) = each(
+    ("zone", `"W. Europe Standard Time"`, `"UTC"`, "Doctor"),
+    ("rule", `"FREQ=WEEKLY;BYHOUR=9"`, `"FREQ=WEEKLY"`, "Doctor"),
+    ("rule", `["FREQ=WEEKLY"]`, `"FREQ=WEEKLY"`, "Doctor"),
+    ("title", "5", `"Doctor"`, "Doctor"),
+    ("location", "5", `"Clinic"`, "Scan"),
+  )
+  from_february(() => {
+    var series = doctor()
+    if title != "Doctor" { series.exceptions[day("03-01")] = Exception { title } }
+    Peers.world.put(:series(series))
+    Peers.set_field("series", "doctor", field, flawed)
+    add_own_event("02-22")
+    add_own_event("03-01", title)
+    Peers.world.add_event("lunch", "Lunch", "03-03 12:00")
+
+    run = run_command(three_weeks)
+    expect run.stdout
+      == "series: added \"Lunch\" at Wed 2027-03-03 12:00 UTC\n1 change, 0 conflicts\n"
+    expect run.exit_code == 3 and run.stderr.starts_with(`bridge: skipped the series "doctor": `)
+    expect run.stderr.cut('\n').1 == """
+      bridge: skipped the event "own-02-22": it may be a meeting of a series that can't be read
+      bridge: skipped the event "own-03-01": it may be a meeting of a series that can't be read
+
+      """
+
+    Peers.set_field("series", "doctor", field, sound)
+    expect_report([
+      "events: changed \"Doctor\" at Mon 2027-02-22 09:00 UTC {to_busy}",
+      "events: changed \"{title}\" at Mon 2027-03-01 09:00 UTC {to_busy}",
+      `events: added "Busy" at Mon 2027-03-08 09:00 UTC`,
+    ])
   })
 }
 
