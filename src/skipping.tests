@@ -1,0 +1,183 @@
+// Compares which new events wait for a skipped series with a plain reading of the rule.
+import json { RawJson }
+import ./calendars { Flaw }
+import ./meeting { Time }
+import ./samples { all_day, at, day, days, hour, standup, timed }
+import ./series { Exception }
+import ./world { World, synced, world_with }
+import ./link
+
+// The meetings in the window, by the dates that the rule gives them.
+table Meeting | date: Str | title: Str | moved_to: Str? {
+  plain       | "03-08"   | "Standup"  | none
+  renamed     | "03-15"   | "Scan"     | none
+  moved       | "03-22"   | "Standup"  | "03-23"
+  both        | "03-29"   | "Lab"      | "03-31"
+}
+
+// In New York, a timed meeting is on the evening before its date in UTC.
+data Setup { is_all_day: Bool, is_private: Bool }
+
+fn Setup.time(self, date: Str) -> Time {
+  next = day(date).plus_days(1) else panic("it's in range")
+  if @is_all_day { return all_day(day(date)) }
+  timed(next.start_of_day() + if date < "03-14" { 2h } else { 1h })
+}
+
+fn Setup.time_of(self, meeting: Meeting) -> Time { @time(meeting.moved_to else meeting.date) }
+
+fn Setup.series(self) -> Series {
+  var series = Series { ..standup(), time: @time("03-01"), zone: "America/New_York" }
+  series.private = @is_private
+  for meeting in Meeting.all[1..] {
+    series.exceptions[day(meeting.date)] = Exception {
+      title: if meeting.title == series.title { none } else { meeting.title },
+      time: meeting.moved_to.map(date => @time(date)),
+    }
+  }
+
+  series
+}
+
+// A field's new JSON, and the meetings whose title or time the series then can't tell.
+data Spoiler { path: Str, value: Str?, hides: List<Meeting> = [] }
+
+fn title_spoiler() -> Spoiler {
+  each(
+    Spoiler { path: "notes", value: none },
+    Spoiler { path: "location", value: "5" },
+    Spoiler { path: "exceptions/2027-03-15/location", value: "5" },
+    Spoiler { path: "title", value: "5", hides: [:plain, :moved] },
+    Spoiler { path: "exceptions/2027-03-15/title", value: "[]", hides: [:renamed] },
+  )
+}
+
+fn time_spoiler() -> Spoiler {
+  usual: List<Meeting> = [:plain, :renamed]
+  each(
+    Spoiler { path: "deleted", value: `"no"` },
+    Spoiler { path: "time/end", value: none },
+    Spoiler { path: "time/start", value: `"soon"`, hides: usual },
+    Spoiler { path: "zone", value: each(`"W. Europe Standard Time"`, "5", none), hides: usual },
+    Spoiler { path: "rule", value: each(`"FREQ=WEEKLY;BYHOUR=9"`, "[]"), hides: usual },
+    Spoiler { path: "exceptions/2027-03-22/time", value: "5", hides: [:moved] },
+  )
+}
+
+// Lists the series with these fields changed.
+fn World.spoil(edit self, series: Series, spoilers: [Spoiler]) {
+  var fields = json.parse(json.encode(series)).tree()
+  for Spoiler { path, value, .. } in spoilers {
+    names = path.split('/').list()
+    _ = fields.remove_at(names)
+    if value is some(text) { expect fields.put_at(names, json.parse(text).tree()) }
+  }
+
+  listed = RawJson.read_json(fields.json()) else panic("it's JSON")
+  (read, flaw) = listing.read_item<Series>(listed)
+  @put(:series(read))
+  if flaw is some(found) { @calendars.flaws[:series(series.id)] = found }
+}
+
+fn World.mend(edit self, series: Series) {
+  @calendars.flaws = Map()
+  @put(:series(series))
+}
+
+fn World.is_waiting(self, event: Text) -> Bool {
+  is_reported = Pairing.of(@calendars, @window).skipped.has(:event(event))
+  expect is_reported != @calendars.series.has(link.import_id(event))
+  is_reported
+}
+
+test "a new event waits exactly if its title and time could be a skipped meeting's" {
+  setup = Setup { is_all_day: each(false, true), is_private: each(false, true) }
+  (titles, times) = (title_spoiler(), time_spoiler())
+  if setup.is_all_day and times.path == "zone" { return }  // Its zone is ignored.
+
+  var world = world_with(setup.series())
+  world.spoil(setup.series(), [titles, times])
+  for title in ["Standup", "Scan", "Lab", "Busy", "Lunch", ""] {
+    for time in Meeting.all.map(meeting => setup.time_of(meeting))
+        + [setup.time("03-22"), hour("03-08 16:00"), days("03-10", "03-11")] {
+      world.put(:event(Event { id: "{world.last_version}", title, time }))
+    }
+  }
+
+  world.sync()
+  for id, event in world.calendars.events {
+    expect world.is_waiting(id) == Meeting.all.any(meeting => {
+      (no_title, no_time) = (titles.hides.has(meeting), times.hides.has(meeting))
+      has_title =
+        event.title == meeting.title and not no_title or event.title == "Busy" and setup.is_private
+      has_time = event.time == setup.time_of(meeting) and not no_time
+      has_title and (has_time or no_time) or has_time and no_title
+    })
+  }
+}
+
+test "correcting a skipped series doubles no meeting whose title or time it could tell" {
+  setup = Setup { is_all_day: each(false, true), is_private: each(false, true) }
+  spoilers = [title_spoiler(), time_spoiler()]
+  told = Meeting.all.filter(meeting => not spoilers.all(spoiler => spoiler.hides.has(meeting)))
+  try_correcting(setup, spoilers, told)
+}
+
+fn try_correcting(setup: Setup, spoilers: [Spoiler], by_hand: [Meeting]) {
+  var world = world_with(setup.series())
+  world.spoil(setup.series(), spoilers)
+  for meeting in by_hand {
+    time = setup.time_of(meeting)
+    world.put(:event(Event { id: meeting.name, title: meeting.title, time }))
+  }
+
+  world.sync()
+  world.mend(setup.series())
+  world.sync()
+  expect world.calendars.series.size == 1 and world.calendars.events.size == 4
+  expect world.event_agenda() == world.public_agenda()
+}
+
+test "nor does correcting exceptions that can't be told apart" {
+  spoiler = each(
+    Spoiler { path: "exceptions", value: "[]", hides: [:both] },
+    Spoiler { path: each("exceptions/2027-03-15", "exceptions/2027-03-22"), value: "5" },
+    Spoiler { path: "exceptions/soon", value: "\{}" },
+  )
+  setup = Setup { is_all_day: false, is_private: true }
+  try_correcting(setup, [spoiler], Meeting.all.filter(meeting => not spoiler.hides.has(meeting)))
+}
+
+test "a single meeting can tell its time whatever its zone is" {
+  var world = world_with(Series { ..standup(none, "03-08 10:00"), zone: "Mars/Olympus" })
+  world.add_event("same", "Standup", "03-08 10:00")
+  world.add_event("later", "Standup", "03-15 10:00")
+  world.sync()
+  expect world.is_waiting("same") and not world.is_waiting("later")
+}
+
+test "a new event waits for a series that's only held up by one of its copies" {
+  var world = synced(standup())
+  world.calendars.flaws[:event("bridge-2027-03-08-1-standup")] = Flaw { reason: "", listed: "" }
+  world.window.to = at("04-10 00:00")
+  world.add_event("uncopied", "Standup", "04-05 10:00")
+  world.add_event("other", "Standup", "04-06 10:00")
+  world.sync()
+  expect world.is_waiting("uncopied") and not world.is_waiting("other")
+}
+
+test "and for the second half of a split that can't be made yet" {
+  var world = synced(standup())
+  world.edit_event("03-22 10:00", event => event.time = hour("03-23 10:00"))
+  world.edit_event("03-29 10:00", event => event.time = hour("03-30 10:00"))
+  world.sync(max_writes: 1)
+  head = copy world.series()
+  world.spoil(head, [Spoiler { path: each("location", "title"), value: "5" }])
+  world.window.to = at("04-10 00:00")
+  world.add_event("by-hand", "Standup", "04-06 10:00")
+  world.sync()
+  expect world.is_waiting("by-hand")
+
+  world.mend(head)
+  world.expect_after_sync("03-08, 03-15, 03-23, 03-30, 04-06")
+}
