@@ -53,6 +53,7 @@
     has the title "Busy", and a blank location and notes.
 12. Moving one meeting, on either calendar, never by itself cancels it.
 13. The bridge never takes what it wrote itself for an edit of mine.
+14. Correcting a skipped series doesn't double a meeting whose title or time it could tell.
 
 ## Other rules
 - The title, location, notes and time are synced. A start and an end count as one field, along with
@@ -133,8 +134,12 @@
 - An unreadable new event may be any uncopied meeting with its title and its start, even one that's
   under way. So if it has one date and one moment, its start says whether it's taken for all-day.
   If it's titled "Busy", it may be any private one with its start.
-- A new event titled "Busy" waits for an unreadable series that may have a meeting then, if that's
-  private or its `private` can't be read.
+- A new event waits for a series that's skipped for any reason, as README.md says, and for the
+  second half of its split if that's yet to be made. A canceled meeting holds up nothing. "Busy"
+  counts as a title of each meeting if the series is private, or its `private` can't be read.
+- With an unknown zone or rule, a series only tells the times of its first meeting and of those that
+  an exception has moved. If its `time` has a start but no end that goes with it, it only tells the
+  dates. An exception that can't be read at all may have changed its title or its time, but not both.
 - While a series is skipped, for any reason, another of its family is skipped too if copies may have
   passed between them since the last sync.
 - A listing that isn't JSON stops the run, and so does any item, even a deleted one, whose id,

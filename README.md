@@ -77,6 +77,18 @@ or a conflict by the real details:
     series: changed "Doctor" at Mon 2027-03-01 09:00 UTC to time Mon 2027-03-01 14:00 UTC for 60 min
     events: added "Busy" at Mon 2027-03-08 09:00 UTC
 
+## Skipped series
+
+A series is skipped if it or one of its copies can't be read, or if its zone or rule isn't
+understood. You may have your own events of its meetings, and copying those would double them. So a
+new event waits, and is reported as skipped too, if its title and time could be those of one of the
+series' meetings. Whichever of the two the series can't tell counts as matching. Other new events
+are still synced.
+
+If the series can tell neither, as when its title is unreadable and its zone is unknown, the event
+doesn't wait. It's copied as a new meeting, and is on both calendars twice once you've corrected the
+series. If the series is private, that event's details stay visible.
+
 ## Cancellations when a series is rescheduled
 
 The servers can't say which meeting is which. When you reschedule or split a series on the series

@@ -12,8 +12,8 @@ pub data Calendars {
   flaws: Map<ItemId, Flaw> = Map(),
 }
 
-// What's wrong with an item, and its JSON as it was listed.
-pub data Flaw { reason: Text, listed: Text }
+// What's wrong with an item, its JSON as it was listed, and the fields that couldn't be read.
+pub data Flaw { reason: Text, listed: Text, unread: Set<Text> = Set() }
 
 // A deleted item just counts as deleted, whatever else is wrong with it.
 pub fn Calendars.is_unreadable(self, id: ItemId) -> Bool {

@@ -1,8 +1,10 @@
 // Reads the items of a listing one at a time, so that a flaw in one doesn't spoil the others.
 import json { Json, RawJson }
+import time { Date }
 import ./calendars { Flaw }
 import ./event { Event }
 import ./meeting { Bound, Span }
+import ./series { Exception }
 
 // The stand-in for a start that can't be read, which is long past.
 pub const unknown_start: Bound = :moment(Moment.epoch())
@@ -21,7 +23,8 @@ pub fn read_item<T: Json + Owned>(listed: RawJson) -> (T, Flaw?) {
 
   fields = without_nulls(fields_of(listed.text()))
   item = json.decode<T>(object(fields)) catch e {
-    return (salvage<T>(fields), Flaw { reason: "{e}", listed: listed.text() })
+    (salvaged, unread) = salvage<T>(fields)
+    return (salvaged, Flaw { reason: "{e}", listed: listed.text(), unread })
   }
 
   (item, none)
@@ -46,30 +49,62 @@ fn exceptions_without_nulls(exceptions: Str) -> Text {
   }))
 }
 
-// Makes an item of the fields that can each be read in an otherwise blank one.
-fn salvage<T: Json + Owned>(fields: [Field]) -> T {
+// Makes an item of the fields that can each be read in an otherwise blank one, and names the
+// others.
+fn salvage<T: Json + Owned>(fields: [Field]) -> (T, Set<Text>) {
   times = fields.filter(found => found.name == "time")
   starts = times.filter_map(found => json.try_decode<Start>(found.value)?.start)
   time = starts.filter_map(shortest_from).first()
     else Span { start: unknown_start, end: unknown_start }
   blank = [field("time", time), field("zone", "")]
 
-  var kept = List<Field>(), seen = Set<Text>()
+  needed = fields.filter(found => found.name is "id" | "version" | "bridge")
+  others = fields.filter(found => found.name is not "id" | "version" | "bridge")
+  var (kept, unread) = readable<T>(others, blank + [field("id", "")])
+
+  // Whatever it says, the user may have meant that.
+  if unread.has("private") { kept = filled([field("private", true)], kept) }
+  (json.decode<T>(object(filled(needed + kept, blank))), unread)
+}
+
+// The fields that a T can have beside the `blank` ones, and the names of those that it can't. Of
+// two with one name, the first may be kept, but that name counts as unread.
+fn readable<T: Json + Owned>(fields: [Field], blank: [Field]) -> (List<Field>, Set<Text>) {
+  var kept = List<Field>(), seen = Set<Text>(), unread = Set<Text>()
   for found in fields {
-    if found.name is "id" | "version" | "bridge" {
+    if not seen.has(found.name) and json.try_decode<T>(object(filled([found], blank))) is not none {
       kept.push(found)
-    } else if not seen.has(found.name) {
-      seen.add(found.name)
-      trial = object(filled([field("id", ""), found], blank))
-      if json.try_decode<T>(trial) is not none {
-        kept.push(found)
-      } else if found.name == "private" {
-        kept.push(field("private", true))  // Whatever it says, the user may have meant that.
-      }
+    } else {
+      unread.add(found.name)
     }
+
+    seen.add(found.name)
   }
 
-  json.decode<T>(object(filled(kept, blank)))
+  (kept, unread)
+}
+
+// An exception as far as it can be read. With no date, it may be any meeting's.
+pub data Salvaged { date: Date?, exception: Exception = Exception {}, unread: Set<Text> = Set() }
+
+pub fn salvage_exceptions(flaw: Flaw) -> List<Salvaged> {
+  fields = fields_of(flaw.listed) catch _ { panic("it was read as an object") }
+  without_nulls(fields).filter(found => found.name == "exceptions").flat_map(found => {
+    entries = fields_of(found.value) catch _ { return unknown_exception(none) }
+    entries.flat_map(entry => salvage_exception(Date.parse(entry.name), entry.value))
+  })
+}
+
+fn salvage_exception(date: Date?, text: Str) -> List<Salvaged> {
+  fields = fields_of(text) catch _ { return unknown_exception(date) }
+  (kept, unread) = readable<Exception>(fields, [])
+  exception = json.try_decode<Exception>(object(kept)) else return unknown_exception(date)
+  [Salvaged { date, exception, unread }]
+}
+
+// One that can't be read at all may have changed the title, or the time.
+fn unknown_exception(date: Date?) -> List<Salvaged> {
+  ["title", "time"].map(name => Salvaged { date, unread: Set.of<Text>([name]) })
 }
 
 data Start is Json { start: Bound }

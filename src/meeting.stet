@@ -48,6 +48,12 @@ pub fn Span.length(self) -> Duration { @end.in_utc() - @start.in_utc() }
 
 pub fn Span.days(self) -> Int { @length().seconds() / 24h.seconds() }
 
+// The dates that a rule may give a meeting that has one of these times, in any zone.
+pub fn dates_near(times: [Span]) -> List<Date> {
+  in_utc = Set.of(times.map(span => time.date(span.start.in_utc()))).keys()
+  Set.of(in_utc.flat_map(date => [-1, 0, 1].filter_map(days => date.plus_days(days)))).keys()
+}
+
 // A `time` as a server stores it. Only its span is compared, or carried to the other calendar.
 pub data Time is Json { start: Bound, end: Bound, rest: json.Unknown = json.Unknown.empty() }
   where start.is_date() == end.is_date(), "has one date and one moment",

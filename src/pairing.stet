@@ -66,7 +66,12 @@ pub fn Linked.doubt(self) -> UnclearWeek? {
 }
 
 // A pair is kept in step, even beyond the window, until it's past on both calendars.
-pub data Pair { occurrence: Occurrence, linked: Linked, is_past: Bool }
+pub data Pair {
+  occurrence: Occurrence,
+  linked: Linked,
+  is_past: Bool,
+  is_twin: Bool = false,  // the event is new, and has only been matched by its title and time
+}
 
 // The series calendar's version of the meeting, which an exception on its old date still cancels.
 pub fn Pair.series_version(self) -> Details? {
@@ -598,6 +603,7 @@ fn Pairing.pair_twins(edit self) {
           occurrence,
           linked: linked.as_copy_of(occurrence),
           is_past: false,
+          is_twin: true,
         }
       } else {
         @uncopied.push(occurrence)

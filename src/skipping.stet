@@ -1,13 +1,11 @@
 // Decides what a sync has to leave alone because of an item that it can't read or expand.
 import time { Date }
-import ./calendars { Calendars, ItemId }
-import ./event { Event }
-import ./listing
+import ./calendars { Calendars, Flaw, ItemId }
+import ./clues { Clues }
 import ./pairing { Linked, Pairing }
 import ./privacy { busy_title }
 import ./reschedule
-import ./schedule { Schedule }
-import ./series { Series }
+import ./to_series
 
 // Nothing that a write is planned from is a skipped item, or belongs to a skipped series.
 pub spec fn is_left_alone(pairing: Pairing) -> Bool {
@@ -141,20 +139,31 @@ fn may_move(pairing: Pairing, linked: Linked) -> Bool {
     and (pairing.is_recent(link) or not pairing.window.is_past(linked.event.time.span()))
 }
 
-// The new events that might be taken for a meeting of an unreadable series, once that's mended.
+// The new events that might be taken for a meeting of a skipped series, once that's mended, and
+// those that just have been.
 fn possible_twins(pairing: Pairing, calendars: Calendars) -> List<Text> {
-  unread = calendars.series.filter_map((id, series) => {
-    if calendars.is_unreadable(:series(id)) { series } else { none }
+  var clues = Clues(pairing.new_events)
+  for id, series in calendars.series {
+    if not pairing.skipped.has(:series(id)) { continue }
+    flaw = calendars.flaws.get(:series(id))
+    clues.add(series, flaw)
+
+    // A second half that's yet to be made has its own times and exceptions, but this one's title.
+    if to_series.missing_successor(calendars, series) is some(tail) {
+      clues.add(tail, flaw.map(found => Flaw {
+        ..found,
+        unread: found.unread.intersection(Set.of<Text>(["title"])),
+      }))
+    }
+  }
+
+  taken = pairing.pairs.filter_map((key, pair) => {
+    if pair.is_twin and pairing.skipped.has(:series(key.0)) {
+      copy pair.linked.event.id
+    } else {
+      none
+    }
   })
 
-  twins = pairing.new_events.filter(event => unread.any(series => may_have(series, event)))
-  twins.map(event => event.id)
-}
-
-fn may_have(series: Series, event: Event) -> Bool {
-  is_busy = series.is_private() and event.title == busy_title
-  if series.title != event.title and not is_busy { return false }
-  if series.exceptions.any((_, found) => found.time?.span() == event.time.span()) { return true }
-  schedule = Schedule.of(series) catch _ { return true }
-  series.time.start == listing.unknown_start or schedule.has(schedule.date_of(event.time.start))
+  taken + pairing.new_events.filter(event => clues.could_be(event)).map(event => event.id)
 }

@@ -1,9 +1,11 @@
 // Compares which new events wait for a skipped series with a plain reading of the rule.
 import json { RawJson }
 import ./calendars { Flaw }
+import ./event { Event }
+import ./listing
 import ./meeting { Time }
 import ./samples { all_day, at, day, days, hour, standup, timed }
-import ./series { Exception }
+import ./series { Exception, Series }
 import ./world { World, synced, world_with }
 import ./link
 
@@ -39,8 +41,9 @@ fn Setup.series(self) -> Series {
   series
 }
 
-// A field's new JSON, and the meetings whose title or time the series then can't tell.
-data Spoiler { path: Str, value: Str?, hides: List<Meeting> = [] }
+// A field's new JSON, and the meetings whose title or time the series then can't tell. If it's
+// rough, the series only tells the dates of those that weren't moved.
+data Spoiler { path: Str, value: Str?, hides: List<Meeting> = [], is_rough: Bool = false }
 
 fn title_spoiler() -> Spoiler {
   each(
@@ -56,7 +59,8 @@ fn time_spoiler() -> Spoiler {
   usual: List<Meeting> = [:plain, :renamed]
   each(
     Spoiler { path: "deleted", value: `"no"` },
-    Spoiler { path: "time/end", value: none },
+    Spoiler { path: "time/end", value: none, is_rough: true },
+    Spoiler { path: "time/start", value: `"2027-03-02T04:00:00Z"`, is_rough: true },
     Spoiler { path: "time/start", value: `"soon"`, hides: usual },
     Spoiler { path: "zone", value: each(`"W. Europe Standard Time"`, "5", none), hides: usual },
     Spoiler { path: "rule", value: each(`"FREQ=WEEKLY;BYHOUR=9"`, "[]"), hides: usual },
@@ -111,6 +115,7 @@ test "a new event waits exactly if its title and time could be a skipped meeting
       has_title =
         event.title == meeting.title and not no_title or event.title == "Busy" and setup.is_private
       has_time = event.time == setup.time_of(meeting) and not no_time
+        or times.is_rough and meeting is :plain and event.time == hour("03-08 16:00")
       has_title and (has_time or no_time) or has_time and no_title
     })
   }

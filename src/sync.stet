@@ -1,6 +1,6 @@
 // One run of the bridge: reads the calendars, makes the planned writes and reports each one.
 import io
-import ./calendars { Calendars, ItemId, Write }
+import ./calendars { Calendars, Flaw, ItemId, Write }
 import ./conflicts { Conflict }
 import ./meeting { Window }
 import ./plan
@@ -72,7 +72,7 @@ spec fn Sync.has_reported(self, next: plan.Plan) -> Bool {
 type Doubt = nothing | this_item | everything
 
 fn Sync.apply(edit self, edit calendars: Calendars, write: Write) -> Doubt {
-  flaw = calendars.flaws.get(write.item.id())
+  flaw: read Flaw? = calendars.flaws.get(write.item.id())
   match if @is_dry_run { :saved("dry-run") } else { @servers.save(write.item, flaw) } {
     :saved(version) => {
       calendars.store(write.item, version)

@@ -336,7 +336,7 @@ pub fn finish_splits(calendars: Calendars) -> List<Write> {
 }
 
 // A successor that the user has deleted is still listed, so it isn't created again.
-fn missing_successor(calendars: Calendars, series: Series) -> Series? {
+pub fn missing_successor(calendars: Calendars, series: Series) -> Series? {
   // The second half is created as it was noted, exactly if the server has never had it.
   claim (result is not none)
     == (series.bridge?.successor is some(noted) and not calendars.series.has(noted.id))
