@@ -1176,6 +1176,55 @@ test "a single meeting can be moved to a date that was canceled while its series
   })
 }
 
+test "make-up sessions stay exceptions, while a move by a few days splits the series" {
+  is_make_up = each(true, false)
+  (first, second) = if is_make_up { ("02-23", "03-02") } else { ("05-07", "05-14") }
+  from_february(() => {
+    Peers.world.put(:series(doctor(none)))
+    expect_sync("--days 90")
+    Peers.world.edit_event("05-10 09:00", event => event.time = hour("{first} 09:00"))
+    Peers.world.edit_event("05-17 09:00", event => event.time = hour("{second} 09:00"))
+    if not is_make_up {
+      return expect_report(
+        [
+          `series: split "Doctor" at Mon 2027-05-10 09:00 UTC, because all later meetings moved`,
+          `series: "Doctor" now repeats from Fri 2027-05-07 09:00 UTC for 60 min, FREQ=WEEKLY`,
+          `events: added "Doctor" at Fri 2027-05-21 09:00 UTC`,
+        ],
+        "--days 90",
+      )
+    }
+
+    expect_report(
+      [
+        `series: changed "Doctor" at Mon 2027-05-10 09:00 UTC to time Tue 2027-02-23 09:00 UTC for 60 min`,
+        `series: changed "Doctor" at Mon 2027-05-17 09:00 UTC to time Tue 2027-03-02 09:00 UTC for 60 min`,
+      ],
+      "--days 90",
+    )
+
+    series = Peers.world.series("doctor")
+    expect series.rule == "FREQ=WEEKLY" and series.exceptions.size == 2
+  })
+}
+
+test "moving one of two meetings that were brought forward changes just its exception" {
+  from_february(() => {
+    var series = doctor(none)
+    series.exceptions[day("06-07")] = Exception { time: hour("02-23 14:00") }
+    series.exceptions[day("06-14")] = Exception { time: hour("03-02 15:00") }
+    Peers.world.put(:series(series))
+    expect_sync()
+    Peers.world.edit_event("03-02 15:00", event => event.time = hour("03-02 14:00"))
+    expect_report([
+      `series: changed "Doctor" at Tue 2027-03-02 15:00 UTC to time Tue 2027-03-02 14:00 UTC for 60 min`,
+    ])
+
+    series.exceptions[day("06-14")] = Exception { time: hour("03-02 14:00") }
+    expect Peers.world.series("doctor").exceptions == series.exceptions
+  })
+}
+
 // ## What the bridge wrote itself
 
 fn switch_event_calendar() { Peers.world.calendars.events = Map() }
