@@ -27,6 +27,13 @@ pub fn find(series: Series, schedule: Schedule, copied: [Slot], just_moved: Date
     is_split_of(found, series, schedule)
   }
 
+  // The halves never run side by side: the first has no date after the second has begun.
+  claim every date: Date {
+    if result is some(found) and schedule.has(date) and date < found.from.date {
+      date <= found.tail_schedule.first
+    }
+  }
+
   rule = try schedule.rule
   live = copied.filter(slot => series.meeting(slot) is not none)
   last_unmoved = live.find_last_where(slot => series.time_of(slot) == slot.usual_time) else -1

@@ -74,6 +74,21 @@ test "a monthly meeting isn't moved to or from a day that some months lack" {
   expect after_moving(on_31st, ["07-28 10:00", "08-28 10:00"], "09-01 00:00") is none
 }
 
+test "the second half may begin on the first one's last date, canceled or not, but no earlier" {
+  var series = standup()
+  if each(true, false) {
+    series.exceptions[day("03-15")] = Exception { canceled: true }
+  }
+
+  expect tail_of(after_moving(series, ["03-15 08:00", "03-22 08:00"])) == "03-15 08:00 FREQ=WEEKLY"
+  expect after_moving(series, ["03-14 23:00", "03-21 23:00"]) is none
+}
+
+test "those dates are on the series' own clocks" {
+  tokyo = Series { ..standup(), zone: "Asia/Tokyo" }
+  expect tail_of(after_moving(tokyo, ["03-14 23:00", "03-21 23:00"])) == "03-14 23:00 FREQ=WEEKLY"
+}
+
 test "moves are compared on the series' own clocks" {
   berlin = Series { ..standup(), zone: "Europe/Berlin" }
   expect tail_of(after_moving(berlin, ["03-22 13:00", "03-29 12:00"])) == "03-22 13:00 FREQ=WEEKLY"
