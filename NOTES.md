@@ -19,7 +19,8 @@
   a series' exceptions, so the bridge cancels it again and says so. Make a new event instead.
 - **How many meetings are "all later meetings"?** The event calendar only shows the window. If its
   last two or more meetings of a series all move to one new pattern, the series is split, and the
-  meetings beyond the window move too. Someone who meant to move just those two gets a split.
+  meetings beyond the window move too. Someone who meant to move just those two gets a split,
+  unless they brought them forward past the date of the meeting before.
 - **Is it the week or the month that's unclear when a rule changes between weekly and monthly?** The
   week, as that's how far such a meeting is followed. So if a monthly series becomes weekly, a
   cancellation still moves to the one new date in its week, and isn't reported.
@@ -119,6 +120,9 @@
 - A split ends the first series by a COUNT. If the very first meeting moved too, the series just
   moves. Later exceptions go with their meetings, and a series with an end keeps its number of them.
 - If a timed series is made all-day while its split is half done, the second half keeps its zone.
+- There's no split if the second half would begin on an earlier date than the rule gives the first
+  half's last meeting, canceled or not. Such moves stay exceptions, though a later one of them may
+  still begin a second half. The dates are on the series' clocks.
 - Moves that no rule can say stay exceptions. So do moves to another day of a yearly rule, or of a
   monthly one that doesn't meet exactly once a month.
 - Only a move on the event calendar causes a split. Making a copy all-day or timed isn't a move,

@@ -2,7 +2,8 @@
 
 A command that keeps two calendar servers in step. One stores repeating series with exceptions, and
 the other only single events. The bridge copies each meeting of the coming window as an event, and
-turns edits of those events back into exceptions. When all later meetings move, it splits the series.
+turns edits of those events back into exceptions. When all later meetings move, it splits the series,
+unless they were brought forward past the date of the meeting before them.
 
 ## Running it
 
@@ -148,8 +149,9 @@ These are proved:
   is canceled.
 - **Splitting.** The first half has just the meetings before the split, unchanged. The second half
   has the later ones in order, and as many of them if the series had an end. Each keeps its
-  cancellation, title, location and notes, and any time that you gave it. It isn't proved that the
-  new rule picks the right days, or that it never runs out of them.
+  cancellation, title, location and notes, and any time that you gave it. The second half never
+  begins on an earlier date than the rule gives the first half's last meeting. It isn't proved that
+  the new rule picks the right days, or that it never runs out of them.
 - **All-day meetings.** Whatever its zone is, an all-day series' rule gives all-day meetings. Each
   begins on the rule's date and has as many days as the first, unless it would end after 9999. A
   timed series' rule gives timed ones. Making a copy all-day or timed never by itself splits or

@@ -223,6 +223,22 @@ pub fn Schedule.next_after(self, date: Date) -> Date? {
   none
 }
 
+pub fn Schedule.last_before(self, date: Date) -> Date? {
+  claim every earlier: Date {
+    if @has(earlier) and earlier < date { result is some(last) and earlier <= last }
+  }
+
+  for day in reverse @first.day_number()..date.day_number() {
+    invariant every earlier: Date {
+      if @has(earlier) and earlier < date { earlier.day_number() < day }
+    }
+
+    if @has(Date.from_day_number(day)) { return Date.from_day_number(day) }
+  }
+
+  none
+}
+
 pub fn Schedule.has_one_meeting(self) -> Bool {
   @rule?.end is not some(:endless) and @has(@first) and @next_after(@first) is none
 }

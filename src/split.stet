@@ -28,10 +28,8 @@ pub fn find(series: Series, schedule: Schedule, copied: [Slot], just_moved: Date
   }
 
   // The halves never run side by side: the first has no date after the second has begun.
-  claim every date: Date {
-    if result is some(found) and schedule.has(date) and date < found.from.date {
-      date <= found.tail_schedule.first
-    }
+  claim if result is some(found) and schedule.expands(series) {
+    has_none_between(schedule, found.tail_schedule.first, found.from.date)
   }
 
   rule = try schedule.rule
@@ -46,7 +44,11 @@ pub fn find(series: Series, schedule: Schedule, copied: [Slot], just_moved: Date
     time = series.time_of(from)
     if time.is_all_day() != series.time.is_all_day() { continue }
 
-    for moved in rule.moved(from.date, schedule.date_of(time.start)) {
+    // So does one that's brought forward past the date of the meeting before it.
+    to = schedule.date_of(time.start)
+    if schedule.last_before(from.date) is some(previous) and to < previous { continue }
+
+    for moved in rule.moved(from.date, to) {
       tail = Series {
         ..series,
         time: series.time.moved_to(time),
@@ -59,6 +61,8 @@ pub fn find(series: Series, schedule: Schedule, copied: [Slot], just_moved: Date
         panic("the zone was read before, and the rule was written here")
       }
 
+      prove if schedule.expands(series) { proposed.first == to }
+      prove has_none_between(schedule, to, from.date)
       if explains(proposed, series, schedule, live[at..]) {
         return carry_out(series, schedule, copied, from, tail, proposed)
       }
@@ -117,6 +121,10 @@ fn carry_out(
 ) -> Split? {
   claim if result is some(found) and (old tail).deleted == series.deleted {
     (found.head else found.tail).deleted == series.deleted
+  }
+
+  claim if result is some(found) {
+    found.from == from and found.tail_schedule.first == proposed.first
   }
 
   claim if result is some(found) and is_proposal(series, schedule, from.date, old tail, proposed) {
@@ -231,6 +239,10 @@ fn ending(rule: Rule, end: End, is_all_day: Bool) -> Text {
 // What `find` is given: a series with its own schedule, and some of its slots.
 pub spec fn can_split(series: Series, schedule: Schedule, copied: [Slot]) -> Bool {
   schedule.expands(series) and every slot in copied { schedule.has(slot.date) }
+}
+
+spec fn has_none_between(schedule: Schedule, after: Date, before: Date) -> Bool {
+  every date: Date { not (after < date < before and schedule.has(date)) }
 }
 
 // What `find` returns. The two lemmas below say what this means for each meeting.

@@ -235,9 +235,15 @@ test "a split keeps each meeting and each cancellation, however far the meetings
   world.window.to = start_of(slots[6].usual_time)
   world.edit_series(edited => edited.exceptions[slots[7].date] = Exception { canceled: true })
   world.sync()
+
+  // The meetings with no copies only move if a second half can begin at one of the first four.
+  is_split = from == 0 or [1, 2, 3].any(number => {
+    number >= from and time.days_between(slots[number].date, slots[number - 1].date) <= days
+  })
+
   times = List.filled_by(9, number => {
-    (usual, late) = (slots[number].usual_time, if number < from { 0h } else { 24h * days })
-    timed(start_of(usual) + late)
+    is_moved = number >= from and (number < 6 or is_split)
+    timed(start_of(slots[number].usual_time) + if is_moved { 24h * days } else { 0h })
   })
 
   for number, event in world.calendars.events.values() {
