@@ -1115,6 +1115,23 @@ test "the user's own events wait for a skipped series, and then become its copie
   })
 }
 
+test "the user's own events of a private meeting become Busy beyond the window too" {
+  dates = ["02-22", "03-01", "03-08", "03-15", "03-22"]
+  from_february(() => {
+    Peers.world.put(:series(doctor()))
+    for date in dates { add_own_event(date) }
+    Peers.world.add_event("lunch", "Lunch", "03-23 12:00")
+    lunch = Peers.listed("events", "lunch")
+
+    expect_report(dates.map(date => {
+      "events: changed \"Doctor\" at Mon 2027-{date} 09:00 UTC {to_busy}"
+    }))
+
+    expect Peers.world.calendars.series.size == 1 and Peers.world.calendars.events.size == 6
+    expect Peers.listed("events", "lunch") == lunch
+  })
+}
+
 test "a Busy copy stays as it is while its series' `private` can't be read" {
   with_doctor(() => {
     Peers.set_field("series", "doctor", "private", `"no"`)
