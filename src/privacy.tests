@@ -1,5 +1,7 @@
 import ./event { Event }
-import ./samples { at, day, hour, standup }
+import ./meeting { Time }
+import ./routines { Routine }
+import ./samples { at, day, hour, standup, timed, window }
 import ./series { Exception, Series, Slot }
 import ./world { World, synced, world_with }
 
@@ -253,6 +255,61 @@ test "and what it said fills in the series' blanks, or is reported, before it's 
   world.expect_agendas("03-08 Doctor Clinic, 03-15 Doctor Clinic", all_busy)
   expect world.series().exceptions == Map.of_pairs([(day("03-15"), Exception { notes: "Fasting" })])
   expect world.conflicts.any(conflict => conflict.event?.location == "Home")
+}
+
+type Ahead = Int where 0 <= it <= 400
+data ByHand { number: Ahead, is_busy: Bool, is_moved: Bool, is_renamed: Bool }
+
+test "however far ahead it is, the user's own event of a private meeting becomes its copy" (
+  routine: Routine,
+  by_hand: List<ByHand>,
+  is_private_at_first: Bool,
+) {
+  endless = Routine { ..routine, ending: :endless }
+  var series = Series { ..endless.series("Doctor"), location: "Clinic" }
+  var world = World { window: window("03-07 00:00", "03-20 00:00") }
+  wanted = Map.of(by_hand, found => (found.number, found))
+  for number, found in wanted {
+    var exception = Exception {}
+    if found.is_renamed { exception.title = "Scan" }
+    if found.is_moved { exception.time = timed(at("12-01 00:00") + 1m * number) }
+    if exception != (Exception {}) { series.exceptions[endless.shape.date(number, 0)] = exception }
+
+    time = exception.time else Time.of(endless.time(number, 0, 0))
+    title = if found.is_busy and is_private_at_first {
+      "Busy"
+    } else {
+      exception.title else "Doctor"
+    }
+
+    world.put(:event(Event { id: "own-{number}", title, location: "Clinic", time }))
+  }
+
+  // Neither of these is one of its meetings.
+  far = Time.of(endless.time(50, 0, 0))
+  world.put(:event(Event { id: "lunch", title: "Lunch", time: far }))
+  world.add_event("other", "Doctor", "11-01 17:17")
+  before = copy world.calendars.events
+
+  for private in [is_private_at_first, true] {
+    world.put(:series(Series { ..series, private }))
+    world.sync()
+    if not private {
+      expect before.all((id, event) => {
+        world.window.has(event.time.span()) or world.calendars.events.get(id) == event
+      })
+    }
+  }
+
+  expect world.calendars.series.size == 1 and world.conflicts.is_empty()
+  expect world.event_agenda() == world.public_agenda()
+  for id, event in world.calendars.events {
+    if id.starts_with("own-") {
+      expect event.meeting() == Details { title: "Busy", time: event.time.span() }
+    } else {
+      expect before.get(id) == event or world.window.has(event.time.span())
+    }
+  }
 }
 
 test "a new Busy event is only taken for a private meeting that has no better match" {
