@@ -76,6 +76,7 @@
 - When its event becomes timed, a series with no rule gets the zone UTC, unless it has one that's
   understood.
 - A new event with the title and time of a meeting that has no copy yet is taken for that meeting.
+  For a private meeting that's so however far ahead it is, and for any other once it's in the window.
 - If I switch to an empty event calendar, a sync only fills it with copies, and changes no series.
 - A copy that has lost its note is known by its id, which names the meeting's date when it was
   copied. Where it then differs, the series wins, unless it's canceled or the series' field is

@@ -61,6 +61,8 @@ copies has its time, the title "Busy", and no location or notes, whatever its ex
 - The next sync changes the copies that it already has, even an event that you made yourself. Set it
   to `false` or remove it, and the same events show their details again. Copies that are deleted, or
   whose meetings are over, are left as they are.
+- Your own event with a private meeting's title and time is its copy, however far ahead it is. The
+  window only decides which new copies are made.
 - The field means nothing on an event or an exception. To hide an event of your own, sync it and
   then make its series private. Until the next sync, clients can see it.
 - You can move or cancel a "Busy" copy as any other. If that splits the series, both halves are
@@ -125,7 +127,7 @@ share these gaps:
 
 - They take it as given which event stands for which meeting, and which meetings are in the
   window or over. That's only tested. An event that's matched to the wrong meeting can still cancel
-  it, and one that's matched to none isn't hidden. [REVIEWS.md](REVIEWS.md) has a case of each.
+  it, and one that's matched to none isn't hidden.
 - A skipped series is left as it is, so its copies may be out of step, or show private details.
 - It's only tested that a sync makes each write that it should and no others, and that the steps add
   up to the rules in NOTES.md.

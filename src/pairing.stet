@@ -156,9 +156,19 @@ pub fn Pairing.of(calendars: Calendars, window: Window) -> Pairing {
     + past.filter(linked => not linked.event.deleted)
   pairing.find_uncopied(calendars)
   pairing.pair_twins()
+  pairing.keep_to_window(calendars)
   pairing.skip_unreadable(calendars)
   skipping.leave_alone(edit pairing, calendars, left)
   pairing
+}
+
+// What's beyond the window was only looked at for twins, and isn't copied.
+fn Pairing.keep_to_window(edit self, calendars: Calendars) {
+  window = @window
+  @uncopied.retain(occurrence => window.has(occurrence.time))
+  @new_events.retain(event => {
+    window.has(event.time.span()) or calendars.is_unreadable(:event(event.id))
+  })
 }
 
 fn Pairing.skip_unreadable(edit self, calendars: Calendars) {
@@ -268,7 +278,7 @@ fn Pairing.gather_events(edit self, calendars: Calendars, links: Map<Text, Link>
       found.push(linked)
     } else if not event.deleted {
       // One that can't be read may still be under way, however long ago it began.
-      if @window.has(event.time.span()) or calendars.is_unreadable(:event(id)) {
+      if not @window.is_past(event.time.span()) or calendars.is_unreadable(:event(id)) {
         @new_events.push(event)
       }
     }
@@ -556,14 +566,20 @@ fn Pairing.occurrence(
   }
 }
 
+// Beyond the window, it only finds the private meetings that are at the time of a new event.
 fn Pairing.find_uncopied(edit self, calendars: Calendars) {
   claim if (old @uncopied).is_empty() and every id, series in calendars.series { series.id == id } {
     every occurrence in @uncopied { @is_free(calendars, occurrence) }
   }
 
+  times = @new_events.map(event => event.time.span())
+  far_times = Set.of(times.filter(time => not @window.has(time) and not @window.is_past(time)))
+  far_dates = meeting.dates_near(far_times.keys())
   for id, series in calendars.series {
     schedule = @schedules.get(id) else continue
-    for slot in schedule.slots_in(series, @window) {
+    var slots = schedule.slots_in(series, @window)
+    if series.is_private() { slots += schedule.slots_at(series, far_times, far_dates) }
+    for slot in slots {
       if not @pairs.has((id, slot.date)) {
         @uncopied.push(@occurrence(calendars, series, schedule, slot))
       }

@@ -296,3 +296,13 @@ pub fn Schedule.slots_in(self, series: Series, window: Window) -> List<Slot> {
   dates.dedup()
   dates.filter_map(date => @slot(date)).filter(slot => window.has(series.time_of(slot)))
 }
+
+// The slots whose meetings are at one of these times, by date. `near` has the dates around those.
+pub fn Schedule.slots_at(self, series: Series, times: Set<Span>, near: [Date]) -> List<Slot> {
+  claim every slot in result { @has(slot.date) }
+
+  var dates = near.filter(date => @has(date)) + series.exceptions.keys()
+  dates.sort()
+  dates.dedup()
+  dates.filter_map(date => @slot(date)).filter(slot => times.has(series.time_of(slot)))
+}
