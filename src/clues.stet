@@ -12,11 +12,12 @@ import ./series { Series }
 data Clue { title: Text?, time: Span? }
 
 // It only has the clues that could be about the events that it was made for.
-pub type Clues { times: List<Span>, dates: List<Date>, found: Set<Clue> = Set() }
+pub type Clues { titles: Set<Text>, times: List<Span>, dates: List<Date>, found: Set<Clue> = Set() }
 
 pub fn Clues.new(events: [Event]) -> Clues {
   times = events.map(event => event.time.span())
-  Clues { times, dates: meeting.dates_near(times) }
+  titles = Set.of(events.map(event => event.title))
+  Clues { titles, times, dates: meeting.dates_near(times) }
 }
 
 // A meeting that can tell neither its title nor its time holds up no event.
@@ -40,26 +41,34 @@ pub fn Clues.add(edit self, series: Series, flaw: Flaw?) {
   schedule = schedule_of(series, unread)
   usual_title: Text? = if unread.has("title") { none } else { series.title }
   excepted = Set.of(exceptions.filter_map(found => found.date))
-  other_dates = @dates.filter(date => schedule?.has(date) == true and not excepted.has(date))
+  may_be_busy = series.is_private() and @titles.has(busy_title)
 
   // The other meetings are as if they had an exception that changes nothing.
   for Salvaged { date, exception, unread: its_unread } in exceptions + [Salvaged { date: none }] {
     if exception.canceled or date is some(key) and schedule?.has(key) == false { continue }
 
     title = if its_unread.has("title") { none } else { exception.title else usual_title }
+    if title is some(text) and not @titles.has(text) and not may_be_busy { continue }
+
     times: List<Span?> = if its_unread.has("time") {
       [none]
     } else if exception.time is some(own) {
       [own.span()]
     } else if schedule is some(known) {
-      @usual_times(known, if date is some(key) { [key] } else { other_dates }, unread)
+      dates: List<Date> = if date is some(key) {
+        [key]
+      } else {
+        @dates.filter(day => known.has(day) and not excepted.has(day))
+      }
+
+      @usual_times(known, dates, unread)
     } else {
       times_without_schedule(series, unread)
     }
 
     for time in times {
       @found.add(Clue { title, time })
-      if series.is_private() { @found.add(Clue { title: busy_title, time }) }
+      if may_be_busy { @found.add(Clue { title: busy_title, time }) }
     }
   }
 }

@@ -260,6 +260,7 @@ fn Pairing.gather_events(edit self, calendars: Calendars, links: Map<Text, Link>
     }
   }
 
+  titles = private_titles(calendars)
   var found = List<Linked>()
   for id, event in calendars.events {
     invariant if (old self).has_only_listed_schedules(calendars) {
@@ -277,14 +278,30 @@ fn Pairing.gather_events(edit self, calendars: Calendars, links: Map<Text, Link>
       if linked.is_canceled() { linked.unclear_week = @unclear_week(linked.link) }
       found.push(linked)
     } else if not event.deleted {
+      time = event.time.span()
+      may_be_private = titles.has(event.title) and not @window.is_past(time)
+
       // One that can't be read may still be under way, however long ago it began.
-      if not @window.is_past(event.time.span()) or calendars.is_unreadable(:event(id)) {
+      if @window.has(time) or may_be_private or calendars.is_unreadable(:event(id)) {
         @new_events.push(event)
       }
     }
   }
 
   found
+}
+
+// The titles that a new event may have if it's a private meeting's.
+fn private_titles(calendars: Calendars) -> Set<Text> {
+  var titles = Set<Text>()
+  for _, series in calendars.series {
+    if not series.is_private() { continue }
+    titles.extend(
+      [series.title, busy_title] + series.exceptions.filter_map((_, found) => found.title)
+    )
+  }
+
+  titles
 }
 
 // A calendar app may leave an exception on its old date when it moves a series, and at a split it
