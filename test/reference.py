@@ -87,12 +87,12 @@ def meetings_of(one):
             yield {**meeting, "title": "Busy"} if one.get("private") else meeting
 
 
-def sync(user_zone="UTC"):
+def sync(user_zone="UTC", days=DAYS):
     url = f"http://127.0.0.1:{calendars.server_port}"
     settings = {"SERIES_URL": url, "SERIES_TOKEN": "a", "EVENTS_URL": url, "EVENTS_TOKEN": "b",
                 "TZ": user_zone}
     began = time.time()
-    run = subprocess.run([os.environ["PROGRAM"], "--days", str(DAYS)], env={**os.environ, **settings},
+    run = subprocess.run([os.environ["PROGRAM"], "--days", str(days)], env={**os.environ, **settings},
                          check=True, stdout=subprocess.PIPE, text=True)
     print(f"{run.stdout.splitlines()[-1]} in {time.time() - began:.1f} s, with {len(events)} events")
 
@@ -158,3 +158,20 @@ for private in [True, False]:
     assert any(title == "Busy" for title, _, _ in event_agenda()) == private
     assert sync() == "0 changes, 0 conflicts\n"
 assert event_agenda() == shown and set(events) == ids
+
+# A new event calendar is only filled, whatever the series remember of the old one. To save time,
+# only every fifth series is kept.
+for number, one in enumerate(list(series.values())):
+    calendars.put("series", {**one, "deleted": number % 5 != 0})
+events.clear()
+assert "series:" not in sync()
+
+# On another, the user has entered all ten years by hand. A short window still hides them all.
+by_hand = [{"title": event["title"], "time": event["time"]} for event in events.values()]
+events.clear()
+for number, event in enumerate(by_hand):
+    calendars.put("events", {**event, "id": f"own-{number}"})
+for one in list(series.values()):
+    calendars.put("series", {**one, "private": True})
+assert "series:" not in sync(days=21)
+assert [event["title"] for event in events.values()] == ["Busy"] * len(by_hand)
