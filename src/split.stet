@@ -27,11 +27,6 @@ pub fn find(series: Series, schedule: Schedule, copied: [Slot], just_moved: Date
     is_split_of(found, series, schedule)
   }
 
-  // The halves never run side by side: the first has no date after the second has begun.
-  claim if result is some(found) and schedule.expands(series) {
-    has_none_between(schedule, found.tail_schedule.first, found.from.date)
-  }
-
   rule = try schedule.rule
   live = copied.filter(slot => series.meeting(slot) is not none)
   last_unmoved = live.find_last_where(slot => series.time_of(slot) == slot.usual_time) else -1
@@ -245,9 +240,13 @@ spec fn has_none_between(schedule: Schedule, after: Date, before: Date) -> Bool 
   every date: Date { not (after < date < before and schedule.has(date)) }
 }
 
-// What `find` returns. The two lemmas below say what this means for each meeting.
+// What `find` returns. The first half has no date after the second has begun, and the two lemmas
+// below say what the rest means for each meeting.
 pub spec fn is_split_of(found: Split, series: Series, whole: Schedule) -> Bool {
-  whole.expands(series) and is_head(found, series, whole) and is_tail(found, series, whole)
+  whole.expands(series)
+    and is_head(found, series, whole)
+    and is_tail(found, series, whole)
+    and has_none_between(whole, found.tail_schedule.first, found.from.date)
 }
 
 // `moved` is as many meetings into the new schedule as `date` is after `from` in the old one.
