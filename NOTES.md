@@ -21,6 +21,8 @@
   last two or more meetings of a series all move to one new pattern, the series is split, and the
   meetings beyond the window move too. Someone who meant to move just those two gets a split,
   unless they brought them forward past the date of the meeting before.
+- **May a whole second half be brought forward beside its first?** Yes. If its very first meeting
+  moves too, a series just moves, and the limit on how early a split may begin doesn't apply.
 - **Is it the week or the month that's unclear when a rule changes between weekly and monthly?** The
   week, as that's how far such a meeting is followed. So if a monthly series becomes weekly, a
   cancellation still moves to the one new date in its week, and isn't reported.

@@ -35,6 +35,7 @@ bridge keeps no files, so it can run from cron, on any machine. It reports in yo
 | 3 | A server failed, an item was skipped, or a conflict couldn't be printed. It's safe to run it again. |
 
 [API.md](API.md) says what the servers have to offer, and [NOTES.md](NOTES.md) has the finer rules.
+[REVIEWS.md](REVIEWS.md) lists known bugs and gaps.
 
 ## All-day meetings
 
@@ -164,12 +165,14 @@ These are proved:
   and has its meeting's time. Moving a "Busy" copy doesn't change the meeting's real title, location
   or notes. Both halves of a private series' split are private. Telling from `private` which
   meetings are private is only tested, and so is moving a copy that has no note from the bridge.
+  So are hiding a copy by hand, and finding your own events of a private meeting.
 - **Not coming back.** A sync never restores a meeting's deleted copy, and only deletes its copy if
   the series has canceled it. It never copies a canceled meeting, or reuses an event's id. Nor does
   it copy a date of a series again, even if you've deleted the first copy. One exception is a copy
   that the bridge itself removed because its meeting was gone, and that you hadn't canceled. The
-  other is a series' only meeting, if the cancellation's note says that it's a different one. What
-  that note says is only tested, and so is that a cancellation follows its meeting to a new date.
+  other is a series' only meeting, if the cancellation's note says that it's a different one. It's only
+  tested that the note is right, that the series has no more meetings, and that a cancellation
+  follows its meeting to a new date.
 - **Copies.** Every write that brings the event calendar into step carries the bridge's note. A new
   copy never gets an id that a series has a note about, as it may from an earlier event calendar.
   The step that picks out new events passes over any that has been copied to the series calendar.
@@ -178,7 +181,7 @@ These are proved:
   back, and never reach the other calendar, is only tested.
 - **Skipping.** Each item that was found unreadable is skipped, unless it's deleted. No skipped
   event, and no meeting or copy of a skipped series, is merged or copied. Reading the items is only
-  tested, and so is choosing which other series have to wait for one.
+  tested, and so is choosing which other series and which new events have to wait for one.
 - **A dry run** never calls the function that saves.
 
 The proofs about a series' write also assume that each event was matched to a date that the series
@@ -201,7 +204,12 @@ has.
   one at a time. Unclear weeks are compared with a plain reading of the rule above, on random days,
   ends and splits.
 - That an unreadable item doubles, restores and cancels nothing. Each kind of flaw is tried in each
-  kind of item in the middle of a split, and the random histories make items unreadable too.
+  kind of item in the middle of a split, and the random histories make items unreadable too. Which new
+  events wait for a skipped series is compared with a plain reading of the rule above.
+- That moving one meeting never cancels it. After random cancellations and changes of rule, a meeting
+  is moved in each way onto each date that has lost a copy.
+- That the bridge takes none of its own writes for an edit. Each random history ends by filling a
+  new event calendar.
 - That the notes record what each calendar had at the last sync.
 - Reading and expanding rules, and choosing when and how to split. These are also compared with
   python-dateutil over ten years.

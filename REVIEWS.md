@@ -1,5 +1,8 @@
 # Reviews
 
+Bugs 1, 2, 5, 6 and 7 have since been fixed, but for the missed split under 7. So has the gap about
+bringing the window's last two copies forward. The other findings stand.
+
 ## 2027-01-07, of bfbb888
 
 I ran the built program against demo/servers.py. I tried odd text, ids, times, zones and rules, years
