@@ -78,7 +78,8 @@
 - When its event becomes timed, a series with no rule gets the zone UTC, unless it has one that's
   understood.
 - A new event with the title and time of a meeting that has no copy yet is taken for that meeting.
-  For a private meeting that's so however far ahead it is, and for any other once it's in the window.
+  For a private meeting that's so however far ahead it is, and for any other once it's in the
+  window.
 - If I switch to an empty event calendar, a sync only fills it with copies, and changes no series.
 - A copy that has lost its note is known by its id, which names the meeting's date when it was
   copied. Where it then differs, the series wins, unless it's canceled or the series' field is
@@ -146,7 +147,8 @@
   counts as a title of each meeting if the series is private, or its `private` can't be read.
 - With an unknown zone or rule, a series only tells the times of its first meeting and of those that
   an exception has moved. If its `time` has a start but no end that goes with it, it only tells the
-  dates. An exception that can't be read at all may have changed its title or its time, but not both.
+  dates. An exception that can't be read at all may have changed its title or its time, but not
+  both.
 - While a series is skipped, for any reason, another of its family is skipped too if copies may have
   passed between them since the last sync.
 - A listing that isn't JSON stops the run, and so does any item, even a deleted one, whose id,

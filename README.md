@@ -164,8 +164,8 @@ These are proved:
   private meeting is "Busy" and blank, unless it's deleted or over. A new copy is so from the start,
   and has its meeting's time. Moving a "Busy" copy doesn't change the meeting's real title, location
   or notes. Both halves of a private series' split are private. Telling from `private` which
-  meetings are private is only tested, and so is moving a copy that has no note from the bridge.
-  So are hiding a copy by hand, and finding your own events of a private meeting.
+  meetings are private is only tested, and so is moving a copy that has no note from the bridge. So
+  are hiding a copy by hand, and finding your own events of a private meeting.
 - **Not coming back.** A sync never restores a meeting's deleted copy, and only deletes its copy if
   the series has canceled it. It never copies a canceled meeting, or reuses an event's id. Nor does
   it copy a date of a series again, even if you've deleted the first copy. One exception is a copy
@@ -204,10 +204,10 @@ has.
   one at a time. Unclear weeks are compared with a plain reading of the rule above, on random days,
   ends and splits.
 - That an unreadable item doubles, restores and cancels nothing. Each kind of flaw is tried in each
-  kind of item in the middle of a split, and the random histories make items unreadable too. Which new
-  events wait for a skipped series is compared with a plain reading of the rule above.
-- That moving one meeting never cancels it. After random cancellations and changes of rule, a meeting
-  is moved in each way onto each date that has lost a copy.
+  kind of item in the middle of a split, and the random histories make items unreadable too. Which
+  new events wait for a skipped series is compared with a plain reading of the rule above.
+- That moving one meeting never cancels it. After random cancellations and changes of rule, a
+  meeting is moved in each way onto each date that has lost a copy.
 - That the bridge takes none of its own writes for an edit. Each random history ends by filling a
   new event calendar.
 - That the notes record what each calendar had at the last sync.

@@ -308,6 +308,22 @@ test "and it can move on from a date that the other half of its split has cancel
   world.expect_after_sync("03-17, 03-23")
 }
 
+test "a past cancellation spares the only meeting too, and still conflicts with an edit of its own" {
+  var world = synced(standup(start: "03-08 10:00"))
+  world.window.from = at("03-16 00:00")
+  world.edit_event("03-15 10:00", event => event.deleted = true)
+  world.edit_series(series => series.rule = "FREQ=WEEKLY;COUNT=1")
+  world.sync()
+  if each(true, false) {
+    world.edit_series(series => series.time = hour("03-17 10:00"))
+    return world.expect_after_sync("03-17")
+  }
+
+  world.put(:series(standup("FREQ=WEEKLY;COUNT=2", "03-10 10:00")))
+  world.expect_after_sync("")
+  expect world.conflicts.any(conflict => conflict.series?.time == hour("03-17 10:00").span())
+}
+
 test "the canceled meeting stays canceled if the series repeats again" {
   var world = left_with(each(none, "FREQ=WEEKLY;COUNT=1"), "03-08 10:00")
   world.put(:series(standup(start: "03-08 10:00")))

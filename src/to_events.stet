@@ -32,10 +32,29 @@ pub fn writes(calendars: Calendars, pairing: Pairing) -> List<Write> {
   }
 
   in_receipts = Set.of(calendars.receipts().map(receipt => receipt.event))
+  updates = pairing.pairs.filter_map((_, pair) => update_copy(pair) else renew_note(pair, pairing))
+  prove if updates.is_empty() {
+    every _, pair in pairing.pairs {
+      not pair.gives_away() or pair.merged() != pair.occurrence.meeting
+    }
+  }
+
+  copies = pairing.uncopied.filter_map(occurrence => new_copy(calendars, in_receipts, occurrence))
+  prove every write in copies {
+    write.item is :event(event)
+      and any occurrence in pairing.uncopied { is_new_copy(event, occurrence, calendars) }
+  }
+
+  orphan_writes(pairing) + updates + copies
+}
+
+fn orphan_writes(pairing: Pairing) -> List<Write> {
+  claim every write in result {
+    write.item is :event(event) and event.deleted and event.link() is not none
+  }
+
   pairing.orphans.filter_map(orphan => remove_orphan(orphan, pairing))
-    + pairing.past_cancellations.filter_map(orphan => remove_orphan(orphan, pairing))
-    + pairing.pairs.filter_map((_, pair) => update_copy(pair) else renew_note(pair, pairing))
-    + pairing.uncopied.filter_map(occurrence => new_copy(calendars, in_receipts, occurrence))
+    + pairing.past_cancellations.filter_map(orphan => note_past_cancellation(orphan, pairing))
 }
 
 // Those of the writes that are for a cancellation whose week the user has changed. They come before
@@ -166,6 +185,13 @@ fn remove_orphan(orphan: Linked, pairing: Pairing) -> Write? {
   pattern = if is_followed { orphan.link.pattern } else { none }
   ruled_out = pairing.ruled_out(orphan)
   rewrite(orphan, none, Link { ..orphan.link, pattern, base: :canceled, is_dropped, ruled_out })
+}
+
+// One that's only cut off keeps the rest of its note. It may never have been synced, and then it
+// still conflicts with an edit of the series that brings its meeting into the window.
+fn note_past_cancellation(orphan: Linked, pairing: Pairing) -> Write? {
+  if not pairing.is_only_cut_off(orphan) { return remove_orphan(orphan, pairing) }
+  rewrite(orphan, none, Link { ..orphan.link, ruled_out: pairing.ruled_out(orphan) })
 }
 
 // The event as it is once the write, if any, has been made.
