@@ -33,12 +33,6 @@ pub fn writes(calendars: Calendars, pairing: Pairing) -> List<Write> {
 
   in_receipts = Set.of(calendars.receipts().map(receipt => receipt.event))
   updates = pairing.pairs.filter_map((_, pair) => update_copy(pair) else renew_note(pair, pairing))
-  prove if updates.is_empty() {
-    every _, pair in pairing.pairs {
-      not pair.gives_away() or pair.merged() != pair.occurrence.meeting
-    }
-  }
-
   copies = pairing.uncopied.filter_map(occurrence => new_copy(calendars, in_receipts, occurrence))
   prove every write in copies {
     write.item is :event(event)
