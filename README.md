@@ -5,6 +5,15 @@ the other only single events. The bridge copies each meeting of the coming windo
 turns edits of those events back into exceptions. When all later meetings move, it splits the series,
 unless they were brought forward past the date of the meeting before them.
 
+- The title, location, notes and time are synced. A new event becomes a series with no rule.
+- If both calendars changed the same field, the series calendar wins, and the report gives the value
+  that lost. A cancellation beats any edit.
+- You can't restore a canceled meeting. That looks the same as a calendar app that drops a series'
+  exceptions, so the bridge cancels it again and says so. Make a new event instead.
+- If the window's last two or more meetings of a series all move to one new pattern, that counts as
+  all later meetings, and those beyond the window move too.
+- If a second half's very first meeting moves too, that half just moves, even to beside its first.
+
 ## Running it
 
 `stet build` makes tmp/main. This tries it on two demo servers, which stop after an hour:
@@ -83,8 +92,8 @@ or a conflict by the real details:
 
 ## Skipped series
 
-A series is skipped if it or one of its copies can't be read, or if its zone or rule isn't
-understood. You may have your own events of its meetings, and copying those would double them. So a
+A series is skipped if it or one of its copies can't be read, if its zone or rule isn't understood,
+or if its server no longer lists it. That's reported, and it and its copies are left alone. You may have your own events of its meetings, and copying those would double them. So a
 new event waits, and is reported as skipped too, if its title and time could be those of one of the
 series' meetings. Whichever of the two the series can't tell counts as matching. Other new events
 are still synced.
