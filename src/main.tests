@@ -5,34 +5,17 @@ import time { Date }
 import server/scenarios {
   CommandResult, Peers, move_clock, peer_address, run_command, set_peer, wait,
 }
+import ./commands {
+  expect_in_step, expect_nothing_to_write, expect_report, expect_sync, four_weeks, from_february,
+  one_standup, three_weeks, with_servers, with_synced,
+}
 import ./event { Event }
-import ./fake_servers { FakeServers }
 import ./meeting { Time }
 import ./samples { all_day, at, day, days, hour, office, standup, start_of, timed, window }
 import ./series { Exception, Series }
-import ./world { World, world_with }
-
-// The window has the Mondays 03-01, 03-08, 03-15 and 03-22.
-const four_weeks = "--days 25"
-
-fn one_standup() -> FakeServers {
-  FakeServers {
-    world: World { ..world_with(standup()), window: window("03-01 09:00", "03-26 09:00") },
-  }
-}
 
 with scenarios
 with Peers = one_standup()
-
-fn with_servers(story: fn()) {
-  settings: [Str] = [
-    "SERIES_URL={peer_address("series")}",
-    "SERIES_TOKEN=series-token",
-    "EVENTS_URL={peer_address("events")}",
-    "EVENTS_TOKEN=events-token",
-  ]
-  scenarios.run(main, autostart: false, settings: settings, story)
-}
 
 test "the first run copies the window, and the second has nothing to do" {
   with_servers(() => {
@@ -45,7 +28,7 @@ test "the first run copies the window, and the second has nothing to do" {
         """,
     }
 
-    expect run_command("--days 10") == CommandResult { stdout: "0 changes, 0 conflicts\n" }
+    expect_nothing_to_write("--days 10")
     expect Peers.world.event_agenda() == "03-01, 03-08"
   })
 }
@@ -84,7 +67,7 @@ test "each change is reported, and so is each meeting that was edited on both si
         """,
     }
 
-    expect run_command(four_weeks) == CommandResult { stdout: "0 changes, 0 conflicts\n" }
+    expect_nothing_to_write(four_weeks)
   })
 }
 
@@ -123,7 +106,7 @@ test "an edit that the series server refuses stays in its event" {
     expect run_command(four_weeks).exit_code == 3
 
     Peers.failing = Map()
-    expect run_command(four_weeks).exit_code == 0
+    expect_sync(four_weeks)
     expect Peers.world.series_agenda() == "03-01, 03-08 Review, 03-15, 03-22"
   })
 }
@@ -191,7 +174,7 @@ test "however many writes of any kind fail for their own item, each other write 
       Peers.world.put(:series(Series { ..standup(start: "03-02 1{number}:00"), id: "{number}" }))
     }
 
-    expect run_command("--days 2").exit_code == 0
+    expect_sync("--days 2")
     for number in numbers {
       Peers.world.edit_event("03-02 1{number}:00", event => event.deleted = true)
       Peers.world.add_event("own-{number}", "Lunch", "03-03 12:00")
@@ -248,21 +231,15 @@ fn client(weekdays: Str) -> Series {
 
 // Begins on Monday 02-22, with the series synced. The agendas only list the week of 03-01.
 fn with_client(weekdays: Str, story: fn()) {
-  with_servers(() => {
-    move_clock(at("02-22 00:00") - at("03-01 09:00"))
-    Peers.world = World {
-      ..world_with(client(weekdays)),
-      window: window("03-01 00:00", "03-08 00:00"),
-    }
-
-    expect run_command("").exit_code == 0
+  with_synced(client(weekdays), "", () => {
+    Peers.world.window = window("03-01 00:00", "03-08 00:00")
     story()
   })
 }
 
 fn cancel_copy(date: Str) {
   Peers.world.edit_event("{date} 09:00", event => event.deleted = true)
-  expect run_command("").exit_code == 0
+  expect_sync()
 }
 
 // `canceled` is where the user's calendar app puts the exception.
@@ -272,19 +249,12 @@ fn reschedule_client(weekdays: Str, canceled: Str? = none) {
   Peers.world.put(:series(series))
 }
 
-fn expect_settled_on(dates: [Str]) {
-  agenda = dates.map(date => "{date} 09:00 Client").join(", ")
-  expect Peers.world.series_agenda() == agenda
-  expect Peers.world.event_agenda() == agenda
-  expect run_command("") == CommandResult { stdout: "0 changes, 0 conflicts\n" }
-}
-
 test "when Mondays and Wednesdays become Fridays, a canceled Monday doesn't cancel a Friday" {
   with_client("MO,WE", () => {
     cancel_copy("03-01")
     reschedule_client("FR", canceled: each("03-01", none))
     run = run_command("")
-    expect_settled_on(["03-05"])
+    expect_in_step("03-05 09:00 Client")
     expect run.exit_code == 1 and run.stdout.ends_with(", 1 conflict\n")
     expect run.stdout.starts_with("""
       conflict: "Client" on Mon 2027-03-01 was canceled, and its week has changed
@@ -300,7 +270,7 @@ test "nor when they become Wednesdays and Fridays, and the app moves the excepti
     cancel_copy("03-01")
     reschedule_client("WE,FR", canceled: "03-03")
     run = run_command("")
-    expect_settled_on(["03-05"])
+    expect_in_step("03-05 09:00 Client")
     expect run.exit_code == 1
   })
 }
@@ -310,7 +280,7 @@ test "a canceled date that stays in an unclear week is canceled again, and repor
     cancel_copy("03-03")
     reschedule_client("WE,FR")
     run = run_command("")
-    expect_settled_on(["03-05"])
+    expect_in_step("03-05 09:00 Client")
     expect run.exit_code == 1 and run.stdout.ends_with(", 1 conflict\n")
   })
 }
@@ -320,16 +290,16 @@ test "in a clear week, a cancellation follows its meeting" {
   with_client("MO,WE", () => {
     cancel_copy("03-03")
     reschedule_client(weekdays)
-    expect run_command("").exit_code == 0
-    expect_settled_on([other])
+    expect_sync()
+    expect_in_step("{other} 09:00 Client")
   })
 }
 
 test "a cancellation on the series calendar follows a series that moves before the next sync" {
   with_client("MO", () => {
     reschedule_client("TU", canceled: "03-01")
-    expect run_command("").exit_code == 0
-    expect_settled_on([])
+    expect_sync()
+    expect_in_step("")
 
     Peers.world.window = window("02-22 00:00", "05-23 00:00")
     expect Peers.world.event_agenda() == Peers.world.series_agenda()
@@ -358,7 +328,7 @@ test "a null is left out, and an old event that ends before it starts is only sk
     expect run.stderr == "bridge: skipped the event \"old\": \"time\": ends before it starts\n"
 
     Peers.set_field("events", "old", "deleted", "true")
-    expect run_command("") == CommandResult { stdout: "0 changes, 0 conflicts\n" }
+    expect_nothing_to_write()
   })
 }
 
@@ -383,11 +353,11 @@ test "a copy that can't be read holds up just its series, until it's mended or d
       Peers.set_field("events", copy_id, "time/end", `"2027-03-01T10:00:00Z"`)
     }
 
-    expect run_command("").exit_code == 0
+    expect_sync()
     expect Peers.listed("events", copy_id).contains(`"end":"2027-03-01T08:00:00Z"`) == is_deleted
     expect Peers.world.series_agenda() == if is_deleted { "" } else { "03-01 09:00 Client" }
     expect Peers.world.calendars.events.size == before.events.size
-    expect run_command("") == CommandResult { stdout: "0 changes, 0 conflicts\n" }
+    expect_nothing_to_write()
   })
 }
 
@@ -395,9 +365,9 @@ test "a copy that can't be read holds up just its series, until it's mended or d
 // calendars already, an edit of an event that it has copied, and a new event.
 fn edit_both_calendars() {
   Peers.world.add_event("lunch", "Lunch", "03-10 12:00")
-  expect run_command(four_weeks).exit_code == 0
+  expect_sync(four_weeks)
   Peers.world.edit_event("03-22 10:00", event => event.deleted = true)
-  expect run_command(four_weeks).exit_code == 0
+  expect_sync(four_weeks)
 
   Peers.world.edit_series(series => series.rule = "FREQ=WEEKLY;COUNT=2")
   Peers.world.put(:series(Series {
@@ -464,7 +434,8 @@ test "whichever item can't be read, no meeting is doubled, canceled or brought b
 
     field = path.cut('/').0
     Peers.set_field(kind, id, field, json.parse(sound).root().get(field)?.json())
-    expect_next_run_gives(synced_agenda)
+    expect_sync(four_weeks)
+    expect_in_step(synced_agenda, four_weeks)
   })
 }
 
@@ -481,7 +452,7 @@ test "whatever is wrong with a deleted item, it's just deleted" {
     Peers.set_field(kind, id, path, value)
     expect run_command("{four_weeks} --dry-run") == expected
     expect run_command(four_weeks).exit_code == expected.exit_code
-    expect run_command(four_weeks) == CommandResult { stdout: "0 changes, 0 conflicts\n" }
+    expect_nothing_to_write(four_weeks)
   })
 }
 
@@ -507,31 +478,9 @@ test "a null in any optional field is the same as leaving it out" {
 
 // ## All-day meetings
 
-// Begins on Monday 02-22, with empty calendars. The agendas list the three weeks from 03-01.
-fn from_february(story: fn()) {
-  with_servers(() => {
-    move_clock(at("02-22 00:00") - at("03-01 09:00"))
-    Peers.world = World { window: window("03-01 00:00", "03-21 00:00") }
-    story()
-  })
-}
-
 fn add_event(id: Str, title: Str, time: Time) { Peers.world.put(:event(Event { id, title, time })) }
 
 fn date(text: Str) -> Date { Date.parse(text) else panic("the date is valid") }
-
-// Expects both calendars to list this, and one more sync to write nothing.
-fn expect_in_step(agenda: Str, options: Str = "") {
-  expect Peers.world.series_agenda() == agenda
-  expect Peers.world.event_agenda() == agenda
-  expect_nothing_to_write(options)
-}
-
-fn expect_nothing_to_write(options: Str) {
-  last_version = Peers.world.last_version
-  expect run_command(options) == CommandResult { stdout: "0 changes, 0 conflicts\n" }
-  expect Peers.world.last_version == last_version
-}
 
 test "all-day meetings are copied if they're going on anywhere during the window" {
   from_february(() => {
@@ -584,7 +533,7 @@ test "a copy that's made all-day is an exception, until its time is put back" {
     expect_in_step("03-01 to 03-02 Client")
 
     set_time("bridge-2027-03-01-1-client", hour("03-01 09:00"))
-    expect run_command("").exit_code == 0
+    expect_sync()
     expect Peers.world.series("client").exceptions.is_empty()
     expect_in_step("03-01 09:00 Client")
   })
@@ -597,7 +546,7 @@ test "if all later copies are made all-day, each is an exception, and the series
       if monday >= day("03-01") { set_time(id, all_day(monday)) }
     }
 
-    expect run_command("").exit_code == 0
+    expect_sync()
     [series] = Peers.world.calendars.series.values() else panic("there's one series")
     expect (series.rule, series.time) == (client("MO").rule, client("MO").time)
     expect series.exceptions.size == 12
@@ -612,9 +561,9 @@ test "when a whole series is made all-day, its copies and cancellations go by it
   from_february(() => {
     evenings = Series { ..standup(start: "01-05 01:00"), zone: "America/Los_Angeles" }
     Peers.world.put(:series(evenings))
-    expect run_command("").exit_code == 0
+    expect_sync()
     Peers.world.edit_event("03-02 01:00", event => event.deleted = true)
-    expect run_command("").exit_code == 0
+    expect_sync()
     copies = Peers.world.calendars.events.keys()
 
     Peers.world.edit_series(series => {
@@ -622,7 +571,7 @@ test "when a whole series is made all-day, its copies and cancellations go by it
       series.exceptions = Map()
     })
 
-    expect run_command("").exit_code == 0
+    expect_sync()
     expect_in_step("03-08 to 03-09, 03-15 to 03-16")
     expect Peers.world.calendars.events.keys() == copies
     for id, event in Peers.world.calendars.events {
@@ -656,13 +605,13 @@ test "a single meeting that becomes timed gets the zone UTC, unless it has one t
   from_february(() => {
     id = "bridge-event-offsite"
     add_event("offsite", "Offsite", days("03-08", "03-10"))
-    expect run_command("").exit_code == 0
+    expect_sync()
     Peers.world.edit_series(series => series.zone = before, id)
     set_time("offsite", days("03-08", "03-11"))
     expect run_command("").exit_code == 0 and Peers.world.series(id).zone == before
 
     set_time("offsite", timed(at("03-08 09:00"), 8h))
-    expect run_command("").exit_code == 0
+    expect_sync()
     expect Peers.world.series(id).time == timed(at("03-08 09:00"), 8h)
     expect Peers.world.series(id).zone == after
     expect_in_step("03-08 09:00 Offsite")
@@ -675,21 +624,13 @@ test "no zone or change of the clocks moves an all-day series, or its last meeti
   from_february(() => {
     Peers.world.window = window("02-22 00:00", "05-23 00:00")
     Peers.world.put(:series(Series { ..standup(rule), time: days("03-13", "03-15"), zone }))
-    expect run_command("").exit_code == 0
+    expect_sync()
     expect_in_step("03-13 to 03-15, 03-20 to 03-22, 03-27 to 03-29")
   })
 }
 
-fn with_office(story: fn()) {
-  from_february(() => {
-    Peers.world.put(:series(office()))
-    expect run_command("").exit_code == 0
-    story()
-  })
-}
-
 test "an all-day series needs no zone, but a timed one does" {
-  with_office(() => {
+  with_synced(office(), "", () => {
     Peers.set_field("series", "office", "zone", each(none, "null"))
     expect_in_step("03-01 to 03-02 Office, 03-08 to 03-09 Office, 03-15 to 03-16 Office")
 
@@ -703,7 +644,7 @@ test "an all-day series needs no zone, but a timed one does" {
 }
 
 test "being all-day is part of the time, which is one field in a conflict" {
-  with_office(() => {
+  with_synced(office(), "", () => {
     Peers.world.edit_series(id: "office", change: series => {
       series.exceptions[day("03-01")] = Exception { time: days("03-02", "03-03") }
     })
@@ -727,9 +668,9 @@ test "being all-day is part of the time, which is one field in a conflict" {
 }
 
 test "an all-day series is split when its later meetings move and get longer" {
-  with_office(() => {
+  with_synced(office(), "", () => {
     Peers.set_field("events", "bridge-2027-03-22-1-office", "deleted", "true")
-    expect run_command("").exit_code == 0
+    expect_sync()
     for event in Peers.world.calendars.events.values() {
       start = start_of(event.time.span())
       if event.deleted or start < at("03-08 00:00") { continue }
@@ -805,24 +746,22 @@ test "an all-day meeting that's on both calendars isn't doubled while its end ca
     expect Peers.world.calendars.events.size == 2
 
     Peers.set_field(kind, id, "time/end", "\"2027-{end}\"")
-    expect run_command("").exit_code == 0
+    expect_sync()
     expect_in_step("{start} to {end} Trip, 03-15 to 03-16 Trip")
   })
 }
 
 test "a deleted all-day copy is a cancellation, whatever is wrong with its time" {
   time = each(`{"start":"2027-03-08","end":"2027-03-08"}`, `{"start":"9999-12-31"}`)
-  with_office(() => {
+  with_synced(office(), "", () => {
     Peers.set_field("events", "bridge-2027-03-08-1-office", "deleted", "true")
     Peers.set_field("events", "bridge-2027-03-08-1-office", "time", time)
-    expect run_command("").exit_code == 0
+    expect_sync()
     expect_in_step("03-01 to 03-02 Office, 03-15 to 03-16 Office")
   })
 }
 
 // ## Private meetings
-
-const three_weeks = "--days 21"
 
 const to_busy = `to title "Busy", location "", notes ""`
 
@@ -835,25 +774,6 @@ fn doctor(private: Bool? = true) -> Series {
     notes: "Bring results",
     private,
   }
-}
-
-// Begins on Monday 02-22, with the private series synced.
-fn with_doctor(story: fn()) {
-  from_february(() => {
-    Peers.world.put(:series(doctor()))
-    expect run_command(three_weeks).exit_code == 0
-    story()
-  })
-}
-
-fn expect_sync(options: Str = three_weeks) { expect run_command(options).exit_code == 0 }
-
-// Expects a sync to print just this and exit with 0, and one more to write nothing.
-fn expect_report(lines: [Text], options: Str = three_weeks) {
-  total = "{lines.size.with_noun("change", "changes")}, 0 conflicts\n"
-  expect run_command(options)
-    == CommandResult { stdout: lines.map(line => "{line}\n").join("") + total }
-  expect_nothing_to_write(options)
 }
 
 fn expect_all_busy() {
@@ -871,7 +791,7 @@ test "the copies of a private series are Busy, whatever its exceptions say" {
     }))
 
     before = copy Peers.world.calendars.series
-    expect_report([
+    expect_report(three_weeks, [
       `events: added "Busy" at Mon 2027-02-22 09:00 UTC`,
       `events: added "Busy" at Mon 2027-03-01 11:00 UTC`,
       `events: added "Busy" at Mon 2027-03-08 09:00 UTC`,
@@ -892,12 +812,12 @@ test "making a series private changes its coming copies, and so does undoing tha
     mondays = ["02-22", "03-01", "03-08"].map(date => "at Mon 2027-{date} 09:00 UTC")
 
     Peers.set_field("series", "doctor", "private", "true")
-    expect_report(mondays.map(when => {
+    expect_report(three_weeks, mondays.map(when => {
       `events: changed "Doctor" ` + when + ` to title "Busy", location "", notes ""`
     }))
 
     Peers.set_field("series", "doctor", "private", each("false", "null", none))
-    expect_report(mondays.map(when => {
+    expect_report(three_weeks, mondays.map(when => {
       `events: changed "Busy" `
         + when
         + ` to title "Doctor", location "Clinic", notes "Bring results"`
@@ -909,10 +829,10 @@ test "making a series private changes its coming copies, and so does undoing tha
 }
 
 test "moving or canceling a Busy copy changes just that in its series" {
-  with_doctor(() => {
+  with_synced(doctor(), three_weeks, () => {
     Peers.world.edit_event("02-22 09:00", event => event.time = hour("02-22 14:00"))
     Peers.world.edit_event("03-01 09:00", event => event.deleted = true)
-    expect_report([
+    expect_report(three_weeks, [
       `series: changed "Doctor" at Mon 2027-02-22 09:00 UTC to time Mon 2027-02-22 14:00 UTC for 60 min`,
       `series: canceled "Doctor" at Mon 2027-03-01 09:00 UTC`,
     ])
@@ -926,14 +846,14 @@ test "moving or canceling a Busy copy changes just that in its series" {
 }
 
 test "a change to a series is worded by its real details, and one to a copy by what that shows" {
-  with_doctor(() => {
+  with_synced(doctor(), three_weeks, () => {
     Peers.world.edit_event("02-22 09:00", event => event.notes = "Fasting")
     Peers.world.edit_series(id: "doctor", change: series => {
       series.exceptions[day("03-01")] = Exception { title: "Scan", time: hour("03-01 11:00") }
       series.exceptions[day("03-08")] = Exception { canceled: true }
     })
 
-    expect_report([
+    expect_report(three_weeks, [
       `series: changed "Doctor" at Mon 2027-02-22 09:00 UTC to notes "Fasting"`,
       `events: changed "Busy" at Mon 2027-02-22 09:00 UTC to notes ""`,
       `events: changed "Busy" at Mon 2027-03-01 09:00 UTC to time Mon 2027-03-01 11:00 UTC for 60 min`,
@@ -943,10 +863,10 @@ test "a change to a series is worded by its real details, and one to a copy by w
 }
 
 test "both halves of a private series are private" {
-  with_doctor(() => {
+  with_synced(doctor(), three_weeks, () => {
     Peers.world.edit_event("03-01 09:00", event => event.time = hour("03-02 14:00"))
     Peers.world.edit_event("03-08 09:00", event => event.time = hour("03-09 14:00"))
-    expect_report([
+    expect_report(three_weeks, [
       `series: split "Doctor" at Mon 2027-03-01 09:00 UTC, because all later meetings moved`,
       `series: "Doctor" now repeats from Tue 2027-03-02 14:00 UTC for 60 min, FREQ=WEEKLY`,
     ])
@@ -958,7 +878,7 @@ test "both halves of a private series are private" {
       expect (half.title, half.location, half.notes) == ("Doctor", "Clinic", "Bring results")
     }
 
-    expect_report([`events: added "Busy" at Tue 2027-03-16 14:00 UTC`], "--days 28")
+    expect_report("--days 28", [`events: added "Busy" at Tue 2027-03-16 14:00 UTC`])
     expect_all_busy()
   })
 }
@@ -975,17 +895,19 @@ test "an event of the user's own becomes Busy once its series is made private" {
     Peers.world.put(:event(interview))
     Peers.world.add_event("lunch", "Lunch", "03-03 12:00")
     Peers.set_field("events", "lunch", "private", "true")
-    expect run_command(three_weeks).exit_code == 0
+    expect_sync(three_weeks)
     expect Peers.world.calendars.series.all((_, series) => series.private is none)
     expect_in_step("03-02 to 03-04 Interview Paris, 03-03 12:00 Lunch", three_weeks)
 
     Peers.set_field("series", "bridge-event-interview", "private", "true")
-    expect_report([`events: changed "Interview" on Tue 2027-03-02 to title "Busy", location ""`])
+    expect_report(three_weeks, [
+      `events: changed "Interview" on Tue 2027-03-02 to title "Busy", location ""`,
+    ])
     expect Peers.world.event_agenda() == "03-02 to 03-04 Busy, 03-03 12:00 Lunch"
     expect Peers.world.series_agenda() == "03-02 to 03-04 Interview Paris, 03-03 12:00 Lunch"
 
     set_time("interview", hour("03-05 10:00"))
-    expect run_command(three_weeks).exit_code == 0
+    expect_sync(three_weeks)
     expect Peers.world.event_agenda() == "03-03 12:00 Lunch, 03-05 Busy"
     expect Peers.world.series_agenda() == "03-03 12:00 Lunch, 03-05 Interview Paris"
   })
@@ -995,7 +917,7 @@ test "hiding a copy by hand is no edit if its series has been made private" {
   is_private = each(true, false)
   from_february(() => {
     Peers.world.put(:series(doctor(none)))
-    expect_sync()
+    expect_sync(three_weeks)
     Peers.world.edit_series(series => series.private = is_private, id: "doctor")
     for (date, title, notes) in [
       ("02-22", "Busy", ""),
@@ -1007,7 +929,7 @@ test "hiding a copy by hand is no edit if its series has been made private" {
       })
     }
 
-    expect_sync()
+    expect_sync(three_weeks)
     expect_nothing_to_write(three_weeks)
     exceptions = Peers.world.series("doctor").exceptions
     expect exceptions.get(day("03-08")) == Exception { location: "" }
@@ -1064,7 +986,7 @@ test "a private meeting and its Busy event aren't doubled while one of them can'
 
     field = path.cut('/').0
     Peers.set_field(kind, id, field, sound.at(field).json())
-    expect run_command(three_weeks).exit_code == 0
+    expect_sync(three_weeks)
     expect Peers.world.event_agenda() == "03-01 09:00 Busy, 03-02 09:00 Busy, 03-08 09:00 Busy"
   })
 }
@@ -1107,7 +1029,7 @@ test "the user's own events wait for a skipped series, and then become its copie
       """
 
     Peers.set_field("series", "doctor", field, sound)
-    expect_report([
+    expect_report(three_weeks, [
       "events: changed \"Doctor\" at Mon 2027-02-22 09:00 UTC {to_busy}",
       "events: changed \"{title}\" at Mon 2027-03-01 09:00 UTC {to_busy}",
       `events: added "Busy" at Mon 2027-03-08 09:00 UTC`,
@@ -1123,7 +1045,7 @@ test "the user's own events of a private meeting become Busy beyond the window t
     Peers.world.add_event("lunch", "Lunch", "03-23 12:00")
     lunch = Peers.listed("events", "lunch")
 
-    expect_report(dates.map(date => {
+    expect_report(three_weeks, dates.map(date => {
       "events: changed \"Doctor\" at Mon 2027-{date} 09:00 UTC {to_busy}"
     }))
 
@@ -1133,7 +1055,7 @@ test "the user's own events of a private meeting become Busy beyond the window t
 }
 
 test "a Busy copy stays as it is while its series' `private` can't be read" {
-  with_doctor(() => {
+  with_synced(doctor(), three_weeks, () => {
     Peers.set_field("series", "doctor", "private", `"no"`)
     last_version = Peers.world.last_version
     expect run_command(three_weeks).exit_code == 3 and Peers.world.last_version == last_version
@@ -1148,10 +1070,10 @@ test "on an event or an exception, `private` means nothing, and is kept" {
     Peers.set_field("series", "doctor", "exceptions/2027-03-01/private", value)
     Peers.world.add_event("lunch", "Lunch", "03-03 12:00")
     Peers.set_field("events", "lunch", "private", value)
-    expect run_command(three_weeks).exit_code == 0
+    expect_sync(three_weeks)
 
     Peers.world.edit_event("03-01 09:00", event => event.location = "Lab")
-    expect run_command(three_weeks).exit_code == 0
+    expect_sync(three_weeks)
     expect Peers.world.event_agenda()
       == "03-01 09:00 Scan Lab, 03-03 12:00 Lunch, 03-08 09:00 Doctor Clinic"
     for (kind, id, count) in [
@@ -1171,12 +1093,12 @@ test "a single meeting can be moved to a date that was canceled while its series
   (side, other) = each(("events", "series"), ("series", "events"))
   from_february(() => {
     Peers.world.put(:series(Series { ..doctor(none), time: hour("02-22 09:00") }))
-    expect_sync()
+    expect_sync(three_weeks)
     Peers.world.edit_event("03-01 09:00", event => event.deleted = true)
-    expect_sync()
+    expect_sync(three_weeks)
     Peers.set_field("series", "doctor", "rule", none)
     Peers.set_field("series", "doctor", "exceptions", none)
-    expect_sync()
+    expect_sync(three_weeks)
 
     if side == "events" {
       Peers.world.edit_event("02-22 09:00", event => event.time = hour("03-01 14:00"))
@@ -1185,10 +1107,10 @@ test "a single meeting can be moved to a date that was canceled while its series
     }
 
     moved = `"Doctor" at Mon 2027-02-22 09:00 UTC to time Mon 2027-03-01 14:00 UTC for 60 min`
-    expect_report(["{other}: changed {moved}"])
+    expect_report(three_weeks, ["{other}: changed {moved}"])
     expect_in_step("03-01 14:00 Doctor Clinic", three_weeks)
     Peers.world.edit_event("03-01 14:00", event => event.deleted = true)
-    expect_report([`series: canceled "Doctor" at Mon 2027-03-01 14:00 UTC`])
+    expect_report(three_weeks, [`series: canceled "Doctor" at Mon 2027-03-01 14:00 UTC`])
     expect Peers.world.series("doctor").deleted
   })
 }
@@ -1202,23 +1124,17 @@ test "make-up sessions stay exceptions, while a move by a few days splits the se
     Peers.world.edit_event("05-10 09:00", event => event.time = hour("{first} 09:00"))
     Peers.world.edit_event("05-17 09:00", event => event.time = hour("{second} 09:00"))
     if not is_make_up {
-      return expect_report(
-        [
-          `series: split "Doctor" at Mon 2027-05-10 09:00 UTC, because all later meetings moved`,
-          `series: "Doctor" now repeats from Fri 2027-05-07 09:00 UTC for 60 min, FREQ=WEEKLY`,
-          `events: added "Doctor" at Fri 2027-05-21 09:00 UTC`,
-        ],
-        "--days 90",
-      )
+      return expect_report("--days 90", [
+        `series: split "Doctor" at Mon 2027-05-10 09:00 UTC, because all later meetings moved`,
+        `series: "Doctor" now repeats from Fri 2027-05-07 09:00 UTC for 60 min, FREQ=WEEKLY`,
+        `events: added "Doctor" at Fri 2027-05-21 09:00 UTC`,
+      ])
     }
 
-    expect_report(
-      [
-        `series: changed "Doctor" at Mon 2027-05-10 09:00 UTC to time Tue 2027-02-23 09:00 UTC for 60 min`,
-        `series: changed "Doctor" at Mon 2027-05-17 09:00 UTC to time Tue 2027-03-02 09:00 UTC for 60 min`,
-      ],
-      "--days 90",
-    )
+    expect_report("--days 90", [
+      `series: changed "Doctor" at Mon 2027-05-10 09:00 UTC to time Tue 2027-02-23 09:00 UTC for 60 min`,
+      `series: changed "Doctor" at Mon 2027-05-17 09:00 UTC to time Tue 2027-03-02 09:00 UTC for 60 min`,
+    ])
 
     series = Peers.world.series("doctor")
     expect series.rule == "FREQ=WEEKLY" and series.exceptions.size == 2
@@ -1231,9 +1147,9 @@ test "moving one of two meetings that were brought forward changes just its exce
     series.exceptions[day("06-07")] = Exception { time: hour("02-23 14:00") }
     series.exceptions[day("06-14")] = Exception { time: hour("03-02 15:00") }
     Peers.world.put(:series(series))
-    expect_sync()
+    expect_sync(three_weeks)
     Peers.world.edit_event("03-02 15:00", event => event.time = hour("03-02 14:00"))
-    expect_report([
+    expect_report(three_weeks, [
       `series: changed "Doctor" at Tue 2027-03-02 15:00 UTC to time Tue 2027-03-02 14:00 UTC for 60 min`,
     ])
 
@@ -1249,15 +1165,15 @@ fn switch_event_calendar() { Peers.world.calendars.events = Map() }
 test "filling a new event calendar leaves a private meeting's details as they were" {
   from_february(() => {
     Peers.world.put(:series(doctor(none)))
-    expect_sync()
+    expect_sync(three_weeks)
     Peers.world.edit_event("03-01 09:00", event => event.time = hour("03-01 14:00"))
-    expect_sync()
+    expect_sync(three_weeks)
     Peers.set_field("series", "doctor", "private", "true")
-    expect_sync()
+    expect_sync(three_weeks)
 
     switch_event_calendar()
     before = copy Peers.world.calendars.series
-    expect_report([
+    expect_report(three_weeks, [
       `events: added "Busy" at Mon 2027-02-22 09:00 UTC`,
       `events: added "Busy" at Mon 2027-03-01 14:00 UTC`,
       `events: added "Busy" at Mon 2027-03-08 09:00 UTC`,
@@ -1283,7 +1199,7 @@ test "nor does it split a series that its old copies had moved" {
     expect_sync("--days 5")
     switch_event_calendar()
     dates = ["Tue 2027-02-23", "Wed 2027-02-24", "Thu 2027-02-25", "Fri 2027-02-26"]
-    expect_report(dates.map(date => "events: added \"Doctor\" at {date} 09:00 UTC"), "--days 5")
+    expect_report("--days 5", dates.map(date => "events: added \"Doctor\" at {date} 09:00 UTC"))
     expect Peers.world.calendars.series.map((_, series) => (series.time, series.rule))
       == [(hour("02-23 09:00"), "FREQ=DAILY")]
   })
@@ -1293,7 +1209,7 @@ test "nor does it split a series that its old copies had moved" {
 
 // Leaves a sync with a bit of everything to do: a cancellation, a split and a new event.
 fn edit_events() {
-  expect run_command(four_weeks).exit_code == 0
+  expect_sync(four_weeks)
   Peers.world.edit_event("03-08 10:00", event => event.deleted = true)
   Peers.world.edit_event("03-15 10:00", event => event.time = hour("03-16 14:00"))
   Peers.world.edit_event("03-22 10:00", event => event.time = hour("03-23 14:00"))
@@ -1302,21 +1218,16 @@ fn edit_events() {
 
 const edited_agenda = "03-01, 03-10 12:00 Lunch, 03-16 14:00, 03-23 14:00"
 
-// An exit code of 0 also means that the bridge didn't take its own work for a conflict.
-fn expect_next_run_gives(agenda: Str) {
-  expect run_command(four_weeks).exit_code == 0
-  expect Peers.world.series_agenda() == agenda
-  expect Peers.world.event_agenda() == agenda
-}
-
 test "whatever fails in the first run, a copy that the user then cancels stays canceled" {
   with_servers(() => {
     _ = simulate(() => run_command(four_weeks))
     if Peers.world.event_agenda().contains("03-08") {
       Peers.world.edit_event("03-08 10:00", event => event.deleted = true)
-      expect_next_run_gives("03-01, 03-15, 03-22")
+      expect_sync(four_weeks)
+      expect_in_step("03-01, 03-15, 03-22", four_weeks)
     } else {
-      expect_next_run_gives("03-01, 03-08, 03-15, 03-22")
+      expect_sync(four_weeks)
+      expect_in_step("03-01, 03-08, 03-15, 03-22", four_weeks)
     }
   })
 }
@@ -1325,7 +1236,8 @@ test "whatever fails while edits are synced, the next run finishes the job" {
   with_servers(() => {
     edit_events()
     _ = simulate(() => run_command(four_weeks))
-    expect_next_run_gives(edited_agenda)
+    expect_sync(four_weeks)
+    expect_in_step(edited_agenda, four_weeks)
     expect Peers.world.calendars.series.size == 3 and Peers.world.calendars.events.size == 5
   })
 }
@@ -1338,7 +1250,8 @@ test "several runs at once, against unreliable servers, do the job once" {
     _ = simulate(only: [], () => tasks.map_index(3, _ => run_command(four_weeks)))
 
     for peer in ["series", "events"] { set_peer(peer, :ok) }
-    expect_next_run_gives(edited_agenda)
+    expect_sync(four_weeks)
+    expect_in_step(edited_agenda, four_weeks)
     expect Peers.world.calendars.series.size == 3 and Peers.world.calendars.events.size == 5
   })
 }
@@ -1351,7 +1264,7 @@ test "whatever fails, and however many run at once, making a series private lose
     Peers.world.edit_series(series => series.private = true)
     _ = simulate(() => tasks.map_index(runs, _ => run_command(four_weeks)))
 
-    expect run_command(four_weeks).exit_code == 0
+    expect_sync(four_weeks)
     expect Peers.world.series_agenda() == edited_agenda
     expect Peers.world.event_agenda()
       == "03-01 Busy, 03-10 12:00 Lunch, 03-16 14:00 Busy, 03-23 14:00 Busy"
@@ -1360,7 +1273,7 @@ test "whatever fails, and however many run at once, making a series private lose
 
 test "an edit that the user makes during a run isn't overwritten" {
   with_servers(() => {
-    expect run_command(four_weeks).exit_code == 0
+    expect_sync(four_weeks)
     Peers.world.edit_series(series => series.title = "Review")
     Peers.world.edit_event("03-22 10:00", event => event.location = "Cafe")
     for peer in ["series", "events"] { set_peer(peer, :slow(1s)) }
@@ -1378,13 +1291,14 @@ test "an edit that the user makes during a run isn't overwritten" {
     )
 
     expect run_command(four_weeks).exit_code <= 1
-    expect_next_run_gives("03-01 Review, 03-22 Review Cafe")
+    expect_sync(four_weeks)
+    expect_in_step("03-01 Review, 03-22 Review Cafe", four_weeks)
   })
 }
 
 test "fields that the bridge doesn't know survive its writes" {
   with_servers(() => {
-    expect run_command(four_weeks).exit_code == 0
+    expect_sync(four_weeks)
     rest = json.decode<Exception>(`{"guests":["ann"]}`).rest
     Peers.world.edit_series(series => series.rest = rest)
     Peers.world.edit_event("03-08 10:00", event => {
@@ -1392,7 +1306,8 @@ test "fields that the bridge doesn't know survive its writes" {
       event.title = "Review"
     })
 
-    expect_next_run_gives("03-01, 03-08 Review, 03-15, 03-22")
+    expect_sync(four_weeks)
+    expect_in_step("03-01, 03-08 Review, 03-15, 03-22", four_weeks)
     expect Peers.world.series().rest == rest
     expect Peers.world.calendars.events.count((_, event) => event.rest == rest) == 1
   })
@@ -1409,12 +1324,12 @@ test "so does a field inside an event's time, which doesn't reach its series" {
   with_client("MO", () => {
     Peers.world.add_event("lunch", "Lunch", "03-02 12:00")
     Peers.set_field("events", "lunch", "time/zone", `"Europe/Berlin"`)
-    expect run_command("").exit_code == 0
+    expect_sync()
     expect zone_of("events", "lunch") == "Europe/Berlin"
     expect zone_of("series", "bridge-event-lunch") is none
 
     Peers.world.edit_series(series => series.time = hour("03-03 12:00"), id: "bridge-event-lunch")
-    expect run_command("").exit_code == 0
+    expect_sync()
     expect Peers.world.event_agenda() == "03-01 09:00 Client, 03-03 12:00 Lunch"
     expect zone_of("events", "lunch") == "Europe/Berlin"
   })
@@ -1487,12 +1402,12 @@ fn TimeEdit.make(self) {
     :make_single_event_all_day => make_all_day("events", "lunch", "03-10")
     :make_single_series_all_day_and_back => {
       make_all_day("series", "bridge-event-lunch", "03-10")
-      expect run_command(four_weeks).exit_code == 0
+      expect_sync(four_weeks)
       move_item("events", "lunch", "03-11 12:00")
     }
     :split_all_day_series => {
       make_all_day("series", "standup", "03-01")
-      expect run_command(four_weeks).exit_code == 0
+      expect_sync(four_weeks)
       for (from, to) in [("03-15", "03-16"), ("03-22", "03-23")] {
         make_all_day("events", "bridge-2027-{from}-1-standup", to)
       }
@@ -1509,14 +1424,14 @@ test "whatever is edited, a field inside a time stays in just that time, and is 
     })
 
     Peers.world.add_event("lunch", "Lunch", "03-10 12:00")
-    expect run_command(four_weeks).exit_code == 0
+    expect_sync(four_weeks)
     marked = Peers.world.calendars.events.keys()
     mark_times()
     last_version = Peers.world.last_version
     expect run_command(four_weeks).exit_code == 0 and Peers.world.last_version == last_version
 
     change.make()
-    expect run_command("--days 32").exit_code == 0
+    expect_sync("--days 32")
     calendars = copy Peers.world.calendars
     expect calendars.series.size == if change is :split | :split_all_day_series { 3 } else { 2 }
     for id, _ in calendars.events {
