@@ -3,6 +3,7 @@ import json
 import server/scenarios { FakeResponse, PeerRequest, Peers }
 import ./calendars { Item }
 import ./event { Event }
+import ./meeting { Time }
 import ./series { Series }
 import ./world { World }
 
@@ -35,6 +36,12 @@ pub fn FakeServers.set_field(edit self, kind: Str, id: Str, path: Str, value: St
   }
 
   @store(@item(kind, id) else panic("the item exists"), fields)
+}
+
+// Moves the `time` at this path in an item's JSON, and leaves any other fields inside that.
+pub fn FakeServers.set_time(edit self, kind: Str, id: Str, time: Time, path: Str = "time") {
+  @set_field(kind, id, "{path}/start", json.encode(time.start))
+  @set_field(kind, id, "{path}/end", json.encode(time.end))
 }
 
 fn FakeServers.item(self, kind: Str, id: Str) -> Item? {

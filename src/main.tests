@@ -10,7 +10,6 @@ import ./commands {
   one_standup, three_weeks, with_servers, with_synced,
 }
 import ./event { Event }
-import ./meeting { Time }
 import ./samples { all_day, at, day, days, hour, office, standup, start_of, timed, window }
 import ./series { Exception, Series }
 
@@ -147,7 +146,7 @@ test "new events that the series server keeps failing on don't hold up a cancell
     })
 
     for number in 0..5 {
-      Peers.world.add_event("{number}", "Lunch", "03-10 12:00")
+      Peers.world.add_event("{number}", "Lunch", hour("03-10 12:00"))
       Peers.failing["bridge-event-{number}"] = 500
     }
 
@@ -158,7 +157,7 @@ test "new events that the series server keeps failing on don't hold up a cancell
 
 test "an event whose id no address can name doesn't hold up the others" {
   with_servers(() => {
-    Peers.world.add_event("..", "Lunch", "03-10 12:00")
+    Peers.world.add_event("..", "Lunch", hour("03-10 12:00"))
     expect run_command(four_weeks).exit_code == 3
     expect Peers.world.event_agenda() == "03-01, 03-08, 03-10 12:00 Lunch, 03-15, 03-22"
   })
@@ -177,7 +176,7 @@ test "however many writes of any kind fail for their own item, each other write 
     expect_sync("--days 2")
     for number in numbers {
       Peers.world.edit_event("03-02 1{number}:00", event => event.deleted = true)
-      Peers.world.add_event("own-{number}", "Lunch", "03-03 12:00")
+      Peers.world.add_event("own-{number}", "Lunch", hour("03-03 12:00"))
       if number < bad_edits { Peers.failing["{number}"] = status }
       if number < bad_imports { Peers.failing["bridge-event-own-{number}"] = status }
       if number < bad_copies { Peers.failing["bridge-2027-03-09-1-{number}"] = status }
@@ -311,9 +310,9 @@ test "a cancellation on the series calendar follows a series that moves before t
 
 test "a null is left out, and an old event that ends before it starts is only skipped" {
   with_client("MO", () => {
-    Peers.world.add_event("lunch", "Lunch", "03-02 12:00")
+    Peers.world.add_event("lunch", "Lunch", hour("03-02 12:00"))
     Peers.set_field("events", "lunch", "location", "null")
-    Peers.world.add_event("old", "Old", "01-04 10:00")
+    Peers.world.add_event("old", "Old", hour("01-04 10:00"))
     Peers.set_field(
       "events",
       "old",
@@ -337,7 +336,7 @@ test "a copy that can't be read holds up just its series, until it's mended or d
   with_client("MO", () => {
     Peers.set_field("events", copy_id, "time/end", `"2027-03-01T08:00:00Z"`)
     Peers.world.edit_event("03-08 09:00", event => event.notes = "Agenda")
-    Peers.world.add_event("lunch", "Lunch", "03-09 12:00")
+    Peers.world.add_event("lunch", "Lunch", hour("03-09 12:00"))
     before = copy Peers.world.calendars
 
     expect run_command("").exit_code == 3
@@ -364,7 +363,7 @@ test "a copy that can't be read holds up just its series, until it's mended or d
 // Leaves a sync with a split to follow, along with a cancellation, a meeting that's on both
 // calendars already, an edit of an event that it has copied, and a new event.
 fn edit_both_calendars() {
-  Peers.world.add_event("lunch", "Lunch", "03-10 12:00")
+  Peers.world.add_event("lunch", "Lunch", hour("03-10 12:00"))
   expect_sync(four_weeks)
   Peers.world.edit_event("03-22 10:00", event => event.deleted = true)
   expect_sync(four_weeks)
@@ -377,9 +376,9 @@ fn edit_both_calendars() {
   }))
 
   Peers.world.put(:series(Series { ..standup(none, "03-11 10:00"), id: "review", title: "Review" }))
-  Peers.world.add_event("by-hand", "Review", "03-11 10:00")
+  Peers.world.add_event("by-hand", "Review", hour("03-11 10:00"))
   Peers.world.edit_event("03-10 12:00", event => event.location = "Cafe")
-  Peers.world.add_event("dinner", "Dinner", "03-12 19:00")
+  Peers.world.add_event("dinner", "Dinner", hour("03-12 19:00"))
 }
 
 const synced_agenda =
@@ -478,14 +477,12 @@ test "a null in any optional field is the same as leaving it out" {
 
 // ## All-day meetings
 
-fn add_event(id: Str, title: Str, time: Time) { Peers.world.put(:event(Event { id, title, time })) }
-
 fn date(text: Str) -> Date { Date.parse(text) else panic("the date is valid") }
 
 test "all-day meetings are copied if they're going on anywhere during the window" {
   from_february(() => {
     for start in ["02-20", "02-21", "03-01", "03-02"] {
-      add_event(start, "Off", all_day(day(start)))
+      Peers.world.add_event(start, "Off", all_day(day(start)))
     }
 
     birthday = Series {
@@ -511,14 +508,9 @@ test "all-day meetings are copied if they're going on anywhere during the window
   })
 }
 
-fn set_time(id: Str, time: Time) {
-  event = Peers.world.calendars.events.get(id) else panic("the event exists")
-  Peers.world.put(:event(Event { ..event, time }))
-}
-
 test "a copy that's made all-day is an exception, until its time is put back" {
   with_client("MO", () => {
-    set_time("bridge-2027-03-01-1-client", days("03-01", "03-02"))
+    Peers.set_time("events", "bridge-2027-03-01-1-client", days("03-01", "03-02"))
     expect run_command("") == CommandResult {
       stdout: """
         series: changed "Client" at Mon 2027-03-01 09:00 UTC to time Mon 2027-03-01 for 1 day
@@ -532,7 +524,7 @@ test "a copy that's made all-day is an exception, until its time is put back" {
     )
     expect_in_step("03-01 to 03-02 Client")
 
-    set_time("bridge-2027-03-01-1-client", hour("03-01 09:00"))
+    Peers.set_time("events", "bridge-2027-03-01-1-client", hour("03-01 09:00"))
     expect_sync()
     expect Peers.world.series("client").exceptions.is_empty()
     expect_in_step("03-01 09:00 Client")
@@ -543,7 +535,7 @@ test "if all later copies are made all-day, each is an exception, and the series
   with_client("MO", () => {
     for id, event in copy Peers.world.calendars.events {
       monday = time.date(start_of(event.time.span()))
-      if monday >= day("03-01") { set_time(id, all_day(monday)) }
+      if monday >= day("03-01") { Peers.set_time("events", id, all_day(monday)) }
     }
 
     expect_sync()
@@ -585,8 +577,8 @@ test "when a whole series is made all-day, its copies and cancellations go by it
 test "a new all-day event is copied with just its dates, wherever the user is" {
   user_zone = each("UTC", "LINT-14", "SST11")
   from_february(() => {
-    add_event("offsite", "Offsite", days("03-08", "03-11"))
-    add_event("holiday", "Holiday", all_day(date("2020-12-25")))
+    Peers.world.add_event("offsite", "Offsite", days("03-08", "03-11"))
+    Peers.world.add_event("holiday", "Holiday", all_day(date("2020-12-25")))
     expect run_command("TZ={user_zone}") == CommandResult {
       stdout: "series: added \"Offsite\" on Mon 2027-03-08\n1 change, 0 conflicts\n",
     }
@@ -604,13 +596,13 @@ test "a single meeting that becomes timed gets the zone UTC, unless it has one t
     each((none, "UTC"), ("Mars/Olympus", "UTC"), ("Pacific/Pago_Pago", "Pacific/Pago_Pago"))
   from_february(() => {
     id = "bridge-event-offsite"
-    add_event("offsite", "Offsite", days("03-08", "03-10"))
+    Peers.world.add_event("offsite", "Offsite", days("03-08", "03-10"))
     expect_sync()
     Peers.world.edit_series(series => series.zone = before, id)
-    set_time("offsite", days("03-08", "03-11"))
+    Peers.set_time("events", "offsite", days("03-08", "03-11"))
     expect run_command("").exit_code == 0 and Peers.world.series(id).zone == before
 
-    set_time("offsite", timed(at("03-08 09:00"), 8h))
+    Peers.set_time("events", "offsite", timed(at("03-08 09:00"), 8h))
     expect_sync()
     expect Peers.world.series(id).time == timed(at("03-08 09:00"), 8h)
     expect Peers.world.series(id).zone == after
@@ -650,7 +642,7 @@ test "being all-day is part of the time, which is one field in a conflict" {
     })
 
     copy_id = "bridge-2027-03-01-1-office"
-    set_time(copy_id, hour("03-01 09:00"))
+    Peers.set_time("events", copy_id, hour("03-01 09:00"))
     Peers.set_field("events", copy_id, "notes", `"Bring badge"`)
     run = run_command("")
     expect run.exit_code == 1 and run.stdout.starts_with("""
@@ -674,7 +666,7 @@ test "an all-day series is split when its later meetings move and get longer" {
     for event in Peers.world.calendars.events.values() {
       start = start_of(event.time.span())
       if event.deleted or start < at("03-08 00:00") { continue }
-      set_time(event.id, all_day(time.date(start + 24h), 2))
+      Peers.set_time("events", event.id, all_day(time.date(start + 24h), 2))
     }
 
     expect run_command("") == CommandResult {
@@ -697,14 +689,14 @@ test "an all-day series is split when its later meetings move and get longer" {
 test "a new event is only taken for an all-day meeting if it's all-day too" {
   from_february(() => {
     Peers.world.put(:series(office()))
-    add_event("by-hand", "Office", days("03-01", "03-02"))
-    add_event("midnight", "Office", timed(at("03-08 00:00"), 24h))
+    Peers.world.add_event("by-hand", "Office", days("03-01", "03-02"))
+    Peers.world.add_event("midnight", "Office", timed(at("03-08 00:00"), 24h))
     for (id, start, end) in [
       ("empty", "2027-03-10", "2027-03-10"),
       ("mixed", "2027-03-10", "2027-03-11T00:00:00Z"),
       ("unreal", "2027-02-30", "2027-03-02"),
     ] {
-      Peers.world.add_event(id, "Bad", "01-04 10:00")
+      Peers.world.add_event(id, "Bad", hour("01-04 10:00"))
       Peers.set_field(
         "events",
         id,
@@ -738,8 +730,8 @@ test "an all-day meeting that's on both calendars isn't doubled while its end ca
   flaw: Text? = each(none, "\"2027-{start}\"", `"2027-03-11T00:00:00Z"`, `"2027-02-30"`)
   from_february(() => {
     Peers.world.put(:series(Series { id: "trip", title: "Trip", time: days(start, end) }))
-    add_event("by-hand", "Trip", days(start, end))
-    add_event("other", "Trip", days("03-15", "03-16"))
+    Peers.world.add_event("by-hand", "Trip", days(start, end))
+    Peers.world.add_event("other", "Trip", days("03-15", "03-16"))
     Peers.set_field(kind, id, "time/end", flaw)
     expect run_command("").exit_code == 3
     expect Peers.world.calendars.series.keys() == ["trip", "bridge-event-other"]
@@ -885,15 +877,8 @@ test "both halves of a private series are private" {
 
 test "an event of the user's own becomes Busy once its series is made private" {
   from_february(() => {
-    interview = Event {
-      id: "interview",
-      title: "Interview",
-      location: "Paris",
-      time: days("03-02", "03-04"),
-    }
-
-    Peers.world.put(:event(interview))
-    Peers.world.add_event("lunch", "Lunch", "03-03 12:00")
+    Peers.world.add_event("interview", "Interview", days("03-02", "03-04"), location: "Paris")
+    Peers.world.add_event("lunch", "Lunch", hour("03-03 12:00"))
     Peers.set_field("events", "lunch", "private", "true")
     expect_sync(three_weeks)
     expect Peers.world.calendars.series.all((_, series) => series.private is none)
@@ -906,7 +891,7 @@ test "an event of the user's own becomes Busy once its series is made private" {
     expect Peers.world.event_agenda() == "03-02 to 03-04 Busy, 03-03 12:00 Lunch"
     expect Peers.world.series_agenda() == "03-02 to 03-04 Interview Paris, 03-03 12:00 Lunch"
 
-    set_time("interview", hour("03-05 10:00"))
+    Peers.set_time("events", "interview", hour("03-05 10:00"))
     expect_sync(three_weeks)
     expect Peers.world.event_agenda() == "03-03 12:00 Lunch, 03-05 Busy"
     expect Peers.world.series_agenda() == "03-03 12:00 Lunch, 03-05 Interview Paris"
@@ -976,8 +961,8 @@ test "a private meeting and its Busy event aren't doubled while one of them can'
   )
   from_february(() => {
     Peers.world.put(:series(doctor()))
-    Peers.world.add_event("by-hand", "Busy", "03-01 09:00")
-    Peers.world.add_event("other", "Busy", "03-02 09:00")
+    Peers.world.add_event("by-hand", "Busy", hour("03-01 09:00"))
+    Peers.world.add_event("other", "Busy", hour("03-02 09:00"))
     sound = json.parse(Peers.listed(kind, id))
     Peers.set_field(kind, id, path, "7")
     expect run_command(three_weeks).exit_code == 3
@@ -989,16 +974,6 @@ test "a private meeting and its Busy event aren't doubled while one of them can'
     expect_sync(three_weeks)
     expect Peers.world.event_agenda() == "03-01 09:00 Busy, 03-02 09:00 Busy, 03-08 09:00 Busy"
   })
-}
-
-fn add_own_event(date: Str, title: Str = "Doctor") {
-  Peers.world.put(:event(Event {
-    id: "own-{date}",
-    title,
-    location: "Clinic",
-    notes: "Bring results",
-    time: hour("{date} 09:00"),
-  }))
 }
 
 test "the user's own events wait for a skipped series, and then become its copies" {
@@ -1014,9 +989,12 @@ test "the user's own events wait for a skipped series, and then become its copie
     if title != "Doctor" { series.exceptions[day("03-01")] = Exception { title } }
     Peers.world.put(:series(series))
     Peers.set_field("series", "doctor", field, flawed)
-    add_own_event("02-22")
-    add_own_event("03-01", title)
-    Peers.world.add_event("lunch", "Lunch", "03-03 12:00")
+    for (date, its_title) in [("02-22", "Doctor"), ("03-01", title)] {
+      time = hour("{date} 09:00")
+      Peers.world.add_event("own-{date}", its_title, time, "Clinic", "Bring results")
+    }
+
+    Peers.world.add_event("lunch", "Lunch", hour("03-03 12:00"))
 
     run = run_command(three_weeks)
     expect run.stdout
@@ -1041,8 +1019,11 @@ test "the user's own events of a private meeting become Busy beyond the window t
   dates = ["02-22", "03-01", "03-08", "03-15", "03-22"]
   from_february(() => {
     Peers.world.put(:series(doctor()))
-    for date in dates { add_own_event(date) }
-    Peers.world.add_event("lunch", "Lunch", "03-23 12:00")
+    for date in dates {
+      Peers.world.add_event("own-{date}", "Doctor", hour("{date} 09:00"), "Clinic", "Bring results")
+    }
+
+    Peers.world.add_event("lunch", "Lunch", hour("03-23 12:00"))
     lunch = Peers.listed("events", "lunch")
 
     expect_report(three_weeks, dates.map(date => {
@@ -1068,7 +1049,7 @@ test "on an event or an exception, `private` means nothing, and is kept" {
     exceptions = Map.of_pairs([(day("03-01"), Exception { title: "Scan" })])
     Peers.world.put(:series(Series { ..doctor(none), exceptions }))
     Peers.set_field("series", "doctor", "exceptions/2027-03-01/private", value)
-    Peers.world.add_event("lunch", "Lunch", "03-03 12:00")
+    Peers.world.add_event("lunch", "Lunch", hour("03-03 12:00"))
     Peers.set_field("events", "lunch", "private", value)
     expect_sync(three_weeks)
 
@@ -1193,7 +1174,7 @@ test "nor does it split a series that its old copies had moved" {
 
     expect_sync("--days 5")
     for event in Peers.world.calendars.events.values() {
-      Peers.world.put(:event(Event { ..event, time: timed(start_of(event.time.span()) + 24h) }))
+      Peers.set_time("events", event.id, timed(start_of(event.time.span()) + 24h))
     }
 
     expect_sync("--days 5")
@@ -1213,7 +1194,7 @@ fn edit_events() {
   Peers.world.edit_event("03-08 10:00", event => event.deleted = true)
   Peers.world.edit_event("03-15 10:00", event => event.time = hour("03-16 14:00"))
   Peers.world.edit_event("03-22 10:00", event => event.time = hour("03-23 14:00"))
-  Peers.world.add_event("lunch", "Lunch", "03-10 12:00")
+  Peers.world.add_event("lunch", "Lunch", hour("03-10 12:00"))
 }
 
 const edited_agenda = "03-01, 03-10 12:00 Lunch, 03-16 14:00, 03-23 14:00"
@@ -1322,7 +1303,7 @@ fn zone_of(kind: Str, id: Str, path: Str = "time") -> Text? {
 
 test "so does a field inside an event's time, which doesn't reach its series" {
   with_client("MO", () => {
-    Peers.world.add_event("lunch", "Lunch", "03-02 12:00")
+    Peers.world.add_event("lunch", "Lunch", hour("03-02 12:00"))
     Peers.set_field("events", "lunch", "time/zone", `"Europe/Berlin"`)
     expect_sync()
     expect zone_of("events", "lunch") == "Europe/Berlin"
@@ -1348,23 +1329,12 @@ fn mark_times() {
   }
 }
 
-fn move_item(kind: Str, id: Str, start: Str, path: Str = "time") {
-  Peers.set_field(kind, id, "{path}/start", json.encode(at(start)))
-  Peers.set_field(kind, id, "{path}/end", json.encode(at(start) + 1h))
-}
-
-fn move_copy(date: Str, start: Str) { move_item("events", "bridge-2027-{date}-1-standup", start) }
-
-fn make_all_day(kind: Str, id: Str, start: Str, path: Str = "time") {
-  time = all_day(day(start))
-  Peers.set_field(kind, id, "{path}/start", json.encode(time.start))
-  Peers.set_field(kind, id, "{path}/end", json.encode(time.end))
-}
+fn copy_of(date: Str) -> Text { "bridge-2027-{date}-1-standup" }
 
 type TimeEdit =
   | nothing
   | rename_copy
-  | cancel_copy
+  | delete_copy
   | move_copy
   | move_copy_back
   | move_other_copy
@@ -1380,36 +1350,36 @@ type TimeEdit =
   | split_all_day_series
 
 fn TimeEdit.make(self) {
+  exception = "exceptions/2027-03-08/time"
   match self {
     :nothing => {}
-    :rename_copy => Peers.set_field("events", "bridge-2027-03-08-1-standup", "title", `"Review"`)
-    :cancel_copy => Peers.set_field("events", "bridge-2027-03-08-1-standup", "deleted", "true")
-    :move_copy => move_copy("03-08", "03-08 15:00")
-    :move_copy_back => move_copy("03-08", "03-08 10:00")
-    :move_other_copy => move_copy("03-15", "03-15 15:00")
-    :move_exception => move_item("series", "standup", "03-08 15:00", "exceptions/2027-03-08/time")
-    :move_series => move_item("series", "standup", "03-01 11:00")
-    :move_single_event => move_item("events", "lunch", "03-11 12:00")
+    :rename_copy => Peers.set_field("events", copy_of("03-08"), "title", `"Review"`)
+    :delete_copy => Peers.set_field("events", copy_of("03-08"), "deleted", "true")
+    :move_copy => Peers.set_time("events", copy_of("03-08"), hour("03-08 15:00"))
+    :move_copy_back => Peers.set_time("events", copy_of("03-08"), hour("03-08 10:00"))
+    :move_other_copy => Peers.set_time("events", copy_of("03-15"), hour("03-15 15:00"))
+    :move_exception => Peers.set_time("series", "standup", hour("03-08 15:00"), exception)
+    :move_series => Peers.set_time("series", "standup", hour("03-01 11:00"))
+    :move_single_event => Peers.set_time("events", "lunch", hour("03-11 12:00"))
     :split => for (from, to) in [("03-15", "03-16"), ("03-22", "03-23")] {
-      move_copy(from, "{to} 10:00")
+      Peers.set_time("events", copy_of(from), hour("{to} 10:00"))
     }
     :move_every_copy => for date in ["03-01", "03-08", "03-15", "03-22"] {
-      move_copy(date, "{date} 11:00")
+      Peers.set_time("events", copy_of(date), hour("{date} 11:00"))
     }
-    :make_copy_all_day => make_all_day("events", "bridge-2027-03-08-1-standup", "03-08")
-    :make_exception_all_day =>
-      make_all_day("series", "standup", "03-08", "exceptions/2027-03-08/time")
-    :make_single_event_all_day => make_all_day("events", "lunch", "03-10")
+    :make_copy_all_day => Peers.set_time("events", copy_of("03-08"), all_day(day("03-08")))
+    :make_exception_all_day => Peers.set_time("series", "standup", all_day(day("03-08")), exception)
+    :make_single_event_all_day => Peers.set_time("events", "lunch", all_day(day("03-10")))
     :make_single_series_all_day_and_back => {
-      make_all_day("series", "bridge-event-lunch", "03-10")
+      Peers.set_time("series", "bridge-event-lunch", all_day(day("03-10")))
       expect_sync(four_weeks)
-      move_item("events", "lunch", "03-11 12:00")
+      Peers.set_time("events", "lunch", hour("03-11 12:00"))
     }
     :split_all_day_series => {
-      make_all_day("series", "standup", "03-01")
+      Peers.set_time("series", "standup", all_day(day("03-01")))
       expect_sync(four_weeks)
       for (from, to) in [("03-15", "03-16"), ("03-22", "03-23")] {
-        make_all_day("events", "bridge-2027-{from}-1-standup", to)
+        Peers.set_time("events", copy_of(from), all_day(day(to)))
       }
     }
   }
@@ -1423,7 +1393,7 @@ test "whatever is edited, a field inside a time stays in just that time, and is 
       series.exceptions[day("06-07")] = Exception { time: hour("06-07 14:00"), notes: "far" }
     })
 
-    Peers.world.add_event("lunch", "Lunch", "03-10 12:00")
+    Peers.world.add_event("lunch", "Lunch", hour("03-10 12:00"))
     expect_sync(four_weeks)
     marked = Peers.world.calendars.events.keys()
     mark_times()

@@ -338,7 +338,7 @@ test "and if it's all that the user leaves of a series that repeated" {
 
 test "a meeting that's already on both calendars isn't doubled" {
   var world = world_with(standup())
-  world.add_event("by-hand", "Standup", "03-15 10:00")
+  world.add_event("by-hand", "Standup", hour("03-15 10:00"))
   world.edit_event("03-15 10:00", event => event.location = "Cafe")
   world.sync(max_writes: each(0..=2))
   world.expect_after_sync("03-08, 03-15 Standup Cafe, 03-22, 03-29")
@@ -364,7 +364,7 @@ test "a copy that loses its note is still known for a copy" {
 
 test "an event of the user's isn't copied again when both notes are lost" {
   var world = synced(standup("FREQ=WEEKLY;COUNT=1"))
-  world.add_event("lunch", "Lunch", "03-10 12:00")
+  world.add_event("lunch", "Lunch", hour("03-10 12:00"))
   world.sync()
   world.edit_event("03-10 12:00", event => event.bridge = none)
   world.edit_series(series => {
@@ -377,7 +377,7 @@ test "an event of the user's isn't copied again when both notes are lost" {
 
 test "nor is it when its series can't be read either" {
   var world = synced(standup("FREQ=WEEKLY;COUNT=1"))
-  world.add_event("lunch", "Lunch", "03-10 12:00")
+  world.add_event("lunch", "Lunch", hour("03-10 12:00"))
   world.sync()
   world.edit_event("03-10 12:00", event => event.bridge = none)
   world.edit_series(series => {
@@ -442,8 +442,8 @@ test "the second half of a split waits for its first to be readable, and isn't m
 test "a new event only waits for an unreadable series if it may be one of its meetings" {
   var world = world_with(standup())
   world.spoil(:series("standup"))
-  world.add_event("monday", "Standup", "03-15 10:00")
-  world.add_event("tuesday", "Standup", "03-16 10:00")
+  world.add_event("monday", "Standup", hour("03-15 10:00"))
+  world.add_event("tuesday", "Standup", hour("03-16 10:00"))
   world.sync()
   expect world.calendars.series.keys() == ["standup", "bridge-event-tuesday"]
 }
@@ -453,8 +453,8 @@ test "that may be a timed one of an all-day series, which is on another date in 
   series.exceptions[day("03-15")] = Exception { time: hour("03-16 01:00") }
   var world = world_with(series)
   world.spoil(:series("office"))
-  world.add_event("evening", "Office", "03-16 01:00")
-  world.put(:event(Event { id: "monday", title: "Office", time: days("03-22", "03-23") }))
+  world.add_event("evening", "Office", hour("03-16 01:00"))
+  world.add_event("monday", "Office", days("03-22", "03-23"))
   world.sync()
   expect world.written.is_empty()
 }

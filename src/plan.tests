@@ -239,11 +239,7 @@ fn History.take_step(edit self, step: Step) {
     }
     :add_event => {
       @added += 1
-      @world.put(:event(Event {
-        id: "own-{@added}",
-        title: "Lunch",
-        time: Time.of(@time_away(:today)),
-      }))
+      @world.add_event("own-{@added}", "Lunch", Time.of(@time_away(:today)))
     }
     :end_window_after(number) => @end_window_after(number)
     :wait(stride) => @wait(stride)

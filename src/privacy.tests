@@ -240,7 +240,7 @@ test "the second half of a split is private if the first was at the split, or is
 test "an event that the user made for a private meeting becomes its Busy copy" {
   (title, location) = each(("Doctor", "Clinic"), ("Busy", ""))
   var world = world_with(doctor())
-  world.put(:event(Event { id: "by-hand", title, location, time: hour("03-15 10:00") }))
+  world.add_event("by-hand", title, hour("03-15 10:00"), location)
   world.sync(max_writes: each(0..=2))
   world.expect_agendas("03-08 Doctor Clinic, 03-15 Doctor Clinic", all_busy)
   expect world.calendars.events.size == 2 and world.conflicts.is_empty()
@@ -248,9 +248,8 @@ test "an event that the user made for a private meeting becomes its Busy copy" {
 
 test "and what it said fills in the series' blanks, or is reported, before it's hidden" {
   var world = world_with(doctor())
-  time = hour("03-15 10:00")
   title = each("Doctor", "Busy")
-  world.put(:event(Event { id: "by-hand", title, location: "Home", notes: "Fasting", time }))
+  world.add_event("by-hand", title, hour("03-15 10:00"), location: "Home", notes: "Fasting")
   world.sync(max_writes: each(0..=2))
   world.expect_agendas("03-08 Doctor Clinic, 03-15 Doctor Clinic", all_busy)
   expect world.series().exceptions == Map.of_pairs([(day("03-15"), Exception { notes: "Fasting" })])
@@ -282,13 +281,13 @@ test "however far ahead it is, the user's own event of a private meeting becomes
       exception.title else "Doctor"
     }
 
-    world.put(:event(Event { id: "own-{number}", title, location: "Clinic", time }))
+    world.add_event("own-{number}", title, time, location: "Clinic")
   }
 
   // Neither of these is one of its meetings.
   far = Time.of(endless.time(50, 0, 0))
-  world.put(:event(Event { id: "lunch", title: "Lunch", time: far }))
-  world.add_event("other", "Doctor", "11-01 17:17")
+  world.add_event("lunch", "Lunch", far)
+  world.add_event("other", "Doctor", hour("11-01 17:17"))
   before = copy world.calendars.events
 
   for private in [is_private_at_first, true] {
@@ -322,8 +321,8 @@ test "a new Busy event is only taken for a private meeting that has no better ma
   }))
 
   world.put(:series(Series { ..standup(none, "03-15 10:00"), id: "block", title: "Busy" }))
-  world.add_event("real", "Doctor", "03-08 10:00")
-  for date in ["03-08", "03-09", "03-15"] { world.add_event(date, "Busy", "{date} 10:00") }
+  world.add_event("real", "Doctor", hour("03-08 10:00"))
+  for date in ["03-08", "03-09", "03-15"] { world.add_event(date, "Busy", hour("{date} 10:00")) }
 
   world.sync()
   expect ["real", "03-08", "03-09", "03-15"].map(
@@ -333,7 +332,7 @@ test "a new Busy event is only taken for a private meeting that has no better ma
 
 test "a Busy copy that loses its note is neither an edit nor a new event" {
   var world = world_with(Series { ..doctor(), title: each("Doctor", "") })
-  world.add_event("by-hand", world.series().title, "03-15 10:00")
+  world.add_event("by-hand", world.series().title, hour("03-15 10:00"))
   world.sync()
   (before, reported) = (copy world.calendars.series, world.conflicts.size)
   for date in ["03-08", "03-15"] {
@@ -347,13 +346,7 @@ test "a Busy copy that loses its note is neither an edit nor a new event" {
 
 test "nor is it an edit if its series has a note from before it was private" {
   var world = synced(doctor())
-  world.put(:event(Event {
-    id: "own",
-    title: "Rival",
-    location: "Paris",
-    time: hour("03-10 10:00"),
-  }))
-
+  world.add_event("own", "Rival", hour("03-10 10:00"), location: "Paris")
   world.sync()
   world.edit_series(series => series.private = true, id: "bridge-event-own")
   world.sync()

@@ -1,7 +1,6 @@
 // Compares which new events wait for a skipped series with a plain reading of the rule.
 import json { RawJson }
 import ./calendars { Flaw }
-import ./event { Event }
 import ./listing
 import ./meeting { Time }
 import ./samples { all_day, at, day, days, hour, standup, timed }
@@ -104,7 +103,7 @@ test "a new event waits exactly if its title and time could be a skipped meeting
   for title in ["Standup", "Scan", "Lab", "Busy", "Lunch", ""] {
     for time in Meeting.all.map(meeting => setup.time_of(meeting))
         + [setup.time("03-22"), hour("03-08 16:00"), days("03-10", "03-11")] {
-      world.put(:event(Event { id: "{world.last_version}", title, time }))
+      world.add_event("{world.last_version}", title, time)
     }
   }
 
@@ -132,8 +131,7 @@ fn try_correcting(setup: Setup, spoilers: [Spoiler], by_hand: [Meeting]) {
   var world = world_with(setup.series())
   world.spoil(setup.series(), spoilers)
   for meeting in by_hand {
-    time = setup.time_of(meeting)
-    world.put(:event(Event { id: meeting.name, title: meeting.title, time }))
+    world.add_event(meeting.name, meeting.title, setup.time_of(meeting))
   }
 
   world.sync()
@@ -155,8 +153,8 @@ test "nor does correcting exceptions that can't be told apart" {
 
 test "a single meeting can tell its time whatever its zone is" {
   var world = world_with(Series { ..standup(none, "03-08 10:00"), zone: "Mars/Olympus" })
-  world.add_event("same", "Standup", "03-08 10:00")
-  world.add_event("later", "Standup", "03-15 10:00")
+  world.add_event("same", "Standup", hour("03-08 10:00"))
+  world.add_event("later", "Standup", hour("03-15 10:00"))
   world.sync()
   expect world.is_waiting("same") and not world.is_waiting("later")
 }
@@ -165,8 +163,8 @@ test "a new event waits for a series that's only held up by one of its copies" {
   var world = synced(standup())
   world.calendars.flaws[:event("bridge-2027-03-08-1-standup")] = Flaw { reason: "", listed: "" }
   world.window.to = at("04-10 00:00")
-  world.add_event("uncopied", "Standup", "04-05 10:00")
-  world.add_event("other", "Standup", "04-06 10:00")
+  world.add_event("uncopied", "Standup", hour("04-05 10:00"))
+  world.add_event("other", "Standup", hour("04-06 10:00"))
   world.sync()
   expect world.is_waiting("uncopied") and not world.is_waiting("other")
 }
@@ -179,7 +177,7 @@ test "and for the second half of a split that can't be made yet" {
   head = copy world.series()
   world.spoil(head, [Spoiler { path: each("location", "title"), value: "5" }])
   world.window.to = at("04-10 00:00")
-  world.add_event("by-hand", "Standup", "04-06 10:00")
+  world.add_event("by-hand", "Standup", hour("04-06 10:00"))
   world.sync()
   expect world.is_waiting("by-hand")
 

@@ -98,8 +98,8 @@ test "receipts don't pile up" {
 
 fn synced_with_lunch() -> World {
   var world = synced(standup("FREQ=WEEKLY;COUNT=2"))
-  world.add_event("lunch", "Lunch", "03-10 12:00")
-  world.add_event("far", "Far off", "09-10 12:00")
+  world.add_event("lunch", "Lunch", hour("03-10 12:00"))
+  world.add_event("far", "Far off", hour("09-10 12:00"))
   world.sync(max_writes: each(1, 2))
   world
 }

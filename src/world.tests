@@ -2,7 +2,7 @@
 import ./calendars { Calendars, Write }
 import ./conflicts { Conflict }
 import ./event { Event }
-import ./meeting { Details, Window }
+import ./meeting { Details, Time, Window }
 import ./pairing { Pairing }
 import ./plan
 import ./samples { hour, short, window }
@@ -61,6 +61,17 @@ pub fn World.edit_series(edit self, change: fn(edit Series), id: Str = "standup"
   @put(:series(series))
 }
 
+pub fn World.add_event(
+  edit self,
+  id: Str,
+  title: Str,
+  time: Time,
+  location: Str = "",
+  notes: Str = "",
+) {
+  @put(:event(Event { id, title, location, notes, time }))
+}
+
 // Changes the event that starts at this time.
 pub fn World.edit_event(edit self, start: Str, change: fn(edit Event)) {
   events = @calendars.events.values()
@@ -109,8 +120,4 @@ pub fn World.expect_after_sync(edit self, agenda: Str) {
   @sync()
   expect @series_agenda() == agenda
   expect @event_agenda() == agenda
-}
-
-pub fn World.add_event(edit self, id: Str, title: Str, start: Str) {
-  @put(:event(Event { id, title, time: hour(start) }))
 }
