@@ -10,7 +10,7 @@ import ./commands {
   one_standup, three_weeks, with_servers, with_synced,
 }
 import ./event { Event }
-import ./samples { all_day, at, day, days, hour, office, standup, start_of, timed, window }
+import ./samples { all_day, at, day, days, doctor, hour, office, standup, start_of, timed, window }
 import ./series { Exception, Series }
 
 with scenarios
@@ -236,11 +236,6 @@ fn with_client(weekdays: Str, story: fn()) {
   })
 }
 
-fn cancel_copy(date: Str) {
-  Peers.world.edit_event("{date} 09:00", event => event.deleted = true)
-  expect_sync()
-}
-
 // `canceled` is where the user's calendar app puts the exception.
 fn reschedule_client(weekdays: Str, canceled: Str? = none) {
   var series = Series { ..client(weekdays), bridge: Peers.world.series("client").bridge }
@@ -250,7 +245,8 @@ fn reschedule_client(weekdays: Str, canceled: Str? = none) {
 
 test "when Mondays and Wednesdays become Fridays, a canceled Monday doesn't cancel a Friday" {
   with_client("MO,WE", () => {
-    cancel_copy("03-01")
+    Peers.world.cancel_copy(day("03-01"))
+    expect_sync()
     reschedule_client("FR", canceled: each("03-01", none))
     run = run_command("")
     expect_in_step("03-05 09:00 Client")
@@ -266,7 +262,8 @@ test "when Mondays and Wednesdays become Fridays, a canceled Monday doesn't canc
 
 test "nor when they become Wednesdays and Fridays, and the app moves the exception" {
   with_client("MO,WE", () => {
-    cancel_copy("03-01")
+    Peers.world.cancel_copy(day("03-01"))
+    expect_sync()
     reschedule_client("WE,FR", canceled: "03-03")
     run = run_command("")
     expect_in_step("03-05 09:00 Client")
@@ -276,7 +273,8 @@ test "nor when they become Wednesdays and Fridays, and the app moves the excepti
 
 test "a canceled date that stays in an unclear week is canceled again, and reported" {
   with_client("MO,WE", () => {
-    cancel_copy("03-03")
+    Peers.world.cancel_copy(day("03-03"))
+    expect_sync()
     reschedule_client("WE,FR")
     run = run_command("")
     expect_in_step("03-05 09:00 Client")
@@ -287,7 +285,8 @@ test "a canceled date that stays in an unclear week is canceled again, and repor
 test "in a clear week, a cancellation follows its meeting" {
   (weekdays, other) = each(("MO,TH", "03-01"), ("TU,TH", "03-02"))
   with_client("MO,WE", () => {
-    cancel_copy("03-03")
+    Peers.world.cancel_copy(day("03-03"))
+    expect_sync()
     reschedule_client(weekdays)
     expect_sync()
     expect_in_step("{other} 09:00 Client")
@@ -757,17 +756,6 @@ test "a deleted all-day copy is a cancellation, whatever is wrong with its time"
 
 const to_busy = `to title "Busy", location "", notes ""`
 
-fn doctor(private: Bool? = true) -> Series {
-  Series {
-    ..standup(start: "01-04 09:00"),
-    id: "doctor",
-    title: "Doctor",
-    location: "Clinic",
-    notes: "Bring results",
-    private,
-  }
-}
-
 fn expect_all_busy() {
   for _, event in Peers.world.calendars.events {
     expect (event.title, event.location, event.notes) == ("Busy", "", "")
@@ -778,7 +766,7 @@ test "the copies of a private series are Busy, whatever its exceptions say" {
   from_february(() => {
     scan = Exception { title: "Scan", time: hour("03-01 11:00") }
     Peers.world.put(:series(Series {
-      ..doctor(),
+      ..doctor(private: true),
       exceptions: Map.of_pairs([(day("03-01"), scan)]),
     }))
 
@@ -797,7 +785,7 @@ test "the copies of a private series are Busy, whatever its exceptions say" {
 test "making a series private changes its coming copies, and so does undoing that" {
   from_february(() => {
     Peers.world.window = window("02-15 00:00", "03-09 00:00")
-    Peers.world.put(:series(doctor(none)))
+    Peers.world.put(:series(doctor()))
     Peers.world.sync()
     copies = Peers.world.calendars.events.keys()
     past = Peers.listed("events", "bridge-2027-02-15-1-doctor")
@@ -821,7 +809,7 @@ test "making a series private changes its coming copies, and so does undoing tha
 }
 
 test "moving or canceling a Busy copy changes just that in its series" {
-  with_synced(doctor(), three_weeks, () => {
+  with_synced(doctor(private: true), three_weeks, () => {
     Peers.world.edit_event("02-22 09:00", event => event.time = hour("02-22 14:00"))
     Peers.world.edit_event("03-01 09:00", event => event.deleted = true)
     expect_report(three_weeks, [
@@ -838,7 +826,7 @@ test "moving or canceling a Busy copy changes just that in its series" {
 }
 
 test "a change to a series is worded by its real details, and one to a copy by what that shows" {
-  with_synced(doctor(), three_weeks, () => {
+  with_synced(doctor(private: true), three_weeks, () => {
     Peers.world.edit_event("02-22 09:00", event => event.notes = "Fasting")
     Peers.world.edit_series(id: "doctor", change: series => {
       series.exceptions[day("03-01")] = Exception { title: "Scan", time: hour("03-01 11:00") }
@@ -855,7 +843,7 @@ test "a change to a series is worded by its real details, and one to a copy by w
 }
 
 test "both halves of a private series are private" {
-  with_synced(doctor(), three_weeks, () => {
+  with_synced(doctor(private: true), three_weeks, () => {
     Peers.world.edit_event("03-01 09:00", event => event.time = hour("03-02 14:00"))
     Peers.world.edit_event("03-08 09:00", event => event.time = hour("03-09 14:00"))
     expect_report(three_weeks, [
@@ -901,7 +889,7 @@ test "an event of the user's own becomes Busy once its series is made private" {
 test "hiding a copy by hand is no edit if its series has been made private" {
   is_private = each(true, false)
   from_february(() => {
-    Peers.world.put(:series(doctor(none)))
+    Peers.world.put(:series(doctor()))
     expect_sync(three_weeks)
     Peers.world.edit_series(series => series.private = is_private, id: "doctor")
     for (date, title, notes) in [
@@ -932,7 +920,7 @@ test "hiding a copy by hand is no edit if its series has been made private" {
 
 test "a series whose `private` is neither a Boolean nor null is skipped" {
   from_february(() => {
-    Peers.world.put(:series(doctor()))
+    Peers.world.put(:series(doctor(private: true)))
     Peers.set_field("series", "doctor", "private", each(`"yes"`, `"true"`, "1", "0", "[]", "\{}"))
     run = run_command(three_weeks)
     expect run.exit_code == 3 and Peers.world.calendars.events.is_empty()
@@ -960,7 +948,7 @@ test "a private meeting and its Busy event aren't doubled while one of them can'
     ("series", "doctor", "private"),
   )
   from_february(() => {
-    Peers.world.put(:series(doctor()))
+    Peers.world.put(:series(doctor(private: true)))
     Peers.world.add_event("by-hand", "Busy", hour("03-01 09:00"))
     Peers.world.add_event("other", "Busy", hour("03-02 09:00"))
     sound = json.parse(Peers.listed(kind, id))
@@ -985,7 +973,7 @@ test "the user's own events wait for a skipped series, and then become its copie
     ("location", "5", `"Clinic"`, "Scan"),
   )
   from_february(() => {
-    var series = doctor()
+    var series = doctor(private: true)
     if title != "Doctor" { series.exceptions[day("03-01")] = Exception { title } }
     Peers.world.put(:series(series))
     Peers.set_field("series", "doctor", field, flawed)
@@ -1018,7 +1006,7 @@ test "the user's own events wait for a skipped series, and then become its copie
 test "the user's own events of a private meeting become Busy beyond the window too" {
   dates = ["02-22", "03-01", "03-08", "03-15", "03-22"]
   from_february(() => {
-    Peers.world.put(:series(doctor()))
+    Peers.world.put(:series(doctor(private: true)))
     for date in dates {
       Peers.world.add_event("own-{date}", "Doctor", hour("{date} 09:00"), "Clinic", "Bring results")
     }
@@ -1036,7 +1024,7 @@ test "the user's own events of a private meeting become Busy beyond the window t
 }
 
 test "a Busy copy stays as it is while its series' `private` can't be read" {
-  with_synced(doctor(), three_weeks, () => {
+  with_synced(doctor(private: true), three_weeks, () => {
     Peers.set_field("series", "doctor", "private", `"no"`)
     last_version = Peers.world.last_version
     expect run_command(three_weeks).exit_code == 3 and Peers.world.last_version == last_version
@@ -1047,7 +1035,7 @@ test "on an event or an exception, `private` means nothing, and is kept" {
   value = each("true", `"yes"`, "null")
   from_february(() => {
     exceptions = Map.of_pairs([(day("03-01"), Exception { title: "Scan" })])
-    Peers.world.put(:series(Series { ..doctor(none), exceptions }))
+    Peers.world.put(:series(Series { ..doctor(), exceptions }))
     Peers.set_field("series", "doctor", "exceptions/2027-03-01/private", value)
     Peers.world.add_event("lunch", "Lunch", hour("03-03 12:00"))
     Peers.set_field("events", "lunch", "private", value)
@@ -1073,7 +1061,7 @@ test "on an event or an exception, `private` means nothing, and is kept" {
 test "a single meeting can be moved to a date that was canceled while its series repeated" {
   (side, other) = each(("events", "series"), ("series", "events"))
   from_february(() => {
-    Peers.world.put(:series(Series { ..doctor(none), time: hour("02-22 09:00") }))
+    Peers.world.put(:series(Series { ..doctor(), time: hour("02-22 09:00") }))
     expect_sync(three_weeks)
     Peers.world.edit_event("03-01 09:00", event => event.deleted = true)
     expect_sync(three_weeks)
@@ -1100,7 +1088,7 @@ test "make-up sessions stay exceptions, while a move by a few days splits the se
   is_make_up = each(true, false)
   (first, second) = if is_make_up { ("02-23", "03-02") } else { ("05-07", "05-14") }
   from_february(() => {
-    Peers.world.put(:series(doctor(none)))
+    Peers.world.put(:series(doctor()))
     expect_sync("--days 90")
     Peers.world.edit_event("05-10 09:00", event => event.time = hour("{first} 09:00"))
     Peers.world.edit_event("05-17 09:00", event => event.time = hour("{second} 09:00"))
@@ -1124,7 +1112,7 @@ test "make-up sessions stay exceptions, while a move by a few days splits the se
 
 test "moving one of two meetings that were brought forward changes just its exception" {
   from_february(() => {
-    var series = doctor(none)
+    var series = doctor()
     series.exceptions[day("06-07")] = Exception { time: hour("02-23 14:00") }
     series.exceptions[day("06-14")] = Exception { time: hour("03-02 15:00") }
     Peers.world.put(:series(series))
@@ -1141,18 +1129,16 @@ test "moving one of two meetings that were brought forward changes just its exce
 
 // ## What the bridge wrote itself
 
-fn switch_event_calendar() { Peers.world.calendars.events = Map() }
-
 test "filling a new event calendar leaves a private meeting's details as they were" {
   from_february(() => {
-    Peers.world.put(:series(doctor(none)))
+    Peers.world.put(:series(doctor()))
     expect_sync(three_weeks)
     Peers.world.edit_event("03-01 09:00", event => event.time = hour("03-01 14:00"))
     expect_sync(three_weeks)
     Peers.set_field("series", "doctor", "private", "true")
     expect_sync(three_weeks)
 
-    switch_event_calendar()
+    Peers.world.switch_event_calendar()
     before = copy Peers.world.calendars.series
     expect_report(three_weeks, [
       `events: added "Busy" at Mon 2027-02-22 09:00 UTC`,
@@ -1166,11 +1152,7 @@ test "filling a new event calendar leaves a private meeting's details as they we
 
 test "nor does it split a series that its old copies had moved" {
   from_february(() => {
-    Peers.world.put(:series(Series {
-      ..doctor(none),
-      time: hour("02-22 09:00"),
-      rule: "FREQ=DAILY",
-    }))
+    Peers.world.put(:series(Series { ..doctor(), time: hour("02-22 09:00"), rule: "FREQ=DAILY" }))
 
     expect_sync("--days 5")
     for event in Peers.world.calendars.events.values() {
@@ -1178,7 +1160,7 @@ test "nor does it split a series that its old copies had moved" {
     }
 
     expect_sync("--days 5")
-    switch_event_calendar()
+    Peers.world.switch_event_calendar()
     dates = ["Tue 2027-02-23", "Wed 2027-02-24", "Thu 2027-02-25", "Fri 2027-02-26"]
     expect_report("--days 5", dates.map(date => "events: added \"Doctor\" at {date} 09:00 UTC"))
     expect Peers.world.calendars.series.map((_, series) => (series.time, series.rule))

@@ -3,7 +3,7 @@ import time { Date }
 import ./event { Event }
 import ./meeting { Time }
 import ./pairing { Pairing }
-import ./samples { all_day, day, standup, start_of, timed }
+import ./samples { all_day, date_of, day, standup, start_of, timed }
 import ./schedule { Schedule }
 import ./series { Exception, Series, Slot }
 import ./world { World, synced }
@@ -31,8 +31,6 @@ type Step =
 data Past { first: Day, is_all_day: Bool, is_private: Bool, steps: [Step; 3], last: (Nth, Repeat) }
 
 type Way = event | exception | start
-
-fn date_of(days: Int) -> Date { day("03-08").plus_days(days) else panic("it's in range") }
 
 fn Past.time(self, date: Date, hour: Int) -> Time {
   if @is_all_day { all_day(date) } else { timed(date.start_of_day() + 1h * hour) }

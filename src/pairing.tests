@@ -389,10 +389,6 @@ test "nor is it when its series can't be read either" {
   expect world.written.is_empty()
 }
 
-fn World.spoil(edit self, id: calendars.ItemId) {
-  @calendars.flaws[id] = calendars.Flaw { reason: "it's spoiled", listed: "\{}" }
-}
-
 test "once a split has been synced, either half goes on while the other can't be read" {
   var world = synced(standup("FREQ=WEEKLY;COUNT=2"))
   world.put(:series(Series { ..standup(start: "03-16 10:00"), id: "later", family: "standup" }))
@@ -405,7 +401,7 @@ test "once a split has been synced, either half goes on while the other can't be
   }
 
   (spoiled, other) = each(("standup", "later"), ("later", "standup"))
-  world.spoil(:series(spoiled))
+  world.mark_unreadable(:series(spoiled))
   world.sync()
   expect world.series(spoiled).exceptions.is_empty() and world.series(other).exceptions.size == 1
   expect world.event_agenda().ends_with("04-13") == (other == "later")
@@ -416,7 +412,7 @@ test "a week isn't unclear just because the other half of its split couldn't be 
   world.put(:series(Series { ..standup(start: "03-12 10:00"), id: "later", family: "standup" }))
   world.edit_event("03-08 10:00", event => event.deleted = true)
   world.sync()
-  world.spoil(:series("later"))
+  world.mark_unreadable(:series("later"))
   world.sync()
 
   world.calendars.flaws = Map()
@@ -431,7 +427,7 @@ test "the second half of a split waits for its first to be readable, and isn't m
   world.edit_event("03-29 10:00", event => event.time = hour("03-30 10:00"))
   parts = each(1, 2)
   world.sync(max_writes: parts)
-  world.spoil(:series(world.calendars.series.keys()[parts - 1]))
+  world.mark_unreadable(:series(world.calendars.series.keys()[parts - 1]))
   world.sync()
   expect world.written.all(write => write.item is :event(_) and write.changes.is_empty())
 
@@ -441,7 +437,7 @@ test "the second half of a split waits for its first to be readable, and isn't m
 
 test "a new event only waits for an unreadable series if it may be one of its meetings" {
   var world = world_with(standup())
-  world.spoil(:series("standup"))
+  world.mark_unreadable(:series("standup"))
   world.add_event("monday", "Standup", hour("03-15 10:00"))
   world.add_event("tuesday", "Standup", hour("03-16 10:00"))
   world.sync()
@@ -452,7 +448,7 @@ test "that may be a timed one of an all-day series, which is on another date in 
   var series = office()
   series.exceptions[day("03-15")] = Exception { time: hour("03-16 01:00") }
   var world = world_with(series)
-  world.spoil(:series("office"))
+  world.mark_unreadable(:series("office"))
   world.add_event("evening", "Office", hour("03-16 01:00"))
   world.add_event("monday", "Office", days("03-22", "03-23"))
   world.sync()

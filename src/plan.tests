@@ -185,7 +185,7 @@ fn History.sync_with_flaw(edit self, side: Side, key: Key) {
     :events => :event(seen.event?.id else return)
   }
 
-  @world.calendars.flaws[id] = Flaw { reason: "it's spoiled", listed: "" }
+  @world.mark_unreadable(id)
   is_unreadable = @world.calendars.is_unreadable(id)
   @sync(1000)
   expect not (is_unreadable and @world.written.any(write => write.item.id() == id))
@@ -429,9 +429,9 @@ fn end_of(series: Series) -> Text {
 }
 
 // All that's on a new event calendar is the bridge's own work, so none of it is an edit.
-fn switch_event_calendar(take world: World) {
+fn try_new_event_calendar(take world: World) {
   before = copy world.calendars.series
-  world.calendars.events = Map()
+  world.switch_event_calendar()
   world.conflicts = []
   world.sync()
   expect world.calendars.series == before and world.conflicts.is_empty()
@@ -443,7 +443,7 @@ fn try_history(setup: Setup, steps: [Step]) {
   var history = History(setup)
   for step in steps { history.take_step(step) }
   history.sync_all()
-  switch_event_calendar(history.world)
+  try_new_event_calendar(history.world)
 }
 
 test "the rules hold after any history" (setup: Setup, steps: Steps) { try_history(setup, steps) }

@@ -6,7 +6,7 @@ import ./series { Exception, Series, Slot }
 import ./world { World, synced, world_with }
 
 // The window has its meetings of 03-08 and 03-15.
-fn doctor(rule: Str? = "FREQ=WEEKLY;COUNT=2") -> Series {
+fn private_visits(rule: Str? = "FREQ=WEEKLY;COUNT=2") -> Series {
   Series { ..standup(rule, "03-08 10:00"), title: "Doctor", location: "Clinic", private: true }
 }
 
@@ -19,7 +19,7 @@ fn World.expect_agendas(edit self, series: Str, events: Str) {
 const all_busy = "03-08 Busy, 03-15 Busy"
 
 test "what's typed into a Busy copy reaches the series, and is hidden again" {
-  var world = synced(doctor())
+  var world = synced(private_visits())
   world.edit_event("03-08 10:00", event => event.title = "Scan")
   world.edit_event("03-15 10:00", event => event.notes = "Fasting")
   world.sync(max_writes: each(0..=3))
@@ -32,14 +32,14 @@ test "what's typed into a Busy copy reaches the series, and is hidden again" {
 }
 
 test "a copy that's given its real title is just hidden again" {
-  var world = synced(doctor())
+  var world = synced(private_visits())
   world.edit_event("03-08 10:00", event => event.title = "Doctor")
   world.expect_agendas("03-08 Doctor Clinic, 03-15 Doctor Clinic", all_busy)
   expect world.written.size == 1
 }
 
 test "a title that has reached the series isn't undone by making its copy Busy again" {
-  var world = synced(doctor())
+  var world = synced(private_visits())
   world.edit_event("03-08 10:00", event => event.title = "Scan")
   world.sync(max_writes: 1)
   world.edit_event("03-08 10:00", event => event.title = "Busy")
@@ -47,7 +47,7 @@ test "a title that has reached the series isn't undone by making its copy Busy a
 }
 
 test "a change to hidden details isn't listed, and shows once the series isn't private" {
-  var world = synced(doctor())
+  var world = synced(private_visits())
   world.edit_series(series => series.location = "Lab")
   world.expect_agendas("03-08 Doctor Lab, 03-15 Doctor Lab", all_busy)
   expect world.written.all(write => write.changes.is_empty())
@@ -59,8 +59,11 @@ test "a change to hidden details isn't listed, and shows once the series isn't p
 }
 
 test "however often its privacy changes between killed syncs, a meeting keeps its details" {
-  var world =
-    synced(Series { ..doctor(each("FREQ=WEEKLY;COUNT=1", none)), private: each(true, false) })
+  var world = synced(Series {
+    ..private_visits(each("FREQ=WEEKLY;COUNT=1", none)),
+    private: each(true, false),
+  })
+
   for (from, to) in [("10", "11"), ("11", "12")] {
     world.edit_event("03-08 {from}:00", event => event.time = hour("03-08 {to}:00"))
     world.edit_series(series => series.private = not series.is_private())
@@ -73,7 +76,7 @@ test "however often its privacy changes between killed syncs, a meeting keeps it
 }
 
 test "an edit that's made just before a series becomes private isn't lost" {
-  var world = synced(Series { ..doctor(), private: none })
+  var world = synced(Series { ..private_visits(), private: none })
   world.edit_event("03-08 10:00", event => event.location = "")
   world.edit_event("03-15 10:00", event => event.title = "Scan")
   world.edit_series(series => series.private = true)
@@ -87,7 +90,7 @@ type Stage = shown | hidden | shown_after_killed_sync | typed_in_before_killed_s
 // Its series is private by then.
 fn at_stage(stage: Stage) -> World {
   is_hidden = stage is :hidden | :typed_in_before_killed_sync
-  var world = synced(Series { ..doctor(), notes: "Results", private: is_hidden })
+  var world = synced(Series { ..private_visits(), notes: "Results", private: is_hidden })
   if stage is :shown_after_killed_sync | :typed_in_before_killed_sync {
     world.edit_event("03-08 10:00", event => {
       event.title = "Review"
@@ -145,7 +148,7 @@ test "so hiding a copy by hand conflicts with nothing that's done to its series"
 }
 
 test "a conflict has the real details, and the edit that lost" {
-  var world = synced(doctor())
+  var world = synced(private_visits())
   world.edit_event("03-08 10:00", event => event.location = "Home")
   world.edit_series(series => series.location = "Lab")
   world.expect_agendas("03-08 Doctor Lab, 03-15 Doctor Lab", all_busy)
@@ -157,7 +160,7 @@ test "a conflict has the real details, and the edit that lost" {
 }
 
 test "a cancellation in an unclear week is reported by its real title" {
-  var world = synced(doctor("FREQ=WEEKLY;BYDAY=MO,WE;UNTIL=20270314"))
+  var world = synced(private_visits("FREQ=WEEKLY;BYDAY=MO,WE;UNTIL=20270314"))
   world.edit_event("03-08 10:00", event => event.deleted = true)
   if each(true, false) { world.sync() }
   world.edit_series(series => {
@@ -172,7 +175,7 @@ test "a cancellation in an unclear week is reported by its real title" {
 
 test "a deleted copy is left as it is when its series' privacy changes" {
   is_private = each(true, false)
-  var world = synced(Series { ..doctor(), private: is_private })
+  var world = synced(Series { ..private_visits(), private: is_private })
   world.edit_event("03-08 10:00", event => event.deleted = true)
   world.sync()
   world.edit_series(series => series.private = not is_private)
@@ -181,7 +184,7 @@ test "a deleted copy is left as it is when its series' privacy changes" {
 }
 
 test "a past Busy copy is left as it is, and isn't taken for an edit if its meeting comes back" {
-  var world = synced(doctor("FREQ=WEEKLY;COUNT=1"))
+  var world = synced(private_visits("FREQ=WEEKLY;COUNT=1"))
   world.window.from = at("03-09 00:00")
   world.edit_series(series => {
     series.private = false
@@ -196,7 +199,7 @@ test "a past Busy copy is left as it is, and isn't taken for an edit if its meet
 }
 
 test "a copy beyond the window becomes Busy too" {
-  var world = synced(Series { ..doctor(), private: none })
+  var world = synced(Series { ..private_visits(), private: none })
   world.window.to = at("03-09 00:00")
   world.edit_series(series => series.private = true)
   world.sync()
@@ -204,11 +207,11 @@ test "a copy beyond the window becomes Busy too" {
 }
 
 test "a copy is as private as the half of the user's split that it follows its meeting to" {
-  var world = synced(Series { ..doctor(), private: each(true, false) })
+  var world = synced(Series { ..private_visits(), private: each(true, false) })
   world.edit_series(series => series.rule = "FREQ=WEEKLY;COUNT=1")
   is_private = world.series().is_private()
   world.put(:series(Series {
-    ..doctor("FREQ=WEEKLY;COUNT=1"),
+    ..private_visits("FREQ=WEEKLY;COUNT=1"),
     id: "later",
     family: "standup",
     time: hour("03-16 10:00"),
@@ -224,7 +227,7 @@ test "a copy is as private as the half of the user's split that it follows its m
 
 test "the second half of a split is private if the first was at the split, or is by the time it's made" {
   is_private = each(true, false)
-  var world = synced(Series { ..doctor("FREQ=WEEKLY;COUNT=3"), private: is_private })
+  var world = synced(Series { ..private_visits("FREQ=WEEKLY;COUNT=3"), private: is_private })
   world.edit_event("03-15 10:00", event => event.time = hour("03-16 10:00"))
   world.edit_event("03-22 10:00", event => event.time = hour("03-23 10:00"))
   world.sync(max_writes: 1)
@@ -239,7 +242,7 @@ test "the second half of a split is private if the first was at the split, or is
 
 test "an event that the user made for a private meeting becomes its Busy copy" {
   (title, location) = each(("Doctor", "Clinic"), ("Busy", ""))
-  var world = world_with(doctor())
+  var world = world_with(private_visits())
   world.add_event("by-hand", title, hour("03-15 10:00"), location)
   world.sync(max_writes: each(0..=2))
   world.expect_agendas("03-08 Doctor Clinic, 03-15 Doctor Clinic", all_busy)
@@ -247,7 +250,7 @@ test "an event that the user made for a private meeting becomes its Busy copy" {
 }
 
 test "and what it said fills in the series' blanks, or is reported, before it's hidden" {
-  var world = world_with(doctor())
+  var world = world_with(private_visits())
   title = each("Doctor", "Busy")
   world.add_event("by-hand", title, hour("03-15 10:00"), location: "Home", notes: "Fasting")
   world.sync(max_writes: each(0..=2))
@@ -312,9 +315,9 @@ test "however far ahead it is, the user's own event of a private meeting becomes
 }
 
 test "a new Busy event is only taken for a private meeting that has no better match" {
-  var world = world_with(doctor())
+  var world = world_with(private_visits())
   world.put(:series(Series {
-    ..doctor(none),
+    ..private_visits(none),
     id: "open",
     time: hour("03-09 10:00"),
     private: none,
@@ -331,7 +334,7 @@ test "a new Busy event is only taken for a private meeting that has no better ma
 }
 
 test "a Busy copy that loses its note is neither an edit nor a new event" {
-  var world = world_with(Series { ..doctor(), title: each("Doctor", "") })
+  var world = world_with(Series { ..private_visits(), title: each("Doctor", "") })
   world.add_event("by-hand", world.series().title, hour("03-15 10:00"))
   world.sync()
   (before, reported) = (copy world.calendars.series, world.conflicts.size)
@@ -345,7 +348,7 @@ test "a Busy copy that loses its note is neither an edit nor a new event" {
 }
 
 test "nor is it an edit if its series has a note from before it was private" {
-  var world = synced(doctor())
+  var world = synced(private_visits())
   world.add_event("own", "Rival", hour("03-10 10:00"), location: "Paris")
   world.sync()
   world.edit_series(series => series.private = true, id: "bridge-event-own")

@@ -35,7 +35,7 @@ fn series_from(first: Date, rule: Str, count: Int = total) -> Series {
   Series { ..standup("{rule};COUNT={count}"), time: timed(first.start_of_day() + 10h) }
 }
 
-fn try_move(move: Move) {
+fn try_reschedule(move: Move) {
   all_time = Window { from: at("01-01 00:00"), to: at("01-01 00:00") + 24h * 2000 }
   (before, after) = (series_from(move.from, move.old_rule), series_from(move.to, move.new_rule))
   slots = Schedule.of(after).slots_in(after, all_time)
@@ -75,13 +75,13 @@ fn try_move(move: Move) {
 }
 
 test "each copy follows its own meeting when a weekly series moves by a few days" {
-  try_move(plain_move("FREQ=WEEKLY", any_weekday(), each(-3, -2, -1, 1, 2, 3)))
+  try_reschedule(plain_move("FREQ=WEEKLY", any_weekday(), each(-3, -2, -1, 1, 2, 3)))
 }
 
 test "and when it meets twice a week" {
   from = any_weekday()
   to = later(from, each(-2, -1, 1, 2))
-  try_move(Move { from, old_rule: twice_a_week(from), to, new_rule: twice_a_week(to) })
+  try_reschedule(Move { from, old_rule: twice_a_week(from), to, new_rule: twice_a_week(to) })
 }
 
 test "and when it passes over days, weeks or months" {
@@ -90,15 +90,15 @@ test "and when it passes over days, weeks or months" {
     ("FREQ=WEEKLY;INTERVAL=2", [-7, -1, 3, 7]),
     ("FREQ=YEARLY", [-14, -8, 1, 21]),
   )
-  try_move(plain_move(rule, day(each("03-01", "03-21")), days[each(0..4)]))
+  try_reschedule(plain_move(rule, day(each("03-01", "03-21")), days[each(0..4)]))
 }
 
 test "a longer move is followed too, if it leaves the meeting's week with no new date" {
-  try_move(plain_move("FREQ=WEEKLY;INTERVAL=2", day("03-01"), each(9, 13)))
+  try_reschedule(plain_move("FREQ=WEEKLY;INTERVAL=2", day("03-01"), each(9, 13)))
 }
 
 test "each copy follows a monthly series into the month before or after" {
-  try_move(
+  try_reschedule(
     each(
       monthly_move("03-01", "BYMONTHDAY=1", "02-28", "BYMONTHDAY=28"),
       monthly_move("01-28", "BYMONTHDAY=28", "02-02", "BYMONTHDAY=2"),

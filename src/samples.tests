@@ -7,6 +7,9 @@ import ./series { Series }
 // Reads a date such as "03-08".
 pub fn day(text: Str) -> Date { Date.parse("2027-{text}") else panic("the date is valid") }
 
+// The date that's this many days after Monday 03-08.
+pub fn date_of(days: Int) -> Date { day("03-08").plus_days(days) else panic("it's in range") }
+
 // Reads a time such as "03-08 10:00".
 pub fn at(text: Str) -> Moment {
   time.parse("2027-{text}:00Z") else panic("the time is valid")
@@ -44,4 +47,16 @@ pub fn office(rule: Str? = "FREQ=WEEKLY") -> Series {
 // 2027-03-01 is a Monday.
 pub fn standup(rule: Str? = "FREQ=WEEKLY", start: Str = "03-01 10:00") -> Series {
   Series { id: "standup", title: "Standup", time: hour(start), zone: "UTC", rule }
+}
+
+// It's on Mondays at 09:00.
+pub fn doctor(private: Bool? = none) -> Series {
+  Series {
+    ..standup(start: "01-04 09:00"),
+    id: "doctor",
+    title: "Doctor",
+    location: "Clinic",
+    notes: "Bring results",
+    private,
+  }
 }

@@ -1,6 +1,5 @@
 // Compares which new events wait for a skipped series with a plain reading of the rule.
 import json { RawJson }
-import ./calendars { Flaw }
 import ./listing
 import ./meeting { Time }
 import ./samples { all_day, at, day, days, hour, standup, timed }
@@ -161,7 +160,7 @@ test "a single meeting can tell its time whatever its zone is" {
 
 test "a new event waits for a series that's only held up by one of its copies" {
   var world = synced(standup())
-  world.calendars.flaws[:event("bridge-2027-03-08-1-standup")] = Flaw { reason: "", listed: "" }
+  world.mark_unreadable(:event("bridge-2027-03-08-1-standup"))
   world.window.to = at("04-10 00:00")
   world.add_event("uncopied", "Standup", hour("04-05 10:00"))
   world.add_event("other", "Standup", hour("04-06 10:00"))

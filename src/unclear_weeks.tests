@@ -1,9 +1,8 @@
 // Changes the days that a series meets on, in any way, with one meeting canceled. Whether that
 // leaves its week unclear is worked out here from the days alone, in the words of README.md.
 import time { Date }
-import ./event { Event }
 import ./meeting { Window }
-import ./samples { all_day, at, day, hour, standup, start_of, timed }
+import ./samples { all_day, at, date_of, day, hour, standup, start_of, timed }
 import ./series { Exception, Series }
 import ./world { World, synced }
 
@@ -29,8 +28,6 @@ data Trial {
 
 const week: [Day; 7] = [0, 1, 2, 3, 4, 5, 6]
 const codes: [Str; 7] = ["MO", "TU", "WE", "TH", "FR", "SA", "SU"]
-
-fn date_of(days: Int) -> Date { day("03-08").plus_days(days) else panic("it's in range") }
 
 fn Days.of_rule(self) -> List<Day> { week.filter(found => found == @one or @more.has(found)) }
 
@@ -76,11 +73,6 @@ fn may_be_whole_shift(before: [Day], after: [Day]) -> Bool {
     and week.any(
       days => before.map(found => (found + days) % 7).sorted() == after.map(found => Int(found))
     )
-}
-
-fn World.cancel_copy(edit self, date: Date) {
-  found = @calendars.events.values().first_where(event => event.link()?.date == date)
-  @put(:event(Event { ..(found else panic("it has a copy")), deleted: true }))
 }
 
 fn try_trial(trial: Trial) {

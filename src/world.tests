@@ -1,5 +1,6 @@
 // Two calendars in memory, for tests that edit them as a user would and then sync.
-import ./calendars { Calendars, Write }
+import time { Date }
+import ./calendars { Calendars, Flaw, ItemId, Write }
 import ./conflicts { Conflict }
 import ./event { Event }
 import ./meeting { Details, Time, Window }
@@ -80,6 +81,19 @@ pub fn World.edit_event(edit self, start: Str, change: fn(edit Event)) {
   ) else panic("an event starts then")
   change(edit event)
   @put(:event(event))
+}
+
+pub fn World.switch_event_calendar(edit self) { @calendars.events = Map() }
+
+// Deletes the copy whose note has this date.
+pub fn World.cancel_copy(edit self, date: Date) {
+  found = @calendars.events.values().first_where(event => event.link()?.date == date)
+  @put(:event(Event { ..(found else panic("it has a copy")), deleted: true }))
+}
+
+// The item keeps all its fields, so the bridge can still tell what it is.
+pub fn World.mark_unreadable(edit self, id: ItemId) {
+  @calendars.flaws[id] = Flaw { reason: "it's spoiled", listed: "\{}" }
 }
 
 fn listed(meetings: [Details]) -> Text {
