@@ -260,7 +260,7 @@ test "when Mondays and Wednesdays become Fridays, a canceled Monday doesn't canc
   })
 }
 
-test "nor when they become Wednesdays and Fridays, and the app moves the exception" {
+test "an exception that an app moves to another date of an unclear week cancels no Friday" {
   with_client("MO,WE", () => {
     Peers.world.cancel_copy(day("03-01"))
     expect_sync()
@@ -1150,7 +1150,7 @@ test "filling a new event calendar leaves a private meeting's details as they we
   })
 }
 
-test "nor does it split a series that its old copies had moved" {
+test "filling a new event calendar doesn't split a series that its old copies had moved" {
   from_february(() => {
     Peers.world.put(:series(Series { ..doctor(), time: hour("02-22 09:00"), rule: "FREQ=DAILY" }))
 
@@ -1283,7 +1283,7 @@ fn zone_of(kind: Str, id: Str, path: Str = "time") -> Text? {
   found.at("zone").opt_text()
 }
 
-test "so does a field inside an event's time, which doesn't reach its series" {
+test "an unknown field inside an event's time is kept, and doesn't reach its series" {
   with_client("MO", () => {
     Peers.world.add_event("lunch", "Lunch", hour("03-02 12:00"))
     Peers.set_field("events", "lunch", "time/zone", `"Europe/Berlin"`)

@@ -10,11 +10,11 @@ test "a time with two dates is all-day, and is written as it was read" {
   expect read.span() == days("03-08", "03-11").span() and json.encode(read) == text
 }
 
-test "it's not the same as a time from midnight to midnight" {
+test "an all-day time isn't the same as one from midnight to midnight" {
   expect read_time("2027-03-08T00:00:00Z", "2027-03-09T00:00:00Z") != days("03-08", "03-09")
 }
 
-test "it needs two real dates, and a day between them" {
+test "an all-day time needs two real dates, and a day between them" {
   (start, end, reason) = each(
     ("2027-03-10", "2027-03-10", "ends on the date that it starts"),
     ("2027-03-10", "2027-03-09", "ends before it starts"),

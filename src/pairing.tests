@@ -13,7 +13,7 @@ test "when a series moves to another weekday, its copies move, and a canceled on
   expect world.calendars.events.size == 4
 }
 
-test "a cancellation that has been synced follows its series too" {
+test "a cancellation that has been synced follows its series" {
   var world = synced(standup("FREQ=WEEKLY;BYDAY=MO,WE;COUNT=6"))
   world.edit_event("03-10 10:00", event => event.deleted = true)
   world.sync()
@@ -51,7 +51,7 @@ test "a cancellation doesn't pass from a deleted series to the one that it was s
   expect world.series().exceptions.is_empty()
 }
 
-test "nor from a meeting that's cut off to the first of a later series that was there before" {
+test "a cut-off meeting's cancellation doesn't pass to a later series that was there before" {
   (rule, cut, next) = each(
     ("FREQ=DAILY;INTERVAL=3", "03-11", "03-13"),
     ("FREQ=MONTHLY;BYMONTHDAY=8,24", "03-24", "04-07"),
@@ -183,7 +183,7 @@ test "a cancellation doesn't pass to a weekday that's added after its own was dr
   world.expect_after_sync("03-08, 03-11")
 }
 
-test "nor does a cancellation that's past by the time that its weekday is dropped" {
+test "a past cancellation whose weekday is dropped doesn't pass to one that's added later" {
   var world = synced(standup("FREQ=WEEKLY;BYDAY=MO,WE;UNTIL=20270314"))
   world.edit_event("03-08 10:00", event => event.deleted = true)
   world.sync()
@@ -239,7 +239,7 @@ test "an edit is reported if it's lost to an exception that was left on its old 
   expect world.conflicts.all(found => found.series is none and found.event?.notes == "Agenda")
 }
 
-test "such an exception counts even if its date has passed, and holds for no day that's added later" {
+test "an exception that's left on a past date counts, but for no day that's added later" {
   var world = synced(standup("FREQ=WEEKLY;BYDAY=MO,WE;UNTIL=20270314"))
   world.edit_series(series => series.exceptions[day("03-08")] = Exception { canceled: true })
   world.window.from = at("03-09 00:00")
@@ -279,7 +279,7 @@ test "a series' only meeting can move to a canceled date, whether or not it has 
   world.expect_after_sync("03-15 14:00")
 }
 
-test "so can its event, even before the sync that finds the rule gone" {
+test "an only meeting's event can move to a canceled date before a sync finds the rule gone" {
   var world = synced(standup(start: "03-08 10:00"))
   if each(true, false) {
     world.edit_event("03-15 10:00", event => event.deleted = true)
@@ -293,7 +293,7 @@ test "so can its event, even before the sync that finds the rule gone" {
   expect world.calendars.events.get("bridge-2027-03-08-1-standup")?.deleted == false
 }
 
-test "and it can move on from a date that the other half of its split has canceled" {
+test "an only meeting can move on from a date that the other half of its split has canceled" {
   rule: Str? = each(none, "FREQ=WEEKLY;COUNT=1")
   var world = synced(standup(rule, "03-15 10:00"))
   world.put(:series(Series {
@@ -308,7 +308,7 @@ test "and it can move on from a date that the other half of its split has cancel
   world.expect_after_sync("03-17, 03-23")
 }
 
-test "a past cancellation spares the only meeting too, and still conflicts with an edit of its own" {
+test "a past cancellation spares an only meeting, and still conflicts with an edit of its own" {
   var world = synced(standup(start: "03-08 10:00"))
   world.window.from = at("03-16 00:00")
   world.edit_event("03-15 10:00", event => event.deleted = true)
@@ -324,13 +324,13 @@ test "a past cancellation spares the only meeting too, and still conflicts with 
   expect world.conflicts.any(conflict => conflict.series?.time == hour("03-17 10:00").span())
 }
 
-test "the canceled meeting stays canceled if the series repeats again" {
+test "a cancellation counts again when a series with one meeting gets more" {
   var world = left_with(each(none, "FREQ=WEEKLY;COUNT=1"), "03-08 10:00")
   world.put(:series(standup(start: "03-08 10:00")))
   world.expect_after_sync("03-08, 03-22, 03-29")
 }
 
-test "and if it's all that the user leaves of a series that repeated" {
+test "a canceled meeting stays canceled if it's all that the user leaves of its series" {
   var world = left_with("FREQ=WEEKLY", "03-08 10:00")
   world.put(:series(standup(each(none, "FREQ=WEEKLY;COUNT=1"), "03-15 10:00")))
   world.expect_after_sync("")
@@ -375,7 +375,7 @@ test "an event of the user's isn't copied again when both notes are lost" {
   world.expect_after_sync("03-10 12:00 Brunch")
 }
 
-test "nor is it when its series can't be read either" {
+test "an event of the user's that lost both notes isn't copied again while its series is skipped" {
   var world = synced(standup("FREQ=WEEKLY;COUNT=1"))
   world.add_event("lunch", "Lunch", hour("03-10 12:00"))
   world.sync()
@@ -444,7 +444,7 @@ test "a new event only waits for an unreadable series if it may be one of its me
   expect world.calendars.series.keys() == ["standup", "bridge-event-tuesday"]
 }
 
-test "that may be a timed one of an all-day series, which is on another date in UTC" {
+test "a new event waits for an all-day series' timed meeting that's on another date in UTC" {
   var series = office()
   series.exceptions[day("03-15")] = Exception { time: hour("03-16 01:00") }
   var world = world_with(series)

@@ -127,7 +127,7 @@ test "under the title Busy, only other text is an edit of a private meeting" {
   expect world.calendars.events.all((_, event) => event.details() == as_busy(event.details()))
 }
 
-test "so hiding a copy by hand conflicts with nothing that's done to its series" {
+test "hiding a copy by hand conflicts with nothing that's done to its series" {
   var world = at_stage(each(Stage.all))
   world.edit_event("03-08 10:00", event => {
     event = Event { ..event, title: "Busy", location: "", notes: "" }
@@ -249,7 +249,7 @@ test "an event that the user made for a private meeting becomes its Busy copy" {
   expect world.calendars.events.size == 2 and world.conflicts.is_empty()
 }
 
-test "and what it said fills in the series' blanks, or is reported, before it's hidden" {
+test "what the user's own event said fills in blanks, or is reported, before it's hidden" {
   var world = world_with(private_visits())
   title = each("Doctor", "Busy")
   world.add_event("by-hand", title, hour("03-15 10:00"), location: "Home", notes: "Fasting")
@@ -347,7 +347,7 @@ test "a Busy copy that loses its note is neither an edit nor a new event" {
   expect world.event_agenda() == all_busy
 }
 
-test "nor is it an edit if its series has a note from before it was private" {
+test "a Busy copy that loses its note is no edit if its series has one from before it was private" {
   var world = synced(private_visits())
   world.add_event("own", "Rival", hour("03-10 10:00"), location: "Paris")
   world.sync()

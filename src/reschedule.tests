@@ -78,13 +78,13 @@ test "each copy follows its own meeting when a weekly series moves by a few days
   try_reschedule(plain_move("FREQ=WEEKLY", any_weekday(), each(-3, -2, -1, 1, 2, 3)))
 }
 
-test "and when it meets twice a week" {
+test "each copy follows its own meeting when a series that meets twice a week moves" {
   from = any_weekday()
   to = later(from, each(-2, -1, 1, 2))
   try_reschedule(Move { from, old_rule: twice_a_week(from), to, new_rule: twice_a_week(to) })
 }
 
-test "and when it passes over days, weeks or months" {
+test "each copy follows its own meeting when a series that skips days, weeks or months moves" {
   (rule, days) = each(
     ("FREQ=DAILY;INTERVAL=3", [-2, -1, 1, 2]),
     ("FREQ=WEEKLY;INTERVAL=2", [-7, -1, 3, 7]),
@@ -93,7 +93,7 @@ test "and when it passes over days, weeks or months" {
   try_reschedule(plain_move(rule, day(each("03-01", "03-21")), days[each(0..4)]))
 }
 
-test "a longer move is followed too, if it leaves the meeting's week with no new date" {
+test "a move of over half a period is followed if it leaves the meeting's week with no new date" {
   try_reschedule(plain_move("FREQ=WEEKLY;INTERVAL=2", day("03-01"), each(9, 13)))
 }
 

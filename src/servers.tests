@@ -33,7 +33,7 @@ test "a listing that's damaged or endless is never taken for a calendar" {
   expect read_from([bad, bad]) fails Unavailable { .. }
 }
 
-test "nor is one with an item whose id, version or note can't be read, even a deleted one" {
+test "a listing is refused if even a deleted item's id, version or note can't be read" {
   known = each(
     `"version":"1"`,
     `"id":7,"version":"1"`,

@@ -140,7 +140,7 @@ fn try_correcting(setup: Setup, spoilers: [Spoiler], by_hand: [Meeting]) {
   expect world.event_agenda() == world.public_agenda()
 }
 
-test "nor does correcting exceptions that can't be told apart" {
+test "correcting exceptions that can't be told apart doubles no meeting" {
   spoiler = each(
     Spoiler { path: "exceptions", value: "[]", hides: [:both] },
     Spoiler { path: each("exceptions/2027-03-15", "exceptions/2027-03-22"), value: "5" },
@@ -168,7 +168,7 @@ test "a new event waits for a series that's only held up by one of its copies" {
   expect world.is_waiting("uncopied") and not world.is_waiting("other")
 }
 
-test "and for the second half of a split that can't be made yet" {
+test "a new event waits for the second half of a split that can't be made yet" {
   var world = synced(standup())
   world.edit_event("03-22 10:00", event => event.time = hour("03-23 10:00"))
   world.edit_event("03-29 10:00", event => event.time = hour("03-30 10:00"))

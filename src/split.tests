@@ -84,7 +84,7 @@ test "the second half may begin on the first one's last date, canceled or not, b
   expect after_moving(series, ["03-14 23:00", "03-21 23:00"]) is none
 }
 
-test "those dates are on the series' own clocks" {
+test "how early a second half may begin goes by the series' own clocks" {
   tokyo = Series { ..standup(), zone: "Asia/Tokyo" }
   expect tail_of(after_moving(tokyo, ["03-14 23:00", "03-21 23:00"])) == "03-14 23:00 FREQ=WEEKLY"
 }

@@ -79,7 +79,7 @@ test "deleting a series deletes its coming copies" {
   expect world.written.size == 3
 }
 
-test "it leaves a past copy alone, even if the series had canceled that too late for a sync" {
+test "deleting a series leaves a past copy alone, even one that it canceled too late for a sync" {
   var world = synced(standup())
   world.window.from = at("03-09 00:00")
   world.edit_series(series => {

@@ -327,7 +327,7 @@ test "the second half of a split keeps its clocks if the first is made all-day b
   expect world.calendars.events.size == 4 and world.conflicts.is_empty()
 }
 
-test "and gets UTC if an earlier version began that split, and noted no zone" {
+test "a second half that was noted with no zone gets UTC if the first is made all-day" {
   var world = synced(standup())
   world.move_to_tuesday(["03-22", "03-29"])
   world.sync(max_writes: 1)

@@ -144,7 +144,7 @@ fn canceled_on(date: Str, series: Series) -> World {
 
 const two_days = "FREQ=WEEKLY;BYDAY=MO,WE"
 
-test "a cancellation that hasn't been synced yet is one conflict too" {
+test "a cancellation in an unclear week is one conflict even if it hasn't been synced yet" {
   var world = synced(standup(two_days))
   world.edit_event("03-15 10:00", event => event.deleted = true)
   world.put(:series(standup("FREQ=WEEKLY", "03-05 10:00")))
@@ -184,7 +184,7 @@ test "an all-day series' week or month is only over once its last day is over ev
   expect world.doubts().size == doubts
 }
 
-test "until then, the note on a past all-day copy keeps up with its week" {
+test "the note on a past all-day copy keeps up with its week until that's over everywhere" {
   var world = synced(Series { ..standup(two_days), time: all_day(day("03-01")) })
   world.window.from = at("03-15 11:59")
   world.edit_series(series => series.rule = "FREQ=WEEKLY;BYDAY=MO,WE,FR")
@@ -208,7 +208,7 @@ test "a past cancellation goes by its week as the last sync left it" {
   expect world.doubts() == [day("03-08")]
 }
 
-test "and so does one that's only made once its meeting is past" {
+test "a cancellation that's made once its meeting is past goes by the week of the last sync" {
   var world = synced(standup(two_days))
   world.window.from = at("03-09 00:00")
   world.put(:series(standup("FREQ=WEEKLY;BYDAY=MO,WE,FR;UNTIL=20270314")))
@@ -225,7 +225,7 @@ test "and so does one that's only made once its meeting is past" {
   expect world.doubts() == [day("03-08")]
 }
 
-test "one that came too late to reach its series is still a conflict when the series moves twice" {
+test "a cancellation that came too late to reach its series is a conflict when that moves twice" {
   var world = synced(standup())
   world.window.from = at("03-10 00:00")
   world.edit_event("03-08 10:00", event => event.deleted = true)
@@ -251,7 +251,7 @@ test "no week is unclear after a whole shift, even if it has more or fewer meeti
   expect world.conflicts.is_empty()
 }
 
-test "nor after a split of the bridge's own, which knows where each meeting went" {
+test "no week is unclear after a split of the bridge's own, which knows where each meeting went" {
   var world = canceled_on("03-08", standup("FREQ=WEEKLY;BYDAY=MO,WE,FR;COUNT=6"))
   world.edit_event("03-12 10:00", event => event.time = hour("03-14 10:00"))
   world.edit_event("03-10 10:00", event => event.time = hour("03-12 10:00"))
@@ -260,7 +260,7 @@ test "nor after a split of the bridge's own, which knows where each meeting went
   expect world.calendars.series.size == 2 and world.conflicts.is_empty()
 }
 
-test "nor while such a split is half done, just after one of the user's" {
+test "no week is unclear while the bridge's split is half done, just after one of the user's" {
   var world = canceled_on("03-17", standup("{two_days};COUNT=6"))
   for date in ["03-10", "03-15"] {
     world.edit_event("{date} 10:00", event => event.time = hour("{date} 11:00"))
@@ -274,7 +274,7 @@ test "nor while such a split is half done, just after one of the user's" {
   expect world.calendars.series.size == 3 and world.conflicts.is_empty()
 }
 
-test "nor does it add up with one of the user's to an unclear week" {
+test "a split of the bridge's and one of the user's don't add up to an unclear week" {
   var world = canceled_on("03-21", standup("FREQ=DAILY;INTERVAL=3;COUNT=5", "03-09 10:00"))
   for (from, to) in [("03-18", "03-17"), ("03-15", "03-14")] {
     world.edit_event("{from} 10:00", event => event.time = hour("{to} 10:00"))
