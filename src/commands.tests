@@ -2,7 +2,7 @@
 import server/scenarios { CommandResult, Peers, move_clock, peer_address, run_command }
 import ./fake_servers { FakeServers }
 import ./main
-import ./samples { at, standup, window }
+import ./samples { at, client, standup, window }
 import ./series { Series }
 import ./world { World, world_with }
 
@@ -46,6 +46,14 @@ pub fn with_synced(series: Series, options: Str, story: fn()) {
   from_february(() => {
     Peers.world.put(:series(series))
     expect_sync(options)
+    story()
+  })
+}
+
+// Begins as `with_synced` does. The agendas only list the week of 03-01.
+pub fn with_client(weekdays: Str, story: fn()) {
+  with_synced(client(weekdays), "", () => {
+    Peers.world.window = window("03-01 00:00", "03-08 00:00")
     story()
   })
 }

@@ -1,16 +1,13 @@
 // These tests run the real main against the fake servers. Each begins on 2027-03-01 at 09:00 UTC.
 import json
 import tasks
-import time { Date }
-import server/scenarios {
-  CommandResult, Peers, move_clock, peer_address, run_command, set_peer, wait,
-}
+import server/scenarios { CommandResult, Peers, run_command, set_peer, wait }
 import ./commands {
   expect_in_step, expect_nothing_to_write, expect_report, expect_sync, four_weeks, from_february,
-  one_standup, three_weeks, with_servers, with_synced,
+  one_standup, three_weeks, with_client, with_servers, with_synced,
 }
 import ./event { Event }
-import ./samples { all_day, at, day, days, doctor, hour, office, standup, start_of, timed, window }
+import ./samples { all_day, day, days, doctor, hour, standup, start_of, timed, window }
 import ./series { Exception, Series }
 
 with scenarios
@@ -216,539 +213,6 @@ test "nothing is written unless both servers can be read" {
 test "a bad option or setting exits with 2" {
   with_servers(() => {
     expect run_command(each("--days 0", "--days 3661", "EVENTS_URL=nonsense")).exit_code == 2
-  })
-}
-
-// ## Reschedules
-
-// It begins on its first weekday in the week of 01-04.
-fn client(weekdays: Str) -> Series {
-  late = ["MO", "TU", "WE", "TH", "FR"].find(weekdays.first_bytes(2)) else panic("it's a workday")
-  start = "01-0{4 + late} 09:00"
-  Series { ..standup("FREQ=WEEKLY;BYDAY={weekdays}", start), id: "client", title: "Client" }
-}
-
-// Begins on Monday 02-22, with the series synced. The agendas only list the week of 03-01.
-fn with_client(weekdays: Str, story: fn()) {
-  with_synced(client(weekdays), "", () => {
-    Peers.world.window = window("03-01 00:00", "03-08 00:00")
-    story()
-  })
-}
-
-// `canceled` is where the user's calendar app puts the exception.
-fn reschedule_client(weekdays: Str, canceled: Str? = none) {
-  var series = Series { ..client(weekdays), bridge: Peers.world.series("client").bridge }
-  if canceled is some(date) { series.exceptions[day(date)] = Exception { canceled: true } }
-  Peers.world.put(:series(series))
-}
-
-test "when Mondays and Wednesdays become Fridays, a canceled Monday doesn't cancel a Friday" {
-  with_client("MO,WE", () => {
-    Peers.world.cancel_copy(day("03-01"))
-    expect_sync()
-    reschedule_client("FR", canceled: each("03-01", none))
-    run = run_command("")
-    expect_in_step("03-05 09:00 Client")
-    expect run.exit_code == 1 and run.stdout.ends_with(", 1 conflict\n")
-    expect run.stdout.starts_with("""
-      conflict: "Client" on Mon 2027-03-01 was canceled, and its week has changed
-        new dates: Fri 2027-03-05
-        kept: canceled on Mon 2027-03-01 only
-
-      """)
-  })
-}
-
-test "an exception that an app moves to another date of an unclear week cancels no Friday" {
-  with_client("MO,WE", () => {
-    Peers.world.cancel_copy(day("03-01"))
-    expect_sync()
-    reschedule_client("WE,FR", canceled: "03-03")
-    run = run_command("")
-    expect_in_step("03-05 09:00 Client")
-    expect run.exit_code == 1
-  })
-}
-
-test "a canceled date that stays in an unclear week is canceled again, and reported" {
-  with_client("MO,WE", () => {
-    Peers.world.cancel_copy(day("03-03"))
-    expect_sync()
-    reschedule_client("WE,FR")
-    run = run_command("")
-    expect_in_step("03-05 09:00 Client")
-    expect run.exit_code == 1 and run.stdout.ends_with(", 1 conflict\n")
-  })
-}
-
-test "in a clear week, a cancellation follows its meeting" {
-  (weekdays, other) = each(("MO,TH", "03-01"), ("TU,TH", "03-02"))
-  with_client("MO,WE", () => {
-    Peers.world.cancel_copy(day("03-03"))
-    expect_sync()
-    reschedule_client(weekdays)
-    expect_sync()
-    expect_in_step("{other} 09:00 Client")
-  })
-}
-
-test "a cancellation on the series calendar follows a series that moves before the next sync" {
-  with_client("MO", () => {
-    reschedule_client("TU", canceled: "03-01")
-    expect_sync()
-    expect_in_step("")
-
-    Peers.world.window = window("02-22 00:00", "05-23 00:00")
-    expect Peers.world.event_agenda() == Peers.world.series_agenda()
-    expect Peers.world.event_agenda().count("Client") == 12
-  })
-}
-
-// ## Items that can't be read
-
-test "a null is left out, and an old event that ends before it starts is only skipped" {
-  with_client("MO", () => {
-    Peers.world.add_event("lunch", "Lunch", hour("03-02 12:00"))
-    Peers.set_field("events", "lunch", "location", "null")
-    Peers.world.add_event("old", "Old", hour("01-04 10:00"))
-    Peers.set_field(
-      "events",
-      "old",
-      "time",
-      `{"start":"2020-05-04T10:00:00Z","end":"2020-05-04T09:00:00Z"}`,
-    )
-    before = Peers.listed("events", "old")
-
-    run = run_command("")
-    expect Peers.world.series_agenda() == "03-01 09:00 Client, 03-02 12:00 Lunch"
-    expect run.exit_code == 3 and Peers.listed("events", "old") == before
-    expect run.stderr == "bridge: skipped the event \"old\": \"time\": ends before it starts\n"
-
-    Peers.set_field("events", "old", "deleted", "true")
-    expect_nothing_to_write()
-  })
-}
-
-test "a copy that can't be read holds up just its series, until it's mended or deleted" {
-  copy_id = "bridge-2027-03-01-1-client"
-  with_client("MO", () => {
-    Peers.set_field("events", copy_id, "time/end", `"2027-03-01T08:00:00Z"`)
-    Peers.world.edit_event("03-08 09:00", event => event.notes = "Agenda")
-    Peers.world.add_event("lunch", "Lunch", hour("03-09 12:00"))
-    before = copy Peers.world.calendars
-
-    expect run_command("").exit_code == 3
-    after = Peers.world.calendars
-    expect after.series.keys() == ["client", "bridge-event-lunch"]
-    expect after.series.get("client") == before.series.get("client")
-    expect after.events.all((id, event) => id == "lunch" or before.events.get(id) == event)
-
-    is_deleted = each(false, true)
-    if is_deleted {
-      Peers.set_field("events", copy_id, "deleted", "true")
-    } else {
-      Peers.set_field("events", copy_id, "time/end", `"2027-03-01T10:00:00Z"`)
-    }
-
-    expect_sync()
-    expect Peers.listed("events", copy_id).contains(`"end":"2027-03-01T08:00:00Z"`) == is_deleted
-    expect Peers.world.series_agenda() == if is_deleted { "" } else { "03-01 09:00 Client" }
-    expect Peers.world.calendars.events.size == before.events.size
-    expect_nothing_to_write()
-  })
-}
-
-// Leaves a sync with a split to follow, along with a cancellation, a meeting that's on both
-// calendars already, an edit of an event that it has copied, and a new event.
-fn edit_both_calendars() {
-  Peers.world.add_event("lunch", "Lunch", hour("03-10 12:00"))
-  expect_sync(four_weeks)
-  Peers.world.edit_event("03-22 10:00", event => event.deleted = true)
-  expect_sync(four_weeks)
-
-  Peers.world.edit_series(series => series.rule = "FREQ=WEEKLY;COUNT=2")
-  Peers.world.put(:series(Series {
-    ..standup(start: "03-16 10:00"),
-    id: "later",
-    family: "standup",
-  }))
-
-  Peers.world.put(:series(Series { ..standup(none, "03-11 10:00"), id: "review", title: "Review" }))
-  Peers.world.add_event("by-hand", "Review", hour("03-11 10:00"))
-  Peers.world.edit_event("03-10 12:00", event => event.location = "Cafe")
-  Peers.world.add_event("dinner", "Dinner", hour("03-12 19:00"))
-}
-
-const synced_agenda =
-  "03-01, 03-08, 03-10 12:00 Lunch Cafe, 03-11 Review, 03-12 19:00 Dinner, 03-16"
-
-fn any_item() -> (Str, Str) {
-  each(
-    ("series", "standup"),
-    ("series", "later"),
-    ("series", "review"),
-    ("series", "bridge-event-lunch"),
-    ("events", "bridge-2027-03-08-1-standup"),
-    ("events", "bridge-2027-03-15-1-standup"),
-    ("events", "by-hand"),
-    ("events", "lunch"),
-  )
-}
-
-fn any_flaw(kind: Str) -> (Str, Str?) {
-  if kind == "series" and each(true, false) {
-    return each(("zone", none), ("rule", "7"), ("exceptions", `{"soon":{}}`), ("time", "null"))
-  }
-
-  each(
-    ("location", "7"),
-    ("deleted", `"no"`),
-    ("time/end", `"2020-01-01T00:00:00Z"`),
-    ("time/end", none),
-  )
-}
-
-test "whichever item can't be read, no meeting is doubled, canceled or brought back" {
-  set_time_limit(120s)
-  (kind, id) = any_item()
-  (path, value) = any_flaw(kind)
-  with_servers(() => {
-    edit_both_calendars()
-    sound = Peers.listed(kind, id)
-    Peers.set_field(kind, id, path, value)
-    flawed = Peers.listed(kind, id)
-
-    run = run_command(four_weeks)
-    expect run.exit_code == 3 and run.stderr.contains(" \"{id}\": \"{path.cut('/').0}")
-    expect Peers.listed(kind, id) == flawed
-
-    // The user's own split put the canceled meeting on 03-23, where it stays if that has to wait.
-    is_split_held = id.contains("standup") or id == "later"
-    expect Peers.world.series_agenda().ends_with(", 03-23") == is_split_held
-    for agenda in [Peers.world.series_agenda().trim_suffix(", 03-23"), Peers.world.event_agenda()] {
-      expect agenda.split(',').count() == 6 and agenda.contains("Dinner")
-    }
-
-    field = path.cut('/').0
-    Peers.set_field(kind, id, field, json.parse(sound).root().get(field)?.json())
-    expect_sync(four_weeks)
-    expect_in_step(synced_agenda, four_weeks)
-  })
-}
-
-test "whatever is wrong with a deleted item, it's just deleted" {
-  set_time_limit(120s)
-  (kind, id) = any_item()
-  (path, value) = any_flaw(kind)
-  if path == "deleted" { return }
-
-  with_servers(() => {
-    edit_both_calendars()
-    Peers.set_field(kind, id, "deleted", "true")
-    expected = run_command("{four_weeks} --dry-run")
-    Peers.set_field(kind, id, path, value)
-    expect run_command("{four_weeks} --dry-run") == expected
-    expect run_command(four_weeks).exit_code == expected.exit_code
-    expect_nothing_to_write(four_weeks)
-  })
-}
-
-test "a null in any optional field is the same as leaving it out" {
-  (kind, id, paths) = each(
-    ("events", "dinner", "title location notes deleted bridge"),
-    ("series", "later", "title location notes deleted bridge family private rule exceptions"),
-    (
-      "series",
-      "standup",
-      "exceptions/2027-03-22 exceptions/2027-03-22/canceled exceptions/2027-03-22/time",
-    ),
-  )
-  path = paths.words().list()[each(0..paths.words().count())]
-  with_servers(() => {
-    edit_both_calendars()
-    Peers.set_field(kind, id, path, none)
-    expected = run_command("{four_weeks} --dry-run")
-    Peers.set_field(kind, id, path, "null")
-    expect run_command("{four_weeks} --dry-run") == expected and expected.exit_code <= 1
-  })
-}
-
-// ## All-day meetings
-
-fn date(text: Str) -> Date { Date.parse(text) else panic("the date is valid") }
-
-test "all-day meetings are copied if they're going on anywhere during the window" {
-  from_february(() => {
-    for start in ["02-20", "02-21", "03-01", "03-02"] {
-      Peers.world.add_event(start, "Off", all_day(day(start)))
-    }
-
-    birthday = Series {
-      ..standup("FREQ=YEARLY"),
-      title: "Birthday",
-      time: all_day(date("1960-02-25")),
-    }
-
-    Peers.world.put(:series(birthday))
-
-    expect run_command("--days 7") == CommandResult {
-      stdout: """
-        series: added "Off" on Sun 2027-02-21
-        series: added "Off" on Mon 2027-03-01
-        events: added "Birthday" on Thu 2027-02-25
-        3 changes, 0 conflicts
-
-        """,
-    }
-
-    Peers.world.window = window("02-22 00:00", "03-01 00:00")
-    expect_in_step("02-21 to 02-22 Off, 02-25 to 02-26 Birthday, 03-01 to 03-02 Off", "--days 7")
-  })
-}
-
-test "a copy that's made all-day is an exception, until its time is put back" {
-  with_client("MO", () => {
-    Peers.set_time("events", "bridge-2027-03-01-1-client", days("03-01", "03-02"))
-    expect run_command("") == CommandResult {
-      stdout: """
-        series: changed "Client" at Mon 2027-03-01 09:00 UTC to time Mon 2027-03-01 for 1 day
-        1 change, 0 conflicts
-
-        """,
-    }
-
-    expect Peers.listed("series", "client").contains(
-      `{"2027-03-01":{"canceled":false,"time":{"start":"2027-03-01","end":"2027-03-02"}}}`
-    )
-    expect_in_step("03-01 to 03-02 Client")
-
-    Peers.set_time("events", "bridge-2027-03-01-1-client", hour("03-01 09:00"))
-    expect_sync()
-    expect Peers.world.series("client").exceptions.is_empty()
-    expect_in_step("03-01 09:00 Client")
-  })
-}
-
-test "if all later copies are made all-day, each is an exception, and the series stays as it was" {
-  with_client("MO", () => {
-    for id, event in copy Peers.world.calendars.events {
-      monday = time.date(start_of(event.time.span()))
-      if monday >= day("03-01") { Peers.set_time("events", id, all_day(monday)) }
-    }
-
-    expect_sync()
-    [series] = Peers.world.calendars.series.values() else panic("there's one series")
-    expect (series.rule, series.time) == (client("MO").rule, client("MO").time)
-    expect series.exceptions.size == 12
-    expect series.exceptions.all((monday, found) => found == Exception { time: all_day(monday) })
-
-    // The week of 03-01 ends after 03-08 has begun somewhere.
-    expect_in_step("03-01 to 03-02 Client, 03-08 to 03-09 Client")
-  })
-}
-
-test "when a whole series is made all-day, its copies and cancellations go by its rule's dates" {
-  from_february(() => {
-    evenings = Series { ..standup(start: "01-05 01:00"), zone: "America/Los_Angeles" }
-    Peers.world.put(:series(evenings))
-    expect_sync()
-    Peers.world.edit_event("03-02 01:00", event => event.deleted = true)
-    expect_sync()
-    copies = Peers.world.calendars.events.keys()
-
-    Peers.world.edit_series(series => {
-      series.time = days("01-04", "01-05")
-      series.exceptions = Map()
-    })
-
-    expect_sync()
-    expect_in_step("03-08 to 03-09, 03-15 to 03-16")
-    expect Peers.world.calendars.events.keys() == copies
-    for id, event in Peers.world.calendars.events {
-      monday = date(id.trim_prefix("bridge-").trim_suffix("-1-standup"))
-      expect event.meeting()?.time
-        == if monday == day("03-01") { none } else { all_day(monday).span() }
-    }
-  })
-}
-
-test "a new all-day event is copied with just its dates, wherever the user is" {
-  user_zone = each("UTC", "LINT-14", "SST11")
-  from_february(() => {
-    Peers.world.add_event("offsite", "Offsite", days("03-08", "03-11"))
-    Peers.world.add_event("holiday", "Holiday", all_day(date("2020-12-25")))
-    expect run_command("TZ={user_zone}") == CommandResult {
-      stdout: "series: added \"Offsite\" on Mon 2027-03-08\n1 change, 0 conflicts\n",
-    }
-
-    id = "bridge-event-offsite"
-    expect Peers.world.calendars.series.keys() == [id] and Peers.world.series(id).rule is none
-    expect json.parse(Peers.listed("series", id)).at("time").json()
-      == `{"start":"2027-03-08","end":"2027-03-11"}`
-    expect_in_step("03-08 to 03-11 Offsite")
-  })
-}
-
-test "a single meeting that becomes timed gets the zone UTC, unless it has one that's understood" {
-  (before, after): (Str?, Str) =
-    each((none, "UTC"), ("Mars/Olympus", "UTC"), ("Pacific/Pago_Pago", "Pacific/Pago_Pago"))
-  from_february(() => {
-    id = "bridge-event-offsite"
-    Peers.world.add_event("offsite", "Offsite", days("03-08", "03-10"))
-    expect_sync()
-    Peers.world.edit_series(series => series.zone = before, id)
-    Peers.set_time("events", "offsite", days("03-08", "03-11"))
-    expect run_command("").exit_code == 0 and Peers.world.series(id).zone == before
-
-    Peers.set_time("events", "offsite", timed(at("03-08 09:00"), 8h))
-    expect_sync()
-    expect Peers.world.series(id).time == timed(at("03-08 09:00"), 8h)
-    expect Peers.world.series(id).zone == after
-    expect_in_step("03-08 09:00 Offsite")
-  })
-}
-
-test "no zone or change of the clocks moves an all-day series, or its last meeting" {
-  zone: Text? = each("America/New_York", "Mars/Olympus", none)
-  rule = "FREQ=WEEKLY;UNTIL=20270327{each("", "T000000Z", "T000000", "T010000+1400")}"
-  from_february(() => {
-    Peers.world.window = window("02-22 00:00", "05-23 00:00")
-    Peers.world.put(:series(Series { ..standup(rule), time: days("03-13", "03-15"), zone }))
-    expect_sync()
-    expect_in_step("03-13 to 03-15, 03-20 to 03-22, 03-27 to 03-29")
-  })
-}
-
-test "an all-day series needs no zone, but a timed one does" {
-  with_synced(office(), "", () => {
-    Peers.set_field("series", "office", "zone", each(none, "null"))
-    expect_in_step("03-01 to 03-02 Office, 03-08 to 03-09 Office, 03-15 to 03-16 Office")
-
-    Peers.set_field("series", "office", "time", json.encode(hour("01-04 09:00")))
-    expect run_command("") == CommandResult {
-      exit_code: 3,
-      stdout: "0 changes, 0 conflicts\n",
-      stderr: "bridge: skipped the series \"office\": \"zone\": is needed\n",
-    }
-  })
-}
-
-test "being all-day is part of the time, which is one field in a conflict" {
-  with_synced(office(), "", () => {
-    Peers.world.edit_series(id: "office", change: series => {
-      series.exceptions[day("03-01")] = Exception { time: days("03-02", "03-03") }
-    })
-
-    copy_id = "bridge-2027-03-01-1-office"
-    Peers.set_time("events", copy_id, hour("03-01 09:00"))
-    Peers.set_field("events", copy_id, "notes", `"Bring badge"`)
-    run = run_command("")
-    expect run.exit_code == 1 and run.stdout.starts_with("""
-      conflict: "Office" on Mon 2027-03-01 was edited on both calendars
-        series: time Tue 2027-03-02 for 1 day, notes ""
-        events: time Mon 2027-03-01 09:00 UTC for 60 min, notes "Bring badge"
-        kept: time Tue 2027-03-02 for 1 day, notes "Bring badge"
-
-      """)
-
-    expect Peers.world.series("office").exceptions.get(day("03-01"))?.notes == "Bring badge"
-    expect Peers.world.calendars.events.get(copy_id)?.notes == "Bring badge"
-    expect_in_step("03-02 to 03-03 Office, 03-08 to 03-09 Office, 03-15 to 03-16 Office")
-  })
-}
-
-test "an all-day series is split when its later meetings move and get longer" {
-  with_synced(office(), "", () => {
-    Peers.set_field("events", "bridge-2027-03-22-1-office", "deleted", "true")
-    expect_sync()
-    for event in Peers.world.calendars.events.values() {
-      start = start_of(event.time.span())
-      if event.deleted or start < at("03-08 00:00") { continue }
-      Peers.set_time("events", event.id, all_day(time.date(start + 24h), 2))
-    }
-
-    expect run_command("") == CommandResult {
-      stdout: """
-        series: split "Office" on Mon 2027-03-08, because all later meetings moved
-        series: "Office" now repeats from Tue 2027-03-09 for 2 days, FREQ=WEEKLY
-        2 changes, 0 conflicts
-
-        """,
-    }
-
-    [head, tail] = Peers.world.calendars.series.values() else panic("there are two series")
-    expect head.rule == "FREQ=WEEKLY;COUNT=9" and head.exceptions.is_empty()
-    expect tail.time == days("03-09", "03-11") and tail.zone is none
-    expect tail.exceptions == Map.of_pairs([(day("03-23"), Exception { canceled: true })])
-    expect_in_step("03-01 to 03-02 Office, 03-09 to 03-11 Office, 03-16 to 03-18 Office")
-  })
-}
-
-test "a new event is only taken for an all-day meeting if it's all-day too" {
-  from_february(() => {
-    Peers.world.put(:series(office()))
-    Peers.world.add_event("by-hand", "Office", days("03-01", "03-02"))
-    Peers.world.add_event("midnight", "Office", timed(at("03-08 00:00"), 24h))
-    for (id, start, end) in [
-      ("empty", "2027-03-10", "2027-03-10"),
-      ("mixed", "2027-03-10", "2027-03-11T00:00:00Z"),
-      ("unreal", "2027-02-30", "2027-03-02"),
-    ] {
-      Peers.world.add_event(id, "Bad", hour("01-04 10:00"))
-      Peers.set_field(
-        "events",
-        id,
-        "time",
-        json.object().put("start", start).put("end", end).finish(),
-      )
-    }
-
-    run = run_command("")
-    expect run.exit_code == 3 and run.stderr == """
-      bridge: skipped the event "empty": "time": ends on the date that it starts
-      bridge: skipped the event "mixed": "time": has one date and one moment
-      bridge: skipped the event "unreal": "time.start": must be a date, or a date and time such as 2026-01-02T03:04:05Z
-
-      """
-    expect Peers.world.calendars.series.keys() == ["office", "bridge-event-midnight"]
-    expect Peers.world.calendars.events.get("by-hand")?.link()?.date == day("03-01")
-
-    last_version = Peers.world.last_version
-    expect run_command("").exit_code == 3 and Peers.world.last_version == last_version
-    for id in ["empty", "mixed", "unreal"] { Peers.set_field("events", id, "deleted", "true") }
-    expect_in_step(
-      "03-01 to 03-02 Office, 03-08 00:00 Office, 03-08 to 03-09 Office, 03-15 to 03-16 Office"
-    )
-  })
-}
-
-test "an all-day meeting that's on both calendars isn't doubled while its end can't be read" {
-  (kind, id) = each(("events", "by-hand"), ("series", "trip"))
-  (start, end) = each(("03-08", "03-11"), ("02-15", "03-11"))
-  flaw: Text? = each(none, "\"2027-{start}\"", `"2027-03-11T00:00:00Z"`, `"2027-02-30"`)
-  from_february(() => {
-    Peers.world.put(:series(Series { id: "trip", title: "Trip", time: days(start, end) }))
-    Peers.world.add_event("by-hand", "Trip", days(start, end))
-    Peers.world.add_event("other", "Trip", days("03-15", "03-16"))
-    Peers.set_field(kind, id, "time/end", flaw)
-    expect run_command("").exit_code == 3
-    expect Peers.world.calendars.series.keys() == ["trip", "bridge-event-other"]
-    expect Peers.world.calendars.events.size == 2
-
-    Peers.set_field(kind, id, "time/end", "\"2027-{end}\"")
-    expect_sync()
-    expect_in_step("{start} to {end} Trip, 03-15 to 03-16 Trip")
-  })
-}
-
-test "a deleted all-day copy is a cancellation, whatever is wrong with its time" {
-  time = each(`{"start":"2027-03-08","end":"2027-03-08"}`, `{"start":"9999-12-31"}`)
-  with_synced(office(), "", () => {
-    Peers.set_field("events", "bridge-2027-03-08-1-office", "deleted", "true")
-    Peers.set_field("events", "bridge-2027-03-08-1-office", "time", time)
-    expect_sync()
-    expect_in_step("03-01 to 03-02 Office, 03-15 to 03-16 Office")
   })
 }
 

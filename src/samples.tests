@@ -60,3 +60,10 @@ pub fn doctor(private: Bool? = none) -> Series {
     private,
   }
 }
+
+// It begins on its first weekday in the week of 01-04.
+pub fn client(weekdays: Str) -> Series {
+  late = ["MO", "TU", "WE", "TH", "FR"].find(weekdays.first_bytes(2)) else panic("it's a workday")
+  start = "01-0{4 + late} 09:00"
+  Series { ..standup("FREQ=WEEKLY;BYDAY={weekdays}", start), id: "client", title: "Client" }
+}
