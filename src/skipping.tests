@@ -1,11 +1,87 @@
-// Compares which new events wait for a skipped series with a plain reading of the rule.
+// Which series and new events have to wait for one that is skipped.
 import json { RawJson }
 import ./listing
 import ./meeting { Time }
-import ./samples { all_day, at, day, days, hour, standup, timed }
+import ./samples { all_day, at, day, days, hour, office, standup, timed }
 import ./series { Exception, Series }
 import ./world { World, synced, world_with }
 import ./link
+
+test "once a split has been synced, either half goes on while the other can't be read" {
+  var world = synced(standup("FREQ=WEEKLY;COUNT=2"))
+  world.put(:series(Series { ..standup(start: "03-16 10:00"), id: "later", family: "standup" }))
+  world.window.to = at("04-10 00:00")
+  world.sync()
+
+  world.window.to = at("04-14 00:00")
+  for date in ["03-08", "03-16"] {
+    world.edit_event("{date} 10:00", event => event.deleted = true)
+  }
+
+  (spoiled, other) = each(("standup", "later"), ("later", "standup"))
+  world.mark_unreadable(:series(spoiled))
+  world.sync()
+  expect world.series(spoiled).exceptions.is_empty() and world.series(other).exceptions.size == 1
+  expect world.event_agenda().ends_with("04-13") == (other == "later")
+}
+
+test "a week isn't unclear just because the other half of its split couldn't be read before" {
+  var world = synced(standup("FREQ=WEEKLY;BYDAY=MO,TH;COUNT=3"))
+  world.put(:series(Series { ..standup(start: "03-12 10:00"), id: "later", family: "standup" }))
+  world.edit_event("03-08 10:00", event => event.deleted = true)
+  world.sync()
+  world.mark_unreadable(:series("later"))
+  world.sync()
+
+  world.calendars.flaws = Map()
+  world.put(:series(standup("FREQ=WEEKLY;BYDAY=TU,FR;COUNT=3", "03-02 10:00")))
+  world.expect_after_sync("03-12, 03-19, 03-26, 04-02")
+  expect world.conflicts.is_empty()
+}
+
+test "the second half of a split waits for its first to be readable, and isn't made twice" {
+  var world = synced(standup())
+  world.edit_event("03-22 10:00", event => event.time = hour("03-23 10:00"))
+  world.edit_event("03-29 10:00", event => event.time = hour("03-30 10:00"))
+  parts = each(1, 2)
+  world.sync(max_writes: parts)
+  world.mark_unreadable(:series(world.calendars.series.keys()[parts - 1]))
+  world.sync()
+  expect world.written.all(write => write.item is :event(_) and write.changes.is_empty())
+
+  world.calendars.flaws = Map()
+  world.expect_after_sync("03-08, 03-15, 03-23, 03-30")
+}
+
+test "a new event only waits for an unreadable series if it may be one of its meetings" {
+  var world = world_with(standup())
+  world.mark_unreadable(:series("standup"))
+  world.add_event("monday", "Standup", hour("03-15 10:00"))
+  world.add_event("tuesday", "Standup", hour("03-16 10:00"))
+  world.sync()
+  expect world.calendars.series.keys() == ["standup", "bridge-event-tuesday"]
+}
+
+test "a new event waits for an all-day series' timed meeting that's on another date in UTC" {
+  var series = office()
+  series.exceptions[day("03-15")] = Exception { time: hour("03-16 01:00") }
+  var world = world_with(series)
+  world.mark_unreadable(:series("office"))
+  world.add_event("evening", "Office", hour("03-16 01:00"))
+  world.add_event("monday", "Office", days("03-22", "03-23"))
+  world.sync()
+  expect world.written.is_empty()
+}
+
+test "a new half of a split isn't copied while the old one's rule isn't understood" {
+  var world = synced(standup())
+  world.edit_series(series => series.rule = "FREQ=HOURLY")
+  world.put(:series(Series { ..standup(start: "03-16 10:00"), id: "later", family: "standup" }))
+  world.sync()
+  expect world.written.is_empty()
+}
+
+// ## New events, compared with a plain reading of the rule
 
 // The meetings in the window, by the dates that the rule gives them.
 table Meeting | date: Str | title: Str | moved_to: Str? {
