@@ -1,9 +1,9 @@
 // Runs the command for its report, its exit codes and its failed writes. Each main_*.tests runs it
 // for one more topic.
-import server/scenarios { CommandResult, Peers, run_command, set_peer }
+import server/scenarios { CommandResult, Peers, move_clock, run_command, set_peer }
 import ./commands {
   expect_nothing_to_write, expect_report, expect_sync, four_weeks, from_february, one_standup,
-  three_weeks, with_servers,
+  three_weeks, with_servers, with_synced,
 }
 import ./samples { day, doctor, hour, standup, start_of, timed }
 import ./series { Exception, Series }
@@ -115,6 +115,48 @@ test "a dry run reports and saves nothing" {
   })
 }
 
+test "a dry run prints a conflict, and exits, just as the real run does" {
+  with_synced(doctor(), three_weeks, () => {
+    Peers.world.edit_event("03-01 09:00", event => event.notes = "Mine")
+    Peers.world.edit_series(id: "doctor", change: series => {
+      series.exceptions[day("03-01")] = Exception { notes: "Theirs" }
+    })
+
+    report = """
+      conflict: "Doctor" at Mon 2027-03-01 09:00 UTC was edited on both calendars
+        series: notes "Theirs"
+        events: notes "Mine"
+        kept: notes "Theirs"
+      events: changed "Doctor" at Mon 2027-03-01 09:00 UTC to notes "Theirs"
+      1 change, 1 conflict
+      """
+
+    last_version = Peers.world.last_version
+    expect run_command("{three_weeks} --dry-run")
+      == CommandResult { exit_code: 1, stdout: "{report} (dry run: nothing was saved)\n" }
+    expect Peers.world.last_version == last_version
+    expect run_command(three_weeks) == CommandResult { exit_code: 1, stdout: "{report}\n" }
+  })
+}
+
+test "times are reported on the user's clocks, before and after those change" {
+  from_february(() => {
+    Peers.world.put(:series(Series { ..doctor(), time: hour("03-22 09:00") }))
+    expect_report("TZ=CET-1CEST,M3.5.0,M10.5.0/3 --days 37", [
+      `events: added "Doctor" at Mon 2027-03-22 10:00 CET`,
+      `events: added "Doctor" at Mon 2027-03-29 11:00 CEST`,
+    ])
+  })
+}
+
+test "an edit is dropped if its meeting is over by the next sync" {
+  with_synced(doctor(), three_weeks, () => {
+    Peers.world.edit_event("02-22 09:00", event => event.notes = "Mine")
+    move_clock(10h + 1m)
+    expect_nothing_to_write("--days 14")
+  })
+}
+
 test "a title can't forge a line of the report" {
   with_servers(() => {
     Peers.world.edit_series(series => series.title = "a\n\u{1b}[2Jb")
@@ -147,6 +189,35 @@ test "new events that the series server keeps failing on don't hold up a cancell
 
     expect run_command(four_weeks).exit_code == 3
     expect not Peers.world.event_agenda().contains("03-08")
+  })
+}
+
+test "four writes that get a 503 don't hold up a cancellation, but five stop the run" {
+  count = each(4, 5)
+  with_synced(doctor(), three_weeks, () => {
+    Peers.world.edit_series(id: "doctor", change: series => {
+      series.exceptions[day("03-01")] = Exception { canceled: true }
+    })
+
+    var unconfirmed = "", unsaved = ""
+    for number in 0..count {
+      Peers.world.add_event("{number}", "Lunch", hour("03-01 12:00"))
+      Peers.failing["bridge-event-{number}"] = 503
+      unconfirmed += "unconfirmed: series: added \"Lunch\" at Mon 2027-03-01 12:00 UTC\n"
+      unsaved += "bridge: couldn't save \"bridge-event-{number}\"\n"
+    }
+
+    run = run_command(three_weeks)
+    expect run.exit_code == 3
+    expect Peers.world.event_agenda().contains("03-01 09:00 Doctor") == (count == 5)
+    if count == 5 {
+      expect run.stdout == unconfirmed
+      expect run.stderr == "bridge: the calendars kept changing, or a server kept failing\n"
+    } else {
+      canceled = `events: canceled "Doctor" at Mon 2027-03-01 09:00 UTC`
+      expect run.stdout == "{unconfirmed}{canceled}\n1 change, 0 conflicts\n"
+      expect run.stderr == unsaved
+    }
   })
 }
 

@@ -1,7 +1,7 @@
 // Runs the command after meetings have moved, to see which moves split a series.
 import server/scenarios { Peers }
 import ./commands {
-  expect_in_step, expect_report, expect_sync, from_february, one_standup, three_weeks,
+  expect_in_step, expect_report, expect_sync, from_february, one_standup, three_weeks, with_synced,
 }
 import ./samples { day, doctor, hour }
 import ./series { Exception, Series }
@@ -75,5 +75,24 @@ test "moving one of two meetings that were brought forward changes just its exce
 
     series.exceptions[day("06-14")] = Exception { time: hour("03-02 14:00") }
     expect Peers.world.series("doctor").exceptions == series.exceptions
+  })
+}
+
+test "a whole second half can be brought forward beside its first" {
+  with_synced(doctor(), "--days 90", () => {
+    for date in ["05-10", "05-17"] {
+      Peers.world.edit_event("{date} 09:00", event => event.time = hour("{date} 14:00"))
+    }
+
+    expect_sync("--days 90")
+    first_half = Peers.listed("series", "doctor")
+    Peers.world.edit_event("05-10 14:00", event => event.time = hour("02-23 09:00"))
+    Peers.world.edit_event("05-17 14:00", event => event.time = hour("03-02 09:00"))
+
+    tuesdays = "03-09 03-16 03-23 03-30 04-06 04-13 04-20 04-27 05-04 05-11 05-18".words()
+    moved = `series: "Doctor" now repeats from Tue 2027-02-23 09:00 UTC for 60 min, FREQ=WEEKLY`
+    added = tuesdays.map(date => "events: added \"Doctor\" at Tue 2027-{date} 09:00 UTC")
+    expect_report("--days 90", [moved] + added)
+    expect Peers.listed("series", "doctor") == first_half
   })
 }

@@ -121,6 +121,20 @@ test "both halves of a private series are private" {
   })
 }
 
+test "making the first half of a split private doesn't hide the second" {
+  with_synced(doctor(), three_weeks, () => {
+    for date in ["03-01", "03-08"] {
+      Peers.world.edit_event("{date} 09:00", event => event.time = hour("{date} 14:00"))
+    }
+
+    expect_sync(three_weeks)
+    expect Peers.world.calendars.series.size == 2
+    Peers.set_field("series", "doctor", "private", "true")
+    expect_report(three_weeks, ["events: changed \"Doctor\" at Mon 2027-02-22 09:00 UTC {to_busy}"])
+    expect Peers.world.event_agenda() == "03-01 14:00 Doctor Clinic, 03-08 14:00 Doctor Clinic"
+  })
+}
+
 test "an event of the user's own becomes Busy once its series is made private" {
   from_february(() => {
     Peers.world.add_event("interview", "Interview", days("03-02", "03-04"), location: "Paris")

@@ -1,7 +1,9 @@
 // Runs the command after the user has rescheduled a series.
-import server/scenarios { Peers, run_command }
-import ./commands { expect_in_step, expect_sync, one_standup, with_client }
-import ./samples { client, day, window }
+import server/scenarios { CommandResult, Peers, run_command }
+import ./commands {
+  expect_in_step, expect_sync, one_standup, three_weeks, with_client, with_synced,
+}
+import ./samples { client, day, doctor, hour, window }
 import ./series { Exception, Series }
 
 with scenarios
@@ -73,5 +75,29 @@ test "a cancellation on the series calendar follows a series that moves before t
     Peers.world.window = window("02-22 00:00", "05-23 00:00")
     expect Peers.world.event_agenda() == Peers.world.series_agenda()
     expect Peers.world.event_agenda().count("Client") == 12
+  })
+}
+
+test "a cancellation in an unclear month stays on its date, and is reported by the month" {
+  twice = Series { ..doctor(), time: hour("03-04 09:00"), rule: "FREQ=MONTHLY;BYMONTHDAY=4,11" }
+  with_synced(twice, three_weeks, () => {
+    Peers.world.cancel_copy(day("03-04"))
+    expect_sync(three_weeks)
+    Peers.world.edit_series(id: "doctor", change: series => {
+      series.time = hour("03-09 09:00")
+      series.rule = "FREQ=MONTHLY"
+    })
+
+    expect run_command(three_weeks) == CommandResult {
+      exit_code: 1,
+      stdout: """
+        conflict: "Doctor" on Thu 2027-03-04 was canceled, and its month has changed
+          new dates: Tue 2027-03-09
+          kept: canceled on Thu 2027-03-04 only
+        events: changed "Doctor" at Thu 2027-03-11 09:00 UTC to time Tue 2027-03-09 09:00 UTC for 60 min
+        1 change, 1 conflict
+
+        """,
+    }
   })
 }

@@ -3,9 +3,9 @@ import json
 import server/scenarios { Peers, run_command }
 import ./commands {
   expect_in_step, expect_nothing_to_write, expect_sync, four_weeks, one_standup, with_client,
-  with_servers,
+  three_weeks, with_servers, with_synced,
 }
-import ./samples { hour, standup }
+import ./samples { doctor, hour, standup }
 import ./series { Series }
 
 with scenarios
@@ -175,5 +175,28 @@ test "a null in any optional field is the same as leaving it out" {
     expected = run_command("{four_weeks} --dry-run")
     Peers.set_field(kind, id, path, "null")
     expect run_command("{four_weeks} --dry-run") == expected and expected.exit_code <= 1
+  })
+}
+
+table Trouble     | reason: Str {
+  unlisted        | "it has copies, but the series server doesn't list it"
+  unknown_zone    | "its time zone is unknown"
+  unreadable_copy | "an event of one of its meetings can't be read"
+}
+
+test "a skipped series is reported with its reason, and nothing is written for it" {
+  trouble = each(Trouble.all)
+  with_synced(doctor(), three_weeks, () => {
+    match trouble {
+      :unlisted => Peers.world.calendars.series = Map()
+      :unknown_zone => Peers.set_field("series", "doctor", "zone", `"Mars/Olympus"`)
+      :unreadable_copy => Peers.set_field("events", "bridge-2027-03-01-1-doctor", "location", "5")
+    }
+
+    last_version = Peers.world.last_version
+    run = run_command(three_weeks)
+    expect run.exit_code == 3 and run.stdout == "0 changes, 0 conflicts\n"
+    expect run.stderr.lines().last() == "bridge: skipped the series \"doctor\": {trouble.reason}"
+    expect Peers.world.last_version == last_version
   })
 }
