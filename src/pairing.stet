@@ -2,12 +2,13 @@
 import time { Date }
 import ./calendars { Calendars, ItemId }
 import ./event { Event }
+import ./families { Families }
 import ./link { Link, Pattern }
 import ./meeting { Details, Span, Window }
 import ./merge { Base, merge }
 import ./privacy { Hidden, as_busy, busy_title, is_busy, is_read_from, uncover }
 import ./recurrence
-import ./reschedule { Kin, Member, UnclearWeek }
+import ./reschedule { UnclearWeek }
 import ./schedule { Schedule }
 import ./series { Series, Slot }
 import ./skipping
@@ -101,9 +102,7 @@ pub fn Pair.merged(self) -> Details? {
 
 pub data Pairing {
   window: Window,
-  schedules: Map<Text, Schedule> = Map(),
-  // For each series, the ids of all that were split from the same one, including its own.
-  families: Map<Text, List<Text>>,
+  families: Families,
   // Each item that the bridge has to leave alone, and why. For a series, that goes for its copies.
   skipped: Map<ItemId, Text> = Map(),
   pairs: Map<(Text, Date), Pair> = Map(),
@@ -129,7 +128,7 @@ pub fn Pairing.of(calendars: Calendars, window: Window) -> Pairing {
         every occurrence in result.uncopied {
           occurrence.series != link.series
             or occurrence.slot.date != link.date
-            or result.schedules.get(link.series) is some(schedule)
+            or result.families.schedules.get(link.series) is some(schedule)
               and link.rules_out(link.series, schedule)
         }
       }
@@ -143,8 +142,8 @@ pub fn Pairing.of(calendars: Calendars, window: Window) -> Pairing {
   claim every id, _ in calendars.flaws { not calendars.is_unreadable(id) or result.skipped.has(id) }
   claim skipping.is_left_alone(result)
 
-  var pairing = Pairing { window, families: families(calendars) }
-  pairing.read_schedules(calendars)
+  var pairing = Pairing { window, families: Families.of(calendars) }
+  for id, problem in pairing.families.unexpanded { pairing.skipped[:series(id)] = problem.reason }
   linked_events = pairing.gather_events(calendars, latest_links(calendars))
   left = pairing.pair_up(calendars, linked_events).map(linked => {
     linked.as_copy(calendars.series.get(linked.link.series)?.is_private() == true, real: none)
@@ -199,7 +198,9 @@ fn Pairing.needs_noting(self, linked: Linked) -> Bool {
 // What the note of an event that found no meeting has to rule out.
 pub fn Pairing.ruled_out(self, linked: Linked) -> List<Text> {
   if not linked.is_canceled() { return [] }
-  @family(linked.link.series).filter(id => @schedules.get(id)?.has_one_meeting() == true).sorted()
+  @families.members(linked.link.series)
+    .filter(id => @families.schedules.get(id)?.has_one_meeting() == true)
+    .sorted()
 }
 
 // Says whether a past event's note is still kept up to date. A deleted one's is for as long as its
@@ -209,7 +210,7 @@ pub fn Pairing.is_watched(self, linked: Linked) -> Bool {
   if not @is_recent(link) { return false }
   if linked.event.deleted { return true }
 
-  schedule = @schedules.get(link.series) else return false
+  schedule = @families.schedules.get(link.series) else return false
   today = schedule.today(@window.from)
   recurrence.week_of(link.date, schedule.rule).any(day => day >= today)
 }
@@ -224,25 +225,9 @@ pub fn Pairing.is_only_cut_off(self, linked: Linked) -> Bool {
   if linked.unclear_week is not none { return false }
 
   link = linked.link
-  schedule = @schedules.get(link.series) else return false
+  schedule = @families.schedules.get(link.series) else return false
   schedule.fits(link.date)
     or reschedule.possible_dates(link, schedule, :same).any(date => not schedule.has(date))
-}
-
-fn Pairing.read_schedules(edit self, calendars: Calendars) {
-  claim if (old @schedules).is_empty() { @has_only_listed_schedules(calendars) }
-
-  for id, series in calendars.series {
-    if calendars.is_unreadable(:series(id)) { continue }
-    @schedules[id] = Schedule.of(series) catch problem {
-      if not series.deleted { @skipped[:series(id)] = problem.reason }
-      continue
-    }
-  }
-}
-
-spec fn Pairing.has_only_listed_schedules(self, calendars: Calendars) -> Bool {
-  every id, _ in @schedules { calendars.series.has(id) }
 }
 
 // Notes the new events, and returns the linked ones whose series is listed.
@@ -252,9 +237,9 @@ fn Pairing.gather_events(edit self, calendars: Calendars, links: Map<Text, Link>
     every event in @new_events { not calendars.series.has(link.import_id(event.id)) }
   }
 
-  claim if (old self).has_only_listed_schedules(calendars) {
+  claim if (old @families).has_only_listed_schedules(calendars) {
     every id, link in links {
-      if calendars.events.has(id) and @schedules.has(link.series) {
+      if calendars.events.has(id) and @families.schedules.has(link.series) {
         any linked in result { identical(linked.link, link) }
       }
     }
@@ -263,9 +248,11 @@ fn Pairing.gather_events(edit self, calendars: Calendars, links: Map<Text, Link>
   titles = private_titles(calendars)
   var found = List<Linked>()
   for id, event in calendars.events {
-    invariant if (old self).has_only_listed_schedules(calendars) {
-      @has_only_listed_schedules(calendars) and every done, link in links {
-        if calendars.events.has(done) and not _rest.has(done) and @schedules.has(link.series) {
+    invariant if (old @families).has_only_listed_schedules(calendars) {
+      @families.has_only_listed_schedules(calendars) and every done, link in links {
+        if calendars.events.has(done)
+            and not _rest.has(done)
+            and @families.schedules.has(link.series) {
           any linked in found { identical(linked.link, link) }
         }
       }
@@ -275,7 +262,10 @@ fn Pairing.gather_events(edit self, calendars: Calendars, links: Map<Text, Link>
       var linked = Linked { event, link }
       if not @is_listed(calendars, linked) { continue }
       linked.is_canceled_in_series = @is_canceled_in_series(calendars, linked.link)
-      if linked.is_canceled() { linked.unclear_week = @unclear_week(linked.link) }
+      if linked.is_canceled() {
+        linked.unclear_week = @families.unclear_week(linked.link, @window.from)
+      }
+
       found.push(linked)
     } else if not event.deleted {
       time = event.time.span()
@@ -311,23 +301,16 @@ fn Pairing.is_canceled_in_series(self, calendars: Calendars, link: Link) -> Bool
   if calendars.series.get(link.series)?.cancels(link.date) == true { return true }
 
   // While the date is still its own, or was a relative's too, a relative means another meeting.
-  if @schedules.get(link.series)?.has(link.date) == true or pattern.related.has(link.date) {
+  if @families.schedules.get(link.series)?.has(link.date) == true
+      or pattern.related.has(link.date) {
     return false
   }
 
-  @family(link.series).any(id => {
-    @schedules.get(id) is some(later)
+  @families.members(link.series).any(id => {
+    @families.schedules.get(id) is some(later)
       and later.first > pattern.first
       and calendars.series.get(id)?.cancels(link.date) == true
   })
-}
-
-fn Pairing.unclear_week(self, link: Link) -> UnclearWeek? {
-  members = @family(link.series).filter_map(id => {
-    Member { id, schedule: try @schedules.get(id), kin: @kin(link.series, id) }
-  })
-
-  reschedule.unclear_week(link, members, @window.from)
 }
 
 // The latest note about each event, wherever it's kept.
@@ -357,7 +340,7 @@ fn latest_links(calendars: Calendars) -> Map<Text, Link> {
 // Some calendar apps drop the fields that they don't know, but a copy still has its id.
 fn Pairing.link_by_id(self, calendars: Calendars, event: Str) -> Link? {
   if calendars.series.get(link.import_id(event)) is some(series) {
-    date = @schedules.get(series.id)?.first else time.date(series.time.start.in_utc())
+    date = @families.schedules.get(series.id)?.first else time.date(series.time.start.in_utc())
     return Link { event, series: series.id, date, base: :unknown }
   }
 
@@ -408,7 +391,7 @@ fn Pairing.single_date(self, linked: Linked) -> Date? {
     return none
   }
 
-  schedule = try @schedules.get(link.series)
+  schedule = try @families.schedules.get(link.series)
   if schedule.rule is none { schedule.first } else { none }
 }
 
@@ -416,7 +399,7 @@ fn Pairing.single_date(self, linked: Linked) -> Date? {
 spec fn Pairing.is_taken(self, calendars: Calendars, link: Link) -> Bool {
   link.is_dropped
     or not calendars.series.has(link.series)
-    or not (@schedules.get(link.series) is some(schedule)
+    or not (@families.schedules.get(link.series) is some(schedule)
       and schedule.has(link.date)
       and not link.rules_out(link.series, schedule))
     or @pairs.has((link.series, link.date))
@@ -453,10 +436,10 @@ fn Pairing.find_meeting(edit self, calendars: Calendars, linked: Linked, search:
   candidates: List<Text> = match search {
     :as_linked =>
       return @try_pair(calendars, linked, link.series, @single_date(linked) else link.date)
-    :same_date => copy @family(link.series)
+    :same_date => copy @families.members(link.series)
     :new_date if linked.unclear_week is not none => return false
     :new_date if link.was_single() => [link.series]
-    :new_date => [link.series] + @family(link.series).filter(id => id != link.series)
+    :new_date => [link.series] + @families.members(link.series).filter(id => id != link.series)
   }
 
   for id in candidates {
@@ -470,51 +453,15 @@ fn Pairing.find_meeting(edit self, calendars: Calendars, linked: Linked, search:
 
 fn Pairing.dates_to_try(self, link: Link, search: Search, series: Str) -> List<Date> {
   if search is not :new_date { return [link.date] }
-  schedule = @schedules.get(series) else return []
+  schedule = @families.schedules.get(series) else return []
   if link.was_single() { return [schedule.first] }
-  reschedule.possible_dates(link, schedule, @kin(link.series, series))
-}
-
-fn Pairing.kin(self, linked: Str, series: Str) -> Kin {
-  if series == linked { return :same }
-  own = @schedules.get(linked) else return :other
-  firsts = @family(linked).filter_map(id => @schedules.get(id)?.first)
-  next = firsts.filter(first => first > own.first).min()
-  if next == @schedules.get(series)?.first { :successor(own) } else { :other }
-}
-
-pub fn Pairing.family(self, series: Str) -> [Text] {
-  @families.get(series) else panic("the series is listed")
-}
-
-// The schedules of the other series in its family.
-pub fn Pairing.relatives(self, series: Str) -> List<read Schedule> {
-  @family(series).filter_map(id => if id == series { none } else { @schedules.get(id) })
-}
-
-fn families(calendars: Calendars) -> Map<Text, List<Text>> {
-  var members = Map<Text, List<Text>>(), by_series = Map<Text, List<Text>>()
-  for id, series in calendars.series {
-    edit ids = members.get_or_insert(series.family_id(), [])
-    ids.push(id)
-
-    // The second half of a split is skipped until it's made, and its relatives may have to wait.
-    if series.bridge?.successor is some(next) and not calendars.series.has(next.id) {
-      ids.push(next.id)
-    }
-  }
-
-  for _, ids in members {
-    for id in ids { by_series[id] = ids }
-  }
-
-  by_series
+  reschedule.possible_dates(link, schedule, @families.kin(link.series, series))
 }
 
 // Pairs the event with the series' meeting on this date, if there's one and it has no event yet.
 fn Pairing.try_pair(edit self, calendars: Calendars, linked: Linked, id: Text, date: Date) -> Bool {
   series = calendars.series.get(id) else return false
-  schedule = @schedules.get(id) else return false
+  schedule = @families.schedules.get(id) else return false
   slot = schedule.slot(date) else return false
   if @pairs.has((id, date)) or linked.link.rules_out(id, schedule) { return false }
 
@@ -560,13 +507,13 @@ fn Pairing.occurrence(
   schedule: Schedule,
   slot: Slot,
 ) -> Occurrence {
-  var pattern = schedule.pattern(slot.date, @relatives(series.id))
-  unseen = @family(series.id).filter(id => not @schedules.has(id))
+  var pattern = schedule.pattern(slot.date, @families.relatives(series.id))
+  unseen = @families.members(series.id).filter(id => not @families.schedules.has(id))
   if not unseen.is_empty() and schedule.begins_or_ends_near(slot.date) { pattern.unseen = unseen }
 
   // What a relative has canceled on the date of a series' only meeting mustn't follow it.
   if slot.date == schedule.first
-      and @family(series.id).any(id => {
+      and @families.members(series.id).any(id => {
         id != series.id and calendars.series.get(id)?.cancels(slot.date) == true
       })
       and schedule.has_one_meeting() {
@@ -593,7 +540,7 @@ fn Pairing.find_uncopied(edit self, calendars: Calendars) {
   far_times = Set.of(times.filter(time => not @window.has(time) and not @window.is_past(time)))
   far_dates = meeting.dates_near(far_times.keys())
   for id, series in calendars.series {
-    schedule = @schedules.get(id) else continue
+    schedule = @families.schedules.get(id) else continue
     var slots = schedule.slots_in(series, @window)
     if series.is_private() { slots += schedule.slots_at(series, far_times, far_dates) }
     for slot in slots {
@@ -606,7 +553,7 @@ fn Pairing.find_uncopied(edit self, calendars: Calendars) {
 
 spec fn Pairing.is_free(self, calendars: Calendars, occurrence: Occurrence) -> Bool {
   calendars.series.has(occurrence.series)
-    and @schedules.get(occurrence.series) is some(schedule)
+    and @families.schedules.get(occurrence.series) is some(schedule)
     and schedule.has(occurrence.slot.date)
     and not @pairs.has((occurrence.series, occurrence.slot.date))
 }

@@ -107,7 +107,7 @@ fn entangled_series(pairing: Pairing, unpaired: [Linked]) -> List<Text> {
   // For each series, the first and last dates of the strays in its family.
   var ids = List<Text>(), dates = Map<Text, (Date, Date)>()
   for (linked, now_in) in strays {
-    (link, family) = (linked.link, pairing.family(linked.link.series))
+    (link, family) = (linked.link, pairing.families.members(linked.link.series))
     if not may_move(pairing, linked) or not family.any(id => pairing.skipped.has(:series(id))) {
       continue
     }

@@ -23,9 +23,9 @@ pub fn writes(calendars: Calendars, pairing: Pairing) -> List<Write> {
     }
 
     series = calendars.series.get(id) else panic("a pair's series is listed")
-    schedule = pairing.schedules.get(id) else panic("a pair's series has a schedule")
+    schedule = pairing.families.schedules.get(id) else panic("a pair's series has a schedule")
     if pairs.any(has_edit) {
-      writes.push(take_edits(calendars, series, schedule, pairing.relatives(id), pairs))
+      writes.push(take_edits(calendars, series, schedule, pairing.families.relatives(id), pairs))
     }
   }
 
