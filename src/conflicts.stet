@@ -1,9 +1,10 @@
 // Finds the meetings that were edited on both calendars since the last sync, and the cancellations
 // that a reschedule has left in doubt.
 import time { Date }
+import ./linked { Linked }
 import ./meeting { Details }
 import ./merge { is_conflict, is_edited_on_both, merge }
-import ./pairing { Linked, Pairing }
+import ./pairing { Pairing }
 import ./privacy { uncover }
 import ./reschedule { UnclearWeek }
 

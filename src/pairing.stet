@@ -3,102 +3,17 @@ import time { Date }
 import ./calendars { Calendars, ItemId }
 import ./event { Event }
 import ./families { Families }
-import ./link { Link, Pattern }
-import ./meeting { Details, Span, Window }
-import ./merge { Base, merge }
-import ./privacy { Hidden, as_busy, busy_title, is_busy, is_read_from, uncover }
+import ./link { Link }
+import ./linked { Linked }
+import ./meeting { Span, Window }
+import ./occurrence { Occurrence }
+import ./pair { Pair }
+import ./privacy { busy_title }
 import ./recurrence
-import ./reschedule { UnclearWeek }
-import ./schedule { Schedule }
-import ./series { Series, Slot }
+import ./reschedule
+import ./schedule
+import ./series
 import ./skipping
-
-// A slot of a series, with its meeting, which is none if it's canceled.
-pub data Occurrence {
-  series: Text,
-  pattern: Pattern,
-  slot: Slot,
-  time: Span,
-  meeting: Details?,
-  is_private: Bool,
-}
-
-// The meeting as its copy has to show it.
-pub fn Occurrence.shown(self) -> Details? {
-  if @is_private { as_busy(try @meeting) } else { @meeting }
-}
-
-pub fn Occurrence.hidden(self) -> Hidden? {
-  if @is_private { Hidden.of(try @meeting) } else { none }
-}
-
-pub fn Occurrence.link(self, event: Str, base: Base, hidden: Hidden?) -> Link {
-  Link { event, series: @series, date: @slot.date, pattern: @pattern, base, hidden }
-}
-
-// An event that the bridge has tied to a series, with the latest note about it.
-pub data Linked {
-  event: Event,
-  link: Link,
-  // Since the last sync, the series calendar has canceled the date in its note.
-  is_canceled_in_series: Bool = false,
-  // It's canceled, and in this week, so it may only stand for the date in its note.
-  unclear_week: UnclearWeek? = none,
-}
-
-// The event calendar's version of the meeting, with any details that the event hides.
-pub fn Linked.event_version(self) -> Details? {
-  claim (result is none) == @event.deleted
-  claim if result is some(meeting) {
-    is_read_from(meeting, @event.details(), @link.hidden is not none)
-  }
-
-  uncover(try @event.meeting(), @link.hidden)
-}
-
-// Says whether the user has canceled its meeting. The bridge's own deletions don't count.
-pub fn Linked.is_canceled(self) -> Bool {
-  not @link.is_dropped and (@event.deleted or @link.base is :canceled or @is_canceled_in_series)
-}
-
-// The unclear week that the user has to be told about. Until then, its event doesn't count as past.
-pub fn Linked.doubt(self) -> UnclearWeek? {
-  if @unclear_week?.is_over == false { @unclear_week } else { none }
-}
-
-// A pair is kept in step, even beyond the window, until it's past on both calendars.
-pub data Pair {
-  occurrence: Occurrence,
-  linked: Linked,
-  is_past: Bool,
-  is_twin: Bool = false,  // the event is new, and has only been matched by its title and time
-}
-
-// The series calendar's version of the meeting, which an exception on its old date still cancels.
-pub fn Pair.series_version(self) -> Details? {
-  if @linked.is_canceled_in_series { none } else { @occurrence.meeting }
-}
-
-// The copy of a private meeting that's still on shows more than its time.
-pub spec fn Pair.gives_away(self) -> Bool {
-  @occurrence.is_private
-    and not @is_past
-    and @linked.event.meeting() is some(shown)
-    and not is_busy(shown)
-}
-
-pub fn Pair.merged(self) -> Details? {
-  // Wherever a "Busy" copy is moved, its meeting keeps the series' title, location and notes.
-  claim if @linked.link.hidden is not none
-      and @linked.link.base is :live(was)
-      and is_busy(was)
-      and is_busy(@linked.event.details())
-      and result is some(kept) {
-    @occurrence.meeting is some(real) and kept == Details { ..real, time: kept.time }
-  }
-
-  merge(@linked.link.agreed(), @series_version(), @linked.event_version())
-}
 
 pub data Pairing {
   window: Window,
@@ -146,7 +61,8 @@ pub fn Pairing.of(calendars: Calendars, window: Window) -> Pairing {
   for id, problem in pairing.families.unexpanded { pairing.skipped[:series(id)] = problem.reason }
   linked_events = pairing.gather_events(calendars, latest_links(calendars))
   left = pairing.pair_up(calendars, linked_events).map(linked => {
-    linked.as_copy(calendars.series.get(linked.link.series)?.is_private() == true, real: none)
+    is_private = calendars.series.get(linked.link.series)?.is_private() == true
+    linked.with_hidden_details(is_private, real: none)
   })
 
   past = left.filter(linked => pairing.is_past(linked) and pairing.needs_noting(linked))
@@ -465,69 +381,15 @@ fn Pairing.try_pair(edit self, calendars: Calendars, linked: Linked, id: Text, d
   slot = schedule.slot(date) else return false
   if @pairs.has((id, date)) or linked.link.rules_out(id, schedule) { return false }
 
-  occurrence = @occurrence(calendars, series, schedule, slot)
+  occurrence = Occurrence.of(calendars, @families, series, schedule, slot)
   is_past = @window.is_past(occurrence.time) and @is_past(linked)
-  @pairs[(id, date)] = Pair { occurrence, linked: linked.as_copy_of(occurrence), is_past }
+  @pairs[(id, date)] = Pair {
+    occurrence,
+    linked: linked.with_hidden_details(occurrence.is_private, occurrence.hidden()),
+    is_past,
+  }
+
   true
-}
-
-// A private meeting's event that's titled "Busy" is taken to hide the details of the last sync,
-// whoever hid them, so that "Busy" and the blanks never replace those. If there was no such sync,
-// it hides the series' own, which are `real`.
-fn Linked.as_copy(take self, is_private: Bool, real: Hidden?) -> Linked {
-  claim identical(result, Linked {
-    ..old self,
-    link: Link { ..old @link, hidden: result.link.hidden },
-  })
-
-  claim result.link.agreed() == (old @link).agreed()
-  claim if is_private
-      and old @event.title == "Busy"
-      and result.link.agreed() is :live(was)
-      and result.event_version() is some(now) {
-    now.title == was.title
-      and (old @event.location != "" or now.location == was.location)
-      and (old @event.notes != "" or now.notes == was.notes)
-  }
-
-  if not is_private or @event.title != busy_title { return self }
-
-  hidden = if @link.agreed() is :live(agreed) { Hidden.of(agreed) } else { real else @link.hidden }
-  Linked { ..self, link: Link { ..@link, hidden } }
-}
-
-fn Linked.as_copy_of(take self, occurrence: Occurrence) -> Linked {
-  @as_copy(occurrence.is_private, occurrence.hidden())
-}
-
-fn Pairing.occurrence(
-  self,
-  calendars: Calendars,
-  series: Series,
-  schedule: Schedule,
-  slot: Slot,
-) -> Occurrence {
-  var pattern = schedule.pattern(slot.date, @families.relatives(series.id))
-  unseen = @families.members(series.id).filter(id => not @families.schedules.has(id))
-  if not unseen.is_empty() and schedule.begins_or_ends_near(slot.date) { pattern.unseen = unseen }
-
-  // What a relative has canceled on the date of a series' only meeting mustn't follow it.
-  if slot.date == schedule.first
-      and @families.members(series.id).any(id => {
-        id != series.id and calendars.series.get(id)?.cancels(slot.date) == true
-      })
-      and schedule.has_one_meeting() {
-    pattern.related.push_unique(slot.date)
-  }
-
-  Occurrence {
-    series: series.id,
-    pattern,
-    slot,
-    time: series.time_of(slot),
-    meeting: series.meeting(slot),
-    is_private: series.is_private(),
-  }
 }
 
 // Beyond the window, it only finds the private meetings that are at the time of a new event.
@@ -545,7 +407,7 @@ fn Pairing.find_uncopied(edit self, calendars: Calendars) {
     if series.is_private() { slots += schedule.slots_at(series, far_times, far_dates) }
     for slot in slots {
       if not @pairs.has((id, slot.date)) {
-        @uncopied.push(@occurrence(calendars, series, schedule, slot))
+        @uncopied.push(Occurrence.of(calendars, @families, series, schedule, slot))
       }
     }
   }
@@ -581,7 +443,7 @@ fn Pairing.pair_twins(edit self) {
         linked = Linked { event, link: occurrence.link(event.id, :unknown, hidden: none) }
         @pairs[(occurrence.series, occurrence.slot.date)] = Pair {
           occurrence,
-          linked: linked.as_copy_of(occurrence),
+          linked: linked.with_hidden_details(occurrence.is_private, occurrence.hidden()),
           is_past: false,
           is_twin: true,
         }

@@ -1,5 +1,5 @@
 import ./samples { at, day, hour, standup }
-import ./series { Exception }
+import ./series { Exception, Series }
 import ./world { World, synced, world_with }
 import ./conflicts
 

@@ -2,7 +2,8 @@
 import time { Date }
 import ./calendars { Calendars, Flaw, ItemId }
 import ./clues { Clues }
-import ./pairing { Linked, Pairing }
+import ./linked { Linked }
+import ./pairing { Pairing }
 import ./privacy { busy_title }
 import ./reschedule
 import ./to_series

@@ -3,9 +3,12 @@ import time { Date }
 import ./calendars { Calendars, ItemId, Write, changes_between }
 import ./event { Event }
 import ./link { Link }
+import ./linked { Linked }
 import ./meeting { Details, Time }
 import ./merge { Base }
-import ./pairing { Linked, Occurrence, Pair, Pairing }
+import ./occurrence { Occurrence }
+import ./pair { Pair }
+import ./pairing { Pairing }
 import ./privacy { is_busy }
 
 pub fn writes(calendars: Calendars, pairing: Pairing) -> List<Write> {

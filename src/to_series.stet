@@ -5,7 +5,8 @@ import ./event { Event }
 import ./link { Link, Pattern }
 import ./meeting { Details, Time }
 import ./merge { Base }
-import ./pairing { Pair, Pairing }
+import ./pair { Pair }
+import ./pairing { Pairing }
 import ./schedule { Schedule }
 import ./series { Exception, Series, SeriesNote, Slot, Successor, known_or_utc }
 import ./split { Split }
