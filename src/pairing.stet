@@ -3,23 +3,21 @@ import time { Date }
 import ./calendars { Calendars, ItemId }
 import ./event { Event }
 import ./families { Families }
+import ./gathering { Gathered }
 import ./link { Link }
 import ./linked { Linked }
 import ./meeting { Span, Window }
 import ./occurrence { Occurrence }
 import ./pair { Pair }
-import ./privacy { busy_title }
 import ./recurrence
 import ./reschedule
-import ./schedule
-import ./series
 import ./skipping
 
 pub data Pairing {
   window: Window,
   families: Families,
   // Each item that the bridge has to leave alone, and why. For a series, that goes for its copies.
-  skipped: Map<ItemId, Text> = Map(),
+  skipped: Map<ItemId, Text>,
   pairs: Map<(Text, Date), Pair> = Map(),
   // The meetings in the window that have no event.
   uncopied: List<Occurrence> = [],
@@ -38,7 +36,7 @@ pub fn Pairing.of(calendars: Calendars, window: Window) -> Pairing {
   // event is deleted. That's what keeps a canceled meeting from coming back as a new copy. The one
   // meeting of a series that the note rules out has only moved to its date.
   claim if every id, series in calendars.series { series.id == id } {
-    every id, link in latest_links(calendars) {
+    every id, link in gathering.latest_links(calendars) {
       if calendars.events.has(id) and not link.is_dropped {
         every occurrence in result.uncopied {
           occurrence.series != link.series
@@ -57,9 +55,11 @@ pub fn Pairing.of(calendars: Calendars, window: Window) -> Pairing {
   claim every id, _ in calendars.flaws { not calendars.is_unreadable(id) or result.skipped.has(id) }
   claim skipping.is_left_alone(result)
 
-  var pairing = Pairing { window, families: Families.of(calendars) }
-  for id, problem in pairing.families.unexpanded { pairing.skipped[:series(id)] = problem.reason }
-  linked_events = pairing.gather_events(calendars, latest_links(calendars))
+  families = Families.of(calendars)
+  Gathered { linked: linked_events, unlisted, new: new_events } =
+    gathering.gather(calendars, families, window)
+  skipped = skipping.unusable_items(calendars, families, unlisted)
+  var pairing = Pairing { window, families, skipped, new_events }
   left = pairing.pair_up(calendars, linked_events).map(linked => {
     is_private = calendars.series.get(linked.link.series)?.is_private() == true
     linked.with_hidden_details(is_private, real: none)
@@ -72,7 +72,6 @@ pub fn Pairing.of(calendars: Calendars, window: Window) -> Pairing {
   pairing.find_uncopied(calendars)
   pairing.pair_twins()
   pairing.keep_to_window(calendars)
-  pairing.skip_unreadable(calendars)
   skipping.leave_alone(edit pairing, calendars, left)
   pairing
 }
@@ -84,12 +83,6 @@ fn Pairing.keep_to_window(edit self, calendars: Calendars) {
   @new_events.retain(event => {
     window.has(event.time.span()) or calendars.is_unreadable(:event(event.id))
   })
-}
-
-fn Pairing.skip_unreadable(edit self, calendars: Calendars) {
-  for id, flaw in calendars.flaws {
-    if calendars.is_unreadable(id) { @skipped[id] = flaw.reason }
-  }
 }
 
 pub spec fn Pairing.keeps_unclear_dates(self) -> Bool {
@@ -144,135 +137,6 @@ pub fn Pairing.is_only_cut_off(self, linked: Linked) -> Bool {
   schedule = @families.schedules.get(link.series) else return false
   schedule.fits(link.date)
     or reschedule.possible_dates(link, schedule, :same).any(date => not schedule.has(date))
-}
-
-// Notes the new events, and returns the linked ones whose series is listed.
-fn Pairing.gather_events(edit self, calendars: Calendars, links: Map<Text, Link>) -> List<Linked> {
-  // An event that has ever been copied to the series calendar isn't new.
-  claim if (old @new_events).is_empty() and every id, event in calendars.events { event.id == id } {
-    every event in @new_events { not calendars.series.has(link.import_id(event.id)) }
-  }
-
-  claim if (old @families).has_only_listed_schedules(calendars) {
-    every id, link in links {
-      if calendars.events.has(id) and @families.schedules.has(link.series) {
-        any linked in result { identical(linked.link, link) }
-      }
-    }
-  }
-
-  titles = private_titles(calendars)
-  var found = List<Linked>()
-  for id, event in calendars.events {
-    invariant if (old @families).has_only_listed_schedules(calendars) {
-      @families.has_only_listed_schedules(calendars) and every done, link in links {
-        if calendars.events.has(done)
-            and not _rest.has(done)
-            and @families.schedules.has(link.series) {
-          any linked in found { identical(linked.link, link) }
-        }
-      }
-    }
-
-    if (links.get(id) else @link_by_id(calendars, id)) is some(link) {
-      var linked = Linked { event, link }
-      if not @is_listed(calendars, linked) { continue }
-      linked.is_canceled_in_series = @is_canceled_in_series(calendars, linked.link)
-      if linked.is_canceled() {
-        linked.unclear_week = @families.unclear_week(linked.link, @window.from)
-      }
-
-      found.push(linked)
-    } else if not event.deleted {
-      time = event.time.span()
-      may_be_private = titles.has(event.title) and not @window.is_past(time)
-
-      // One that can't be read may still be under way, however long ago it began.
-      if @window.has(time) or may_be_private or calendars.is_unreadable(:event(id)) {
-        @new_events.push(event)
-      }
-    }
-  }
-
-  found
-}
-
-// The titles that a new event may have if it's a private meeting's.
-fn private_titles(calendars: Calendars) -> Set<Text> {
-  var titles = Set<Text>()
-  for _, series in calendars.series {
-    if not series.is_private() { continue }
-    titles.extend(
-      [series.title, busy_title] + series.exceptions.filter_map((_, found) => found.title)
-    )
-  }
-
-  titles
-}
-
-// A calendar app may leave an exception on its old date when it moves a series, and at a split it
-// may do so in either half.
-fn Pairing.is_canceled_in_series(self, calendars: Calendars, link: Link) -> Bool {
-  (:live(_), some(pattern)) = (link.base, link.pattern) else return false
-  if calendars.series.get(link.series)?.cancels(link.date) == true { return true }
-
-  // While the date is still its own, or was a relative's too, a relative means another meeting.
-  if @families.schedules.get(link.series)?.has(link.date) == true
-      or pattern.related.has(link.date) {
-    return false
-  }
-
-  @families.members(link.series).any(id => {
-    @families.schedules.get(id) is some(later)
-      and later.first > pattern.first
-      and calendars.series.get(id)?.cancels(link.date) == true
-  })
-}
-
-// The latest note about each event, wherever it's kept.
-fn latest_links(calendars: Calendars) -> Map<Text, Link> {
-  // An event's own note counts, even if the event is deleted, unless there's one as late.
-  claim every _, event in calendars.events {
-    if event.link() is some(own) {
-      result.get(event.id) is some(found) and found.serial >= own.serial
-    }
-  }
-
-  var latest = Map<Text, Link>()
-  own_notes = calendars.events.filter_map((_, event) => event.link())
-  notes = own_notes + calendars.receipts()
-  for at, link in notes {
-    invariant every done in notes[..at] {
-      latest.get(done.event) is some(found) and found.serial >= done.serial
-    }
-
-    if latest.get(link.event) is some(known) and known.serial > link.serial { continue }
-    latest[link.event] = link
-  }
-
-  latest
-}
-
-// Some calendar apps drop the fields that they don't know, but a copy still has its id.
-fn Pairing.link_by_id(self, calendars: Calendars, event: Str) -> Link? {
-  if calendars.series.get(link.import_id(event)) is some(series) {
-    date = @families.schedules.get(series.id)?.first else time.date(series.time.start.in_utc())
-    return Link { event, series: series.id, date, base: :unknown }
-  }
-
-  link.from_copy_id(event)
-}
-
-// A deleted series stays in the listing. So if one is missing, this may be the wrong server, and
-// its copies mustn't be removed.
-fn Pairing.is_listed(edit self, calendars: Calendars, linked: Linked) -> Bool {
-  id = linked.link.series
-  if calendars.series.has(id) { return true }
-  if not linked.event.deleted and not @window.is_past(linked.event.time.span()) {
-    @skipped[:series(id)] = "it has copies, but the series server doesn't list it"
-  }
-
-  false
 }
 
 // How far an event's meeting may have gone from where its link says. Every event gets to try the

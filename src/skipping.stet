@@ -2,6 +2,7 @@
 import time { Date }
 import ./calendars { Calendars, Flaw, ItemId }
 import ./clues { Clues }
+import ./families { Families }
 import ./linked { Linked }
 import ./pairing { Pairing }
 import ./privacy { busy_title }
@@ -22,6 +23,30 @@ pub spec fn is_left_alone(pairing: Pairing) -> Bool {
 
 spec fn is_usable(skipped: Map<ItemId, Text>, linked: Linked) -> Bool {
   not skipped.has(:event(linked.event.id)) and not skipped.has(:series(linked.link.series))
+}
+
+// The items that are skipped for a fault of their own, and why.
+pub fn unusable_items(
+  calendars: Calendars,
+  families: Families,
+  unlisted: Set<Text>,
+) -> Map<ItemId, Text> {
+  claim every id, _ in calendars.flaws { not calendars.is_unreadable(id) or result.has(id) }
+
+  var skipped = Map<ItemId, Text>()
+  for id, problem in families.unexpanded { skipped[:series(id)] = problem.reason }
+
+  // A deleted series stays in the listing. So if one is missing, this may be the wrong server, and
+  // its copies mustn't be removed.
+  for id in unlisted {
+    skipped[:series(id)] = "it has copies, but the series server doesn't list it"
+  }
+
+  for id, flaw in calendars.flaws {
+    if calendars.is_unreadable(id) { skipped[id] = flaw.reason }
+  }
+
+  skipped
 }
 
 // Skipped items take part in the pairing like any others, so that no meeting of theirs looks
