@@ -1,7 +1,8 @@
 // One meeting as the event calendar has it.
 import ./event { Event }
+import ./families { Families }
 import ./link { Link }
-import ./meeting { Details }
+import ./meeting { Details, Window }
 import ./privacy { Hidden, busy_title, is_read_from, uncover }
 import ./reschedule { UnclearWeek }
 
@@ -33,6 +34,19 @@ pub fn Linked.is_canceled(self) -> Bool {
 // The unclear week that the user has to be told about. Until then, its event doesn't count as past.
 pub fn Linked.doubt(self) -> UnclearWeek? {
   if @unclear_week?.is_over == false { @unclear_week } else { none }
+}
+
+pub fn Linked.is_past(self, window: Window) -> Bool {
+  window.is_past(@event.time.span()) and @doubt() is none
+}
+
+// The rule still has a place for the meeting, which the series would get back if it went on longer.
+pub fn Linked.is_only_cut_off(self, families: Families) -> Bool {
+  if @unclear_week is not none { return false }
+
+  schedule = families.schedules.get(@link.series) else return false
+  schedule.fits(@link.date)
+    or reschedule.possible_dates(@link, schedule, :same).any(date => not schedule.has(date))
 }
 
 // A private meeting's event that's titled "Busy" is taken to hide the details of the last sync,

@@ -5,6 +5,7 @@ import ./clues { Clues }
 import ./families { Families }
 import ./linked { Linked }
 import ./pairing { Pairing }
+import ./past_notes
 import ./privacy { busy_title }
 import ./reschedule
 import ./to_series
@@ -162,7 +163,8 @@ fn may_move(pairing: Pairing, linked: Linked) -> Bool {
   link = linked.link
   is_done_with = link.base is :canceled and link.pattern is none
   not is_done_with
-    and (pairing.is_recent(link) or not pairing.window.is_past(linked.event.time.span()))
+    and (past_notes.is_recent(link, pairing.window)
+      or not pairing.window.is_past(linked.event.time.span()))
 }
 
 // The new events that might be taken for a meeting of a skipped series, once that's mended, and

@@ -9,6 +9,7 @@ import ./merge { Base }
 import ./occurrence { Occurrence }
 import ./pair { Pair }
 import ./pairing { Pairing }
+import ./past_notes
 import ./privacy { is_busy }
 
 pub fn writes(calendars: Calendars, pairing: Pairing) -> List<Write> {
@@ -65,7 +66,9 @@ pub fn settle_cancellations(calendars: Calendars, pairing: Pairing) -> List<Writ
   for _, pair in pairing.pairs {
     linked = pair.linked
     is_changed = linked.is_canceled() and linked.link.pattern != pair.occurrence.pattern
-    if is_changed and pairing.is_watched(linked) { ids.add(:event(linked.event.id)) }
+    if is_changed and past_notes.is_watched(linked, pairing.families, pairing.window) {
+      ids.add(:event(linked.event.id))
+    }
   }
 
   if ids.is_empty() { return [] }
@@ -154,7 +157,8 @@ fn renew_note(pair: Pair, pairing: Pairing) -> Write? {
 
   linked = pair.linked
   is_stale = match linked.link.pattern {
-    some(pattern) => pattern != pair.occurrence.pattern and pairing.is_watched(linked)
+    some(pattern) => pattern != pair.occurrence.pattern
+      and past_notes.is_watched(linked, pairing.families, pairing.window)
     none => linked.event.deleted and linked.link.base is :canceled
   }
 
@@ -178,17 +182,20 @@ fn remove_orphan(orphan: Linked, pairing: Pairing) -> Write? {
   }
 
   is_dropped = not orphan.is_canceled()
-  is_followed = not is_dropped and pairing.is_only_cut_off(orphan)
+  is_followed = not is_dropped and orphan.is_only_cut_off(pairing.families)
   pattern = if is_followed { orphan.link.pattern } else { none }
-  ruled_out = pairing.ruled_out(orphan)
+  ruled_out = past_notes.ruled_out(orphan, pairing.families)
   rewrite(orphan, none, Link { ..orphan.link, pattern, base: :canceled, is_dropped, ruled_out })
 }
 
 // One that's only cut off keeps the rest of its note. It may never have been synced, and then it
 // still conflicts with an edit of the series that brings its meeting into the window.
 fn note_past_cancellation(orphan: Linked, pairing: Pairing) -> Write? {
-  if not pairing.is_only_cut_off(orphan) { return remove_orphan(orphan, pairing) }
-  rewrite(orphan, none, Link { ..orphan.link, ruled_out: pairing.ruled_out(orphan) })
+  if not orphan.is_only_cut_off(pairing.families) { return remove_orphan(orphan, pairing) }
+  rewrite(orphan, none, Link {
+    ..orphan.link,
+    ruled_out: past_notes.ruled_out(orphan, pairing.families),
+  })
 }
 
 // The event as it is once the write, if any, has been made.
