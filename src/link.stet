@@ -6,7 +6,6 @@ import sha256
 import time { Date }
 import ./merge { Base }
 import ./privacy { Hidden, is_read_from, uncover }
-import ./schedule { Schedule }
 
 pub data Link {
   event: Text,       // tells a copy from a duplicate that the user made of it, note and all
@@ -20,7 +19,7 @@ pub data Link {
   // taken for a cancellation by the user.
   is_dropped: Bool = false,
   // For a cancellation that found no meeting, the series of its family that had just one. Wherever
-  // that one is moved, it's another meeting.
+  // that one is moved, it's another meeting, as only_meeting.stet explains.
   ruled_out: List<Text> = [],
 }
 
@@ -31,9 +30,11 @@ pub Link is Json { is_saved = true }
 pub data Pattern {
   first: Date,
   rule: Text?,
-  last: Date? = none,        // the series' end, if that cuts the week short
-  related: List<Date> = [],  // the week's dates in the other series of its family
-  unseen: List<Text> = [],   // those of them whose dates couldn't be worked out
+  last: Date? = none,  // the series' end, if that cuts the week short
+  // The week's dates on which another series of its family means a meeting of its own. They're
+  // those that it gives, and the date of a series' only meeting if it has canceled that.
+  related: List<Date> = [],
+  unseen: List<Text> = [],  // the other series whose dates couldn't be worked out
 }
 
 pub Pattern is Json { omits_defaults = true }
@@ -47,12 +48,6 @@ pub fn Link.agreed(self) -> Base {
   }
 
   if @base is :live(shown) { :live(uncover(shown, @hidden)) } else { @base }
-}
-
-pub fn Link.was_single(self) -> Bool { @pattern is some(pattern) and pattern.rule is none }
-
-pub fn Link.rules_out(self, series: Text, schedule: Schedule) -> Bool {
-  @ruled_out.has(series) and schedule.has_one_meeting()
 }
 
 // Every run picks the same id for a copy, so a server refuses a second one. `number` goes up from 1

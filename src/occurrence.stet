@@ -4,6 +4,7 @@ import ./families { Families }
 import ./link { Link, Pattern }
 import ./meeting { Details, Span }
 import ./merge { Base }
+import ./only_meeting
 import ./privacy { Hidden, as_busy }
 import ./schedule { Schedule }
 import ./series { Series, Slot }
@@ -29,12 +30,7 @@ pub fn Occurrence.of(
   unseen = families.members(series.id).filter(id => not families.schedules.has(id))
   if not unseen.is_empty() and schedule.begins_or_ends_near(slot.date) { pattern.unseen = unseen }
 
-  // What a relative has canceled on the date of a series' only meeting mustn't follow it.
-  if slot.date == schedule.first
-      and families.members(series.id).any(id => {
-        id != series.id and calendars.series.get(id)?.cancels(slot.date) == true
-      })
-      and schedule.has_one_meeting() {
+  if only_meeting.is_canceled_by_relative(calendars, families, series.id, schedule, slot.date) {
     pattern.related.push_unique(slot.date)
   }
 

@@ -8,6 +8,7 @@ import ./link { Link }
 import ./linked { Linked }
 import ./meeting { Span, Window }
 import ./occurrence { Occurrence }
+import ./only_meeting
 import ./pair { Pair }
 import ./past_notes
 import ./search
@@ -42,7 +43,7 @@ pub fn Pairing.of(calendars: Calendars, window: Window) -> Pairing {
           occurrence.series != link.series
             or occurrence.slot.date != link.date
             or result.families.schedules.get(link.series) is some(schedule)
-              and link.rules_out(link.series, schedule)
+              and only_meeting.is_ruled_out(link, link.series, schedule)
         }
       }
     }

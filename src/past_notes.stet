@@ -5,6 +5,7 @@ import ./families { Families }
 import ./link { Link }
 import ./linked { Linked }
 import ./meeting { Window }
+import ./only_meeting
 import ./recurrence
 import ./reschedule
 
@@ -13,15 +14,7 @@ import ./reschedule
 pub fn needs_noting(linked: Linked, families: Families, window: Window) -> Bool {
   (linked.event.deleted or linked.is_canceled_in_series)
     and is_watched(linked, families, window)
-    and (not linked.is_only_cut_off(families)
-      or linked.event.deleted and linked.link.ruled_out != ruled_out(linked, families))
-}
-
-// What the note of an event that found no meeting has to rule out.
-pub fn ruled_out(linked: Linked, families: Families) -> List<Text> {
-  if not linked.is_canceled() { return [] }
-  members = families.members(linked.link.series)
-  members.filter(id => families.schedules.get(id)?.has_one_meeting() == true).sorted()
+    and (not linked.is_only_cut_off(families) or only_meeting.has_outdated_note(linked, families))
 }
 
 // Says whether a past event's note is still kept up to date. A deleted one's is for as long as its

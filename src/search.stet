@@ -1,9 +1,11 @@
 // Finds the meeting that each linked event stands for, wherever its series has taken that.
 import time { Date }
 import ./calendars { Calendars }
+import ./families { Families }
 import ./link { Link }
 import ./linked { Linked }
 import ./occurrence { Occurrence }
+import ./only_meeting
 import ./pair { Pair }
 import ./pairing { Pairing }
 import ./reschedule
@@ -21,11 +23,11 @@ pub fn pair_up(
   claim every linked in old events { is_taken(pairing, calendars, linked.link) }
   claim if (old pairing).keeps_unclear_dates() { pairing.keeps_unclear_dates() }
 
-  // A single meeting's own event goes first. Other meetings keep their order when they move. If two
+  // An only meeting's own copy goes first. Other meetings keep their order when they move. If two
   // events stand for the same one, an old cancellation gives way.
   events.sort_by(
     linked => (
-      single_date(pairing, linked) is none,
+      only_meeting.sure_date(linked, pairing.families) is none,
       linked.link.date,
       linked.link.base is :canceled,
       linked.event.id[..],
@@ -37,24 +39,13 @@ pub fn pair_up(
   pair_within(edit pairing, calendars, not_on_same_date, :new_date)
 }
 
-// Where its meeting is now, if that had no rule at the last sync and still has none.
-fn single_date(pairing: Pairing, linked: Linked) -> Date? {
-  link = linked.link
-  if not link.was_single() or link.base is :canceled or linked.unclear_week is not none {
-    return none
-  }
-
-  schedule = try pairing.families.schedules.get(link.series)
-  if schedule.rule is none { schedule.first } else { none }
-}
-
 // If the link names a slot that it doesn't rule out, some event stands for it.
 spec fn is_taken(pairing: Pairing, calendars: Calendars, link: Link) -> Bool {
   link.is_dropped
     or not calendars.series.has(link.series)
     or not (pairing.families.schedules.get(link.series) is some(schedule)
       and schedule.has(link.date)
-      and not link.rules_out(link.series, schedule))
+      and not only_meeting.is_ruled_out(link, link.series, schedule))
     or pairing.pairs.has((link.series, link.date))
 }
 
@@ -86,23 +77,27 @@ fn find_meeting(edit pairing: Pairing, calendars: Calendars, linked: Linked, rea
   link = linked.link
   if link.is_dropped { return false }
 
-  candidates: List<Text> = match reach {
-    :as_linked => return try_pair(
-      edit pairing,
-      calendars,
-      linked,
-      link.series,
-      single_date(pairing, linked) else link.date,
-    )
-    :same_date => copy pairing.families.members(link.series)
-    :new_date if linked.unclear_week is not none => return false
-    :new_date if link.was_single() => [link.series]
-    :new_date =>
-      [link.series] + pairing.families.members(link.series).filter(id => id != link.series)
+  if reach is :as_linked {
+    date = only_meeting.sure_date(linked, pairing.families) else link.date
+    return try_pair(edit pairing, calendars, linked, link.series, date)
   }
 
-  for id in candidates {
-    for date in dates_to_try(pairing, link, reach, id) {
+  family = copy pairing.families.members(link.series)
+  if reach is :same_date {
+    for id in family {
+      if try_pair(edit pairing, calendars, linked, id, link.date) { return true }
+    }
+
+    return false
+  }
+
+  if linked.unclear_week is not none { return false }
+  if only_meeting.first_date(link, pairing.families) is some(date) {
+    return try_pair(edit pairing, calendars, linked, link.series, date)
+  }
+
+  for id in [link.series] + family.filter(id => id != link.series) {
+    for date in new_dates(link, pairing.families, id) {
       if try_pair(edit pairing, calendars, linked, id, date) { return true }
     }
   }
@@ -110,11 +105,9 @@ fn find_meeting(edit pairing: Pairing, calendars: Calendars, linked: Linked, rea
   false
 }
 
-fn dates_to_try(pairing: Pairing, link: Link, reach: Reach, series: Str) -> List<Date> {
-  if reach is not :new_date { return [link.date] }
-  schedule = pairing.families.schedules.get(series) else return []
-  if link.was_single() { return [schedule.first] }
-  reschedule.possible_dates(link, schedule, pairing.families.kin(link.series, series))
+fn new_dates(link: Link, families: Families, series: Str) -> List<Date> {
+  schedule = families.schedules.get(series) else return []
+  reschedule.possible_dates(link, schedule, families.kin(link.series, series))
 }
 
 // Pairs the event with the series' meeting on this date, if there's one and it has no event yet.
@@ -128,7 +121,9 @@ fn try_pair(
   series = calendars.series.get(id) else return false
   schedule = pairing.families.schedules.get(id) else return false
   slot = schedule.slot(date) else return false
-  if pairing.pairs.has((id, date)) or linked.link.rules_out(id, schedule) { return false }
+  if pairing.pairs.has((id, date)) or only_meeting.is_ruled_out(linked.link, id, schedule) {
+    return false
+  }
 
   occurrence = Occurrence.of(calendars, pairing.families, series, schedule, slot)
   is_past = pairing.window.is_past(occurrence.time) and linked.is_past(pairing.window)

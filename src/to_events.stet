@@ -7,6 +7,7 @@ import ./linked { Linked }
 import ./meeting { Details, Time }
 import ./merge { Base }
 import ./occurrence { Occurrence }
+import ./only_meeting
 import ./pair { Pair }
 import ./pairing { Pairing }
 import ./past_notes
@@ -184,18 +185,17 @@ fn remove_orphan(orphan: Linked, pairing: Pairing) -> Write? {
   is_dropped = not orphan.is_canceled()
   is_followed = not is_dropped and orphan.is_only_cut_off(pairing.families)
   pattern = if is_followed { orphan.link.pattern } else { none }
-  ruled_out = past_notes.ruled_out(orphan, pairing.families)
+  ruled_out = only_meeting.series_to_rule_out(orphan, pairing.families)
   rewrite(orphan, none, Link { ..orphan.link, pattern, base: :canceled, is_dropped, ruled_out })
 }
 
-// One that's only cut off keeps the rest of its note. It may never have been synced, and then it
-// still conflicts with an edit of the series that brings its meeting into the window.
+// One that's only cut off is just written to rule out a series' only meeting, and keeps the rest of
+// its note. It may never have been synced, and then it still conflicts with an edit of the series
+// that brings its meeting into the window.
 fn note_past_cancellation(orphan: Linked, pairing: Pairing) -> Write? {
   if not orphan.is_only_cut_off(pairing.families) { return remove_orphan(orphan, pairing) }
-  rewrite(orphan, none, Link {
-    ..orphan.link,
-    ruled_out: past_notes.ruled_out(orphan, pairing.families),
-  })
+  ruled_out = only_meeting.series_to_rule_out(orphan, pairing.families)
+  rewrite(orphan, none, Link { ..orphan.link, ruled_out })
 }
 
 // The event as it is once the write, if any, has been made.
