@@ -6,7 +6,7 @@ import ./families { Families }
 import ./link { Link }
 import ./linked { Linked }
 import ./meeting { Window }
-import ./privacy { busy_title }
+import ./twins
 
 pub data Gathered {
   linked: List<Linked> = [],  // those whose series is listed
@@ -32,7 +32,7 @@ pub fn gather(calendars: Calendars, families: Families, window: Window) -> Gathe
   }
 
   links = latest_links(calendars)
-  titles = private_titles(calendars)
+  titles = twins.private_titles(calendars)
   var found = Gathered {}
   for id, event in calendars.events {
     invariant if families.has_only_listed_schedules(calendars) {
@@ -61,19 +61,6 @@ pub fn gather(calendars: Calendars, families: Families, window: Window) -> Gathe
   }
 
   found
-}
-
-// The titles that a new event may have if it's a private meeting's.
-fn private_titles(calendars: Calendars) -> Set<Text> {
-  var titles = Set<Text>()
-  for _, series in calendars.series {
-    if not series.is_private() { continue }
-    titles.extend(
-      [series.title, busy_title] + series.exceptions.filter_map((_, found) => found.title)
-    )
-  }
-
-  titles
 }
 
 // The latest note about each event, wherever it's kept.

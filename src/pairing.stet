@@ -3,16 +3,16 @@ import time { Date }
 import ./calendars { Calendars, ItemId }
 import ./event { Event }
 import ./families { Families }
-import ./gathering { Gathered }
-import ./link { Link }
+import ./gathering
 import ./linked { Linked }
-import ./meeting { Span, Window }
+import ./meeting { Window }
 import ./occurrence { Occurrence }
 import ./only_meeting
 import ./pair { Pair }
 import ./past_notes
 import ./search
 import ./skipping
+import ./twins
 
 pub data Pairing {
   window: Window,
@@ -57,35 +57,42 @@ pub fn Pairing.of(calendars: Calendars, window: Window) -> Pairing {
   claim skipping.is_left_alone(result)
 
   families = Families.of(calendars)
-  Gathered { linked: linked_events, unlisted, new: new_events } =
-    gathering.gather(calendars, families, window)
-  skipped = skipping.unusable_items(calendars, families, unlisted)
-  var pairing = Pairing { window, families, skipped, new_events }
-  left = search.pair_up(edit pairing, calendars, linked_events).map(linked => {
+  var events = gathering.gather(calendars, families, window)
+  skipped = skipping.unusable_items(calendars, families, events.unlisted)
+  var pairing = Pairing { window, families, skipped }
+
+  // A note says more than a title and a time do, so the events that have one choose first.
+  unpaired = search.pair_up(edit pairing, calendars, events.linked).map(linked => {
     is_private = calendars.series.get(linked.link.series)?.is_private() == true
     linked.with_hidden_details(is_private, real: none)
   })
 
-  past = left.filter(
-    linked => linked.is_past(window) and past_notes.needs_noting(linked, pairing.families, window)
-  )
-  pairing.past_cancellations = past.filter(linked => linked.event.deleted)
-  pairing.orphans = left.filter(linked => not linked.is_past(window))
-    + past.filter(linked => not linked.event.deleted)
-  pairing.find_uncopied(calendars)
-  pairing.pair_twins()
-  pairing.keep_to_window(calendars)
-  skipping.leave_alone(edit pairing, calendars, left)
+  pairing.keep_unpaired(unpaired)
+
+  // The new events choose among the meetings that are left. Twins may be beyond the window, so only
+  // what's left after that is cut down to it.
+  var meetings = pairing.free_meetings(calendars, events.new)
+  twins.pair_up(edit pairing, edit meetings, edit events.new)
+  unreadable = events.new.filter(event => calendars.is_unreadable(:event(event.id)))
+  meetings.retain(occurrence => window.has(occurrence.time))
+  events.new.retain(event => window.has(event.time.span()))
+  pairing.uncopied = meetings
+  pairing.new_events = events.new
+
+  // This comes last, since what has to wait for a skipped item depends on what it was paired with.
+  skipping.leave_alone(edit pairing, calendars, unpaired, unreadable)
   pairing
 }
 
-// What's beyond the window was only looked at for twins, and isn't copied.
-fn Pairing.keep_to_window(edit self, calendars: Calendars) {
-  window = @window
-  @uncopied.retain(occurrence => window.has(occurrence.time))
-  @new_events.retain(event => {
-    window.has(event.time.span()) or calendars.is_unreadable(:event(event.id))
+// Keeps those of the linked events that found no meeting that may have to be written.
+fn Pairing.keep_unpaired(edit self, unpaired: [Linked]) {
+  coming = unpaired.filter(linked => not linked.is_past(@window))
+  past = unpaired.filter(linked => {
+    linked.is_past(@window) and past_notes.needs_noting(linked, @families, @window)
   })
+
+  @orphans = coming + past.filter(linked => not linked.event.deleted)
+  @past_cancellations = past.filter(linked => linked.event.deleted)
 }
 
 pub spec fn Pairing.keeps_unclear_dates(self) -> Bool {
@@ -94,25 +101,29 @@ pub spec fn Pairing.keeps_unclear_dates(self) -> Bool {
   }
 }
 
-// Beyond the window, it only finds the private meetings that are at the time of a new event.
-fn Pairing.find_uncopied(edit self, calendars: Calendars) {
-  claim if (old @uncopied).is_empty() and every id, series in calendars.series { series.id == id } {
-    every occurrence in @uncopied { @is_free(calendars, occurrence) }
+// The meetings that have no event. They're those in the window, and beyond it, the private ones
+// that are at the time of a new event.
+fn Pairing.free_meetings(self, calendars: Calendars, new_events: [Event]) -> List<Occurrence> {
+  claim if every id, series in calendars.series { series.id == id } {
+    every occurrence in result { @is_free(calendars, occurrence) }
   }
 
-  times = @new_events.map(event => event.time.span())
+  times = new_events.map(event => event.time.span())
   far_times = Set.of(times.filter(time => not @window.has(time) and not @window.is_past(time)))
   far_dates = meeting.dates_near(far_times.keys())
+  var free = List<Occurrence>()
   for id, series in calendars.series {
     schedule = @families.schedules.get(id) else continue
     var slots = schedule.slots_in(series, @window)
     if series.is_private() { slots += schedule.slots_at(series, far_times, far_dates) }
     for slot in slots {
       if not @pairs.has((id, slot.date)) {
-        @uncopied.push(Occurrence.of(calendars, @families, series, schedule, slot))
+        free.push(Occurrence.of(calendars, @families, series, schedule, slot))
       }
     }
   }
+
+  free
 }
 
 spec fn Pairing.is_free(self, calendars: Calendars, occurrence: Occurrence) -> Bool {
@@ -120,40 +131,4 @@ spec fn Pairing.is_free(self, calendars: Calendars, occurrence: Occurrence) -> B
     and @families.schedules.get(occurrence.series) is some(schedule)
     and schedule.has(occurrence.slot.date)
     and not @pairs.has((occurrence.series, occurrence.slot.date))
-}
-
-// Someone who keeps two calendars has already put some meetings in both. So a new event with the
-// title and time of an uncopied meeting becomes its copy. Failing that, "Busy" will do for the
-// title of a private one.
-fn Pairing.pair_twins(edit self) {
-  claim every occurrence in @uncopied { (old @uncopied).has(occurrence) }
-  claim if (old self).keeps_unclear_dates() { @keeps_unclear_dates() }
-
-  var waiting = Map<(Text, Span), List<Event>>()
-  for event in replace(edit @new_events, []) {
-    waiting.get_or_insert((event.title, event.time.span()), []).push(event)
-  }
-
-  for is_as_shown in [false, true] {
-    invariant if (old self).keeps_unclear_dates() { @keeps_unclear_dates() }
-
-    for occurrence in replace(edit @uncopied, []) {
-      wanted = if is_as_shown { occurrence.shown() } else { occurrence.meeting }
-      if wanted is some(meeting)
-          and edit waiting.get((meeting.title, meeting.time)) is some(twins)
-          and twins.pop() is some(event) {
-        linked = Linked { event, link: occurrence.link(event.id, :unknown, hidden: none) }
-        @pairs[(occurrence.series, occurrence.slot.date)] = Pair {
-          occurrence,
-          linked: linked.with_hidden_details(occurrence.is_private, occurrence.hidden()),
-          is_past: false,
-          is_twin: true,
-        }
-      } else {
-        @uncopied.push(occurrence)
-      }
-    }
-  }
-
-  for _, events in waiting { @new_events.extend(events) }
 }

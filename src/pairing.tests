@@ -1,6 +1,7 @@
 import ./samples { hour, standup }
 import ./world { synced, world_with }
 import ./conflicts
+import ./link
 
 test "a meeting that's already on both calendars isn't doubled" {
   var world = world_with(standup())

@@ -2,13 +2,14 @@
 import time { Date }
 import ./calendars { Calendars, Flaw, ItemId }
 import ./clues { Clues }
+import ./event { Event }
 import ./families { Families }
 import ./linked { Linked }
 import ./pairing { Pairing }
 import ./past_notes
-import ./privacy { busy_title }
 import ./reschedule
 import ./to_series
+import ./twins
 
 // Nothing that a write is planned from is a skipped item, or belongs to a skipped series.
 pub spec fn is_left_alone(pairing: Pairing) -> Bool {
@@ -52,8 +53,14 @@ pub fn unusable_items(
 
 // Skipped items take part in the pairing like any others, so that no meeting of theirs looks
 // uncopied and no event of theirs looks new. This takes them out again, with all that depends on
-// them. `unpaired` are the linked events that found no meeting.
-pub fn leave_alone(edit pairing: Pairing, calendars: Calendars, unpaired: [Linked]) {
+// them. `unpaired` are the linked events that found no meeting, and `unreadable` the new events
+// that can't be read.
+pub fn leave_alone(
+  edit pairing: Pairing,
+  calendars: Calendars,
+  unpaired: [Linked],
+  unreadable: [Event],
+) {
   claim is_left_alone(pairing)
   claim every id, _ in (old pairing).skipped { pairing.skipped.has(id) }
   claim every found in pairing.uncopied { (old pairing).uncopied.has(found) }
@@ -61,7 +68,9 @@ pub fn leave_alone(edit pairing: Pairing, calendars: Calendars, unpaired: [Linke
 
   if pairing.skipped.is_empty() { return }
 
-  for id in series_of_skipped_events(pairing, unpaired) {
+  held_up = series_of_skipped_events(pairing, unpaired)
+    + twins.series_of_unreadable(unreadable, pairing.uncopied)
+  for id in held_up {
     _ = pairing.skipped.get_or_insert(:series(id), "an event of one of its meetings can't be read")
   }
 
@@ -94,8 +103,7 @@ fn has_skipped(skipped: Map<ItemId, Text>, linked: Linked) -> Bool {
   skipped.has(:event(linked.event.id)) or skipped.has(:series(linked.link.series))
 }
 
-// The series that an unreadable event stands for a meeting of. If it has no note and its end can't
-// be read, it may still be one that the user put on both calendars.
+// The series that an unreadable event stands for a meeting of.
 fn series_of_skipped_events(pairing: Pairing, unpaired: [Linked]) -> List<Text> {
   var ids = List<Text>()
   for linked in unpaired {
@@ -105,16 +113,6 @@ fn series_of_skipped_events(pairing: Pairing, unpaired: [Linked]) -> List<Text> 
   for _, pair in pairing.pairs {
     if pairing.skipped.has(:event(pair.linked.event.id)) {
       ids += [pair.linked.link.series, pair.occurrence.series]
-    }
-  }
-
-  unread = pairing.new_events.filter(event => pairing.skipped.has(:event(event.id)))
-  starts = Set.of(unread.map(event => (event.title, event.time.start)))
-  for found in pairing.uncopied {
-    meeting = found.meeting else continue
-    if starts.has((meeting.title, meeting.time.start))
-        or found.is_private and starts.has((busy_title, meeting.time.start)) {
-      ids.push(found.series)
     }
   }
 
