@@ -1,7 +1,7 @@
 // Decides what a sync has to leave alone because of an item that it can't read or expand.
 import time { Date }
-import ./calendars { Calendars, Flaw, ItemId }
-import ./clues { Clues }
+import ./calendars { Calendars, ItemId }
+import ./clues { Clues, Remains }
 import ./event { Event }
 import ./families { Families }
 import ./linked { Linked }
@@ -171,15 +171,10 @@ fn possible_twins(pairing: Pairing, calendars: Calendars) -> List<Text> {
   var clues = Clues(pairing.new_events)
   for id, series in calendars.series {
     if not pairing.skipped.has(:series(id)) { continue }
-    flaw = calendars.flaws.get(:series(id))
-    clues.add(series, flaw)
-
-    // A second half that's yet to be made has its own times and exceptions, but this one's title.
+    remains = Remains.of(series, calendars.flaws.get(:series(id)))
+    clues.add(remains)
     if to_series.missing_successor(calendars, series) is some(tail) {
-      clues.add(tail, flaw.map(found => Flaw {
-        ..found,
-        unread: found.unread.intersection(Set.of<Text>(["title"])),
-      }))
+      clues.add(Remains.of_second_half(tail, remains))
     }
   }
 
