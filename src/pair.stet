@@ -1,7 +1,9 @@
 // One meeting as both calendars have it.
+import ./calendars { Change, changes_between }
+import ./link { Link }
 import ./linked { Linked }
 import ./meeting { Details }
-import ./merge { merge }
+import ./merge { Base, merge }
 import ./occurrence { Occurrence }
 import ./privacy { is_busy }
 
@@ -37,4 +39,38 @@ pub fn Pair.merged(self) -> Details? {
   }
 
   merge(@linked.link.agreed(), @series_version(), @linked.event_version())
+}
+
+// The event has an edit that the series has yet to take.
+pub fn Pair.has_edit(self) -> Bool { not @is_past and @merged() != @occurrence.meeting }
+
+// What taking that edit does to the series.
+pub fn Pair.changes(self) -> List<Change> { changes_between(@occurrence.meeting, @merged()) }
+
+// Records that the series has taken account of the event as it is now, unless the pair is past. An
+// event that has yet to be deleted isn't recorded as canceled, or an edit to it would go
+// unreported.
+pub fn Pair.receipt(self) -> Link {
+  base: Base = if @is_past or @linked.link.base is :canceled {
+    @linked.link.base
+  } else {
+    Base.of(@linked.event.meeting())
+  }
+
+  link = @occurrence.link(@linked.event.id, base, @linked.link.hidden)
+  Link { ..link, serial: @linked.link.serial + 1 }
+}
+
+pub spec fn is_canceled(pair: Pair) -> Bool {
+  pair.linked.event.deleted
+    or pair.linked.link.base is :canceled
+    or pair.linked.is_canceled_in_series
+}
+
+// A canceled event hasn't moved, whatever its time is. Nor has one that was made all-day or timed.
+pub spec fn is_moved(pair: Pair) -> Bool {
+  not is_canceled(pair)
+    and pair.linked.link.base is :live(agreed)
+    and pair.linked.event.time.span() != agreed.time
+    and pair.linked.event.time.is_all_day() == agreed.time.is_all_day()
 }

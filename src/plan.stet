@@ -4,6 +4,7 @@ import ./calendars { Calendars, ItemId, Write }
 import ./conflicts { Conflict }
 import ./meeting { Window }
 import ./pairing { Pairing }
+import ./split
 import ./to_events
 import ./to_series
 
@@ -26,7 +27,7 @@ pub fn next(calendars: Calendars, window: Window, set_aside: Set<ItemId> = Set()
   var plan = Plan { conflicts: conflicts.find(pairing), skipped: pairing.skipped }
 
   // Each stage builds on the one before, so it waits until that has nothing left to write.
-  plan.add(to_series.finish_splits(calendars), set_aside)
+  plan.add(split.second_writes(calendars), set_aside)
   if plan.writes.is_empty() {
     plan.add(to_events.settle_cancellations(calendars, pairing), set_aside)
   }

@@ -8,7 +8,7 @@ import ./linked { Linked }
 import ./pairing { Pairing }
 import ./past_notes
 import ./reschedule
-import ./to_series
+import ./split
 import ./twins
 
 // Nothing that a write is planned from is a skipped item, or belongs to a skipped series.
@@ -173,7 +173,7 @@ fn possible_twins(pairing: Pairing, calendars: Calendars) -> List<Text> {
     if not pairing.skipped.has(:series(id)) { continue }
     remains = Remains.of(series, calendars.flaws.get(:series(id)))
     clues.add(remains)
-    if to_series.missing_successor(calendars, series) is some(tail) {
+    if split.missing_successor(calendars, series) is some(tail) {
       clues.add(Remains.of_second_half(tail, remains))
     }
   }

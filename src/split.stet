@@ -1,12 +1,15 @@
 // Notices when all of a series' later meetings have moved, and says it with a rule in place of an
 // exception for each. Only the meetings with copies are evidence, since the user saw no others.
-part proofs/split
+part split_writes, proofs/split
 
 import time { Date }
+import ./calendars { Calendars, Change, Write, changes_between }
+import ./link { Link }
 import ./meeting { Details, Span }
+import ./pair { Pair, is_moved }
 import ./recurrence { End, Positive, Rule }
 import ./schedule { Schedule }
-import ./series { Exception, Series, Slot }
+import ./series { Exception, Series, SeriesNote, Slot, Successor, known_or_utc }
 
 // One meeting that moves is an exception.
 const min_moved = 2

@@ -1,14 +1,13 @@
 // Plans the writes that turn edits of single events into changes to their series.
 import time
-import ./calendars { Calendars, Change, Write, changes_between }
+import ./calendars { Calendars, Write }
 import ./event { Event }
 import ./link { Link, Pattern }
-import ./meeting { Details, Time }
-import ./merge { Base }
-import ./pair { Pair }
+import ./meeting { Time }
+import ./pair { Pair, is_canceled, is_moved }
 import ./pairing { Pairing }
 import ./schedule { Schedule }
-import ./series { Exception, Series, SeriesNote, Slot, Successor, known_or_utc }
+import ./series { Exception, Series, SeriesNote, Slot }
 import ./split { Split }
 
 pub fn writes(calendars: Calendars, pairing: Pairing) -> List<Write> {
@@ -20,12 +19,12 @@ pub fn writes(calendars: Calendars, pairing: Pairing) -> List<Write> {
   groups = pairing.pairs.values().group_by(pair => pair.occurrence.series)
   for id, pairs in groups {
     invariant if writes.is_empty() {
-      every done, group in groups { _rest.has(done) or not group.any(has_edit) }
+      every done, group in groups { _rest.has(done) or not group.any(Pair.has_edit) }
     }
 
     series = calendars.series.get(id) else panic("a pair's series is listed")
     schedule = pairing.families.schedules.get(id) else panic("a pair's series has a schedule")
-    if pairs.any(has_edit) {
+    if pairs.any(Pair.has_edit) {
       writes.push(take_edits(calendars, series, schedule, pairing.families.relatives(id), pairs))
     }
   }
@@ -53,10 +52,6 @@ fn import_event(event: Event) -> Write {
   }
 
   Write { item: :series(series), changes: [:added(meeting)] }
-}
-
-fn has_edit(pair: Pair) -> Bool {
-  not pair.is_past and pair.merged() != pair.occurrence.meeting
 }
 
 fn take_edits(
@@ -89,25 +84,25 @@ fn take_edits(
       and (identical(saved, Series { ..edited, bridge: saved.bridge })
           and keeps_successor(saved, before, calendars)
         or any found: Split {
-          split.is_split_of(found, edited, schedule) and saves(saved, found)
+          split.is_split_of(found, edited, schedule) and split.saves(saved, found)
         })
   }
 
-  edited = pairs.filter(has_edit)
+  edited = pairs.filter(Pair.has_edit)
   var series = with_edits(before, pairs)
 
   var note = copy before.bridge else SeriesNote {}
   note.receipts.retain(receipt => is_needed(calendars, receipt))
-  if missing_successor(calendars, before) is none { note.successor = none }
+  if split.missing_successor(calendars, before) is none { note.successor = none }
 
   // The note has room for one successor, so a second split can't begin before the first is done.
-  if note.successor is none and find_split(series, schedule, pairs) is some(found) {
-    return split_write(found, note, relatives, pairs)
+  if note.successor is none and split.find_in_edits(series, schedule, pairs) is some(found) {
+    return split.first_write(found, note, relatives, pairs)
   }
 
-  note.receipts += edited.map(receipt_for)
+  note.receipts += edited.map(Pair.receipt)
   series.bridge = note
-  Write { item: :series(series), changes: edited.flat_map(changes_of) }
+  Write { item: :series(series), changes: edited.flat_map(Pair.changes) }
 }
 
 fn with_edits(before: Series, pairs: [Pair]) -> Series {
@@ -126,7 +121,7 @@ fn with_edits(before: Series, pairs: [Pair]) -> Series {
 
   var series = copy before
   for pair in pairs {
-    if not has_edit(pair) { continue }
+    if not pair.has_edit() { continue }
     slot = pair.occurrence.slot
     series.set_meeting(slot, pair.merged())
 
@@ -176,199 +171,8 @@ spec fn is_edited(pair: Pair) -> Bool {
     or not (pair.linked.link.base is :live(agreed) and pair.linked.event.meeting() == agreed)
 }
 
-spec fn is_canceled(pair: Pair) -> Bool {
-  pair.linked.event.deleted
-    or pair.linked.link.base is :canceled
-    or pair.linked.is_canceled_in_series
-}
-
-// A canceled event hasn't moved, whatever its time is. Nor has one that was made all-day or timed.
-spec fn is_moved(pair: Pair) -> Bool {
-  not is_canceled(pair)
-    and pair.linked.link.base is :live(agreed)
-    and pair.linked.event.time.span() != agreed.time
-    and pair.linked.event.time.is_all_day() == agreed.time.is_all_day()
-}
-
-fn changes_of(pair: Pair) -> List<Change> {
-  changes_between(pair.occurrence.meeting, pair.merged())
-}
-
-// Records that the series has taken account of the event as it is now, unless the pair is past. An
-// event that has yet to be deleted isn't recorded as canceled, or an edit to it would go
-// unreported.
-fn receipt_for(pair: Pair) -> Link {
-  linked = pair.linked
-  base: Base = if pair.is_past or linked.link.base is :canceled {
-    linked.link.base
-  } else {
-    Base.of(linked.event.meeting())
-  }
-
-  link = pair.occurrence.link(linked.event.id, base, linked.link.hidden)
-  Link { ..link, serial: linked.link.serial + 1 }
-}
-
 // A receipt has done its job once the event has a later note of its own.
 fn is_needed(calendars: Calendars, receipt: Link) -> Bool {
   own = calendars.events.get(receipt.event)?.link() else return true
   own.serial <= receipt.serial
-}
-
-// ## Splits
-
-fn find_split(series: Series, schedule: Schedule, pairs: [Pair]) -> Split? {
-  claim if result is not none { pairs.any(pair => is_moved(pair)) }
-  claim if result is some(found)
-      and schedule.expands(series)
-      and every pair in pairs { schedule.has(pair.occurrence.slot.date) } {
-    split.is_split_of(found, series, schedule)
-  }
-
-  // Making a meeting all-day or timed isn't a move.
-  moved = pairs.filter(pair => {
-    has_edit(pair)
-      and (pair.occurrence.meeting, pair.merged()) is (some(before), some(after))
-      and after.time != before.time
-      and after.time.is_all_day() == before.time.is_all_day()
-  })
-
-  copied = pairs.map(pair => pair.occurrence.slot).sorted_by(slot => slot.date)
-  split.find(series, schedule, copied, try moved.map(pair => pair.occurrence.slot.date).max())
-}
-
-// The whole split is decided by this one write, so it's never half forgotten, and no meeting is
-// ever in two series.
-fn split_write(
-  found: Split,
-  take note: SeriesNote,
-  relatives: [read Schedule],
-  pairs: [Pair],
-) -> Write {
-  claim result.item is :series(saved) and saves(saved, found)
-
-  tail = found.tail
-  var tail_id = copy tail.id, changes = List<Change>()
-  if found.head is some(head) {
-    tail_id = link.successor_id(head.id, head.version else panic("a listed series has a version"))
-    note.successor = Successor {
-      id: tail_id,
-      time: tail.time,
-      zone: tail.zone,
-      private: tail.private,
-      rule: tail.rule,
-      exceptions: tail.exceptions,
-    }
-  }
-
-  // Each copy in a week that the split changes gets a receipt with that week as it will be, or the
-  // split would be taken for one of the user's, which can leave a week unclear.
-  (earlier, later) = (found.head.map(schedule_of), schedule_of(tail))
-  var beside_head: List<read Schedule> = copy relatives
-  var beside_tail: List<read Schedule> = copy relatives
-  beside_head.push(later)
-  if earlier is some(schedule) { beside_tail.push(schedule) }
-
-  for pair in pairs {
-    if found.new_dates.get(pair.occurrence.slot.date) is some(date) {
-      pattern = later.pattern(date, beside_tail)
-      note.receipts.push(Link { ..receipt_for(pair), series: tail_id, date, pattern })
-      if has_edit(pair) { changes += changes_apart_from_time(pair) }
-    } else {
-      schedule = earlier else panic("a meeting before the split is in its first half")
-      pattern = schedule.pattern(pair.occurrence.slot.date, beside_head)
-      if has_edit(pair) or pattern != pair.occurrence.pattern {
-        note.receipts.push(Link { ..receipt_for(pair), pattern })
-      }
-
-      if has_edit(pair) { changes += changes_of(pair) }
-    }
-  }
-
-  changes.push(
-    if found.head is none {
-      continuation(tail)
-    } else {
-      :split(Details { title: tail.title, time: found.from.usual_time })
-    }
-  )
-  Write { item: :series(Series { ..(found.head else tail), bridge: note }), changes }
-}
-
-fn schedule_of(half: Series) -> Schedule {
-  Schedule.of(half) catch _ {
-    panic("the whole series and its new rule have been read before")
-  }
-}
-
-// It's the first half, with the second in its note, or else the second if that's all there is.
-spec fn saves(saved: Series, found: Split) -> Bool {
-  identical(saved, Series { ..(found.head else found.tail), bridge: saved.bridge })
-    and (found.head is none
-      or holds_successor(saved, found.tail)
-        and saved.bridge?.successor?.zone == found.tail.zone
-        and saved.bridge?.successor?.private == found.tail.private)
-}
-
-spec fn holds_successor(head: Series, tail: Series) -> Bool {
-  head.bridge?.successor is some(successor)
-    and successor.time == tail.time
-    and successor.rule == tail.rule
-    and identical(successor.exceptions, tail.exceptions)
-}
-
-fn changes_apart_from_time(pair: Pair) -> List<Change> {
-  (some(before), some(after)) =
-    (pair.occurrence.meeting, pair.merged()) else return changes_of(pair)
-  changes_between(Details { ..before, time: after.time }, after)
-}
-
-fn continuation(tail: Series) -> Change {
-  :continued(Details { title: tail.title, time: tail.time.span() }, tail.rule else "")
-}
-
-// Creates the second half of each split that only has its first, if that can be read.
-pub fn finish_splits(calendars: Calendars) -> List<Write> {
-  calendars.series
-    .filter_map((id, series) => {
-      if calendars.is_unreadable(:series(id)) { none } else { missing_successor(calendars, series) }
-    })
-    .map(tail => Write { item: :series(tail), changes: [continuation(tail)] })
-}
-
-// A successor that the user has deleted is still listed, so it isn't created again.
-pub fn missing_successor(calendars: Calendars, series: Series) -> Series? {
-  // The second half is created as it was noted, exactly if the server has never had it.
-  claim (result is not none)
-    == (series.bridge?.successor is some(noted) and not calendars.series.has(noted.id))
-  claim if result is some(tail) {
-    holds_successor(series, tail)
-      and tail.id == series.bridge?.successor?.id
-      and not tail.deleted
-      and (tail.title, tail.location, tail.notes) == (series.title, series.location, series.notes)
-      and tail.is_private() == (series.is_private() or series.bridge?.successor?.private == true)
-      and if series.time.is_all_day() and not tail.time.is_all_day() {
-        tail.zone == known_or_utc(series.bridge?.successor?.zone else series.zone)
-      } else {
-        tail.zone == series.zone
-      }
-  }
-
-  successor = try series.bridge?.successor
-  if calendars.series.has(successor.id) { return none }
-
-  needs_own_zone = series.time.is_all_day() and not successor.time.is_all_day()
-  Series {
-    ..series,
-    id: successor.id,
-    version: none,
-    deleted: false,
-    family: series.family_id(),
-    private: if successor.private == true { true } else { series.private },
-    time: successor.time,
-    zone: if needs_own_zone { known_or_utc(successor.zone else series.zone) } else { series.zone },
-    rule: successor.rule,
-    exceptions: successor.exceptions,
-    bridge: none,
-  }
 }
