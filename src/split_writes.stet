@@ -34,58 +34,81 @@ pub fn first_write(
 ) -> Write {
   claim result.item is :series(saved) and saves(saved, found)
 
-  tail = found.tail
-  var tail_id = copy tail.id, changes = List<Change>()
+  var tail_id = copy found.tail.id
   if found.head is some(head) {
     tail_id = link.successor_id(head.id, head.version else panic("a listed series has a version"))
-    note.successor = Successor {
-      id: tail_id,
-      time: tail.time,
-      zone: tail.zone,
-      private: tail.private,
-      rule: tail.rule,
-      exceptions: tail.exceptions,
-    }
+    note.successor = as_successor(found.tail, tail_id)
   }
 
-  // Each copy in a week that the split changes gets a receipt with that week as it will be, or the
-  // split would be taken for one of the user's, which can leave a week unclear.
-  (earlier, later) = (found.head.map(schedule_of), schedule_of(tail))
+  note.receipts += found.receipts(tail_id, relatives, pairs)
+  series = Series { ..(found.head else found.tail), bridge: note }
+  Write { item: :series(series), changes: found.changes(pairs) }
+}
+
+fn as_successor(tail: Series, id: Str) -> Successor {
+  Successor {
+    id,
+    time: tail.time,
+    zone: tail.zone,
+    private: tail.private,
+    rule: tail.rule,
+    exceptions: tail.exceptions,
+  }
+}
+
+// Each copy in a week that the split changes gets a receipt with that week as it will be, or the
+// split would be taken for one of the user's, which can leave a week unclear.
+fn Split.receipts(self, tail_id: Str, relatives: [read Schedule], pairs: [Pair]) -> List<Link> {
+  (earlier, later) = (@head.map(schedule_of), schedule_of(@tail))
   var beside_head: List<read Schedule> = copy relatives
   var beside_tail: List<read Schedule> = copy relatives
   beside_head.push(later)
   if earlier is some(schedule) { beside_tail.push(schedule) }
 
+  var receipts = List<Link>()
   for pair in pairs {
-    if found.new_dates.get(pair.occurrence.slot.date) is some(date) {
+    if @new_dates.get(pair.occurrence.slot.date) is some(date) {
       pattern = later.pattern(date, beside_tail)
-      note.receipts.push(Link { ..pair.receipt(), series: tail_id, date, pattern })
-      if pair.has_edit() { changes += changes_apart_from_time(pair) }
+      receipts.push(Link { ..pair.receipt(), series: tail_id, date, pattern })
     } else {
       schedule = earlier else panic("a meeting before the split is in its first half")
       pattern = schedule.pattern(pair.occurrence.slot.date, beside_head)
       if pair.has_edit() or pattern != pair.occurrence.pattern {
-        note.receipts.push(Link { ..pair.receipt(), pattern })
+        receipts.push(Link { ..pair.receipt(), pattern })
       }
-
-      if pair.has_edit() { changes += pair.changes() }
     }
   }
 
-  changes.push(
-    if found.head is none {
-      continuation(tail)
-    } else {
-      :split(Details { title: tail.title, time: found.from.usual_time })
-    }
-  )
-  Write { item: :series(Series { ..(found.head else tail), bridge: note }), changes }
+  receipts
 }
 
 fn schedule_of(half: Series) -> Schedule {
   Schedule.of(half) catch _ {
     panic("the whole series and its new rule have been read before")
   }
+}
+
+// The report has one line for all the moves, after any other edits.
+fn Split.changes(self, pairs: [Pair]) -> List<Change> {
+  var changes = List<Change>()
+  for pair in pairs {
+    if not pair.has_edit() { continue }
+    is_in_tail = @new_dates.has(pair.occurrence.slot.date)
+    changes += if is_in_tail { changes_apart_from_time(pair) } else { pair.changes() }
+  }
+
+  first_moved = Details { title: @tail.title, time: @from.usual_time }
+  changes.push(if @head is none { continuation(@tail) } else { :split(first_moved) })
+  changes
+}
+
+fn changes_apart_from_time(pair: Pair) -> List<Change> {
+  (some(before), some(after)) = (pair.occurrence.meeting, pair.merged()) else return pair.changes()
+  changes_between(Details { ..before, time: after.time }, after)
+}
+
+fn continuation(tail: Series) -> Change {
+  :continued(Details { title: tail.title, time: tail.time.span() }, tail.rule else "")
 }
 
 // It's the first half, with the second in its note, or else the second if that's all there is.
@@ -102,15 +125,6 @@ spec fn holds_successor(head: Series, tail: Series) -> Bool {
     and successor.time == tail.time
     and successor.rule == tail.rule
     and identical(successor.exceptions, tail.exceptions)
-}
-
-fn changes_apart_from_time(pair: Pair) -> List<Change> {
-  (some(before), some(after)) = (pair.occurrence.meeting, pair.merged()) else return pair.changes()
-  changes_between(Details { ..before, time: after.time }, after)
-}
-
-fn continuation(tail: Series) -> Change {
-  :continued(Details { title: tail.title, time: tail.time.span() }, tail.rule else "")
 }
 
 // Creates the second half of each split that only has its first, if that can be read.
