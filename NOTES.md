@@ -1,7 +1,7 @@
 # Notes
 
 There are no open questions. README.md's known limits say where the bridge falls short of these
-rules.
+rules. The bridge's "note" is what README.md calls an event's record.
 
 ## Rules that must always hold
 1. After a sync, each meeting in the window is on each of my calendars exactly once.

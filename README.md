@@ -1,31 +1,73 @@
 # Recurring Calendar Bridge
 
-A command that keeps two calendar servers in step. One stores repeating series with exceptions, and
-the other only single events. The bridge copies each meeting of the coming window as an event, and
-turns edits of those events back into exceptions. When all later meetings move, it splits the series,
-unless they were brought forward past the date of the meeting before them.
+This command is for someone who keeps two calendars, and wants changes in either to reach the other.
 
-- The title, location, notes and time are synced. A new event becomes a series with no rule.
-- If both calendars changed the same field, the series calendar wins, and the report gives the value
-  that lost. A cancellation beats any edit.
-- You can't restore a canceled meeting. That looks the same as a calendar app that drops a series'
-  exceptions, so the bridge cancels it again and says so. Make a new event instead.
-- If the window's last two or more meetings of a series all move to one new pattern, that counts as
-  all later meetings, and those beyond the window move too.
-- If a second half's very first meeting moves too, that half just moves, even to beside its first.
+- The *series calendar* stores a repeating meeting as one *series*. That has a rule, such as "every
+  Monday", and an *exception* for each meeting that differs from the rule.
+- The *event calendar* only stores single *events*, so it needs one for every meeting.
 
-## Running it
+Each run of the bridge is one *sync*. It makes an event, called a *copy*, for each meeting in the
+*window*, which is the next 90 days unless you choose otherwise. When you edit or delete a copy, the
+next sync turns that into an exception. It reports what it changed, and any meeting that was edited
+on both calendars.
 
-`stet build` makes tmp/main. This tries it on two demo servers, which stop after an hour:
+## How to sync
 
+The bridge needs each server's address and token. [API.md](API.md) says what the servers have to
+offer. To try it on a demo server, which plays both and stops after an hour, run this:
+
+    stet build
     python3 demo/servers.py 8080 &
     export SERIES_URL=http://127.0.0.1:8080 SERIES_TOKEN=demo
     export EVENTS_URL=http://127.0.0.1:8080 EVENTS_TOKEN=demo
-    sleep 1; tmp/main --days 14 --dry-run
+    sleep 1
     tmp/main --days 14
 
-`--days` sets the window, from 1 to 3660 days, and is 90 by default. `--dry-run` saves nothing. The
-bridge keeps no files, so it can run from cron, on any machine. It reports in your time zone:
+The demo has a weekly series and two events, which all begin tomorrow. The report is in your time
+zone. On 2027-01-07, in UTC, it was:
+
+    series: added "Lunch" at Fri 2027-01-08 12:00 UTC
+    series: added "Trip" on Fri 2027-01-08
+    events: added "Standup" at Fri 2027-01-08 09:00 UTC
+    events: added "Standup" at Fri 2027-01-15 09:00 UTC
+    4 changes, 0 conflicts
+
+Each change begins with the calendar that it was made on. If you run the last command again, it
+prints `0 changes, 0 conflicts`.
+
+`--days` sets the window, from 1 to 3660 days. With `--dry-run`, the bridge prints its report and
+saves nothing.
+
+| Exit code | Meaning |
+|-|-|
+| 0 | The calendars are in step. |
+| 1 | They're in step, and the report has a conflict for you to read. |
+| 2 | An option or a setting is wrong. |
+| 3 | A server failed, an item was skipped, or a conflict couldn't be printed. It's safe to run it again. |
+
+The bridge keeps no files, so it can run from cron, on any machine. It remembers the last sync by a
+*record* for each event, which says which meeting that stands for and how it looked. The servers
+store these records out of sight, in the field `bridge`.
+
+If several machines run the bridge, upgrade all of them. An older version can't read all-day
+meetings, and shows the details of private ones again.
+
+## What a sync does
+
+- It syncs each meeting's title, location, notes and time.
+- It copies an event of your own to the series calendar, as a series with no rule.
+- If a meeting was edited on both calendars, it reports a *conflict*. Where both changed the same
+  field, the series calendar wins, and the report gives the value that lost. A cancellation beats
+  any edit.
+- It doesn't let you restore a canceled meeting. That looks the same as a calendar app that drops a
+  series' exceptions, so the bridge cancels it again and says so. Make a new event instead.
+- When all later meetings of a series move, it *splits* the series. The *first half* ends before
+  them, and a new series, the *second half*, has their new times. It doesn't if they were brought
+  forward past the date of the meeting before them.
+- You only see the window's meetings. So if its last two or more of a series move to one new
+  pattern, that counts as all later meetings, and those beyond the window move too.
+
+The report of a conflict and a split looks like this:
 
     conflict: "Standup" at Mon 2027-03-08 10:00 UTC was edited on both calendars
       series: notes "Bring slides"
@@ -36,15 +78,7 @@ bridge keeps no files, so it can run from cron, on any machine. It reports in yo
     series: "Standup" now repeats from Tue 2027-03-16 14:00 UTC for 60 min, FREQ=WEEKLY
     3 changes, 1 conflict
 
-| Exit code | Meaning |
-|-|-|
-| 0 | The calendars are in step. |
-| 1 | They're in step, and some meeting was edited on both, or canceled in an unclear week. |
-| 2 | An option or a setting is wrong. |
-| 3 | A server failed, an item was skipped, or a conflict couldn't be printed. It's safe to run it again. |
-
-[API.md](API.md) says what the servers have to offer, and [NOTES.md](NOTES.md) has the finer rules.
-[REVIEWS.md](REVIEWS.md) lists known bugs and gaps.
+[NOTES.md](NOTES.md) has the rules that must always hold, and the finer ones.
 
 ## All-day meetings
 
@@ -59,7 +93,7 @@ calendars, on the same dates, and those are reported the same in every time zone
 - You can make one meeting all-day or timed on either calendar. In a series that repeats, that's an
   exception. However many copies you change in that way, the series doesn't split or move.
 - To make a whole series all-day or timed, do it on the series calendar. Its copies and
-  cancellations follow, as in any reschedule.
+  cancellations follow, as they do when you move a series.
 - If all later meetings of an all-day series move or change length together, it's split.
 - An all-day meeting is never taken for a timed one, even one from midnight to midnight.
 
@@ -82,7 +116,6 @@ copies has its time, the title "Busy", and no location or notes, whatever its ex
 - You can hide a private meeting's copy by hand, without waiting for a sync. While it's titled
   "Busy", neither that nor a blank location or notes changes the meeting's real details.
 - After a run that exits with 3, some copies may still show their details.
-- An older version of the bridge shows the details again, so upgrade every machine that runs it.
 
 The report is only for you. It words a change to a copy by what that shows, and a change to a series
 or a conflict by the real details:
@@ -92,11 +125,14 @@ or a conflict by the real details:
 
 ## Skipped series
 
-A series is skipped if it or one of its copies can't be read, if its zone or rule isn't understood,
-or if its server no longer lists it. That's reported, and it and its copies are left alone. You may have your own events of its meetings, and copying those would double them. So a
-new event waits, and is reported as skipped too, if its title and time could be those of one of the
-series' meetings. Whichever of the two the series can't tell counts as matching. Other new events
-are still synced.
+The bridge *skips* an event that it can't read, which means that it reports it and leaves it alone.
+It skips a series, with its copies, if it can't read that or one of the copies, if it doesn't
+understand the series' zone or rule, or if the server no longer lists the series.
+
+You may have your own events of a skipped series' meetings, and copying those would double them. So
+a new event waits, and is reported as skipped too, if its title and time could be those of one of
+the meetings. Whichever of the two the series can't tell counts as matching. Other new events are
+still synced.
 
 If the series can tell neither, as when its title is unreadable and its zone is unknown, the event
 doesn't wait. It's copied as a new meeting, and is on both calendars twice once you've corrected the
@@ -104,8 +140,9 @@ series. If the series is private, that event's details stay visible.
 
 ## Cancellations when a series is rescheduled
 
-The servers can't say which meeting is which. When you reschedule or split a series on the series
-calendar, each cancellation follows its meeting, unless its week is unclear.
+The servers can't say which meeting is which. When you *reschedule* a series, by changing its start
+or its rule, or split it yourself, each cancellation follows its meeting, unless its week is
+unclear.
 
 A week is *unclear* if the change took some dates from it and gave it others, and either their
 numbers differ, or a meeting would have to pass one that stays. So it is when Monday and Wednesday
@@ -130,10 +167,33 @@ The rule has its limits:
   and adding another before the next leaves no week unclear, and moves no cancellation.
 - It only knows of the cancellation of a meeting that it had copied.
 
+## Known limits
+
+- An edit is dropped, with no report, if its meeting is over by the next sync.
+- Each half of a split has to be made private. Making the first half private doesn't hide the
+  second.
+- Two event calendars can't share one series calendar. A sync with one can undo an edit that came
+  from the other.
+- A whole second half can be brought forward beside its first. If its very first meeting moves too,
+  it just moves, however early that is.
+- A split can be missed once an exception has brought a meeting into the window from beyond it. The
+  moved meetings then stay exceptions, and later ones keep their old time.
+- A canceled meeting can come back if you move both halves of a split in its week, one on each
+  calendar, and the sync is cut short. The next sync reports the week as unclear, so that you can
+  cancel again.
+- If your own event of a meeting fills in a field that the series left blank, the conflict can say
+  `kept: not canceled` instead of what was kept. The calendars themselves are right.
+- Editing the event of a series with no rule drops any fields of that series' exception that the
+  bridge doesn't know.
+- A sync may write nothing, and exit with 3, if a series has several fields that the bridge doesn't
+  know, and its server lists them in another order each time.
+- Five writes that get a 501 or a 507 stop the run, as if the whole server were down. So five new
+  events that a full server won't take hold up other changes on every run.
+
 ## What's proved
 
-Each proof is about one step of a sync, and holds for timed and all-day meetings alike. They all
-share these gaps:
+A test tries some inputs, but a proof, which the compiler checks, covers them all. Each proof is
+about one step of a sync, and holds for timed and all-day meetings alike. They all share these gaps:
 
 - They take it as given which event stands for which meeting, and which meetings are in the
   window or over. That's only tested. An event that's matched to the wrong meeting can still cancel
@@ -145,8 +205,8 @@ share these gaps:
 These are proved:
 
 - **Merging.** A meeting is canceled exactly if either calendar has canceled it, or it was canceled
-  at the last sync. Otherwise each field has the series' edit, or else the event's. With no note
-  from the last sync, the series wins and the event fills in its blanks.
+  at the last sync. Otherwise each field has the series' edit, or else the event's. With no record
+  of the last sync, the series wins and the event fills in its blanks.
 - **Conflicts.** If a coming meeting and its event have both changed since the last sync, that's
   printed before either is overwritten. The conflict holds both versions and the one that's kept.
   Its wording and the exit code are only tested.
@@ -168,61 +228,68 @@ These are proved:
   begins on the rule's date and has as many days as the first, unless it would end after 9999. A
   timed series' rule gives timed ones. Making a copy all-day or timed never by itself splits or
   moves a series that repeats. A split's halves are all-day exactly if the series was. Reading and
-  writing the dates, UNTIL and the zone of a meeting that becomes timed are only tested.
+  writing the dates, the rule's last date and the zone of a meeting that becomes timed are only
+  tested.
 - **Private meetings.** When a sync ends with nothing skipped and no failed write, each copy of a
   private meeting is "Busy" and blank, unless it's deleted or over. A new copy is so from the start,
   and has its meeting's time. Moving a "Busy" copy doesn't change the meeting's real title, location
   or notes. Both halves of a private series' split are private. Telling from `private` which
-  meetings are private is only tested, and so is moving a copy that has no note from the bridge. So
-  are hiding a copy by hand, and finding your own events of a private meeting.
+  meetings are private is only tested, and so is moving a copy that has no record. So are hiding a
+  copy by hand, and finding your own events of a private meeting.
 - **Not coming back.** A sync never restores a meeting's deleted copy, and only deletes its copy if
   the series has canceled it. It never copies a canceled meeting, or reuses an event's id. Nor does
   it copy a date of a series again, even if you've deleted the first copy. One exception is a copy
   that the bridge itself removed because its meeting was gone, and that you hadn't canceled. The
-  other is a series' only meeting, if the cancellation's note says that it's a different one. It's only
-  tested that the note is right, that the series has no more meetings, and that a cancellation
-  follows its meeting to a new date.
-- **Copies.** Every write that brings the event calendar into step carries the bridge's note. A new
-  copy never gets an id that a series has a note about, as it may from an earlier event calendar.
-  The step that picks out new events passes over any that has been copied to the series calendar.
-- **Unknown fields in a time.** An edit keeps them in an event, in a series, and in an exception
-  while that has a time. Both halves of a split have the series' own. That they're read and written
-  back, and never reach the other calendar, is only tested.
+  other is a series' only meeting, if the canceled copy's record says that it's a different one.
+  It's only tested that the record is right, that the series has no more meetings, and that a
+  cancellation follows its meeting to a new date.
+- **Copies.** Every write that brings the event calendar into step carries the event's record. A new
+  copy never gets an id that a series holds a record about, as it may from an earlier event
+  calendar. The step that picks out new events passes over any that has been copied to the series
+  calendar.
+- **Unknown fields in a time.** A server may put fields that the bridge doesn't know inside a
+  `time`. An edit keeps them in an event, in a series, and in an exception while that has a time.
+  Both halves of a split have the series' own. It's only tested that they're read and written back,
+  and never reach the other calendar.
 - **Skipping.** Each item that was found unreadable is skipped, unless it's deleted. No skipped
   event, and no meeting or copy of a skipped series, is merged or copied. Reading the items is only
   tested, and so is choosing which other series and which new events have to wait for one.
-- **A dry run** never calls the function that saves.
+- **Dry runs.** A dry run never calls the function that saves.
 
 The proofs about a series' write also assume that each event was matched to a date that the series
 has.
 
 ## What's checked at run time
 
-- An event with a note of its own isn't copied as new.
+The bridge checks these on every call, and stops if one fails:
+
+- An event that carries its own record isn't copied as new.
 - The rule of each half of a split reads back just as it was written.
 
 ## What's only tested
 
-- Which event stands for which meeting, above all once its series has been rescheduled. So it's only
-  tested that each meeting is on each calendar exactly once, and that an edit or a cancellation
-  finds the right one. Random histories of edits and killed runs follow each meeting's place, notes
-  and time, in two series with daily to yearly rules, ends, changes of the clocks and a window that
-  moves on. The series may be all-day, and they or their meetings may change from one kind to the
-  other. A series may also become private, or stop being so. The histories reschedule a series by a
-  few days at most. Moves into another week or month, and changes of a rule's frequency, are tested
-  one at a time. Unclear weeks are compared with a plain reading of the rule above, on random days,
-  ends and splits.
-- That an unreadable item doubles, restores and cancels nothing. Each kind of flaw is tried in each
-  kind of item in the middle of a split, and the random histories make items unreadable too. Which
-  new events wait for a skipped series is compared with a plain reading of the rule above.
-- That moving one meeting never cancels it. After random cancellations and changes of rule, a
-  meeting is moved in each way onto each date that has lost a copy.
-- That the bridge takes none of its own writes for an edit. Each random history ends by filling a
-  new event calendar.
-- That the notes record what each calendar had at the last sync.
-- Reading and expanding rules, and choosing when and how to split. These are also compared with
-  python-dateutil over ten years.
-- The report of changes, and recovery from lost replies, failing servers, kills and runs at the same
-  time.
+- It's only tested which event stands for which meeting, above all once its series has been
+  rescheduled. So it's only tested that each meeting is on each calendar exactly once, and that an
+  edit or a cancellation finds the right one.
+- Random histories of edits and killed runs follow each meeting's location, notes and time. They
+  have two series, with daily to yearly rules, ends, changes of the clocks and a window that moves
+  on. The series and their meetings change between timed and all-day, and the series become private
+  or stop being so.
+- Those histories reschedule a series by a few days at most. Moves into another week or month, and
+  changes of a rule's frequency, are tested one at a time. Unclear weeks are compared with a plain
+  reading of the rule above, on random days, ends and splits.
+- Tests check that an unreadable item doubles, restores and cancels nothing. They try each kind of
+  flaw in each kind of item in the middle of a split, and the random histories make items unreadable
+  too. Which new events wait for a skipped series is compared with a plain reading of the rule
+  above.
+- Tests check that moving one meeting never cancels it. After random cancellations and changes of
+  rule, they move a meeting in each way onto each date that has lost a copy.
+- Tests check that the bridge takes none of its own writes for an edit, and that its records say
+  what each calendar had at the last sync. Each random history ends by filling a new event calendar.
+- Tests cover reading and expanding rules, and choosing when and how to split. Those are also
+  compared with python-dateutil over ten years.
+- Tests cover the report of changes, and recovery from lost replies, failing servers, kills and runs
+  at the same time.
 
-The bridge has only met its own fake and demo servers. With 117,000 events, a run takes about 770 MB.
+The bridge has only met its own fake and demo servers. With 117,000 events, a run takes about
+770 MB.
